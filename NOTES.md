@@ -1,0 +1,18 @@
+# Notes
+
+## Open questions about the spec
+- **May an overused ancestor's distant descendants still breed?** Yes, with a warning, if the litter would lower his share and his part in it is itself within the limit. Refusing those would block the matings that bring him back down.
+- **Do founders ever stop counting?** No: "and so on" is taken to have no last generation. In a closed breed whose every dog owes 20% to one founder, a limit under 20% refuses every mating, so the registrar should read `GET /shares` before choosing it.
+- **Do approved matings also add to the total of births?** Yes, so one lowers the shares of unrelated dogs until it's reported or expires. To keep breeders from using that, the registrar sets the expected litter size, and a dam has one open approval at a time.
+- **Do descendants' litters count toward the limits on litters?** No. They count toward an ancestor's share, and the limits on litters count those that a male sired himself.
+- **Does "any one dog" include females?** Yes for shares. The limits on litters are only for sires.
+- **What about a breed with hardly any recent births?** Its first litter would give each parent 50% and be refused, so shares are taken of at least `min_births`, which the registrar sets.
+
+## What must always hold
+1. No mating is approved that takes a stud over a limit on litters, or pushes any dog's share of recent births over the limit, even when breeders ask at the same moment.
+2. An ancestor is credited with exactly a half for each puppy, a quarter for each grandpuppy and so on, added up over every line. Nothing is rounded before a decision.
+3. An approved mating counts until it's reported or expires, and no litter is counted twice.
+4. Once a parent is corrected, every share follows the corrected pedigree.
+5. No dog is its own ancestor.
+6. Only the registrar changes pedigrees and limits, and only the registrar or a dam's owner requests her matings and reports her litters.
+7. A suggested male is one whose mating with that dam would be approved.
