@@ -1,5 +1,5 @@
 import server/scenarios { anonymous, kill, start }
-import ./society { log_in, sign_up, with_server }
+import ./society { add_dog, field, log_in, sign_up, with_server }
 
 with scenarios
 
@@ -16,5 +16,53 @@ test "the registrar registers a dog, and members can read it after a crash" {
     expect ann.get("/dogs/{id}").text_at("name") == "Rex"
     expect ann.get("/dogs/nobody").status() == 404
     expect anonymous().get("/dogs/{id}").status() == 401
+  })
+}
+
+test "the registrar corrects a parent, or marks it as unknown" {
+  with_server(() => {
+    registrar = log_in("registrar")
+    ace = add_dog(registrar, "Ace", :male, "2018-01-01")
+    bob = add_dog(registrar, "Bob", :male, "2018-01-01")
+    pup = add_dog(registrar, "Pup", :female, "2020-01-01", sire: ace)
+
+    expect sign_up("ann").patch("/dogs/{pup}", field("sire", bob)).status() == 403
+    expect registrar.patch("/dogs/{pup}", field("sire", bob)).status() == 200
+    expect registrar.get("/dogs/{pup}").text_at("sire") == bob
+    expect registrar.patch("/dogs/{pup}", `{"sire":null}`).json_at("sire") == "null"
+  })
+}
+
+test "no correction makes a dog its own ancestor, or breaks a pedigree in another way" {
+  with_server(() => {
+    registrar = log_in("registrar")
+    ace = add_dog(registrar, "Ace", :male, "2016-01-01")
+    daughter = add_dog(registrar, "Bea", :female, "2018-01-01", sire: ace)
+    grandson = add_dog(registrar, "Cub", :male, "2020-01-01", dam: daughter)
+    mistakes: List<(Text, Text, Text)> = [
+      (ace, field("sire", ace), "parent_not_older"),
+      (ace, field("sire", grandson), "parent_not_older"),
+      (
+        ace,
+        json.object().put("sire", grandson).put("born", "2022-01-01").finish(),
+        "parent_not_older",
+      ),
+      (
+        grandson,
+        json.object().put("sire", grandson).put("born", "2022-01-01").finish(),
+        "parent_not_older",
+      ),
+      (daughter, field("born", "2020-01-01"), "parent_not_older"),
+      (daughter, field("sex", "male"), "wrong_sex"),
+      (grandson, field("sire", daughter), "wrong_sex"),
+      (grandson, field("sire", "nobody"), "unknown_parent"),
+      (grandson, field("born", "2027-03-02"), "born_in_future"),
+    ]
+
+    for (id, patch, code) in mistakes {
+      before = registrar.get("/dogs/{id}").body
+      expect registrar.patch("/dogs/{id}", patch).text_at("error") == code
+      expect registrar.get("/dogs/{id}").body == before
+    }
   })
 }

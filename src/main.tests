@@ -1,14 +1,20 @@
 // Tests that find every route by themselves.
+import json
 import server/access_test { Customer }
 import server/request_search
 import server/scenarios
-import ./society { log_in, sign_up, with_server }
+import ./society { add_dog, log_in, sign_up, with_server }
 
 with scenarios
 
 fn set_up_breeder(name: Str) -> Customer {
   (registrar, breeder) = (log_in("registrar"), sign_up(name))
-  Customer { people: [breeder], staff: [registrar], staff_only: ["POST /dogs"] }
+  sire = add_dog(registrar, "Rex", :male, "2020-01-01")
+  dam = add_dog(registrar, "Fly", :female, "2020-01-01")
+  puppy = add_dog(registrar, "Pup", :male, "2025-01-01", sire, dam)
+  parents = json.object().put("sire", sire).put("dam", dam).finish()
+  _ = registrar.patch("/dogs/{puppy}", parents)
+  Customer { people: [breeder], staff: [registrar], staff_only: ["POST PATCH /dogs/*"] }
 }
 
 test "each route admits only those who may use it" {

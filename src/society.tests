@@ -1,6 +1,9 @@
 // Helpers for the scenes, which run the real server on a simulated network, disk and clock. Each
 // scene starts on 2027-03-01.
+import json
+import time
 import server/scenarios { Reply, TestClient, anonymous, as_user }
+import ./dogs { Dog, Sex }
 import ./main as service
 
 pub fn with_server(scene: fn()) {
@@ -14,3 +17,21 @@ pub fn log_in(name: Str) -> TestClient { enter("/login", name) }
 fn enter(path: Str, name: Str) -> TestClient {
   as_user(name).with_login(anonymous().post(path, "name={name}&password={name}+password", :form))
 }
+
+// Registers a dog, and returns its id.
+pub fn add_dog(
+  registrar: TestClient,
+  name: Str,
+  sex: Sex,
+  born: Str,
+  sire: Text? = none,
+  dam: Text? = none,
+) -> Text {
+  dog = Dog { name, sex, born: date(born), sire, dam }
+  registrar.post("/dogs", json.encode(dog)).text_at("id")
+}
+
+pub fn date(text: Str) -> time.Date { time.Date.read(text) else panic("that isn't a date") }
+
+// Returns a JSON object that has one member.
+pub fn field(name: Str, value: Str) -> Text { json.object().put(name, value).finish() }

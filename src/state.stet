@@ -16,10 +16,16 @@ pub State is saved_state.Stored {
 
   fn rules(before: State, after: State, edit tx: Tx) {
     // A new table won't compile until it's listed here.
-    State { dogs } = after
+    State { dogs: book } = after
     is_registrar = tx.role >= registrar_role
 
-    only_registrar_corrects = dogs.all_old_rows(before.dogs, _ => is_registrar)
+    only_registrar_corrects = book.all_old_rows(before.dogs, _ => is_registrar)
     tx.guard_rule("only the registrar corrects a dog", only_registrar_corrects)
+
+    if not tx.skips_proof {
+      proved require if dogs.is_sound(before.dogs) { dogs.is_sound(book) }
+    }
   }
 }
+
+pub proof fn a_new_studbook_is_sound() { claim dogs.is_sound(State {}.dogs) }
