@@ -1,11 +1,13 @@
-// Joining, logging in and logging out.
-import server/http { Anyone, NoLimit, Request, Response, SignedIn }
+// Members. Anyone may join, but can only read until the registrar makes them the owner of a dam.
+import server/http { Anyone, NoLimit, Request, Response, SignedIn, Staff }
 import server/members
 import server/verbs { Verbs }
+import ./paging { Page }
 import ./state { database }
 
 pub fn add_routes(edit router: http.Router<Text>) {
   router.write("POST /logout", log_out)
+  router.read("GET /members", list)
 
   // These hash a password, so they get a longer time limit.
   router.with(members.slow, group => {
@@ -25,4 +27,9 @@ fn log_in(_: Anyone<NoLimit>, request: Request) -> Response {
 
 fn log_out(caller: SignedIn<Text>, request: Request) -> Response {
   members.log_out(request, caller, database)
+}
+
+fn list(_: Staff<Text>, wanted: paging.Wanted) -> Page<members.Member> {
+  page = database.members().list(wanted.from, wanted.limit)
+  Page { items: page.items, next: page.next }
 }

@@ -3,14 +3,18 @@ import error
 import format { Flat }
 import json { Json }
 import time
+import unicode
 import server/http { Created, Request, Response, SignedIn, Staff }
+import server/saved_state { Tx }
 import server/verbs { Verbs }
 import ./dogs { Dog }
-import ./state { database }
+import ./paging { Page, PageSize }
+import ./state { State, database }
 
 pub fn add_routes(edit router: http.Router<Text>) {
   // allow(mass-assignment): the registrar sets every field of a dog.
   router.write("POST /dogs", register)
+  router.read("GET /dogs", list)
   router.read("GET /dogs/:id", show)
 
   router.write("PATCH /dogs/:id", correct)
@@ -21,8 +25,19 @@ data DogReply is Json { id: Text, dog: Flat<Dog> }
 fn register(registrar: Staff<Text>, request: Request, dog: Dog) -> Response {
   database.write(request, registrar, (state, tx) => {
     id = tx.new_id()
-    dogs.enter(edit state.dogs, id, dog, time.date(tx.now))
+    save(edit state, tx, id, dog)
     Created(DogReply { id, dog: Flat(dog) }).respond()
+  })
+}
+
+// `name` is the start of a name, in either case.
+data Search is http.Query { name: Text = "", from: Text = "", limit: PageSize = paging.usual_size }
+
+fn list(_: SignedIn<Text>, request: Request, search: Search) -> Page<DogReply> {
+  database.read(request, state => {
+    rows = state.dogs.all_by(it => it.name).with_prefix(unicode.name_key(search.name))
+    page = rows.page(search.from, search.limit, (id, dog) => DogReply { id, dog: Flat(dog) })
+    Page { items: page.items, next: page.next }
   })
 }
 
@@ -34,7 +49,15 @@ fn correct(registrar: Staff<Text>, request: Request, id: Str, patch: http.Patch<
   database.write(request, registrar, (state, tx) => {
     // allow(mass-assignment): the registrar may correct any field.
     dog = patch.applied_to(error.found(state.dogs.get(id)))
-    dogs.enter(edit state.dogs, id, dog, time.date(tx.now))
+    save(edit state, tx, id, dog)
     http.json_of(200, DogReply { id, dog: Flat(dog) })
   })
+}
+
+fn save(edit state: State, tx: Tx, id: Str, dog: Dog) {
+  if dog.owner is some(owner) and tx.members.get(owner) is none {
+    fail error.bad_request("the owner isn't a member", code: "unknown_owner")
+  }
+
+  dogs.enter(edit state.dogs, id, dog, time.date(tx.now))
 }

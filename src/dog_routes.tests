@@ -1,5 +1,5 @@
 import server/scenarios { anonymous, kill, start }
-import ./society { add_dog, field, log_in, sign_up, with_server }
+import ./society { add_dog, field, log_in, member_id, sign_up, with_server }
 
 with scenarios
 
@@ -64,5 +64,28 @@ test "no correction makes a dog its own ancestor, or breaks a pedigree in anothe
       expect registrar.patch("/dogs/{id}", patch).text_at("error") == code
       expect registrar.get("/dogs/{id}").body == before
     }
+  })
+}
+
+test "a dog's owner has to be a member" {
+  with_server(() => {
+    (registrar, _) = (log_in("registrar"), sign_up("ann"))
+    fly = add_dog(registrar, "Fly", :female, "2020-01-01")
+    ann = member_id(registrar, "ann")
+    expect registrar.patch("/dogs/{fly}", field("owner", ann)).text_at("owner") == ann
+    expect registrar.patch("/dogs/{fly}", field("owner", "bo")).text_at("error") == "unknown_owner"
+  })
+}
+
+test "dogs are found by the start of their names, a page at a time" {
+  with_server(() => {
+    registrar = log_in("registrar")
+    for name in ["Rover", "Ace", "rex"] { _ = add_dog(registrar, name, :male, "2020-01-01") }
+
+    expect registrar.get("/dogs").int_at("items.size") == 3
+    first = registrar.get("/dogs?name=R&limit=1")
+    second = registrar.get("/dogs?name=R&limit=1&from={first.text_at("next")}")
+    expect first.text_at("items.0.name") == "rex" and second.text_at("items.0.name") == "Rover"
+    expect second.json_at("next") == "null"
   })
 }

@@ -3,6 +3,7 @@
 import error
 import json { Json }
 import time
+import unicode
 import server/store
 
 pub type Name = Text
@@ -10,16 +11,25 @@ pub type Name = Text
 
 pub type Sex = male | female
 
-// `sire` and `dam` are the ids of its parents, where they're known.
-pub data Dog { name: Name, sex: Sex, born: time.Date, sire: Text? = none, dam: Text? = none }
+pub data Dog {
+  name: Name,
+  sex: Sex,
+  born: time.Date,
+  sire: Text? = none,  // a dog's id, or none if the parent isn't known
+  dam: Text? = none,
+  owner: Text? = none,      // a member's id
+  can_breed: Bool = false,  // false for one that's too young, retired or dead
+}
+
 pub Dog is Json { writes_null = true }
 
-pub data DogIndexes { sire: store.Index<Text>, dam: store.Index<Text> }
+pub data DogIndexes { sire: store.Index<Text>, dam: store.Index<Text>, name: store.Index<Text> }
 
 pub DogIndexes is store.Indexes<Text, Dog> {
   fn add_keys(edit self, _id: Text, dog: Dog) {
     if dog.sire is some(sire) { @sire.add(sire) }
     if dog.dam is some(dam) { @dam.add(dam) }
+    @name.add(unicode.name_key(dog.name))
   }
 }
 

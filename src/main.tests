@@ -3,18 +3,19 @@ import json
 import server/access_test { Customer }
 import server/request_search
 import server/scenarios
-import ./society { add_dog, log_in, sign_up, with_server }
+import ./society { add_dog, log_in, member_id, sign_up, with_server }
 
 with scenarios
 
 fn set_up_breeder(name: Str) -> Customer {
   (registrar, breeder) = (log_in("registrar"), sign_up(name))
+  owner = member_id(registrar, name)
   sire = add_dog(registrar, "Rex", :male, "2020-01-01")
-  dam = add_dog(registrar, "Fly", :female, "2020-01-01")
+  dam = add_dog(registrar, "Fly", :female, "2020-01-01", owner: owner)
   puppy = add_dog(registrar, "Pup", :male, "2025-01-01", sire, dam)
-  parents = json.object().put("sire", sire).put("dam", dam).finish()
-  _ = registrar.patch("/dogs/{puppy}", parents)
-  Customer { people: [breeder], staff: [registrar], staff_only: ["POST PATCH /dogs/*"] }
+  details = json.object().put("sire", sire).put("dam", dam).put("owner", owner).finish()
+  _ = registrar.patch("/dogs/{puppy}", details)
+  Customer { people: [breeder], staff: [registrar], staff_only: ["POST PATCH /dogs/*", "/members"] }
 }
 
 test "each route admits only those who may use it" {

@@ -2,6 +2,7 @@
 // scene starts on 2027-03-01.
 import json
 import time
+import server/members
 import server/scenarios { Reply, TestClient, anonymous, as_user }
 import ./dogs { Dog, Sex }
 import ./main as service
@@ -18,7 +19,13 @@ fn enter(path: Str, name: Str) -> TestClient {
   as_user(name).with_login(anonymous().post(path, "name={name}&password={name}+password", :form))
 }
 
-// Registers a dog, and returns its id.
+pub fn member_id(registrar: TestClient, name: Str) -> Text {
+  listed = json.try_decode<List<members.Member>>(registrar.get("/members").json_at("items"))
+    else panic("that isn't a list of members")
+  listed.first_where(member => member.name == name)?.id else panic("they haven't joined")
+}
+
+// Registers a dog that can breed, and returns its id.
 pub fn add_dog(
   registrar: TestClient,
   name: Str,
@@ -26,8 +33,9 @@ pub fn add_dog(
   born: Str,
   sire: Text? = none,
   dam: Text? = none,
+  owner: Text? = none,
 ) -> Text {
-  dog = Dog { name, sex, born: date(born), sire, dam }
+  dog = Dog { name, sex, born: date(born), sire, dam, owner, can_breed: true }
   registrar.post("/dogs", json.encode(dog)).text_at("id")
 }
 
