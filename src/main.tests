@@ -15,7 +15,11 @@ fn set_up_breeder(name: Str) -> Customer {
   puppy = add_dog(registrar, "Pup", :male, "2025-01-01", sire, dam)
   details = json.object().put("sire", sire).put("dam", dam).put("owner", owner).finish()
   _ = registrar.patch("/dogs/{puppy}", details)
-  Customer { people: [breeder], staff: [registrar], staff_only: ["POST PATCH /dogs/*", "/members"] }
+  Customer {
+    people: [breeder],
+    staff: [registrar],
+    staff_only: ["POST PATCH /dogs/*", "/members", "PATCH /limits"],
+  }
 }
 
 test "each route admits only those who may use it" {

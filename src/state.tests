@@ -23,3 +23,8 @@ test "only the registrar corrects a dog" {
   expect is_allowed("registrar", state => state.dogs.put("rex", dog(:male, 2009)))
   expect not is_allowed("ann", state => state.dogs.put("rex", dog(:male, 2009)))
 }
+
+test "only the registrar sets limits" {
+  expect is_allowed("registrar", state => state.limits.max_recent_litters = 99)
+  expect not is_allowed("ann", state => state.limits.max_recent_litters = 99)
+}

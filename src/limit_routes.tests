@@ -1,0 +1,35 @@
+import server/scenarios { kill, start }
+import ./society { log_in, sign_up, with_server }
+
+with scenarios
+
+test "only the registrar sets limits, and those that aren't sent stay as they were" {
+  with_server(() => {
+    (registrar, ann) = (log_in("registrar"), sign_up("ann"))
+    expect ann.patch("/limits", `{"max_share_percent":99}`).status() == 403
+    expect registrar.patch("/limits", `{"max_share_percent":12.5}`).status() == 200
+    expect registrar.patch("/limits", `{"max_recent_litters":2}`).status() == 200
+
+    kill()
+    start([])
+    saved = ann.get("/limits")
+    expect saved.json_at("max_share_percent") == "12.50" and saved.int_at("max_recent_litters") == 2
+  })
+}
+
+test "a limit that makes no sense is refused" {
+  with_server(() => {
+    registrar = log_in("registrar")
+    for patch in [
+      `{"max_share_percent":0}`,
+      `{"max_share_percent":100.01}`,
+      `{"max_share_percent":3.125}`,
+      `{"max_recent_litters":-1}`,
+      `{"recent_days":0}`,
+      `{"min_births":null}`,
+      `{"max_share":5}`,
+    ] {
+      expect registrar.patch("/limits", patch).status() == 400
+    }
+  })
+}

@@ -1,0 +1,27 @@
+// What the registrar sets. The defaults apply until then.
+import json { Json }
+
+pub type Hundredths = Decimal(2)
+pub type Percent = Hundredths where 0 < it <= 100
+
+pub type Days = Int where 1 <= it <= 36_500
+pub type LitterLimit = Int where 0 <= it <= 1_000_000
+pub type BirthFloor = Int where 1 <= it <= 1_000_000
+pub type WarningLevel = Int where 1 <= it <= 100
+
+// The largest litter on record had 24 puppies.
+pub const max_litter_size = 50
+pub type LitterSize = Int where 1 <= it <= max_litter_size
+
+pub data Limits {
+  recent_days: Days = 1825,  // how many days a birth is recent for, counting its own
+  max_recent_litters: LitterLimit = 5,
+  max_lifetime_litters: LitterLimit = 10,
+  max_share_percent: Percent = 10,
+  warn_at_percent_of_limit: WarningLevel = 80,
+  min_births: BirthFloor = 100,          // shares are taken of at least this many births
+  expected_litter_size: LitterSize = 6,  // what an open mating counts as
+  approval_days: Days = 120,
+}
+
+pub Limits is Json
