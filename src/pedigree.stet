@@ -1,0 +1,133 @@
+// The arithmetic of descent. A dog is a position here, and comes after both of its parents.
+import big { Nat }
+
+pub data Parents { sire: Size? = none, dam: Size? = none }
+pub data Litter { parents: Parents, size: Size }
+
+fn Parents.are_before(self, position: Int) -> Bool {
+  (@sire else -1) < position and (@dam else -1) < position
+}
+
+pub type Pedigree {
+  pub readonly parents: List<Parents>,
+  // A birth is split into this many parts. It's a power of two, and large enough to be halved all
+  // the way up the longest line, so every credit is a whole number of parts.
+  pub readonly parts_per_birth: Nat,
+}
+  claim every dog in 0..@parents.size { @parents[dog].are_before(dog) }
+  claim @parts_per_birth.value() > 0
+
+pub fn Pedigree.new(take parents: List<Parents>) -> Pedigree {
+  require every dog in 0..parents.size { parents[dog].are_before(dog) }
+  claim result.parents == old parents
+
+  var generations = List<Size>(), longest: Size = 0
+  for Parents { sire, dam } in parents {
+    var generation: Size = 1
+    if sire is some(parent) { generation = generations[parent] + 1 }
+    if dam is some(parent) { generation = max(generation, generations[parent] + 1) }
+    generations.push(generation)
+    longest = max(longest, generation)
+  }
+
+  Pedigree { parents, parts_per_birth: Nat.from_u64(1).shl(longest) }
+}
+
+// Returns each dog's credit for these litters, in parts of a birth.
+pub fn Pedigree.credits(self, litters: [Litter]) -> List<Nat> {
+  claim are_exact(self, litters, result)
+
+  var own = List.filled(@parents.size, Nat.zero())
+  for done, litter in litters {
+    invariant own.size == @parents.size
+    invariant every dog in 0..own.size {
+      own[dog].value() == parts_in_litters(self, litters[..done], dog)
+    }
+
+    add_to_both(edit own, litter.parents, @parts_per_birth.mul(Nat.from_u64(u64(litter.size))))
+  }
+
+  @pass_upward(own)
+}
+
+// A dog is credited with half of each of its own puppies, and half of each of its offspring's
+// credit. So it gets a quarter of a grandpuppy and so on, once for each line that reaches it.
+pub spec fn are_exact(tree: Pedigree, litters: [Litter], credits: [Nat]) -> Bool {
+  credits.size == tree.parents.size and every dog in 0..credits.size {
+    2 * credits[dog].value()
+      == parts_in_litters(tree, litters, dog) + offspring_credit(tree.parents, credits, dog, 0)
+  }
+}
+
+spec fn parts_in_litters(tree: Pedigree, litters: [Litter], dog: Int) -> Int {
+  litters.sum(litter => if_parent(litter.parents, dog, tree.parts_per_birth.value() * litter.size))
+}
+
+// The total credit of the dog's sons and daughters, from position `first` on.
+spec fn offspring_credit(parents: [Parents], credits: [Nat], dog: Int, first: Int) -> Int {
+  decreases parents.size - first
+
+  if first < 0 or first >= parents.size or first >= credits.size { return 0 }
+  if_parent(parents[first], dog, credits[first].value())
+    + offspring_credit(parents, credits, dog, first + 1)
+}
+
+spec fn if_parent(parents: Parents, dog: Int, amount: Int) -> Int {
+  (if parents.sire is some(sire) and sire == dog { amount } else { 0 })
+    + (if parents.dam is some(dam) and dam == dog { amount } else { 0 })
+}
+
+// Going from the youngest dog to the oldest visits each once, however many lines lead to it.
+fn Pedigree.pass_upward(self, own: [Nat]) -> List<Nat> {
+  require own.size == @parents.size
+  claim result.size == own.size
+  claim every dog in 0..own.size {
+    2 * result[dog].value() == own[dog].value() + offspring_credit(@parents, result, dog, 0)
+  }
+
+  var doubled = copy own, credits = List.filled(own.size, Nat.zero())
+  for at in reverse 0..own.size {
+    invariant doubled.size == own.size and credits.size == own.size
+    invariant every dog in 0..own.size {
+      doubled[dog].value() == own[dog].value() + offspring_credit(@parents, credits, dog, at)
+    }
+
+    invariant every dog in at..own.size { 2 * credits[dog].value() == doubled[dog].value() }
+
+    if doubled[at].is_odd() {
+      panic("a birth has enough parts to be halved along every line")
+    }
+
+    spec earlier = credits
+    credits[at] = doubled[at].shr(1)
+    prove every dog in 0..own.size {
+      offspring_credit(@parents, credits, dog, at + 1)
+        == offspring_credit(@parents, earlier, dog, at + 1)
+    } by {
+      only_later_credits_count(@parents, credits, earlier, dog, at + 1)
+    }
+
+    add_to_both(edit doubled, @parents[at], credits[at])
+  }
+
+  credits
+}
+
+proof fn only_later_credits_count(parents: [Parents], a: [Nat], b: [Nat], dog: Int, first: Int) {
+  require a.size == b.size, 0 <= first, every i in first..a.size { a[i].value() == b[i].value() }
+  claim offspring_credit(parents, a, dog, first) == offspring_credit(parents, b, dog, first)
+  decreases a.size - first
+
+  if first < a.size { only_later_credits_count(parents, a, b, dog, first + 1) }
+}
+
+fn add_to_both(edit totals: List<Nat>, parents: Parents, amount: Nat) {
+  claim totals.size == (old totals).size
+  claim every dog in 0..totals.size {
+    totals[dog].value() == (old totals)[dog].value() + if_parent(parents, dog, amount.value())
+  }
+
+  if amount.is_zero() { return }
+  if parents.sire is some(sire) { totals[sire] = totals[sire].add(amount) }
+  if parents.dam is some(dam) { totals[dam] = totals[dam].add(amount) }
+}
