@@ -23,13 +23,19 @@ pub data Dog {
 
 pub Dog is Json { writes_null = true }
 
-pub data DogIndexes { sire: store.Index<Text>, dam: store.Index<Text>, name: store.Index<Text> }
+pub data DogIndexes {
+  sire: store.Index<Text>,
+  dam: store.Index<Text>,
+  name: store.Index<Text>,
+  born: store.Index<time.Date>,
+}
 
 pub DogIndexes is store.Indexes<Text, Dog> {
   fn add_keys(edit self, _id: Text, dog: Dog) {
     if dog.sire is some(sire) { @sire.add(sire) }
     if dog.dam is some(dam) { @dam.add(dam) }
     @name.add(unicode.name_key(dog.name))
+    @born.add(dog.born)
   }
 }
 

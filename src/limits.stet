@@ -1,5 +1,7 @@
 // What the registrar sets. The defaults apply until then.
 import json { Json }
+import time
+import ./fraction { Fraction }
 
 pub type Hundredths = Decimal(2)
 pub type Percent = Hundredths where 0 < it <= 100
@@ -25,3 +27,9 @@ pub data Limits {
 }
 
 pub Limits is Json
+
+pub fn Limits.is_recent(self, born: time.Date, today: time.Date) -> Bool {
+  time.days_between(born, today) < @recent_days
+}
+
+pub fn Limits.max_share(self) -> Fraction { Fraction(@max_share_percent.units, 10_000) }

@@ -12,12 +12,14 @@ import server/saved_state
 import ./accounts
 import ./dog_routes
 import ./limit_routes
+import ./share_routes
 import ./state { database, registrar_role }
 
 fn add_routes(edit router: http.Router<Text>) {
   accounts.add_routes(edit router)
   dog_routes.add_routes(edit router)
   limit_routes.add_routes(edit router)
+  share_routes.add_routes(edit router)
   router.health("/healthz", () => true)
 }
 

@@ -24,7 +24,7 @@ fn set_up_breeder(name: Str) -> Customer {
 
 test "each route admits only those who may use it" {
   set_time_limit(5m)
-  access_test.run(with_server, set_up_breeder, [:shared("/dogs/*")])
+  access_test.run(with_server, set_up_breeder, [:shared("/dogs/*"), :shared("/shares/*")])
 }
 
 test "no sequence of requests breaks a rule" (seed: request_search.Seed) {

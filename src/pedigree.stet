@@ -1,5 +1,6 @@
 // The arithmetic of descent. A dog is a position here, and comes after both of its parents.
 import big { Nat }
+import ./fraction { whole }
 
 pub data Parents { sire: Size? = none, dam: Size? = none }
 pub data Litter { parents: Parents, size: Size }
@@ -30,7 +31,7 @@ pub fn Pedigree.new(take parents: List<Parents>) -> Pedigree {
     longest = max(longest, generation)
   }
 
-  Pedigree { parents, parts_per_birth: Nat.from_u64(1).shl(longest) }
+  Pedigree { parents, parts_per_birth: whole(1).shl(longest) }
 }
 
 // Returns each dog's credit for these litters, in parts of a birth.
@@ -44,7 +45,7 @@ pub fn Pedigree.credits(self, litters: [Litter]) -> List<Nat> {
       own[dog].value() == parts_in_litters(self, litters[..done], dog)
     }
 
-    add_to_both(edit own, litter.parents, @parts_per_birth.mul(Nat.from_u64(u64(litter.size))))
+    add_to_both(edit own, litter.parents, @parts_per_birth.mul(whole(litter.size)))
   }
 
   @pass_upward(own)

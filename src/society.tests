@@ -43,3 +43,11 @@ pub fn date(text: Str) -> time.Date { time.Date.read(text) else panic("that isn'
 
 // Returns a JSON object that has one member.
 pub fn field(name: Str, value: Str) -> Text { json.object().put(name, value).finish() }
+
+pub fn set_limits(registrar: TestClient, patch: Str) {
+  expect registrar.patch("/limits", patch).status() == 200
+}
+
+pub fn share_of(member: TestClient, dog: Str) -> Text {
+  member.get("/shares/{dog}").text_at("share.exact")
+}

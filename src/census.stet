@@ -1,0 +1,54 @@
+// The breed as it stands at one moment. No share is ever stored: each request takes a new census,
+// so nothing has to be updated when a parent is corrected or a birth stops being recent.
+import time
+import ./dogs { Dog }
+import ./limits { Limits }
+import ./pedigree { Litter, Parents, Pedigree }
+import ./state { State }
+import ./tally { Tally }
+
+pub data Entry { id: Text, dog: Dog }
+
+pub type Census {
+  pub readonly entries: List<Entry>,  // oldest first, which puts parents before their puppies
+  pub readonly tally: Tally,
+  pub readonly limits: Limits,
+  positions: Map<Text, Size>,
+}
+
+pub fn Census.new(state: State, now: Moment) -> Census {
+  var entries = List<Entry>(), positions = Map<Text, Size>(), parentage = List<Parents>()
+
+  // Puppies that have the same birthday and the same parents are one litter.
+  var litter_sizes = Map<(time.Date, Parents), Int>()
+  for row in state.dogs.all_by(it => it.born) {
+    entry = Entry { id: row.key(), dog: row.value() }
+    parents = parents_at(positions, entry.dog.sire, entry.dog.dam)
+    parentage.push(parents)
+    litter_sizes.increment((entry.dog.born, parents))
+    positions[entry.id] = entries.size
+    entries.push(entry)
+  }
+
+  var recent = List<Litter>(), all = List<Litter>()
+  for (born, parents), size in litter_sizes {
+    all.push(Litter { parents, size })
+    if state.limits.is_recent(born, time.date(now)) { recent.push(Litter { parents, size }) }
+  }
+
+  Census {
+    entries,
+    tally: Tally(Pedigree(parentage), recent, all),
+    limits: state.limits,
+    positions,
+  }
+}
+
+fn parents_at(positions: Map<Text, Size>, sire: Text?, dam: Text?) -> Parents {
+  Parents {
+    sire: sire.map(id => positions.get(id) else panic("a sire is older than his puppy")),
+    dam: dam.map(id => positions.get(id) else panic("a dam is older than her puppy")),
+  }
+}
+
+pub fn Census.position(self, id: Str) -> Size? { @positions.get(id) }

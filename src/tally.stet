@@ -1,0 +1,68 @@
+// How much each dog has been used. Dogs are their positions in the pedigree.
+import big { Nat }
+import ./fraction { Fraction, whole }
+import ./pedigree { Litter, Pedigree }
+
+pub type Tally {
+  pub readonly tree: Pedigree,
+  pub readonly births: Size,        // in the recent litters
+  pub readonly credits: List<Nat>,  // for those births
+  pub readonly recent_litters: List<Size>,
+  pub readonly lifetime_litters: List<Size>,
+}
+  claim @credits.size == @tree.parents.size
+  claim @recent_litters.size == @credits.size and @lifetime_litters.size == @credits.size
+
+// `all` includes the recent litters.
+pub fn Tally.new(take tree: Pedigree, recent: [Litter], all: [Litter]) -> Tally {
+  claim result.tree == old tree and pedigree.are_exact(result.tree, recent, result.credits)
+  claim result.births == recent.sum(litter => litter.size)
+  claim are_counted(recent, result.recent_litters) and are_counted(all, result.lifetime_litters)
+
+  Tally {
+    births: recent.sum(litter => litter.size),
+    credits: tree.credits(recent),
+    recent_litters: count_by_sire(recent, tree.parents.size),
+    lifetime_litters: count_by_sire(all, tree.parents.size),
+    tree,
+  }
+}
+
+spec fn are_counted(litters: [Litter], counts: [Size]) -> Bool {
+  every dog in 0..counts.size {
+    counts[dog] == litters.count(litter => litter.parents.sire is some(sire) and sire == dog)
+  }
+}
+
+fn count_by_sire(litters: [Litter], dog_count: Size) -> List<Size> {
+  claim result.size == dog_count and are_counted(litters, result)
+
+  var counts = List<Size>.filled(dog_count, 0)
+  for done, litter in litters {
+    invariant counts.size == dog_count and are_counted(litters[..done], counts)
+
+    if litter.parents.sire is some(sire) { counts[sire] += 1 }
+  }
+
+  counts
+}
+
+// Returns a credit as a share of this many births.
+pub fn Tally.out_of(self, credit: Nat, births: Size) -> Fraction {
+  Fraction { numerator: credit, denominator: @tree.parts_per_birth.mul(whole(births)) }
+}
+
+pub fn Tally.share(self, dog: Size, min_births: Size) -> Fraction {
+  @out_of(@credits[dog], max(@births, min_births))
+}
+
+// Returns the dogs that have any credit, from the most to the least.
+pub fn Tally.ranking(self) -> List<Size> {
+  var ranked = List<Size>()
+  for dog, credit in @credits {
+    if not credit.is_zero() { ranked.push(dog) }
+  }
+
+  ranked.sort_with((a, b) => @credits[a].compare(@credits[b]) > 0)
+  ranked
+}
