@@ -33,3 +33,7 @@ pub fn Limits.is_recent(self, born: time.Date, today: time.Date) -> Bool {
 }
 
 pub fn Limits.max_share(self) -> Fraction { Fraction(@max_share_percent.units, 10_000) }
+
+pub fn Limits.warning_share(self) -> Fraction {
+  Fraction(@max_share_percent.units * @warn_at_percent_of_limit, 1_000_000)
+}

@@ -1,0 +1,165 @@
+// Whether one more mating is allowed, warned about or refused.
+import big { Nat }
+import ./fraction { Fraction }
+import ./limits { Limits, LitterLimit }
+import ./pedigree { Litter, Parents }
+import ./tally { Tally }
+
+pub type Verdict = allow | warn | refuse
+
+// A limit, and where the mating would leave a dog against it.
+pub type Concern = recent_litters(Size) | lifetime_litters(Size) | share(Fraction)
+pub data Finding { dog: Size, concern: Concern, verdict: Verdict }
+
+// `added` is each dog's credit for the expected litter.
+pub data Assessment { verdict: Verdict, findings: List<Finding>, added: List<Nat> }
+
+pub fn assess(counts: Tally, caps: Limits, sire: Size, dam: Size) -> Assessment {
+  claim pedigree.are_exact(
+    counts.tree,
+    [Litter { parents: Parents { sire, dam }, size: caps.expected_litter_size }],
+    result.added,
+  )
+  claim (result.verdict == :refuse)
+    == (counts.recent_litters[sire] >= caps.max_recent_litters
+      or counts.lifetime_litters[sire] >= caps.max_lifetime_litters
+      or any dog in 0..result.added.size { overuses(counts, caps, dog, result.added[dog].value()) })
+
+  litter = Litter { parents: Parents { sire, dam }, size: caps.expected_litter_size }
+  added = counts.tree.credits([litter])
+  findings = litter_findings(counts, caps, sire) + share_findings(counts, caps, added)
+  verdict: Verdict = if has_refusal(findings) {
+    :refuse
+  } else if findings.is_empty() {
+    :allow
+  } else {
+    :warn
+  }
+
+  Assessment { verdict, findings, added }
+}
+
+pub fn has_refusal(findings: [Finding]) -> Bool {
+  findings.any(finding => finding.verdict == :refuse)
+}
+
+pub fn litter_findings(counts: Tally, caps: Limits, sire: Size) -> List<Finding> {
+  claim has_refusal(result)
+    == (counts.recent_litters[sire] >= caps.max_recent_litters
+      or counts.lifetime_litters[sire] >= caps.max_lifetime_litters)
+
+  (recent, lifetime) = (counts.recent_litters[sire] + 1, counts.lifetime_litters[sire] + 1)
+  [
+    Finding {
+      dog: sire,
+      concern: :recent_litters(recent),
+      verdict: litter_verdict(recent, caps.max_recent_litters, caps),
+    },
+    Finding {
+      dog: sire,
+      concern: :lifetime_litters(lifetime),
+      verdict: litter_verdict(lifetime, caps.max_lifetime_litters, caps),
+    },
+  ].filter(finding => finding.verdict != :allow)
+}
+
+fn litter_verdict(litters: Size, limit: LitterLimit, caps: Limits) -> Verdict {
+  if litters > limit { return :refuse }
+  if litters * 100 >= limit * caps.warn_at_percent_of_limit { :warn } else { :allow }
+}
+
+fn share_findings(counts: Tally, caps: Limits, added: [Nat]) -> List<Finding> {
+  claim has_refusal(result)
+    == any dog in 0..added.size { overuses(counts, caps, dog, added[dog].value()) }
+
+  var findings = List<Finding>()
+  for dog, credit in added {
+    invariant has_refusal(findings)
+      == any done in 0..dog { overuses(counts, caps, done, added[done].value()) }
+
+    verdict = share_verdict(counts, caps, dog, credit)
+    if verdict != :allow {
+      findings.push(Finding {
+        dog,
+        concern: :share(share_after(counts, caps, dog, credit)),
+        verdict,
+      })
+    }
+  }
+
+  findings
+}
+
+// `added` is the dog's credit for the expected litter.
+pub fn share_verdict(counts: Tally, caps: Limits, dog: Size, added: Nat) -> Verdict {
+  claim (result == :refuse) == overuses(counts, caps, dog, added.value())
+
+  proof only_ancestors_are_overused(counts, caps, dog)
+  if added.is_zero() { return :allow }
+
+  after = share_after(counts, caps, dog, added)
+  spec credit = counts.credits[dog].value()
+  spec births_before = max(counts.births, caps.min_births)
+  spec births_after = max(counts.births + caps.expected_litter_size, caps.min_births)
+  proof common_factor_cancels(
+    credit + added.value(),
+    births_before,
+    credit,
+    births_after,
+    counts.tree.parts_per_birth.value(),
+  )
+  if not after.exceeds(caps.max_share()) {
+    return if caps.warning_share().exceeds(after) { :allow } else { :warn }
+  }
+
+  // An overused dog's distant descendants may still breed, as that brings his share back down.
+  is_distant = not counts.out_of(added, caps.expected_litter_size).exceeds(caps.max_share())
+  if is_distant and not after.exceeds(counts.share(dog, caps.min_births)) { :warn } else { :refuse }
+}
+
+fn share_after(counts: Tally, caps: Limits, dog: Size, added: Nat) -> Fraction {
+  births = max(counts.births + caps.expected_litter_size, caps.min_births)
+  counts.out_of(counts.credits[dog].add(added), births)
+}
+
+// A litter overuses an ancestor if it leaves him over the limit, and either raises his share or
+// itself owes him more than the limit.
+pub spec fn overuses(counts: Tally, caps: Limits, dog: Int, added: Int) -> Bool {
+  credit = counts.credits.get(dog)?.value() else 0
+  births_before = max(counts.births, caps.min_births)
+  births_after = max(counts.births + caps.expected_litter_size, caps.min_births)
+  rises = (credit + added) * births_before > credit * births_after
+  is_over(counts, caps, credit + added, births_after)
+    and (rises or is_over(counts, caps, added, caps.expected_litter_size))
+}
+
+spec fn is_over(counts: Tally, caps: Limits, credit: Int, births: Int) -> Bool {
+  credit * 10_000 > caps.max_share_percent.units * (counts.tree.parts_per_birth.value() * births)
+}
+
+proof fn common_factor_cancels(a: Int, b: Int, c: Int, d: Int, factor: Int) {
+  require factor > 0
+  claim (a * (factor * b) > c * (factor * d)) == (a * b > c * d)
+}
+
+// The harm: an approved mating takes a dog that was within the limit over it.
+pub proof fn no_approval_crosses_the_limit(counts: Tally, caps: Limits, dog: Size, added: Int) {
+  require dog < counts.credits.size, not overuses(counts, caps, dog, added)
+  require not is_over(
+    counts,
+    caps,
+    counts.credits[dog].value(),
+    max(counts.births, caps.min_births),
+  )
+  claim not is_over(
+    counts,
+    caps,
+    counts.credits[dog].value() + added,
+    max(counts.births + caps.expected_litter_size, caps.min_births),
+  )
+}
+
+// The other harm: a breeder is refused because of a dog that isn't in the litter's pedigree.
+pub proof fn only_ancestors_are_overused(counts: Tally, caps: Limits, dog: Size) {
+  claim not overuses(counts, caps, dog, 0)
+}

@@ -1,0 +1,68 @@
+import ./pedigree { Pedigree }
+
+const champion = 0
+const outsider = 1
+const bitch = 2
+const son = 3
+const grandson = 4
+const great_grandson = 5
+
+// Returns a breed in which the champion has one recent litter, and the other recent births are
+// unrelated to him.
+fn breed(his_puppies: Size, others: Size) -> Tally {
+  founders = List.filled(3, Parents {})
+  tree = Pedigree(founders + [champion, son, grandson].map(sire => Parents { sire }))
+  litters = [
+    Litter { parents: Parents { sire: champion }, size: his_puppies },
+    Litter { parents: Parents {}, size: others },
+  ]
+  Tally(tree, litters, litters)
+}
+
+const ten_percent = Limits { max_share_percent: 10, expected_litter_size: 4, min_births: 1 }
+
+fn verdict(counts: Tally, sire: Size, caps: Limits = ten_percent) -> Verdict {
+  assess(counts, caps, sire, bitch).verdict
+}
+
+test "a share is warned about from 80% of the limit up to the limit itself, and then refused" {
+  expect verdict(breed(11, 85), champion) == :allow
+  expect verdict(breed(12, 84), champion) == :warn
+  expect verdict(breed(16, 80), champion) == :warn
+  expect verdict(breed(16, 79), champion) == :refuse
+}
+
+test "a son who has no litters is refused, and his father is named" {
+  expect assess(breed(20, 76), ten_percent, son, bitch).findings
+      is [Finding { dog, concern: :share(share), verdict: :refuse }]
+    and dog == champion
+    and share.exact_text() == "11/100"
+}
+
+test "an overused dog blocks close descendants, but not distant ones or other lines" {
+  counts = breed(60, 40)
+  expect verdict(counts, grandson) == :refuse
+  expect verdict(counts, great_grandson) == :warn
+  expect verdict(counts, outsider) == :allow
+}
+
+test "a breed's only sire is refused, though his share can't rise any further" {
+  expect verdict(breed(50, 0), champion) == :refuse
+}
+
+test "below min_births, a first litter is allowed and a distant one doesn't dilute a share" {
+  caps = Limits { ..ten_percent, min_births: 100 }
+  expect verdict(breed(0, 0), outsider, caps) == :allow
+  expect verdict(breed(20, 0), great_grandson, caps) == :refuse
+}
+
+test "each limit on litters counts the requested one, and only binds the sire" {
+  counts = breed(1, 1_000)
+  (limit, expected) = each((3, Verdict.allow), (2, Verdict.warn), (1, Verdict.refuse))
+  caps = each(
+    Limits { ..ten_percent, max_recent_litters: limit },
+    Limits { ..ten_percent, max_lifetime_litters: limit },
+  )
+  expect verdict(counts, champion, caps) == expected
+  expect verdict(counts, son, caps) != :refuse
+}
