@@ -1,8 +1,10 @@
 // The breed as it stands at one moment. No share is ever stored: each request takes a new census,
-// so nothing has to be updated when a parent is corrected or a birth stops being recent.
+// so nothing has to be updated when a parent is corrected, a birth stops being recent or an
+// approval expires.
 import time
 import ./dogs { Dog }
 import ./limits { Limits }
+import ./matings
 import ./pedigree { Litter, Parents, Pedigree }
 import ./state { State }
 import ./tally { Tally }
@@ -34,6 +36,13 @@ pub fn Census.new(state: State, now: Moment) -> Census {
   for (born, parents), size in litter_sizes {
     all.push(Litter { parents, size })
     if state.limits.is_recent(born, time.date(now)) { recent.push(Litter { parents, size }) }
+  }
+
+  for mating in matings.open_at(state.matings, now) {
+    parents = parents_at(positions, mating.sire, mating.dam)
+    expected = Litter { parents, size: mating.expected_puppies }
+    all.push(expected)
+    recent.push(expected)
   }
 
   Census {

@@ -129,10 +129,13 @@ fn check_puppies(book: Studbook, id: Str, dog: Dog) {
 }
 
 fn check_parent(found: Dog?, sex: Sex, puppy: Dog) {
-  parent =
-    found else fail error.bad_request("a parent isn't in the studbook", code: "unknown_parent")
+  parent = found else fail unknown_parent()
   if parent.sex != sex { fail wrong_sex() }
   if parent.born >= puppy.born { fail parent_not_older() }
+}
+
+pub fn unknown_parent() -> error.Error {
+  error.bad_request("a parent isn't in the studbook", code: "unknown_parent")
 }
 
 pub fn wrong_sex() -> error.Error {

@@ -12,6 +12,7 @@ import server/saved_state
 import ./accounts
 import ./dog_routes
 import ./limit_routes
+import ./mating_routes
 import ./share_routes
 import ./state { database, registrar_role }
 
@@ -19,6 +20,7 @@ fn add_routes(edit router: http.Router<Text>) {
   accounts.add_routes(edit router)
   dog_routes.add_routes(edit router)
   limit_routes.add_routes(edit router)
+  mating_routes.add_routes(edit router)
   share_routes.add_routes(edit router)
   router.health("/healthz", () => true)
 }

@@ -3,7 +3,7 @@ import json
 import server/access_test { Customer }
 import server/request_search
 import server/scenarios
-import ./society { add_dog, log_in, member_id, sign_up, with_server }
+import ./society { add_dog, ask, log_in, member_id, sign_up, with_server }
 
 with scenarios
 
@@ -15,6 +15,8 @@ fn set_up_breeder(name: Str) -> Customer {
   puppy = add_dog(registrar, "Pup", :male, "2025-01-01", sire, dam)
   details = json.object().put("sire", sire).put("dam", dam).put("owner", owner).finish()
   _ = registrar.patch("/dogs/{puppy}", details)
+  _ = breeder.get("/trial-mating?sire={sire}&dam={dam}")
+  _ = ask(breeder, sire, dam)
   Customer {
     people: [breeder],
     staff: [registrar],
@@ -24,7 +26,11 @@ fn set_up_breeder(name: Str) -> Customer {
 
 test "each route admits only those who may use it" {
   set_time_limit(5m)
-  access_test.run(with_server, set_up_breeder, [:shared("/dogs/*"), :shared("/shares/*")])
+  access_test.run(with_server, set_up_breeder, [
+    :shared("/dogs/*"),
+    :shared("/shares/*"),
+    :shared("/trial-mating"),
+  ])
 }
 
 test "no sequence of requests breaks a rule" (seed: request_search.Seed) {

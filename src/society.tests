@@ -51,3 +51,7 @@ pub fn set_limits(registrar: TestClient, patch: Str) {
 pub fn share_of(member: TestClient, dog: Str) -> Text {
   member.get("/shares/{dog}").text_at("share.exact")
 }
+
+pub fn ask(breeder: TestClient, sire: Str, dam: Str) -> Reply {
+  breeder.post("/matings", json.object().put("sire", sire).put("dam", dam).finish())
+}

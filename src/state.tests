@@ -2,6 +2,7 @@
 // would notice if a rule were weakened or removed.
 import time
 import ./dogs { Dog, Sex }
+import ./matings { Mating }
 
 fn dog(sex: Sex, year: Int) -> Dog {
   Dog { name: "Dog", sex, born: time.Date.of(year, 1, 1) else panic("that's a date") }
@@ -11,6 +12,7 @@ fn dog(sex: Sex, year: Int) -> Dog {
 fn is_allowed(member: Str, make_edit: fn(edit State)) -> Bool {
   var before = State {}
   before.dogs.insert("rex", dog(:male, 2010))
+  before.dogs.insert("fly", Dog { ..dog(:female, 2010), owner: "ann" })
 
   role = if member == "registrar" { registrar_role } else { 0 }
   var after = copy before, tx = saved_state.fake_tx(member, Moment.epoch(), role)
@@ -27,4 +29,25 @@ test "only the registrar corrects a dog" {
 test "only the registrar sets limits" {
   expect is_allowed("registrar", state => state.limits.max_recent_litters = 99)
   expect not is_allowed("ann", state => state.limits.max_recent_litters = 99)
+}
+
+fn add_mating(edit state: State, id: Str) {
+  now = Moment.epoch()
+  state.matings.put(id, Mating {
+    sire: "rex",
+    dam: "fly",
+    approved_at: now,
+    expires_at: now + 24h,
+    expected_puppies: 6,
+  })
+}
+
+test "only the registrar or the dam's owner records a mating" {
+  member = each("registrar", "ann", "bo")
+  expect is_allowed(member, state => add_mating(edit state, "new")) == (member != "bo")
+}
+
+test "a dam has at most 1,000 matings" {
+  expect is_allowed("ann", state => for i in 0..1_000 { add_mating(edit state, "{i}") })
+  expect not is_allowed("ann", state => for i in 0..1_001 { add_mating(edit state, "{i}") })
 }

@@ -1,0 +1,59 @@
+// What a breeder is told about a proposed mating.
+import json { Json }
+import ./assessment { Finding, Verdict }
+import ./breeding { Proposal }
+import ./census { Census }
+import ./share_routes { Share }
+
+pub type Limit = share | recent_litters | lifetime_litters
+
+pub data Reason {
+  verdict: Verdict,
+  limit: Limit,
+  dog: Text,
+  name: Text,
+  message: Text,
+  litters_after: Int? = none,
+  share_now: Share? = none,
+  share_after: Share? = none,
+}
+
+pub data Decision is Json { verdict: Verdict, reasons: List<Reason> }
+
+pub fn Decision.new(proposal: Proposal) -> Decision {
+  var findings = copy proposal.outcome.findings
+  findings.sort_with(is_graver)
+  Decision {
+    verdict: proposal.outcome.verdict,
+    reasons: findings.map(finding => explain(proposal.breed, finding)),
+  }
+}
+
+// Refusals come before warnings, and within each the sire's litters and then the largest shares.
+fn is_graver(a: Finding, b: Finding) -> Bool {
+  if a.verdict != b.verdict { return a.verdict is :refuse }
+  :share(other) = b.concern else return false
+  if a.concern is :share(share) { share.exceeds(other) } else { true }
+}
+
+fn explain(breed: Census, finding: Finding) -> Reason {
+  (entry, caps) = (breed.entries[finding.dog], breed.limits)
+  (verdict, dog, name) = (finding.verdict, entry.id, entry.dog.name)
+  match finding.concern {
+    :recent_litters(count) => {
+      message = "{name} would have {count.with_noun("recent litter", "recent litters")}, and the limit is {caps.max_recent_litters}."
+      Reason { verdict, limit: :recent_litters, dog, name, message, litters_after: count }
+    }
+    :lifetime_litters(count) => {
+      message = "{name} would have {count.with_noun("litter", "litters")} in all, and the limit is {caps.max_lifetime_litters}."
+      Reason { verdict, limit: :lifetime_litters, dog, name, message, litters_after: count }
+    }
+    :share(after) => {
+      share_now = Share(breed.tally.share(finding.dog, caps.min_births))
+      percent = after.percent().text().without_trailing_zeros()
+      most = caps.max_share_percent.text().without_trailing_zeros()
+      message = "{name} would have {percent}% of recent births, and the limit is {most}%."
+      Reason { verdict, limit: :share, dog, name, message, share_now, share_after: Share(after) }
+    }
+  }
+}

@@ -1,0 +1,74 @@
+// The breeders' routes.
+import error
+import format { Flat }
+import json { Json }
+import server/http { Created, Request, Response, SignedIn }
+import server/verbs { Verbs }
+import ./access { Member }
+import ./breeding
+import ./decision { Decision }
+import ./dogs
+import ./matings { Mating, Status }
+import ./paging { Page }
+import ./state { database }
+
+pub fn add_routes(edit router: http.Router<Text>) {
+  router.read("GET /trial-mating", try_out)
+  router.write("POST /matings", request_mating)
+  router.read("GET /matings", list)
+  router.read("GET /matings/:id", show)
+}
+
+data Pair is http.Query { sire: Text, dam: Text }
+
+data MatingReply is Json { id: Text, status: Status, mating: Flat<Mating> }
+
+fn MatingReply.new(id: Str, mating: Mating, now: Moment) -> MatingReply {
+  MatingReply { id, status: mating.status(now), mating: Flat(mating) }
+}
+
+fn try_out(_: SignedIn<Text>, request: Request, pair: Pair) -> Decision {
+  now = Clock.now()
+  database.read(request, state => Decision(breeding.propose(state, pair.sire, pair.dam, now)))
+}
+
+data NewMating is Json { sire: Text, dam: Text }
+data Approval is Json { decision: Flat<Decision>, mating: MatingReply }
+
+data Refusal is Json {
+  error: Text = "over_limit",
+  message: Text = "the mating would go over a limit",
+  decision: Flat<Decision>,
+}
+
+// The verdict is reached in the change that saves it, so two breeders can't both get the last
+// litter that a limit has room for.
+fn request_mating(caller: SignedIn<Text>, request: Request, pair: NewMating) -> Response {
+  database.write(request, caller, (state, tx) => {
+    if not state.dogs.has(pair.dam) { fail dogs.unknown_parent() }
+    if not Member { id: tx.user_id, role: tx.role }.may_act_for(state, pair.dam) {
+      fail error.forbidden("only the dam's owner or the registrar may ask", code: "not_owner")
+    }
+
+    id = tx.new_id()
+    decision = Flat(Decision(breeding.request(edit state, id, pair.sire, pair.dam, tx.now)))
+    mating = state.matings.get(id) else return http.json(409, json.encode(Refusal { decision }))
+    Created(Approval { decision, mating: MatingReply(id, mating, tx.now) }).respond()
+  })
+}
+
+fn list(caller: SignedIn<Text>, request: Request, wanted: paging.Wanted) -> Page<MatingReply> {
+  (member, now) = (Member { id: caller.id, role: caller.role }, Clock.now())
+  database.read(request, state => {
+    page = state.matings.all().reversed().page(wanted.from, wanted.limit, (id, mating) => {
+      if member.may_act_for(state, mating.dam) { MatingReply(id, mating, now) } else { none }
+    })
+
+    Page { items: page.items, next: page.next }
+  })
+}
+
+fn show(caller: SignedIn<Text>, id: Str) -> MatingReply {
+  member = Member { id: caller.id, role: caller.role }
+  MatingReply(id, member.find_mating(database.state(), id), Clock.now())
+}

@@ -1,0 +1,111 @@
+import tasks
+import server/scenarios { TestClient, day, wait }
+import ./society {
+  add_dog, ask, field, log_in, member_id, set_limits, share_of, sign_up, with_server,
+}
+
+with scenarios
+
+fn add_dam(registrar: TestClient) -> Text { add_dog(registrar, "Fly", :female, "2020-01-01") }
+
+test "open matings use up a stud's litters until they expire" {
+  with_server(() => {
+    registrar = log_in("registrar")
+    set_limits(registrar, `{"max_recent_litters":2,"approval_days":2}`)
+    rex = add_dog(registrar, "Rex", :male, "2020-01-01")
+    (fly, gem, ivy) = (add_dam(registrar), add_dam(registrar), add_dam(registrar))
+
+    first = ask(registrar, rex, fly)
+    expect first.status() == 201 and first.text_at("verdict") == "allow"
+    expect share_of(registrar, rex) == "3/100"
+
+    wait(day)
+    second = ask(registrar, rex, gem)
+    expect second.status() == 201 and second.text_at("verdict") == "warn"
+
+    wait(day - 1m)
+    third = ask(registrar, rex, ivy)
+    expect third.status() == 409 and third.text_at("verdict") == "refuse"
+    expect third.text_at("reasons.0.message")
+      == "Rex would have 3 recent litters, and the limit is 2."
+    expect registrar.get("/matings").int_at("items.size") == 2
+
+    wait(1m)
+    expect registrar.get("/matings/{first.text_at("mating.id")}").text_at("status") == "expired"
+    expect share_of(registrar, rex) == "3/100"
+    expect ask(registrar, rex, fly).status() == 201
+  })
+}
+
+test "a trial names the overused ancestors, the worst first, and reserves nothing" {
+  with_server(() => {
+    registrar = log_in("registrar")
+    set_limits(registrar, `{"max_share_percent":3.5}`)
+    champion = add_dog(registrar, "Champion", :male, "2010-01-01")
+    daughter = add_dog(registrar, "Daughter", :female, "2015-01-01", sire: champion)
+    son = add_dog(registrar, "Son", :male, "2018-01-01", champion, daughter)
+
+    trial = sign_up("ann").get("/trial-mating?sire={son}&dam={daughter}")
+    expect trial.status() == 200 and trial.text_at("verdict") == "refuse"
+
+    // Each of six puppies owes 3/4 to the daughter and 5/8 to the champion, out of 100 births.
+    expect trial.text_at("reasons.0.dog") == daughter
+    expect trial.text_at("reasons.0.share_after.exact") == "9/200"
+    expect trial.text_at("reasons.1.dog") == champion
+    expect trial.text_at("reasons.1.share_after.exact") == "3/80"
+    expect trial.text_at("reasons.1.message")
+      == "Champion would have 3.75% of recent births, and the limit is 3.5%."
+    expect trial.int_at("reasons.size") == 3 and trial.text_at("reasons.2.verdict") == "warn"
+
+    outcross = registrar.get("/trial-mating?sire={son}&dam={add_dam(registrar)}")
+    expect outcross.text_at("verdict") == "warn" and share_of(registrar, son) == "0"
+  })
+}
+
+test "when breeders ask at once, only as many are approved as a limit has room for" {
+  limit = each(`{"max_lifetime_litters":2}`, `{"max_share_percent":6}`)
+  with_server(() => {
+    registrar = log_in("registrar")
+    set_limits(registrar, limit)
+    rex = add_dog(registrar, "Rex", :male, "2020-01-01")
+    breeders = ["ann", "bo", "cy"].map(name => sign_up(name))
+    dams = breeders.map(breeder => {
+      add_dog(registrar, "Fly", :female, "2020-01-01", owner: member_id(registrar, breeder.name))
+    })
+
+    statuses =
+      simulate(only: [], () => tasks.map_index(3, i => ask(breeders[i], rex, dams[i]).status()))
+    expect statuses.sorted() == [201, 201, 409]
+  })
+}
+
+test "a dam's matings belong to whoever owns her" {
+  with_server(() => {
+    (registrar, ann, bo) = (log_in("registrar"), sign_up("ann"), sign_up("bo"))
+    rex = add_dog(registrar, "Rex", :male, "2020-01-01", owner: member_id(registrar, "bo"))
+    fly = add_dog(registrar, "Fly", :female, "2020-01-01", owner: member_id(registrar, "ann"))
+    expect ask(bo, rex, fly).status() == 403
+
+    path = "/matings/{ask(ann, rex, fly).text_at("mating.id")}"
+    expect ann.get(path).text_at("status") == "open" and bo.get(path).status() == 404
+    expect ann.get("/matings").int_at("items.size") == 1
+    expect bo.get("/matings").int_at("items.size") == 0
+
+    _ = registrar.patch("/dogs/{fly}", field("owner", member_id(registrar, "bo")))
+    expect ann.get(path).status() == 404 and bo.get(path).status() == 200
+  })
+}
+
+test "a mating needs a male and a female that can breed, and a dam who is free" {
+  with_server(() => {
+    registrar = log_in("registrar")
+    (rex, fly) = (add_dog(registrar, "Rex", :male, "2020-01-01"), add_dam(registrar))
+    expect ask(registrar, rex, rex).text_at("error") == "wrong_sex"
+    expect ask(registrar, "nobody", fly).text_at("error") == "unknown_parent"
+    expect ask(registrar, rex, fly).status() == 201
+    expect ask(registrar, rex, fly).text_at("error") == "open_mating"
+
+    _ = registrar.patch("/dogs/{rex}", `{"can_breed":false}`)
+    expect ask(registrar, rex, add_dam(registrar)).text_at("error") == "cannot_breed"
+  })
+}
