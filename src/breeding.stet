@@ -1,8 +1,13 @@
-// Requesting a mating.
+// Requesting a mating, and reporting its litter.
 import error
+import json { Json }
+import time
+import server/saved_state { Tx }
+import ./access { Member }
 import ./assessment { Assessment }
 import ./census { Census }
-import ./dogs { Sex }
+import ./dogs { Dog, Name, Sex }
+import ./limits { max_litter_size }
 import ./matings { Mating }
 import ./state { State }
 
@@ -46,4 +51,66 @@ pub fn request(edit state: State, id: Str, sire: Str, dam: Str, now: Moment) -> 
   }
 
   proposal
+}
+
+pub data Puppy { name: Name, sex: Sex }
+pub type Puppies = List<Puppy> where it.size <= max_litter_size
+
+// A mating that came to nothing is reported with no puppies, and needs no date.
+pub data Report { born: time.Date? = none, puppies: Puppies }
+pub Report is Json
+
+// Closes the mating and registers its puppies, which count in its place. Returns their ids.
+pub fn report(edit state: State, edit tx: Tx, id: Str, litter: Report) -> List<Text> {
+  claim if dogs.is_sound(old state.dogs) { dogs.is_sound(state.dogs) }
+
+  member = Member { id: tx.user_id, role: tx.role }
+  mating = member.find_mating(state, id)
+  match mating.status(tx.now) {
+    :open => {}
+    :reported => fail error.conflict("this mating has been reported", code: "already_reported")
+    // Its place may have gone to another mating. But puppies that were born still have to count.
+    :expired => if not member.is_registrar() {
+      fail error.conflict("only the registrar can report an expired mating", code: "expired")
+    }
+  }
+
+  var ids = List<Text>()
+  for puppy in newborn(state, mating, litter) {
+    invariant if dogs.is_sound(old state.dogs) { dogs.is_sound(state.dogs) }
+
+    puppy_id = tx.new_id()
+    if state.dogs.has(puppy_id) { panic("a new id isn't in use") }
+    dogs.enter(edit state.dogs, puppy_id, puppy, time.date(tx.now))
+    ids.push(puppy_id)
+  }
+
+  state.matings.put(id, Mating { ..mating, reported_puppies: litter.puppies.size })
+  ids
+}
+
+fn newborn(state: State, mating: Mating, litter: Report) -> List<Dog> {
+  if litter.puppies.is_empty() { return [] }
+
+  // An earlier date could keep the litter out of the recent births.
+  born = error.check_field("born", litter.born, "is needed if there are puppies")
+  if born < time.date(mating.approved_at) {
+    fail error.bad_request("a litter can't be born before its approval", code: "born_too_early")
+  }
+
+  if state.dogs.all_with_key(it => it.dam, mating.dam).values().any(puppy => puppy.born == born) {
+    fail error.conflict("the dam already has a litter born on that day", code: "litter_exists")
+  }
+
+  dam = state.dogs.get(mating.dam) else panic("a mated dog stays in the studbook")
+  litter.puppies.map(puppy => {
+    Dog {
+      name: puppy.name,
+      sex: puppy.sex,
+      born,
+      sire: mating.sire,
+      dam: mating.dam,
+      owner: dam.owner,
+    }
+  })
 }

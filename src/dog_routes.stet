@@ -8,6 +8,7 @@ import server/http { Created, Request, Response, SignedIn, Staff }
 import server/saved_state { Tx }
 import server/verbs { Verbs }
 import ./dogs { Dog }
+import ./matings
 import ./paging { Page, PageSize }
 import ./state { State, database }
 
@@ -57,6 +58,13 @@ fn correct(registrar: Staff<Text>, request: Request, id: Str, patch: http.Patch<
 fn save(edit state: State, tx: Tx, id: Str, dog: Dog) {
   if dog.owner is some(owner) and tx.members.get(owner) is none {
     fail error.bad_request("the owner isn't a member", code: "unknown_owner")
+  }
+
+  // Otherwise the litter would count twice, as a birth and as an open mating.
+  if dog.dam is some(dam)
+      and matings.open_for(state.matings, dam, tx.now) is some(mating)
+      and dog.born > time.date(mating.approved_at) {
+    fail error.conflict("report this puppy in its dam's open mating", code: "open_mating")
   }
 
   dogs.enter(edit state.dogs, id, dog, time.date(tx.now))

@@ -3,7 +3,7 @@ import json
 import server/access_test { Customer }
 import server/request_search
 import server/scenarios
-import ./society { add_dog, ask, log_in, member_id, sign_up, with_server }
+import ./society { add_dog, ask, log_in, member_id, report, sign_up, with_server }
 
 with scenarios
 
@@ -16,6 +16,7 @@ fn set_up_breeder(name: Str) -> Customer {
   details = json.object().put("sire", sire).put("dam", dam).put("owner", owner).finish()
   _ = registrar.patch("/dogs/{puppy}", details)
   _ = breeder.get("/trial-mating?sire={sire}&dam={dam}")
+  _ = report(breeder, ask(breeder, sire, dam).text_at("mating.id"), "2027-03-01", 2)
   _ = ask(breeder, sire, dam)
   Customer {
     people: [breeder],

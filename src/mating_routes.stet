@@ -17,6 +17,7 @@ pub fn add_routes(edit router: http.Router<Text>) {
   router.write("POST /matings", request_mating)
   router.read("GET /matings", list)
   router.read("GET /matings/:id", show)
+  router.write("POST /matings/:id/litter", report_litter)
 }
 
 data Pair is http.Query { sire: Text, dam: Text }
@@ -71,4 +72,17 @@ fn list(caller: SignedIn<Text>, request: Request, wanted: paging.Wanted) -> Page
 fn show(caller: SignedIn<Text>, id: Str) -> MatingReply {
   member = Member { id: caller.id, role: caller.role }
   MatingReply(id, member.find_mating(database.state(), id), Clock.now())
+}
+
+data Reported is Json { puppies: List<Text> }
+
+fn report_litter(
+  caller: SignedIn<Text>,
+  request: Request,
+  id: Str,
+  litter: breeding.Report,
+) -> Response {
+  database.write(request, caller, (state, tx) => {
+    Created(Reported { puppies: breeding.report(edit state, edit tx, id, litter) }).respond()
+  })
 }

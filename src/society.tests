@@ -4,6 +4,7 @@ import json
 import time
 import server/members
 import server/scenarios { Reply, TestClient, anonymous, as_user }
+import ./breeding { Puppy, Report }
 import ./dogs { Dog, Sex }
 import ./main as service
 
@@ -54,4 +55,13 @@ pub fn share_of(member: TestClient, dog: Str) -> Text {
 
 pub fn ask(breeder: TestClient, sire: Str, dam: Str) -> Reply {
   breeder.post("/matings", json.object().put("sire", sire).put("dam", dam).finish())
+}
+
+pub fn report(breeder: TestClient, mating: Str, born: Str, size: Size) -> Reply {
+  litter = Report {
+    born: date(born),
+    puppies: List.filled(size, Puppy { name: "Pup", sex: :male }),
+  }
+
+  breeder.post("/matings/{mating}/litter", json.encode(litter))
 }

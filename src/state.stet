@@ -45,6 +45,11 @@ pub State is saved_state.Stored {
       tx.keeps_rule("only the registrar or the dam's owner records a mating", only_for_own_dam)
     proved require kept_own_dam
 
+    report_is_final =
+      approvals.all_old_rows(before.matings, mating => mating.reported_puppies is none)
+    kept_reports = tx.keeps_rule("a mating is reported only once", report_is_final)
+    proved require kept_reports
+
     within_quota = approvals.all_new_values(
       before.matings,
       mating => mating.dam,

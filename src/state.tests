@@ -13,6 +13,8 @@ fn is_allowed(member: Str, make_edit: fn(edit State)) -> Bool {
   var before = State {}
   before.dogs.insert("rex", dog(:male, 2010))
   before.dogs.insert("fly", Dog { ..dog(:female, 2010), owner: "ann" })
+  add_mating(edit before, "reported")
+  _ = before.matings.update("reported", mating => { mating.reported_puppies = 0 })
 
   role = if member == "registrar" { registrar_role } else { 0 }
   var after = copy before, tx = saved_state.fake_tx(member, Moment.epoch(), role)
@@ -47,7 +49,11 @@ test "only the registrar or the dam's owner records a mating" {
   expect is_allowed(member, state => add_mating(edit state, "new")) == (member != "bo")
 }
 
-test "a dam has at most 1,000 matings" {
-  expect is_allowed("ann", state => for i in 0..1_000 { add_mating(edit state, "{i}") })
-  expect not is_allowed("ann", state => for i in 0..1_001 { add_mating(edit state, "{i}") })
+test "a dam has at most 1,000 matings, counting the one that Fly starts with" {
+  expect is_allowed("ann", state => for i in 1..1_000 { add_mating(edit state, "{i}") })
+  expect not is_allowed("ann", state => for i in 1..1_001 { add_mating(edit state, "{i}") })
+}
+
+test "a mating is reported only once" {
+  expect not is_allowed("registrar", state => add_mating(edit state, "reported"))
 }

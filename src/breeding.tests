@@ -1,0 +1,93 @@
+import tasks
+import server/scenarios { TestClient, day, wait }
+import ./society { add_dog, ask, log_in, member_id, set_limits, share_of, sign_up, with_server }
+
+with scenarios
+
+data Kennel { registrar: TestClient, ann: TestClient, rex: Text, fly: Text, mating: Text }
+
+// Ann owns Fly, and has been approved to mate her to Rex within three days.
+fn approved_kennel() -> Kennel {
+  (registrar, ann) = (log_in("registrar"), sign_up("ann"))
+  set_limits(registrar, `{"approval_days":3}`)
+  rex = add_dog(registrar, "Rex", :male, "2020-01-01")
+  fly = add_dog(registrar, "Fly", :female, "2020-01-01", owner: member_id(registrar, "ann"))
+  Kennel { registrar, ann, rex, fly, mating: ask(ann, rex, fly).text_at("mating.id") }
+}
+
+test "a reported litter counts in its approval's place, whatever its size" {
+  (size, share) = each((0, "0"), (2, "1/100"), (50, "1/4"))
+  with_server(() => {
+    Kennel { ann, rex, mating, .. } = approved_kennel()
+    expect society.report(sign_up("bo"), mating, "2027-03-01", size).status() == 404
+    expect society.report(ann, mating, "2027-03-01", size).int_at("puppies.size") == size
+    expect society.report(ann, mating, "2027-03-01", 1).text_at("error") == "already_reported"
+    expect share_of(ann, rex) == share
+    expect ann.get("/shares/{rex}").int_at("lifetime_litters") == min(size, 1)
+
+    wait(3 * day)
+    expect ann.get("/matings/{mating}").text_at("status") == "reported"
+    expect share_of(ann, rex) == share
+  })
+}
+
+test "a puppy gets the mating's parents and its dam's owner, and can't breed yet" {
+  with_server(() => {
+    Kennel { registrar, ann, rex, fly, mating } = approved_kennel()
+    id = society.report(registrar, mating, "2027-03-01", 1).text_at("puppies.0")
+    puppy = ann.get("/dogs/{id}")
+    expect puppy.text_at("sire") == rex and puppy.text_at("dam") == fly
+    expect puppy.text_at("owner") == member_id(registrar, "ann")
+    expect puppy.json_at("can_breed") == "false"
+  })
+}
+
+test "a litter can't be hidden by an early date, or by the date of the dam's last one" {
+  with_server(() => {
+    Kennel { ann, rex, fly, mating, .. } = approved_kennel()
+    undated = `{"puppies":[{"name":"Pup","sex":"male"}]}`
+    expect ann.post("/matings/{mating}/litter", undated).text_at("field") == "born"
+    expect society.report(ann, mating, "2027-02-28", 1).text_at("error") == "born_too_early"
+    expect society.report(ann, mating, "2027-03-02", 1).text_at("error") == "born_in_future"
+    expect society.report(ann, mating, "2027-03-01", 1).status() == 201
+
+    again = ask(ann, rex, fly).text_at("mating.id")
+    expect society.report(ann, again, "2027-03-01", 1).text_at("error") == "litter_exists"
+  })
+}
+
+test "only the registrar reports an expired mating, and then its puppies count" {
+  with_server(() => {
+    Kennel { registrar, ann, rex, mating, .. } = approved_kennel()
+    wait(3 * day)
+    expect society.report(ann, mating, "2027-03-02", 2).text_at("error") == "expired"
+    expect share_of(ann, rex) == "0"
+    expect society.report(registrar, mating, "2027-03-02", 2).status() == 201
+    expect share_of(ann, rex) == "1/100"
+  })
+}
+
+test "an open mating's puppy can't also be registered by hand" {
+  with_server(() => {
+    Kennel { registrar, fly, .. } = approved_kennel()
+    wait(day)
+    puppy = Dog { name: "Pup", sex: :male, born: society.date("2027-03-02"), dam: fly }
+    expect registrar.post("/dogs", json.encode(puppy)).text_at("error") == "open_mating"
+  })
+}
+
+test "whatever fails while two people report a litter, it counts exactly once" {
+  with_server(() => {
+    Kennel { registrar, ann, rex, mating, .. } = approved_kennel()
+    replies = simulate(() => {
+      tasks.map([ann, registrar], member => society.report(member, mating, "2027-03-01", 2))
+    })
+
+    is_reported = ann.get("/matings/{mating}").text_at("status") == "reported"
+    expect replies.count(reply => reply.end is :status(201)) <= if is_reported { 1 } else { 0 }
+    expect share_of(ann, rex) == if is_reported { "1/100" } else { "3/100" }
+
+    _ = society.report(ann, mating, "2027-03-01", 2)
+    expect ann.get("/dogs?name=pup").int_at("items.size") == 2
+  })
+}
