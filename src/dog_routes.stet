@@ -19,6 +19,8 @@ pub fn add_routes(edit router: http.Router<Text>) {
   router.read("GET /dogs/:id", show)
 
   router.write("PATCH /dogs/:id", correct)
+  router.write("PATCH /dogs/:id/litter", correct_litter)
+  router.write("DELETE /dogs/:id", remove)
 }
 
 data DogReply is Json { id: Text, dog: Flat<Dog> }
@@ -52,6 +54,47 @@ fn correct(registrar: Staff<Text>, request: Request, id: Str, patch: http.Patch<
     dog = patch.applied_to(error.found(state.dogs.get(id)))
     save(edit state, tx, id, dog)
     http.json_of(200, DogReply { id, dog: Flat(dog) })
+  })
+}
+
+data Birth is Json { born: time.Date, sire: Text?, dam: Text? }
+data Corrected is Json { puppies: List<Text> }
+
+fn correct_litter(
+  registrar: Staff<Text>,
+  request: Request,
+  id: Str,
+  patch: http.Patch<Birth>,
+) -> Response {
+  database.write(request, registrar, (state, tx) => {
+    dog = error.found(state.dogs.get(id))
+    birth = patch.applied_to(Birth { born: dog.born, sire: dog.sire, dam: dog.dam })
+    puppies = dogs.litter_of(state.dogs, id, dog)
+    set_births(edit state, tx, puppies, birth)
+    http.json_of(200, Corrected { puppies })
+  })
+}
+
+fn set_births(edit state: State, tx: Tx, ids: [Text], birth: Birth) {
+  claim if dogs.is_sound(old state.dogs) { dogs.is_sound(state.dogs) }
+
+  for id in ids {
+    invariant if dogs.is_sound(old state.dogs) { dogs.is_sound(state.dogs) }
+
+    puppy = state.dogs.get(id) else panic("a littermate is in the studbook")
+    save(edit state, tx, id, Dog { ..puppy, born: birth.born, sire: birth.sire, dam: birth.dam })
+  }
+}
+
+fn remove(registrar: Staff<Text>, request: Request, id: Str) -> Response {
+  database.write(request, registrar, (state, _) => {
+    if not state.dogs.has(id) { fail error.not_found() }
+    if state.matings.count_by(it => it.parent, id) > 0 {
+      fail error.conflict("this dog has a mating on record", code: "has_matings")
+    }
+
+    dogs.remove(edit state.dogs, id)
+    http.empty(204)
   })
 }
 

@@ -1,5 +1,5 @@
 import server/scenarios { anonymous, kill, start }
-import ./society { add_dog, field, log_in, member_id, sign_up, with_server }
+import ./society { add_dog, ask, field, log_in, member_id, report, share_of, sign_up, with_server }
 
 with scenarios
 
@@ -87,5 +87,39 @@ test "dogs are found by the start of their names, a page at a time" {
     second = registrar.get("/dogs?name=R&limit=1&from={first.text_at("next")}")
     expect first.text_at("items.0.name") == "rex" and second.text_at("items.0.name") == "Rover"
     expect second.json_at("next") == "null"
+  })
+}
+
+test "correcting a litter's sire moves the whole litter, and no other" {
+  with_server(() => {
+    registrar = log_in("registrar")
+    ace = add_dog(registrar, "Ace", :male, "2018-01-01")
+    bob = add_dog(registrar, "Bob", :male, "2018-01-01")
+    puppies = ["Fly", "Gem"].map(name => {
+      mating = ask(registrar, ace, add_dog(registrar, name, :female, "2018-01-01"))
+      report(registrar, mating.text_at("mating.id"), "2027-03-01", 4).text_at("puppies.0")
+    })
+
+    corrected = registrar.patch("/dogs/{puppies[0]}/litter", field("sire", bob))
+    expect corrected.int_at("puppies.size") == 4
+    expect share_of(registrar, ace) == "1/50" and share_of(registrar, bob) == "1/50"
+    expect registrar.get("/shares/{ace}").int_at("recent_litters") == 1
+
+    founder = registrar.patch("/dogs/{ace}/litter", field("born", "2017-01-01"))
+    expect founder.int_at("puppies.size") == 1
+  })
+}
+
+test "a dog that was entered by mistake can be removed, unless it has puppies or matings" {
+  with_server(() => {
+    registrar = log_in("registrar")
+    ace = add_dog(registrar, "Ace", :male, "2018-01-01")
+    pup = add_dog(registrar, "Pup", :male, "2026-01-01", sire: ace)
+    expect registrar.delete("/dogs/{ace}").text_at("error") == "has_puppies"
+    expect registrar.delete("/dogs/{pup}").status() == 204 and share_of(registrar, ace) == "0"
+    expect registrar.delete("/dogs/{pup}").status() == 404
+
+    _ = ask(registrar, ace, add_dog(registrar, "Fly", :female, "2018-01-01"))
+    expect registrar.delete("/dogs/{ace}").text_at("error") == "has_matings"
   })
 }

@@ -134,6 +134,37 @@ fn check_parent(found: Dog?, sex: Sex, puppy: Dog) {
   if parent.born >= puppy.born { fail parent_not_older() }
 }
 
+// Removes a dog that was entered by mistake.
+pub fn remove(edit book: Studbook, id: Str) {
+  claim if is_sound(old book) { is_sound(book) }
+
+  sired = book.all_with_key(it => it.sire, id).keys()
+  whelped = book.all_with_key(it => it.dam, id).keys()
+  prove every other: Text {
+    if book.row(other) is some(puppy) and puppy.sire == some(id) { sired.has(other) }
+  }
+
+  prove every other: Text {
+    if book.row(other) is some(puppy) and puppy.dam == some(id) { whelped.has(other) }
+  }
+
+  if not sired.is_empty() or not whelped.is_empty() {
+    fail error.conflict("this dog is another's parent", code: "has_puppies")
+  }
+
+  book.remove(id)
+}
+
+// Returns the ids of a dog and its littermates. One whose parents are both unknown is alone, since
+// unrelated founders may share an estimated birthday.
+pub fn litter_of(book: Studbook, id: Str, dog: Dog) -> List<Text> {
+  if dog.sire is none and dog.dam is none { return [id] }
+
+  book.all_with_key(it => it.born, dog.born).to_list().filter_map(((other_id, other)) => {
+    if other.sire == dog.sire and other.dam == dog.dam { some(copy other_id) } else { none }
+  })
+}
+
 pub fn unknown_parent() -> error.Error {
   error.bad_request("a parent isn't in the studbook", code: "unknown_parent")
 }

@@ -15,13 +15,18 @@ fn set_up_breeder(name: Str) -> Customer {
   puppy = add_dog(registrar, "Pup", :male, "2025-01-01", sire, dam)
   details = json.object().put("sire", sire).put("dam", dam).put("owner", owner).finish()
   _ = registrar.patch("/dogs/{puppy}", details)
+  parents = json.object().put("sire", sire).put("dam", dam).finish()
+  _ = registrar.patch("/dogs/{puppy}/litter", parents)
+  typo = registrar.post("/dogs", `{"name":"Rx","sex":"male","born":"2020-01-01","can_breed":false}`)
+  _ = registrar.delete("/dogs/{typo.text_at("id")}")
+
   _ = breeder.get("/trial-mating?sire={sire}&dam={dam}")
   _ = report(breeder, ask(breeder, sire, dam).text_at("mating.id"), "2027-03-01", 2)
   _ = ask(breeder, sire, dam)
   Customer {
     people: [breeder],
     staff: [registrar],
-    staff_only: ["POST PATCH /dogs/*", "/members", "PATCH /limits"],
+    staff_only: ["POST PATCH DELETE /dogs/*", "/members", "PATCH /limits"],
   }
 }
 
