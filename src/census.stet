@@ -61,3 +61,12 @@ fn parents_at(positions: Map<Text, Size>, sire: Text?, dam: Text?) -> Parents {
 }
 
 pub fn Census.position(self, id: Str) -> Size? { @positions.get(id) }
+
+pub fn Census.breeding_males(self) -> List<Size> {
+  var males = List<Size>()
+  for position, entry in @entries {
+    if entry.dog.sex is :male and entry.dog.can_breed { males.push(position) }
+  }
+
+  males
+}

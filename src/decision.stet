@@ -3,7 +3,9 @@ import json { Json }
 import ./assessment { Finding, Verdict }
 import ./breeding { Proposal }
 import ./census { Census }
+import ./fraction { FourPlaces }
 import ./share_routes { Share }
+import ./suggestions
 
 pub type Limit = share | recent_litters | lifetime_litters
 
@@ -18,15 +20,32 @@ pub data Reason {
   share_after: Share? = none,
 }
 
-pub data Decision is Json { verdict: Verdict, reasons: List<Reason> }
+pub data OtherSire { id: Text, name: Text, verdict: Verdict, representation: FourPlaces }
+pub data Decision is Json { verdict: Verdict, reasons: List<Reason>, suggestions: List<OtherSire> }
 
-pub fn Decision.new(proposal: Proposal) -> Decision {
+pub fn Decision.new(proposal: Proposal, others: List<OtherSire>) -> Decision {
   var findings = copy proposal.outcome.findings
   findings.sort_with(is_graver)
   Decision {
     verdict: proposal.outcome.verdict,
     reasons: findings.map(finding => explain(proposal.breed, finding)),
+    suggestions: others,
   }
+}
+
+pub fn other_sires(proposal: Proposal) -> List<OtherSire> {
+  Proposal { breed, sire, dam, outcome } = proposal
+  to_beat = if outcome.verdict is :refuse { none } else { some(sire) }
+  suggestions.suggest(breed.tally, breed.limits, breed.breeding_males(), dam, to_beat)
+    .map(found => {
+      entry = breed.entries[found.male]
+      OtherSire {
+        id: entry.id,
+        name: entry.dog.name,
+        verdict: found.verdict,
+        representation: found.representation.percent(),
+      }
+    })
 }
 
 // Refusals come before warnings, and within each the sire's litters and then the largest shares.

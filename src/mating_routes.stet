@@ -6,7 +6,7 @@ import server/http { Created, Request, Response, SignedIn }
 import server/verbs { Verbs }
 import ./access { Member }
 import ./breeding
-import ./decision { Decision }
+import ./decision { Decision, other_sires }
 import ./dogs
 import ./matings { Mating, Status }
 import ./paging { Page }
@@ -30,7 +30,10 @@ fn MatingReply.new(id: Str, mating: Mating, now: Moment) -> MatingReply {
 
 fn try_out(_: SignedIn<Text>, request: Request, pair: Pair) -> Decision {
   now = Clock.now()
-  database.read(request, state => Decision(breeding.propose(state, pair.sire, pair.dam, now)))
+  database.read(request, state => {
+    proposal = breeding.propose(state, pair.sire, pair.dam, now)
+    Decision(proposal, other_sires(proposal))
+  })
 }
 
 data NewMating is Json { sire: Text, dam: Text }
@@ -43,8 +46,15 @@ data Refusal is Json {
 }
 
 // The verdict is reached in the change that saves it, so two breeders can't both get the last
-// litter that a limit has room for.
+// litter that a limit has room for. Suggestions are only advice, so they're found first, where the
+// search doesn't hold up other writers.
 fn request_mating(caller: SignedIn<Text>, request: Request, pair: NewMating) -> Response {
+  now = Clock.now()
+  others = database.read(request, state => {
+    // The write refuses a bad pair itself, unless this repeats a request that it has answered.
+    other_sires(breeding.propose(state, pair.sire, pair.dam, now)) catch _ { [] }
+  })
+
   database.write(request, caller, (state, tx) => {
     if not state.dogs.has(pair.dam) { fail dogs.unknown_parent() }
     if not Member { id: tx.user_id, role: tx.role }.may_act_for(state, pair.dam) {
@@ -52,7 +62,8 @@ fn request_mating(caller: SignedIn<Text>, request: Request, pair: NewMating) -> 
     }
 
     id = tx.new_id()
-    decision = Flat(Decision(breeding.request(edit state, id, pair.sire, pair.dam, tx.now)))
+    proposal = breeding.request(edit state, id, pair.sire, pair.dam, tx.now)
+    decision = Flat(Decision(proposal, others))
     mating = state.matings.get(id) else return http.json(409, json.encode(Refusal { decision }))
     Created(Approval { decision, mating: MatingReply(id, mating, tx.now) }).respond()
   })

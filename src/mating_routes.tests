@@ -109,3 +109,13 @@ test "a mating needs a male and a female that can breed, and a dam who is free" 
     expect ask(registrar, rex, add_dam(registrar)).text_at("error") == "cannot_breed"
   })
 }
+
+test "a request that's repeated under its idempotency key gets the same approval" {
+  with_server(() => {
+    registrar = log_in("registrar")
+    (rex, fly) = (add_dog(registrar, "Rex", :male, "2020-01-01"), add_dam(registrar))
+    client = registrar.with_header("idempotency-key", "once")
+    (first, second) = (ask(client, rex, fly), ask(client, rex, fly))
+    expect second.status() == 201 and second.body == first.body
+  })
+}

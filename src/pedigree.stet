@@ -95,12 +95,8 @@ fn Pedigree.pass_upward(self, own: [Nat]) -> List<Nat> {
 
     invariant every dog in at..own.size { 2 * credits[dog].value() == doubled[dog].value() }
 
-    if doubled[at].is_odd() {
-      panic("a birth has enough parts to be halved along every line")
-    }
-
     spec earlier = credits
-    credits[at] = doubled[at].shr(1)
+    credits[at] = half(doubled[at])
     prove every dog in 0..own.size {
       offspring_credit(@parents, credits, dog, at + 1)
         == offspring_credit(@parents, earlier, dog, at + 1)
@@ -131,4 +127,26 @@ fn add_to_both(edit totals: List<Nat>, parents: Parents, amount: Nat) {
   if amount.is_zero() { return }
   if parents.sire is some(sire) { totals[sire] = totals[sire].add(amount) }
   if parents.dam is some(dam) { totals[dam] = totals[dam].add(amount) }
+}
+
+// Returns, for each dog, its own amount plus half of each parent's, a quarter of each
+// grandparent's and so on. The results are multiplied by `parts_per_birth`, to keep them whole.
+pub fn Pedigree.pass_downward(self, amounts: [Nat]) -> List<Nat> {
+  var totals = List<Nat>()
+  for dog, parents in @parents {
+    var total = amounts[dog].mul(@parts_per_birth)
+    if parents.sire is some(sire) { total = total.add(half(totals[sire])) }
+    if parents.dam is some(dam) { total = total.add(half(totals[dam])) }
+    totals.push(total)
+  }
+
+  totals
+}
+
+pub fn half(parts: Nat) -> Nat {
+  if parts.is_odd() {
+    panic("a birth has enough parts to be halved along every line")
+  }
+
+  parts.shr(1)
 }

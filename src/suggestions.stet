@@ -1,0 +1,60 @@
+// Other males that a dam could go to.
+import big { Nat }
+import ./assessment { Verdict }
+import ./fraction { Fraction, whole }
+import ./limits { Limits }
+import ./tally { Tally }
+import ./pedigree
+
+const max_suggestions = 5
+
+// A male's `representation` is his own share, plus half of each parent's, a quarter of each
+// grandparent's and so on. So a champion's unused son doesn't pass for a rare line.
+pub data Suggestion { male: Size, verdict: Verdict, representation: Fraction }
+
+// Returns the least represented of `males` whose mating with the dam wouldn't be refused. If
+// there's a sire `to_beat`, they're all less represented than he is.
+pub fn suggest(
+  counts: Tally,
+  caps: Limits,
+  males: [Size],
+  dam: Size,
+  to_beat: Size?,
+) -> List<Suggestion> {
+  parts = counts.tree.parts_per_birth
+  scores = counts.tree.pass_downward(counts.credits)
+  var ranked = males.filter(male => {
+    not assessment.has_refusal(assessment.litter_findings(counts, caps, male))
+      and (if to_beat is some(sire) { scores[male].compare(scores[sire]) < 0 } else { true })
+  })
+
+  // The best come last, and among equals that's the youngest.
+  ranked.sort_with((a, b) => scores[a].compare(scores[b]) > 0)
+
+  all_parts = parts.mul(parts).mul(whole(max(counts.births, caps.min_births)))
+  var chosen = List<Suggestion>()
+  while chosen.size < max_suggestions {
+    male = ranked.pop() else break
+    outcome = assessment.assess(counts, caps, male, dam)
+    if outcome.findings.first_where(finding => finding.verdict is :refuse) is some(refusal) {
+      drop_blocked(edit ranked, counts, caps, dam, refusal.dog)
+    } else {
+      representation = Fraction { numerator: scores[male], denominator: all_parts }
+      chosen.push(Suggestion { male, verdict: outcome.verdict, representation })
+    }
+  }
+
+  chosen
+}
+
+// An ancestor who blocks one male tends to block hundreds. This finds them all in one pass over
+// the pedigree, where assessing them would take a pass each.
+fn drop_blocked(edit males: List<Size>, counts: Tally, caps: Limits, dam: Size, ancestor: Size) {
+  var only_ancestor = List.filled(counts.credits.size, Nat.zero())
+  only_ancestor[ancestor] = whole(caps.expected_litter_size)
+  inherited = counts.tree.pass_downward(only_ancestor)
+  males.retain(male => {
+    added = pedigree.half(inherited[male].add(inherited[dam]))
+    assessment.share_verdict(counts, caps, ancestor, added) != :refuse
+  })
+}

@@ -1,0 +1,50 @@
+import server/scenarios { Reply }
+import ./society { add_dog, ask, log_in, set_limits, with_server }
+
+with scenarios
+
+fn names(reply: Reply) -> List<Text> {
+  List.filled_by(reply.int_at("suggestions.size"), i => reply.text_at("suggestions.{i}.name"))
+}
+
+test "a refusal suggests eligible males, from the least represented line up" {
+  with_server(() => {
+    registrar = log_in("registrar")
+    set_limits(registrar, `{"max_share_percent":4,"max_lifetime_litters":2}`)
+    champion = add_dog(registrar, "Champion", :male, "2010-01-01")
+    son = add_dog(registrar, "Son", :male, "2015-01-01", sire: champion)
+    _ = add_dog(registrar, "Grandson", :male, "2020-01-01", sire: son)
+    outsider = add_dog(registrar, "Outsider", :male, "2019-01-01")
+    retired = add_dog(registrar, "Retired", :male, "2010-01-01")
+    _ = registrar.patch("/dogs/{retired}", `{"can_breed":false}`)
+    used_up = add_dog(registrar, "Used up", :male, "2010-01-01")
+    gem = add_dog(registrar, "Gem", :female, "2019-01-01", sire: used_up)
+    fly = add_dog(registrar, "Fly", :female, "2020-01-01", sire: used_up)
+    expect ask(registrar, champion, gem).status() == 201
+
+    refused = ask(registrar, son, fly)
+    expect refused.status() == 409 and refused.text_at("reasons.0.name") == "Champion"
+    expect names(refused) == ["Outsider", "Grandson"]
+    expect refused.json_at("suggestions.1.representation") == "0.7500"
+
+    // A breeder who already has an acceptable sire is only pointed to rarer lines.
+    expect names(registrar.get("/trial-mating?sire={outsider}&dam={fly}")).is_empty()
+    warned = ask(registrar, refused.text_at("suggestions.1.id"), fly)
+    expect warned.text_at("verdict") == "warn" and names(warned) == ["Outsider"]
+  })
+}
+
+test "at most five are suggested, and none if the dam's own line is overused" {
+  with_server(() => {
+    registrar = log_in("registrar")
+    set_limits(registrar, `{"max_share_percent":4}`)
+    males = List.filled_by(7, i => add_dog(registrar, "Male {i}", :male, "2010-01-01"))
+    daughter = add_dog(registrar, "Daughter", :female, "2020-01-01", sire: males[0])
+    dams = ["Fly", "Gem"].map(name => add_dog(registrar, name, :female, "2020-01-01"))
+
+    expect ask(registrar, males[0], dams[0]).status() == 201
+    expect names(ask(registrar, males[0], dams[1])).size == 5
+    refused = ask(registrar, males[1], daughter)
+    expect refused.status() == 409 and names(refused).is_empty()
+  })
+}
