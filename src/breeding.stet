@@ -75,8 +75,10 @@ pub fn report(edit state: State, edit tx: Tx, id: Str, litter: Report) -> List<T
     }
   }
 
+  state.matings.put(id, Mating { ..mating, reported_puppies: litter.puppies.size })
+
   var ids = List<Text>()
-  for puppy in newborn(state, mating, litter) {
+  for puppy in newborn(state, mating, litter, tx.now) {
     invariant if dogs.is_sound(old state.dogs) { dogs.is_sound(state.dogs) }
 
     puppy_id = tx.new_id()
@@ -85,11 +87,10 @@ pub fn report(edit state: State, edit tx: Tx, id: Str, litter: Report) -> List<T
     ids.push(puppy_id)
   }
 
-  state.matings.put(id, Mating { ..mating, reported_puppies: litter.puppies.size })
   ids
 }
 
-fn newborn(state: State, mating: Mating, litter: Report) -> List<Dog> {
+fn newborn(state: State, mating: Mating, litter: Report, now: Moment) -> List<Dog> {
   if litter.puppies.is_empty() { return [] }
 
   // An earlier date could keep the litter out of the recent births.
@@ -98,6 +99,7 @@ fn newborn(state: State, mating: Mating, litter: Report) -> List<Dog> {
     fail error.bad_request("a litter can't be born before its approval", code: "born_too_early")
   }
 
+  matings.check_not_expected(state.matings, mating.dam, born, now)
   if state.dogs.all_with_key(it => it.dam, mating.dam).values().any(puppy => puppy.born == born) {
     fail error.conflict("the dam already has a litter born on that day", code: "litter_exists")
   }

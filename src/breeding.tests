@@ -76,6 +76,18 @@ test "an open mating's puppy can't also be registered by hand" {
   })
 }
 
+test "once an expired mating is renewed, its litter is reported in the new one" {
+  with_server(() => {
+    Kennel { registrar, ann, rex, fly, mating } = approved_kennel()
+    wait(3 * day)
+    renewed = ask(ann, rex, fly).text_at("mating.id")
+    wait(day)
+    expect society.report(registrar, mating, "2027-03-05", 2).text_at("error") == "open_mating"
+    expect society.report(ann, renewed, "2027-03-05", 2).status() == 201
+    expect share_of(ann, rex) == "1/100"
+  })
+}
+
 test "whatever fails while two people report a litter, it counts exactly once" {
   with_server(() => {
     Kennel { registrar, ann, rex, mating, .. } = approved_kennel()

@@ -7,6 +7,9 @@ import ./fraction { FourPlaces }
 import ./share_routes { Share }
 import ./suggestions
 
+// A tight limit on a deep pedigree can find thousands of overused ancestors.
+const max_reasons = 50
+
 pub type Limit = share | recent_litters | lifetime_litters
 
 pub data Reason {
@@ -21,14 +24,22 @@ pub data Reason {
 }
 
 pub data OtherSire { id: Text, name: Text, verdict: Verdict, representation: FourPlaces }
-pub data Decision is Json { verdict: Verdict, reasons: List<Reason>, suggestions: List<OtherSire> }
+
+pub data Decision is Json {
+  verdict: Verdict,
+  reasons: List<Reason>,
+  reasons_left_out: Int,
+  suggestions: List<OtherSire>,
+}
 
 pub fn Decision.new(proposal: Proposal, others: List<OtherSire>) -> Decision {
   var findings = copy proposal.outcome.findings
   findings.sort_with(is_graver)
+  gravest = findings.first_items(max_reasons)
   Decision {
     verdict: proposal.outcome.verdict,
-    reasons: findings.map(finding => explain(proposal.breed, finding)),
+    reasons: gravest.map(finding => explain(proposal.breed, finding)),
+    reasons_left_out: findings.size - gravest.size,
     suggestions: others,
   }
 }

@@ -103,11 +103,8 @@ fn save(edit state: State, tx: Tx, id: Str, dog: Dog) {
     fail error.bad_request("the owner isn't a member", code: "unknown_owner")
   }
 
-  // Otherwise the litter would count twice, as a birth and as an open mating.
-  if dog.dam is some(dam)
-      and matings.open_for(state.matings, dam, tx.now) is some(mating)
-      and dog.born > time.date(mating.approved_at) {
-    fail error.conflict("report this puppy in its dam's open mating", code: "open_mating")
+  if dog.dam is some(dam) {
+    matings.check_not_expected(state.matings, dam, dog.born, tx.now)
   }
 
   dogs.enter(edit state.dogs, id, dog, time.date(tx.now))

@@ -20,9 +20,13 @@ fn add_routes(edit router: http.Router<Text>) {
   accounts.add_routes(edit router)
   dog_routes.add_routes(edit router)
   limit_routes.add_routes(edit router)
-  mating_routes.add_routes(edit router)
-  share_routes.add_routes(edit router)
   router.health("/healthz", () => true)
+
+  // These take a census, which for a full studbook needs about all of the usual 250 ms.
+  router.with(http.Options { cpu: 5s }, group => {
+    mating_routes.add_routes(edit group)
+    share_routes.add_routes(edit group)
+  })
 }
 
 fn sign_in(request: http.SignInRequest) -> auth.SignIn<Text> {

@@ -1,5 +1,7 @@
 // Approved matings. A refused request isn't kept.
+import error
 import json { Json }
+import time
 import server/store
 import ./limits { LitterSize }
 
@@ -47,4 +49,11 @@ pub fn open_at(table: Matings, now: Moment) -> List<Mating> {
 pub fn open_for(table: Matings, dam: Str, now: Moment) -> Mating? {
   hers = table.all_with_key(it => it.parent, dam).values()
   hers.first_where(mating => mating.status(now) is :open)
+}
+
+// Refuses a birth that the dam's open mating already stands for, since it would count twice.
+pub fn check_not_expected(table: Matings, dam: Str, born: time.Date, now: Moment) {
+  if open_for(table, dam, now) is some(mating) and born > time.date(mating.approved_at) {
+    fail error.conflict("report this birth in the dam's open mating", code: "open_mating")
+  }
 }

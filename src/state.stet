@@ -11,6 +11,9 @@ pub const registrar_role = 1
 // This only keeps one breeder from filling the server.
 const max_matings_per_dam = 1_000
 
+// Each decision reads the whole studbook. test/run.stet tries one of this size.
+const max_dogs = 100_000
+
 pub type State {
   pub dogs: Studbook = store.Table(),
   pub matings: Matings = store.Table(),
@@ -59,6 +62,12 @@ pub State is saved_state.Stored {
       "a dam's matings are within their quota",
       within_quota,
       message: "This dam has too many matings on record.",
+    )
+
+    tx.guard_rule(
+      "the studbook is within its quota",
+      book.size() <= max_dogs,
+      message: "The studbook is full.",
     )
 
     if not tx.skips_proof {

@@ -1,20 +1,28 @@
-// Runs the built server on real sockets and files.
+// Runs the built server on real sockets and files, with the largest studbook that it allows. Every
+// dog can breed and descends from most of the earlier ones, which is the slowest case.
 import exec
 import json { Json }
 import settings
+import tasks
+import time
 import unix
 import web
 
 data Login is Json { name: Text, password: Text }
 data Joined is Json { token: Text }
-data Dog is Json { id: Text, name: Text }
+data Saved is Json { id: Text }
+data Pair is Json { sire: Text, dam: Text }
+data Dog is Json { name: Text, sex: Text, born: Text, sire: Text?, dam: Text?, can_breed: Bool }
+
+const generations = 50
+const dogs_per_generation = 2_000
+const largest_litter = 50
 
 // Starts the server, and waits until it says that it's ready.
 fn start() -> exec.Child {
   program = settings.program("PROGRAM") else panic("PROGRAM isn't set")
   options = exec.Start {
     output: :pipe,
-    error: :inherit,
     overrides: exec.any_environment(),
     settings: [
       exec.EnvVar { name: "REGISTRAR_NAME", value: "registrar" },
@@ -27,18 +35,76 @@ fn start() -> exec.Child {
   server
 }
 
+// Males are at the even positions.
+fn add_generation(api: web.Client, year: Int, size: Int, parents: [Text]) -> List<Text> {
+  tasks.map_index(size, max_tasks: 64, i => {
+    dog = Dog {
+      name: "Dog {i} of {year}",
+      sex: if i % 2 == 0 { "male" } else { "female" },
+      born: "{year}-01-01",
+      sire: copy parents.get(i * 37 % 997 * 2),
+      dam: copy parents.get(i * 61 % 991 * 2 + 1),
+      can_breed: true,
+    }
+
+    api.post_json<Saved>("/dogs", json.encode(dog)).id
+  })
+}
+
+// Makes a call, prints how long it took, and returns the body of its reply.
+fn call(api: web.Client, method: Str, path: Url, body: Str, status: Int) -> List<u8> {
+  started = Clock.monotonic()
+  request = web.Request {
+    method,
+    body: if body.is_empty() { :empty } else { :bytes("application/json", body.bytes) },
+  }
+
+  :response(reply) = api.send(path, request) else panic("the server didn't answer")
+  Console.print(
+    "{method} {Str(path)}: {reply.status}, {reply.body.size} bytes in {Clock.monotonic() - started}"
+  )
+  if reply.status != status { panic("that's the wrong status") }
+  reply.body
+}
+
 fn main() {
   url = settings.url("URL") else panic("URL isn't set")
   var api = web.Client { site: web.site(url) }, server = start()
   login = Login { name: "registrar", password: "a long password" }
   token = api.post_json<Joined>("/login", json.encode(login)).token
   api.auth = web.bearer_from_secret(copy token, url)
-  rex = api.post_json<Dog>("/dogs", `{"name":"Rex","sex":"male","born":"2020-05-01"}`)
 
-  // The dog is really on the disk.
+  var youngest = List<Text>()
+  this_year = time.date(Clock.now()).year
+  for age in reverse 1..=generations {
+    // This leaves room for one more litter.
+    size = dogs_per_generation - if age == 1 { largest_litter } else { 0 }
+    youngest = add_generation(api, this_year - age, size, youngest)
+  }
+
+  pair = json.encode(Pair { sire: youngest[0], dam: youngest[1] })
+  _ = call(api, "GET", "/dogs?limit=200", "", 200)
+  _ = call(api, "GET", "/shares?limit=200", "", 200)
+  _ = call(api, "GET", "/trial-mating?sire={youngest[0]}&dam={youngest[1]}", "", 200)
+
+  // With this limit, thousands of ancestors are overused and no male is eligible.
+  _ = call(api, "PATCH", "/limits", `{"max_share_percent":0.01,"recent_days":36500}`, 200)
+  refusal = json.parse(call(api, "POST", "/matings", pair, 409))
+  if refusal.at("reasons_left_out").int() < 1_000 { panic("too few ancestors are overused") }
+
+  _ = call(api, "PATCH", "/limits", `{"max_share_percent":10}`, 200)
+  mating = json.parse(call(api, "POST", "/matings", pair, 201)).at("mating").at("id").text()
+  puppy = json.object().put("name", "🐕".repeat(200)).put("sex", "male").finish()
+  puppies = List.filled(largest_litter, puppy).join(",")
+  litter = "\{\"born\":\"{time.date(Clock.now())}\",\"puppies\":[{puppies}]}"
+  _ = call(api, "POST", "/matings/{mating}/litter", litter, 201)
+  _ = call(api, "POST", "/dogs", `{"name":"One too many","sex":"male","born":"2020-01-01"}`, 409)
+
+  // It's all really on the disk.
+  share = call(api, "GET", "/shares/{youngest[0]}", "", 200)
   _ = exec.stop(server, :kill, 0s)
   server = start()
-  if api.get_json<Dog>("/dogs/{rex.id}") != rex { panic("the dog is lost") }
+  if call(api, "GET", "/shares/{youngest[0]}", "", 200) != share { panic("a share has changed") }
 
   // On Windows, :term is a kill.
   stopped = exec.stop(server, :term, 10s)
