@@ -16,3 +16,18 @@
 5. No dog is its own ancestor.
 6. Only the registrar changes pedigrees and limits, and only the registrar or a dam's owner requests her matings and reports her litters.
 7. A suggested male is one whose mating with that dam would be approved.
+
+## Other rules
+- Every dog needs a date of birth, later than its parents' and no later than today in UTC. Where it isn't known, the registrar estimates it.
+- Every registered dog is a birth, including an import or one whose parents are unknown.
+- A sire's puppies that have the same birthday and the same dam, or no known dam, are one litter. So a litter that has two sires counts for each.
+- Reaching a limit exactly is allowed.
+- Litters and corrections are facts, so they're recorded even if they put a dog over a limit. Neither they nor new limits withdraw an approval, or change its expiry or expected size.
+- Both dogs need `can_breed` when a mating is requested. The sire's owner isn't asked.
+- A reported puppy belongs to its dam's owner, and can't breed until the registrar says so.
+- A litter can't be born before the day of its approval, or on a day when the dam already has puppies.
+- Only the registrar can report an expired mating.
+- While a dam has an open mating, her puppies born after the day of its approval can only be entered by reporting it.
+- A mating keeps the sire and dam that were approved, even if its puppies' parents are corrected. It belongs to whoever owns the dam now.
+- Anyone may join and read pedigrees, shares and limits. An account can't be deleted, or its password changed.
+- The quotas are 100,000 dogs, 1,000 matings for one dam, 50 puppies in a report and 200 characters in a name.

@@ -1,3 +1,84 @@
 # Popular Sire Limits
 
-An HTTP service that caps how much one stud dog may contribute to a rare breed. SPEC.md describes it.
+An HTTP service that caps how much one stud dog may contribute to a rare breed. The registrar keeps the pedigrees and sets the limits. Breeders request matings and later report the litters. The service allows, warns or refuses, names the overused ancestors, and suggests eligible males from less represented lines.
+
+A dog's **share** is its credit for recent births divided by their number. It's credited with half of each puppy, a quarter of each grandpuppy and so on, added up over every line. An approved mating counts as a litter of the expected size until it's reported or expires.
+
+## Running it
+
+    stet build
+    REGISTRAR_NAME=registrar REGISTRAR_PASSWORD='a long password' tmp/main
+
+It listens on `HOST`:`PORT` (127.0.0.1:8080), and keeps its data in the folder `DATA` (data). In another shell:
+
+```sh
+api() { curl -s "127.0.0.1:8080$2" -X "$1" -H "Authorization: Bearer $token" ${3:+--json} ${3:+"$3"}; }
+pick() { sed "s/.*\"$1\":\"\([^\"]*\)\".*/\1/"; }
+dog() { api POST /dogs "{\"can_breed\":true,$1}" | pick id; }
+
+token=$(curl -s 127.0.0.1:8080/login --json '{"name":"registrar","password":"a long password"}' | pick token)
+api PATCH /limits '{"max_share_percent":4}'
+champ=$(dog '"name":"Champ","sex":"male","born":"2015-04-01"')
+son=$(dog '"name":"Junior","sex":"male","born":"2019-04-01","sire":"'$champ'"')
+otto=$(dog '"name":"Otto","sex":"male","born":"2019-06-01"')
+fly=$(dog '"name":"Fly","sex":"female","born":"2021-02-01"')
+gem=$(dog '"name":"Gem","sex":"female","born":"2021-03-01"')
+
+mating=$(api POST /matings '{"sire":"'$champ'","dam":"'$fly'"}' | pick id)
+
+# Refused: "Champ would have 4.5% of recent births, and the limit is 4%." Otto is suggested.
+api POST /matings '{"sire":"'$son'","dam":"'$gem'"}'
+
+# Only one puppy is born, so Champ's share falls from 3/100 to 1/200.
+api POST /matings/$mating/litter '{"born":"'$(date -u +%F)'","puppies":[{"name":"Pip","sex":"male"}]}'
+api GET /shares/$champ
+```
+
+## Routes
+
+| Route | Who | What |
+|-|-|-|
+| `POST /join`, `POST /login` | anyone | Takes `name` and `password`, and returns the member's `id` and a bearer `token` |
+| `POST /logout` | members | Ends the session |
+| `GET /members` | registrar | Lists the members |
+| `POST /dogs` | registrar | Takes `name`, `sex` and `born`, and optionally `sire`, `dam`, `owner` (a member's id) and `can_breed` (false if left out) |
+| `GET /dogs?name=`, `GET /dogs/:id` | members | Lists dogs by the start of their names, or shows one |
+| `PATCH /dogs/:id` | registrar | Corrects any field. A null parent is an unknown one |
+| `PATCH /dogs/:id/litter` | registrar | Corrects `sire`, `dam` or `born` for the dog and its littermates |
+| `DELETE /dogs/:id` | registrar | Removes a dog that has no puppies or matings |
+| `GET /limits`, `PATCH /limits` | members, registrar | Shows or sets the limits below |
+| `GET /shares?limit=`, `GET /shares/:id` | members | Shows the most used dogs, or one dog's share and litters |
+| `GET /trial-mating?sire=&dam=` | members | Returns a decision, and reserves nothing |
+| `POST /matings` | dam's owner, registrar | Takes `sire` and `dam`. Returns a decision: 201 with the `mating`, or 409 `over_limit` |
+| `GET /matings`, `GET /matings/:id` | dam's owner, registrar | Shows matings, which are `open`, `reported` or `expired` |
+| `POST /matings/:id/litter` | dam's owner, registrar | Takes `born` and `puppies`, each with a `name` and `sex`, and registers them. `{"puppies":[]}` closes a mating that came to nothing |
+| `GET /healthz` | anyone | Says that the service is up |
+
+A list has `items` and `next`, which is the following page's `?from=`. An error has a code in `error`, and a `message`. A decision has:
+- `verdict`: `allow`, `warn` or `refuse`. A warning still approves the mating.
+- `reasons`: each names a dog and the limit that it would be near or over, gravest first. There are at most 50, and `reasons_left_out` counts the rest.
+- `suggestions`: up to five males that wouldn't be refused for this dam, lowest `representation` first. That's a male's own share in percent, plus half of each parent's, a quarter of each grandparent's and so on. Unless the mating is refused, only males below the requested sire are listed.
+
+| Limit | Default | Meaning |
+|-|-|-|
+| `max_share_percent` | 10 | Any one dog's share of recent births, to two decimal places |
+| `max_recent_litters`, `max_lifetime_litters` | 5, 10 | Litters that one male may sire |
+| `recent_days` | 1825 | How many days a birth is recent for, counting its own |
+| `warn_at_percent_of_limit` | 80 | How near a limit a warning starts |
+| `min_births` | 100 | Shares are taken of at least this many births |
+| `expected_litter_size` | 6 | How many births an open mating counts as |
+| `approval_days` | 120 | How long a breeder has to report the litter |
+
+NOTES.md has the finer rules, and the questions that the spec left open.
+
+## What's proved and what's tested
+
+The proofs take the store library's word for what it does. **Proved:**
+- No route can make a dog its own ancestor, or leave it with a parent that's missing, of the wrong sex or no older than it is.
+- For a given pedigree and litters, each dog's credit is exactly half of its own puppies plus half of each of its offspring's credit, and the litters are counted correctly by sire.
+- For those counts, the verdict is a refusal exactly when the sire has used up a limit on litters, or an ancestor would end over the share limit and the litter either raises his share or itself owes him more than the limit. So no other verdict takes a dog from within the share limit to over it, and a dog who has no part in the litter never causes a refusal. A refused request saves no mating.
+- Only the registrar corrects or removes a dog, or changes the limits. Only the registrar or the dam's owner records a mating or its report, and a reported mating never changes again.
+
+**Checked on every call:** that halving a credit leaves no remainder, and the quotas.
+
+**Only tested:** finding the pedigree, the recent litters and the open matings in the stored data, and so what a correction, a report or an expiry does to a share; warnings; suggestions; and what the replies say. Those are compared with a slow model that follows each line of descent separately. Also only tested are who may register a dog or see a mating, requests that race, crashes and disk faults during a report, and a full studbook of 100,000 dogs in 50 generations, where a request for a mating takes under a second.
