@@ -74,9 +74,6 @@ fn share_findings(counts: Tally, caps: Limits, added: [Nat]) -> List<Finding> {
 
   var findings = List<Finding>()
   for dog, credit in added {
-    invariant has_refusal(findings)
-      == any done in 0..dog { overuses(counts, caps, done, added[done].value()) }
-
     verdict = share_verdict(counts, caps, dog, credit)
     if verdict != :allow {
       findings.push(Finding {
@@ -94,7 +91,6 @@ fn share_findings(counts: Tally, caps: Limits, added: [Nat]) -> List<Finding> {
 pub fn share_verdict(counts: Tally, caps: Limits, dog: Size, added: Nat) -> Verdict {
   claim (result == :refuse) == overuses(counts, caps, dog, added.value())
 
-  proof only_ancestors_are_overused(counts, caps, dog)
   if added.is_zero() { return :allow }
 
   after = share_after(counts, caps, dog, added)

@@ -79,8 +79,6 @@ pub fn report(edit state: State, edit tx: Tx, id: Str, litter: Report) -> List<T
 
   var ids = List<Text>()
   for puppy in newborn(state, mating, litter, tx.now) {
-    invariant if dogs.is_sound(old state.dogs) { dogs.is_sound(state.dogs) }
-
     puppy_id = tx.new_id()
     if state.dogs.has(puppy_id) { panic("a new id isn't in use") }
     dogs.enter(edit state.dogs, puppy_id, puppy, time.date(tx.now))

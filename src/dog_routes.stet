@@ -79,8 +79,6 @@ fn set_births(edit state: State, tx: Tx, ids: [Text], birth: Birth) {
   claim if dogs.is_sound(old state.dogs) { dogs.is_sound(state.dogs) }
 
   for id in ids {
-    invariant if dogs.is_sound(old state.dogs) { dogs.is_sound(state.dogs) }
-
     puppy = state.dogs.get(id) else panic("a littermate is in the studbook")
     save(edit state, tx, id, Dog { ..puppy, born: birth.born, sire: birth.sire, dam: birth.dam })
   }

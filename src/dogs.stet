@@ -111,13 +111,6 @@ fn check_puppies(book: Studbook, id: Str, dog: Dog) {
 
   sired = book.all_with_key(it => it.sire, id).keys()
   whelped = book.all_with_key(it => it.dam, id).keys()
-  prove every other: Text {
-    if book.row(other) is some(puppy) and puppy.sire == some(id) { sired.has(other) }
-  }
-
-  prove every other: Text {
-    if book.row(other) is some(puppy) and puppy.dam == some(id) { whelped.has(other) }
-  }
 
   is_wrong_sex = if dog.sex is :male { not whelped.is_empty() } else { not sired.is_empty() }
   if is_wrong_sex { fail wrong_sex() }
@@ -142,10 +135,6 @@ pub fn remove(edit book: Studbook, id: Str) {
   whelped = book.all_with_key(it => it.dam, id).keys()
   prove every other: Text {
     if book.row(other) is some(puppy) and puppy.sire == some(id) { sired.has(other) }
-  }
-
-  prove every other: Text {
-    if book.row(other) is some(puppy) and puppy.dam == some(id) { whelped.has(other) }
   }
 
   if not sired.is_empty() or not whelped.is_empty() {

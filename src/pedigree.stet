@@ -40,7 +40,6 @@ pub fn Pedigree.credits(self, litters: [Litter]) -> List<Nat> {
 
   var own = List.filled(@parents.size, Nat.zero())
   for done, litter in litters {
-    invariant own.size == @parents.size
     invariant every dog in 0..own.size {
       own[dog].value() == parts_in_litters(self, litters[..done], dog)
     }
@@ -88,34 +87,17 @@ fn Pedigree.pass_upward(self, own: [Nat]) -> List<Nat> {
 
   var doubled = copy own, credits = List.filled(own.size, Nat.zero())
   for at in reverse 0..own.size {
-    invariant doubled.size == own.size and credits.size == own.size
     invariant every dog in 0..own.size {
       doubled[dog].value() == own[dog].value() + offspring_credit(@parents, credits, dog, at)
     }
 
     invariant every dog in at..own.size { 2 * credits[dog].value() == doubled[dog].value() }
 
-    spec earlier = credits
     credits[at] = half(doubled[at])
-    prove every dog in 0..own.size {
-      offspring_credit(@parents, credits, dog, at + 1)
-        == offspring_credit(@parents, earlier, dog, at + 1)
-    } by {
-      only_later_credits_count(@parents, credits, earlier, dog, at + 1)
-    }
-
     add_to_both(edit doubled, @parents[at], credits[at])
   }
 
   credits
-}
-
-proof fn only_later_credits_count(parents: [Parents], a: [Nat], b: [Nat], dog: Int, first: Int) {
-  require a.size == b.size, 0 <= first, every i in first..a.size { a[i].value() == b[i].value() }
-  claim offspring_credit(parents, a, dog, first) == offspring_credit(parents, b, dog, first)
-  decreases a.size - first
-
-  if first < a.size { only_later_credits_count(parents, a, b, dog, first + 1) }
 }
 
 fn add_to_both(edit totals: List<Nat>, parents: Parents, amount: Nat) {

@@ -38,9 +38,7 @@ fn count_by_sire(litters: [Litter], dog_count: Size) -> List<Size> {
   claim result.size == dog_count and are_counted(litters, result)
 
   var counts = List<Size>.filled(dog_count, 0)
-  for done, litter in litters {
-    invariant counts.size == dog_count and are_counted(litters[..done], counts)
-
+  for litter in litters {
     if litter.parents.sire is some(sire) { counts[sire] += 1 }
   }
 
