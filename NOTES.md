@@ -29,5 +29,6 @@
 - Only the registrar can report an expired mating.
 - While a dam has an open mating, her puppies born after the day of its approval can only be entered by reporting it.
 - A mating keeps the sire and dam that were approved, even if its puppies' parents are corrected. It belongs to whoever owns the dam now.
+- Until a mating is reported, even an expired one, its sire and dam can't be given another sex, or a birthday after the day of its approval. The registrar closes the mating first.
 - Anyone may join and read pedigrees, shares and limits. An account can't be deleted, or its password changed.
 - The quotas are 100,000 dogs, 1,000 matings for one dam, 50 puppies in a report and 200 characters in a name.

@@ -63,6 +63,9 @@ pub Report is Json
 // Closes the mating and registers its puppies, which count in its place. Returns their ids.
 pub fn report(edit state: State, edit tx: Tx, id: Str, litter: Report) -> List<Text> {
   claim if dogs.is_sound(old state.dogs) { dogs.is_sound(state.dogs) }
+  claim if matings.have_parents(old state.matings, old state.dogs) {
+    matings.have_parents(state.matings, state.dogs)
+  }
 
   member = Member { id: tx.user_id, role: tx.role }
   mating = member.find_mating(state, id)

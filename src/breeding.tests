@@ -88,6 +88,66 @@ test "once an expired mating is renewed, its litter is reported in the new one" 
   })
 }
 
+test "no correction to a sire or a dam stops their litter from being reported" {
+  (is_sire, patch) = each(
+    (true, `{"sex":"female"}`),
+    (false, `{"sex":"male"}`),
+    (true, `{"born":"2027-03-02"}`),
+    (false, `{"born":"2027-03-02"}`),
+  )
+  days = each(1, 3)  // After three, the mating has expired, but the registrar can still report it.
+  with_server(() => {
+    Kennel { registrar, rex, fly, mating, .. } = approved_kennel()
+    wait(days * day)
+    refused = registrar.patch("/dogs/{if is_sire { rex } else { fly }}", patch)
+    expect refused.status() == 409 and refused.text_at("error") == "unreported_mating"
+    expect society.report(registrar, mating, "2027-03-02", 2).status() == 201
+  })
+}
+
+test "a sire can be made female once his mating is closed" {
+  with_server(() => {
+    Kennel { registrar, rex, mating, .. } = approved_kennel()
+    expect society.report(registrar, mating, "2027-03-01", 0).status() == 201
+    expect registrar.patch("/dogs/{rex}", `{"sex":"female"}`).status() == 200
+    expect share_of(registrar, rex) == "0"
+  })
+}
+
+test "an open mating follows other corrections, and outlasts retirement and new limits" {
+  with_server(() => {
+    Kennel { registrar, ann, rex, fly, mating } = approved_kennel()
+    champion = add_dog(registrar, "Champion", :male, "2010-01-01")
+    expect registrar.patch("/dogs/{rex}", society.field("sire", champion)).status() == 200
+    expect share_of(ann, champion) == "3/200"
+
+    approved = ann.get("/matings/{mating}").body
+    expect registrar.patch("/dogs/{rex}", `{"born":"2019-01-01","can_breed":false}`).status() == 200
+    expect registrar.patch("/dogs/{fly}", `{"can_breed":false}`).status() == 200
+    set_limits(registrar, `{"max_recent_litters":0,"expected_litter_size":1,"approval_days":1}`)
+    wait(2 * day)
+    expect ann.get("/matings/{mating}").body == approved and share_of(ann, champion) == "3/200"
+    expect society.report(ann, mating, "2027-03-02", 2).status() == 201
+    expect share_of(ann, champion) == "1/200"
+  })
+}
+
+test "a change of sex that races with a request never leaves a mating with two females" {
+  with_server(() => {
+    registrar = log_in("registrar")
+    rex = add_dog(registrar, "Rex", :male, "2020-01-01")
+    fly = add_dog(registrar, "Fly", :female, "2020-01-01")
+    (asked, corrected) = simulate(only: [], () => {
+      tasks.all(
+        () => ask(registrar, rex, fly).status(),
+        () => registrar.patch("/dogs/{rex}", `{"sex":"female"}`).status(),
+      )
+    })
+
+    expect (asked, corrected) is (201, 409) | (409, 200)
+  })
+}
+
 test "whatever fails while two people report a litter, it counts exactly once" {
   with_server(() => {
     Kennel { registrar, ann, rex, mating, .. } = approved_kennel()

@@ -77,6 +77,9 @@ fn correct_litter(
 
 fn set_births(edit state: State, tx: Tx, ids: [Text], birth: Birth) {
   claim if dogs.is_sound(old state.dogs) { dogs.is_sound(state.dogs) }
+  claim if matings.have_parents(state.matings, old state.dogs) {
+    matings.have_parents(state.matings, state.dogs)
+  }
 
   for id in ids {
     puppy = state.dogs.get(id) else panic("a littermate is in the studbook")
@@ -105,5 +108,6 @@ fn save(edit state: State, tx: Tx, id: Str, dog: Dog) {
     matings.check_not_expected(state.matings, dam, dog.born, tx.now)
   }
 
+  matings.check_correction(state.matings, id, dog)
   dogs.enter(edit state.dogs, id, dog, time.date(tx.now))
 }

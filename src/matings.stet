@@ -3,6 +3,7 @@ import error
 import json { Json }
 import time
 import server/store
+import ./dogs { Dog, Studbook }
 import ./limits { LitterSize }
 
 pub data Mating {
@@ -40,6 +41,17 @@ pub MatingIndexes is store.Indexes<Text, Mating> {
 
 pub type Matings = store.Table<Text, Mating, store.InMemory, MatingIndexes>
 
+// A mating's sire and dam are in the studbook. Until it's reported, they're a male and a female.
+pub spec fn have_parents(table: Matings, book: Studbook) -> Bool {
+  every id: Text {
+    if table.row(id) is some(mating) {
+      book.row(mating.sire) is some(sire)
+        and book.row(mating.dam) is some(dam)
+        and (mating.reported_puppies is not none or (sire.sex == :male and dam.sex == :female))
+    }
+  }
+}
+
 // Returns the matings that count against the limits.
 pub fn open_at(table: Matings, now: Moment) -> List<Mating> {
   unexpired = table.all_by(it => it.expires_at).from(now).values()
@@ -56,4 +68,28 @@ pub fn check_not_expected(table: Matings, dam: Str, born: time.Date, now: Moment
   if open_for(table, dam, now) is some(mating) and born > time.date(mating.approved_at) {
     fail error.conflict("report this birth in the dam's open mating", code: "open_mating")
   }
+}
+
+// Refuses a correction that would leave a dog unable to be the parent of a litter that may still be
+// reported. That includes an expired mating's.
+pub fn check_correction(table: Matings, id: Str, dog: Dog) {
+  claim if succeeds {
+    every key: Text {
+      if table.row(key) is some(mating) { mating.allows(id, dog) }
+    }
+  }
+
+  if table.all_with_key(it => it.parent, id).values().any(mating => not mating.allows(id, dog)) {
+    fail error.conflict(
+      "that sex or birthday doesn't fit one of this dog's matings, so report or close it first",
+      code: "unreported_mating",
+    )
+  }
+}
+
+fn Mating.allows(self, id: Str, dog: Dog) -> Bool {
+  if @reported_puppies is not none or (@sire != id and @dam != id) { return true }
+  (@sire != id or dog.sex is :male)
+    and (@dam != id or dog.sex is :female)
+    and dog.born <= time.date(@approved_at)
 }

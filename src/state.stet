@@ -72,8 +72,13 @@ pub State is saved_state.Stored {
 
     if not tx.skips_proof {
       proved require if dogs.is_sound(before.dogs) { dogs.is_sound(book) }
+      proved require if matings.have_parents(before.matings, before.dogs) {
+        matings.have_parents(approvals, book)
+      }
     }
   }
 }
 
-pub proof fn a_new_studbook_is_sound() { claim dogs.is_sound(State {}.dogs) }
+pub proof fn a_new_studbook_is_sound() {
+  claim dogs.is_sound(State {}.dogs) and matings.have_parents(State {}.matings, State {}.dogs)
+}
