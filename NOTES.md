@@ -1,15 +1,15 @@
 # Notes
 
 ## Open questions about the spec
-- **May an overused ancestor's distant descendants still breed?** Yes, with a warning, if the litter would lower his share and his part in it is itself within the limit. Refusing those would block the matings that bring him back down.
+- **May an overused ancestor's distant descendants still breed?** Yes, with a warning, if his part in the litter is itself within the limit, so that it lowers his share. Refusing those would block the matings that bring him back down. In a breed below `min_births`, his credit for the litter has to be within the limit of just the births that go beyond that number.
 - **Do founders ever stop counting?** No: "and so on" is taken to have no last generation. In a closed breed whose every dog owes 20% to one founder, a limit under 20% refuses every mating, so the registrar should read `GET /shares` before choosing it.
-- **Do approved matings also add to the total of births?** Yes, so one lowers the shares of unrelated dogs until it's reported or expires. To keep breeders from using that, the registrar sets the expected litter size, and a dam has one open approval at a time.
+- **Do approved matings also add to the total of births?** In the shares that are shown, yes. In a verdict, no: they add to their ancestors' credit, but the total is only the registered recent births and the requested litter. Otherwise a breeder could open unrelated matings, get an overused stud approved, and close them again. The cost is that a dog near the limit may be refused until open matings are reported, even where he'd have stayed within it.
 - **Do descendants' litters count toward the limits on litters?** No. They count toward an ancestor's share, and the limits on litters count those that a male sired himself.
 - **Does "any one dog" include females?** Yes for shares. The limits on litters are only for sires.
 - **What about a breed with hardly any recent births?** Its first litter would give each parent 50% and be refused, so shares are taken of at least `min_births`, which the registrar sets.
 
 ## What must always hold
-1. No mating is approved that takes a stud over a limit on litters, or pushes any dog's share of recent births over the limit, even when breeders ask at the same moment.
+1. No mating is approved that takes a stud over a limit on litters, or pushes any dog's share of recent births over the limit, even when breeders ask at the same moment, or other open matings later come to nothing.
 2. An ancestor is credited with exactly a half for each puppy, a quarter for each grandpuppy and so on, added up over every line. Nothing is rounded before a decision.
 3. An approved mating counts until it's reported or expires, and no litter is counted twice.
 4. Once a parent is corrected, every share follows the corrected pedigree.
@@ -22,6 +22,7 @@
 - Every registered dog is a birth, including an import or one whose parents are unknown.
 - A sire's puppies that have the same birthday and the same dam, or no known dam, are one litter. So a litter that has two sires counts for each.
 - Reaching a limit exactly is allowed.
+- A dam has one open mating at a time.
 - Litters and corrections are facts, so they're recorded even if they put a dog over a limit. Neither they nor new limits withdraw an approval, or change its expiry or expected size.
 - Both dogs need `can_breed` when a mating is requested. The sire's owner isn't asked.
 - A reported puppy belongs to its dam's owner, and can't breed until the registrar says so.

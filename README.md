@@ -2,7 +2,7 @@
 
 An HTTP service that caps how much one stud dog may contribute to a rare breed. The registrar keeps the pedigrees and sets the limits. Breeders request matings and later report the litters. The service allows, warns or refuses, names the overused ancestors, and suggests eligible males from less represented lines.
 
-A dog's **share** is its credit for recent births divided by their number. It's credited with half of each puppy, a quarter of each grandpuppy and so on, added up over every line. An approved mating counts as a litter of the expected size until it's reported or expires.
+A dog's **share** is its credit for recent births divided by their number. It's credited with half of each puppy, a quarter of each grandpuppy and so on, added up over every line. An approved mating counts as a litter of the expected size until it's reported or expires. Since it may come to nothing, it never makes room for another: a verdict counts it in its ancestors' credit, but leaves it out of the number of births.
 
 ## Running it
 
@@ -56,7 +56,7 @@ api GET /shares/$champ
 
 A list has `items` and `next`, which is the following page's `?from=`. An error has a code in `error`, and a `message`. A decision has:
 - `verdict`: `allow`, `warn` or `refuse`. A warning still approves the mating.
-- `reasons`: each names a dog and the limit that it would be near or over, gravest first. There are at most 50, and `reasons_left_out` counts the rest.
+- `reasons`: each names a dog and the limit that it would be near or over, gravest first. Its `share_after` is the one that was judged, so it leaves other open matings out of the births, where `share_now` has them in. There are at most 50, and `reasons_left_out` counts the rest.
 - `suggestions`: up to five males that wouldn't be refused for this dam, lowest `representation` first. That's a male's own share in percent, plus half of each parent's, a quarter of each grandparent's and so on. Unless the mating is refused, only males below the requested sire are listed.
 
 | Limit | Default | Meaning |
@@ -76,7 +76,7 @@ NOTES.md has the finer rules, and the questions that the spec left open.
 The proofs take the store library's word for what it does. **Proved:**
 - No route can make a dog its own ancestor, or leave it with a parent that's missing, of the wrong sex or no older than it is.
 - For a given pedigree and litters, each dog's credit is exactly half of its own puppies plus half of each of its offspring's credit, and the litters are counted correctly by sire.
-- For those counts, the verdict is a refusal exactly when the sire has used up a limit on litters, or an ancestor would end over the share limit and the litter either raises his share or itself owes him more than the limit. So no other verdict takes a dog from within the share limit to over it, and a dog who has no part in the litter never causes a refusal. A refused request saves no mating.
+- For those counts, the verdict is a refusal exactly when the sire has used up a limit on litters, or an ancestor would end over the share limit and the litter itself owes him more than the limit. So an approved litter doesn't take a dog from within the share limit to over it, whichever other open matings come to nothing, and a dog who has no part in the litter never causes a refusal. A refused request saves no mating.
 - Only the registrar corrects or removes a dog, or changes the limits. Only the registrar or the dam's owner records a mating or its report, and a reported mating never changes again.
 
 **Checked on every call:** that halving a credit leaves no remainder, and the quotas.

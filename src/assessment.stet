@@ -94,64 +94,59 @@ pub fn share_verdict(counts: Tally, caps: Limits, dog: Size, added: Nat) -> Verd
   if added.is_zero() { return :allow }
 
   after = share_after(counts, caps, dog, added)
-  spec credit = counts.credits[dog].value()
-  spec births_before = max(counts.births, caps.min_births)
-  spec births_after = max(counts.births + caps.expected_litter_size, caps.min_births)
-  proof common_factor_cancels(
-    credit + added.value(),
-    births_before,
-    credit,
-    births_after,
-    counts.tree.parts_per_birth.value(),
-  )
   if not after.exceeds(caps.max_share()) {
     return if caps.warning_share().exceeds(after) { :allow } else { :warn }
   }
 
   // An overused dog's distant descendants may still breed, as that brings his share back down.
-  is_distant = not counts.out_of(added, caps.expected_litter_size).exceeds(caps.max_share())
-  if is_distant and not after.exceeds(counts.share(dog, caps.min_births)) { :warn } else { :refuse }
+  growth = total_with(counts, caps, caps.expected_litter_size) - total_with(counts, caps, 0)
+  is_distant = growth > 0 and not counts.out_of(added, growth).exceeds(caps.max_share())
+  if is_distant { :warn } else { :refuse }
 }
 
 fn share_after(counts: Tally, caps: Limits, dog: Size, added: Nat) -> Fraction {
-  births = max(counts.births + caps.expected_litter_size, caps.min_births)
-  counts.out_of(counts.credits[dog].add(added), births)
+  counts.out_of(counts.credits[dog].add(added), total_with(counts, caps, caps.expected_litter_size))
 }
 
-// A litter overuses an ancestor if it leaves him over the limit, and either raises his share or
-// itself owes him more than the limit.
+// The births that a verdict takes shares of. Open matings are left out, since they may come to
+// nothing, and a breeder could otherwise open some just to make room for an overused stud.
+fn total_with(counts: Tally, caps: Limits, puppies: Size) -> Size {
+  max(counts.registered_births + puppies, caps.min_births)
+}
+
+// A litter overuses an ancestor if it leaves him over the limit, and itself owes him more than the
+// limit's part of what it adds to the total.
 pub spec fn overuses(counts: Tally, caps: Limits, dog: Int, added: Int) -> Bool {
   credit = counts.credits.get(dog)?.value() else 0
-  births_before = max(counts.births, caps.min_births)
-  births_after = max(counts.births + caps.expected_litter_size, caps.min_births)
-  rises = (credit + added) * births_before > credit * births_after
+  births_before = max(counts.registered_births, caps.min_births)
+  births_after = max(counts.registered_births + caps.expected_litter_size, caps.min_births)
   is_over(counts, caps, credit + added, births_after)
-    and (rises or is_over(counts, caps, added, caps.expected_litter_size))
+    and is_over(counts, caps, added, births_after - births_before)
 }
 
 spec fn is_over(counts: Tally, caps: Limits, credit: Int, births: Int) -> Bool {
   credit * 10_000 > caps.max_share_percent.units * (counts.tree.parts_per_birth.value() * births)
 }
 
-proof fn common_factor_cancels(a: Int, b: Int, c: Int, d: Int, factor: Int) {
-  require factor > 0
-  claim (a * (factor * b) > c * (factor * d)) == (a * b > c * d)
-}
-
-// The harm: an approved mating takes a dog that was within the limit over it.
-pub proof fn no_approval_crosses_the_limit(counts: Tally, caps: Limits, dog: Size, added: Int) {
+// The harm: an approved litter is what takes a dog over the limit, at once or after other matings
+// have come to nothing. Whichever of them are left, he has no more `credit` than he has now, and
+// there are no fewer `births` than the registered ones.
+pub proof fn no_approval_crosses_the_limit(
+  counts: Tally,
+  caps: Limits,
+  dog: Size,
+  added: Int,
+  credit: Int,
+  births: Int,
+) {
   require dog < counts.credits.size, not overuses(counts, caps, dog, added)
-  require not is_over(
-    counts,
-    caps,
-    counts.credits[dog].value(),
-    max(counts.births, caps.min_births),
-  )
+  require credit <= counts.credits[dog].value(), births >= counts.registered_births
+  require not is_over(counts, caps, credit, max(births, caps.min_births))
   claim not is_over(
     counts,
     caps,
-    counts.credits[dog].value() + added,
-    max(counts.births + caps.expected_litter_size, caps.min_births),
+    credit + added,
+    max(births + caps.expected_litter_size, caps.min_births),
   )
 }
 

@@ -8,15 +8,15 @@ const grandson = 4
 const great_grandson = 5
 
 // Returns a breed in which the champion has one recent litter, and the other recent births are
-// unrelated to him.
-fn breed(his_puppies: Size, others: Size) -> Tally {
+// unrelated to him. Its open matings are `expected`.
+fn breed(his_puppies: Size, others: Size, expected: List<Litter> = []) -> Tally {
   founders = List.filled(3, Parents {})
   tree = Pedigree(founders + [champion, son, grandson].map(sire => Parents { sire }))
   litters = [
     Litter { parents: Parents { sire: champion }, size: his_puppies },
     Litter { parents: Parents {}, size: others },
   ]
-  Tally(tree, litters, litters)
+  Tally(tree, litters, litters, expected)
 }
 
 const ten_percent = Limits { max_share_percent: 10, expected_litter_size: 4, min_births: 1 }
@@ -54,6 +54,20 @@ test "below min_births, a first litter is allowed and a distant one doesn't dilu
   caps = Limits { ..ten_percent, min_births: 100 }
   expect verdict(breed(0, 0), outsider, caps) == :allow
   expect verdict(breed(20, 0), great_grandson, caps) == :refuse
+}
+
+test "an open mating counts against its sire, and makes no room for another" {
+  (his, other) = (Parents { sire: champion }, Parents { sire: outsider })
+  expect verdict(breed(12, 84, [Litter { parents: his, size: 4 }]), champion) == :warn
+  expect verdict(breed(12, 84, [Litter { parents: his, size: 5 }]), champion) == :refuse
+  expect verdict(breed(16, 79, [Litter { parents: other, size: 50 }]), champion) == :refuse
+}
+
+test "where a distant litter passes min_births, only the births beyond it dilute a share" {
+  // The litter of four owes the champion a quarter of a birth, which is a tenth of 2.5.
+  caps = Limits { ..ten_percent, min_births: 100 }
+  expect verdict(breed(60, 39), great_grandson, caps) == :warn
+  expect verdict(breed(60, 38), great_grandson, caps) == :refuse
 }
 
 test "each limit on litters counts the requested one, and only binds the sire" {

@@ -38,16 +38,16 @@ pub fn Census.new(state: State, now: Moment) -> Census {
     if state.limits.is_recent(born, time.date(now)) { recent.push(Litter { parents, size }) }
   }
 
-  for mating in matings.open_at(state.matings, now) {
-    parents = parents_at(positions, mating.sire, mating.dam)
-    expected = Litter { parents, size: mating.expected_puppies }
-    all.push(expected)
-    recent.push(expected)
-  }
+  expected = matings.open_at(state.matings, now).map(mating => {
+    Litter {
+      parents: parents_at(positions, mating.sire, mating.dam),
+      size: mating.expected_puppies,
+    }
+  })
 
   Census {
     entries,
-    tally: Tally(Pedigree(parentage), recent, all),
+    tally: Tally(Pedigree(parentage), recent, all, expected),
     limits: state.limits,
     positions,
   }

@@ -60,14 +60,13 @@ fn Model.objections(self, sire: Int, dam: Int) -> (Set<Text>, Set<Text>) {
   if recent >= 3 or lifetime >= 4 { warned.add(@dogs[sire].id) }
 
   births = @births()
-  (total_before, total_after) = (max(births.size, 8), max(births.size + 2, 8))
+  registered = @dogs.count(dog => dog.born > @today - 4)
+  (total_before, total_after) = (max(registered, 8), max(registered + 2, 8))
   for at, dog in @dogs {
     per_puppy = @credit(at, [Birth { sire, dam }])
     if per_puppy == 0 { continue }
-    before = @credit(at, births)
-    after = before + 2 * per_puppy
-    is_harmless =
-      per_puppy * 100 <= @max_percent * one and after * total_before <= before * total_after
+    after = @credit(at, births) + 2 * per_puppy
+    is_harmless = 2 * per_puppy * 100 <= @max_percent * one * (total_after - total_before)
     if after * 100 > @max_percent * one * total_after and not is_harmless { refused.add(dog.id) }
     if after * 125 >= @max_percent * one * total_after { warned.add(dog.id) }
   }

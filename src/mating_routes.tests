@@ -37,6 +37,65 @@ test "open matings use up a stud's litters until they expire" {
   })
 }
 
+// Registers 100 recent births, and returns Rex, who sired some of them in one litter.
+fn add_rex_among_100_births(registrar: TestClient, his_puppies: Size) -> Text {
+  rex = add_dog(registrar, "Rex", :male, "2020-01-01")
+  for i in 0..100 {
+    sire = if i < his_puppies { some(copy rex) } else { none }
+    _ = add_dog(registrar, "Pup", :female, "2026-01-01", sire)
+  }
+
+  rex
+}
+
+// Opens matings between dogs that are related to no others, and returns their ids.
+fn open_decoys(registrar: TestClient, count: Size) -> List<Text> {
+  List.filled_by(count, _ => {
+    sire = add_dog(registrar, "Otto", :male, "2020-01-01")
+    ask(registrar, sire, add_dam(registrar)).text_at("mating.id")
+  })
+}
+
+test "opening unrelated matings, to close them afterward, doesn't get an overused stud approved" {
+  with_server(() => {
+    registrar = log_in("registrar")
+    (rex, fly) = (add_rex_among_100_births(registrar, 18), add_dam(registrar))
+    expect ask(registrar, rex, fly).text_at("reasons.0.share_after.exact") == "6/53"
+
+    decoys = open_decoys(registrar, 3)
+    again = ask(registrar, rex, fly)
+    expect again.status() == 409 and again.text_at("reasons.0.share_after.exact") == "6/53"
+
+    // Puppies that are really born do make room.
+    for decoy in decoys {
+      expect society.report(registrar, decoy, "2027-03-01", 6).status() == 201
+    }
+
+    expect ask(registrar, rex, fly).status() == 201 and share_of(registrar, rex) == "3/31"
+  })
+}
+
+test "an approved stud stays within the limit when the other matings are closed or expire" {
+  expires = each(false, true)
+  with_server(() => {
+    registrar = log_in("registrar")
+    set_limits(registrar, `{"approval_days":2}`)
+    rex = add_rex_among_100_births(registrar, 9)
+    decoys = open_decoys(registrar, 3)
+    wait(day + 1h)
+    statuses = List.filled_by(3, _ => ask(registrar, rex, add_dam(registrar)).status())
+    expect statuses == [201, 201, 409]
+
+    if expires {
+      wait(day - 1m)
+    } else {
+      for decoy in decoys { _ = society.report(registrar, decoy, "2027-03-02", 0) }
+    }
+
+    expect share_of(registrar, rex) == "3/32"
+  })
+}
+
 test "a trial names the overused ancestors, the worst first, and reserves nothing" {
   with_server(() => {
     registrar = log_in("registrar")

@@ -5,25 +5,37 @@ import ./pedigree { Litter, Pedigree }
 
 pub type Tally {
   pub readonly tree: Pedigree,
-  pub readonly births: Size,        // in the recent litters
-  pub readonly credits: List<Nat>,  // for those births
+  pub readonly registered_births: Size,  // in the recent litters
+  pub readonly births: Size,             // in those and the expected ones
+  pub readonly credits: List<Nat>,       // for all of those births
   pub readonly recent_litters: List<Size>,
   pub readonly lifetime_litters: List<Size>,
 }
   claim @credits.size == @tree.parents.size
   claim @recent_litters.size == @credits.size and @lifetime_litters.size == @credits.size
 
-// `all` includes the recent litters.
-pub fn Tally.new(take tree: Pedigree, recent: [Litter], all: [Litter]) -> Tally {
-  claim result.tree == old tree and pedigree.are_exact(result.tree, recent, result.credits)
-  claim result.births == recent.sum(litter => litter.size)
-  claim are_counted(recent, result.recent_litters) and are_counted(all, result.lifetime_litters)
+// `all` is the litters that have been born, including the recent ones. `expected` has one for each
+// open mating.
+pub fn Tally.new(
+  take tree: Pedigree,
+  recent: [Litter],
+  all: [Litter],
+  expected: [Litter],
+) -> Tally {
+  claim result.tree == old tree
+  claim pedigree.are_exact(result.tree, recent + expected, result.credits)
+  claim result.registered_births == recent.sum(litter => litter.size)
+  claim result.births == result.registered_births + expected.sum(litter => litter.size)
+  claim are_counted(recent + expected, result.recent_litters)
+  claim are_counted(all + expected, result.lifetime_litters)
 
+  counted = recent + expected
   Tally {
-    births: recent.sum(litter => litter.size),
-    credits: tree.credits(recent),
-    recent_litters: count_by_sire(recent, tree.parents.size),
-    lifetime_litters: count_by_sire(all, tree.parents.size),
+    registered_births: recent.sum(litter => litter.size),
+    births: counted.sum(litter => litter.size),
+    credits: tree.credits(counted),
+    recent_litters: count_by_sire(counted, tree.parents.size),
+    lifetime_litters: count_by_sire(all + expected, tree.parents.size),
     tree,
   }
 }
