@@ -1,26 +1,61 @@
 // Compares the server with a slow model, which follows every line of descent one at a time. The
 // model is written from the words of SPEC.md and README.md, and mustn't call the server's code.
-import json
+import json { Json }
 import random
 import server/scenarios { TestClient, day, wait }
-import ./society { add_dog, ask, field, log_in, report, set_limits, with_server }
+import ./society { add_dog, ask, log_in, report, set_limits, with_server }
 
 // One birth. No line here is long enough to halve it to an odd number.
 const one = 1 << 30
 
 // Dogs are numbered as they're added, and days are counted from the start of the scene.
-data ModelDog { id: Text, is_male: Bool, born: Int, sire: Int?, dam: Int? }
-data ModelMating { id: Text, sire: Int, dam: Int, approved: Int, is_reported: Bool = false }
+data ModelDog { id: Text, is_male: Bool, born: Int, sire: Int?, dam: Int?, can_breed: Bool = true }
 data Birth { sire: Int?, dam: Int? }
+
+data ModelMating {
+  id: Text,
+  sire: Int,
+  dam: Int,
+  approved: Int,
+  expires: Int,
+  size: Int,
+  is_reported: Bool = false,
+}
+
+data ModelLimits is Json {
+  recent_days: Int,
+  max_recent_litters: Int,
+  max_lifetime_litters: Int,
+  max_share_percent: Int,
+  warn_at_percent_of_limit: Int,
+  min_births: Int,
+  expected_litter_size: Int,
+  approval_days: Int,
+}
 
 data Model {
   dogs: List<ModelDog> = [],
   matings: List<ModelMating> = [],
   today: Int = 0,
-  max_percent: Int,
+  caps: ModelLimits,
 }
 
-const fixed_limits: Str = `{"recent_days":4,"approval_days":2,"expected_litter_size":2,"min_births":8,"max_recent_litters":3,"max_lifetime_litters":5}`
+// These are small enough for a short scene to reach each of them.
+fn set_any_limits(registrar: TestClient, edit rng: random.Rng) -> ModelLimits {
+  caps = ModelLimits {
+    recent_days: 2 + rng.below(9),
+    max_recent_litters: 1 + rng.below(4),
+    max_lifetime_litters: 2 + rng.below(5),
+    max_share_percent: 15 + rng.below(45),
+    warn_at_percent_of_limit: 50 + rng.below(51),
+    min_births: 1 + rng.below(12),
+    expected_litter_size: 1 + rng.below(3),
+    approval_days: 1 + rng.below(3),
+  }
+
+  set_limits(registrar, json.encode(caps))
+  caps
+}
 
 fn Model.part_from(self, ancestor: Int, dog: Int?) -> Int {
   at = dog else return 0
@@ -33,14 +68,17 @@ fn Model.credit(self, ancestor: Int, births: [Birth]) -> Int {
 }
 
 fn Model.open_matings(self) -> List<ModelMating> {
-  @matings.filter(mating => not mating.is_reported and @today < mating.approved + 2)
+  @matings.filter(mating => not mating.is_reported and @today < mating.expires)
+}
+
+fn Model.recent_dogs(self) -> List<ModelDog> {
+  @dogs.filter(dog => dog.born > @today - @caps.recent_days)
 }
 
 fn Model.births(self) -> List<Birth> {
-  var births =
-    @dogs.filter(dog => dog.born > @today - 4).map(dog => Birth { sire: dog.sire, dam: dog.dam })
+  var births = @recent_dogs().map(dog => Birth { sire: dog.sire, dam: dog.dam })
   for mating in @open_matings() {
-    births.grow_by(2, Birth { sire: mating.sire, dam: mating.dam })
+    births.grow_by(mating.size, Birth { sire: mating.sire, dam: mating.dam })
   }
 
   births
@@ -55,20 +93,26 @@ fn Model.litters(self, sire: Int, days: Int) -> Int {
 // Returns the dogs that get the mating refused, and those that are close enough for a warning.
 fn Model.objections(self, sire: Int, dam: Int) -> (Set<Text>, Set<Text>) {
   var refused = Set<Text>(), warned = Set<Text>()
-  (recent, lifetime) = (@litters(sire, 4) + 1, @litters(sire, 1_000) + 1)
-  if recent > 3 or lifetime > 5 { refused.add(@dogs[sire].id) }
-  if recent >= 3 or lifetime >= 4 { warned.add(@dogs[sire].id) }
+  (size, warn_at) = (@caps.expected_litter_size, @caps.warn_at_percent_of_limit)
+  for (days, most) in [
+    (@caps.recent_days, @caps.max_recent_litters),
+    (1_000, @caps.max_lifetime_litters),
+  ] {
+    litters = @litters(sire, days) + 1
+    if litters > most { refused.add(@dogs[sire].id) }
+    if litters * 100 >= most * warn_at { warned.add(@dogs[sire].id) }
+  }
 
-  births = @births()
-  registered = @dogs.count(dog => dog.born > @today - 4)
-  (total_before, total_after) = (max(registered, 8), max(registered + 2, 8))
+  (births, percent) = (@births(), @caps.max_share_percent)
+  total_before = max(@recent_dogs().size, @caps.min_births)
+  total_after = max(@recent_dogs().size + size, @caps.min_births)
   for at, dog in @dogs {
-    per_puppy = @credit(at, [Birth { sire, dam }])
-    if per_puppy == 0 { continue }
-    after = @credit(at, births) + 2 * per_puppy
-    is_harmless = 2 * per_puppy * 100 <= @max_percent * one * (total_after - total_before)
-    if after * 100 > @max_percent * one * total_after and not is_harmless { refused.add(dog.id) }
-    if after * 125 >= @max_percent * one * total_after { warned.add(dog.id) }
+    added = size * @credit(at, [Birth { sire, dam }])
+    if added == 0 { continue }
+    after = @credit(at, births) + added
+    is_harmless = added * 100 <= percent * one * (total_after - total_before)
+    if after * 100 > percent * one * total_after and not is_harmless { refused.add(dog.id) }
+    if after * 10_000 >= warn_at * percent * one * total_after { warned.add(dog.id) }
   }
 
   (refused, warned)
@@ -96,6 +140,11 @@ fn date_of(day_number: Int) -> Text {
 
 fn Model.request(edit self, registrar: TestClient, sire: Int, dam: Int) {
   reply = ask(registrar, @dogs[sire].id, @dogs[dam].id)
+  if not @dogs[sire].can_breed or not @dogs[dam].can_breed {
+    expect reply.text_at("error") == "cannot_breed"
+    return
+  }
+
   if @open_matings().any(mating => mating.dam == dam) {
     expect reply.text_at("error") == "open_mating"
     return
@@ -115,7 +164,8 @@ fn Model.request(edit self, registrar: TestClient, sire: Int, dam: Int) {
   expect refused.is_empty() or refused.has(named[0])
 
   eligible = @of_sex(true, @today + 1).filter(male => {
-    @objections(male, dam).0.is_empty()
+    @dogs[male].can_breed
+      and @objections(male, dam).0.is_empty()
       and (verdict == "refuse" or @representation(male) < @representation(sire))
   })
 
@@ -124,43 +174,170 @@ fn Model.request(edit self, registrar: TestClient, sire: Int, dam: Int) {
     List.filled_by(reply.int_at("suggestions.size"), i => reply.text_at("suggestions.{i}.id"))
   expect suggested == best.first_items(5).map(male => @dogs[male].id)
 
+  expect reply.status() == if refused.is_empty() { 201 } else { 409 }
   if refused.is_empty() {
-    @matings.push(ModelMating { id: reply.text_at("mating.id"), sire, dam, approved: @today })
+    @matings.push(ModelMating {
+      id: reply.text_at("mating.id"),
+      sire,
+      dam,
+      approved: @today,
+      expires: @today + @caps.approval_days,
+      size: @caps.expected_litter_size,
+    })
   }
 }
 
-fn Model.whelp(edit self, registrar: TestClient, at: Int, size: Size) {
-  mating = copy @matings[at]
-  reply = report(registrar, mating.id, date_of(@today), size)
-  has_whelped = @dogs.any(dog => dog.dam == mating.dam and dog.born == @today)
+fn Model.whelp(edit self, registrar: TestClient, at: Int, born: Int, size: Size) {
+  ModelMating { id: mating_id, sire, dam, is_reported, .. } = copy @matings[at]
+  reply = report(registrar, mating_id, date_of(born), size)
+  has_whelped = @dogs.any(dog => dog.dam == dam and dog.born == born)
   is_expected = @open_matings().any(other => {
-    other.id != mating.id and other.dam == mating.dam and other.approved < @today
+    other.id != mating_id and other.dam == dam and other.approved < born
   })
 
-  if mating.is_reported or ((has_whelped or is_expected) and size > 0) {
+  is_too_young = @dogs[sire].born >= born or @dogs[dam].born >= born
+  if is_reported or ((has_whelped or is_expected or is_too_young) and size > 0) {
     expect reply.status() == 409
     return
   }
 
+  expect reply.status() == 201
   @matings[at].is_reported = true
   for i in 0..size {
-    (id, is_male) = (reply.text_at("puppies.{i}"), i != 1)
-    patch = json.object().put("can_breed", true).put("sex", if is_male { "male" } else { "female" })
-    expect registrar.patch("/dogs/{id}", patch.finish()).status() == 200
-    @dogs.push(ModelDog { id, is_male, born: @today, sire: mating.sire, dam: mating.dam })
+    id = reply.text_at("puppies.{i}")
+    @dogs.push(ModelDog { id, is_male: true, born, sire, dam, can_breed: false })
+
+    // The third puppy stays as it was reported, and so can't breed.
+    if i < 2 {
+      @set_dog(registrar, @dogs.size - 1, is_male: i == 0, can_breed: true)
+    }
   }
+}
+
+// Whether the dog at this position could have been born as it's recorded, and bred as it has.
+fn Model.is_possible(self, at: Int) -> Bool {
+  dog = @dogs[at]
+  @dogs.all(
+    puppy => @is_parent(puppy.sire, true, puppy.born) and @is_parent(puppy.dam, false, puppy.born)
+  )
+    and @matings.all(mating => {
+      mating.is_reported
+        or (@is_parent(mating.sire, true, mating.approved + 1)
+          and @is_parent(mating.dam, false, mating.approved + 1))
+    })
+    and not @open_matings().any(mating => dog.dam == mating.dam and dog.born > mating.approved)
+}
+
+fn Model.is_parent(self, parent: Int?, is_male: Bool, born_before: Int) -> Bool {
+  dog = @dogs[parent else return true]
+  dog.is_male == is_male and dog.born < born_before
+}
+
+// Sends a correction, which gives `corrected` if that's possible, and otherwise changes nothing.
+fn Model.correct(
+  edit self,
+  registrar: TestClient,
+  path: Str,
+  patch: Str,
+  at: Int,
+  corrected: Model,
+) {
+  is_possible = corrected.is_possible(at)
+  expect registrar.patch(path, patch).status() == if is_possible { 200 } else { 409 }
+  if is_possible { @dogs = corrected.dogs }
+}
+
+fn Model.set_dog(edit self, registrar: TestClient, at: Int, is_male: Bool, can_breed: Bool) {
+  var corrected = copy self
+  corrected.dogs[at] = ModelDog { ..@dogs[at], is_male, can_breed }
+  patch =
+    json.object().put("sex", if is_male { "male" } else { "female" }).put("can_breed", can_breed)
+  @correct(registrar, "/dogs/{@dogs[at].id}", patch.finish(), at, corrected)
+}
+
+// Half of the time, this is a dog of the latest mating, or else the newest dog.
+fn Model.pick_dog(self, edit rng: random.Rng) -> Int {
+  match (rng.below(6), @matings.last()) {
+    (0, some(mating)) => mating.sire
+    (1, some(mating)) => mating.dam
+    (0..=2, _) => @dogs.size - 1
+    else => rng.below(@dogs.size)
+  }
+}
+
+fn Model.correct_dog(edit self, registrar: TestClient, edit rng: random.Rng) {
+  at = @pick_dog(edit rng)
+  ModelDog { is_male, can_breed, .. } = copy @dogs[at]
+  changes_sex = rng.below(2) == 0
+  @set_dog(registrar, at, is_male != changes_sex, can_breed == changes_sex)
+}
+
+// Corrects the sire, the dam or the birthday of one dog, or of its whole litter.
+fn Model.correct_birth(edit self, registrar: TestClient, edit rng: random.Rng) {
+  at = @pick_dog(edit rng)
+  dog = copy @dogs[at]
+  var born = dog.born, sire = dog.sire, dam = dog.dam
+  patch = match rng.below(3) {
+    0 => {
+      sire = @pick_parent(true, born, edit rng)
+      `{"sire":` + json.encode(sire.map(parent => @dogs[parent].id)) + "}"
+    }
+    1 => {
+      dam = @pick_parent(false, born, edit rng)
+      `{"dam":` + json.encode(dam.map(parent => @dogs[parent].id)) + "}"
+    }
+    else => {
+      born = if rng.below(4) == 0 { @today } else { min(born - 3 + rng.below(7), @today) }
+      society.field("born", date_of(born))
+    }
+  }
+
+  is_whole_litter = rng.below(2) == 0
+  var corrected = copy self
+  for position, other in @dogs {
+    is_littermate = (other.born, other.sire, other.dam) == (dog.born, dog.sire, dog.dam)
+      and (dog.sire is not none or dog.dam is not none)
+    if position == at or (is_whole_litter and is_littermate) {
+      corrected.dogs[position] = ModelDog { ..other, born, sire, dam }
+    }
+  }
+
+  path = if is_whole_litter { "/dogs/{dog.id}/litter" } else { "/dogs/{dog.id}" }
+  @correct(registrar, path, patch, at, corrected)
+}
+
+// This is usually a possible parent, but may be an unknown one or any dog at all.
+fn Model.pick_parent(self, is_male: Bool, born: Int, edit rng: random.Rng) -> Int? {
+  match rng.below(6) {
+    0 => none
+    1 => rng.below(@dogs.size)
+    else => copy rng.choice(@of_sex(is_male, born))
+  }
+}
+
+// Only the newest dog is ever removed, so that the others keep their numbers.
+fn Model.remove_newest(edit self, registrar: TestClient) {
+  at = @dogs.size - 1
+  if at == 0 { return }
+  is_needed = @dogs.any(dog => dog.sire == at or dog.dam == at)
+    or @matings.any(mating => mating.sire == at or mating.dam == at)
+  expect registrar.delete("/dogs/{@dogs[at].id}").status() == if is_needed { 409 } else { 204 }
+  if not is_needed { @dogs.truncate(at) }
 }
 
 fn Model.compare_shares(self, registrar: TestClient) {
   births = @births()
+  expect registrar.get("/shares?limit=1").int_at("births") == births.size
   for at, dog in @dogs {
     shown = registrar.get("/shares/{dog.id}")
     exact = shown.text_at("share.exact")
     (top, bottom) = exact.cut('/')
-    (credit, total) = (@credit(at, births), one * max(births.size, 8))
+    (credit, total) = (@credit(at, births), one * max(births.size, @caps.min_births))
     expect top.to_int() == credit / credit.gcd(total)
     expect (bottom else "1").to_int() == total / credit.gcd(total)
-    expect shown.int_at("recent_litters") == @litters(at, 4)
+    expect shown.json_at("is_over_share_limit")
+      == "{credit * 100 > @caps.max_share_percent * total}"
+    expect shown.int_at("recent_litters") == @litters(at, @caps.recent_days)
     expect shown.int_at("lifetime_litters") == @litters(at, 1_000)
   }
 }
@@ -170,9 +347,7 @@ test "verdicts, suggestions and shares agree with the model" (seed: u64) with sc
   with_server(() => {
     registrar = log_in("registrar")
     var rng = random.new(seed)
-    var model = Model { max_percent: 15 + rng.below(45) }
-    set_limits(registrar, fixed_limits)
-    set_limits(registrar, json.object().put("max_share_percent", model.max_percent).finish())
+    var model = Model { caps: set_any_limits(registrar, edit rng) }
     for born in -12..0 {
       is_male = born % 2 == 0
       sire = if rng.below(3) == 0 { none } else { copy rng.choice(model.of_sex(true, born)) }
@@ -188,7 +363,7 @@ test "verdicts, suggestions and shares agree with the model" (seed: u64) with sc
       model.dogs.push(ModelDog { id, is_male, born, sire, dam })
     }
 
-    for step in 1..=40 {
+    for step in 1..=60 {
       model.take_step(registrar, edit rng)
       if step % 10 == 0 { model.compare_shares(registrar) }
     }
@@ -196,23 +371,24 @@ test "verdicts, suggestions and shares agree with the model" (seed: u64) with sc
 }
 
 fn Model.take_step(edit self, registrar: TestClient, edit rng: random.Rng) {
-  match rng.below(9) {
-    0 => {
+  match rng.below(16) {
+    0 | 1 => {
       wait(day + 1m)
       @today += 1
     }
-    1 | 2 => if not @matings.is_empty() {
-      @whelp(registrar, @matings.size - 1 - rng.below(min(@matings.size, 3)), rng.below(4))
+    2..=4 => if not @matings.is_empty() {
+      at = @matings.size - 1 - rng.below(min(@matings.size, 3))
+      born = @today - rng.below(@today - @matings[at].approved + 1)
+      @whelp(registrar, at, born, rng.below(4))
     }
-    3 => {
-      at = rng.below(@dogs.size)
-      sire = copy rng.choice(@of_sex(true, @dogs[at].born)) else return
-      expect registrar.patch("/dogs/{@dogs[at].id}", field("sire", @dogs[sire].id)).status() == 200
-      @dogs[at].sire = sire
-    }
+    5 | 6 => @correct_birth(registrar, edit rng)
+    7 => @correct_dog(registrar, edit rng)
+    8 => @caps = set_any_limits(registrar, edit rng)
+    9 => @remove_newest(registrar)
     else => {
-      (males, females) = (@of_sex(true, @today), @of_sex(false, @today))
-      @request(registrar, males[rng.below(males.size)], females[rng.below(females.size)])
+      sire = copy rng.choice(@of_sex(true, @today + 1)) else return
+      dam = copy rng.choice(@of_sex(false, @today + 1)) else return
+      @request(registrar, sire, dam)
     }
   }
 }
