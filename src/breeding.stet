@@ -6,7 +6,7 @@ import server/saved_state { Tx }
 import ./access { Member }
 import ./assessment { Assessment }
 import ./census { Census }
-import ./dogs { Dog, Name, Sex }
+import ./dogs { Dog, Name, Sex, Studbook }
 import ./limits { max_litter_size }
 import ./matings { Mating }
 import ./state { State }
@@ -67,6 +67,15 @@ pub fn report(edit state: State, edit tx: Tx, id: Str, litter: Report) -> List<T
     matings.have_parents(state.matings, state.dogs)
   }
 
+  // The mating is closed, and the studbook gains as many of its puppies as were reported.
+  claim if succeeds {
+    (old state.matings).row(id) is some(approved)
+      and approved.reported_puppies is none
+      and state.matings.row(id) == Mating { ..approved, reported_puppies: litter.puppies.size }
+      and state.dogs.size() == old state.dogs.size() + litter.puppies.size
+      and adds_only_puppies(old state.dogs, state.dogs, approved)
+  }
+
   member = Member { id: tx.user_id, role: tx.role }
   mating = member.find_mating(state, id)
   match mating.status(tx.now) {
@@ -81,7 +90,10 @@ pub fn report(edit state: State, edit tx: Tx, id: Str, litter: Report) -> List<T
   state.matings.put(id, Mating { ..mating, reported_puppies: litter.puppies.size })
 
   var ids = List<Text>()
-  for puppy in newborn(state, mating, litter, tx.now) {
+  for done, puppy in newborn(state, mating, litter, tx.now) {
+    invariant state.dogs.size() == old state.dogs.size() + done
+    invariant adds_only_puppies(old state.dogs, state.dogs, mating)
+
     puppy_id = tx.new_id()
     if state.dogs.has(puppy_id) { panic("a new id isn't in use") }
     dogs.enter(edit state.dogs, puppy_id, puppy, time.date(tx.now))
@@ -92,6 +104,11 @@ pub fn report(edit state: State, edit tx: Tx, id: Str, litter: Report) -> List<T
 }
 
 fn newborn(state: State, mating: Mating, litter: Report, now: Moment) -> List<Dog> {
+  claim if succeeds {
+    result.size == litter.puppies.size
+      and every puppy in result { is_puppy(puppy, mating, state.dogs) }
+  }
+
   if litter.puppies.is_empty() { return [] }
 
   // An earlier date could keep the litter out of the recent births.
@@ -116,4 +133,20 @@ fn newborn(state: State, mating: Mating, litter: Report, now: Moment) -> List<Do
       owner: dam.owner,
     }
   })
+}
+
+spec fn adds_only_puppies(before: Studbook, after: Studbook, mating: Mating) -> Bool {
+  every id: Text {
+    after.row(id) == before.row(id)
+      or (before.row(id) is none and after.row(id) is some(dog) and is_puppy(dog, mating, before))
+  }
+}
+
+spec fn is_puppy(dog: Dog, mating: Mating, book: Studbook) -> Bool {
+  dog.sire == some(mating.sire)
+    and dog.dam == some(mating.dam)
+    and dog.born >= time.date(mating.approved_at)
+    and book.row(mating.dam) is some(dam)
+    and dog.owner == dam.owner
+    and not dog.can_breed
 }

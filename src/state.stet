@@ -1,9 +1,10 @@
 // The stored data, and the rules that every change to it has to follow.
+import time
 import server/saved_state { Tx }
 import server/store
-import ./dogs { Studbook }
+import ./dogs { Dog, Studbook }
 import ./limits { Limits }
-import ./matings { Matings }
+import ./matings { Mating, Matings }
 
 // Everyone else who joins has role 0.
 pub const registrar_role = 1
@@ -53,6 +54,45 @@ pub State is saved_state.Stored {
     kept_reports = tx.keeps_rule("a mating is reported only once", report_is_final)
     proved require kept_reports
 
+    terms_are_fixed = approvals.all_changes(before.matings, (_, was, changed) => {
+      approved = was else return true
+      changed is some(mating)
+        and Mating { ..mating, reported_puppies: approved.reported_puppies } == approved
+    })
+
+    kept_terms = tx.keeps_rule("a mating keeps the terms that were approved", terms_are_fixed)
+    proved require kept_terms
+
+    on_set_terms = approvals.all_changes(before.matings, (_, was, changed) => {
+      if was is none and changed is some(mating) {
+        has_set_terms(mating, before, tx.now)
+      } else {
+        true
+      }
+    })
+
+    kept_set_terms = tx.keeps_rule("a new mating is on the registrar's terms", on_set_terms)
+    proved require kept_set_terms
+
+    in_time =
+      approvals.all_old_rows(before.matings, mating => is_registrar or tx.now < mating.expires_at)
+    kept_in_time = tx.keeps_rule("only the registrar reports an expired mating", in_time)
+    proved require kept_in_time
+
+    only_puppies = is_registrar or book.all_changes(before.dogs, (_, _, changed) => {
+      changed is some(dog)
+        and dog.owner == some(tx.user_id)
+        and is_reported_puppy(dog, before, after)
+    })
+
+    kept_puppies = tx.keeps_rule("a breeder adds only the puppies that she reports", only_puppies)
+    proved require kept_puppies
+
+    reported = approvals.total_change(before.matings, mating => mating.reported_puppies else 0)
+    adds_up = is_registrar or i128(book.size() - before.dogs.size()) == reported
+    kept_litter_size = tx.keeps_rule("a breeder adds as many dogs as she reports", adds_up)
+    proved require kept_litter_size
+
     within_quota = approvals.all_new_values(
       before.matings,
       mating => mating.dam,
@@ -77,6 +117,28 @@ pub State is saved_state.Stored {
       }
     }
   }
+}
+
+fn has_set_terms(mating: Mating, before: State, now: Moment) -> Bool {
+  before.dogs.get(mating.sire)?.can_breed == true
+    and before.dogs.get(mating.dam)?.can_breed == true
+    and mating.approved_at == now
+    and mating.expires_at == now + 24h * before.limits.approval_days
+    and mating.expected_puppies == before.limits.expected_litter_size
+    and mating.reported_puppies is none
+}
+
+// Whether this is a puppy, not yet cleared for breeding, of a mating that the change has reported.
+fn is_reported_puppy(dog: Dog, before: State, after: State) -> Bool {
+  dam = dog.dam else return false
+  not dog.can_breed and before.matings.all_with_key(it => it.parent, dam).keys().any(id => {
+    before.matings.get(id) is some(mating)
+      and mating.reported_puppies is none
+      and after.matings.get(id)?.reported_puppies is not none
+      and dog.sire == some(mating.sire)
+      and dam == mating.dam
+      and dog.born >= time.date(mating.approved_at)
+  })
 }
 
 pub proof fn a_new_studbook_is_sound() {

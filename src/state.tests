@@ -5,19 +5,24 @@ import ./dogs { Dog, Sex }
 import ./matings { Mating }
 
 fn dog(sex: Sex, year: Int) -> Dog {
-  Dog { name: "Dog", sex, born: time.Date.of(year, 1, 1) else panic("that's a date") }
+  born = time.Date.of(year, 1, 1) else panic("that's a date")
+  Dog { name: "Dog", sex, born, can_breed: true }
 }
 
-// Returns whether the rules let this member make the edit.
-fn is_allowed(member: Str, make_edit: fn(edit State)) -> Bool {
+// Returns whether the rules let this member make the edit, this long after the epoch. Ann owns Fly,
+// who has two matings with Rex that were approved at the epoch.
+fn is_allowed(member: Str, make_edit: fn(edit State), at: Duration = 0s) -> Bool {
   var before = State {}
-  before.dogs.insert("rex", dog(:male, 2010))
-  before.dogs.insert("fly", Dog { ..dog(:female, 2010), owner: "ann" })
-  add_mating(edit before, "reported")
-  _ = before.matings.update("reported", mating => { mating.reported_puppies = 0 })
+  before.dogs.insert("rex", dog(:male, 1960))
+  before.dogs.insert("otto", dog(:male, 1960))
+  before.dogs.insert("retired", Dog { ..dog(:male, 1960), can_breed: false })
+  before.dogs.insert("fly", Dog { ..dog(:female, 1960), owner: "ann" })
+  before.dogs.insert("gem", Dog { ..dog(:female, 1960), owner: "ann", can_breed: false })
+  before.matings.insert("open", fair_mating())
+  before.matings.insert("reported", Mating { ..fair_mating(), reported_puppies: 0 })
 
   role = if member == "registrar" { registrar_role } else { 0 }
-  var after = copy before, tx = saved_state.fake_tx(member, Moment.epoch(), role)
+  var after = copy before, tx = saved_state.fake_tx(member, Moment.epoch() + at, role)
   make_edit(edit after)
   saved_state.run_rules(before, after, edit tx)
   tx.broken_rule is none
@@ -33,27 +38,100 @@ test "only the registrar sets limits" {
   expect not is_allowed("ann", state => state.limits.max_recent_litters = 99)
 }
 
-fn add_mating(edit state: State, id: Str) {
+fn fair_mating() -> Mating {
   now = Moment.epoch()
-  state.matings.put(id, Mating {
+  Mating {
     sire: "rex",
     dam: "fly",
     approved_at: now,
-    expires_at: now + 24h,
+    expires_at: now + 120 * 24h,
     expected_puppies: 6,
-  })
+  }
 }
+
+fn add_mating(edit state: State, id: Str) { state.matings.put(id, fair_mating()) }
 
 test "only the registrar or the dam's owner records a mating" {
   member = each("registrar", "ann", "bo")
   expect is_allowed(member, state => add_mating(edit state, "new")) == (member != "bo")
 }
 
-test "a dam has at most 1,000 matings, counting the one that Fly starts with" {
-  expect is_allowed("ann", state => for i in 1..1_000 { add_mating(edit state, "{i}") })
-  expect not is_allowed("ann", state => for i in 1..1_001 { add_mating(edit state, "{i}") })
+test "a dam has at most 1,000 matings, counting the two that Fly starts with" {
+  expect is_allowed("ann", state => for i in 2..1_000 { add_mating(edit state, "{i}") })
+  expect not is_allowed("ann", state => for i in 2..1_001 { add_mating(edit state, "{i}") })
 }
 
 test "a mating is reported only once" {
   expect not is_allowed("registrar", state => add_mating(edit state, "reported"))
+}
+
+// Each differs from a fair mating in one field.
+fn unfair_matings() -> List<Mating> {
+  fair = fair_mating()
+  [
+    Mating { ..fair, sire: "retired" },
+    Mating { ..fair, dam: "gem" },
+    Mating { ..fair, approved_at: fair.approved_at - 1ms },
+    Mating { ..fair, expires_at: fair.expires_at + 1ms },
+    Mating { ..fair, expires_at: fair.expires_at - 1ms },
+    Mating { ..fair, expected_puppies: 1 },
+  ]
+}
+
+test "nobody changes the terms of a mating, or removes one" {
+  member = each("registrar", "ann")
+  for mating in unfair_matings() + [Mating { ..fair_mating(), sire: "otto" }] {
+    expect not is_allowed(member, state => state.matings.put("open", mating))
+  }
+
+  expect not is_allowed(member, state => state.matings.remove("open"))
+}
+
+test "a new mating is on the registrar's terms" {
+  member = each("registrar", "ann")
+  for mating in unfair_matings() + [Mating { ..fair_mating(), reported_puppies: 0 }] {
+    expect not is_allowed(member, state => state.matings.insert("new", mating))
+  }
+}
+
+fn fair_puppy() -> Dog {
+  Dog { ..dog(:male, 1970), sire: "rex", dam: "fly", owner: "ann", can_breed: false }
+}
+
+// Reports that the open mating had this many puppies, and adds these dogs.
+fn add_litter(edit state: State, reported: Size, added: [Dog]) {
+  state.matings.put("open", Mating { ..fair_mating(), reported_puppies: reported })
+  for i, puppy in added { state.dogs.insert("puppy {i}", puppy) }
+}
+
+test "only the registrar or the dam's owner reports a litter, and only the registrar a late one" {
+  (member, is_late) = (each("registrar", "ann", "bo"), each(false, true))
+  at = 120 * 24h - if is_late { 0ms } else { 1ms }
+  expect is_allowed(member, state => add_litter(edit state, 0, []), at)
+    == (member == "registrar" or (member == "ann" and not is_late))
+}
+
+test "a breeder adds only the puppies that she reports" {
+  fair = fair_puppy()
+  expect is_allowed("ann", state => add_litter(edit state, 1, [fair]))
+  expect not is_allowed("ann", state => state.dogs.insert("stray", fair))
+  expect is_allowed("registrar", state => state.dogs.insert("stray", fair))
+  for puppy in [
+    Dog { ..fair, sire: "otto" },
+    Dog { ..fair, sire: none },
+    Dog { ..fair, dam: "gem" },
+    Dog { ..fair, dam: none },
+    Dog { ..fair, born: dog(:male, 1969).born },
+    Dog { ..fair, owner: "bo" },
+    Dog { ..fair, can_breed: true },
+  ] {
+    expect not is_allowed("ann", state => add_litter(edit state, 1, [puppy]))
+  }
+}
+
+test "a breeder adds as many dogs as she reports" {
+  (reported, added) = (each(0..3), each(0..3))
+  puppies = List.filled(added, fair_puppy())
+  expect is_allowed("ann", state => add_litter(edit state, reported, puppies))
+    == (added == reported)
 }
