@@ -1,4 +1,6 @@
+import time
 import ./pedigree { Pedigree }
+import ./tally { Birth }
 
 const champion = 0
 const outsider = 1
@@ -12,11 +14,10 @@ const great_grandson = 5
 fn breed(his_puppies: Size, others: Size, expected: List<Litter> = []) -> Tally {
   founders = List.filled(3, Parents {})
   tree = Pedigree(founders + [champion, son, grandson].map(sire => Parents { sire }))
-  litters = [
-    Litter { parents: Parents { sire: champion }, size: his_puppies },
-    Litter { parents: Parents {}, size: others },
-  ]
-  Tally(tree, litters, litters, expected)
+  day = time.date(Moment.epoch())
+  births = List.filled(his_puppies, Birth { day, parents: Parents { sire: champion } })
+    + List.filled(others, Birth { day, parents: Parents {} })
+  Tally(tree, births, births, expected)
 }
 
 const ten_percent = Limits { max_share_percent: 10, expected_litter_size: 4, min_births: 1 }

@@ -7,7 +7,7 @@ import ./limits { Limits }
 import ./matings
 import ./pedigree { Litter, Parents, Pedigree }
 import ./state { State }
-import ./tally { Tally }
+import ./tally { Birth, Tally }
 
 pub data Entry { id: Text, dog: Dog }
 
@@ -21,23 +21,18 @@ pub type Census {
 pub fn Census.new(state: State, now: Moment) -> Census {
   var entries = List<Entry>(), positions = Map<Text, Size>(), parentage = List<Parents>()
 
-  // Puppies that have the same birthday and the same parents are one litter.
-  var litter_sizes = Map<(time.Date, Parents), Int>()
+  var births = List<Birth>()
   for row in state.dogs.all_by(it => it.born) {
     entry = Entry { id: row.key(), dog: row.value() }
     parents = parents_at(positions, entry.dog.sire, entry.dog.dam)
     parentage.push(parents)
-    litter_sizes.increment((entry.dog.born, parents))
+    births.push(Birth { day: entry.dog.born, parents })
     positions[entry.id] = entries.size
     entries.push(entry)
   }
 
-  var recent = List<Litter>(), all = List<Litter>()
-  for (born, parents), size in litter_sizes {
-    all.push(Litter { parents, size })
-    if state.limits.is_recent(born, time.date(now)) { recent.push(Litter { parents, size }) }
-  }
-
+  today = time.date(now)
+  recent = births.filter(birth => state.limits.is_recent(birth.day, today))
   expected = matings.open_at(state.matings, now).map(mating => {
     Litter {
       parents: parents_at(positions, mating.sire, mating.dam),
@@ -47,7 +42,7 @@ pub fn Census.new(state: State, now: Moment) -> Census {
 
   Census {
     entries,
-    tally: Tally(Pedigree(parentage), recent, all, expected),
+    tally: Tally(Pedigree(parentage), recent, births, expected),
     limits: state.limits,
     positions,
   }

@@ -10,7 +10,7 @@ const one = 1 << 30
 
 // Dogs are numbered as they're added, and days are counted from the start of the scene.
 data ModelDog { id: Text, is_male: Bool, born: Int, sire: Int?, dam: Int?, can_breed: Bool = true }
-data Birth { sire: Int?, dam: Int? }
+data ModelBirth { sire: Int?, dam: Int? }
 
 data ModelMating {
   id: Text,
@@ -63,7 +63,7 @@ fn Model.part_from(self, ancestor: Int, dog: Int?) -> Int {
   (@part_from(ancestor, @dogs[at].sire) + @part_from(ancestor, @dogs[at].dam)) / 2
 }
 
-fn Model.credit(self, ancestor: Int, births: [Birth]) -> Int {
+fn Model.credit(self, ancestor: Int, births: [ModelBirth]) -> Int {
   births.sum(birth => (@part_from(ancestor, birth.sire) + @part_from(ancestor, birth.dam)) / 2)
 }
 
@@ -75,10 +75,10 @@ fn Model.recent_dogs(self) -> List<ModelDog> {
   @dogs.filter(dog => dog.born > @today - @caps.recent_days)
 }
 
-fn Model.births(self) -> List<Birth> {
-  var births = @recent_dogs().map(dog => Birth { sire: dog.sire, dam: dog.dam })
+fn Model.births(self) -> List<ModelBirth> {
+  var births = @recent_dogs().map(dog => ModelBirth { sire: dog.sire, dam: dog.dam })
   for mating in @open_matings() {
-    births.grow_by(mating.size, Birth { sire: mating.sire, dam: mating.dam })
+    births.grow_by(mating.size, ModelBirth { sire: mating.sire, dam: mating.dam })
   }
 
   births
@@ -107,7 +107,7 @@ fn Model.objections(self, sire: Int, dam: Int) -> (Set<Text>, Set<Text>) {
   total_before = max(@recent_dogs().size, @caps.min_births)
   total_after = max(@recent_dogs().size + size, @caps.min_births)
   for at, dog in @dogs {
-    added = size * @credit(at, [Birth { sire, dam }])
+    added = size * @credit(at, [ModelBirth { sire, dam }])
     if added == 0 { continue }
     after = @credit(at, births) + added
     is_harmless = added * 100 <= percent * one * (total_after - total_before)

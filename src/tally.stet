@@ -1,12 +1,16 @@
 // How much each dog has been used. Dogs are their positions in the pedigree.
 import big { Nat }
+import time
 import ./fraction { Fraction, whole }
-import ./pedigree { Litter, Pedigree }
+import ./pedigree { Litter, Parents, Pedigree }
+
+// One dog's birth. Puppies whose births are equal are one litter.
+pub data Birth { day: time.Date, parents: Parents }
 
 pub type Tally {
   pub readonly tree: Pedigree,
-  pub readonly registered_births: Size,  // in the recent litters
-  pub readonly births: Size,             // in those and the expected ones
+  pub readonly registered_births: Size,  // the recent ones
+  pub readonly births: Size,             // those and the expected ones
   pub readonly credits: List<Nat>,       // for all of those births
   pub readonly recent_litters: List<Size>,
   pub readonly lifetime_litters: List<Size>,
@@ -14,43 +18,62 @@ pub type Tally {
   claim @credits.size == @tree.parents.size
   claim @recent_litters.size == @credits.size and @lifetime_litters.size == @credits.size
 
-// `all` is the litters that have been born, including the recent ones. `expected` has one for each
-// open mating.
-pub fn Tally.new(
-  take tree: Pedigree,
-  recent: [Litter],
-  all: [Litter],
-  expected: [Litter],
-) -> Tally {
-  claim result.tree == old tree
-  claim pedigree.are_exact(result.tree, recent + expected, result.credits)
-  claim result.registered_births == recent.sum(litter => litter.size)
-  claim result.births == result.registered_births + expected.sum(litter => litter.size)
-  claim are_counted(recent + expected, result.recent_litters)
-  claim are_counted(all + expected, result.lifetime_litters)
+// `all` includes the recent births. `expected` has a litter for each open mating.
+pub fn Tally.new(take tree: Pedigree, recent: [Birth], all: [Birth], expected: [Litter]) -> Tally {
+  claim result.tree == old tree and result.is_of(recent, all, expected)
 
-  counted = recent + expected
+  counted = recent.map(birth => Litter { parents: birth.parents, size: 1 }) + expected
   Tally {
-    registered_births: recent.sum(litter => litter.size),
-    births: counted.sum(litter => litter.size),
+    registered_births: recent.size,
+    births: recent.size + expected.sum(litter => litter.size),
     credits: tree.credits(counted),
-    recent_litters: count_by_sire(counted, tree.parents.size),
-    lifetime_litters: count_by_sire(all + expected, tree.parents.size),
+    recent_litters: count_by_sire(recent, expected, tree.parents.size),
+    lifetime_litters: count_by_sire(all, expected, tree.parents.size),
     tree,
   }
 }
 
-spec fn are_counted(litters: [Litter], counts: [Size]) -> Bool {
+// Each recent birth is credited once, and so is each puppy that's expected.
+pub spec fn Tally.is_of(self, recent: [Birth], all: [Birth], expected: [Litter]) -> Bool {
+  counted = recent.map(birth => Litter { parents: birth.parents, size: 1 }) + expected
+  pedigree.are_exact(@tree, counted, @credits)
+    and @registered_births == recent.size
+    and @births == recent.size + expected.sum(litter => litter.size)
+    and are_counted(recent, expected, @recent_litters)
+    and are_counted(all, expected, @lifetime_litters)
+}
+
+spec fn are_counted(births: [Birth], expected: [Litter], counts: [Size]) -> Bool {
   every dog in 0..counts.size {
-    counts[dog] == litters.count(litter => litter.parents.sire is some(sire) and sire == dog)
+    counts[dog]
+      == litters_sired(births, dog) + expected.count(litter => is_sire(litter.parents, dog))
   }
 }
 
-fn count_by_sire(litters: [Litter], dog_count: Size) -> List<Size> {
-  claim result.size == dog_count and are_counted(litters, result)
+// A litter is counted at its first puppy.
+spec fn litters_sired(births: [Birth], dog: Int) -> Int {
+  last = births.last() else return 0
+  earlier = births[..births.size - 1]
+  litters_sired(earlier, dog)
+    + if is_sire(last.parents, dog) and not earlier.has(last) { 1 } else { 0 }
+}
 
-  var counts = List<Size>.filled(dog_count, 0)
-  for litter in litters {
+spec fn is_sire(parents: Parents, dog: Int) -> Bool { parents.sire is some(sire) and sire == dog }
+
+fn count_by_sire(births: [Birth], expected: [Litter], dog_count: Size) -> List<Size> {
+  claim result.size == dog_count and are_counted(births, expected, result)
+
+  var counts = List<Size>.filled(dog_count, 0), seen = Set<Birth>()
+  for done, birth in births {
+    invariant every other: Birth { seen.has(other) == births[..done].has(other) }
+    invariant every dog in 0..counts.size { counts[dog] == litters_sired(births[..done], dog) }
+
+    if seen.add(birth) and birth.parents.sire is some(sire) { counts[sire] += 1 }
+  }
+
+  for done, litter in expected {
+    invariant are_counted(births, expected[..done], counts)
+
     if litter.parents.sire is some(sire) { counts[sire] += 1 }
   }
 
