@@ -52,15 +52,44 @@ pub spec fn have_parents(table: Matings, book: Studbook) -> Bool {
   }
 }
 
+// A mating counts against the limits until it's reported or expires.
+pub spec fn counts_at(mating: Mating, now: Moment) -> Bool {
+  mating.reported_puppies is none and now < mating.expires_at
+}
+
+// `open` has each mating that counts, under its id, and no other.
+pub spec fn lists_open(open: Map<Text, Mating>, table: Matings, now: Moment) -> Bool {
+  every id: Text {
+    if table.row(id) is some(mating) and counts_at(mating, now) {
+      open.get(id) == mating
+    } else {
+      not open.has(id)
+    }
+  }
+}
+
 // Returns the matings that count against the limits.
-pub fn open_at(table: Matings, now: Moment) -> List<Mating> {
-  unexpired = table.all_by(it => it.expires_at).from(now).values()
-  unexpired.filter(mating => mating.status(now) is :open)
+pub fn open_at(table: Matings, now: Moment) -> Map<Text, Mating> {
+  claim lists_open(result, table, now)
+
+  var open = table.all_by(it => it.expires_at).from(now).to_map()
+  open.retain((_, mating) => mating.status(now) is :open)
+  open
 }
 
 pub fn open_for(table: Matings, dam: Str, now: Moment) -> Mating? {
+  claim (result is not none) == is_engaged(table, dam, now)
+
   hers = table.all_with_key(it => it.parent, dam).values()
   hers.first_where(mating => mating.status(now) is :open)
+}
+
+pub spec fn is_engaged(table: Matings, dog: Text, now: Moment) -> Bool {
+  any id: Text {
+    table.row(id) is some(mating)
+      and counts_at(mating, now)
+      and (mating.dam == dog or mating.sire == dog)
+  }
 }
 
 // Refuses a birth that the dam's open mating already stands for, since it would count twice.
