@@ -15,15 +15,7 @@ pub data Finding { dog: Size, concern: Concern, verdict: Verdict }
 pub data Assessment { verdict: Verdict, findings: List<Finding>, added: List<Nat> }
 
 pub fn assess(counts: Tally, caps: Limits, sire: Size, dam: Size) -> Assessment {
-  claim pedigree.are_exact(
-    counts.tree,
-    [Litter { parents: Parents { sire, dam }, size: caps.expected_litter_size }],
-    result.added,
-  )
-  claim (result.verdict == :refuse)
-    == (counts.recent_litters[sire] >= caps.max_recent_litters
-      or counts.lifetime_litters[sire] >= caps.max_lifetime_litters
-      or any dog in 0..result.added.size { overuses(counts, caps, dog, result.added[dog].value()) })
+  claim result.is_of(counts, caps, sire, dam)
 
   litter = Litter { parents: Parents { sire, dam }, size: caps.expected_litter_size }
   added = counts.tree.credits([litter])
@@ -37,6 +29,18 @@ pub fn assess(counts: Tally, caps: Limits, sire: Size, dam: Size) -> Assessment 
   }
 
   Assessment { verdict, findings, added }
+}
+
+// The mating is refused exactly when the sire has used up a limit on litters, or a litter of the
+// expected size would overuse one of its ancestors.
+pub spec fn Assessment.is_of(self, counts: Tally, caps: Limits, sire: Size, dam: Size) -> Bool {
+  litter = Litter { parents: Parents { sire, dam }, size: caps.expected_litter_size }
+  pedigree.are_exact(counts.tree, [litter], @added)
+    and sire < counts.credits.size
+    and (@verdict == :refuse)
+      == (counts.recent_litters[sire] >= caps.max_recent_litters
+        or counts.lifetime_litters[sire] >= caps.max_lifetime_litters
+        or any dog in 0..@added.size { overuses(counts, caps, dog, @added[dog].value()) })
 }
 
 pub fn has_refusal(findings: [Finding]) -> Bool {

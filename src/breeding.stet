@@ -15,6 +15,9 @@ import ./state { State }
 pub data Proposal { breed: Census, sire: Size, dam: Size, outcome: Assessment }
 
 pub fn propose(state: State, sire_id: Str, dam_id: Str, now: Moment) -> Proposal {
+  claim succeeds == may_be_proposed(state, sire_id, dam_id, now)
+  claim if succeeds { result.is_for(state, sire_id, dam_id, now) }
+
   check_can_breed(state, sire_id, :male)
   check_can_breed(state, dam_id, :female)
   if matings.open_for(state.matings, dam_id, now) is not none {
@@ -27,6 +30,31 @@ pub fn propose(state: State, sire_id: Str, dam_id: Str, now: Moment) -> Proposal
   Proposal { outcome: assessment.assess(breed.tally, breed.limits, sire, dam), breed, sire, dam }
 }
 
+// Any male and female that can breed get a verdict, unless she has an open mating.
+spec fn may_be_proposed(state: State, sire_id: Text, dam_id: Text, now: Moment) -> Bool {
+  state.dogs.row(sire_id) is some(sire)
+    and sire.sex == :male
+    and sire.can_breed
+    and state.dogs.row(dam_id) is some(dam)
+    and dam.sex == :female
+    and dam.can_breed
+    and not matings.is_engaged(state.matings, dam_id, now)
+}
+
+// The verdict is on this pair, and on the counts of the stored data.
+spec fn Proposal.is_for(self, state: State, sire_id: Text, dam_id: Text, now: Moment) -> Bool {
+  @breed.is_of(state, now)
+    and @breed.entries.get(@sire)?.id == sire_id
+    and @breed.entries.get(@dam)?.id == dam_id
+    and @outcome.is_of(@breed.tally, state.limits, @sire, @dam)
+}
+
+// This is for claims, which say by it that a mating passes the same test as a request does.
+pub fn would_approve(state: State, sire: Str, dam: Str, now: Moment) -> Bool {
+  proposal = propose(state, sire, dam, now) catch _ { return false }
+  proposal.outcome.verdict != :refuse
+}
+
 fn check_can_breed(state: State, id: Str, sex: Sex) {
   dog = state.dogs.get(id) else fail dogs.unknown_parent()
   if dog.sex != sex { fail dogs.wrong_sex() }
@@ -37,7 +65,17 @@ fn check_can_breed(state: State, id: Str, sex: Sex) {
 
 // Saves the mating under `id`, unless it's refused.
 pub fn request(edit state: State, id: Str, sire: Str, dam: Str, now: Moment) -> Proposal {
-  claim if succeeds and result.outcome.verdict == :refuse { identical(state, old state) }
+  claim succeeds == may_be_proposed(old state, sire, dam, now)
+  claim if succeeds { result.is_for(old state, sire, dam, now) }
+  claim if fails or result.outcome.verdict == :refuse { identical(state, old state) }
+
+  // What's saved is the pair and the size that were judged.
+  claim if succeeds and result.outcome.verdict != :refuse {
+    state.matings.row(id) is some(saved)
+      and saved.sire == sire
+      and saved.dam == dam
+      and saved.expected_puppies == old state.limits.expected_litter_size
+  }
 
   proposal = propose(state, sire, dam, now)
   if proposal.outcome.verdict != :refuse {

@@ -2,6 +2,7 @@
 import time
 import server/saved_state { Tx }
 import server/store
+import ./breeding
 import ./dogs { Dog, Studbook }
 import ./limits { Limits }
 import ./matings { Mating, Matings }
@@ -114,6 +115,17 @@ pub State is saved_state.Stored {
       proved require if dogs.is_sound(before.dogs) { dogs.is_sound(book) }
       proved require if matings.have_parents(before.matings, before.dogs) {
         matings.have_parents(approvals, book)
+      }
+
+      // A new mating is one that's approved on the data as it was, and nothing else changes with
+      // it. This is only proved, since testing it would take a second census.
+      proved require every id: Text {
+        if before.matings.row(id) is none and approvals.row(id) is some(mating) {
+          breeding.would_approve(before, mating.sire, mating.dam, tx.now)
+            and approvals.differs_only_at(before.matings, id)
+            and identical(book, before.dogs)
+            and after.limits == before.limits
+        }
       }
     }
   }
