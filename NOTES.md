@@ -22,6 +22,7 @@
 - Every registered dog is a birth, including an import or one whose parents are unknown.
 - A sire's puppies that have the same birthday and the same dam, or no known dam, are one litter. So a litter that has two sires counts for each.
 - Reaching a limit exactly is allowed.
+- Suggestions are alternatives to the requested sire, as things stood just before the decision. They reserve nothing, so another breeder may use one up first.
 - A dam has one open mating at a time.
 - Litters and corrections are facts, so they're recorded even if they put a dog over a limit. Neither they nor new limits withdraw an approval, or change its expiry or expected size.
 - Both dogs need `can_breed` when a mating is requested. The sire's owner isn't asked.

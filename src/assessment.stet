@@ -16,6 +16,7 @@ pub data Assessment { verdict: Verdict, findings: List<Finding>, added: List<Nat
 
 pub fn assess(counts: Tally, caps: Limits, sire: Size, dam: Size) -> Assessment {
   claim result.is_of(counts, caps, sire, dam)
+  claim (result.verdict == :refuse) == has_refusal(result.findings)
 
   litter = Litter { parents: Parents { sire, dam }, size: caps.expected_litter_size }
   added = counts.tree.credits([litter])

@@ -17,6 +17,13 @@ pub data Proposal { breed: Census, sire: Size, dam: Size, outcome: Assessment }
 pub fn propose(state: State, sire_id: Str, dam_id: Str, now: Moment) -> Proposal {
   claim succeeds == may_be_proposed(state, sire_id, dam_id, now)
   claim if succeeds { result.is_for(state, sire_id, dam_id, now) }
+  claim if succeeds {
+    identical(result.breed, Census(state, now))
+      and identical(
+        result.outcome,
+        assessment.assess(result.breed.tally, result.breed.limits, result.sire, result.dam),
+      )
+  }
 
   check_can_breed(state, sire_id, :male)
   check_can_breed(state, dam_id, :female)

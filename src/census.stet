@@ -127,6 +127,10 @@ fn parents_at(positions: Map<Text, Size>, sire: Text?, dam: Text?) -> Parents {
 pub fn Census.position(self, id: Str) -> Size? { @positions.get(id) }
 
 pub fn Census.breeding_males(self) -> List<Size> {
+  claim every at in result {
+    @entries.get(at) is some(entry) and entry.dog.sex == :male and entry.dog.can_breed
+  }
+
   var males = List<Size>()
   for position, entry in @entries {
     if entry.dog.sex is :male and entry.dog.can_breed { males.push(position) }

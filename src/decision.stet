@@ -5,6 +5,7 @@ import ./breeding { Proposal }
 import ./census { Census }
 import ./fraction { FourPlaces }
 import ./share_routes { Share }
+import ./state { State }
 import ./suggestions
 
 // A tight limit on a deep pedigree can find thousands of overused ancestors.
@@ -57,6 +58,23 @@ pub fn other_sires(proposal: Proposal) -> List<OtherSire> {
         representation: found.representation.percent(),
       }
     })
+}
+
+// A breeder who had asked for a suggested male instead would have been approved.
+pub fn suggestions_would_be_approved(
+  state: State,
+  sire: Str,
+  dam: Str,
+  now: Moment,
+  at: Int,
+) -> Bool fails nothing {
+  claim result
+
+  proposal = breeding.propose(state, sire, dam, now) catch _ { return true }
+  others = other_sires(proposal)
+  other = others.get(at) else return true
+  instead = breeding.propose(state, other.id, dam, now) catch _ { return false }
+  instead.outcome.verdict == other.verdict and other.verdict != :refuse
 }
 
 // Refusals come before warnings, and within each the sire's litters and then the largest shares.

@@ -21,6 +21,12 @@ pub fn suggest(
   dam: Size,
   to_beat: Size?,
 ) -> List<Suggestion> {
+  claim every found in result {
+    males.has(found.male)
+      and found.verdict != :refuse
+      and found.verdict == assessment.assess(counts, caps, found.male, dam).verdict
+  }
+
   parts = counts.tree.parts_per_birth
   scores = counts.tree.pass_downward(counts.credits)
   var ranked = males.filter(male => {
@@ -34,6 +40,13 @@ pub fn suggest(
   all_parts = parts.mul(parts).mul(whole(max(counts.births, caps.min_births)))
   var chosen = List<Suggestion>()
   while chosen.size < max_suggestions {
+    invariant every candidate in ranked { males.has(candidate) }
+    invariant every found in chosen {
+      males.has(found.male)
+        and found.verdict != :refuse
+        and found.verdict == assessment.assess(counts, caps, found.male, dam).verdict
+    }
+
     male = ranked.pop() else break
     outcome = assessment.assess(counts, caps, male, dam)
     if outcome.findings.first_where(finding => finding.verdict is :refuse) is some(refusal) {
@@ -50,6 +63,8 @@ pub fn suggest(
 // An ancestor who blocks one male tends to block hundreds. This finds them all in one pass over
 // the pedigree, where assessing them would take a pass each.
 fn drop_blocked(edit males: List<Size>, counts: Tally, caps: Limits, dam: Size, ancestor: Size) {
+  claim every male in males { (old males).has(male) }
+
   var only_ancestor = List.filled(counts.credits.size, Nat.zero())
   only_ancestor[ancestor] = whole(caps.expected_litter_size)
   inherited = counts.tree.pass_downward(only_ancestor)
