@@ -14,6 +14,11 @@ pub fn Member.may_act_for(self, state: State, dam: Str) -> Bool {
 
 // Someone else's mating gets 404, as if it didn't exist.
 pub fn Member.find_mating(self, state: State, id: Str) -> Mating {
+  claim succeeds
+    == (state.matings.row(id) is some(stored)
+      and (@role >= registrar_role or state.dogs.row(stored.dam)?.owner == some(@id)))
+  claim if succeeds { state.matings.row(id) == result }
+
   mating = error.found(state.matings.get(id))
   if not @may_act_for(state, mating.dam) { fail error.not_found() }
   mating

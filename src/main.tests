@@ -2,7 +2,8 @@
 import json
 import server/access_test { Customer }
 import server/request_search
-import server/scenarios
+import server/scenarios { anonymous }
+import server/two_worlds
 import ./society { add_dog, ask, log_in, member_id, report, sign_up, with_server }
 
 with scenarios
@@ -41,4 +42,21 @@ test "each route admits only those who may use it" {
 
 test "no sequence of requests breaks a rule" (seed: request_search.Seed) {
   request_search.run(with_server, seed, set_up_breeder)
+}
+
+// An open mating can't be hidden, since it's in the shares. Nor can puppies.
+test "other members can't tell that a dam had a mating that came to nothing" {
+  two_worlds.run(with_server, worlds => {
+    (registrar, ann, bo) = (log_in("registrar"), sign_up("ann"), sign_up("bo"))
+    rex = add_dog(registrar, "Rex", :male, "2020-01-01", owner: member_id(registrar, "bo"))
+    fly = add_dog(registrar, "Fly", :female, "2020-01-01", owner: member_id(registrar, "ann"))
+    gem = add_dog(registrar, "Gem", :female, "2020-01-01", owner: member_id(registrar, "bo"))
+    _ = worlds.secretly(owner: ann, outsiders: [bo, anonymous()], () => {
+      report(ann, ask(ann, rex, fly).text_at("mating.id"), "2027-03-01", 0)
+    })
+
+    expect ask(bo, rex, gem).status() == 201
+    expect ask(bo, rex, fly).status() == 403
+    worlds.also_get(["/matings?limit=1", "/trial-mating?sire={rex}&dam={fly}"])
+  })
 }
