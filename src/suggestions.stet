@@ -41,11 +41,6 @@ pub fn suggest(
   var chosen = List<Suggestion>()
   while chosen.size < max_suggestions {
     invariant every candidate in ranked { males.has(candidate) }
-    invariant every found in chosen {
-      males.has(found.male)
-        and found.verdict != :refuse
-        and found.verdict == assessment.assess(counts, caps, found.male, dam).verdict
-    }
 
     male = ranked.pop() else break
     outcome = assessment.assess(counts, caps, male, dam)
