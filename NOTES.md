@@ -24,7 +24,7 @@
 - Reaching a limit exactly is allowed.
 - Suggestions are alternatives to the requested sire, as things stood just before the decision. They reserve nothing, so another breeder may use one up first.
 - A dam has one open mating at a time.
-- Litters and corrections are facts, so they're recorded even if they put a dog over a limit. Neither they nor new limits withdraw an approval, or change its expiry or expected size.
+- Litters and corrections are facts, so they're recorded even if they put a dog over a limit. Neither they nor new limits withdraw an approval, or change its expiry or expected size. A dog can also go over as other births stop being recent.
 - Both dogs need `can_breed` when a mating is requested. The sire's owner isn't asked.
 - A reported puppy belongs to its dam's owner, and can't breed until the registrar says so.
 - A litter can't be born before the day of its approval, or on a day when the dam already has puppies.

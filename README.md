@@ -73,12 +73,33 @@ NOTES.md has the finer rules, and the questions that the spec left open.
 
 ## What's proved and what's tested
 
-The proofs take the store library's word for what it does. **Proved:**
-- No route can make a dog its own ancestor, or leave it with a parent that's missing, of the wrong sex or no older than it is.
-- For a given pedigree and litters, each dog's credit is exactly half of its own puppies plus half of each of its offspring's credit, and the litters are counted correctly by sire.
-- For those counts, the verdict is a refusal exactly when the sire has used up a limit on litters, or an ancestor would end over the share limit and the litter itself owes him more than the limit. So an approved litter doesn't take a dog from within the share limit to over it, whichever other open matings come to nothing, and a dog who has no part in the litter never causes a refusal. A refused request saves no mating.
-- Only the registrar corrects or removes a dog, or changes the limits. Only the registrar or the dam's owner records a mating or its report, and a reported mating never changes again.
+The proofs take the store library's word for what it does, and the sign-in's word for who is calling. They cover calls that finish, so it's only tested that a valid request doesn't crash. The numbers below are those of the rules in NOTES.md.
 
-**Checked on every call:** that halving a credit leaves no remainder, and the quotas.
+**Proved of every route,** including one that's added later:
+- A mating is only saved if the data as it stands doesn't refuse that pair, and only one is saved at a time (1). It has the registrar's expected size and expiry.
+- A mating is never removed, and its pair, dates and expected size never change. It's reported at most once (3).
+- No dog is its own ancestor, or has a parent that's missing, of the wrong sex or no older than it is (5). A mating's sire and dam are in the studbook, and are a male and a female until it's reported. Each change keeps these true, which says nothing of data that was saved before a rule was added.
+- Only the registrar corrects or removes a dog, changes the limits or reports an expired mating. Only the registrar or the dam's owner records a mating or its report (6).
+- The only dogs that a breeder adds are the puppies of a mating that she's reporting, and as many as she reports (6). They have its sire and dam, aren't born before the day of its approval, belong to her and can't breed.
 
-**Only tested:** finding the pedigree, the recent litters and the open matings in the stored data, and so what a correction, a report or an expiry does to a share; warnings; suggestions; and what the replies say. Those are compared with a slow model that follows each line of descent separately. Also only tested are who may register a dog or see a mating, requests that race, crashes and disk faults during a report, and a full studbook of 100,000 dogs in 50 generations, where a request for a mating takes under a second.
+**Proved of the counts and the verdict:**
+- The counts are those of the stored data at that moment. Each dog is one birth, under the parents that it has now, and each mating that's neither reported nor expired is one litter of its expected size. So they follow every correction, report and expiry (3, 4).
+- Each dog's credit is exactly half of its own recent and expected puppies, plus half of each of its offspring's credit (2). A sire's litters are counted correctly.
+- A male and a female that can breed get a verdict, unless she has an open mating. It's a refusal exactly when he has used up a limit on litters, or an ancestor would end over the share limit and the litter itself owes him more than the limit's part of what it adds to the total. A refusal saves nothing, and any other verdict saves the pair and the size that were judged (1).
+- A dog who is within the share limit without an approved litter is within it with that litter, at its expected size (1). That stays true with any less credit from other litters, and any number of births from the registered ones up, which is what's left when other open matings come to nothing. A dog can still go over by a larger litter than expected, a correction, a new limit, or other births ceasing to be recent.
+- A dog who has no part in the litter never causes a refusal.
+- Asking for a suggested male instead, on the same data at the same moment, gets the verdict that's shown for him, which isn't a refusal (7).
+- Looking up a mating by its id finds it exactly for the registrar and the dam's owner.
+
+**Checked on every call:** the quotas, and that halving a credit leaves no remainder.
+
+**Only tested:**
+- That a route passes on the pair, the correction or the report that it was sent, and that its reply shows the right shares and names.
+- When an approval is a warning, and that the best males are suggested, or any at all.
+- That a valid correction or report is accepted, and that a birthday can't be moved past an unreported mating.
+- That a litter isn't counted twice by being both registered by hand and expected or reported.
+- Which matings a member's list shows, and that one which came to nothing leaves no trace for other members. An open one isn't secret, since it's in the shares.
+- Requests that race, and crashes and disk faults during a report.
+- A full studbook of 100,000 dogs in 50 generations, where a request for a mating takes under a second.
+
+Verdicts, suggestions and shares are also compared with a slow model that follows each line of descent separately, through random requests, reports, expiries, changes of limits, corrections and removals.
