@@ -1,7 +1,11 @@
+import tasks
 import server/scenarios { Reply }
+import ./pedigree { Parents, Pedigree }
 import ./society { add_dog, ask, log_in, set_limits, with_server }
 
 with scenarios
+
+const one_second = tasks.Limits { cpu: :total(1s) }
 
 fn names(reply: Reply) -> List<Text> {
   List.filled_by(reply.int_at("suggestions.size"), i => reply.text_at("suggestions.{i}.name"))
@@ -47,4 +51,12 @@ test "at most five are suggested, and none if the dam's own line is overused" {
     refused = ask(registrar, males[1], daughter)
     expect refused.status() == 409 and names(refused).is_empty()
   })
+}
+
+test "a limit that no dog can meet is found out quickly, however many males there are" {
+  (dam, caps) = (20_000, Limits { max_share_percent: 2.5 })
+  counts = Tally(Pedigree(List.filled(dam + 1, Parents {})), [], [], [])
+  males = List<Size>.filled_by(dam, male => male)
+  found = tasks.isolated(limits: one_second, () => suggest(counts, caps, males, dam, none))
+  expect found.is_empty()
 }
