@@ -2,6 +2,7 @@ import tasks
 import server/scenarios { Reply }
 import ./pedigree { Parents, Pedigree }
 import ./society { add_dog, ask, log_in, set_limits, with_server }
+import ./tally { Birth }
 
 with scenarios
 
@@ -59,4 +60,37 @@ test "a limit that no dog can meet is found out quickly, however many males ther
   males = List<Size>.filled_by(dam, male => male)
   found = tasks.isolated(limits: one_second, () => suggest(counts, caps, males, dam, none))
   expect found.is_empty()
+}
+
+data Breed { counts: Tally, caps: Limits, males: List<Size> }
+
+const ivy = 0
+const otto = 1
+
+// Returns a breed of unrelated families, each with one male at stud, whose founder is right at the
+// limit. The male is this many generations below him. Only Otto may be mated to Ivy.
+fn blocked_families(families: Size, generations: Size, is_inbred: Bool) -> Breed {
+  var parents = List.filled(2, Parents {}), births = List<Birth>(), males: List<Size> = [otto]
+  day = society.date("2027-01-01")
+  for _ in 0..families {
+    var sire = parents.size, dam: Size? = none
+    parents.push(Parents {})
+    births.grow_by(6, Birth { day, parents: Parents { sire } })
+    for _ in 0..generations {
+      parents.grow_by(2, Parents { sire, dam })
+      sire = parents.size - 1
+      if is_inbred { dam = sire - 1 }
+    }
+
+    males.push(sire)
+  }
+
+  caps = Limits { max_share_percent: 0.01, min_births: 30_000 }
+  Breed { counts: Tally(Pedigree(parents), births, births, []), caps, males }
+}
+
+test "a search is quick and finds the rare line, whichever ancestors block the others" {
+  Breed { counts, caps, males } = blocked_families(each(50, 4_000), each(0..4), each(false, true))
+  found = tasks.isolated(limits: one_second, () => suggest(counts, caps, males, ivy, none))
+  expect found.map(suggestion => suggestion.male) == [otto]
 }
