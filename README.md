@@ -58,6 +58,7 @@ A list has `items` and `next`, which is the following page's `?from=`. An error 
 - `verdict`: `allow`, `warn` or `refuse`. A warning still approves the mating.
 - `reasons`: each names a dog and the limit that it would be near or over, gravest first. Its `share_after` is the one that was judged, so it leaves other open matings out of the births, where `share_now` has them in. There are at most 50, and `reasons_left_out` counts the rest.
 - `suggestions`: up to five males that wouldn't be refused for this dam, lowest `representation` first. That's a male's own share in percent, plus half of each parent's, a quarter of each grandparent's and so on. Unless the mating is refused, only males below the requested sire are listed.
+- `suggestions_cut_short`: true if the search stopped early, because many males were blocked by different ancestors. Those listed are still the best, but others may be eligible too.
 
 | Limit | Default | Meaning |
 |-|-|-|

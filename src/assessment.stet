@@ -44,6 +44,12 @@ pub spec fn Assessment.is_of(self, counts: Tally, caps: Limits, sire: Size, dam:
         or any dog in 0..@added.size { overuses(counts, caps, dog, @added[dog].value()) })
 }
 
+// Whether the dam's half of a litter is enough to overuse a dog, so that no sire would do.
+pub fn is_dam_blocked(counts: Tally, caps: Limits, dam: Size) -> Bool {
+  litter = Litter { parents: Parents { dam }, size: caps.expected_litter_size }
+  has_refusal(share_findings(counts, caps, counts.tree.credits([litter])))
+}
+
 pub fn has_refusal(findings: [Finding]) -> Bool {
   findings.any(finding => finding.verdict == :refuse)
 }

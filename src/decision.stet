@@ -1,4 +1,5 @@
 // What a breeder is told about a proposed mating.
+import format { Flat }
 import json { Json }
 import ./assessment { Finding, Verdict }
 import ./breeding { Proposal }
@@ -26,14 +27,16 @@ pub data Reason {
 
 pub data OtherSire { id: Text, name: Text, verdict: Verdict, representation: FourPlaces }
 
+pub data Advice { suggestions: List<OtherSire> = [], suggestions_cut_short: Bool = false }
+
 pub data Decision is Json {
   verdict: Verdict,
   reasons: List<Reason>,
   reasons_left_out: Int,
-  suggestions: List<OtherSire>,
+  advice: Flat<Advice>,
 }
 
-pub fn Decision.new(proposal: Proposal, others: List<OtherSire>) -> Decision {
+pub fn Decision.new(proposal: Proposal, advice: Advice) -> Decision {
   var findings = copy proposal.outcome.findings
   findings.sort_with(is_graver)
   gravest = findings.first_items(max_reasons)
@@ -41,23 +44,25 @@ pub fn Decision.new(proposal: Proposal, others: List<OtherSire>) -> Decision {
     verdict: proposal.outcome.verdict,
     reasons: gravest.map(finding => explain(proposal.breed, finding)),
     reasons_left_out: findings.size - gravest.size,
-    suggestions: others,
+    advice: Flat(advice),
   }
 }
 
-pub fn other_sires(proposal: Proposal) -> List<OtherSire> {
+pub fn other_sires(proposal: Proposal) -> Advice {
   Proposal { breed, sire, dam, outcome } = proposal
   to_beat = if outcome.verdict is :refuse { none } else { some(sire) }
-  suggestions.suggest(breed.tally, breed.limits, breed.breeding_males(), dam, to_beat)
-    .map(found => {
-      entry = breed.entries[found.male]
-      OtherSire {
-        id: entry.id,
-        name: entry.dog.name,
-        verdict: found.verdict,
-        representation: found.representation.percent(),
-      }
-    })
+  search = suggestions.suggest(breed.tally, breed.limits, breed.breeding_males(), dam, to_beat)
+  others = search.found.map(found => {
+    entry = breed.entries[found.male]
+    OtherSire {
+      id: entry.id,
+      name: entry.dog.name,
+      verdict: found.verdict,
+      representation: found.representation.percent(),
+    }
+  })
+
+  Advice { suggestions: others, suggestions_cut_short: search.is_cut_short }
 }
 
 // A breeder who had asked for a suggested male instead would have been approved.
@@ -71,7 +76,7 @@ pub fn suggestions_would_be_approved(
   claim result
 
   proposal = breeding.propose(state, sire, dam, now) catch _ { return true }
-  others = other_sires(proposal)
+  others = other_sires(proposal).suggestions
   other = others.get(at) else return true
   instead = breeding.propose(state, other.id, dam, now) catch _ { return false }
   instead.outcome.verdict == other.verdict and other.verdict != :refuse

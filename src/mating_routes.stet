@@ -6,7 +6,7 @@ import server/http { Created, Request, Response, SignedIn }
 import server/verbs { Verbs }
 import ./access { Member }
 import ./breeding
-import ./decision { Decision, other_sires }
+import ./decision { Advice, Decision, other_sires }
 import ./dogs
 import ./matings { Mating, Status }
 import ./paging { Page }
@@ -52,7 +52,7 @@ fn request_mating(caller: SignedIn<Text>, request: Request, pair: NewMating) -> 
   now = Clock.now()
   others = database.read(request, state => {
     // The write refuses a bad pair itself, unless this repeats a request that it has answered.
-    other_sires(breeding.propose(state, pair.sire, pair.dam, now)) catch _ { [] }
+    other_sires(breeding.propose(state, pair.sire, pair.dam, now)) catch _ { Advice {} }
   })
 
   database.write(request, caller, (state, tx) => {

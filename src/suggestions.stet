@@ -8,24 +8,27 @@ import ./pedigree
 
 const max_suggestions = 5
 
+// Each male who turns out to be refused costs a visit to every dog. A search stops after this many
+// such visits, so that advice can't cost a breeder her verdict.
+const max_wasted_visits = 500_000
+
 // A male's `representation` is his own share, plus half of each parent's, a quarter of each
 // grandparent's and so on. So a champion's unused son doesn't pass for a rare line.
 pub data Suggestion { male: Size, verdict: Verdict, representation: Fraction }
 
-// Returns the least represented of `males` whose mating with the dam wouldn't be refused. If
+// A search that's cut short has found the best males, but there may be more after them.
+pub data Search { found: List<Suggestion> = [], is_cut_short: Bool = false }
+
+// Finds the least represented of `males` whose mating with the dam wouldn't be refused. If
 // there's a sire `to_beat`, they're all less represented than he is.
-pub fn suggest(
-  counts: Tally,
-  caps: Limits,
-  males: [Size],
-  dam: Size,
-  to_beat: Size?,
-) -> List<Suggestion> {
-  claim every found in result {
+pub fn suggest(counts: Tally, caps: Limits, males: [Size], dam: Size, to_beat: Size?) -> Search {
+  claim every found in result.found {
     males.has(found.male)
       and found.verdict != :refuse
       and found.verdict == assessment.assess(counts, caps, found.male, dam).verdict
   }
+
+  if assessment.is_dam_blocked(counts, caps, dam) { return Search {} }
 
   parts = counts.tree.parts_per_birth
   scores = counts.tree.pass_downward(counts.credits)
@@ -38,21 +41,24 @@ pub fn suggest(
   ranked.sort_with((a, b) => scores[a].compare(scores[b]) > 0)
 
   all_parts = parts.mul(parts).mul(whole(max(counts.births, caps.min_births)))
-  var chosen = List<Suggestion>()
+  var chosen = List<Suggestion>(), wasted_visits = 0
   while chosen.size < max_suggestions {
     invariant every candidate in ranked { males.has(candidate) }
 
     male = ranked.pop() else break
+    if wasted_visits >= max_wasted_visits { return Search { found: chosen, is_cut_short: true } }
+
     outcome = assessment.assess(counts, caps, male, dam)
     if outcome.findings.first_where(finding => finding.verdict is :refuse) is some(refusal) {
       drop_blocked(edit ranked, counts, caps, dam, refusal.dog)
+      wasted_visits += counts.credits.size
     } else {
       representation = Fraction { numerator: scores[male], denominator: all_parts }
       chosen.push(Suggestion { male, verdict: outcome.verdict, representation })
     }
   }
 
-  chosen
+  Search { found: chosen }
 }
 
 // An ancestor who blocks one male tends to block hundreds. This finds them all in one pass over

@@ -30,6 +30,7 @@ test "a refusal suggests eligible males, from the least represented line up" {
     refused = ask(registrar, son, fly)
     expect refused.status() == 409 and refused.text_at("reasons.0.name") == "Champion"
     expect names(refused) == ["Outsider", "Grandson"]
+    expect refused.json_at("suggestions_cut_short") == "false"
     expect refused.json_at("suggestions.1.representation") == "0.7500"
 
     // A breeder who already has an acceptable sire is only pointed to rarer lines.
@@ -58,8 +59,8 @@ test "a limit that no dog can meet is found out quickly, however many males ther
   (dam, caps) = (20_000, Limits { max_share_percent: 2.5 })
   counts = Tally(Pedigree(List.filled(dam + 1, Parents {})), [], [], [])
   males = List<Size>.filled_by(dam, male => male)
-  found = tasks.isolated(limits: one_second, () => suggest(counts, caps, males, dam, none))
-  expect found.is_empty()
+  search = tasks.isolated(limits: one_second, () => suggest(counts, caps, males, dam, none))
+  expect search.found.is_empty() and not search.is_cut_short
 }
 
 data Breed { counts: Tally, caps: Limits, males: List<Size> }
@@ -90,7 +91,14 @@ fn blocked_families(families: Size, generations: Size, is_inbred: Bool) -> Breed
 }
 
 test "a search is quick and finds the rare line, whichever ancestors block the others" {
-  Breed { counts, caps, males } = blocked_families(each(50, 4_000), each(0..4), each(false, true))
-  found = tasks.isolated(limits: one_second, () => suggest(counts, caps, males, ivy, none))
-  expect found.map(suggestion => suggestion.male) == [otto]
+  (families, is_cut_short) = each((250, false), (4_000, true))
+  Breed { counts, caps, males } = blocked_families(families, each(0..4), each(false, true))
+  search = tasks.isolated(limits: one_second, () => suggest(counts, caps, males, ivy, none))
+  expect search.found.map(suggestion => suggestion.male) == [otto]
+  expect search.is_cut_short == is_cut_short
+}
+
+test "a search of 700 dogs is never cut short, even if each male has to be ruled out by himself" {
+  Breed { counts, caps, males } = blocked_families(698, 0, false)
+  expect not suggest(counts, caps, males, ivy, none).is_cut_short
 }

@@ -1,5 +1,5 @@
 // Runs the built server on real sockets and files, with the largest studbook that it allows. Every
-// dog can breed and descends from most of the earlier ones, which is the slowest case.
+// dog can breed and descends from most of the earlier ones, which makes a pass over them slow.
 import exec
 import json { Json }
 import settings
@@ -91,6 +91,11 @@ fn main() {
   _ = call(api, "PATCH", "/limits", `{"max_share_percent":0.01,"recent_days":36500}`, 200)
   refusal = json.parse(call(api, "POST", "/matings", pair, 409))
   if refusal.at("reasons_left_out").int() < 1_000 { panic("too few ancestors are overused") }
+
+  // A dam who's related to no dog blocks nobody herself, so the males are ruled out a few at a
+  // time.
+  _ = call(api, "PATCH", "/dogs/{youngest[3]}", `{"sire":null,"dam":null}`, 200)
+  _ = call(api, "POST", "/matings", json.encode(Pair { sire: youngest[0], dam: youngest[3] }), 409)
 
   _ = call(api, "PATCH", "/limits", `{"max_share_percent":10}`, 200)
   mating = json.parse(call(api, "POST", "/matings", pair, 201)).at("mating").at("id").text()
