@@ -102,3 +102,17 @@ test "a search of 700 dogs is never cut short, even if each male has to be ruled
   Breed { counts, caps, males } = blocked_families(698, 0, false)
   expect not suggest(counts, caps, males, ivy, none).is_cut_short
 }
+
+test "a breeder who loses the race for a stud's last litter is pointed to another male" {
+  with_server(() => {
+    registrar = log_in("registrar")
+    set_limits(registrar, `{"max_recent_litters":1}`)
+    rex = add_dog(registrar, "Rex", :male, "2020-01-01")
+    _ = add_dog(registrar, "Otto", :male, "2020-01-01")
+    dams = ["Fly", "Gem"].map(name => add_dog(registrar, name, :female, "2020-01-01"))
+
+    replies = simulate(only: [], () => tasks.map(dams, dam => ask(registrar, rex, dam)))
+    expect replies.filter(reply => reply.status() == 409) is [refused]
+      and names(refused) == ["Otto"]
+  })
+}
