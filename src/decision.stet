@@ -37,6 +37,8 @@ pub data Decision is Json {
 }
 
 pub fn Decision.new(proposal: Proposal, advice: Advice) -> Decision {
+  proved require advice == other_sires(proposal)
+
   var findings = copy proposal.outcome.findings
   findings.sort_with(is_graver)
   gravest = findings.first_items(max_reasons)
