@@ -22,7 +22,7 @@
 - Every registered dog is a birth, including an import or one whose parents are unknown.
 - A sire's puppies that have the same birthday and the same dam, or no known dam, are one litter. So a litter that has two sires counts for each.
 - Reaching a limit exactly is allowed.
-- Suggestions are alternatives to the requested sire, as things stood just before the decision. They reserve nothing, so another breeder may use one up first.
+- Suggestions are alternatives to the requested sire, judged on the same data as he was. They reserve nothing, so another breeder may use one up first.
 - A search for suggestions is cut short once the blocking ancestors that it has ruled out, times the dogs in the studbook, reach 500,000. That takes 50 ancestors among 10,000 dogs, or 5 among 100,000.
 - A dam has one open mating at a time.
 - Litters and corrections are facts, so they're recorded even if they put a dog over a limit. Neither they nor new limits withdraw an approval, or change its expiry or expected size. A dog can also go over as other births stop being recent.

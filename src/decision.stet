@@ -1,5 +1,4 @@
 // What a breeder is told about a proposed mating.
-import format { Flat }
 import json { Json }
 import ./assessment { Finding, Verdict }
 import ./breeding { Proposal }
@@ -7,7 +6,7 @@ import ./census { Census }
 import ./fraction { FourPlaces }
 import ./share_routes { Share }
 import ./state { State }
-import ./suggestions
+import ./suggestions { Suggestion }
 
 // A tight limit on a deep pedigree can find thousands of overused ancestors.
 const max_reasons = 50
@@ -27,44 +26,44 @@ pub data Reason {
 
 pub data OtherSire { id: Text, name: Text, verdict: Verdict, representation: FourPlaces }
 
-pub data Advice { suggestions: List<OtherSire> = [], suggestions_cut_short: Bool = false }
-
-pub data Decision is Json {
+// Only `new` makes one, so its verdict and its suggestions are always about the same data.
+pub type Decision {
   verdict: Verdict,
   reasons: List<Reason>,
   reasons_left_out: Int,
-  advice: Flat<Advice>,
+  suggestions: List<OtherSire>,
+  suggestions_cut_short: Bool,
 }
 
-pub fn Decision.new(proposal: Proposal, advice: Advice) -> Decision {
-  proved require advice == other_sires(proposal)
+pub Decision is Json
 
-  var findings = copy proposal.outcome.findings
-  findings.sort_with(is_graver)
-  gravest = findings.first_items(max_reasons)
-  Decision {
-    verdict: proposal.outcome.verdict,
-    reasons: gravest.map(finding => explain(proposal.breed, finding)),
-    reasons_left_out: findings.size - gravest.size,
-    advice: Flat(advice),
-  }
-}
+pub fn Decision.new(proposal: Proposal) -> Decision {
+  claim result.verdict == proposal.outcome.verdict
 
-pub fn other_sires(proposal: Proposal) -> Advice {
   Proposal { breed, sire, dam, outcome } = proposal
   to_beat = if outcome.verdict is :refuse { none } else { some(sire) }
   search = suggestions.suggest(breed.tally, breed.limits, breed.breeding_males(), dam, to_beat)
-  others = search.found.map(found => {
-    entry = breed.entries[found.male]
-    OtherSire {
-      id: entry.id,
-      name: entry.dog.name,
-      verdict: found.verdict,
-      representation: found.representation.percent(),
-    }
-  })
 
-  Advice { suggestions: others, suggestions_cut_short: search.is_cut_short }
+  var findings = copy outcome.findings
+  findings.sort_with(is_graver)
+  gravest = findings.first_items(max_reasons)
+  Decision {
+    verdict: outcome.verdict,
+    reasons: gravest.map(finding => explain(breed, finding)),
+    reasons_left_out: findings.size - gravest.size,
+    suggestions: search.found.map(found => OtherSire(breed, found)),
+    suggestions_cut_short: search.is_cut_short,
+  }
+}
+
+fn OtherSire.new(breed: Census, found: Suggestion) -> OtherSire {
+  entry = breed.entries[found.male]
+  OtherSire {
+    id: entry.id,
+    name: entry.dog.name,
+    verdict: found.verdict,
+    representation: found.representation.percent(),
+  }
 }
 
 // A breeder who had asked for a suggested male instead would have been approved.
@@ -78,8 +77,8 @@ pub fn suggestions_would_be_approved(
   claim result
 
   proposal = breeding.propose(state, sire, dam, now) catch _ { return true }
-  others = other_sires(proposal).suggestions
-  other = others.get(at) else return true
+  decision = Decision(proposal)
+  other = decision.suggestions.get(at) else return true
   instead = breeding.propose(state, other.id, dam, now) catch _ { return false }
   instead.outcome.verdict == other.verdict and other.verdict != :refuse
 }

@@ -6,7 +6,7 @@ import server/http { Created, Request, Response, SignedIn }
 import server/verbs { Verbs }
 import ./access { Member }
 import ./breeding
-import ./decision { Advice, Decision, other_sires }
+import ./decision { Decision }
 import ./dogs
 import ./matings { Mating, Status }
 import ./paging { Page }
@@ -30,10 +30,7 @@ fn MatingReply.new(id: Str, mating: Mating, now: Moment) -> MatingReply {
 
 fn try_out(_: SignedIn<Text>, request: Request, pair: Pair) -> Decision {
   now = Clock.now()
-  database.read(request, state => {
-    proposal = breeding.propose(state, pair.sire, pair.dam, now)
-    Decision(proposal, other_sires(proposal))
-  })
+  database.read(request, state => Decision(breeding.propose(state, pair.sire, pair.dam, now)))
 }
 
 data NewMating is Json { sire: Text, dam: Text }
@@ -46,15 +43,8 @@ data Refusal is Json {
 }
 
 // The verdict is reached in the change that saves it, so two breeders can't both get the last
-// litter that a limit has room for. Suggestions are only advice, so they're found first, where the
-// search doesn't hold up other writers.
+// litter that a limit has room for.
 fn request_mating(caller: SignedIn<Text>, request: Request, pair: NewMating) -> Response {
-  now = Clock.now()
-  others = database.read(request, state => {
-    // The write refuses a bad pair itself, unless this repeats a request that it has answered.
-    other_sires(breeding.propose(state, pair.sire, pair.dam, now)) catch _ { Advice {} }
-  })
-
   database.write(request, caller, (state, tx) => {
     if not state.dogs.has(pair.dam) { fail dogs.unknown_parent() }
     if not Member { id: tx.user_id, role: tx.role }.may_act_for(state, pair.dam) {
@@ -63,7 +53,7 @@ fn request_mating(caller: SignedIn<Text>, request: Request, pair: NewMating) -> 
 
     id = tx.new_id()
     proposal = breeding.request(edit state, id, pair.sire, pair.dam, tx.now)
-    decision = Flat(Decision(proposal, others))
+    decision = Flat(Decision(proposal))
     mating = state.matings.get(id) else return http.json(409, json.encode(Refusal { decision }))
     Created(Approval { decision, mating: MatingReply(id, mating, tx.now) }).respond()
   })
