@@ -88,6 +88,18 @@ test "once an expired mating is renewed, its litter is reported in the new one" 
   })
 }
 
+test "a litter born on the day that its mating is renewed counts once" {
+  with_server(() => {
+    Kennel { registrar, ann, rex, fly, mating } = approved_kennel()
+    wait(3 * day)
+    renewed = ask(ann, rex, fly).text_at("mating.id")
+    _ = society.report(registrar, mating, "2027-03-04", 2)
+    expect ann.get("/shares/{rex}").int_at("lifetime_litters") == 1
+    expect society.report(ann, renewed, "2027-03-04", 2).status() == 201
+    expect share_of(ann, rex) == "1/100"
+  })
+}
+
 test "no correction to a sire or a dam stops their litter from being reported" {
   (is_sire, patch) = each(
     (true, `{"sex":"female"}`),
