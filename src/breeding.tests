@@ -100,6 +100,48 @@ test "a litter born on the day that its mating is renewed counts once" {
   })
 }
 
+type WayIn = register | correct_dam | correct_birthday | correct_litter | report_late
+
+// Tries to give Fly a puppy with this birthday, without using her newest mating.
+fn Kennel.enters_birth(self, way: WayIn, born: Str) -> Bool {
+  reply = match way {
+    :register => {
+      puppy = Dog { name: "Pup", sex: :male, born: society.date(born), sire: @rex, dam: @fly }
+      @registrar.post("/dogs", json.encode(puppy))
+    }
+    :correct_dam => {
+      puppy = add_dog(@registrar, "Pup", :male, born, @rex)
+      @registrar.patch("/dogs/{puppy}", society.field("dam", @fly))
+    }
+    :correct_birthday | :correct_litter => {
+      puppy = add_dog(@registrar, "Pup", :male, "2026-01-01", @rex, @fly)
+      path = if way is :correct_litter { "/dogs/{puppy}/litter" } else { "/dogs/{puppy}" }
+      @registrar.patch(path, society.field("born", born))
+    }
+    :report_late => society.report(@registrar, @mating, born, 1)
+  }
+
+  expect reply.status() < 300 or reply.text_at("error") == "open_mating"
+  reply.status() < 300
+}
+
+test "a birth can be reported in the dam's open mating or entered another way, and never both" {
+  (way, born) = (each(WayIn.all), each("2027-03-03", "2027-03-04", "2027-03-05"))
+  with_server(() => {
+    kennel = approved_kennel()
+    Kennel { registrar, ann, rex, fly, .. } = kennel
+    wait(3 * day)
+    expect ask(ann, rex, fly).status() == 201
+
+    // Gem's mating is like Fly's new one, so it shows what could have been reported there.
+    gem = add_dog(registrar, "Gem", :female, "2020-01-01")
+    twin = ask(registrar, rex, gem).text_at("mating.id")
+    wait(day)
+    can_be_reported = society.report(registrar, twin, born, 1).status() == 201
+    expect kennel.enters_birth(way, born) != can_be_reported
+  })
+}
+
 test "no correction to a sire or a dam stops their litter from being reported" {
   (is_sire, patch) = each(
     (true, `{"sex":"female"}`),
