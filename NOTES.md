@@ -30,7 +30,7 @@
 - A reported puppy belongs to its dam's owner, and can't breed until the registrar says so.
 - A litter can't be born before the day of its approval, or on a day when the dam already has puppies.
 - Only the registrar can report an expired mating.
-- While a dam has an open mating, her puppies born after the day of its approval can only be entered by reporting it.
+- While a dam has an open mating, a new litter of hers that was born on or after the day of its approval can only be entered by reporting it. That goes for corrections too.
 - A mating keeps the sire and dam that were approved, even if its puppies' parents are corrected. It belongs to whoever owns the dam now.
 - Until a mating is reported, even an expired one, its sire and dam can't be given another sex, or a birthday after the day of its approval. The registrar closes the mating first.
 - Anyone may join and read pedigrees, shares and limits. An account can't be deleted, or its password changed.

@@ -162,8 +162,8 @@ fn newborn(state: State, mating: Mating, litter: Report, now: Moment) -> List<Do
     fail error.bad_request("a litter can't be born before its approval", code: "born_too_early")
   }
 
-  matings.check_not_expected(state.matings, mating.dam, born, now)
-  if state.dogs.all_with_key(it => it.dam, mating.dam).values().any(puppy => puppy.born == born) {
+  matings.check_not_expected(state.matings, state.dogs, mating.dam, born, now)
+  if dogs.has_whelped_on(state.dogs, mating.dam, born) {
     fail error.conflict("the dam already has a litter born on that day", code: "litter_exists")
   }
 

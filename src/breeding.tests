@@ -142,6 +142,16 @@ test "a birth can be reported in the dam's open mating or entered another way, a
   })
 }
 
+test "a litter can still be corrected when its dam is mated again on its birthday" {
+  with_server(() => {
+    Kennel { registrar, ann, rex, fly, mating } = approved_kennel()
+    puppy = society.report(ann, mating, "2027-03-01", 1).text_at("puppies.0")
+    expect ask(ann, rex, fly).status() == 201
+    _ = add_dog(registrar, "Overlooked", :male, "2027-03-01", rex, fly)
+    expect registrar.patch("/dogs/{puppy}/litter", `{"sire":null}`).int_at("puppies.size") == 2
+  })
+}
+
 test "no correction to a sire or a dam stops their litter from being reported" {
   (is_sire, patch) = each(
     (true, `{"sex":"female"}`),

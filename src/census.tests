@@ -192,7 +192,7 @@ fn Model.whelp(edit self, registrar: TestClient, at: Int, born: Int, size: Size)
   reply = report(registrar, mating_id, date_of(born), size)
   has_whelped = @dogs.any(dog => dog.dam == dam and dog.born == born)
   is_expected = @open_matings().any(other => {
-    other.id != mating_id and other.dam == dam and other.approved < born
+    other.id != mating_id and other.dam == dam and other.approved <= born
   })
 
   is_too_young = @dogs[sire].born >= born or @dogs[dam].born >= born
@@ -214,9 +214,8 @@ fn Model.whelp(edit self, registrar: TestClient, at: Int, born: Int, size: Size)
   }
 }
 
-// Whether the dog at this position could have been born as it's recorded, and bred as it has.
-fn Model.is_possible(self, at: Int) -> Bool {
-  dog = @dogs[at]
+// Whether each dog could have been born as it's recorded, and bred as it has.
+fn Model.is_possible(self) -> Bool {
   @dogs.all(
     puppy => @is_parent(puppy.sire, true, puppy.born) and @is_parent(puppy.dam, false, puppy.born)
   )
@@ -225,7 +224,12 @@ fn Model.is_possible(self, at: Int) -> Bool {
         or (@is_parent(mating.sire, true, mating.approved + 1)
           and @is_parent(mating.dam, false, mating.approved + 1))
     })
-    and not @open_matings().any(mating => dog.dam == mating.dam and dog.born > mating.approved)
+}
+
+// Whether this dog would be a new litter that an open mating already stands for.
+fn Model.is_expected(self, dog: ModelDog) -> Bool {
+  @open_matings().any(mating => dog.dam == mating.dam and dog.born >= mating.approved)
+    and not @dogs.any(other => other.dam == dog.dam and other.born == dog.born)
 }
 
 fn Model.is_parent(self, parent: Int?, is_male: Bool, born_before: Int) -> Bool {
@@ -242,7 +246,7 @@ fn Model.correct(
   at: Int,
   corrected: Model,
 ) {
-  is_possible = corrected.is_possible(at)
+  is_possible = corrected.is_possible() and not @is_expected(corrected.dogs[at])
   expect registrar.patch(path, patch).status() == if is_possible { 200 } else { 409 }
   if is_possible { @dogs = corrected.dogs }
 }

@@ -105,7 +105,7 @@ fn save(edit state: State, tx: Tx, id: Str, dog: Dog) {
   }
 
   if dog.dam is some(dam) {
-    matings.check_not_expected(state.matings, dam, dog.born, tx.now)
+    matings.check_not_expected(state.matings, state.dogs, dam, dog.born, tx.now)
   }
 
   matings.check_correction(state.matings, id, dog)

@@ -154,6 +154,10 @@ pub fn litter_of(book: Studbook, id: Str, dog: Dog) -> List<Text> {
   })
 }
 
+pub fn has_whelped_on(book: Studbook, dam: Str, day: time.Date) -> Bool {
+  book.all_with_key(it => it.dam, dam).values().any(puppy => puppy.born == day)
+}
+
 pub fn unknown_parent() -> error.Error {
   error.bad_request("a parent isn't in the studbook", code: "unknown_parent")
 }

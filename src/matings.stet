@@ -92,9 +92,10 @@ pub spec fn is_engaged(table: Matings, dog: Text, now: Moment) -> Bool {
   }
 }
 
-// Refuses a birth that the dam's open mating already stands for, since it would count twice.
-pub fn check_not_expected(table: Matings, dam: Str, born: time.Date, now: Moment) {
-  if open_for(table, dam, now) is some(mating) and born > time.date(mating.approved_at) {
+// Refuses a birth that could be reported in the dam's open mating, since it would count twice.
+pub fn check_not_expected(table: Matings, book: Studbook, dam: Str, born: time.Date, now: Moment) {
+  mating = open_for(table, dam, now) else return
+  if born >= time.date(mating.approved_at) and not dogs.has_whelped_on(book, dam, born) {
     fail error.conflict("report this birth in the dam's open mating", code: "open_mating")
   }
 }
