@@ -178,3 +178,21 @@ test "a request that's repeated under its idempotency key gets the same approval
     expect second.status() == 201 and second.body == first.body
   })
 }
+
+test "a seller who uses up a dam's quota doesn't keep her from ever breeding again" {
+  set_time_limit(120s)
+  with_server(() => {
+    (registrar, ann, bo) = (log_in("registrar"), sign_up("ann"), sign_up("bo"))
+    rex = add_dog(registrar, "Rex", :male, "2020-01-01")
+    fly = add_dog(registrar, "Fly", :female, "2020-01-01", owner: member_id(registrar, "ann"))
+    for _ in 0..1_000 {
+      _ = society.report(ann, ask(ann, rex, fly).text_at("mating.id"), "2027-03-01", 0)
+    }
+
+    expect ask(ann, rex, fly).status() == 409
+    _ = registrar.patch("/dogs/{fly}", field("owner", member_id(registrar, "bo")))
+    approval = ask(registrar, rex, fly)
+    expect approval.status() == 201
+    expect society.report(bo, approval.text_at("mating.id"), "2027-03-01", 2).status() == 201
+  })
+}
