@@ -10,8 +10,13 @@ fn dog(sex: Sex, year: Int) -> Dog {
 }
 
 // Returns whether the rules let this member make the edit, this long after the epoch. Ann owns Fly,
-// who has two matings with Rex that were approved at the epoch.
-fn is_allowed(member: Str, make_edit: fn(edit State), at: Duration = 0s) -> Bool {
+// who has two matings with Rex that were approved at the epoch, and `more_matings` like them.
+fn is_allowed(
+  member: Str,
+  make_edit: fn(edit State),
+  at: Duration = 0s,
+  more_matings: Size = 0,
+) -> Bool {
   var before = State {}
   before.dogs.insert("rex", dog(:male, 1960))
   before.dogs.insert("otto", dog(:male, 1960))
@@ -20,6 +25,7 @@ fn is_allowed(member: Str, make_edit: fn(edit State), at: Duration = 0s) -> Bool
   before.dogs.insert("gem", Dog { ..dog(:female, 1960), owner: "ann", can_breed: false })
   before.matings.insert("open", fair_mating())
   before.matings.insert("reported", Mating { ..fair_mating(), reported_puppies: 0 })
+  for i in 0..more_matings { add_mating(edit before, "earlier {i}") }
 
   role = if member == "registrar" { registrar_role } else { 0 }
   var after = copy before, tx = saved_state.fake_tx(member, Moment.epoch() + at, role)
@@ -59,6 +65,12 @@ test "only the registrar or the dam's owner records a mating" {
 test "a dam has at most 1,000 matings, counting the two that Fly starts with" {
   expect is_allowed("ann", state => for i in 2..1_000 { add_mating(edit state, "{i}") })
   expect not is_allowed("ann", state => for i in 2..1_001 { add_mating(edit state, "{i}") })
+}
+
+test "however many matings a dam has, the registrar can add one, and her owner can report one" {
+  count = each(0, 997, 998, 999, 2_000)
+  expect is_allowed("registrar", state => add_mating(edit state, "new"), more_matings: count)
+  expect is_allowed("ann", state => add_litter(edit state, 1, [fair_puppy()]), more_matings: count)
 }
 
 test "a mating is reported only once" {
