@@ -34,4 +34,4 @@
 - A mating keeps the sire and dam that were approved, even if its puppies' parents are corrected. It belongs to whoever owns the dam now.
 - Until a mating is reported, even an expired one, its sire and dam can't be given another sex, or a birthday after the day of its approval. The registrar closes the mating first.
 - Anyone may join and read pedigrees, shares and limits. An account can't be deleted, or its password changed.
-- The quotas are 100,000 dogs, 1,000 matings for one dam, 50 puppies in a report and 200 characters in a name.
+- The quotas are 100,000 dogs, 1,000 matings for one dam, 50 puppies in a report and 200 characters in a name. The registrar can request matings beyond a dam's quota, so trials and suggestions ignore it.

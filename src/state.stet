@@ -10,7 +10,8 @@ import ./matings { Mating, Matings }
 // Everyone else who joins has role 0.
 pub const registrar_role = 1
 
-// This only keeps one breeder from filling the server.
+// This only keeps one breeder from filling the server. It doesn't bind the registrar, or an owner
+// could use it to bar a dam for good.
 const max_matings_per_dam = 1_000
 
 // Each decision reads the whole studbook. test/run.stet tries one of this size.
@@ -94,15 +95,16 @@ pub State is saved_state.Stored {
     kept_litter_size = tx.keeps_rule("a breeder adds as many dogs as she reports", adds_up)
     proved require kept_litter_size
 
-    within_quota = approvals.all_new_values(
-      before.matings,
-      mating => mating.dam,
-      dam => approvals.count_by(it => it.parent, dam) <= max_matings_per_dam,
-    )
+    within_quota = is_registrar
+      or approvals.all_new_values(
+        before.matings,
+        mating => mating.dam,
+        dam => approvals.count_by(it => it.parent, dam) <= max_matings_per_dam,
+      )
     tx.guard_rule(
       "a dam's matings are within their quota",
       within_quota,
-      message: "This dam has too many matings on record.",
+      message: "This dam has too many matings on record, so only the registrar can request another.",
     )
 
     tx.guard_rule(

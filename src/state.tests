@@ -62,7 +62,7 @@ test "only the registrar or the dam's owner records a mating" {
   expect is_allowed(member, state => add_mating(edit state, "new")) == (member != "bo")
 }
 
-test "a dam has at most 1,000 matings, counting the two that Fly starts with" {
+test "a breeder gives a dam at most 1,000 matings, counting the two that Fly starts with" {
   expect is_allowed("ann", state => for i in 2..1_000 { add_mating(edit state, "{i}") })
   expect not is_allowed("ann", state => for i in 2..1_001 { add_mating(edit state, "{i}") })
 }
