@@ -31,6 +31,17 @@ test "a reported litter counts in its approval's place, whatever its size" {
   })
 }
 
+test "the largest report is accepted, however its names are written in JSON" {
+  letter = each("a", "🐕", `\u72ac`, `\ud83d\udc15`)
+  puppy = `{"sex": "female", "name": "` + letter.repeat(200) + `"}`
+  puppies = List.filled(max_litter_size, puppy).join(",\n    ")
+  with_server(() => {
+    Kennel { ann, mating, .. } = approved_kennel()
+    body = `{"born": "2027-03-01", "puppies": [` + puppies + "]}"
+    expect ann.post("/matings/{mating}/litter", body).status() == 201
+  })
+}
+
 test "a puppy gets the mating's parents and its dam's owner, and can't breed yet" {
   with_server(() => {
     Kennel { registrar, ann, rex, fly, mating } = approved_kennel()
