@@ -6,8 +6,10 @@ import time
 import unicode
 import server/store
 
+pub const max_name_chars = 200
+
 pub type Name = Text
-  where not it.is_blank() and it.char_count() <= 200, "must have 1 to 200 characters"
+  where not it.is_blank() and it.char_count() <= max_name_chars, "must have 1 to 200 characters"
 
 pub type Sex = male | female
 

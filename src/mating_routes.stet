@@ -8,16 +8,22 @@ import ./access { Member }
 import ./breeding
 import ./decision { Decision }
 import ./dogs
+import ./limits { max_litter_size }
 import ./matings { Mating, Status }
 import ./paging { Page }
 import ./state { database }
+
+// JSON's escapes take up to 12 bytes a character. The rest is for a puppy's fields and spaces.
+const max_report_bytes = max_litter_size * (12 * dogs.max_name_chars + 200)
 
 pub fn add_routes(edit router: http.Router<Text>) {
   router.read("GET /trial-mating", try_out)
   router.write("POST /matings", request_mating)
   router.read("GET /matings", list)
   router.read("GET /matings/:id", show)
-  router.write("POST /matings/:id/litter", report_litter)
+  router.with(http.Options { max_body: max_report_bytes }, group => {
+    group.write("POST /matings/:id/litter", report_litter)
+  })
 }
 
 data Pair is http.Query { sire: Text, dam: Text }
