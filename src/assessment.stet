@@ -17,6 +17,7 @@ pub data Assessment { verdict: Verdict, findings: List<Finding>, added: List<Nat
 pub fn assess(counts: Tally, caps: Limits, sire: Size, dam: Size) -> Assessment {
   claim result.is_of(counts, caps, sire, dam)
   claim (result.verdict == :refuse) == has_refusal(result.findings)
+  claim names_the_overused(result.findings, counts, caps, result.added)
 
   litter = Litter { parents: Parents { sire, dam }, size: caps.expected_litter_size }
   added = counts.tree.credits([litter])
@@ -42,6 +43,14 @@ pub spec fn Assessment.is_of(self, counts: Tally, caps: Limits, sire: Size, dam:
       == (counts.recent_litters[sire] >= caps.max_recent_litters
         or counts.lifetime_litters[sire] >= caps.max_lifetime_litters
         or any dog in 0..@added.size { overuses(counts, caps, dog, @added[dog].value()) })
+}
+
+// Each overused dog is blamed for his share, and no other dog is.
+spec fn names_the_overused(findings: [Finding], counts: Tally, caps: Limits, added: [Nat]) -> Bool {
+  every dog in 0..added.size {
+    overuses(counts, caps, dog, added[dog].value())
+      == findings.any(it => it.dog == dog and it.verdict == :refuse and it.concern is :share(_))
+  }
 }
 
 // Whether the dam's half of a litter is enough to overuse a dog, so that no sire would do.
@@ -82,9 +91,13 @@ fn litter_verdict(litters: Size, limit: LitterLimit, caps: Limits) -> Verdict {
 fn share_findings(counts: Tally, caps: Limits, added: [Nat]) -> List<Finding> {
   claim has_refusal(result)
     == any dog in 0..added.size { overuses(counts, caps, dog, added[dog].value()) }
+  claim names_the_overused(result, counts, caps, added)
 
   var findings = List<Finding>()
   for dog, credit in added {
+    invariant every finding in findings { finding.dog < dog }
+    invariant names_the_overused(findings, counts, caps, added[..dog])
+
     verdict = share_verdict(counts, caps, dog, credit)
     if verdict != :allow {
       findings.push(Finding {
