@@ -95,7 +95,9 @@ fn main() {
   // A dam who's related to no dog blocks nobody herself, so the males are ruled out a few at a
   // time.
   _ = call(api, "PATCH", "/dogs/{youngest[3]}", `{"sire":null,"dam":null}`, 200)
-  _ = call(api, "POST", "/matings", json.encode(Pair { sire: youngest[0], dam: youngest[3] }), 409)
+  outcross = json.encode(Pair { sire: youngest[0], dam: youngest[3] })
+  searched = json.parse(call(api, "POST", "/matings", outcross, 409))
+  if not searched.at("suggestions_cut_short").bool() { panic("the search wasn't cut short") }
 
   _ = call(api, "PATCH", "/limits", `{"max_share_percent":10}`, 200)
   mating = json.parse(call(api, "POST", "/matings", pair, 201)).at("mating").at("id").text()
