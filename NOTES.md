@@ -3,10 +3,15 @@
 ## Open questions about the spec
 - **May an overused ancestor's distant descendants still breed?** Yes, with a warning, if his part in the litter is itself within the limit, so that it lowers his share. Refusing those would block the matings that bring him back down. In a breed below `min_births`, his credit for the litter has to be within the limit of just the births that go beyond that number.
 - **Do founders ever stop counting?** No: "and so on" is taken to have no last generation. In a closed breed whose every dog owes 20% to one founder, a limit under 20% refuses every mating, so the registrar should read `GET /shares` before choosing it.
-- **Do approved matings also add to the total of births?** In the shares that are shown, yes. In a verdict, no: they add to their ancestors' credit, but the total is only the registered recent births and the requested litter. Otherwise a breeder could open unrelated matings, get an overused stud approved, and close them again. The cost is that a dog near the limit may be refused until open matings are reported, even where he'd have stayed within it.
+- **Do approved matings also add to the total of births?** In the shares that are shown, yes. In a verdict, no: they add to their ancestors' credit, but the total is only the registered recent births and the requested litter. Otherwise a breeder could open unrelated matings, get an overused stud approved, and close them again. The cost is that a dog near the limit may be refused until open matings are reported, even where he'd have stayed within it. With the default limits, a stud who has 10 of 100 recent puppies and one open mating is refused another at 10.38%, though he'd have 9.82% if both litters were born.
 - **Do descendants' litters count toward the limits on litters?** No. They count toward an ancestor's share, and the limits on litters count those that a male sired himself.
 - **Does "any one dog" include females?** Yes for shares. The limits on litters are only for sires.
 - **What about a breed with hardly any recent births?** Its first litter would give each parent 50% and be refused, so shares are taken of at least `min_births`, which the registrar sets.
+- **Should the registrar confirm a report?** Today it's trusted, and counts at once. So a breeder can make room for an overused stud by inventing an unrelated litter, or hide his by reporting no puppies. The registrar can mend the studbook afterward, but approvals given meanwhile stand.
+- **Should a report allow for gestation?** Today a litter may be born on the day of its approval, and a dam may have one every day. A minimum of about 60 days would stop that, but would also refuse matings that were requested late.
+- **May one breeder reserve all of a stud's room?** Yes, with one mating for each of her dams, and she can renew them. The registrar can close them. The alternatives are a cap for each breeder, or the consent of the stud's owner.
+- **Is a dam's close relative an eligible male?** Yes. Only the limits are checked, so her father or brother may be approved, and even suggested. The alternative is a limit on inbreeding.
+- **Should an approval be withdrawn when its stud later goes over a limit?** Today it stands, since the dogs may have been mated already.
 
 ## What must always hold
 1. No mating is approved that takes a stud over a limit on litters, or pushes any dog's share of recent births over the limit, even when breeders ask at the same moment, or other open matings later come to nothing.
@@ -25,6 +30,7 @@
 - Suggestions are alternatives to the requested sire, judged on the same data as he was. They reserve nothing, so another breeder may use one up first.
 - A search for suggestions is cut short once the blocking ancestors that it has ruled out, times the dogs in the studbook, reach 500,000. That takes 50 ancestors among 10,000 dogs, or 5 among 100,000.
 - A dam has one open mating at a time.
+- Expiry goes by the machine's clock. If that's set back, an expired mating is open again, even if another has taken its place.
 - Litters and corrections are facts, so they're recorded even if they put a dog over a limit. Neither they nor new limits withdraw an approval, or change its expiry or expected size. A dog can also go over as other births stop being recent.
 - Both dogs need `can_breed` when a mating is requested. The sire's owner isn't asked.
 - A reported puppy belongs to its dam's owner, and can't breed until the registrar says so.

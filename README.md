@@ -9,7 +9,7 @@ A dog's **share** is its credit for recent births divided by their number. It's 
     stet build
     REGISTRAR_NAME=registrar REGISTRAR_PASSWORD='a long password' tmp/main
 
-It listens on `HOST`:`PORT` (127.0.0.1:8080), and keeps its data in the folder `DATA` (data). In another shell:
+It listens on `HOST`:`PORT` (127.0.0.1:8080), and keeps its data in the folder `DATA` (data). A full studbook should have 1 GB of memory. In another shell:
 
 ```sh
 api() { curl -s "127.0.0.1:8080$2" -X "$1" -H "Authorization: Bearer $token" ${3:+--json} ${3:+"$3"}; }
@@ -74,7 +74,7 @@ NOTES.md has the finer rules, and the questions that the spec left open.
 
 ## What's proved and what's tested
 
-The proofs take the store library's word for what it does, and the sign-in's word for who is calling. They cover calls that finish, so it's only tested that a valid request doesn't crash. The numbers below are those of the rules in NOTES.md.
+The proofs take the store library's word for what it does, the sign-in's word for who is calling, and the machine's word for the time. They cover calls that finish, so it's only tested that a valid request doesn't crash. The numbers below are those of the rules in NOTES.md.
 
 **Proved of every route,** including one that's added later:
 - A mating is only saved if the data as it stands doesn't refuse that pair, and only one is saved at a time (1). It has the registrar's expected size and expiry.
@@ -86,10 +86,10 @@ The proofs take the store library's word for what it does, and the sign-in's wor
 **Proved of the counts and the verdict:**
 - The counts are those of the stored data at that moment. Each dog is one birth, under the parents that it has now, and each mating that's neither reported nor expired is one litter of its expected size. So they follow every correction, report and expiry (3, 4).
 - Each dog's credit is exactly half of its own recent and expected puppies, plus half of each of its offspring's credit (2). A sire's litters are counted correctly.
-- A male and a female that can breed get a verdict, unless she has an open mating. It's a refusal exactly when he has used up a limit on litters, or an ancestor would end over the share limit and the litter itself owes him more than the limit's part of what it adds to the total. A refusal saves nothing, and any other verdict saves the pair and the size that were judged (1).
-- A dog who is within the share limit without an approved litter is within it with that litter, at its expected size (1). That stays true with any less credit from other litters, and any number of births from the registered ones up, which is what's left when other open matings come to nothing. A dog can still go over by a larger litter than expected, a correction, a new limit, or other births ceasing to be recent.
-- A dog who has no part in the litter never causes a refusal.
-- Asking for a suggested male instead, on the same data at the same moment, gets the verdict that's shown for him, which isn't a refusal (7).
+- A male and a female that can breed get a verdict, unless she has an open mating. It's a refusal exactly when he has used up a limit on litters, or an ancestor would end over the share limit and the litter itself owes him more than the limit's part of what it adds to the total. A refusal saves nothing, and any other verdict saves the pair and the size that were judged, unless a quota or the store turns the change down (1).
+- A dog who is within the share limit without an approved litter is within it with that litter, at its expected size (1). That stays true with any less credit from other litters, and any number of births from the registered ones up, which is what's left when other open matings come to nothing. A dog can still go over by a larger litter than expected, a late report, puppies that are registered by hand, a correction, a new limit, or other births being removed or ceasing to be recent.
+- The dogs that a refusal blames for their shares are exactly those that the litter would overuse. A dog who has no part in it never causes a refusal.
+- Asking for a male that a decision suggests instead, on the data that gave its verdict and at the same moment, gets the verdict that's shown for him, which isn't a refusal (7).
 - Looking up a mating by its id finds it exactly for the registrar and the dam's owner.
 
 **Checked on every call:** the quotas, and that halving a credit leaves no remainder.
@@ -98,9 +98,10 @@ The proofs take the store library's word for what it does, and the sign-in's wor
 - That a route passes on the pair, the correction or the report that it was sent, and that its reply shows the right shares and names.
 - When an approval is a warning, and that the best males are suggested, or any at all.
 - That a valid correction or report is accepted, and that a birthday can't be moved past an unreported mating.
-- That a litter isn't counted twice by being both registered by hand and expected or reported.
+- That a birth which could be reported in its dam's open mating can't also be entered another way. Puppies that are entered with no dam, or again under another birthday, aren't recognized, and do count twice.
 - Which matings a member's list shows, and that one which came to nothing leaves no trace for other members. An open one isn't secret, since it's in the shares.
 - Requests that race, and crashes and disk faults during a report.
+- That a search for suggestions is quick, whichever ancestors block the males.
 - A full studbook of 100,000 dogs in 50 generations, where a request for a mating takes under a second.
 
 Verdicts, suggestions and shares are also compared with a slow model that follows each line of descent separately, through random requests, reports, expiries, changes of limits, corrections and removals.
