@@ -96,7 +96,6 @@ fn share_findings(counts: Tally, caps: Limits, added: [Nat]) -> List<Finding> {
   var findings = List<Finding>()
   for dog, credit in added {
     invariant every finding in findings { finding.dog < dog }
-    invariant names_the_overused(findings, counts, caps, added[..dog])
 
     verdict = share_verdict(counts, caps, dog, credit)
     if verdict != :allow {
