@@ -67,6 +67,25 @@ test "a litter can't be hidden by an early date, or by the date of the dam's las
   })
 }
 
+test "a breeder's litter is born at least 56 days after the day of its approval, at any hour" {
+  hour = each(0h, 14h + 50m)
+  with_server(() => {
+    (registrar, ann) = (log_in("registrar"), sign_up("ann"))
+    rex = add_dog(registrar, "Rex", :male, "2020-01-01")
+    fly = add_dog(registrar, "Fly", :female, "2020-01-01", owner: member_id(registrar, "ann"))
+    wait(hour)
+    barren = ask(ann, rex, fly).text_at("mating.id")
+    expect society.report(ann, barren, "2027-03-01", 0).status() == 201
+    mating = ask(ann, rex, fly).text_at("mating.id")
+
+    wait(61 * day)
+    later = log_in("ann")
+    expect society.report(later, mating, "2027-02-28", 2).text_at("error") == "born_too_early"
+    expect society.report(later, mating, "2027-04-25", 2).text_at("error") == "too_soon"
+    expect society.report(later, mating, "2027-04-26", 2).status() == 201
+  })
+}
+
 test "only the registrar reports an expired mating, and then its puppies count" {
   with_server(() => {
     Kennel { registrar, ann, rex, mating, .. } = approved_kennel()

@@ -75,6 +75,29 @@ test "opening unrelated matings, to close them afterward, doesn't get an overuse
   })
 }
 
+test "a breeder can't make room for a stud with a litter that's born on the day of its approval" {
+  is_registrar = each(false, true)
+  with_server(() => {
+    (registrar, ann) = (log_in("registrar"), sign_up("ann"))
+    (rex, fly) = (add_rex_among_100_births(registrar, 18), add_dam(registrar))
+    otto = add_dog(registrar, "Otto", :male, "2020-01-01")
+    gem = add_dog(registrar, "Gem", :female, "2020-01-01", owner: member_id(registrar, "ann"))
+    mating = ask(ann, otto, gem).text_at("mating.id")
+
+    refused = society.report(ann, mating, "2027-03-01", 14)
+    expect refused.status() == 409 and refused.text_at("error") == "too_soon"
+    expect refused.text_at("message").contains("the registrar can report")
+    expect ann.get("/matings/{mating}").text_at("status") == "open"
+    expect ann.get("/dogs?name=pup&limit=200").int_at("items.size") == 100
+    again = ask(registrar, rex, fly)
+    expect again.status() == 409 and again.text_at("reasons.0.share_after.exact") == "6/53"
+
+    if not is_registrar { set_limits(registrar, `{"min_gestation_days":0}`) }
+    reporter = if is_registrar { registrar } else { ann }
+    expect society.report(reporter, mating, "2027-03-01", 14).status() == 201
+  })
+}
+
 test "an approved stud stays within the limit when the other matings are closed or expire" {
   expires = each(false, true)
   with_server(() => {
