@@ -9,11 +9,14 @@ test "only the registrar sets limits, and those that aren't sent stay as they we
     expect ann.patch("/limits", `{"max_share_percent":99}`).status() == 403
     expect registrar.patch("/limits", `{"max_share_percent":12.5}`).status() == 200
     expect registrar.patch("/limits", `{"max_recent_litters":2}`).status() == 200
+    expect ann.get("/limits").int_at("min_gestation_days") == 56
+    expect registrar.patch("/limits", `{"min_gestation_days":365}`).status() == 200
 
     kill()
     start([])
     saved = ann.get("/limits")
     expect saved.json_at("max_share_percent") == "12.50" and saved.int_at("max_recent_litters") == 2
+    expect saved.int_at("min_gestation_days") == 365
   })
 }
 
@@ -27,6 +30,9 @@ test "a limit that makes no sense is refused" {
       `{"max_recent_litters":-1}`,
       `{"recent_days":0}`,
       `{"min_births":null}`,
+      `{"min_gestation_days":366}`,
+      `{"min_gestation_days":-1}`,
+      `{"min_gestation_days":56.5}`,
       `{"max_share":5}`,
     ] {
       expect registrar.patch("/limits", patch).status() == 400

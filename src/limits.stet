@@ -7,6 +7,7 @@ pub type Hundredths = Decimal(2)
 pub type Percent = Hundredths where 0 < it <= 100
 
 pub type Days = Int where 1 <= it <= 36_500
+pub type GestationDays = Int where 0 <= it <= 365
 pub type LitterLimit = Int where 0 <= it <= 1_000_000
 pub type BirthFloor = Int where 1 <= it <= 1_000_000
 pub type WarningLevel = Int where 1 <= it <= 100
@@ -24,6 +25,7 @@ pub data Limits {
   min_births: BirthFloor = 100,          // shares are taken of at least this many births
   expected_litter_size: LitterSize = 6,  // what an open mating counts as
   approval_days: Days = 120,
+  min_gestation_days: GestationDays = 56,  // from an approval to a birth that a breeder reports
 }
 
 pub Limits is Json

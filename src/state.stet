@@ -142,7 +142,8 @@ fn has_set_terms(mating: Mating, before: State, now: Moment) -> Bool {
     and mating.reported_puppies is none
 }
 
-// Whether this is a puppy, not yet cleared for breeding, of a mating that the change has reported.
+// Whether this is a puppy, not yet cleared for breeding, of a mating that the change has reported,
+// and was born long enough after its approval.
 fn is_reported_puppy(dog: Dog, before: State, after: State) -> Bool {
   dam = dog.dam else return false
   not dog.can_breed and before.matings.all_with_key(it => it.parent, dam).keys().any(id => {
@@ -151,7 +152,8 @@ fn is_reported_puppy(dog: Dog, before: State, after: State) -> Bool {
       and after.matings.get(id)?.reported_puppies is not none
       and dog.sire == some(mating.sire)
       and dam == mating.dam
-      and dog.born >= time.date(mating.approved_at)
+      and time.days_between(time.date(mating.approved_at), dog.born)
+        >= before.limits.min_gestation_days
   })
 }
 

@@ -16,8 +16,9 @@ fn is_allowed(
   make_edit: fn(edit State),
   at: Duration = 0s,
   more_matings: Size = 0,
+  caps: Limits = Limits {},
 ) -> Bool {
-  var before = State {}
+  var before = State { limits: caps }
   before.dogs.insert("rex", dog(:male, 1960))
   before.dogs.insert("otto", dog(:male, 1960))
   before.dogs.insert("retired", Dog { ..dog(:male, 1960), can_breed: false })
@@ -107,7 +108,7 @@ test "a new mating is on the registrar's terms" {
 }
 
 fn fair_puppy() -> Dog {
-  Dog { ..dog(:male, 1970), sire: "rex", dam: "fly", owner: "ann", can_breed: false }
+  Dog { ..dog(:male, 1971), sire: "rex", dam: "fly", owner: "ann", can_breed: false }
 }
 
 // Reports that the open mating had this many puppies, and adds these dogs.
@@ -139,6 +140,14 @@ test "a breeder adds only the puppies that she reports" {
   ] {
     expect not is_allowed("ann", state => add_litter(edit state, 1, [puppy]))
   }
+}
+
+test "only the registrar adds a puppy that's born sooner after its approval than the limit" {
+  (member, least, spare) = (each("registrar", "ann"), each(0, 1, 56, 365), each(-1, 0, 1))
+  puppy = Dog { ..fair_puppy(), born: time.date(Moment.epoch() + (least + spare) * 24h) }
+  caps = Limits { min_gestation_days: least }
+  expect is_allowed(member, state => add_litter(edit state, 1, [puppy]), caps: caps)
+    == (member == "registrar" or spare >= 0)
 }
 
 test "a breeder adds as many dogs as she reports" {
