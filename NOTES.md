@@ -8,7 +8,6 @@
 - **Does "any one dog" include females?** Yes for shares. The limits on litters are only for sires.
 - **What about a breed with hardly any recent births?** Its first litter would give each parent 50% and be refused, so shares are taken of at least `min_births`, which the registrar sets.
 - **Should the registrar confirm a report?** Today it's trusted, and counts at once. So a breeder can make room for an overused stud by inventing an unrelated litter, or hide his by reporting no puppies. The registrar can mend the studbook afterward, but approvals given meanwhile stand.
-- **Should a report allow for gestation?** Today a litter may be born on the day of its approval, and a dam may have one every day. A minimum of about 60 days would stop that, but would also refuse matings that were requested late.
 - **May one breeder reserve all of a stud's room?** Yes, with one mating for each of her dams, and she can renew them. The registrar can close them. The alternatives are a cap for each breeder, or the consent of the stud's owner.
 - **Is a dam's close relative an eligible male?** Yes. Only the limits are checked, so her father or brother may be approved, and even suggested. The alternative is a limit on inbreeding.
 - **Should an approval be withdrawn when its stud later goes over a limit?** Today it stands, since the dogs may have been mated already.
@@ -21,6 +20,7 @@
 5. No dog is its own ancestor.
 6. Only the registrar changes pedigrees and limits, and only the registrar or a dam's owner requests her matings and reports her litters.
 7. A suggested male is one whose mating with that dam would be approved.
+8. A breeder can't register puppies born sooner after their approval than `min_gestation_days`.
 
 ## Other rules
 - Every dog needs a date of birth, later than its parents' and no later than today in UTC. Where it isn't known, the registrar estimates it.
@@ -36,6 +36,8 @@
 - A reported puppy belongs to its dam's owner, and can't breed until the registrar says so.
 - A litter can't be born before the day of its approval, or on a day when the dam already has puppies.
 - Only the registrar can report an expired mating.
+- Gestation is counted in UTC dates, against `min_gestation_days` as it is at the time of the report. If that's more than the approval lasts, only the registrar can report puppies.
+- A birthday that's too soon gets `too_soon` even if it's also after today, or a day when the dam already has puppies. One before the day of approval gets `born_too_early`.
 - While a dam has an open mating, a new litter of hers that was born on or after the day of its approval can only be entered by reporting it. That goes for corrections too.
 - A mating keeps the sire and dam that were approved, even if its puppies' parents are corrected. It belongs to whoever owns the dam now.
 - Until a mating is reported, even an expired one, its sire and dam can't be given another sex, or a birthday after the day of its approval. The registrar closes the mating first.

@@ -69,6 +69,9 @@ A list has `items` and `next`, which is the following page's `?from=`. An error 
 | `min_births` | 100 | Shares are taken of at least this many births |
 | `expected_litter_size` | 6 | How many births an open mating counts as |
 | `approval_days` | 120 | How long a breeder has to report the litter |
+| `min_gestation_days` | 56 | The fewest days, from 0 to 365, between the day of approval and a birth that a breeder reports. An earlier one gets 409 `too_soon`, and the registrar can report it |
+
+Reports are otherwise trusted, and count at once. The service can't tell whether one is true, so a breeder who waits can still invent a litter, and she can hide one by reporting no puppies.
 
 NOTES.md has the finer rules, and the questions that the spec left open.
 
@@ -81,7 +84,7 @@ The proofs take the store library's word for what it does, the sign-in's word fo
 - A mating is never removed, and its pair, dates and expected size never change. It's reported at most once (3).
 - No dog is its own ancestor, or has a parent that's missing, of the wrong sex or no older than it is (5). A mating's sire and dam are in the studbook, and are a male and a female until it's reported. Each change keeps these true, which says nothing of data that was saved before a rule was added.
 - Only the registrar corrects or removes a dog, changes the limits or reports an expired mating. Only the registrar or the dam's owner records a mating or its report (6).
-- The only dogs that a breeder adds are the puppies of a mating that she's reporting, and as many as she reports (6). They have its sire and dam, aren't born before the day of its approval, belong to her and can't breed.
+- The only dogs that a breeder adds are the puppies of a mating that she's reporting, and as many as she reports (6). They have its sire and dam, are born at least `min_gestation_days` after the day of its approval (8), belong to her and can't breed.
 
 **Proved of the counts and the verdict:**
 - The counts are those of the stored data at that moment. Each dog is one birth, under the parents that it has now, and each mating that's neither reported nor expired is one litter of its expected size. So they follow every correction, report and expiry (3, 4).
@@ -97,7 +100,7 @@ The proofs take the store library's word for what it does, the sign-in's word fo
 **Only tested:**
 - That a route passes on the pair, the correction or the report that it was sent, and that its reply shows the right shares and names.
 - When an approval is a warning, and that the best males are suggested, or any at all.
-- That a valid correction or report is accepted, and that a birthday can't be moved past an unreported mating.
+- That a valid correction or report is accepted, including the registrar's report of an early litter, which error a bad one gets, and that a birthday can't be moved past an unreported mating.
 - That a birth which could be reported in its dam's open mating can't also be entered another way. Puppies that are entered with no dam, or again under another birthday, aren't recognized, and do count twice.
 - Which matings a member's list shows, and that one which came to nothing leaves no trace for other members. An open one isn't secret, since it's in the shares.
 - Requests that race, and crashes and disk faults during a report.

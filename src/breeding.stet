@@ -9,7 +9,7 @@ import ./census { Census }
 import ./dogs { Dog, Name, Sex, Studbook }
 import ./limits { max_litter_size }
 import ./matings { Mating }
-import ./state { State }
+import ./state { State, registrar_role }
 
 // A pair of dogs, as positions in a census, and what the limits say about mating them.
 pub data Proposal { breed: Census, sire: Size, dam: Size, outcome: Assessment }
@@ -118,7 +118,7 @@ pub fn report(edit state: State, edit tx: Tx, id: Str, litter: Report) -> List<T
       and approved.reported_puppies is none
       and state.matings.row(id) == Mating { ..approved, reported_puppies: litter.puppies.size }
       and state.dogs.size() == old state.dogs.size() + litter.puppies.size
-      and adds_only_puppies(old state.dogs, state.dogs, approved)
+      and adds_only_puppies(old state, state.dogs, approved, old tx.role)
   }
 
   member = Member { id: tx.user_id, role: tx.role }
@@ -135,9 +135,9 @@ pub fn report(edit state: State, edit tx: Tx, id: Str, litter: Report) -> List<T
   state.matings.put(id, Mating { ..mating, reported_puppies: litter.puppies.size })
 
   var ids = List<Text>()
-  for done, puppy in newborn(state, mating, litter, tx.now) {
+  for done, puppy in newborn(state, member, mating, litter, tx.now) {
     invariant state.dogs.size() == old state.dogs.size() + done
-    invariant adds_only_puppies(old state.dogs, state.dogs, mating)
+    invariant adds_only_puppies(old state, state.dogs, mating, member.role)
 
     puppy_id = tx.new_id()
     if state.dogs.has(puppy_id) { panic("a new id isn't in use") }
@@ -148,18 +148,26 @@ pub fn report(edit state: State, edit tx: Tx, id: Str, litter: Report) -> List<T
   ids
 }
 
-fn newborn(state: State, mating: Mating, litter: Report, now: Moment) -> List<Dog> {
+fn newborn(state: State, member: Member, mating: Mating, litter: Report, now: Moment) -> List<Dog> {
   claim if succeeds {
     result.size == litter.puppies.size
-      and every puppy in result { is_puppy(puppy, mating, state.dogs) }
+      and every puppy in result { is_puppy(puppy, mating, state, member.role) }
   }
 
   if litter.puppies.is_empty() { return [] }
 
   // An earlier date could keep the litter out of the recent births.
   born = error.check_field("born", litter.born, "is needed if there are puppies")
-  if born < time.date(mating.approved_at) {
+  gestation = time.days_between(time.date(mating.approved_at), born)
+  if gestation < 0 {
     fail error.bad_request("a litter can't be born before its approval", code: "born_too_early")
+  }
+
+  if gestation < state.limits.min_gestation_days and not member.is_registrar() {
+    fail error.conflict(
+      "only the registrar can report a litter that's born this soon after its approval",
+      code: "too_soon",
+    )
   }
 
   matings.check_not_expected(state.matings, state.dogs, mating.dam, born, now)
@@ -180,18 +188,22 @@ fn newborn(state: State, mating: Mating, litter: Report, now: Moment) -> List<Do
   })
 }
 
-spec fn adds_only_puppies(before: Studbook, after: Studbook, mating: Mating) -> Bool {
+spec fn adds_only_puppies(before: State, after: Studbook, mating: Mating, role: Int) -> Bool {
   every id: Text {
-    after.row(id) == before.row(id)
-      or (before.row(id) is none and after.row(id) is some(dog) and is_puppy(dog, mating, before))
+    after.row(id) == before.dogs.row(id)
+      or (before.dogs.row(id) is none
+        and after.row(id) is some(dog)
+        and is_puppy(dog, mating, before, role))
   }
 }
 
-spec fn is_puppy(dog: Dog, mating: Mating, book: Studbook) -> Bool {
+// `role` is that of the member who reports it.
+spec fn is_puppy(dog: Dog, mating: Mating, state: State, role: Int) -> Bool {
+  least_days = if role >= registrar_role { 0 } else { state.limits.min_gestation_days }
   dog.sire == some(mating.sire)
     and dog.dam == some(mating.dam)
-    and dog.born >= time.date(mating.approved_at)
-    and book.row(mating.dam) is some(dam)
+    and dog.born.day_number() >= time.date(mating.approved_at).day_number() + least_days
+    and state.dogs.row(mating.dam) is some(dam)
     and dog.owner == dam.owner
     and not dog.can_breed
 }

@@ -6,10 +6,11 @@ with scenarios
 
 data Kennel { registrar: TestClient, ann: TestClient, rex: Text, fly: Text, mating: Text }
 
-// Ann owns Fly, and has been approved to mate her to Rex within three days.
+// Ann owns Fly, and has been approved to mate her to Rex within three days. She needn't wait to
+// report the litter.
 fn approved_kennel() -> Kennel {
   (registrar, ann) = (log_in("registrar"), sign_up("ann"))
-  set_limits(registrar, `{"approval_days":3}`)
+  set_limits(registrar, `{"approval_days":3,"min_gestation_days":0}`)
   rex = add_dog(registrar, "Rex", :male, "2020-01-01")
   fly = add_dog(registrar, "Fly", :female, "2020-01-01", owner: member_id(registrar, "ann"))
   Kennel { registrar, ann, rex, fly, mating: ask(ann, rex, fly).text_at("mating.id") }
@@ -83,6 +84,22 @@ test "a breeder's litter is born at least 56 days after the day of its approval,
     expect society.report(later, mating, "2027-02-28", 2).text_at("error") == "born_too_early"
     expect society.report(later, mating, "2027-04-25", 2).text_at("error") == "too_soon"
     expect society.report(later, mating, "2027-04-26", 2).status() == 201
+  })
+}
+
+test "the gestation at the time of the report applies, even if it outlasts the approval" {
+  with_server(() => {
+    Kennel { registrar, ann, mating, .. } = approved_kennel()
+    set_limits(registrar, `{"min_gestation_days":4}`)
+    wait(2 * day)
+    expect society.report(ann, mating, "2027-03-03", 2).text_at("error") == "too_soon"
+    expect society.report(ann, mating, "2027-03-04", 2).text_at("error") == "too_soon"
+    expect society.report(ann, mating, "2027-03-05", 2).text_at("error") == "born_in_future"
+
+    wait(2 * day)
+    expect society.report(ann, mating, "2027-03-05", 2).text_at("error") == "expired"
+    expect society.report(registrar, mating, "2027-02-28", 2).text_at("error") == "born_too_early"
+    expect society.report(registrar, mating, "2027-03-03", 2).status() == 201
   })
 }
 

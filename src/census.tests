@@ -3,7 +3,7 @@
 import json { Json }
 import random
 import server/scenarios { TestClient, day, wait }
-import ./society { add_dog, ask, log_in, report, set_limits, with_server }
+import ./society { add_dog, ask, log_in, member_id, report, set_limits, sign_up, with_server }
 
 // One birth. No line here is long enough to halve it to an odd number.
 const one = 1 << 30
@@ -31,6 +31,7 @@ data ModelLimits is Json {
   min_births: Int,
   expected_litter_size: Int,
   approval_days: Int,
+  min_gestation_days: Int,
 }
 
 data Model {
@@ -51,6 +52,7 @@ fn set_any_limits(registrar: TestClient, edit rng: random.Rng) -> ModelLimits {
     min_births: 1 + rng.below(12),
     expected_litter_size: 1 + rng.below(3),
     approval_days: 1 + rng.below(3),
+    min_gestation_days: rng.below(3),
   }
 
   set_limits(registrar, json.encode(caps))
@@ -187,9 +189,23 @@ fn Model.request(edit self, registrar: TestClient, sire: Int, dam: Int) {
   }
 }
 
-fn Model.whelp(edit self, registrar: TestClient, at: Int, born: Int, size: Size) {
-  ModelMating { id: mating_id, sire, dam, is_reported, .. } = copy @matings[at]
-  reply = report(registrar, mating_id, date_of(born), size)
+// The breeder reports the litter, and turns to the registrar if she's too late or it's too soon.
+fn Model.whelp(
+  edit self,
+  registrar: TestClient,
+  breeder: TestClient,
+  at: Int,
+  born: Int,
+  size: Size,
+) {
+  ModelMating { id: mating_id, sire, dam, approved, expires, is_reported, .. } = copy @matings[at]
+  var reply = report(breeder, mating_id, date_of(born), size)
+  is_too_soon = size > 0 and born - approved < @caps.min_gestation_days
+  if not is_reported and (@today >= expires or is_too_soon) {
+    expect reply.text_at("error") == if @today >= expires { "expired" } else { "too_soon" }
+    reply = report(registrar, mating_id, date_of(born), size)
+  }
+
   has_whelped = @dogs.any(dog => dog.dam == dam and dog.born == born)
   is_expected = @open_matings().any(other => {
     other.id != mating_id and other.dam == dam and other.approved <= born
@@ -349,7 +365,8 @@ fn Model.compare_shares(self, registrar: TestClient) {
 test "verdicts, suggestions and shares agree with the model" (seed: u64) with scenarios {
   set_time_limit(120s)
   with_server(() => {
-    registrar = log_in("registrar")
+    (registrar, breeder) = (log_in("registrar"), sign_up("ann"))
+    owner = member_id(registrar, "ann")
     var rng = random.new(seed)
     var model = Model { caps: set_any_limits(registrar, edit rng) }
     for born in -12..0 {
@@ -363,18 +380,19 @@ test "verdicts, suggestions and shares agree with the model" (seed: u64) with sc
         date_of(born),
         sire.map(at => model.dogs[at].id),
         dam.map(at => model.dogs[at].id),
+        owner,
       )
       model.dogs.push(ModelDog { id, is_male, born, sire, dam })
     }
 
     for step in 1..=60 {
-      model.take_step(registrar, edit rng)
+      model.take_step(registrar, breeder, edit rng)
       if step % 10 == 0 { model.compare_shares(registrar) }
     }
   })
 }
 
-fn Model.take_step(edit self, registrar: TestClient, edit rng: random.Rng) {
+fn Model.take_step(edit self, registrar: TestClient, breeder: TestClient, edit rng: random.Rng) {
   match rng.below(16) {
     0 | 1 => {
       wait(day + 1m)
@@ -383,7 +401,7 @@ fn Model.take_step(edit self, registrar: TestClient, edit rng: random.Rng) {
     2..=4 => if not @matings.is_empty() {
       at = @matings.size - 1 - rng.below(min(@matings.size, 3))
       born = @today - rng.below(@today - @matings[at].approved + 1)
-      @whelp(registrar, at, born, rng.below(4))
+      @whelp(registrar, breeder, at, born, rng.below(4))
     }
     5 | 6 => @correct_birth(registrar, edit rng)
     7 => @correct_dog(registrar, edit rng)

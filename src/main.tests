@@ -4,12 +4,13 @@ import server/access_test { Customer }
 import server/request_search
 import server/scenarios { anonymous }
 import server/two_worlds
-import ./society { add_dog, ask, log_in, member_id, report, sign_up, with_server }
+import ./society { add_dog, ask, log_in, member_id, report, set_limits, sign_up, with_server }
 
 with scenarios
 
 fn set_up_breeder(name: Str) -> Customer {
   (registrar, breeder) = (log_in("registrar"), sign_up(name))
+  set_limits(registrar, `{"min_gestation_days":0}`)
   owner = member_id(registrar, name)
   sire = add_dog(registrar, "Rex", :male, "2020-01-01")
   dam = add_dog(registrar, "Fly", :female, "2020-01-01", owner: owner)
@@ -35,6 +36,7 @@ test "each route admits only those who may use it" {
   set_time_limit(5m)
   access_test.run(with_server, set_up_breeder, [
     :shared("/dogs/*"),
+    :shared("/limits"),
     :shared("/shares/*"),
     :shared("/trial-mating"),
   ])

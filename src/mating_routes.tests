@@ -216,6 +216,7 @@ test "a seller who uses up a dam's quota doesn't keep her from ever breeding aga
     _ = registrar.patch("/dogs/{fly}", field("owner", member_id(registrar, "bo")))
     approval = ask(registrar, rex, fly)
     expect approval.status() == 201
+    set_limits(registrar, `{"min_gestation_days":0}`)
     expect society.report(bo, approval.text_at("mating.id"), "2027-03-01", 2).status() == 201
   })
 }
