@@ -37,10 +37,10 @@ test "open matings use up a stud's litters until they expire" {
   })
 }
 
-// Registers 100 recent births, and returns Rex, who sired some of them in one litter.
-fn add_rex_among_100_births(registrar: TestClient, his_puppies: Size) -> Text {
-  rex = add_dog(registrar, "Rex", :male, "2020-01-01")
-  for i in 0..100 {
+// Registers the recent births, and returns Rex, who sired some of them in one litter.
+fn add_rex(registrar: TestClient, his_puppies: Size, births: Size = 100) -> Text {
+  rex = add_dog(registrar, "Rex", :male, "2010-01-01")
+  for i in 0..births {
     sire = if i < his_puppies { some(copy rex) } else { none }
     _ = add_dog(registrar, "Pup", :female, "2026-01-01", sire)
   }
@@ -56,10 +56,94 @@ fn open_decoys(registrar: TestClient, count: Size) -> List<Text> {
   })
 }
 
+// Opens a mating for a new male who is this many generations below Rex.
+fn open_for_descendant(registrar: TestClient, rex: Str, generations: Size) {
+  var sire: Text = rex
+  for i in 1..=generations {
+    sire = add_dog(registrar, "Heir", :male, "{2010 + i}-01-01", sire)
+  }
+
+  expect ask(registrar, sire, add_dam(registrar)).status() == 201
+}
+
+// Tries Rex with a new dam, and then requests that mating. Both have to give this verdict and
+// share.
+fn expect_for_rex(registrar: TestClient, rex: Str, verdict: Str, share: Str, percent: Str) {
+  dam = add_dam(registrar)
+  trial = registrar.get("/trial-mating?sire={rex}&dam={dam}")
+  request = ask(registrar, rex, dam)
+  expect request.status() == if verdict == "refuse" { 409 } else { 201 }
+  for reply in [trial, request] {
+    expect reply.text_at("reasons.0.share_after.exact") == share
+    expect reply.text_at("reasons.0.message").starts_with("Rex would have {percent}% of")
+    expect reply.text_at("verdict") == verdict
+  }
+}
+
+test "a stud's own open mating counts in the births, as well as in his credit" {
+  with_server(() => {
+    registrar = log_in("registrar")
+    rex = add_rex(registrar, 10)
+    expect ask(registrar, rex, add_dam(registrar)).status() == 201
+    expect_for_rex(registrar, rex, "warn", "11/112", "9.8214")
+    expect_for_rex(registrar, rex, "refuse", "7/59", "11.8644")
+  })
+}
+
+test "a stud's share is highest if unrelated matings come to nothing" {
+  with_server(() => {
+    registrar = log_in("registrar")
+    rex = add_rex(registrar, 12)
+    expect ask(registrar, rex, add_dam(registrar)).status() == 201
+    _ = open_decoys(registrar, 3)
+    expect_for_rex(registrar, rex, "refuse", "3/28", "10.7143")
+  })
+}
+
+test "a stud's share is highest if his son's litter is born, and his great-grandson's isn't" {
+  with_server(() => {
+    registrar = log_in("registrar")
+    rex = add_rex(registrar, 12)
+    open_for_descendant(registrar, rex, 1)
+    open_for_descendant(registrar, rex, 3)
+    expect_for_rex(registrar, rex, "warn", "3/32", "9.375")
+  })
+}
+
+test "a litter that owes a stud less than the limit can still raise his share" {
+  with_server(() => {
+    registrar = log_in("registrar")
+    set_limits(registrar, `{"max_share_percent":13}`)
+    rex = add_rex(registrar, 18)
+    open_for_descendant(registrar, rex, 2)
+    expect_for_rex(registrar, rex, "warn", "51/448", "11.3839")
+  })
+}
+
+test "an open mating may give as many puppies as were expected when it was approved" {
+  with_server(() => {
+    registrar = log_in("registrar")
+    rex = add_rex(registrar, 6)
+    set_limits(registrar, `{"expected_litter_size":10}`)
+    expect ask(registrar, rex, add_dam(registrar)).status() == 201
+    set_limits(registrar, `{"expected_litter_size":6}`)
+    expect_for_rex(registrar, rex, "warn", "11/116", "9.4828")
+  })
+}
+
+test "a distant litter raises a stud's share until the births reach min_births" {
+  with_server(() => {
+    registrar = log_in("registrar")
+    rex = add_rex(registrar, 14, births: 90)
+    open_for_descendant(registrar, rex, 3)
+    expect_for_rex(registrar, rex, "refuse", "41/400", "10.25")
+  })
+}
+
 test "opening unrelated matings, to close them afterward, doesn't get an overused stud approved" {
   with_server(() => {
     registrar = log_in("registrar")
-    (rex, fly) = (add_rex_among_100_births(registrar, 18), add_dam(registrar))
+    (rex, fly) = (add_rex(registrar, 18), add_dam(registrar))
     expect ask(registrar, rex, fly).text_at("reasons.0.share_after.exact") == "6/53"
 
     decoys = open_decoys(registrar, 3)
@@ -79,7 +163,7 @@ test "a breeder can't make room for a stud with a litter that's born on the day 
   is_registrar = each(false, true)
   with_server(() => {
     (registrar, ann) = (log_in("registrar"), sign_up("ann"))
-    (rex, fly) = (add_rex_among_100_births(registrar, 18), add_dam(registrar))
+    (rex, fly) = (add_rex(registrar, 18), add_dam(registrar))
     otto = add_dog(registrar, "Otto", :male, "2020-01-01")
     gem = add_dog(registrar, "Gem", :female, "2020-01-01", owner: member_id(registrar, "ann"))
     mating = ask(ann, otto, gem).text_at("mating.id")
@@ -103,7 +187,7 @@ test "an approved stud stays within the limit when the other matings are closed 
   with_server(() => {
     registrar = log_in("registrar")
     set_limits(registrar, `{"approval_days":2}`)
-    rex = add_rex_among_100_births(registrar, 9)
+    rex = add_rex(registrar, 9)
     decoys = open_decoys(registrar, 3)
     wait(day + 1h)
     statuses = List.filled_by(3, _ => ask(registrar, rex, add_dam(registrar)).status())
