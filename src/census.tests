@@ -92,6 +92,34 @@ fn Model.litters(self, sire: Int, days: Int) -> Int {
     + @open_matings().count(mating => mating.sire == sire)
 }
 
+// Returns the credit and the total of the outcome that gives an ancestor his highest share, having
+// tried every number of puppies for every open mating.
+fn Model.highest_share(self, ancestor: Int, sire: Int, dam: Int) -> (Int, Int) {
+  var certain = @recent_dogs().map(dog => ModelBirth { sire: dog.sire, dam: dog.dam })
+  certain.grow_by(@caps.expected_litter_size, ModelBirth { sire, dam })
+
+  var outcomes = Set<(Int, Int)>.of([(@credit(ancestor, certain), certain.size)])
+  for mating in @open_matings() {
+    part = @credit(ancestor, [ModelBirth { sire: mating.sire, dam: mating.dam }])
+    for (credit, births) in outcomes.keys() {
+      for puppies in 1..=mating.size { outcomes.add((credit + puppies * part, births + puppies)) }
+    }
+  }
+
+  var highest = (0, 1)
+  for (credit, births) in outcomes {
+    total = max(births, @caps.min_births)
+    if credit * highest.1 > highest.0 * total { highest = (credit, total) }
+  }
+
+  highest
+}
+
+fn exact_text(credit: Int, total: Int) -> Text {
+  common = credit.gcd(total)
+  if common == total { "{credit / common}" } else { "{credit / common}/{total / common}" }
+}
+
 // Returns the dogs that get the mating refused, and those that are close enough for a warning.
 fn Model.objections(self, sire: Int, dam: Int) -> (Set<Text>, Set<Text>) {
   var refused = Set<Text>(), warned = Set<Text>()
@@ -105,19 +133,25 @@ fn Model.objections(self, sire: Int, dam: Int) -> (Set<Text>, Set<Text>) {
     if litters * 100 >= most * warn_at { warned.add(@dogs[sire].id) }
   }
 
-  (births, percent) = (@births(), @caps.max_share_percent)
+  percent = @caps.max_share_percent
   total_before = max(@recent_dogs().size, @caps.min_births)
   total_after = max(@recent_dogs().size + size, @caps.min_births)
   for at, dog in @dogs {
     added = size * @credit(at, [ModelBirth { sire, dam }])
     if added == 0 { continue }
-    after = @credit(at, births) + added
+    (after, total) = @highest_share(at, sire, dam)
     is_harmless = added * 100 <= percent * one * (total_after - total_before)
-    if after * 100 > percent * one * total_after and not is_harmless { refused.add(dog.id) }
-    if after * 10_000 >= warn_at * percent * one * total_after { warned.add(dog.id) }
+    if after * 100 > percent * one * total and not is_harmless { refused.add(dog.id) }
+    if after * 10_000 >= warn_at * percent * one * total { warned.add(dog.id) }
   }
 
   (refused, warned)
+}
+
+fn Model.verdict(self, sire: Int, dam: Int) -> Str {
+  (refused, warned) = @objections(sire, dam)
+  if not refused.is_empty() { return "refuse" }
+  if warned.is_empty() { "allow" } else { "warn" }
 }
 
 fn Model.representation(self, male: Int) -> Int {
@@ -153,17 +187,16 @@ fn Model.request(edit self, registrar: TestClient, sire: Int, dam: Int) {
   }
 
   (refused, warned) = @objections(sire, dam)
-  verdict = if not refused.is_empty() {
-    "refuse"
-  } else if warned.is_empty() {
-    "allow"
-  } else {
-    "warn"
-  }
-
+  verdict = @verdict(sire, dam)
   named = List.filled_by(reply.int_at("reasons.size"), i => reply.text_at("reasons.{i}.dog"))
   expect reply.text_at("verdict") == verdict and Set.of(named) == warned
   expect refused.is_empty() or refused.has(named[0])
+  for i, id in named {
+    if reply.text_at("reasons.{i}.limit") != "share" { continue }
+    ancestor = @dogs.find_where(dog => dog.id == id) else panic("the model has every dog")
+    (credit, total) = @highest_share(ancestor, sire, dam)
+    expect reply.text_at("reasons.{i}.share_after.exact") == exact_text(credit, one * total)
+  }
 
   eligible = @of_sex(true, @today + 1).filter(male => {
     @dogs[male].can_breed
@@ -175,6 +208,9 @@ fn Model.request(edit self, registrar: TestClient, sire: Int, dam: Int) {
   suggested =
     List.filled_by(reply.int_at("suggestions.size"), i => reply.text_at("suggestions.{i}.id"))
   expect suggested == best.first_items(5).map(male => @dogs[male].id)
+  for i, male in best.first_items(5) {
+    expect reply.text_at("suggestions.{i}.verdict") == @verdict(male, dam)
+  }
 
   expect reply.status() == if refused.is_empty() { 201 } else { 409 }
   if refused.is_empty() {
@@ -350,11 +386,8 @@ fn Model.compare_shares(self, registrar: TestClient) {
   expect registrar.get("/shares?limit=1").int_at("births") == births.size
   for at, dog in @dogs {
     shown = registrar.get("/shares/{dog.id}")
-    exact = shown.text_at("share.exact")
-    (top, bottom) = exact.cut('/')
     (credit, total) = (@credit(at, births), one * max(births.size, @caps.min_births))
-    expect top.to_int() == credit / credit.gcd(total)
-    expect (bottom else "1").to_int() == total / credit.gcd(total)
+    expect shown.text_at("share.exact") == exact_text(credit, total)
     expect shown.json_at("is_over_share_limit")
       == "{credit * 100 > @caps.max_share_percent * total}"
     expect shown.int_at("recent_litters") == @litters(at, @caps.recent_days)
