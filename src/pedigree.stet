@@ -1,4 +1,6 @@
 // The arithmetic of descent. A dog is a position here, and comes after both of its parents.
+part ascent
+
 import big { Nat }
 import ./fraction { whole }
 

@@ -1,3 +1,5 @@
+import random
+
 fn of(sire: Size, dam: Size) -> Parents { Parents { sire, dam } }
 
 // Returns each dog's credit for one puppy, in sixteenths.
@@ -35,4 +37,26 @@ test "a founder's 2^199 lines through brothers and sisters add up to exactly a h
   for pair in 0..199 { parents.grow_by(2, of(2 * pair, 2 * pair + 1)) }
 
   expect sixteenths(Pedigree(parents), of(398, 399)).all(credit => credit == 8)
+}
+
+test "an ascent gives each wanted dog its credit for one puppy of each litter" (seed: u64) {
+  var rng = random.new(seed)
+  tree = Pedigree(List.filled_by(rng.below(300), dog => any_parents(dog, edit rng)))
+  litters = List.filled_by(rng.below(5), _ => {
+    Litter { parents: any_parents(tree.parents.size, edit rng), size: 1 }
+  })
+
+  credits = litters.map(litter => tree.credits([litter]))
+  is_wanted = tree.parents.map(_ => rng.below(10) == 0)
+  var ascent = Ascent(tree, litters, is_wanted)
+  for dog in reverse 0..is_wanted.size {
+    parts = ascent.visit(dog)
+    if not is_wanted[dog] { continue }
+    for at in 0..litters.size { expect (parts.get(at) else Nat.zero()) == credits[at][dog] }
+  }
+}
+
+// They're among the last few dogs, so that lines are long and often meet.
+fn any_parents(dog: Size, edit rng: random.Rng) -> Parents {
+  Parents { sire: Size.of(dog - 1 - rng.below(4)), dam: Size.of(dog - 1 - rng.below(20)) }
 }
