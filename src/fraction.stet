@@ -19,6 +19,10 @@ pub fn Fraction.exceeds(self, other: Fraction) -> Bool {
   @numerator.mul(other.denominator).compare(other.numerator.mul(@denominator)) > 0
 }
 
+pub fn Fraction.of_rounded_down(self, number: Nat) -> Nat {
+  divided(@numerator.mul(number), @denominator)
+}
+
 // In lowest terms, as in "3/16" or "2".
 pub fn Fraction.exact_text(self) -> Text {
   common = @numerator.gcd(@denominator)

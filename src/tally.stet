@@ -12,21 +12,25 @@ pub type Tally {
   pub readonly registered_births: Size,  // the recent ones
   pub readonly births: Size,             // those and the expected ones
   pub readonly credits: List<Nat>,       // for all of those births
+  pub readonly registered_credits: List<Nat>,
+  pub readonly expected: List<Litter>,
   pub readonly recent_litters: List<Size>,
   pub readonly lifetime_litters: List<Size>,
 }
-  claim @credits.size == @tree.parents.size
+  claim @credits.size == @tree.parents.size and @registered_credits.size == @credits.size
   claim @recent_litters.size == @credits.size and @lifetime_litters.size == @credits.size
 
 // `all` includes the recent births. `expected` has a litter for each open mating.
 pub fn Tally.new(take tree: Pedigree, recent: [Birth], all: [Birth], expected: [Litter]) -> Tally {
   claim result.tree == old tree and result.is_of(recent, all, expected)
 
-  counted = recent.map(birth => Litter { parents: birth.parents, size: 1 }) + expected
+  registered = recent.map(birth => Litter { parents: birth.parents, size: 1 })
   Tally {
     registered_births: recent.size,
     births: recent.size + expected.sum(litter => litter.size),
-    credits: tree.credits(counted),
+    credits: tree.credits(registered + expected),
+    registered_credits: tree.credits(registered),
+    expected,
     recent_litters: count_by_sire(recent, expected, tree.parents.size),
     lifetime_litters: count_by_sire(all, expected, tree.parents.size),
     tree,
@@ -35,8 +39,10 @@ pub fn Tally.new(take tree: Pedigree, recent: [Birth], all: [Birth], expected: [
 
 // Each recent birth is credited once, and so is each puppy that's expected.
 pub spec fn Tally.is_of(self, recent: [Birth], all: [Birth], expected: [Litter]) -> Bool {
-  counted = recent.map(birth => Litter { parents: birth.parents, size: 1 }) + expected
-  pedigree.are_exact(@tree, counted, @credits)
+  registered = recent.map(birth => Litter { parents: birth.parents, size: 1 })
+  pedigree.are_exact(@tree, registered + expected, @credits)
+    and pedigree.are_exact(@tree, registered, @registered_credits)
+    and @expected == expected
     and @registered_births == recent.size
     and @births == recent.size + expected.sum(litter => litter.size)
     and are_counted(recent, expected, @recent_litters)
