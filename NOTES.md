@@ -3,7 +3,6 @@
 ## Open questions about the spec
 - **May an overused ancestor's distant descendants still breed?** Yes, with a warning, if his part in the litter is itself within the limit, so that it lowers his share. Refusing those would block the matings that bring him back down. In a breed below `min_births`, his credit for the litter has to be within the limit of just the births that go beyond that number.
 - **Do founders ever stop counting?** No: "and so on" is taken to have no last generation. In a closed breed whose every dog owes 20% to one founder, a limit under 20% refuses every mating, so the registrar should read `GET /shares` before choosing it.
-- **Do approved matings also add to the total of births?** In the shares that are shown, yes. In a verdict, no: they add to their ancestors' credit, but the total is only the registered recent births and the requested litter. Otherwise a breeder could open unrelated matings, get an overused stud approved, and close them again. The cost is that a dog near the limit may be refused until open matings are reported, even where he'd have stayed within it. With the default limits, a stud who has 10 of 100 recent puppies and one open mating is refused another at 10.38%, though he'd have 9.82% if both litters were born.
 - **Do descendants' litters count toward the limits on litters?** No. They count toward an ancestor's share, and the limits on litters count those that a male sired himself.
 - **Does "any one dog" include females?** Yes for shares. The limits on litters are only for sires.
 - **What about a breed with hardly any recent births?** Its first litter would give each parent 50% and be refused, so shares are taken of at least `min_births`, which the registrar sets.
@@ -13,7 +12,7 @@
 - **Should an approval be withdrawn when its stud later goes over a limit?** Today it stands, since the dogs may have been mated already.
 
 ## What must always hold
-1. No mating is approved that takes a stud over a limit on litters, or pushes any dog's share of recent births over the limit, even when breeders ask at the same moment, or other open matings later come to nothing.
+1. No mating is approved that takes a stud over a limit on litters, or pushes any dog's share of recent births over the limit, even when breeders ask at the same moment, or other open matings later come to nothing. Opening a mating never makes room for another.
 2. An ancestor is credited with exactly a half for each puppy, a quarter for each grandpuppy and so on, added up over every line. Nothing is rounded before a decision.
 3. An approved mating counts until it's reported or expires, and no litter is counted twice.
 4. Once a parent is corrected, every share follows the corrected pedigree.
@@ -21,6 +20,7 @@
 6. Only the registrar changes pedigrees and limits, and only the registrar or a dam's owner requests her matings and reports her litters.
 7. A suggested male is one whose mating with that dam would be approved.
 8. A breeder can't register puppies born sooner after their approval than `min_gestation_days`.
+9. A mating is refused for a dog's share only if some outcome of the open matings would leave him over the limit, and the share that's shown is one that he can really reach.
 
 ## Other rules
 - Every dog needs a date of birth, later than its parents' and no later than today in UTC. Where it isn't known, the registrar estimates it.

@@ -2,7 +2,9 @@
 
 An HTTP service that caps how much one stud dog may contribute to a rare breed. The registrar keeps the pedigrees and sets the limits. Breeders request matings and later report the litters. The service allows, warns or refuses, names the overused ancestors, and suggests eligible males from less represented lines.
 
-A dog's **share** is its credit for recent births divided by their number. It's credited with half of each puppy, a quarter of each grandpuppy and so on, added up over every line. An approved mating counts as a litter of the expected size until it's reported or expires. Since it may come to nothing, it never makes room for another: a verdict counts it in its ancestors' credit, but leaves it out of the number of births.
+A dog's **share** is its credit for recent births divided by their number. It's credited with half of each puppy, a quarter of each grandpuppy and so on, added up over every line. An approved mating counts as a litter of the expected size until it's reported or expires.
+
+A verdict judges each ancestor by the highest share that he can reach. In any one **outcome**, the requested litter has its expected size, and each open mating gives from no puppies up to its own expected size. Those puppies count in both his credit and the births. Each ancestor has his own worst outcome, and since an open mating may come to nothing, it never makes room for another.
 
 ## Running it
 
@@ -56,7 +58,7 @@ api GET /shares/$champ
 
 A list has `items` and `next`, which is the following page's `?from=`. An error has a code in `error`, and a `message`. A decision has:
 - `verdict`: `allow`, `warn` or `refuse`. A warning still approves the mating.
-- `reasons`: each names a dog and the limit that it would be near or over, gravest first. Its `share_after` is the one that was judged, so it leaves other open matings out of the births, where `share_now` has them in. There are at most 50, and `reasons_left_out` counts the rest.
+- `reasons`: each names a dog and the limit that it would be near or over, gravest first. Its `share_after` is the one that was judged, from that dog's worst outcome, where `share_now` has every open mating at its expected size. There are at most 50, and `reasons_left_out` counts the rest.
 - `suggestions`: up to five males that wouldn't be refused for this dam, lowest `representation` first. That's a male's own share in percent, plus half of each parent's, a quarter of each grandparent's and so on. Unless the mating is refused, only males below the requested sire are listed.
 - `suggestions_cut_short`: true if the search stopped early, because many males were blocked by different ancestors. Those listed are still the best, but others may be eligible too.
 
@@ -89,13 +91,14 @@ The proofs take the store library's word for what it does, the sign-in's word fo
 **Proved of the counts and the verdict:**
 - The counts are those of the stored data at that moment. Each dog is one birth, under the parents that it has now, and each mating that's neither reported nor expired is one litter of its expected size. So they follow every correction, report and expiry (3, 4).
 - Each dog's credit is exactly half of its own recent and expected puppies, plus half of each of its offspring's credit (2). A sire's litters are counted correctly.
-- A male and a female that can breed get a verdict, unless she has an open mating. It's a refusal exactly when he has used up a limit on litters, or an ancestor would end over the share limit and the litter itself owes him more than the limit's part of what it adds to the total. A refusal saves nothing, and any other verdict saves the pair and the size that were judged, unless a quota or the store turns the change down (1).
-- A dog who is within the share limit without an approved litter is within it with that litter, at its expected size (1). That stays true with any less credit from other litters, and any number of births from the registered ones up, which is what's left when other open matings come to nothing. A dog can still go over by a larger litter than expected, a late report, puppies that are registered by hand, a correction, a new limit, or other births being removed or ceasing to be recent.
+- A male and a female that can breed get a verdict, unless she has an open mating. It's a refusal exactly when he has used up a limit on litters, or some outcome leaves an ancestor over the share limit and the litter itself owes him more than the limit's part of what it adds to the registered total (9). A refusal saves nothing, and any other verdict saves the pair and the size that were judged, unless a quota or the store turns the change down (1).
+- In every outcome, a dog who is within the share limit without an approved litter is within it with that litter (1). A dog can still go over by a larger litter than expected, a late report, puppies that are registered by hand, a correction, a new limit, or other births being removed or ceasing to be recent.
 - The dogs that a refusal blames for their shares are exactly those that the litter would overuse. A dog who has no part in it never causes a refusal.
+- Each share that a verdict finds is one that the dog has in some outcome, and no outcome gives him more (9).
 - Asking for a male that a decision suggests instead, on the data that gave its verdict and at the same moment, gets the verdict that's shown for him, which isn't a refusal (7).
 - Looking up a mating by its id finds it exactly for the registrar and the dam's owner.
 
-**Checked on every call:** the quotas, and that halving a credit leaves no remainder.
+**Checked on every call:** the quotas, that halving a credit leaves no remainder, and that a dog who's passed over as far from the limit isn't owed more than the whole litter.
 
 **Only tested:**
 - That a route passes on the pair, the correction or the report that it was sent, and that its reply shows the right shares and names.

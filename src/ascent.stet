@@ -24,6 +24,10 @@ spec fn doubled_part(tree: Pedigree, puppy: Parents, dog: Int, first: Int) -> In
     + doubled_part(tree, puppy, dog, first + 1)
 }
 
+pub spec fn credit_for(tree: Pedigree, litters: [Litter], dog: Int) -> Int {
+  litters.sum(litter => litter.size * part_in(tree, litter.parents, dog))
+}
+
 pub spec fn are_parts_of(parts: Parts, tree: Pedigree, litters: [Litter], dog: Int) -> Bool {
   every at, litter in litters { amount_at(parts, at) == part_in(tree, litter.parents, dog) }
 }

@@ -1,8 +1,11 @@
 // Whether one more mating is allowed, warned about or refused.
+part proofs/assessment
+
 import big { Nat }
-import ./fraction { Fraction }
+import ./fraction { Fraction, whole }
 import ./limits { Limits, LitterLimit }
-import ./pedigree { Litter, Parents }
+import ./outcomes { Outcome, Stakes, can_happen, credit_in, total_in }
+import ./pedigree { Ascent, Litter, Parents }
 import ./tally { Tally }
 
 pub type Verdict = allow | warn | refuse
@@ -11,17 +14,30 @@ pub type Verdict = allow | warn | refuse
 pub type Concern = recent_litters(Size) | lifetime_litters(Size) | share(Fraction)
 pub data Finding { dog: Size, concern: Concern, verdict: Verdict }
 
-// `added` is each dog's credit for the expected litter.
-pub data Assessment { verdict: Verdict, findings: List<Finding>, added: List<Nat> }
+// The two outcomes of the open matings that settle a dog's verdict, whichever pair is requested.
+pub data WorstCases { against_limit: Outcome, against_warning: Outcome }
+
+pub data Assessment {
+  verdict: Verdict,
+  findings: List<Finding>,
+  added: List<Nat>,          // each dog's credit for the expected litter
+  worst: List<WorstCases?>,  // none for a dog that no litter could bring to the warning level
+}
 
 pub fn assess(counts: Tally, caps: Limits, sire: Size, dam: Size) -> Assessment {
   claim result.is_of(counts, caps, sire, dam)
   claim (result.verdict == :refuse) == has_refusal(result.findings)
   claim names_the_overused(result.findings, counts, caps, result.added)
+  claim shows_highest_shares(result.findings, counts, caps, result.added)
+  claim are_worst(result.worst, counts, caps)
+  claim result.added == litter_credits(counts, caps, Parents { sire, dam })
+  claim (result.verdict == :allow)
+    == (litter_findings(counts, caps, sire).is_empty()
+      and every dog, credit in result.added { not nears_limit(counts, caps, dog, credit.value()) })
 
-  litter = Litter { parents: Parents { sire, dam }, size: caps.expected_litter_size }
-  added = counts.tree.credits([litter])
-  findings = litter_findings(counts, caps, sire) + share_findings(counts, caps, added)
+  added = litter_credits(counts, caps, Parents { sire, dam })
+  (of_shares, worst) = share_findings(counts, caps, added)
+  findings = litter_findings(counts, caps, sire) + of_shares
   verdict: Verdict = if has_refusal(findings) {
     :refuse
   } else if findings.is_empty() {
@@ -30,7 +46,7 @@ pub fn assess(counts: Tally, caps: Limits, sire: Size, dam: Size) -> Assessment 
     :warn
   }
 
-  Assessment { verdict, findings, added }
+  Assessment { verdict, findings, added, worst }
 }
 
 // The mating is refused exactly when the sire has used up a limit on litters, or a litter of the
@@ -53,10 +69,92 @@ spec fn names_the_overused(findings: [Finding], counts: Tally, caps: Limits, add
   }
 }
 
+// Each share that's given is the highest that the dog can reach.
+spec fn shows_highest_shares(
+  findings: [Finding],
+  counts: Tally,
+  caps: Limits,
+  added: [Nat],
+) -> Bool {
+  every finding in findings {
+    if finding.concern is :share(share) {
+      added.get(finding.dog) is some(credit)
+        and outcomes.is_highest(share, counts, caps, finding.dog, credit.value())
+    }
+  }
+}
+
+pub spec fn are_worst(worst: [WorstCases?], counts: Tally, caps: Limits) -> Bool {
+  every dog, cases in worst { are_worst_for(cases, counts, caps, dog) }
+}
+
+spec fn are_worst_for(cases: WorstCases?, counts: Tally, caps: Limits, dog: Int) -> Bool {
+  opaque
+
+  worst = cases else return is_safe(counts, caps, dog)
+  worst.against_limit.is_worst(counts, caps, dog, caps.max_share())
+    and worst.against_warning.is_worst(counts, caps, dog, caps.warning_share())
+}
+
+spec fn is_safe(counts: Tally, caps: Limits, dog: Int) -> Bool {
+  counts.credits.get(dog) is some(credit)
+    and not is_near(
+      counts,
+      caps,
+      credit.value() + counts.tree.parts_per_birth.value() * caps.expected_litter_size,
+      max(counts.registered_births + caps.expected_litter_size, caps.min_births),
+    )
+}
+
+fn litter_credits(counts: Tally, caps: Limits, parents: Parents) -> List<Nat> {
+  counts.tree.credits([Litter { parents, size: caps.expected_litter_size }])
+}
+
+// Returns the verdict that `assess` would give, without going through the open matings again. If
+// that's a refusal, it also returns a dog who's the cause.
+pub fn verdict_for(
+  counts: Tally,
+  caps: Limits,
+  worst: [WorstCases?],
+  sire: Size,
+  dam: Size,
+) -> (Verdict, Size?) {
+  proved require are_worst(worst, counts, caps)
+  claim if assess(counts, caps, sire, dam) returns full { result.0 == full.verdict }
+  claim (result.0 == :refuse) == (result.1 is not none)
+
+  of_litters = litter_findings(counts, caps, sire)
+  if has_refusal(of_litters) { return (:refuse, sire) }
+
+  of_shares = share_verdicts(counts, caps, worst, Parents { sire, dam })
+  if of_shares.find(:refuse) is some(dog) { return (:refuse, dog) }
+
+  spec added = litter_credits(counts, caps, Parents { sire, dam })
+  prove every dog in 0..added.size { not overuses(counts, caps, dog, added[dog].value()) }
+  if of_litters.is_empty() and not of_shares.has(:warn) { (:allow, none) } else { (:warn, none) }
+}
+
 // Whether the dam's half of a litter is enough to overuse a dog, so that no sire would do.
-pub fn is_dam_blocked(counts: Tally, caps: Limits, dam: Size) -> Bool {
-  litter = Litter { parents: Parents { dam }, size: caps.expected_litter_size }
-  has_refusal(share_findings(counts, caps, counts.tree.credits([litter])))
+pub fn is_dam_blocked(counts: Tally, caps: Limits, worst: [WorstCases?], dam: Size) -> Bool {
+  proved require are_worst(worst, counts, caps)
+
+  share_verdicts(counts, caps, worst, Parents { dam }).has(:refuse)
+}
+
+fn share_verdicts(
+  counts: Tally,
+  caps: Limits,
+  worst: [WorstCases?],
+  parents: Parents,
+) -> List<Verdict> {
+  proved require are_worst(worst, counts, caps)
+  claim result.size == counts.credits.size
+    and every dog, credit in litter_credits(counts, caps, parents) {
+      is_verdict(result[dog], counts, caps, dog, credit.value())
+    }
+
+  added = litter_credits(counts, caps, parents)
+  List.filled_by(added.size, dog => share_verdict(counts, caps, dog, worst[dog], added[dog]))
 }
 
 pub fn has_refusal(findings: [Finding]) -> Bool {
@@ -88,37 +186,104 @@ fn litter_verdict(litters: Size, limit: LitterLimit, caps: Limits) -> Verdict {
   if litters * 100 >= limit * caps.warn_at_percent_of_limit { :warn } else { :allow }
 }
 
-fn share_findings(counts: Tally, caps: Limits, added: [Nat]) -> List<Finding> {
-  claim has_refusal(result)
+fn share_findings(counts: Tally, caps: Limits, added: [Nat]) -> (List<Finding>, List<WorstCases?>) {
+  require added.size == counts.credits.size
+  claim has_refusal(result.0)
     == any dog in 0..added.size { overuses(counts, caps, dog, added[dog].value()) }
-  claim names_the_overused(result, counts, caps, added)
+  claim result.0.is_empty()
+    == every dog, credit in added { not nears_limit(counts, caps, dog, credit.value()) }
+  claim names_the_overused(result.0, counts, caps, added)
+  claim shows_highest_shares(result.0, counts, caps, added)
+  claim are_worst(result.1, counts, caps)
 
-  var findings = List<Finding>()
-  for dog, credit in added {
-    invariant every finding in findings { finding.dog < dog }
+  is_at_risk = at_risk(counts, caps)
+  var ascent = Ascent(counts.tree, counts.expected, is_at_risk)
+  var findings = List<Finding>(), worst = List<WorstCases?>.filled(added.size, none)
+  for dog, credit in reverse added {
+    invariant ascent.has_reached(dog) and worst.size == added.size
+    invariant every other in 0..added.size {
+      if is_at_risk[other] { ascent.is_traced[other] }
+    }
 
-    verdict = share_verdict(counts, caps, dog, credit)
+    invariant every other in 0..dog { worst[other] is none }
+    invariant every other in dog..added.size { are_worst_for(worst[other], counts, caps, other) }
+    invariant shows_highest_shares(findings, counts, caps, added)
+    invariant every finding in findings {
+      dog <= finding.dog < added.size
+        and finding.concern is :share(_)
+        and finding.verdict != :allow
+        and is_verdict(finding.verdict, counts, caps, finding.dog, added[finding.dog].value())
+    }
+
+    invariant every other in dog..added.size {
+      is_verdict(:allow, counts, caps, other, added[other].value())
+        or findings.any(it => it.dog == other)
+    }
+
+    parts = ascent.visit(dog)
+    stakes = if is_at_risk[dog] { some(Stakes(dog, parts)) } else { none }
+    if stakes is some(his) {
+      worst[dog] = WorstCases {
+        against_limit: his.worst_against(counts, caps, caps.max_share()),
+        against_warning: his.worst_against(counts, caps, caps.warning_share()),
+      }
+    }
+
+    verdict = share_verdict(counts, caps, dog, worst[dog], credit)
     if verdict != :allow {
-      findings.push(Finding {
-        dog,
-        concern: :share(share_after(counts, caps, dog, credit)),
-        verdict,
-      })
+      his = stakes else panic("only a dog at risk gets a warning or a refusal")
+      highest = his.highest_share(counts, caps, credit)
+      findings.push(Finding { dog, concern: :share(highest), verdict })
     }
   }
 
-  findings
+  findings.reverse()
+  (findings, worst)
 }
 
+// Most dogs would be under the warning level even with all of the requested litter, and with their
+// credit for the open matings but none of those births. Returns which ones might not be.
+fn at_risk(counts: Tally, caps: Limits) -> List<Bool> {
+  claim result.size == counts.credits.size
+  claim every dog in 0..result.size { result[dog] or is_safe(counts, caps, dog) }
+
+  least_total = in_parts(counts, total_with(counts, caps, caps.expected_litter_size))
+  warning_credit = caps.warning_share().of_rounded_down(least_total)
+  whole_litter = in_parts(counts, caps.expected_litter_size)
+  counts.credits.map(credit => credit.add(whole_litter).compare(warning_credit) >= 0)
+}
+
+fn in_parts(counts: Tally, births: Size) -> Nat { counts.tree.parts_per_birth.mul(whole(births)) }
+
 // `added` is the dog's credit for the expected litter.
-pub fn share_verdict(counts: Tally, caps: Limits, dog: Size, added: Nat) -> Verdict {
-  claim (result == :refuse) == overuses(counts, caps, dog, added.value())
+pub fn share_verdict(
+  counts: Tally,
+  caps: Limits,
+  dog: Size,
+  cases: WorstCases?,
+  added: Nat,
+) -> Verdict {
+  proved require are_worst_for(cases, counts, caps, dog)
+  claim is_verdict(result, counts, caps, dog, added.value())
 
   if added.is_zero() { return :allow }
 
-  after = share_after(counts, caps, dog, added)
-  if not after.exceeds(caps.max_share()) {
-    return if caps.warning_share().exceeds(after) { :allow } else { :warn }
+  worst = cases else {
+    if added.compare(in_parts(counts, caps.expected_litter_size)) > 0 {
+      panic("no dog is credited with more than the whole litter")
+    }
+
+    proof a_safe_dog_is_allowed(counts, caps, dog, added.value())
+    return :allow
+  }
+
+  proof worst_cases_decide(counts, caps, dog, worst, added.value())
+  if not worst.against_limit.share(counts, added).exceeds(caps.max_share()) {
+    return if caps.warning_share().exceeds(worst.against_warning.share(counts, added)) {
+      :allow
+    } else {
+      :warn
+    }
   }
 
   // An overused dog's distant descendants may still breed, as that brings his share back down.
@@ -127,49 +292,82 @@ pub fn share_verdict(counts: Tally, caps: Limits, dog: Size, added: Nat) -> Verd
   if is_distant { :warn } else { :refuse }
 }
 
-fn share_after(counts: Tally, caps: Limits, dog: Size, added: Nat) -> Fraction {
-  counts.out_of(counts.credits[dog].add(added), total_with(counts, caps, caps.expected_litter_size))
-}
-
-// The births that a verdict takes shares of. Open matings are left out, since they may come to
-// nothing, and a breeder could otherwise open some just to make room for an overused stud.
+// The births that shares are taken of, if the open matings all come to nothing.
 fn total_with(counts: Tally, caps: Limits, puppies: Size) -> Size {
   max(counts.registered_births + puppies, caps.min_births)
 }
 
-// A litter overuses an ancestor if it leaves him over the limit, and itself owes him more than the
-// limit's part of what it adds to the total.
+pub spec fn is_verdict(
+  verdict: Verdict,
+  counts: Tally,
+  caps: Limits,
+  dog: Int,
+  added: Int,
+) -> Bool {
+  (verdict == :refuse) == overuses(counts, caps, dog, added)
+    and (verdict != :allow) == nears_limit(counts, caps, dog, added)
+}
+
+// A litter overuses an ancestor if some outcome leaves him over the limit, and the litter itself
+// owes him more than the limit's part of what it adds to the registered total.
 pub spec fn overuses(counts: Tally, caps: Limits, dog: Int, added: Int) -> Bool {
-  credit = counts.credits.get(dog)?.value() else 0
+  opaque
+
   births_before = max(counts.registered_births, caps.min_births)
   births_after = max(counts.registered_births + caps.expected_litter_size, caps.min_births)
-  is_over(counts, caps, credit + added, births_after)
+  can_go_over(counts, caps, dog, added)
     and is_over(counts, caps, added, births_after - births_before)
+}
+
+spec fn can_go_over(counts: Tally, caps: Limits, dog: Int, added: Int) -> Bool {
+  opaque
+
+  any born: List<Size> {
+    can_happen(counts, born)
+      and is_over(counts, caps, credit_in(counts, dog, born) + added, total_in(counts, caps, born))
+  }
+}
+
+// He has a part in the litter, and some outcome leaves him at the warning level or above it.
+pub spec fn nears_limit(counts: Tally, caps: Limits, dog: Int, added: Int) -> Bool {
+  opaque
+
+  added > 0 and any born: List<Size> {
+    can_happen(counts, born)
+      and is_near(counts, caps, credit_in(counts, dog, born) + added, total_in(counts, caps, born))
+  }
+}
+
+spec fn is_near(counts: Tally, caps: Limits, credit: Int, births: Int) -> Bool {
+  credit * 1_000_000
+    >= caps.max_share_percent.units * caps.warn_at_percent_of_limit
+      * (counts.tree.parts_per_birth.value() * births)
 }
 
 spec fn is_over(counts: Tally, caps: Limits, credit: Int, births: Int) -> Bool {
   credit * 10_000 > caps.max_share_percent.units * (counts.tree.parts_per_birth.value() * births)
 }
 
-// The harm: an approved litter is what takes a dog over the limit, at once or after other matings
-// have come to nothing. Whichever of them are left, he has no more `credit` than he has now, and
-// there are no fewer `births` than the registered ones.
+// The harm: an approved litter is what takes a dog over the limit, in some outcome of the others.
 pub proof fn no_approval_crosses_the_limit(
   counts: Tally,
   caps: Limits,
   dog: Size,
   added: Int,
-  credit: Int,
-  births: Int,
+  born: List<Size>,
 ) {
-  require dog < counts.credits.size, not overuses(counts, caps, dog, added)
-  require credit <= counts.credits[dog].value(), births >= counts.registered_births
-  require not is_over(counts, caps, credit, max(births, caps.min_births))
+  require not overuses(counts, caps, dog, added), can_happen(counts, born)
+  require not is_over(
+    counts,
+    caps,
+    credit_in(counts, dog, born),
+    max(counts.registered_births + born.sum(), caps.min_births),
+  )
   claim not is_over(
     counts,
     caps,
-    credit + added,
-    max(births + caps.expected_litter_size, caps.min_births),
+    credit_in(counts, dog, born) + added,
+    total_in(counts, caps, born),
   )
 }
 

@@ -59,8 +59,8 @@ test "below min_births, a first litter is allowed and a distant one doesn't dilu
 
 test "an open mating counts against its sire, and makes no room for another" {
   (his, other) = (Parents { sire: champion }, Parents { sire: outsider })
-  expect verdict(breed(12, 84, [Litter { parents: his, size: 4 }]), champion) == :warn
-  expect verdict(breed(12, 84, [Litter { parents: his, size: 5 }]), champion) == :refuse
+  expect verdict(breed(12, 84, [Litter { parents: his, size: 5 }]), champion) == :warn
+  expect verdict(breed(12, 84, [Litter { parents: his, size: 6 }]), champion) == :refuse
   expect verdict(breed(16, 79, [Litter { parents: other, size: 50 }]), champion) == :refuse
 }
 

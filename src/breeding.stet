@@ -54,6 +54,7 @@ spec fn Proposal.is_for(self, state: State, sire_id: Text, dam_id: Text, now: Mo
     and @breed.entries.get(@sire)?.id == sire_id
     and @breed.entries.get(@dam)?.id == dam_id
     and @outcome.is_of(@breed.tally, state.limits, @sire, @dam)
+    and assessment.are_worst(@outcome.worst, @breed.tally, @breed.limits)
 }
 
 // This is for claims, which say by it that a mating passes the same test as a request does.

@@ -38,11 +38,15 @@ pub type Decision {
 pub Decision is Json
 
 pub fn Decision.new(proposal: Proposal) -> Decision {
+  proved require assessment.are_worst(
+    proposal.outcome.worst, proposal.breed.tally, proposal.breed.limits,
+  )
   claim result.verdict == proposal.outcome.verdict
 
   Proposal { breed, sire, dam, outcome } = proposal
   to_beat = if outcome.verdict is :refuse { none } else { some(sire) }
-  search = suggestions.suggest(breed.tally, breed.limits, breed.breeding_males(), dam, to_beat)
+  males = breed.breeding_males()
+  search = suggestions.suggest(breed.tally, breed.limits, outcome.worst, males, dam, to_beat)
 
   var findings = copy outcome.findings
   findings.sort_with(is_graver)

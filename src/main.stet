@@ -23,9 +23,11 @@ fn add_routes(edit router: http.Router<Text>) {
   router.health("/healthz", () => true)
 
   // These take a census, which for a full studbook needs about all of the usual 250 ms.
-  router.with(http.Options { cpu: 5s }, group => {
+  router.with(http.Options { cpu: 5s }, group => share_routes.add_routes(edit group))
+
+  // Under a tight limit, a verdict also follows each open mating to each of its ancestors.
+  router.with(http.Options { cpu: 25s, memory: 768 << 20 }, group => {
     mating_routes.add_routes(edit group)
-    share_routes.add_routes(edit group)
   })
 }
 

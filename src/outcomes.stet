@@ -1,5 +1,7 @@
 // How the open matings may turn out for a dog, if one more mating is approved. In claims, an
 // outcome is a list, `born`, of how many puppies each of them gives.
+part proofs/outcomes
+
 import big { Nat }
 import ./fraction { Fraction, whole }
 import ./limits { Limits }
@@ -23,9 +25,13 @@ spec fn part_of(counts: Tally, dog: Int, mating: Int) -> Int {
   pedigree.part_in(counts.tree, litter.parents, dog)
 }
 
+spec fn births_in(counts: Tally, caps: Limits, born: [Size]) -> Int {
+  counts.registered_births + caps.expected_litter_size + born.sum()
+}
+
 // The births that shares are taken of, which include the requested litter.
 pub spec fn total_in(counts: Tally, caps: Limits, born: [Size]) -> Int {
-  max(counts.registered_births + caps.expected_litter_size + born.sum(), caps.min_births)
+  max(births_in(counts, caps, born), caps.min_births)
 }
 
 // This is positive if the credit is more than `rate` of the total, and negative if it's less.
@@ -54,57 +60,137 @@ pub spec fn Outcome.is_worst(self, counts: Tally, caps: Limits, dog: Int, rate: 
     }
 }
 
-// Some outcome gives the dog exactly this share, and none gives him more.
-pub spec fn is_highest(share: Fraction, counts: Tally, caps: Limits, dog: Int, added: Int) -> Bool {
-  (any born: List<Size> {
+// Some outcome gives the dog exactly this share.
+pub spec fn can_reach(share: Fraction, counts: Tally, caps: Limits, dog: Int, added: Int) -> Bool {
+  any born: List<Size> {
     can_happen(counts, born)
       and excess(counts, credit_in(counts, dog, born) + added, total_in(counts, caps, born), share)
         == 0
-  })
-    and every born: List<Size> {
-      if can_happen(counts, born) {
-        excess(counts, credit_in(counts, dog, born) + added, total_in(counts, caps, born), share)
-          <= 0
-      }
+  }
+}
+
+pub spec fn is_highest(share: Fraction, counts: Tally, caps: Limits, dog: Int, added: Int) -> Bool {
+  can_reach(share, counts, caps, dog, added) and every born: List<Size> {
+    if can_happen(counts, born) {
+      excess(counts, credit_in(counts, dog, born) + added, total_in(counts, caps, born), share) <= 0
     }
+  }
+}
+
+// Whatever the requested litter adds, the worst outcome shows whether he can pass or reach the
+// rate.
+pub proof fn worst_decides(
+  counts: Tally,
+  caps: Limits,
+  dog: Int,
+  rate: Fraction,
+  worst: Outcome,
+  added: Int,
+) {
+  require worst.is_worst(counts, caps, dog, rate)
+  claim every born: List<Size> {
+    if can_happen(counts, born) {
+      excess(counts, credit_in(counts, dog, born) + added, total_in(counts, caps, born), rate)
+        <= excess(counts, worst.credit.value() + added, worst.total, rate)
+    }
+  }
+}
+
+pub proof fn no_outcome_adds_credit(counts: Tally, dog: Size, born: [Size]) {
+  require dog < counts.credits.size, can_happen(counts, born)
+  claim credit_in(counts, dog, born) <= counts.credits[dog].value()
+
+  credit_is_limited(counts, dog, born, born.size)
 }
 
 // A dog's part in one puppy of each open mating, by the mating's position, from the largest down.
 pub type Stakes { pub readonly dog: Size, parts: List<(Size, Nat)> }
+  claim every j in 0..@parts.size {
+    every i in 0..j {
+      @parts[i].0 != @parts[j].0 and @parts[i].1.value() >= @parts[j].1.value()
+    }
+  }
 
 pub fn Stakes.new(dog: Size, take parts: Parts) -> Stakes {
+  claim result.dog == dog and result.lists(old parts)
+
   var sorted = parts.into_list()
   sorted.sort_with((a, b) => a.1.compare(b.1) > 0)
   Stakes { dog, parts: sorted }
 }
 
+pub spec fn Stakes.lists(self, parts: Parts) -> Bool {
+  every stake in @parts { parts.get(stake.0) == stake.1 }
+    and every mating, _ in parts { @parts.any(stake => stake.0 == mating) }
+}
+
+pub spec fn Stakes.is_of(self, counts: Tally) -> Bool {
+  every stake in @parts {
+    if stake.0 < counts.expected.size { stake.1.value() == part_of(counts, @dog, stake.0) }
+  }
+    and every mating in 0..counts.expected.size {
+      part_of(counts, @dog, mating) == 0 or @parts.any(stake => stake.0 == mating)
+    }
+}
+
 // A puppy makes things worse for the dog if it owes him more than `rate`. So does any puppy of his
 // that doesn't add to the total, because the births are still below `min_births`.
 pub fn Stakes.worst_against(self, counts: Tally, caps: Limits, rate: Fraction) -> Outcome {
+  proved require @is_of(counts)
+  claim result.is_worst(counts, caps, @dog, rate)
+
   break_even = rate.of_rounded_down(counts.tree.parts_per_birth)
   var credit = counts.registered_credits[@dog]
   var births = counts.registered_births + caps.expected_litter_size
   spec var born = counts.expected.map(_ => Size(0))
-  for (mating, part) in @parts {
-    size = counts.expected[mating].size
-    is_worse = part.compare(break_even) > 0
-    if not is_worse and births >= caps.min_births { break }
+  for done, (mating, part) in @parts {
+    invariant can_happen(counts, born) and credit.value() == credit_in(counts, @dog, born)
+    invariant births == births_in(counts, caps, born)
+    invariant every at in 0..born.size {
+      born[at] == 0 or any i in 0..done { @parts[i].0 == at }
+    }
 
-    puppies = if is_worse { size } else { min(size, caps.min_births - births) }
+    invariant every i in 0..done {
+      @parts[i].0 < born.size and has_enough(counts, caps, @dog, rate, born, @parts[i].0)
+    }
+
+    invariant has_none_to_spare(counts, caps, @dog, rate, born)
+
+    prove every at in 0..born.size { born[at] == 0 or part_of(counts, @dog, at) >= part.value() }
+    prove (part.value() > break_even.value()) == (excess(counts, part.value(), 1, rate) > 0)
+    size = counts.expected[mating].size
+    puppies = if part.compare(break_even) > 0 {
+      size
+    } else {
+      (caps.min_births - births).clamp(0, size)
+    }
+
+    if puppies == 0 { continue }
+
+    proof credit_with(counts, @dog, born, mating, puppies)
+    spec born[mating] = puppies
     credit = credit.add(part.mul(whole(puppies)))
     births += puppies
-    spec born[mating] = puppies
   }
 
+  prove every at in 0..born.size { has_enough(counts, caps, @dog, rate, born, at) }
+  proof no_outcome_is_worse(counts, caps, @dog, rate, born)
   Outcome { credit, total: max(births, caps.min_births), born: proof_only(born) }
 }
 
 // If any outcome beats a share, then the worst one against that share does. This is Dinkelbach's
 // method, which takes only a few rounds.
 pub fn Stakes.highest_share(self, counts: Tally, caps: Limits, added: Nat) -> Fraction {
-  var highest = Fraction(0, 1)
+  proved require @is_of(counts)
+  claim is_highest(result, counts, caps, @dog, added.value())
+
+  var highest = @worst_against(counts, caps, caps.max_share()).share(counts, added)
   loop {
-    share = @worst_against(counts, caps, highest).share(counts, added)
+    invariant can_reach(highest, counts, caps, @dog, added.value())
+
+    worst = @worst_against(counts, caps, highest)
+    proof worst_decides(counts, caps, @dog, highest, worst, added.value())
+    share = worst.share(counts, added)
     if not share.exceeds(highest) { return highest }
     highest = share
   }

@@ -1,5 +1,5 @@
 // The arithmetic of descent. A dog is a position here, and comes after both of its parents.
-part ascent
+part ascent, proofs/pedigree
 
 import big { Nat }
 import ./fraction { whole }
@@ -16,16 +16,23 @@ pub type Pedigree {
   // A birth is split into this many parts. It's a power of two, and large enough to be halved all
   // the way up the longest line, so every credit is a whole number of parts.
   pub readonly parts_per_birth: Nat,
+  // how many dogs are in each one's longest line, counting itself
+  generations: ProofOnly<List<Size>>,
 }
   claim every dog in 0..@parents.size { @parents[dog].are_before(dog) }
   claim @parts_per_birth.value() > 0
+  claim @generations.size == @parents.size and are_generations(@generations, @parents)
+  claim every dog in 0..@generations.size { can_halve(@parts_per_birth.value(), @generations[dog]) }
 
 pub fn Pedigree.new(take parents: List<Parents>) -> Pedigree {
   require every dog in 0..parents.size { parents[dog].are_before(dog) }
   claim result.parents == old parents
 
   var generations = List<Size>(), longest: Size = 0
-  for Parents { sire, dam } in parents {
+  for done, Parents { sire, dam } in parents {
+    invariant generations.size == done and are_generations(generations, parents)
+    invariant every generation in generations { generation <= longest }
+
     var generation: Size = 1
     if sire is some(parent) { generation = generations[parent] + 1 }
     if dam is some(parent) { generation = max(generation, generations[parent] + 1) }
@@ -33,7 +40,15 @@ pub fn Pedigree.new(take parents: List<Parents>) -> Pedigree {
     longest = max(longest, generation)
   }
 
-  Pedigree { parents, parts_per_birth: whole(1).shl(longest) }
+  parts_per_birth = whole(1).shl(longest)
+  prove parts_per_birth.value() == 1 << longest
+  prove every dog in 0..generations.size {
+    can_halve(parts_per_birth.value(), generations[dog])
+  } by {
+    power_halves(longest, generations[dog])
+  }
+
+  Pedigree { parents, parts_per_birth, generations: proof_only(generations) }
 }
 
 // Returns each dog's credit for these litters, in parts of a birth.

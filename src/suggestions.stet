@@ -1,10 +1,10 @@
 // Other males that a dam could go to.
 import big { Nat }
-import ./assessment { Verdict }
+import ./assessment { Verdict, WorstCases }
 import ./fraction { Fraction, whole }
 import ./limits { Limits }
 import ./tally { Tally }
-import ./pedigree
+import ./pedigree { Parents }
 
 const max_suggestions = 5
 
@@ -21,14 +21,24 @@ pub data Search { found: List<Suggestion> = [], is_cut_short: Bool = false }
 
 // Finds the least represented of `males` whose mating with the dam wouldn't be refused. If
 // there's a sire `to_beat`, they're all less represented than he is.
-pub fn suggest(counts: Tally, caps: Limits, males: [Size], dam: Size, to_beat: Size?) -> Search {
+pub fn suggest(
+  counts: Tally,
+  caps: Limits,
+  worst: [WorstCases?],
+  males: [Size],
+  dam: Size,
+  to_beat: Size?,
+) -> Search {
+  proved require assessment.are_worst(worst, counts, caps)
   claim every found in result.found {
     males.has(found.male)
       and found.verdict != :refuse
-      and found.verdict == assessment.assess(counts, caps, found.male, dam).verdict
+      and if assessment.assess(counts, caps, found.male, dam) returns full {
+        found.verdict == full.verdict
+      }
   }
 
-  if assessment.is_dam_blocked(counts, caps, dam) { return Search {} }
+  if assessment.is_dam_blocked(counts, caps, worst, dam) { return Search {} }
 
   parts = counts.tree.parts_per_birth
   scores = counts.tree.pass_downward(counts.credits)
@@ -48,13 +58,13 @@ pub fn suggest(counts: Tally, caps: Limits, males: [Size], dam: Size, to_beat: S
     male = ranked.pop() else break
     if wasted_visits >= max_wasted_visits { return Search { found: chosen, is_cut_short: true } }
 
-    outcome = assessment.assess(counts, caps, male, dam)
-    if outcome.findings.first_where(finding => finding.verdict is :refuse) is some(refusal) {
-      drop_blocked(edit ranked, counts, caps, dam, refusal.dog)
+    (verdict, blocker) = assessment.verdict_for(counts, caps, worst, male, dam)
+    if blocker is some(ancestor) {
+      drop_blocked(edit ranked, counts, caps, worst, dam, ancestor)
       wasted_visits += counts.credits.size
     } else {
       representation = Fraction { numerator: scores[male], denominator: all_parts }
-      chosen.push(Suggestion { male, verdict: outcome.verdict, representation })
+      chosen.push(Suggestion { male, verdict, representation })
     }
   }
 
@@ -63,14 +73,26 @@ pub fn suggest(counts: Tally, caps: Limits, males: [Size], dam: Size, to_beat: S
 
 // An ancestor who blocks one male tends to block hundreds. This finds them all in one pass over
 // the pedigree, where assessing them would take a pass each.
-fn drop_blocked(edit males: List<Size>, counts: Tally, caps: Limits, dam: Size, ancestor: Size) {
+fn drop_blocked(
+  edit males: List<Size>,
+  counts: Tally,
+  caps: Limits,
+  worst: [WorstCases?],
+  dam: Size,
+  ancestor: Size,
+) {
+  proved require assessment.are_worst(worst, counts, caps)
   claim every male in males { (old males).has(male) }
 
   var only_ancestor = List.filled(counts.credits.size, Nat.zero())
   only_ancestor[ancestor] = whole(caps.expected_litter_size)
   inherited = counts.tree.pass_downward(only_ancestor)
-  males.retain(male => {
+  var kept = List<Size>()
+  for male in males {
     added = pedigree.half(inherited[male].add(inherited[dam]))
-    assessment.share_verdict(counts, caps, ancestor, added) != :refuse
-  })
+    verdict = assessment.share_verdict(counts, caps, ancestor, worst[ancestor], added)
+    if verdict != :refuse { kept.push(male) }
+  }
+
+  males = kept
 }

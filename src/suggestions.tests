@@ -55,11 +55,15 @@ test "at most five are suggested, and none if the dam's own line is overused" {
   })
 }
 
+fn search_for(counts: Tally, caps: Limits, males: [Size], dam: Size) -> Search {
+  suggest(counts, caps, assessment.assess(counts, caps, males[0], dam).worst, males, dam, none)
+}
+
 test "a limit that no dog can meet is found out quickly, however many males there are" {
   (dam, caps) = (20_000, Limits { max_share_percent: 2.5 })
   counts = Tally(Pedigree(List.filled(dam + 1, Parents {})), [], [], [])
   males = List<Size>.filled_by(dam, male => male)
-  search = tasks.isolated(limits: one_second, () => suggest(counts, caps, males, dam, none))
+  search = tasks.isolated(limits: one_second, () => search_for(counts, caps, males, dam))
   expect search.found.is_empty() and not search.is_cut_short
 }
 
@@ -93,14 +97,14 @@ fn blocked_families(families: Size, generations: Size, is_inbred: Bool) -> Breed
 test "a search is quick and finds the rare line, whichever ancestors block the others" {
   (families, is_cut_short) = each((250, false), (4_000, true))
   Breed { counts, caps, males } = blocked_families(families, each(0..4), each(false, true))
-  search = tasks.isolated(limits: one_second, () => suggest(counts, caps, males, ivy, none))
+  search = tasks.isolated(limits: one_second, () => search_for(counts, caps, males, ivy))
   expect search.found.map(suggestion => suggestion.male) == [otto]
   expect search.is_cut_short == is_cut_short
 }
 
 test "a search of 700 dogs is never cut short, even if each male has to be ruled out by himself" {
   Breed { counts, caps, males } = blocked_families(698, 0, false)
-  expect not suggest(counts, caps, males, ivy, none).is_cut_short
+  expect not search_for(counts, caps, males, ivy).is_cut_short
 }
 
 test "a breeder who loses the race for a stud's last litter is pointed to another male" {

@@ -19,17 +19,23 @@ pub type Tally {
 }
   claim @credits.size == @tree.parents.size and @registered_credits.size == @credits.size
   claim @recent_litters.size == @credits.size and @lifetime_litters.size == @credits.size
+  claim every dog in 0..@credits.size {
+    @registered_credits[dog].value() + pedigree.credit_for(@tree, @expected, dog)
+      == @credits[dog].value()
+  }
 
 // `all` includes the recent births. `expected` has a litter for each open mating.
 pub fn Tally.new(take tree: Pedigree, recent: [Birth], all: [Birth], expected: [Litter]) -> Tally {
   claim result.tree == old tree and result.is_of(recent, all, expected)
 
   registered = recent.map(birth => Litter { parents: birth.parents, size: 1 })
+  (credits, registered_credits) = (tree.credits(registered + expected), tree.credits(registered))
+  proof pedigree.credits_add_up(tree, registered, expected, registered_credits, credits)
   Tally {
     registered_births: recent.size,
     births: recent.size + expected.sum(litter => litter.size),
-    credits: tree.credits(registered + expected),
-    registered_credits: tree.credits(registered),
+    credits,
+    registered_credits,
     expected,
     recent_litters: count_by_sire(recent, expected, tree.parents.size),
     lifetime_litters: count_by_sire(all, expected, tree.parents.size),

@@ -1,0 +1,133 @@
+// How a dog's part in one puppy relates to its credit for many.
+part of pedigree
+
+pub proof fn credits_add_up(
+  tree: Pedigree,
+  first: [Litter],
+  more: [Litter],
+  before: [Nat],
+  after: [Nat],
+) {
+  require are_exact(tree, first, before), are_exact(tree, first + more, after)
+  claim every dog in 0..after.size {
+    before[dog].value() + credit_for(tree, more, dog) == after[dog].value()
+  } by {
+    credit_adds_up(tree, first, more, before, after, dog, dog + 1)
+  }
+}
+
+proof fn credit_adds_up(
+  tree: Pedigree,
+  first: [Litter],
+  more: [Litter],
+  before: [Nat],
+  after: [Nat],
+  dog: Int,
+  next: Int,
+) {
+  require are_exact(tree, first, before), are_exact(tree, first + more, after)
+  require 0 <= dog < next <= after.size
+  decreases after.size - next
+  claim doubled_credit(tree, more, dog, next) + offspring_credit(tree.parents, before, dog, next)
+    == parts_in_litters(tree, more, dog) + offspring_credit(tree.parents, after, dog, next)
+  claim if next == dog + 1 {
+    before[dog].value() + credit_for(tree, more, dog) == after[dog].value()
+  }
+
+  if next < after.size {
+    credit_adds_up(tree, first, more, before, after, dog, next + 1)
+    credit_adds_up(tree, first, more, before, after, next, next + 1)
+  }
+
+  doubled_credit_unfolds(tree, more, dog, next)
+  offspring_come_later(tree, before, dog, dog + 1)
+  offspring_come_later(tree, after, dog, dog + 1)
+  prove parts_in_litters(tree, first + more, dog)
+    == parts_in_litters(tree, first, dog) + parts_in_litters(tree, more, dog)
+}
+
+spec fn doubled_credit(tree: Pedigree, litters: [Litter], dog: Int, first: Int) -> Int {
+  litters.sum(litter => litter.size * doubled_part(tree, litter.parents, dog, first))
+}
+
+proof fn doubled_credit_unfolds(tree: Pedigree, litters: [Litter], dog: Int, first: Int) {
+  require 0 <= dog < first <= tree.parents.size
+  claim doubled_credit(tree, litters, dog, dog + 1) == 2 * credit_for(tree, litters, dog)
+  claim doubled_credit(tree, litters, dog, first)
+    == if first == tree.parents.size {
+      parts_in_litters(tree, litters, dog)
+    } else {
+      if_parent(tree.parents[first], dog, credit_for(tree, litters, first))
+        + doubled_credit(tree, litters, dog, first + 1)
+    }
+
+  if litters.last() is some(last) {
+    doubled_credit_unfolds(tree, litters[..litters.size - 1], dog, first)
+    halving_is_exact(tree, last.parents, dog)
+  }
+}
+
+proof fn offspring_come_later(tree: Pedigree, credits: [Nat], dog: Int, first: Int) {
+  require credits.size == tree.parents.size, 0 <= first <= dog + 1 <= credits.size
+  claim offspring_credit(tree.parents, credits, dog, 0)
+    == offspring_credit(tree.parents, credits, dog, first)
+
+  if first > 0 { offspring_come_later(tree, credits, dog, first - 1) }
+}
+
+proof fn halving_is_exact(tree: Pedigree, puppy: Parents, dog: Int) {
+  require 0 <= dog < tree.parents.size
+  claim 2 * part_in(tree, puppy, dog) == doubled_part(tree, puppy, dog, dog + 1)
+
+  has_halvings_left(tree, puppy, dog, dog + 1)
+}
+
+// A dog's part can be halved once for each generation above it.
+proof fn has_halvings_left(tree: Pedigree, puppy: Parents, dog: Int, first: Int) {
+  require 0 <= dog < first <= tree.parents.size
+  decreases tree.parents.size - first
+  claim can_halve(doubled_part(tree, puppy, dog, first), tree.generations[dog])
+
+  if first == tree.parents.size {
+    birth = tree.parts_per_birth.value()
+    sum_halves(birth, tree.generations[dog], birth, tree.generations[dog])
+  } else {
+    has_halvings_left(tree, puppy, dog, first + 1)
+    has_halvings_left(tree, puppy, first, first + 1)
+    if if_parent(tree.parents[first], dog, 1) > 0 {
+      (part, rest) = (part_in(tree, puppy, first), doubled_part(tree, puppy, dog, first + 1))
+      sum_halves(part, tree.generations[first] - 1, rest, tree.generations[dog])
+      sum_halves(part, tree.generations[first] - 1, part + rest, tree.generations[dog])
+    }
+  }
+}
+
+spec fn are_generations(generations: [Size], parents: [Parents]) -> Bool {
+  generations.size <= parents.size and every dog, generation in generations {
+    generation >= 1 and every parent in 0..dog {
+      if_parent(parents[dog], parent, 1) == 0 or generations[parent] < generation
+    }
+  }
+}
+
+spec fn can_halve(number: Int, times: Int) -> Bool {
+  decreases times
+  claim if number == 0 { result }
+
+  times <= 0 or (number % 2 == 0 and can_halve(number / 2, times - 1))
+}
+
+proof fn power_halves(exponent: Int, times: Int) {
+  require 0 <= times <= exponent
+  claim can_halve(1 << exponent, times)
+
+  if times > 0 { power_halves(exponent - 1, times - 1) }
+}
+
+proof fn sum_halves(a: Int, more_times: Int, b: Int, times: Int) {
+  require can_halve(a, more_times), can_halve(b, times), times <= more_times
+  decreases times
+  claim can_halve(a + b, times)
+
+  if times > 0 { sum_halves(a / 2, more_times - 1, b / 2, times - 1) }
+}
