@@ -32,6 +32,39 @@ pub spec fn are_parts_of(parts: Parts, tree: Pedigree, litters: [Litter], dog: I
   every at, litter in litters { amount_at(parts, at) == part_in(tree, litter.parents, dog) }
 }
 
+// Returns one dog's parts, by a pass over its descendants.
+pub fn Pedigree.parts_of(self, litters: [Litter], ancestor: Size) -> Parts {
+  claim are_parts_of(result, self, litters, ancestor)
+
+  var inherited = List.filled(@parents.size, Nat.zero())
+  inherited[ancestor] = @parts_per_birth
+  for dog in ancestor + 1..@parents.size {
+    invariant is_inherited(self, ancestor, inherited, dog)
+
+    inherited[dog] = from_parents(inherited, @parents[dog])
+  }
+
+  var parts = Parts()
+  for done, litter in litters {
+    invariant are_parts_of(parts, self, litters[..done], ancestor)
+
+    parts[done] = from_parents(inherited, litter.parents)
+    proof both_ways_agree(self, ancestor, inherited, litter.parents)
+  }
+
+  parts
+}
+
+fn from_parents(amounts: [Nat], parents: Parents) -> Nat {
+  claim 2 * result.value() == both_amounts(amounts, parents, amounts.size)
+
+  match (parents.sire, parents.dam) {
+    (some(sire), some(dam)) => half(amounts[sire].add(amounts[dam]))
+    (some(parent), none) | (none, some(parent)) => half(amounts[parent])
+    (none, none) => Nat.zero()
+  }
+}
+
 pub type Ascent {
   pub readonly tree: read Pedigree,
   pub readonly litters: [Litter],

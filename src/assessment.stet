@@ -8,6 +8,10 @@ import ./outcomes { Outcome, Stakes, can_happen, credit_in, total_in }
 import ./pedigree { Ascent, Litter, Parents }
 import ./tally { Tally }
 
+// Up to this many dogs at risk get a pass over the pedigree each. Any more share one ascent, whose
+// cost grows with the open matings instead.
+const max_separate_passes = 200
+
 pub type Verdict = allow | warn | refuse
 
 // A limit, and where the mating would leave a dog against it.
@@ -197,14 +201,11 @@ fn share_findings(counts: Tally, caps: Limits, added: [Nat]) -> (List<Finding>, 
   claim are_worst(result.1, counts, caps)
 
   is_at_risk = at_risk(counts, caps)
-  var ascent = Ascent(counts.tree, counts.expected, is_at_risk)
+  are_many = is_at_risk.count(it => it) > min(max_separate_passes, counts.expected.size)
+  var ascent = Ascent(counts.tree, counts.expected, is_at_risk.map(it => it and are_many))
   var findings = List<Finding>(), worst = List<WorstCases?>.filled(added.size, none)
   for dog, credit in reverse added {
     invariant ascent.has_reached(dog) and worst.size == added.size
-    invariant every other in 0..added.size {
-      if is_at_risk[other] { ascent.is_traced[other] }
-    }
-
     invariant every other in 0..dog { worst[other] is none }
     invariant every other in dog..added.size { are_worst_for(worst[other], counts, caps, other) }
     invariant shows_highest_shares(findings, counts, caps, added)
@@ -220,7 +221,11 @@ fn share_findings(counts: Tally, caps: Limits, added: [Nat]) -> (List<Finding>, 
         or findings.any(it => it.dog == other)
     }
 
-    parts = ascent.visit(dog)
+    var parts = ascent.visit(dog)
+    if is_at_risk[dog] and not ascent.is_traced[dog] {
+      parts = counts.tree.parts_of(counts.expected, dog)
+    }
+
     stakes = if is_at_risk[dog] { some(Stakes(dog, parts)) } else { none }
     if stakes is some(his) {
       worst[dog] = WorstCases {

@@ -1,3 +1,4 @@
+import tasks
 import time
 import ./pedigree { Pedigree }
 import ./tally { Birth }
@@ -80,4 +81,24 @@ test "each limit on litters counts the requested one, and only binds the sire" {
   )
   expect verdict(counts, champion, caps) == expected
   expect verdict(counts, son, caps) != :refuse
+}
+
+test "one overused founder is found quickly, however many open matings descend from him" {
+  // Each generation of 500 is bred from all over the one before.
+  tree = Pedigree(List.filled_by(15_000, dog => {
+    first = Size.of(dog - dog % 500 - 500) else return Parents {}
+    Parents {
+      sire: if first == 0 { champion } else { first + dog * 37 % 251 },
+      dam: first + 251 + dog * 61 % 249,
+    }
+  }))
+
+  open = List.filled_by(5_000, i => Litter { parents: Parents { sire: 14_500 + i % 500 }, size: 1 })
+  counts = Tally(tree, [], [], open)
+  caps = Limits { min_births: 5_000 }
+  judged = tasks.isolated(
+    limits: tasks.Limits { cpu: :total(1s) },
+    () => assess(counts, caps, champion, bitch),
+  )
+  expect judged.findings is [Finding { dog, verdict: :refuse, .. }] and dog == champion
 }

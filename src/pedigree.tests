@@ -39,7 +39,9 @@ test "a founder's 2^199 lines through brothers and sisters add up to exactly a h
   expect sixteenths(Pedigree(parents), of(398, 399)).all(credit => credit == 8)
 }
 
-test "an ascent gives each wanted dog its credit for one puppy of each litter" (seed: u64) {
+test "an ascent, or a pass of its own, gives a dog its credit for one puppy of each litter" (
+  seed: u64,
+) {
   var rng = random.new(seed)
   tree = Pedigree(List.filled_by(rng.below(300), dog => any_parents(dog, edit rng)))
   litters = List.filled_by(rng.below(5), _ => {
@@ -50,9 +52,11 @@ test "an ascent gives each wanted dog its credit for one puppy of each litter" (
   is_wanted = tree.parents.map(_ => rng.below(10) == 0)
   var ascent = Ascent(tree, litters, is_wanted)
   for dog in reverse 0..is_wanted.size {
-    parts = ascent.visit(dog)
+    traced = ascent.visit(dog)
     if not is_wanted[dog] { continue }
-    for at in 0..litters.size { expect (parts.get(at) else Nat.zero()) == credits[at][dog] }
+    for parts in [traced, tree.parts_of(litters, dog)] {
+      for at in 0..litters.size { expect (parts.get(at) else Nat.zero()) == credits[at][dog] }
+    }
   }
 }
 

@@ -75,6 +75,74 @@ proof fn offspring_come_later(tree: Pedigree, credits: [Nat], dog: Int, first: I
   if first > 0 { offspring_come_later(tree, credits, dog, first - 1) }
 }
 
+// Each dog before position `count` has the part that it inherits from the ancestor.
+spec fn is_inherited(tree: Pedigree, ancestor: Int, amounts: [Nat], count: Int) -> Bool {
+  amounts.size == tree.parents.size
+    and 0 <= ancestor < count <= amounts.size
+    and every dog in 0..ancestor { amounts[dog].value() == 0 }
+    and amounts[ancestor].value() == tree.parts_per_birth.value()
+    and every dog in ancestor + 1..count {
+      2 * amounts[dog].value() == both_amounts(amounts, tree.parents[dog], amounts.size)
+    }
+}
+
+// The total amount of those parents that come before position `count`.
+spec fn both_amounts(amounts: [Nat], parents: Parents, count: Int) -> Int {
+  (if parents.sire is some(sire) and sire < count { amounts.get(sire)?.value() else 0 } else { 0 })
+    + (if parents.dam is some(dam) and dam < count { amounts.get(dam)?.value() else 0 } else { 0 })
+}
+
+// As a puppy's parts are passed upward, the amount of them that comes from the ancestor stays the
+// same. It starts with the puppy's parents, and ends up with the ancestor himself.
+proof fn both_ways_agree(tree: Pedigree, ancestor: Int, amounts: [Nat], puppy: Parents) {
+  require is_inherited(tree, ancestor, amounts, amounts.size)
+  claim doubled_part(tree, puppy, ancestor, ancestor + 1)
+    == both_amounts(amounts, puppy, amounts.size)
+
+  holding_is_constant(tree, ancestor, amounts, puppy, ancestor + 1)
+  prove every count in 0..=ancestor { holding(tree, amounts, puppy, ancestor + 1, count) == 0 }
+}
+
+// The parts that have reached the first `count` dogs, each weighted by that dog's amount.
+spec fn holding(tree: Pedigree, amounts: [Nat], puppy: Parents, first: Int, count: Int) -> Int {
+  amount = amounts.get(count - 1) else return 0
+  holding(tree, amounts, puppy, first, count - 1)
+    + amount.value() * doubled_part(tree, puppy, count - 1, first)
+}
+
+proof fn holding_is_constant(
+  tree: Pedigree,
+  ancestor: Int,
+  amounts: [Nat],
+  puppy: Parents,
+  first: Int,
+) {
+  require is_inherited(tree, ancestor, amounts, amounts.size), ancestor < first <= amounts.size
+  decreases amounts.size - first
+  claim holding(tree, amounts, puppy, first, first)
+    == tree.parts_per_birth.value() * both_amounts(amounts, puppy, amounts.size)
+
+  holding_unfolds(tree, amounts, puppy, first, first)
+  if first < amounts.size {
+    holding_is_constant(tree, ancestor, amounts, puppy, first + 1)
+    halving_is_exact(tree, puppy, first)
+    prove both_amounts(amounts, tree.parents[first], first) == 2 * amounts[first].value()
+  }
+}
+
+proof fn holding_unfolds(tree: Pedigree, amounts: [Nat], puppy: Parents, first: Int, count: Int) {
+  require 0 <= count <= amounts.size
+  claim holding(tree, amounts, puppy, first, count)
+    == if tree.parents.get(first) is some(parents) {
+      holding(tree, amounts, puppy, first + 1, count)
+        + part_in(tree, puppy, first) * both_amounts(amounts, parents, count)
+    } else {
+      tree.parts_per_birth.value() * both_amounts(amounts, puppy, count)
+    }
+
+  if count > 0 { holding_unfolds(tree, amounts, puppy, first, count - 1) }
+}
+
 proof fn halving_is_exact(tree: Pedigree, puppy: Parents, dog: Int) {
   require 0 <= dog < tree.parents.size
   claim 2 * part_in(tree, puppy, dog) == doubled_part(tree, puppy, dog, dog + 1)
