@@ -93,6 +93,7 @@ The proofs take the store library's word for what it does, the sign-in's word fo
 - Each dog's credit is exactly half of its own recent and expected puppies, plus half of each of its offspring's credit (2). A sire's litters are counted correctly.
 - A male and a female that can breed get a verdict, unless she has an open mating. It's a refusal exactly when he has used up a limit on litters, or some outcome leaves an ancestor over the share limit and the litter itself owes him more than the limit's part of what it adds to the registered total (9). A refusal saves nothing, and any other verdict saves the pair and the size that were judged, unless a quota or the store turns the change down (1).
 - In every outcome, a dog who is within the share limit without an approved litter is within it with that litter (1). A dog can still go over by a larger litter than expected, a late report, puppies that are registered by hand, a correction, a new limit, or other births being removed or ceasing to be recent.
+- A litter that would overuse a dog still would with one more open mating in the counts (1).
 - The dogs that a refusal blames for their shares are exactly those that the litter would overuse. A dog who has no part in it never causes a refusal.
 - Each share that a verdict finds is one that the dog has in some outcome, and no outcome gives him more (9).
 - Asking for a male that a decision suggests instead, on the data that gave its verdict and at the same moment, gets the verdict that's shown for him, which isn't a refusal (7).

@@ -376,7 +376,38 @@ pub proof fn no_approval_crosses_the_limit(
   )
 }
 
-// The other harm: a breeder is refused because of a dog that isn't in the litter's pedigree.
+// Another harm: a breeder gets a stud approved by opening some other mating first.
+pub proof fn opening_a_mating_makes_no_room(
+  before: Tally,
+  after: Tally,
+  opened: Size,
+  caps: Limits,
+  dog: Size,
+  added: Int,
+) {
+  require opened < after.expected.size and after.expected.without(opened) == before.expected
+  require identical(after.tree, before.tree), after.registered_births == before.registered_births
+  require after.registered_credits == before.registered_credits
+  claim if overuses(before, caps, dog, added) { overuses(after, caps, dog, added) }
+
+  prove every born: List<Size> {
+    if can_happen(before, born)
+        and is_over(
+          before,
+          caps,
+          credit_in(before, dog, born) + added,
+          total_in(before, caps, born),
+        ) {
+      can_go_over(after, caps, dog, added)
+    }
+  } by {
+    same = born[..opened] + [0] + born[opened..]
+    outcomes.a_mating_may_come_to_nothing(before, after, opened, dog, born, same)
+    prove is_over(after, caps, credit_in(after, dog, same) + added, total_in(after, caps, same))
+  }
+}
+
+// The opposite harm: a breeder is refused because of a dog that isn't in the litter's pedigree.
 pub proof fn only_ancestors_are_overused(counts: Tally, caps: Limits, dog: Size) {
   claim not overuses(counts, caps, dog, 0)
 }

@@ -16,8 +16,12 @@ pub spec fn can_happen(counts: Tally, born: [Size]) -> Bool {
 
 // This leaves out the requested litter, since what that adds depends on its sire.
 pub spec fn credit_in(counts: Tally, dog: Int, born: [Size]) -> Int {
-  (counts.registered_credits.get(dog)?.value() else 0)
-    + range_list(0, born.size).sum(at => (born.get(at) else 0) * part_of(counts, dog, at))
+  (counts.registered_credits.get(dog)?.value() else 0) + open_credit(counts, dog, born, born.size)
+}
+
+// His credit for the first `count` open matings.
+spec fn open_credit(counts: Tally, dog: Int, born: [Size], count: Int) -> Int {
+  range_list(0, count).sum(at => (born.get(at) else 0) * part_of(counts, dog, at))
 }
 
 spec fn part_of(counts: Tally, dog: Int, mating: Int) -> Int {
@@ -75,32 +79,6 @@ pub spec fn is_highest(share: Fraction, counts: Tally, caps: Limits, dog: Int, a
       excess(counts, credit_in(counts, dog, born) + added, total_in(counts, caps, born), share) <= 0
     }
   }
-}
-
-// Whatever the requested litter adds, the worst outcome shows whether he can pass or reach the
-// rate.
-pub proof fn worst_decides(
-  counts: Tally,
-  caps: Limits,
-  dog: Int,
-  rate: Fraction,
-  worst: Outcome,
-  added: Int,
-) {
-  require worst.is_worst(counts, caps, dog, rate)
-  claim every born: List<Size> {
-    if can_happen(counts, born) {
-      excess(counts, credit_in(counts, dog, born) + added, total_in(counts, caps, born), rate)
-        <= excess(counts, worst.credit.value() + added, worst.total, rate)
-    }
-  }
-}
-
-pub proof fn no_outcome_adds_credit(counts: Tally, dog: Size, born: [Size]) {
-  require dog < counts.credits.size, can_happen(counts, born)
-  claim credit_in(counts, dog, born) <= counts.credits[dog].value()
-
-  credit_is_limited(counts, dog, born, born.size)
 }
 
 // A dog's part in one puppy of each open mating, by the mating's position, from the largest down.
@@ -174,8 +152,17 @@ pub fn Stakes.worst_against(self, counts: Tally, caps: Limits, rate: Fraction) -
   }
 
   prove every at in 0..born.size { has_enough(counts, caps, @dog, rate, born, at) }
-  proof no_outcome_is_worse(counts, caps, @dog, rate, born)
-  Outcome { credit, total: max(births, caps.min_births), born: proof_only(born) }
+  worst = Outcome { credit, total: max(births, caps.min_births), born: proof_only(born) }
+  prove every other: List<Size> {
+    if can_happen(counts, other) {
+      excess(counts, credit_in(counts, @dog, other), total_in(counts, caps, other), rate)
+        <= excess(counts, worst.credit.value(), worst.total, rate)
+    }
+  } by {
+    is_no_worse(counts, caps, @dog, rate, born, other)
+  }
+
+  worst
 }
 
 // If any outcome beats a share, then the worst one against that share does. This is Dinkelbach's
@@ -184,7 +171,9 @@ pub fn Stakes.highest_share(self, counts: Tally, caps: Limits, added: Nat) -> Fr
   proved require @is_of(counts)
   claim is_highest(result, counts, caps, @dog, added.value())
 
-  var highest = @worst_against(counts, caps, caps.max_share()).share(counts, added)
+  first = @worst_against(counts, caps, caps.max_share())
+  var highest = first.share(counts, added)
+  proof share_is_reached(counts, caps, @dog, first.born, added.value(), highest)
   loop {
     invariant can_reach(highest, counts, caps, @dog, added.value())
 
@@ -192,6 +181,7 @@ pub fn Stakes.highest_share(self, counts: Tally, caps: Limits, added: Nat) -> Fr
     proof worst_decides(counts, caps, @dog, highest, worst, added.value())
     share = worst.share(counts, added)
     if not share.exceeds(highest) { return highest }
+    proof share_is_reached(counts, caps, @dog, worst.born, added.value(), share)
     highest = share
   }
 }

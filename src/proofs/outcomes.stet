@@ -67,39 +67,40 @@ spec fn cutoff(counts: Tally, dog: Int, rate: Fraction, born: [Size], count: Int
   if born[count - 1] == 0 { earlier } else { min(earlier, weight(counts, dog, rate, count - 1)) }
 }
 
-proof fn no_outcome_is_worse(counts: Tally, caps: Limits, dog: Int, rate: Fraction, born: [Size]) {
-  require can_happen(counts, born), has_none_to_spare(counts, caps, dog, rate, born)
+proof fn is_no_worse(
+  counts: Tally,
+  caps: Limits,
+  dog: Size,
+  rate: Fraction,
+  born: [Size],
+  other: [Size],
+) {
+  require can_happen(counts, born), can_happen(counts, other)
+  require has_none_to_spare(counts, caps, dog, rate, born)
   require every at in 0..born.size { has_enough(counts, caps, dog, rate, born, at) }
-  claim every other: List<Size> {
-    if can_happen(counts, other) {
-      excess(counts, credit_in(counts, dog, other), total_in(counts, caps, other), rate)
-        <= excess(counts, credit_in(counts, dog, born), total_in(counts, caps, born), rate)
-    }
+  claim excess(counts, credit_in(counts, dog, other), total_in(counts, caps, other), rate)
+    <= excess(counts, credit_in(counts, dog, born), total_in(counts, caps, born), rate)
+
+  least = cutoff(counts, dog, rate, born, born.size)
+  price = if births_in(counts, caps, born) < caps.min_births { 0 } else { least }
+  prove if births_in(counts, caps, born) > caps.min_births { price == -excess(counts, 0, 1, rate) }
+
+  prove every at in 0..born.size {
+    if other[at] > born[at] { weight(counts, dog, rate, at) <= price }
   } by {
-    least = cutoff(counts, dog, rate, born, born.size)
-    price = if births_in(counts, caps, born) < caps.min_births { 0 } else { least }
-    prove if births_in(counts, caps, born) > caps.min_births {
-      price == -excess(counts, 0, 1, rate)
-    }
-
-    prove every at in 0..born.size {
-      if other[at] > born[at] { weight(counts, dog, rate, at) <= price }
-    } by {
-      prove has_enough(counts, caps, dog, rate, born, at)
-    }
-
-    gain_is_limited(counts, dog, rate, born, other, price, born.size)
-    prove (other.sum() - born.sum()) * price
-      <= (total_in(counts, caps, other) - total_in(counts, caps, born))
-        * -excess(counts, 0, 1, rate)
+    prove has_enough(counts, caps, dog, rate, born, at)
   }
+
+  gain_is_limited(counts, dog, rate, born, other, price, born.size)
+  prove (other.sum() - born.sum()) * price
+    <= (total_in(counts, caps, other) - total_in(counts, caps, born)) * -excess(counts, 0, 1, rate)
 }
 
 // Another outcome only adds puppies that weigh at most `price`, and drops ones that weigh at least
 // that.
 proof fn gain_is_limited(
   counts: Tally,
-  dog: Int,
+  dog: Size,
   rate: Fraction,
   born: [Size],
   other: [Size],
@@ -108,26 +109,96 @@ proof fn gain_is_limited(
 ) {
   require 0 <= count <= born.size, other.size == born.size
   require every at in 0..born.size {
-    (other[at] <= born[at] or weight(counts, dog, rate, at) <= price)
-      and (born[at] == 0 or weight(counts, dog, rate, at) >= price)
+    if other[at] > born[at] { weight(counts, dog, rate, at) <= price }
   }
 
-  claim (
-    range_list(0, count).sum(at => (other.get(at) else 0) * part_of(counts, dog, at))
-      - range_list(0, count).sum(at => (born.get(at) else 0) * part_of(counts, dog, at))
-  ) * rate.denominator.value() <= (other[..count].sum() - born[..count].sum()) * price
+  require every at in 0..born.size { born[at] == 0 or weight(counts, dog, rate, at) >= price }
+
+  claim (open_credit(counts, dog, other, count) - open_credit(counts, dog, born, count))
+      * rate.denominator.value()
+    <= (other[..count].sum() - born[..count].sum()) * price
 
   if count > 0 {
     gain_is_limited(counts, dog, rate, born, other, price, count - 1)
     more = other[count - 1] - born[count - 1]
+    prove open_credit(counts, dog, other, count)
+      == open_credit(counts, dog, other, count - 1)
+        + other[count - 1] * part_of(counts, dog, count - 1)
+    prove open_credit(counts, dog, born, count)
+      == open_credit(counts, dog, born, count - 1)
+        + born[count - 1] * part_of(counts, dog, count - 1)
+    prove other[..count].sum() - born[..count].sum()
+      == other[..count - 1].sum() - born[..count - 1].sum() + more
     prove more * weight(counts, dog, rate, count - 1) <= more * price
   }
 }
 
 proof fn credit_is_limited(counts: Tally, dog: Int, born: [Size], count: Int) {
   require can_happen(counts, born), 0 <= count <= born.size
-  claim range_list(0, count).sum(at => (born.get(at) else 0) * part_of(counts, dog, at))
+  claim open_credit(counts, dog, born, count)
     <= pedigree.credit_for(counts.tree, counts.expected[..count], dog)
 
   if count > 0 { credit_is_limited(counts, dog, born, count - 1) }
+}
+
+// Whatever the requested litter adds, the worst outcome shows whether he can pass or reach the
+// rate.
+pub proof fn worst_decides(
+  counts: Tally,
+  caps: Limits,
+  dog: Int,
+  rate: Fraction,
+  worst: Outcome,
+  added: Int,
+) {
+  require worst.is_worst(counts, caps, dog, rate)
+  claim every born: List<Size> {
+    if can_happen(counts, born) {
+      excess(counts, credit_in(counts, dog, born) + added, total_in(counts, caps, born), rate)
+        <= excess(counts, worst.credit.value() + added, worst.total, rate)
+    }
+  }
+}
+
+pub proof fn no_outcome_adds_credit(counts: Tally, dog: Size, born: [Size]) {
+  require dog < counts.credits.size, can_happen(counts, born)
+  claim credit_in(counts, dog, born) <= counts.credits[dog].value()
+
+  credit_is_limited(counts, dog, born, born.size)
+}
+
+pub proof fn a_mating_may_come_to_nothing(
+  before: Tally,
+  after: Tally,
+  opened: Size,
+  dog: Size,
+  born: [Size],
+  same: [Size],
+) {
+  require opened < after.expected.size and after.expected.without(opened) == before.expected
+  require identical(after.tree, before.tree), after.registered_credits == before.registered_credits
+  require can_happen(before, born), same == born[..opened] + [0] + born[opened..]
+  claim can_happen(after, same) and credit_in(after, dog, same) == credit_in(before, dog, born)
+
+  prove every count in 0..=opened {
+    open_credit(after, dog, same, count) == open_credit(before, dog, born, count)
+  }
+
+  prove every count in opened..=born.size {
+    open_credit(after, dog, same, count + 1) == open_credit(before, dog, born, count)
+  }
+}
+
+proof fn share_is_reached(
+  counts: Tally,
+  caps: Limits,
+  dog: Int,
+  born: List<Size>,
+  added: Int,
+  share: Fraction,
+) {
+  require can_happen(counts, born), share.numerator.value() == credit_in(counts, dog, born) + added
+  require share.denominator.value()
+    == counts.tree.parts_per_birth.value() * total_in(counts, caps, born)
+  claim can_reach(share, counts, caps, dog, added)
 }
