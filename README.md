@@ -95,7 +95,7 @@ The proofs take the store library's word for what it does, the sign-in's word fo
 - In every outcome, a dog who is within the share limit without an approved litter is within it with that litter (1). A dog can still go over by a larger litter than expected, a late report, puppies that are registered by hand, a correction, a new limit, or other births being removed or ceasing to be recent.
 - A litter that would overuse a dog still would with one more open mating in the counts (1).
 - The dogs that a refusal blames for their shares are exactly those that the litter would overuse. A dog who has no part in it never causes a refusal.
-- Each share that a verdict finds is one that the dog has in some outcome, and no outcome gives him more (9).
+- Each share that a verdict finds is one that the dog has in some outcome, and no outcome gives him more (9). Shares keep a mating from a plain `allow` exactly when some outcome takes one of its ancestors to the warning level.
 - Asking for a male that a decision suggests instead, on the data that gave its verdict and at the same moment, gets the verdict that's shown for him, which isn't a refusal (7).
 - Looking up a mating by its id finds it exactly for the registrar and the dam's owner.
 
@@ -103,12 +103,12 @@ The proofs take the store library's word for what it does, the sign-in's word fo
 
 **Only tested:**
 - That a route passes on the pair, the correction or the report that it was sent, and that its reply shows the right shares and names.
-- When an approval is a warning, and that the best males are suggested, or any at all.
+- When a sire's litters bring a warning, which dogs a warning names, and that the best males are suggested, or any at all.
 - That a valid correction or report is accepted, including the registrar's report of an early litter, which error a bad one gets, and that a birthday can't be moved past an unreported mating.
 - That a birth which could be reported in its dam's open mating can't also be entered another way. Puppies that are entered with no dam, or again under another birthday, aren't recognized, and do count twice.
 - Which matings a member's list shows, and that one which came to nothing leaves no trace for other members. An open one isn't secret, since it's in the shares.
 - Requests that race, and crashes and disk faults during a report.
 - That a search for suggestions is quick, whichever ancestors block the males.
-- A full studbook of 100,000 dogs in 50 generations, where a request for a mating takes under a second.
+- A full studbook of 100,000 dogs in 50 generations, with 100 open matings. A request takes under a second at the default limits, and about 2 s at a share limit of 0.05%, while other writers wait. Under so tight a limit, the time grows with the open matings. At about 900 it passes the 25 s that a request may use, and gets an error in place of a verdict.
 
-Verdicts, suggestions and shares are also compared with a slow model that follows each line of descent separately, through random requests, reports, expiries, changes of limits, corrections and removals.
+Verdicts, suggestions and shares are also compared with a slow model that follows each line of descent separately and tries every outcome, through random requests, reports, expiries, changes of limits, corrections and removals.

@@ -11,12 +11,14 @@ import web
 data Login is Json { name: Text, password: Text }
 data Joined is Json { token: Text }
 data Saved is Json { id: Text }
+data Approval is Json { mating: Saved }
 data Pair is Json { sire: Text, dam: Text }
 data Dog is Json { name: Text, sex: Text, born: Text, sire: Text?, dam: Text?, can_breed: Bool }
 
 const generations = 50
 const dogs_per_generation = 2_000
 const largest_litter = 50
+const open_matings = 100
 
 // Starts the server, and waits until it says that it's ready.
 fn start() -> exec.Child {
@@ -82,10 +84,22 @@ fn main() {
     youngest = add_generation(api, this_year - age, size, youngest)
   }
 
+  for i in 0..open_matings {
+    other = Pair { sire: youngest[2 * i + 4], dam: youngest[2 * i + 5] }
+    _ = api.post_json<Approval>("/matings", json.encode(other))
+  }
+
   pair = json.encode(Pair { sire: youngest[0], dam: youngest[1] })
   _ = call(api, "GET", "/dogs?limit=200", "", 200)
   _ = call(api, "GET", "/shares?limit=200", "", 200)
   _ = call(api, "GET", "/trial-mating?sire={youngest[0]}&dam={youngest[1]}", "", 200)
+
+  // This limit is about an average dog's share, so each one's worst outcome has to be found.
+  _ = call(api, "PATCH", "/limits", `{"max_share_percent":0.05}`, 200)
+  _ = call(api, "GET", "/trial-mating?sire={youngest[0]}&dam={youngest[1]}", "", 200)
+  if json.parse(call(api, "POST", "/matings", pair, 409)).at("verdict").text() != "refuse" {
+    panic("that's the wrong verdict")
+  }
 
   // With this limit, thousands of ancestors are overused and no male is eligible.
   _ = call(api, "PATCH", "/limits", `{"max_share_percent":0.01,"recent_days":36500}`, 200)
