@@ -1,15 +1,7 @@
 # Notes
 
 ## Open questions about the spec
-- **May an overused ancestor's distant descendants still breed?** Yes, with a warning, if his part in the litter is itself within the limit, so that it lowers his share. Refusing those would block the matings that bring him back down. In a breed below `min_births`, his credit for the litter has to be within the limit of just the births that go beyond that number.
-- **Do founders ever stop counting?** No: "and so on" is taken to have no last generation. In a closed breed whose every dog owes 20% to one founder, a limit under 20% refuses every mating, so the registrar should read `GET /shares` before choosing it.
-- **Do descendants' litters count toward the limits on litters?** No. They count toward an ancestor's share, and the limits on litters count those that a male sired himself.
-- **Does "any one dog" include females?** Yes for shares. The limits on litters are only for sires.
-- **What about a breed with hardly any recent births?** Its first litter would give each parent 50% and be refused, so shares are taken of at least `min_births`, which the registrar sets.
-- **Should the registrar confirm a report?** Today it's trusted, and counts at once. So a breeder can make room for an overused stud by inventing an unrelated litter, or hide his by reporting no puppies. The registrar can mend the studbook afterward, but approvals given meanwhile stand.
-- **May one breeder reserve all of a stud's room?** Yes, with one mating for each of her dams, and she can renew them. The registrar can close them. The alternatives are a cap for each breeder, or the consent of the stud's owner.
-- **Is a dam's close relative an eligible male?** Yes. Only the limits are checked, so her father or brother may be approved, and even suggested. The alternative is a limit on inbreeding.
-- **Should an approval be withdrawn when its stud later goes over a limit?** Today it stands, since the dogs may have been mated already.
+None.
 
 ## What must always hold
 1. No mating is approved that takes a stud over a limit on litters, or pushes any dog's share of recent births over the limit, even when breeders ask at the same moment, or other open matings later come to nothing. Opening a mating never makes room for another.
@@ -27,12 +19,18 @@
 - Every registered dog is a birth, including an import or one whose parents are unknown.
 - A sire's puppies that have the same birthday and the same dam, or no known dam, are one litter. So a litter that has two sires counts for each.
 - Reaching a limit exactly is allowed.
+- An overused ancestor's distant descendants may still breed, with a warning, if his part in the litter is itself within the limit. While the registered recent births are below `min_births`, his credit for the litter has to be within the limit of just those of its puppies that go beyond that number. Open matings play no part in this.
+- Founders never stop counting. In a closed breed whose every dog owes 20% to one founder, a limit under 20% refuses every mating, so the registrar should read `GET /shares` before choosing it.
+- The share limit binds females too. The limits on litters are only for sires, and count the litters that a male sired himself, not his descendants'.
+- Only the limits are checked, so a dam's father or brother may be approved, and even suggested.
+- One breeder may reserve all of a stud's room, with one mating for each of her dams, and can renew them. The registrar can close them.
 - Suggestions are alternatives to the requested sire, judged on the same data as he was. They reserve nothing, so another breeder may use one up first.
 - A search for suggestions is cut short once the blocking ancestors that it has ruled out, times the dogs in the studbook, reach 500,000. That takes 50 ancestors among 10,000 dogs, or 5 among 100,000.
 - A dam has one open mating at a time.
 - Expiry goes by the machine's clock. If that's set back, an expired mating is open again, even if another has taken its place.
-- Litters and corrections are facts, so they're recorded even if they put a dog over a limit. Neither they nor new limits withdraw an approval, or change its expiry or expected size. A dog can also go over as other births stop being recent.
+- Litters and corrections are facts, so they're recorded even if they put a dog over a limit. Neither they nor new limits withdraw an approval, or change its expiry or expected size. A dog can also go over as other births stop being recent, and his approvals stand then too.
 - Both dogs need `can_breed` when a mating is requested. The sire's owner isn't asked.
+- A report needs no confirmation. The registrar can mend the studbook after a false one, but approvals given meanwhile stand.
 - A reported puppy belongs to its dam's owner, and can't breed until the registrar says so.
 - A litter can't be born before the day of its approval, or on a day when the dam already has puppies.
 - Only the registrar can report an expired mating.

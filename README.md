@@ -75,7 +75,7 @@ A list has `items` and `next`, which is the following page's `?from=`. An error 
 
 Reports are otherwise trusted, and count at once. The service can't tell whether one is true, so a breeder who waits can still invent a litter, and she can hide one by reporting no puppies.
 
-NOTES.md has the finer rules, and the questions that the spec left open.
+NOTES.md has the finer rules.
 
 ## What's proved and what's tested
 
