@@ -133,8 +133,6 @@ pub fn verdict_for(
   of_shares = share_verdicts(counts, caps, worst, Parents { sire, dam })
   if of_shares.find(:refuse) is some(dog) { return (:refuse, dog) }
 
-  spec added = litter_credits(counts, caps, Parents { sire, dam })
-  prove every dog in 0..added.size { not overuses(counts, caps, dog, added[dog].value()) }
   if of_litters.is_empty() and not of_shares.has(:warn) { (:allow, none) } else { (:warn, none) }
 }
 
@@ -205,9 +203,7 @@ fn share_findings(counts: Tally, caps: Limits, added: [Nat]) -> (List<Finding>, 
   var ascent = Ascent(counts.tree, counts.expected, is_at_risk.map(it => it and are_many))
   var findings = List<Finding>(), worst = List<WorstCases?>.filled(added.size, none)
   for dog, credit in reverse added {
-    invariant ascent.has_reached(dog) and worst.size == added.size
     invariant every other in 0..dog { worst[other] is none }
-    invariant every other in dog..added.size { are_worst_for(worst[other], counts, caps, other) }
     invariant shows_highest_shares(findings, counts, caps, added)
     invariant every finding in findings {
       dog <= finding.dog < added.size

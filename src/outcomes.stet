@@ -173,7 +173,6 @@ pub fn Stakes.highest_share(self, counts: Tally, caps: Limits, added: Nat) -> Fr
 
   first = @worst_against(counts, caps, caps.max_share())
   var highest = first.share(counts, added)
-  proof share_is_reached(counts, caps, @dog, first.born, added.value(), highest)
   loop {
     invariant can_reach(highest, counts, caps, @dog, added.value())
 

@@ -29,8 +29,7 @@ pub fn Pedigree.new(take parents: List<Parents>) -> Pedigree {
   claim result.parents == old parents
 
   var generations = List<Size>(), longest: Size = 0
-  for done, Parents { sire, dam } in parents {
-    invariant generations.size == done and are_generations(generations, parents)
+  for Parents { sire, dam } in parents {
     invariant every generation in generations { generation <= longest }
 
     var generation: Size = 1

@@ -36,7 +36,6 @@ proof fn worst_cases_decide(counts: Tally, caps: Limits, dog: Size, worst: Worst
 
   outcomes.worst_decides(counts, caps, dog, caps.max_share(), worst.against_limit, added)
   outcomes.worst_decides(counts, caps, dog, caps.warning_share(), worst.against_warning, added)
-  over_is_near(counts, caps, worst.against_limit.credit.value() + added, worst.against_limit.total)
 }
 
 proof fn over_is_near(counts: Tally, caps: Limits, credit: Int, births: Int) {

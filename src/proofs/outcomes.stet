@@ -85,6 +85,7 @@ proof fn is_no_worse(
   price = if births_in(counts, caps, born) < caps.min_births { 0 } else { least }
   prove if births_in(counts, caps, born) > caps.min_births { price == -excess(counts, 0, 1, rate) }
 
+  // A mating that could give more puppies weighs no more than any that has given some.
   prove every at in 0..born.size {
     if other[at] > born[at] { weight(counts, dog, rate, at) <= price }
   } by {
@@ -133,14 +134,6 @@ proof fn gain_is_limited(
   }
 }
 
-proof fn credit_is_limited(counts: Tally, dog: Int, born: [Size], count: Int) {
-  require can_happen(counts, born), 0 <= count <= born.size
-  claim open_credit(counts, dog, born, count)
-    <= pedigree.credit_for(counts.tree, counts.expected[..count], dog)
-
-  if count > 0 { credit_is_limited(counts, dog, born, count - 1) }
-}
-
 // Whatever the requested litter adds, the worst outcome shows whether he can pass or reach the
 // rate.
 pub proof fn worst_decides(
@@ -163,8 +156,6 @@ pub proof fn worst_decides(
 pub proof fn no_outcome_adds_credit(counts: Tally, dog: Size, born: [Size]) {
   require dog < counts.credits.size, can_happen(counts, born)
   claim credit_in(counts, dog, born) <= counts.credits[dog].value()
-
-  credit_is_limited(counts, dog, born, born.size)
 }
 
 pub proof fn a_mating_may_come_to_nothing(

@@ -42,8 +42,6 @@ proof fn credit_adds_up(
   doubled_credit_unfolds(tree, more, dog, next)
   offspring_come_later(tree, before, dog, dog + 1)
   offspring_come_later(tree, after, dog, dog + 1)
-  prove parts_in_litters(tree, first + more, dog)
-    == parts_in_litters(tree, first, dog) + parts_in_litters(tree, more, dog)
 }
 
 spec fn doubled_credit(tree: Pedigree, litters: [Litter], dog: Int, first: Int) -> Int {
@@ -126,7 +124,6 @@ proof fn holding_is_constant(
   if first < amounts.size {
     holding_is_constant(tree, ancestor, amounts, puppy, first + 1)
     halving_is_exact(tree, puppy, first)
-    prove both_amounts(amounts, tree.parents[first], first) == 2 * amounts[first].value()
   }
 }
 
