@@ -4,7 +4,7 @@
 None.
 
 ## What must always hold
-1. No mating is approved that takes a stud over a limit on litters, or pushes any dog's share of recent births over the limit, even when breeders ask at the same moment, or other open matings later come to nothing. Opening a mating never makes room for another.
+1. No mating is approved that takes a stud over a limit on litters, or whose litter of the expected size pushes a dog's share of recent births over the limit, unless he was historic or excused when it was approved. That holds even when breeders ask at the same moment, or other open matings later come to nothing. Opening a mating never makes room for another.
 2. An ancestor is credited with exactly a half for each puppy, a quarter for each grandpuppy and so on, added up over every line. Nothing is rounded before a decision.
 3. An approved mating counts until it's reported or expires, and no litter is counted twice.
 4. Once a parent is corrected, every share follows the corrected pedigree.
@@ -13,6 +13,8 @@ None.
 7. A suggested male is one whose mating with that dam would be approved.
 8. A breeder can't register puppies born sooner after their approval than `min_gestation_days`.
 9. A mating is refused for a dog's share only if some outcome of the open matings would leave him over the limit, and the share that's shown is one that he can really reach.
+10. A dog is excused only for a dam who descends from him and may outcross, and a sire who owes him no more than the share limit. Every such approval is marked as an outcross, for good.
+11. Neither `historic_after_days` nor `outcross_litters` changes any dog's credit, share or `representation`.
 
 ## Other rules
 - Every dog needs a date of birth, later than its parents' and no later than today in UTC. Where it isn't known, the registrar estimates it.
@@ -20,7 +22,10 @@ None.
 - A sire's puppies that have the same birthday and the same dam, or no known dam, are one litter. So a litter that has two sires counts for each.
 - Reaching a limit exactly is allowed.
 - An overused ancestor's distant descendants may still breed, with a warning, if his part in the litter is itself within the limit. While the registered recent births are below `min_births`, his credit for the litter has to be within the limit of just those of its puppies that go beyond that number. Open matings play no part in this.
-- Founders never stop counting. In a closed breed whose every dog owes 20% to one founder, a limit under 20% refuses every mating, so the registrar should read `GET /shares` before choosing it.
+- Only his own puppies and matings keep an old dog in use, and not his descendants'. An expired mating doesn't.
+- `GET /shares` lists only dogs that have some credit, with `historic=true` too.
+- Only registered puppies count against `outcross_litters`, so a mating that expires or comes to nothing uses none up. A dam's litter that has two sires is one litter for her.
+- A dog who would only bring a warning isn't excused, even if he's over the limit, so he doesn't make a mating an outcross.
 - The share limit binds females too. The limits on litters are only for sires, and count the litters that a male sired himself, not his descendants'.
 - Only the limits are checked, so a dam's father or brother may be approved, and even suggested.
 - One breeder may reserve all of a stud's room, with one mating for each of her dams, and can renew them. The registrar can close them.
@@ -28,7 +33,7 @@ None.
 - A search for suggestions is cut short once the blocking ancestors that it has ruled out, times the dogs in the studbook, reach 500,000. That takes 50 ancestors among 10,000 dogs, or 5 among 100,000.
 - A dam has one open mating at a time.
 - Expiry goes by the machine's clock. If that's set back, an expired mating is open again, even if another has taken its place.
-- Litters and corrections are facts, so they're recorded even if they put a dog over a limit. Neither they nor new limits withdraw an approval, or change its expiry or expected size. A dog can also go over as other births stop being recent, and his approvals stand then too.
+- Litters and corrections are facts, so they're recorded even if they put a dog over a limit. Neither they nor new limits withdraw an approval, or change its expiry or expected size. A dog can also go over as other births stop being recent, by a later outcross, or by ceasing to be historic, and his approvals stand then too.
 - Both dogs need `can_breed` when a mating is requested. The sire's owner isn't asked.
 - A report needs no confirmation. The registrar can mend the studbook after a false one, but approvals given meanwhile stand.
 - A reported puppy belongs to its dam's owner, and can't breed until the registrar says so.
