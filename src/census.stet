@@ -20,7 +20,12 @@ pub type Census {
 }
 
 // What the tally was made from.
-spec data Gathered { births: List<Birth>, open: Map<Text, Mating>, expected: List<Litter> }
+spec data Gathered {
+  births: List<Birth>,
+  open: Map<Text, Mating>,
+  expected: List<Litter>,
+  retired: List<Size>,
+}
 
 pub fn Census.new(state: State, now: Moment) -> Census {
   claim result.is_of(state, now)
@@ -36,19 +41,20 @@ pub fn Census.new(state: State, now: Moment) -> Census {
     }
   })
 
+  retired = find_retired(entries, state.limits, today)
   Census {
     entries,
-    tally: Tally(Pedigree(births.map(birth => birth.parents)), recent, births, expected),
+    tally: Tally(Pedigree(births.map(birth => birth.parents)), recent, births, expected, retired),
     limits: state.limits,
     positions,
-    gathered: proof_only(Gathered { births, open, expected }),
+    gathered: proof_only(Gathered { births, open, expected, retired }),
   }
 }
 
 // The tally is of the stored data: each dog is one birth, under the parents that it has now, and
 // each open mating is one litter, of the pair and the size that were approved.
 pub spec fn Census.is_of(self, state: State, now: Moment) -> Bool {
-  Gathered { births, open, expected } = @gathered
+  Gathered { births, open, expected, retired } = @gathered
   first_day = time.date(now).day_number() - state.limits.recent_days + 1
   @limits == state.limits
     and lists_dogs(@entries, @positions, state.dogs)
@@ -60,7 +66,13 @@ pub spec fn Census.is_of(self, state: State, now: Moment) -> Bool {
       are_parents(expected[i].parents, mating.sire, mating.dam, @entries)
         and expected[i].size == mating.expected_puppies
     }
-    and @tally.is_of(births.filter(birth => birth.day.day_number() >= first_day), births, expected)
+    and lists_retired(retired, @entries, state.limits, time.date(now))
+    and @tally.is_of(
+      births.filter(birth => birth.day.day_number() >= first_day),
+      births,
+      expected,
+      retired,
+    )
 }
 
 // Each dog in the studbook has one entry, which is at its position, and there are no others.
@@ -86,6 +98,29 @@ spec fn are_parents(parents: Parents, sire: Text?, dam: Text?, entries: [Entry])
 spec fn is_position_of(position: Size?, id: Text?, entries: [Entry]) -> Bool {
   at = position else return id is none
   at < entries.size and id == some(entries[at].id)
+}
+
+spec fn lists_retired(retired: [Size], entries: [Entry], caps: Limits, today: time.Date) -> Bool {
+  every at, entry in entries {
+    retired.has(at)
+      == (not entry.dog.can_breed
+        and caps.historic_after_days is some(days)
+        and entry.dog.born.day_number() + days <= today.day_number())
+  }
+}
+
+fn find_retired(entries: [Entry], caps: Limits, today: time.Date) -> List<Size> {
+  claim lists_retired(result, entries, caps, today)
+
+  var retired = List<Size>()
+  for at, entry in entries {
+    invariant every dog in retired { dog < at }
+    invariant lists_retired(retired, entries[..at], caps, today)
+
+    if not entry.dog.can_breed and caps.is_long_ago(entry.dog.born, today) { retired.push(at) }
+  }
+
+  retired
 }
 
 data Listing { entries: List<Entry>, positions: Map<Text, Size>, births: List<Birth> }

@@ -20,6 +20,19 @@ test "only the registrar sets limits, and those that aren't sent stay as they we
   })
 }
 
+test "the settings for a closed breed are off until they're set, and outlast other changes" {
+  with_server(() => {
+    registrar = log_in("registrar")
+    expect registrar.get("/limits").json_at("historic_after_days") == "null"
+    expect registrar.patch("/limits", `{"historic_after_days":36500}`).status() == 200
+    expect registrar.patch("/limits", `{"min_births":5}`).status() == 200
+
+    kill()
+    start([])
+    expect registrar.get("/limits").int_at("historic_after_days") == 36_500
+  })
+}
+
 test "a limit that makes no sense is refused" {
   with_server(() => {
     registrar = log_in("registrar")
@@ -33,6 +46,9 @@ test "a limit that makes no sense is refused" {
       `{"min_gestation_days":366}`,
       `{"min_gestation_days":-1}`,
       `{"min_gestation_days":56.5}`,
+      `{"historic_after_days":0}`,
+      `{"historic_after_days":36501}`,
+      `{"historic_after_days":1.5}`,
       `{"max_share":5}`,
     ] {
       expect registrar.patch("/limits", patch).status() == 400

@@ -26,12 +26,17 @@ pub data Limits {
   expected_litter_size: LitterSize = 6,  // what an open mating counts as
   approval_days: Days = 120,
   min_gestation_days: GestationDays = 56,  // from an approval to a birth that a breeder reports
+  historic_after_days: Days? = none,       // none if no dog is ever historic
 }
 
-pub Limits is Json
+pub Limits is Json { writes_null = true }
 
 pub fn Limits.is_recent(self, born: time.Date, today: time.Date) -> Bool {
   time.days_between(born, today) < @recent_days
+}
+
+pub fn Limits.is_long_ago(self, born: time.Date, today: time.Date) -> Bool {
+  @historic_after_days is some(days) and time.days_between(born, today) >= days
 }
 
 pub fn Limits.max_share(self) -> Fraction { Fraction(@max_share_percent.units, 10_000) }

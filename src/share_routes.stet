@@ -24,6 +24,7 @@ data Standing is Json {
   name: Text,
   credited_births: Text,
   share: Share,
+  is_historic: Bool,
   is_over_share_limit: Bool,
   recent_litters: Int,
   lifetime_litters: Int,
@@ -31,25 +32,36 @@ data Standing is Json {
 
 fn Standing.new(breed: Census, dog: Size) -> Standing {
   share = breed.tally.share(dog, breed.limits.min_births)
+  is_historic = breed.tally.is_historic[dog]
   Standing {
     id: breed.entries[dog].id,
     name: breed.entries[dog].dog.name,
     credited_births: breed.tally.out_of(breed.tally.credits[dog], 1).exact_text(),
     share: Share(share),
-    is_over_share_limit: share.exceeds(breed.limits.max_share()),
+    is_historic,
+    is_over_share_limit: not is_historic and share.exceeds(breed.limits.max_share()),
     recent_litters: breed.tally.recent_litters[dog],
     lifetime_litters: breed.tally.lifetime_litters[dog],
   }
 }
 
-data Top is http.Query { limit: PageSize = paging.usual_size }
+// A Bool in a query would also take other spellings, such as 1.
+type TrueOrFalse = Text where it == "true" or it == "false", "must be true or false"
+
+data Top { limit: PageSize = paging.usual_size, historic: TrueOrFalse? = none }
+Top is http.Query { null_is_none = false }
+
 data Ranking is Json { births: Int, dogs: List<Standing> }
 
 fn rank(_: SignedIn<Text>, request: Request, top: Top) -> Ranking {
   now = Clock.now()
   database.read(request, state => {
     breed = Census(state, now)
-    ranked = breed.tally.ranking()
+    var ranked = breed.tally.ranking()
+    if top.historic is some(wanted) {
+      ranked.retain(dog => breed.tally.is_historic[dog] == (wanted == "true"))
+    }
+
     Ranking {
       births: breed.tally.births,
       dogs: ranked.first_items(top.limit).map(dog => Standing(breed, dog)),

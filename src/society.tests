@@ -26,7 +26,7 @@ pub fn member_id(registrar: TestClient, name: Str) -> Text {
   listed.first_where(member => member.name == name)?.id else panic("they haven't joined")
 }
 
-// Registers a dog that can breed, and returns its id.
+// Registers a dog, and returns its id.
 pub fn add_dog(
   registrar: TestClient,
   name: Str,
@@ -35,9 +35,15 @@ pub fn add_dog(
   sire: Text? = none,
   dam: Text? = none,
   owner: Text? = none,
+  can_breed: Bool = true,
 ) -> Text {
-  dog = Dog { name, sex, born: date(born), sire, dam, owner, can_breed: true }
+  dog = Dog { name, sex, born: date(born), sire, dam, owner, can_breed }
   registrar.post("/dogs", json.encode(dog)).text_at("id")
+}
+
+// Registers recent births that share a birthday and can't breed, and returns their ids.
+pub fn add_puppies(registrar: TestClient, count: Size, sire: Text? = none) -> List<Text> {
+  List.filled_by(count, _ => add_dog(registrar, "Pup", :male, "2026-01-01", sire, can_breed: false))
 }
 
 pub fn date(text: Str) -> time.Date { time.Date.read(text) else panic("that isn't a date") }
@@ -57,6 +63,15 @@ pub fn ask(breeder: TestClient, sire: Str, dam: Str) -> Reply {
   breeder.post("/matings", json.object().put("sire", sire).put("dam", dam).finish())
 }
 
+pub fn trial(member: TestClient, sire: Str, dam: Str) -> Reply {
+  member.get("/trial-mating?sire={sire}&dam={dam}")
+}
+
+// Returns the name of each dog in one of a reply's lists.
+pub fn names_in(reply: Reply, list: Str) -> List<Text> {
+  List.filled_by(reply.int_at("{list}.size"), i => reply.text_at("{list}.{i}.name"))
+}
+
 pub fn report(breeder: TestClient, mating: Str, born: Str, size: Size) -> Reply {
   litter = Report {
     born: date(born),
@@ -64,4 +79,21 @@ pub fn report(breeder: TestClient, mating: Str, born: Str, size: Size) -> Reply 
   }
 
   breeder.post("/matings/{mating}/litter", json.encode(litter))
+}
+
+pub data AbelsLine { abel: Text, rex: Text, max: Text, fly: Text, foundling: Text }
+
+// Rex sired 60 of the 100 recent births. He and Max are sons of Abel, who was born 10,000 days ago
+// and can't breed.
+pub fn add_abels_line(registrar: TestClient) -> AbelsLine {
+  abel = add_dog(registrar, "Abel", :male, "1999-10-14", can_breed: false)
+  rex = add_dog(registrar, "Rex", :male, "2005-01-01", abel)
+  _ = add_puppies(registrar, 60, rex)
+  AbelsLine {
+    abel,
+    rex,
+    max: add_dog(registrar, "Max", :male, "2005-01-01", abel),
+    fly: add_dog(registrar, "Fly", :female, "2020-01-01"),
+    foundling: add_puppies(registrar, 40)[0],
+  }
 }

@@ -16,17 +16,26 @@ pub type Tally {
   pub readonly expected: List<Litter>,
   pub readonly recent_litters: List<Size>,
   pub readonly lifetime_litters: List<Size>,
+  pub readonly is_historic: List<Bool>,
 }
   claim @credits.size == @tree.parents.size and @registered_credits.size == @credits.size
   claim @recent_litters.size == @credits.size and @lifetime_litters.size == @credits.size
+  claim @is_historic.size == @credits.size
   claim every dog in 0..@credits.size {
     @registered_credits[dog].value() + pedigree.credit_for(@tree, @expected, dog)
       == @credits[dog].value()
   }
 
-// `all` includes the recent births. `expected` has a litter for each open mating.
-pub fn Tally.new(take tree: Pedigree, recent: [Birth], all: [Birth], expected: [Litter]) -> Tally {
-  claim result.tree == old tree and result.is_of(recent, all, expected)
+// `all` includes the recent births. `expected` has a litter for each open mating. `retired` has
+// the dogs that can't breed, and are old enough to be historic.
+pub fn Tally.new(
+  take tree: Pedigree,
+  recent: [Birth],
+  all: [Birth],
+  expected: [Litter],
+  retired: [Size] = [],
+) -> Tally {
+  claim result.tree == old tree and result.is_of(recent, all, expected, retired)
 
   registered = recent.map(birth => Litter { parents: birth.parents, size: 1 })
   (credits, registered_credits) = (tree.credits(registered + expected), tree.credits(registered))
@@ -39,12 +48,19 @@ pub fn Tally.new(take tree: Pedigree, recent: [Birth], all: [Birth], expected: [
     expected,
     recent_litters: count_by_sire(recent, expected, tree.parents.size),
     lifetime_litters: count_by_sire(all, expected, tree.parents.size),
+    is_historic: find_historic(retired, registered + expected, tree.parents.size),
     tree,
   }
 }
 
 // Each recent birth is credited once, and so is each puppy that's expected.
-pub spec fn Tally.is_of(self, recent: [Birth], all: [Birth], expected: [Litter]) -> Bool {
+pub spec fn Tally.is_of(
+  self,
+  recent: [Birth],
+  all: [Birth],
+  expected: [Litter],
+  retired: [Size],
+) -> Bool {
   registered = recent.map(birth => Litter { parents: birth.parents, size: 1 })
   pedigree.are_exact(@tree, registered + expected, @credits)
     and pedigree.are_exact(@tree, registered, @registered_credits)
@@ -53,6 +69,7 @@ pub spec fn Tally.is_of(self, recent: [Birth], all: [Birth], expected: [Litter])
     and @births == recent.size + expected.sum(litter => litter.size)
     and are_counted(recent, expected, @recent_litters)
     and are_counted(all, expected, @lifetime_litters)
+    and are_historic(retired, registered + expected, @is_historic)
 }
 
 spec fn are_counted(births: [Birth], expected: [Litter], counts: [Size]) -> Bool {
@@ -71,6 +88,7 @@ spec fn litters_sired(births: [Birth], dog: Int) -> Int {
 }
 
 spec fn is_sire(parents: Parents, dog: Int) -> Bool { parents.sire is some(sire) and sire == dog }
+spec fn is_dam(parents: Parents, dog: Int) -> Bool { parents.dam is some(dam) and dam == dog }
 
 fn count_by_sire(births: [Birth], expected: [Litter], dog_count: Size) -> List<Size> {
   claim result.size == dog_count and are_counted(births, expected, result)
@@ -90,6 +108,35 @@ fn count_by_sire(births: [Birth], expected: [Litter], dog_count: Size) -> List<S
   }
 
   counts
+}
+
+// A retired dog is historic, unless he's a parent of one of the litters that count.
+spec fn are_historic(retired: [Size], litters: [Litter], is_historic: [Bool]) -> Bool {
+  every dog in 0..is_historic.size {
+    is_historic[dog]
+      == (retired.has(dog)
+        and not litters.any(litter => is_sire(litter.parents, dog) or is_dam(litter.parents, dog)))
+  }
+}
+
+fn find_historic(retired: [Size], litters: [Litter], dog_count: Size) -> List<Bool> {
+  claim result.size == dog_count and are_historic(retired, litters, result)
+
+  var is_historic = List.filled(dog_count, false)
+  for done, dog in retired {
+    invariant every other in 0..dog_count { is_historic[other] == retired[..done].has(other) }
+
+    is_historic[dog] = true
+  }
+
+  for done, litter in litters {
+    invariant are_historic(retired, litters[..done], is_historic)
+
+    if litter.parents.sire is some(sire) { is_historic[sire] = false }
+    if litter.parents.dam is some(dam) { is_historic[dam] = false }
+  }
+
+  is_historic
 }
 
 // Returns a credit as a share of this many births.
