@@ -6,7 +6,7 @@ import ./fraction { Fraction, whole }
 import ./limits { Limits, LitterLimit }
 import ./outcomes { Outcome, Stakes, can_happen, credit_in, total_in }
 import ./pedigree { Ascent, Litter, Parents }
-import ./tally { Tally }
+import ./tally { Birth, Tally }
 
 // Up to this many dogs at risk get a pass over the pedigree each. Any more share one ascent, whose
 // cost grows with the open matings instead.
@@ -25,7 +25,7 @@ pub data Assessment {
   verdict: Verdict,
   findings: List<Finding>,
   added: List<Nat>,          // each dog's credit for the expected litter
-  worst: List<WorstCases?>,  // none for a dog that no litter could bring to the warning level
+  worst: List<WorstCases?>,  // none for a historic dog, or one who's far from the warning level
 }
 
 pub fn assess(counts: Tally, caps: Limits, sire: Size, dam: Size) -> Assessment {
@@ -101,6 +101,7 @@ spec fn are_worst_for(cases: WorstCases?, counts: Tally, caps: Limits, dog: Int)
 }
 
 spec fn is_safe(counts: Tally, caps: Limits, dog: Int) -> Bool {
+  if not is_bound(counts, dog) { return true }
   counts.credits.get(dog) is some(credit)
     and not is_near(
       counts,
@@ -243,7 +244,8 @@ fn share_findings(counts: Tally, caps: Limits, added: [Nat]) -> (List<Finding>, 
 }
 
 // Most dogs would be under the warning level even with all of the requested litter, and with their
-// credit for the open matings but none of those births. Returns which ones might not be.
+// credit for the open matings but none of those births. Returns which ones might not be, leaving
+// out historic dogs.
 fn at_risk(counts: Tally, caps: Limits) -> List<Bool> {
   claim result.size == counts.credits.size
   claim every dog in 0..result.size { result[dog] or is_safe(counts, caps, dog) }
@@ -251,7 +253,10 @@ fn at_risk(counts: Tally, caps: Limits) -> List<Bool> {
   least_total = in_parts(counts, total_with(counts, caps, caps.expected_litter_size))
   warning_credit = caps.warning_share().of_rounded_down(least_total)
   whole_litter = in_parts(counts, caps.expected_litter_size)
-  counts.credits.map(credit => credit.add(whole_litter).compare(warning_credit) >= 0)
+  List.filled_by(counts.credits.size, dog => {
+    not counts.is_historic[dog]
+      and counts.credits[dog].add(whole_litter).compare(warning_credit) >= 0
+  })
 }
 
 fn in_parts(counts: Tally, births: Size) -> Nat { counts.tree.parts_per_birth.mul(whole(births)) }
@@ -309,6 +314,9 @@ pub spec fn is_verdict(
     and (verdict != :allow) == nears_limit(counts, caps, dog, added)
 }
 
+// The share limit binds every dog that isn't historic.
+spec fn is_bound(counts: Tally, dog: Int) -> Bool { counts.is_historic.get(dog) != true }
+
 // A litter overuses an ancestor if some outcome leaves him over the limit, and the litter itself
 // owes him more than the limit's part of what it adds to the registered total.
 pub spec fn overuses(counts: Tally, caps: Limits, dog: Int, added: Int) -> Bool {
@@ -316,7 +324,8 @@ pub spec fn overuses(counts: Tally, caps: Limits, dog: Int, added: Int) -> Bool 
 
   births_before = max(counts.registered_births, caps.min_births)
   births_after = max(counts.registered_births + caps.expected_litter_size, caps.min_births)
-  can_go_over(counts, caps, dog, added)
+  is_bound(counts, dog)
+    and can_go_over(counts, caps, dog, added)
     and is_over(counts, caps, added, births_after - births_before)
 }
 
@@ -333,7 +342,7 @@ spec fn can_go_over(counts: Tally, caps: Limits, dog: Int, added: Int) -> Bool {
 pub spec fn nears_limit(counts: Tally, caps: Limits, dog: Int, added: Int) -> Bool {
   opaque
 
-  added > 0 and any born: List<Size> {
+  is_bound(counts, dog) and added > 0 and any born: List<Size> {
     can_happen(counts, born)
       and is_near(counts, caps, credit_in(counts, dog, born) + added, total_in(counts, caps, born))
   }
@@ -357,7 +366,7 @@ pub proof fn no_approval_crosses_the_limit(
   added: Int,
   born: List<Size>,
 ) {
-  require not overuses(counts, caps, dog, added), can_happen(counts, born)
+  require is_bound(counts, dog), not overuses(counts, caps, dog, added), can_happen(counts, born)
   require not is_over(
     counts,
     caps,
@@ -377,6 +386,9 @@ pub proof fn opening_a_mating_makes_no_room(
   before: Tally,
   after: Tally,
   opened: Size,
+  recent: [Birth],
+  all: [Birth],
+  retired: [Size],
   caps: Limits,
   dog: Size,
   added: Int,
@@ -384,6 +396,8 @@ pub proof fn opening_a_mating_makes_no_room(
   require opened < after.expected.size and after.expected.without(opened) == before.expected
   require identical(after.tree, before.tree), after.registered_births == before.registered_births
   require after.registered_credits == before.registered_credits
+  require before.is_of(recent, all, before.expected, retired)
+  require after.is_of(recent, all, after.expected, retired)
   claim if overuses(before, caps, dog, added) { overuses(after, caps, dog, added) }
 
   prove every born: List<Size> {

@@ -22,7 +22,7 @@ data ModelMating {
   is_reported: Bool = false,
 }
 
-data ModelLimits is Json {
+data ModelLimits {
   recent_days: Int,
   max_recent_litters: Int,
   max_lifetime_litters: Int,
@@ -32,7 +32,10 @@ data ModelLimits is Json {
   expected_litter_size: Int,
   approval_days: Int,
   min_gestation_days: Int,
+  historic_after_days: Int?,
 }
+
+ModelLimits is Json { writes_null = true }
 
 data Model {
   dogs: List<ModelDog> = [],
@@ -53,6 +56,7 @@ fn set_any_limits(registrar: TestClient, edit rng: random.Rng) -> ModelLimits {
     expected_litter_size: 1 + rng.below(3),
     approval_days: 1 + rng.below(3),
     min_gestation_days: rng.below(3),
+    historic_after_days: if rng.below(4) == 0 { none } else { some(1 + rng.below(14)) },
   }
 
   set_limits(registrar, json.encode(caps))
@@ -90,6 +94,14 @@ fn Model.litters(self, sire: Int, days: Int) -> Int {
   puppies = @dogs.filter(dog => dog.sire == sire and dog.born > @today - days)
   Set.of(puppies.map(dog => (dog.born, dog.dam))).size
     + @open_matings().count(mating => mating.sire == sire)
+}
+
+fn Model.is_historic(self, at: Int) -> Bool {
+  days = @caps.historic_after_days else return false
+  is_in_use = @dogs[at].can_breed
+    or @recent_dogs().any(puppy => puppy.sire == at or puppy.dam == at)
+    or @open_matings().any(mating => mating.sire == at or mating.dam == at)
+  @today - @dogs[at].born >= days and not is_in_use
 }
 
 // Returns the credit and the total of the outcome that gives an ancestor his highest share, having
@@ -138,7 +150,7 @@ fn Model.objections(self, sire: Int, dam: Int) -> (Set<Text>, Set<Text>) {
   total_after = max(@recent_dogs().size + size, @caps.min_births)
   for at, dog in @dogs {
     added = size * @credit(at, [ModelBirth { sire, dam }])
-    if added == 0 { continue }
+    if added == 0 or @is_historic(at) { continue }
     (after, total) = @highest_share(at, sire, dam)
     is_harmless = added * 100 <= percent * one * (total_after - total_before)
     if after * 100 > percent * one * total and not is_harmless { refused.add(dog.id) }
@@ -388,8 +400,9 @@ fn Model.compare_shares(self, registrar: TestClient) {
     shown = registrar.get("/shares/{dog.id}")
     (credit, total) = (@credit(at, births), one * max(births.size, @caps.min_births))
     expect shown.text_at("share.exact") == exact_text(credit, total)
+    expect shown.json_at("is_historic") == "{@is_historic(at)}"
     expect shown.json_at("is_over_share_limit")
-      == "{credit * 100 > @caps.max_share_percent * total}"
+      == "{not @is_historic(at) and credit * 100 > @caps.max_share_percent * total}"
     expect shown.int_at("recent_litters") == @litters(at, @caps.recent_days)
     expect shown.int_at("lifetime_litters") == @litters(at, 1_000)
   }
@@ -402,10 +415,11 @@ test "verdicts, suggestions and shares agree with the model" (seed: u64) with sc
     owner = member_id(registrar, "ann")
     var rng = random.new(seed)
     var model = Model { caps: set_any_limits(registrar, edit rng) }
-    for born in -12..0 {
+    for born in -16..0 {
       is_male = born % 2 == 0
       sire = if rng.below(3) == 0 { none } else { copy rng.choice(model.of_sex(true, born)) }
       dam = if rng.below(3) == 0 { none } else { copy rng.choice(model.of_sex(false, born)) }
+      can_breed = born >= -12
       id = add_dog(
         registrar,
         "Dog",
@@ -414,8 +428,9 @@ test "verdicts, suggestions and shares agree with the model" (seed: u64) with sc
         sire.map(at => model.dogs[at].id),
         dam.map(at => model.dogs[at].id),
         owner,
+        can_breed,
       )
-      model.dogs.push(ModelDog { id, is_male, born, sire, dam })
+      model.dogs.push(ModelDog { id, is_male, born, sire, dam, can_breed })
     }
 
     for step in 1..=60 {

@@ -1,7 +1,8 @@
 import tasks
-import server/scenarios { TestClient, day, wait }
+import server/scenarios { Reply, TestClient, day, wait }
 import ./society {
-  add_dog, ask, field, log_in, member_id, set_limits, share_of, sign_up, with_server,
+  AbelsLine, add_abels_line, add_dog, ask, field, log_in, member_id, set_limits, share_of, sign_up,
+  with_server,
 }
 
 with scenarios
@@ -200,6 +201,71 @@ test "an approved stud stays within the limit when the other matings are closed 
     }
 
     expect share_of(registrar, rex) == "3/32"
+  })
+}
+
+// The trial has to be refused for the share of this dog, and have no other reason.
+fn expect_refused_for(trial: Reply, name: Str, share: Str) {
+  expect trial.text_at("verdict") == "refuse"
+    and society.names_in(trial, "reasons").join(" ") == name
+  expect trial.text_at("reasons.0.share_after.exact") == share
+}
+
+test "the share limit doesn't bind a historic dog, and still binds his son" {
+  with_server(() => {
+    registrar = log_in("registrar")
+    AbelsLine { rex, max, fly, .. } = add_abels_line(registrar)
+    expect_refused_for(society.trial(registrar, max, fly), "Abel", "33/212")
+    set_limits(registrar, `{"historic_after_days":10001}`)
+    expect_refused_for(society.trial(registrar, max, fly), "Abel", "33/212")
+    expect society.trial(registrar, rex, fly).int_at("suggestions.size") == 0
+
+    set_limits(registrar, `{"historic_after_days":10000}`)
+    allowed = society.trial(registrar, max, fly)
+    expect allowed.text_at("verdict") == "allow" and allowed.int_at("reasons.size") == 0
+    refused = society.trial(registrar, rex, fly)
+    expect_refused_for(refused, "Rex", "33/106")
+
+    // Half of Abel's share is still in Max's representation.
+    expect refused.text_at("suggestions.0.id") == max
+    expect refused.json_at("suggestions.0.representation") == "7.5000"
+
+    set_limits(registrar, `{"historic_after_days":null}`)
+    expect_refused_for(society.trial(registrar, max, fly), "Abel", "33/212")
+  })
+}
+
+test "an old dog isn't historic if he can breed, or has a recent puppy" {
+  (can_breed, share) = each((true, "33/212"), (false, "17/106"))
+  with_server(() => {
+    registrar = log_in("registrar")
+    AbelsLine { abel, max, fly, foundling, .. } = add_abels_line(registrar)
+    set_limits(registrar, `{"historic_after_days":5475}`)
+    _ = if can_breed {
+      registrar.patch("/dogs/{abel}", `{"can_breed":true}`)
+    } else {
+      registrar.patch("/dogs/{foundling}", field("sire", abel))
+    }
+
+    expect_refused_for(society.trial(registrar, max, fly), "Abel", share)
+  })
+}
+
+test "an old dog isn't historic until his mating is closed or expires" {
+  expires = each(false, true)
+  with_server(() => {
+    registrar = log_in("registrar")
+    AbelsLine { abel, max, fly, .. } = add_abels_line(registrar)
+    set_limits(registrar, `{"historic_after_days":5475,"max_share_percent":100,"approval_days":1}`)
+    _ = registrar.patch("/dogs/{abel}", `{"can_breed":true}`)
+    mating = ask(registrar, abel, add_dam(registrar)).text_at("mating.id")
+    _ = registrar.patch("/dogs/{abel}", `{"can_breed":false}`)
+    set_limits(registrar, `{"max_share_percent":10}`)
+    expect_refused_for(society.trial(registrar, max, fly), "Abel", "39/224")
+
+    if expires { wait(day) } else { _ = society.report(registrar, mating, "2027-03-01", 0) }
+    expect society.trial(registrar, max, fly).text_at("verdict") == "allow"
+    expect ask(registrar, max, fly).status() == 201
   })
 }
 
