@@ -24,12 +24,15 @@ test "the settings for a closed breed are off until they're set, and outlast oth
   with_server(() => {
     registrar = log_in("registrar")
     expect registrar.get("/limits").json_at("historic_after_days") == "null"
+    expect registrar.get("/limits").int_at("outcross_litters") == 0
+    expect registrar.patch("/limits", `{"outcross_litters":20}`).status() == 200
     expect registrar.patch("/limits", `{"historic_after_days":36500}`).status() == 200
     expect registrar.patch("/limits", `{"min_births":5}`).status() == 200
 
     kill()
     start([])
     expect registrar.get("/limits").int_at("historic_after_days") == 36_500
+    expect registrar.get("/limits").int_at("outcross_litters") == 20
   })
 }
 
@@ -49,6 +52,9 @@ test "a limit that makes no sense is refused" {
       `{"historic_after_days":0}`,
       `{"historic_after_days":36501}`,
       `{"historic_after_days":1.5}`,
+      `{"outcross_litters":-1}`,
+      `{"outcross_litters":21}`,
+      `{"outcross_litters":null}`,
       `{"max_share":5}`,
     ] {
       expect registrar.patch("/limits", patch).status() == 400

@@ -9,6 +9,7 @@ pub type Percent = Hundredths where 0 < it <= 100
 pub type Days = Int where 1 <= it <= 36_500
 pub type GestationDays = Int where 0 <= it <= 365
 pub type LitterLimit = Int where 0 <= it <= 1_000_000
+pub type OutcrossLitters = Int where 0 <= it <= 20
 pub type BirthFloor = Int where 1 <= it <= 1_000_000
 pub type WarningLevel = Int where 1 <= it <= 100
 
@@ -27,6 +28,7 @@ pub data Limits {
   approval_days: Days = 120,
   min_gestation_days: GestationDays = 56,  // from an approval to a birth that a breeder reports
   historic_after_days: Days? = none,       // none if no dog is ever historic
+  outcross_litters: OutcrossLitters = 0,   // a dam may outcross until she has had this many litters
 }
 
 pub Limits is Json { writes_null = true }

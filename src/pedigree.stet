@@ -127,6 +127,49 @@ fn add_to_both(edit totals: List<Nat>, parents: Parents, amount: Nat) {
   if parents.dam is some(dam) { totals[dam] = totals[dam].add(amount) }
 }
 
+// A male owes all to himself, half to a parent and so on, which is twice what his puppy does.
+pub spec fn owed(tree: Pedigree, male: Size, dog: Int) -> Int {
+  2 * part_in(tree, Parents { sire: male }, dog)
+}
+
+// Returns what the male owes each dog, in parts of a birth.
+pub fn Pedigree.owed_by(self, male: Size) -> List<Nat> {
+  claim result.size == @parents.size
+  claim every dog in 0..result.size { result[dog].value() == owed(self, male, dog) }
+
+  @credits([Litter { parents: Parents { sire: male }, size: 2 }])
+}
+
+// It's a parent of the dog, or of one of the dog's other ancestors.
+pub spec fn is_ancestor(tree: Pedigree, ancestor: Int, dog: Int) -> Bool {
+  decreases tree.parents.size - ancestor
+
+  ancestor >= 0 and any child in ancestor + 1..tree.parents.size {
+    if_parent(tree.parents[child], ancestor, 1) > 0
+      and (child == dog or is_ancestor(tree, child, dog))
+  }
+}
+
+pub fn Pedigree.ancestors_of(self, dog: Size) -> List<Bool> {
+  claim result.size == @parents.size
+  claim every other in 0..result.size { result[other] == is_ancestor(self, other, dog) }
+
+  var found = List.filled(@parents.size, false)
+  for at, parents in reverse @parents {
+    invariant every other in 0..found.size {
+      found[other] == any child in at..found.size {
+        if_parent(@parents[child], other, 1) > 0 and (child == dog or is_ancestor(self, child, dog))
+      }
+    }
+
+    if at != dog and not found[at] { continue }
+    if parents.sire is some(sire) { found[sire] = true }
+    if parents.dam is some(dam) { found[dam] = true }
+  }
+
+  found
+}
+
 // Returns, for each dog, its own amount plus half of each parent's, a quarter of each
 // grandparent's and so on. The results are multiplied by `parts_per_birth`, to keep them whole.
 pub fn Pedigree.pass_downward(self, amounts: [Nat]) -> List<Nat> {

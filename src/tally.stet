@@ -4,7 +4,7 @@ import time
 import ./fraction { Fraction, whole }
 import ./pedigree { Litter, Parents, Pedigree }
 
-// One dog's birth. Puppies whose births are equal are one litter.
+// One dog's birth. For a sire, puppies whose births are equal are one litter.
 pub data Birth { day: time.Date, parents: Parents }
 
 pub type Tally {
@@ -16,11 +16,12 @@ pub type Tally {
   pub readonly expected: List<Litter>,
   pub readonly recent_litters: List<Size>,
   pub readonly lifetime_litters: List<Size>,
+  pub readonly whelped_litters: List<Size>,  // those registered to each dam, in all her life
   pub readonly is_historic: List<Bool>,
 }
   claim @credits.size == @tree.parents.size and @registered_credits.size == @credits.size
   claim @recent_litters.size == @credits.size and @lifetime_litters.size == @credits.size
-  claim @is_historic.size == @credits.size
+  claim @whelped_litters.size == @credits.size and @is_historic.size == @credits.size
   claim every dog in 0..@credits.size {
     @registered_credits[dog].value() + pedigree.credit_for(@tree, @expected, dog)
       == @credits[dog].value()
@@ -48,6 +49,7 @@ pub fn Tally.new(
     expected,
     recent_litters: count_by_sire(recent, expected, tree.parents.size),
     lifetime_litters: count_by_sire(all, expected, tree.parents.size),
+    whelped_litters: count_by_dam(all, tree.parents.size),
     is_historic: find_historic(retired, registered + expected, tree.parents.size),
     tree,
   }
@@ -69,6 +71,7 @@ pub spec fn Tally.is_of(
     and @births == recent.size + expected.sum(litter => litter.size)
     and are_counted(recent, expected, @recent_litters)
     and are_counted(all, expected, @lifetime_litters)
+    and every dog, litters in @whelped_litters { litters == litters_whelped(all, dog) }
     and are_historic(retired, registered + expected, @is_historic)
 }
 
@@ -105,6 +108,33 @@ fn count_by_sire(births: [Birth], expected: [Litter], dog_count: Size) -> List<S
     invariant are_counted(births, expected[..done], counts)
 
     if litter.parents.sire is some(sire) { counts[sire] += 1 }
+  }
+
+  counts
+}
+
+// A dam's puppies that share a birthday are one litter, even if they have different sires.
+spec fn litters_whelped(births: [Birth], dog: Int) -> Int {
+  last = births.last() else return 0
+  earlier = births[..births.size - 1]
+  is_first = not earlier.any(birth => birth.day == last.day and is_dam(birth.parents, dog))
+  litters_whelped(earlier, dog) + if is_dam(last.parents, dog) and is_first { 1 } else { 0 }
+}
+
+fn count_by_dam(births: [Birth], dog_count: Size) -> List<Size> {
+  claim result.size == dog_count
+  claim every dog in 0..dog_count { result[dog] == litters_whelped(births, dog) }
+
+  var counts = List<Size>.filled(dog_count, 0), seen = Set<(Size, time.Date)>()
+  for done, birth in births {
+    invariant every litter: (Size, time.Date) {
+      seen.has(litter)
+        == births[..done].any(other => other.day == litter.1 and is_dam(other.parents, litter.0))
+    }
+
+    invariant every dog in 0..counts.size { counts[dog] == litters_whelped(births[..done], dog) }
+
+    if birth.parents.dam is some(dam) and seen.add((dam, birth.day)) { counts[dam] += 1 }
   }
 
   counts
