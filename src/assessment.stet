@@ -5,6 +5,7 @@ import big { Nat }
 import ./fraction { Fraction, whole }
 import ./limits { Limits, LitterLimit }
 import ./outcomes { Outcome, Stakes, can_happen, credit_in, total_in }
+import ./outcross { can_excuse }
 import ./pedigree { Ascent, Litter, Parents }
 import ./tally { Birth, Tally }
 
@@ -16,7 +17,9 @@ pub type Verdict = allow | warn | refuse
 
 // A limit, and where the mating would leave a dog against it.
 pub type Concern = recent_litters(Size) | lifetime_litters(Size) | share(Fraction)
-pub data Finding { dog: Size, concern: Concern, verdict: Verdict }
+
+// An excused dog is one whose refusal has become a warning, because the mating is an outcross.
+pub data Finding { dog: Size, concern: Concern, verdict: Verdict, is_excused: Bool = false }
 
 // The two outcomes of the open matings that settle a dog's verdict, whichever pair is requested.
 pub data WorstCases { against_limit: Outcome, against_warning: Outcome }
@@ -31,7 +34,7 @@ pub data Assessment {
 pub fn assess(counts: Tally, caps: Limits, sire: Size, dam: Size) -> Assessment {
   claim result.is_of(counts, caps, sire, dam)
   claim (result.verdict == :refuse) == has_refusal(result.findings)
-  claim names_the_overused(result.findings, counts, caps, result.added)
+  claim blames_or_excuses(result.findings, counts, caps, result.added, sire, dam)
   claim shows_highest_shares(result.findings, counts, caps, result.added)
   claim are_worst(result.worst, counts, caps)
   claim result.added == litter_credits(counts, caps, Parents { sire, dam })
@@ -41,7 +44,7 @@ pub fn assess(counts: Tally, caps: Limits, sire: Size, dam: Size) -> Assessment 
 
   added = litter_credits(counts, caps, Parents { sire, dam })
   (of_shares, worst) = share_findings(counts, caps, added)
-  findings = litter_findings(counts, caps, sire) + of_shares
+  findings = litter_findings(counts, caps, sire) + excuse(of_shares, counts, caps, sire, dam)
   verdict: Verdict = if has_refusal(findings) {
     :refuse
   } else if findings.is_empty() {
@@ -54,7 +57,7 @@ pub fn assess(counts: Tally, caps: Limits, sire: Size, dam: Size) -> Assessment 
 }
 
 // The mating is refused exactly when the sire has used up a limit on litters, or a litter of the
-// expected size would overuse one of its ancestors.
+// expected size would overuse an ancestor who can't be excused.
 pub spec fn Assessment.is_of(self, counts: Tally, caps: Limits, sire: Size, dam: Size) -> Bool {
   litter = Litter { parents: Parents { sire, dam }, size: caps.expected_litter_size }
   pedigree.are_exact(counts.tree, [litter], @added)
@@ -62,7 +65,36 @@ pub spec fn Assessment.is_of(self, counts: Tally, caps: Limits, sire: Size, dam:
     and (@verdict == :refuse)
       == (counts.recent_litters[sire] >= caps.max_recent_litters
         or counts.lifetime_litters[sire] >= caps.max_lifetime_litters
-        or any dog in 0..@added.size { overuses(counts, caps, dog, @added[dog].value()) })
+        or any dog in 0..@added.size {
+          overuses(counts, caps, dog, @added[dog].value())
+            and not can_excuse(counts, caps, sire, dam, dog)
+        })
+}
+
+// Each overused dog is excused if he can be, and otherwise blamed for his share. No other dog is
+// either.
+pub spec fn blames_or_excuses(
+  findings: [Finding],
+  counts: Tally,
+  caps: Limits,
+  added: [Nat],
+  sire: Size,
+  dam: Size,
+) -> Bool {
+  every dog in 0..added.size {
+    (overuses(counts, caps, dog, added[dog].value())
+        and not can_excuse(counts, caps, sire, dam, dog))
+      == findings.any(it => it.dog == dog and it.verdict == :refuse and it.concern is :share(_))
+  }
+    and every dog in 0..added.size {
+      (overuses(counts, caps, dog, added[dog].value()) and can_excuse(counts, caps, sire, dam, dog))
+        == findings.any(it => it.dog == dog and it.is_excused)
+    }
+    and every finding in findings {
+      if finding.is_excused {
+        finding.dog < added.size and finding.verdict == :warn and finding.concern is :share(_)
+      }
+    }
 }
 
 // Each overused dog is blamed for his share, and no other dog is.
@@ -132,16 +164,49 @@ pub fn verdict_for(
   if has_refusal(of_litters) { return (:refuse, sire) }
 
   of_shares = share_verdicts(counts, caps, worst, Parents { sire, dam })
-  if of_shares.find(:refuse) is some(dog) { return (:refuse, dog) }
+  if of_shares.has(:refuse) {
+    blocker =
+      find_blocker(of_shares, outcross.excusable(counts, caps, sire, dam)) else return (:warn, none)
+    return (:refuse, blocker)
+  }
 
   if of_litters.is_empty() and not of_shares.has(:warn) { (:allow, none) } else { (:warn, none) }
 }
 
-// Whether the dam's half of a litter is enough to overuse a dog, so that no sire would do.
+// Whether the dam's half of a litter is enough to overuse a dog who can't be excused, so that no
+// sire would do.
 pub fn is_dam_blocked(counts: Tally, caps: Limits, worst: [WorstCases?], dam: Size) -> Bool {
   proved require are_worst(worst, counts, caps)
 
-  share_verdicts(counts, caps, worst, Parents { dam }).has(:refuse)
+  verdicts = share_verdicts(counts, caps, worst, Parents { dam })
+  find_blocker(verdicts, outcross.excusable_for_dam(counts, caps, dam)) is not none
+}
+
+fn find_blocker(verdicts: [Verdict], is_excusable: [Bool]) -> Size? {
+  for dog, verdict in verdicts {
+    if verdict == :refuse and not is_excusable[dog] { return dog }
+  }
+
+  none
+}
+
+fn excuse(
+  take of_shares: List<Finding>,
+  counts: Tally,
+  caps: Limits,
+  sire: Size,
+  dam: Size,
+) -> List<Finding> {
+  if not has_refusal(of_shares) { return of_shares }
+
+  is_excusable = outcross.excusable(counts, caps, sire, dam)
+  of_shares.map(finding => {
+    if finding.verdict == :refuse and is_excusable[finding.dog] {
+      Finding { ..finding, verdict: :warn, is_excused: true }
+    } else {
+      finding
+    }
+  })
 }
 
 fn share_verdicts(

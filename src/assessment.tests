@@ -36,7 +36,7 @@ test "a share is warned about from 80% of the limit up to the limit itself, and 
 
 test "a son who has no litters is refused, and his father is named" {
   expect assess(breed(20, 76), ten_percent, son, bitch).findings
-      is [Finding { dog, concern: :share(share), verdict: :refuse }]
+      is [Finding { dog, concern: :share(share), verdict: :refuse, is_excused: false }]
     and dog == champion
     and share.exact_text() == "11/100"
 }

@@ -33,6 +33,7 @@ data ModelLimits {
   approval_days: Int,
   min_gestation_days: Int,
   historic_after_days: Int?,
+  outcross_litters: Int,
 }
 
 ModelLimits is Json { writes_null = true }
@@ -50,13 +51,14 @@ fn set_any_limits(registrar: TestClient, edit rng: random.Rng) -> ModelLimits {
     recent_days: 2 + rng.below(9),
     max_recent_litters: 1 + rng.below(4),
     max_lifetime_litters: 2 + rng.below(5),
-    max_share_percent: 15 + rng.below(45),
+    max_share_percent: 8 + rng.below(52),
     warn_at_percent_of_limit: 50 + rng.below(51),
     min_births: 1 + rng.below(12),
     expected_litter_size: 1 + rng.below(3),
     approval_days: 1 + rng.below(3),
     min_gestation_days: rng.below(3),
     historic_after_days: if rng.below(4) == 0 { none } else { some(1 + rng.below(14)) },
+    outcross_litters: rng.below(4),
   }
 
   set_limits(registrar, json.encode(caps))
@@ -132,9 +134,18 @@ fn exact_text(credit: Int, total: Int) -> Text {
   if common == total { "{credit / common}" } else { "{credit / common}/{total / common}" }
 }
 
-// Returns the dogs that get the mating refused, and those that are close enough for a warning.
-fn Model.objections(self, sire: Int, dam: Int) -> (Set<Text>, Set<Text>) {
-  var refused = Set<Text>(), warned = Set<Text>()
+fn Model.excuses(self, at: Int, sire: Int, dam: Int) -> Bool {
+  birthdays = Set.of(@dogs.filter(puppy => puppy.dam == dam).map(puppy => puppy.born))
+  birthdays.size < @caps.outcross_litters
+    and at != dam
+    and @part_from(at, dam) > 0
+    and @part_from(at, sire) * 100 <= @caps.max_share_percent * one
+}
+
+// Returns the dogs that get the mating refused, those that are close enough for a warning, and
+// those that are excused.
+fn Model.objections(self, sire: Int, dam: Int) -> (Set<Text>, Set<Text>, Set<Text>) {
+  var refused = Set<Text>(), warned = Set<Text>(), excused = Set<Text>()
   (size, warn_at) = (@caps.expected_litter_size, @caps.warn_at_percent_of_limit)
   for (days, most) in [
     (@caps.recent_days, @caps.max_recent_litters),
@@ -153,15 +164,18 @@ fn Model.objections(self, sire: Int, dam: Int) -> (Set<Text>, Set<Text>) {
     if added == 0 or @is_historic(at) { continue }
     (after, total) = @highest_share(at, sire, dam)
     is_harmless = added * 100 <= percent * one * (total_after - total_before)
-    if after * 100 > percent * one * total and not is_harmless { refused.add(dog.id) }
+    if after * 100 > percent * one * total and not is_harmless {
+      if @excuses(at, sire, dam) { excused.add(dog.id) } else { refused.add(dog.id) }
+    }
+
     if after * 10_000 >= warn_at * percent * one * total { warned.add(dog.id) }
   }
 
-  (refused, warned)
+  (refused, warned, excused)
 }
 
 fn Model.verdict(self, sire: Int, dam: Int) -> Str {
-  (refused, warned) = @objections(sire, dam)
+  (refused, warned, _) = @objections(sire, dam)
   if not refused.is_empty() { return "refuse" }
   if warned.is_empty() { "allow" } else { "warn" }
 }
@@ -198,12 +212,13 @@ fn Model.request(edit self, registrar: TestClient, sire: Int, dam: Int) {
     return
   }
 
-  (refused, warned) = @objections(sire, dam)
+  (refused, warned, excused) = @objections(sire, dam)
   verdict = @verdict(sire, dam)
   named = List.filled_by(reply.int_at("reasons.size"), i => reply.text_at("reasons.{i}.dog"))
   expect reply.text_at("verdict") == verdict and Set.of(named) == warned
   expect refused.is_empty() or refused.has(named[0])
   for i, id in named {
+    expect reply.json_at("reasons.{i}.outcross") == "{excused.has(id)}"
     if reply.text_at("reasons.{i}.limit") != "share" { continue }
     ancestor = @dogs.find_where(dog => dog.id == id) else panic("the model has every dog")
     (credit, total) = @highest_share(ancestor, sire, dam)

@@ -19,6 +19,7 @@ pub data Reason {
   dog: Text,
   name: Text,
   message: Text,
+  outcross: Bool = false,
   litters_after: Int? = none,
   share_now: Share? = none,
   share_after: Share? = none,
@@ -110,8 +111,18 @@ fn explain(breed: Census, finding: Finding) -> Reason {
       share_now = Share(breed.tally.share(finding.dog, caps.min_births))
       percent = after.percent().text().without_trailing_zeros()
       most = caps.max_share_percent.text().without_trailing_zeros()
-      message = "{name} would have {percent}% of recent births, and the limit is {most}%."
-      Reason { verdict, limit: :share, dog, name, message, share_now, share_after: Share(after) }
+      var message = "{name} would have {percent}% of recent births, and the limit is {most}%."
+      if finding.is_excused { message += " {name} doesn't bar an outcross." }
+      Reason {
+        verdict,
+        limit: :share,
+        dog,
+        name,
+        message,
+        outcross: finding.is_excused,
+        share_now,
+        share_after: Share(after),
+      }
     }
   }
 }

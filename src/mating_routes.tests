@@ -1,8 +1,8 @@
 import tasks
 import server/scenarios { Reply, TestClient, day, wait }
 import ./society {
-  AbelsLine, add_abels_line, add_dog, ask, field, log_in, member_id, set_limits, share_of, sign_up,
-  with_server,
+  AbelsLine, add_abels_line, add_dog, ask, expect_refused_for, field, log_in, member_id, set_limits,
+  share_of, sign_up, with_server,
 }
 
 with scenarios
@@ -202,13 +202,6 @@ test "an approved stud stays within the limit when the other matings are closed 
 
     expect share_of(registrar, rex) == "3/32"
   })
-}
-
-// The trial has to be refused for the share of this dog, and have no other reason.
-fn expect_refused_for(trial: Reply, name: Str, share: Str) {
-  expect trial.text_at("verdict") == "refuse"
-    and society.names_in(trial, "reasons").join(" ") == name
-  expect trial.text_at("reasons.0.share_after.exact") == share
 }
 
 test "the share limit doesn't bind a historic dog, and still binds his son" {

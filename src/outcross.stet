@@ -1,4 +1,5 @@
 // Which overused dogs don't bar a dam from going to a male of another line.
+import big { Nat }
 import ./limits { Limits }
 import ./pedigree
 import ./tally { Tally }
@@ -20,8 +21,7 @@ pub fn excusable(counts: Tally, caps: Limits, sire: Size, dam: Size) -> List<Boo
   hers = excusable_for_dam(counts, caps, dam)
   if not hers.has(true) { return hers }
 
-  most = caps.max_share().of_rounded_down(counts.tree.parts_per_birth)
-  owed = counts.tree.owed_by(sire)
+  (owed, most) = (counts.tree.owed_by(sire), max_owed(counts, caps))
   List.filled_by(hers.size, dog => hers[dog] and owed[dog].compare(most) <= 0)
 }
 
@@ -32,4 +32,9 @@ pub fn excusable_for_dam(counts: Tally, caps: Limits, dam: Size) -> List<Bool> {
   } else {
     List.filled(counts.credits.size, false)
   }
+}
+
+// The most that a sire may owe an excused dog, in parts of a birth.
+pub fn max_owed(counts: Tally, caps: Limits) -> Nat {
+  caps.max_share().of_rounded_down(counts.tree.parts_per_birth)
 }

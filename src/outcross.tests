@@ -1,51 +1,189 @@
 import time
+import server/scenarios { TestClient }
 import ./pedigree { Parents, Pedigree }
+import ./society {
+  add_dog, add_puppies, ask, expect_refused_for, log_in, names_in, set_limits, trial, with_server,
+}
 import ./tally { Birth }
 
-const rex = 0
-const otto = 1
-const bea = 2
+with scenarios
+
+const champion = 0
+const outsider = 1
+const daughter = 2
 const son = 3
 const grandson = 4
 const inbred = 5
 
-// Bea is Rex's daughter. The inbred male owes Rex 1/8 through his sire, and 1/4 through Bea.
+// The inbred male owes the champion 1/8 through his sire, and 1/4 through his dam.
 fn breed(births: [Birth]) -> Tally {
   parents: List<Parents> = [
     Parents {},
     Parents {},
-    Parents { sire: rex },
-    Parents { sire: rex },
+    Parents { sire: champion },
+    Parents { sire: champion },
     Parents { sire: son },
-    Parents { sire: grandson, dam: bea },
+    Parents { sire: grandson, dam: daughter },
   ]
 
   Tally(Pedigree(parents), [], births, [])
 }
 
 test "only the dam's ancestors can be excused, and not she herself" {
-  expect excusable(breed([]), Limits { outcross_litters: 1 }, otto, bea)
+  expect excusable(breed([]), Limits { outcross_litters: 1 }, outsider, daughter)
     == [true, false, false, false, false, false]
 }
 
 test "a sire may owe the dog exactly the limit, added up over every line" {
-  (sire, hundredths) = each((rex, 10_000), (son, 5_000), (grandson, 2_500), (inbred, 3_750))
+  (sire, hundredths) = each((champion, 10_000), (son, 5_000), (grandson, 2_500), (inbred, 3_750))
   short_by = each(0, 1)
   caps = Limits {
     outcross_litters: 1,
     max_share_percent: limits.Hundredths.units(hundredths - short_by),
   }
 
-  expect excusable(breed([]), caps, sire, bea)[rex] == (short_by == 0)
+  expect excusable(breed([]), caps, sire, daughter)[champion] == (short_by == 0)
 }
 
 test "a dam's puppies that share a birthday are one litter, whoever sired them and however long ago" {
   (first, second) = (time.date(Moment.epoch()), time.date(Moment.epoch() + 24h))
   counts = breed([
-    Birth { day: first, parents: Parents { sire: otto, dam: bea } },
-    Birth { day: second, parents: Parents { dam: bea } },
-    Birth { day: first, parents: Parents { sire: son, dam: bea } },
+    Birth { day: first, parents: Parents { sire: outsider, dam: daughter } },
+    Birth { day: second, parents: Parents { dam: daughter } },
+    Birth { day: first, parents: Parents { sire: son, dam: daughter } },
   ])
   outcross_litters = each(0..=3)
-  expect excusable(counts, Limits { outcross_litters }, otto, bea)[rex] == (outcross_litters == 3)
+  expect excusable(counts, Limits { outcross_litters }, outsider, daughter)[champion]
+    == (outcross_litters == 3)
+}
+
+data Kennel { registrar: TestClient, rex: Text, bea: Text, otto: Text }
+
+// Rex sired 30 recent puppies, and Bea is his daughter. A dam may outcross for one litter.
+fn overused_kennel(foundlings: Size = 70) -> Kennel {
+  registrar = log_in("registrar")
+  set_limits(registrar, `{"outcross_litters":1}`)
+  rex = add_dog(registrar, "Rex", :male, "2010-01-01")
+  _ = add_puppies(registrar, 30, rex)
+  _ = add_puppies(registrar, foundlings)
+  bea = add_dog(registrar, "Bea", :female, "2020-01-01", rex)
+  Kennel { registrar, rex, bea, otto: add_dog(registrar, "Otto", :male, "2020-01-01") }
+}
+
+// Adds a line of males below a dog who was born in 2010, and returns the last.
+fn add_heir(registrar: TestClient, founder: Str, generations: Size) -> Text {
+  var heir: Text = founder
+  for i in 1..=generations {
+    heir = add_dog(registrar, "Heir {i}", :male, "{2010 + i}-01-01", heir)
+  }
+
+  heir
+}
+
+test "an overused dog is excused for his daughter and an unrelated male, and not for other pairs" {
+  with_server(() => {
+    Kennel { registrar, rex, bea, otto } = overused_kennel()
+    fly = add_dog(registrar, "Fly", :female, "2020-01-01")
+    set_limits(registrar, `{"outcross_litters":0}`)
+    refused = trial(registrar, otto, bea)
+    expect_refused_for(refused, "Rex", "33/212")
+    expect refused.int_at("suggestions.size") == 0
+
+    set_limits(registrar, `{"outcross_litters":1}`)
+    expect_refused_for(trial(registrar, rex, fly), "Rex", "9/53")
+    expect_refused_for(trial(registrar, add_heir(registrar, rex, 1), fly), "Rex", "33/212")
+    expect_refused_for(trial(registrar, rex, bea), "Rex", "39/212")
+
+    approval = ask(registrar, otto, bea)
+    expect approval.status() == 201 and approval.text_at("verdict") == "warn"
+    expect approval.text_at("reasons.0.share_after.exact") == "33/212"
+    expect approval.json_at("reasons.0.share_now") == refused.json_at("reasons.0.share_now")
+    expect approval.json_at("reasons.0.outcross") == "true"
+    expect approval.text_at("reasons.0.message")
+      == "Rex would have 15.566% of recent births, and the limit is 10%. Rex doesn't bar an outcross."
+    expect society.share_of(registrar, rex) == "33/212"
+  })
+}
+
+test "a dam is offered just the males who owe her overused ancestor no more than the limit" {
+  with_server(() => {
+    Kennel { registrar, rex, bea, .. } = overused_kennel()
+    great_grandson = add_heir(registrar, rex, 3)
+    refused = trial(registrar, great_grandson, bea)
+    expect_refused_for(refused, "Rex", "135/848")
+    expect names_in(refused, "suggestions") == ["Otto"]
+    expect refused.text_at("suggestions.0.verdict") == "warn"
+
+    set_limits(registrar, `{"max_share_percent":12.49}`)
+    expect_refused_for(trial(registrar, great_grandson, bea), "Rex", "135/848")
+    set_limits(registrar, `{"max_share_percent":12.5}`)
+    expect names_in(trial(registrar, rex, bea), "suggestions") == ["Otto", "Heir 3"]
+    approval = ask(registrar, great_grandson, bea)
+    expect approval.status() == 201 and approval.json_at("reasons.0.outcross") == "true"
+  })
+}
+
+test "an outcross is still offered when a less represented male is ruled out before him" {
+  with_server(() => {
+    Kennel { registrar, rex, bea, .. } = overused_kennel(foundlings: 60)
+    set_limits(registrar, `{"max_share_percent":12.5}`)
+    _ = add_puppies(registrar, 10, add_heir(registrar, rex, 3))
+    expect names_in(trial(registrar, rex, bea), "suggestions") == ["Otto", "Heir 3"]
+  })
+}
+
+test "a dam's outcrosses are used up by her litters, and not by a mating that came to nothing" {
+  with_server(() => {
+    Kennel { registrar, bea, otto, .. } = overused_kennel()
+    for size in [0, 3] {
+      mating = ask(registrar, otto, bea).text_at("mating.id")
+      expect society.report(registrar, mating, "2027-03-01", size).status() == 201
+    }
+
+    expect_refused_for(ask(registrar, otto, bea), "Rex", "69/436")
+    set_limits(registrar, `{"outcross_litters":2}`)
+    approval = ask(registrar, otto, bea)
+    expect approval.status() == 201 and approval.json_at("reasons.0.outcross") == "true"
+  })
+}
+
+test "a dog who isn't excused still refuses the mating" {
+  with_server(() => {
+    Kennel { registrar, bea, .. } = overused_kennel(foundlings: 40)
+    sam = add_dog(registrar, "Sam", :male, "2010-01-01")
+    _ = add_puppies(registrar, 30, sam)
+
+    refusal = ask(registrar, add_heir(registrar, sam, 1), bea)
+    expect refusal.status() == 409 and names_in(refusal, "reasons") == ["Sam", "Rex"]
+    for i, (verdict, is_excused) in [("refuse", false), ("warn", true)] {
+      expect refusal.text_at("reasons.{i}.verdict") == verdict
+      expect refusal.json_at("reasons.{i}.outcross") == "{is_excused}"
+      expect refusal.text_at("reasons.{i}.share_after.exact") == "33/212"
+    }
+
+    expect registrar.get("/matings").int_at("items.size") == 0
+  })
+}
+
+test "neither the dam herself nor a limit on litters is excused" {
+  (patch, name) = each((`{"max_share_percent":2}`, "Bea"), (`{"max_recent_litters":0}`, "Otto"))
+  with_server(() => {
+    Kennel { registrar, bea, otto, .. } = overused_kennel()
+    set_limits(registrar, patch)
+    refusal = ask(registrar, otto, bea)
+    expect refusal.status() == 409 and refusal.text_at("reasons.0.name") == name
+    expect refusal.text_at("reasons.0.verdict") == "refuse"
+    expect refusal.json_at("reasons.0.outcross") == "false"
+  })
+}
+
+test "an overused dog who only brings a warning isn't excused" {
+  with_server(() => {
+    Kennel { registrar, rex, otto, .. } = overused_kennel()
+    dam = add_dog(registrar, "Gem", :female, "2020-01-01", add_heir(registrar, rex, 2))
+    approval = ask(registrar, otto, dam)
+    expect approval.status() == 201 and approval.text_at("verdict") == "warn"
+    expect approval.text_at("reasons.0.share_after.exact") == "123/848"
+    expect approval.json_at("reasons.0.outcross") == "false"
+  })
 }

@@ -72,6 +72,12 @@ pub fn names_in(reply: Reply, list: Str) -> List<Text> {
   List.filled_by(reply.int_at("{list}.size"), i => reply.text_at("{list}.{i}.name"))
 }
 
+// The mating has to be refused for the share of this dog, and have no other reason.
+pub fn expect_refused_for(reply: Reply, name: Str, share: Str) {
+  expect reply.text_at("verdict") == "refuse" and names_in(reply, "reasons").join(" ") == name
+  expect reply.text_at("reasons.0.share_after.exact") == share
+}
+
 pub fn report(breeder: TestClient, mating: Str, born: Str, size: Size) -> Reply {
   litter = Report {
     born: date(born),

@@ -3,6 +3,7 @@ import big { Nat }
 import ./assessment { Verdict, WorstCases }
 import ./fraction { Fraction, whole }
 import ./limits { Limits }
+import ./outcross
 import ./tally { Tally }
 import ./pedigree { Parents }
 
@@ -87,11 +88,14 @@ fn drop_blocked(
   var only_ancestor = List.filled(counts.credits.size, Nat.zero())
   only_ancestor[ancestor] = whole(caps.expected_litter_size)
   inherited = counts.tree.pass_downward(only_ancestor)
+  is_excusable = outcross.excusable_for_dam(counts, caps, dam)[ancestor]
+  max_inherited = outcross.max_owed(counts, caps).mul(whole(caps.expected_litter_size))
   var kept = List<Size>()
   for male in males {
     added = pedigree.half(inherited[male].add(inherited[dam]))
     verdict = assessment.share_verdict(counts, caps, ancestor, worst[ancestor], added)
-    if verdict != :refuse { kept.push(male) }
+    is_excused = is_excusable and inherited[male].compare(max_inherited) <= 0
+    if verdict != :refuse or is_excused { kept.push(male) }
   }
 
   males = kept
