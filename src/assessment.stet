@@ -56,12 +56,18 @@ pub fn assess(counts: Tally, caps: Limits, sire: Size, dam: Size) -> Assessment 
   Assessment { verdict, findings, added, worst }
 }
 
+pub fn Assessment.is_outcross(self) -> Bool { @findings.any(finding => finding.is_excused) }
+
 // The mating is refused exactly when the sire has used up a limit on litters, or a litter of the
-// expected size would overuse an ancestor who can't be excused.
+// expected size would overuse an ancestor who can't be excused. It's an outcross exactly when it
+// would overuse one who can.
 pub spec fn Assessment.is_of(self, counts: Tally, caps: Limits, sire: Size, dam: Size) -> Bool {
   litter = Litter { parents: Parents { sire, dam }, size: caps.expected_litter_size }
   pedigree.are_exact(counts.tree, [litter], @added)
     and sire < counts.credits.size
+    and @is_outcross() == (any dog in 0..@added.size {
+      overuses(counts, caps, dog, @added[dog].value()) and can_excuse(counts, caps, sire, dam, dog)
+    })
     and (@verdict == :refuse)
       == (counts.recent_litters[sire] >= caps.max_recent_litters
         or counts.lifetime_litters[sire] >= caps.max_lifetime_litters

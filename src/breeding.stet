@@ -57,10 +57,11 @@ spec fn Proposal.is_for(self, state: State, sire_id: Text, dam_id: Text, now: Mo
     and assessment.are_worst(@outcome.worst, @breed.tally, @breed.limits)
 }
 
-// This is for claims, which say by it that a mating passes the same test as a request does.
-pub fn would_approve(state: State, sire: Str, dam: Str, now: Moment) -> Bool {
-  proposal = propose(state, sire, dam, now) catch _ { return false }
-  proposal.outcome.verdict != :refuse
+// This is for claims, which say by it that a mating passes the same test as a request does, and
+// is marked as an outcross just if that excuses a dog.
+pub fn would_approve(state: State, mating: Mating, now: Moment) -> Bool {
+  proposal = propose(state, mating.sire, mating.dam, now) catch _ { return false }
+  proposal.outcome.verdict != :refuse and mating.outcross == proposal.outcome.is_outcross()
 }
 
 fn check_can_breed(state: State, id: Str, sex: Sex) {
@@ -83,6 +84,7 @@ pub fn request(edit state: State, id: Str, sire: Str, dam: Str, now: Moment) -> 
       and saved.sire == sire
       and saved.dam == dam
       and saved.expected_puppies == old state.limits.expected_litter_size
+      and saved.outcross == result.outcome.is_outcross()
   }
 
   proposal = propose(state, sire, dam, now)
@@ -93,6 +95,7 @@ pub fn request(edit state: State, id: Str, sire: Str, dam: Str, now: Moment) -> 
       approved_at: now,
       expires_at: now + 24h * state.limits.approval_days,
       expected_puppies: state.limits.expected_litter_size,
+      outcross: proposal.outcome.is_outcross(),
     })
   }
 

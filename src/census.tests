@@ -241,6 +241,7 @@ fn Model.request(edit self, registrar: TestClient, sire: Int, dam: Int) {
 
   expect reply.status() == if refused.is_empty() { 201 } else { 409 }
   if refused.is_empty() {
+    expect reply.json_at("mating.outcross") == "{not excused.is_empty()}"
     @matings.push(ModelMating {
       id: reply.text_at("mating.id"),
       sire,

@@ -13,6 +13,7 @@ pub data Mating {
   expires_at: Moment,
   expected_puppies: LitterSize,
   reported_puppies: Size? = none,
+  outcross: Bool = false,  // whether its approval excused any dog
 }
 
 pub Mating is Json { writes_null = true }

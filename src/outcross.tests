@@ -1,5 +1,6 @@
+import tasks
 import time
-import server/scenarios { TestClient }
+import server/scenarios { TestClient, kill, start }
 import ./pedigree { Parents, Pedigree }
 import ./society {
   add_dog, add_puppies, ask, expect_refused_for, log_in, names_in, set_limits, trial, with_server,
@@ -119,7 +120,7 @@ test "a dam is offered just the males who owe her overused ancestor no more than
     set_limits(registrar, `{"max_share_percent":12.5}`)
     expect names_in(trial(registrar, rex, bea), "suggestions") == ["Otto", "Heir 3"]
     approval = ask(registrar, great_grandson, bea)
-    expect approval.status() == 201 and approval.json_at("reasons.0.outcross") == "true"
+    expect approval.status() == 201 and approval.json_at("mating.outcross") == "true"
   })
 }
 
@@ -143,7 +144,7 @@ test "a dam's outcrosses are used up by her litters, and not by a mating that ca
     expect_refused_for(ask(registrar, otto, bea), "Rex", "69/436")
     set_limits(registrar, `{"outcross_litters":2}`)
     approval = ask(registrar, otto, bea)
-    expect approval.status() == 201 and approval.json_at("reasons.0.outcross") == "true"
+    expect approval.status() == 201 and approval.json_at("mating.outcross") == "true"
   })
 }
 
@@ -185,5 +186,57 @@ test "an overused dog who only brings a warning isn't excused" {
     expect approval.status() == 201 and approval.text_at("verdict") == "warn"
     expect approval.text_at("reasons.0.share_after.exact") == "123/848"
     expect approval.json_at("reasons.0.outcross") == "false"
+    expect approval.json_at("mating.outcross") == "false"
+  })
+}
+
+test "an outcross stays marked after the setting is turned off, a restart and its report" {
+  with_server(() => {
+    Kennel { registrar, bea, otto, .. } = overused_kennel()
+    approval = ask(registrar, otto, bea)
+    mating = approval.text_at("mating.id")
+    expect approval.json_at("mating.outcross") == "true"
+    set_limits(registrar, `{"outcross_litters":0}`)
+    expect registrar.get("/matings/{mating}").json_at("outcross") == "true"
+
+    kill()
+    start([])
+    expect registrar.get("/matings/{mating}").json_at("outcross") == "true"
+    expect society.report(registrar, mating, "2027-03-01", 3).status() == 201
+    expect registrar.get("/matings").json_at("items.0.outcross") == "true"
+  })
+}
+
+test "a mating is an outcross even if the excused dog's reason is left out" {
+  with_server(() => {
+    Kennel { registrar, bea, .. } = overused_kennel(foundlings: 0)
+
+    // Ace owes a half to each of these brothers and sisters, so all have larger shares than Rex.
+    var sire: Text? = none, dam: Text? = none
+    for year in 1980..2005 {
+      brother = add_dog(registrar, "Brother", :male, "{year}-01-01", sire, dam)
+      dam = add_dog(registrar, "Sister", :female, "{year}-01-01", sire, dam)
+      sire = brother
+    }
+
+    ace = add_dog(registrar, "Ace", :male, "2010-01-01", sire, dam)
+    _ = add_puppies(registrar, 70, ace)
+
+    approval = ask(registrar, add_heir(registrar, ace, 3), bea)
+    expect approval.int_at("reasons_left_out") == 2 and not names_in(approval, "reasons").has("Rex")
+    expect approval.json_at("mating.outcross") == "true"
+  })
+}
+
+test "when two matings race for a dog's last room, he only goes over by a marked outcross" {
+  with_server(() => {
+    Kennel { registrar, rex, bea, otto } = overused_kennel(foundlings: 0)
+    set_limits(registrar, `{"max_share_percent":17}`)
+    (heir, fly) = (add_heir(registrar, rex, 1), add_dog(registrar, "Fly", :female, "2020-01-01"))
+    (his, hers) = simulate(only: [], () => {
+      tasks.all(() => ask(registrar, heir, fly), () => ask(registrar, otto, bea))
+    })
+
+    expect (his.status(), hers.json_at("mating.outcross") == "true") is (201, true) | (409, false)
   })
 }

@@ -123,7 +123,7 @@ pub State is saved_state.Stored {
       // it. This is only proved, since testing it would take a second census.
       proved require every id: Text {
         if before.matings.row(id) is none and approvals.row(id) is some(mating) {
-          breeding.would_approve(before, mating.sire, mating.dam, tx.now)
+          breeding.would_approve(before, mating, tx.now)
             and approvals.differs_only_at(before.matings, id)
             and identical(book, before.dogs)
             and after.limits == before.limits

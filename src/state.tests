@@ -93,7 +93,11 @@ fn unfair_matings() -> List<Mating> {
 
 test "nobody changes the terms of a mating, or removes one" {
   member = each("registrar", "ann")
-  for mating in unfair_matings() + [Mating { ..fair_mating(), sire: "otto" }] {
+  other_terms = [
+    Mating { ..fair_mating(), sire: "otto" },
+    Mating { ..fair_mating(), outcross: true },
+  ]
+  for mating in unfair_matings() + other_terms {
     expect not is_allowed(member, state => state.matings.put("open", mating))
   }
 
