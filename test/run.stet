@@ -19,6 +19,7 @@ const generations = 50
 const dogs_per_generation = 2_000
 const largest_litter = 50
 const open_matings = 100
+const historic_dogs = 10_000
 
 // Starts the server, and waits until it says that it's ready.
 fn start() -> exec.Child {
@@ -69,6 +70,45 @@ fn call(api: web.Client, method: Str, path: Url, body: Str, status: Int) -> List
   reply.body
 }
 
+// Turns on both settings for a closed breed, under a limit that many of the dam's ancestors are
+// over.
+fn try_closed_breed(api: web.Client, oldest: [Text], youngest: [Text]) {
+  _ = tasks.map(oldest, max_tasks: 64, dog => {
+    api.request("/dogs/{dog}", web.Request {
+      method: "PATCH",
+      body: :bytes("application/json", `{"can_breed":false}`.bytes),
+    })
+  })
+
+  trial: Url = "/trial-mating?sire={youngest[0]}&dam={youngest[1]}"
+  _ = call(
+    api,
+    "PATCH",
+    "/limits",
+    `{"historic_after_days":5475,"outcross_litters":1,"recent_days":1825}`,
+    200,
+  )
+  _ = call(api, "GET", trial, "", 200)
+  historic = json.parse(call(api, "GET", "/shares?historic=true&limit=200", "", 200))
+  if not historic.at("dogs").item(199).at("is_historic").bool() { panic("that dog isn't historic") }
+
+  _ = call(api, "PATCH", "/limits", `{"max_share_percent":0.05}`, 200)
+  _ = call(api, "GET", trial, "", 200)
+  _ = call(api, "PATCH", "/dogs/{youngest[2]}", `{"sire":null,"dam":null}`, 200)
+  pair = json.encode(Pair { sire: youngest[2], dam: youngest[1] })
+  approval = json.parse(call(api, "POST", "/matings", pair, 201))
+  if not approval.at("mating").at("outcross").bool() { panic("that isn't marked as an outcross") }
+
+  _ = call(
+    api,
+    "POST",
+    "/matings/{approval.at("mating").at("id").text()}/litter",
+    `{"puppies":[]}`,
+    201,
+  )
+  _ = call(api, "PATCH", "/limits", `{"max_share_percent":10,"recent_days":36500}`, 200)
+}
+
 fn main() {
   url = settings.url("URL") else panic("URL isn't set")
   var api = web.Client { site: web.site(url) }, server = start()
@@ -76,12 +116,13 @@ fn main() {
   token = api.post_json<Joined>("/login", json.encode(login)).token
   api.auth = web.bearer_from_secret(copy token, url)
 
-  var youngest = List<Text>()
+  var youngest = List<Text>(), oldest = List<Text>()
   this_year = time.date(Clock.now()).year
   for age in reverse 1..=generations {
     // This leaves room for one more litter.
     size = dogs_per_generation - if age == 1 { largest_litter } else { 0 }
     youngest = add_generation(api, this_year - age, size, youngest)
+    if oldest.size < historic_dogs { oldest.extend(youngest) }
   }
 
   for i in 0..open_matings {
@@ -114,6 +155,8 @@ fn main() {
   if not searched.at("suggestions_cut_short").bool() { panic("the search wasn't cut short") }
 
   _ = call(api, "PATCH", "/limits", `{"max_share_percent":10}`, 200)
+  try_closed_breed(api, oldest, youngest)
+
   mating = json.parse(call(api, "POST", "/matings", pair, 201)).at("mating").at("id").text()
   puppy = json.object().put("name", "🐕".repeat(200)).put("sex", "male").finish()
   puppies = List.filled(largest_litter, puppy).join(",")
