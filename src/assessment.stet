@@ -36,6 +36,10 @@ pub fn assess(counts: Tally, caps: Limits, sire: Size, dam: Size) -> Assessment 
   claim (result.verdict == :refuse) == has_refusal(result.findings)
   claim blames_or_excuses(result.findings, counts, caps, result.added, sire, dam)
   claim shows_highest_shares(result.findings, counts, caps, result.added)
+  claim every finding in result.findings {
+    if finding.concern is :share(_) { is_bound(counts, finding.dog) }
+  }
+
   claim are_worst(result.worst, counts, caps)
   claim result.added == litter_credits(counts, caps, Parents { sire, dam })
   claim (result.verdict == :allow)
@@ -44,7 +48,10 @@ pub fn assess(counts: Tally, caps: Limits, sire: Size, dam: Size) -> Assessment 
 
   added = litter_credits(counts, caps, Parents { sire, dam })
   (of_shares, worst) = share_findings(counts, caps, added)
-  findings = litter_findings(counts, caps, sire) + excuse(of_shares, counts, caps, sire, dam)
+  spec unexcused = of_shares
+  judged = excuse(of_shares, counts, caps, sire, dam)
+  proof excusing_sorts_the_overused(unexcused, judged, counts, caps, added, sire, dam)
+  findings = litter_findings(counts, caps, sire) + judged
   verdict: Verdict = if has_refusal(findings) {
     :refuse
   } else if findings.is_empty() {
@@ -79,7 +86,7 @@ pub spec fn Assessment.is_of(self, counts: Tally, caps: Limits, sire: Size, dam:
 
 // Each overused dog is excused if he can be, and otherwise blamed for his share. No other dog is
 // either.
-pub spec fn blames_or_excuses(
+spec fn blames_or_excuses(
   findings: [Finding],
   counts: Tally,
   caps: Limits,
@@ -133,13 +140,13 @@ pub spec fn are_worst(worst: [WorstCases?], counts: Tally, caps: Limits) -> Bool
 spec fn are_worst_for(cases: WorstCases?, counts: Tally, caps: Limits, dog: Int) -> Bool {
   opaque
 
-  worst = cases else return is_safe(counts, caps, dog)
-  worst.against_limit.is_worst(counts, caps, dog, caps.max_share())
+  worst = cases else return not is_bound(counts, dog) or is_safe(counts, caps, dog)
+  is_bound(counts, dog)
+    and worst.against_limit.is_worst(counts, caps, dog, caps.max_share())
     and worst.against_warning.is_worst(counts, caps, dog, caps.warning_share())
 }
 
 spec fn is_safe(counts: Tally, caps: Limits, dog: Int) -> Bool {
-  if not is_bound(counts, dog) { return true }
   counts.credits.get(dog) is some(credit)
     and not is_near(
       counts,
@@ -171,9 +178,8 @@ pub fn verdict_for(
 
   of_shares = share_verdicts(counts, caps, worst, Parents { sire, dam })
   if of_shares.has(:refuse) {
-    blocker =
-      find_blocker(of_shares, outcross.excusable(counts, caps, sire, dam)) else return (:warn, none)
-    return (:refuse, blocker)
+    blocker = find_blocker(of_shares, outcross.excusable(counts, caps, sire, dam))
+    return if blocker is none { (:warn, none) } else { (:refuse, blocker) }
   }
 
   if of_litters.is_empty() and not of_shares.has(:warn) { (:allow, none) } else { (:warn, none) }
@@ -196,6 +202,24 @@ fn find_blocker(verdicts: [Verdict], is_excusable: [Bool]) -> Size? {
   none
 }
 
+// Each refusal that can be excused has become a warning, and nothing else has changed.
+spec fn are_excused(
+  before: [Finding],
+  after: [Finding],
+  counts: Tally,
+  caps: Limits,
+  sire: Size,
+  dam: Size,
+) -> Bool {
+  after.size == before.size and every at, finding in before {
+    if finding.verdict == :refuse and can_excuse(counts, caps, sire, dam, finding.dog) {
+      after[at] == Finding { ..finding, verdict: :warn, is_excused: true }
+    } else {
+      after[at] == finding
+    }
+  }
+}
+
 fn excuse(
   take of_shares: List<Finding>,
   counts: Tally,
@@ -203,6 +227,8 @@ fn excuse(
   sire: Size,
   dam: Size,
 ) -> List<Finding> {
+  claim are_excused(old of_shares, result, counts, caps, sire, dam)
+
   if not has_refusal(of_shares) { return of_shares }
 
   is_excusable = outcross.excusable(counts, caps, sire, dam)
@@ -239,6 +265,7 @@ pub fn litter_findings(counts: Tally, caps: Limits, sire: Size) -> List<Finding>
   claim has_refusal(result)
     == (counts.recent_litters[sire] >= caps.max_recent_litters
       or counts.lifetime_litters[sire] >= caps.max_lifetime_litters)
+  claim every finding in result { not finding.is_excused and finding.concern is not :share(_) }
 
   (recent, lifetime) = (counts.recent_litters[sire] + 1, counts.lifetime_litters[sire] + 1)
   [
@@ -269,6 +296,12 @@ fn share_findings(counts: Tally, caps: Limits, added: [Nat]) -> (List<Finding>, 
   claim names_the_overused(result.0, counts, caps, added)
   claim shows_highest_shares(result.0, counts, caps, added)
   claim are_worst(result.1, counts, caps)
+  claim every finding in result.0 {
+    finding.dog < added.size
+      and finding.concern is :share(_)
+      and not finding.is_excused
+      and is_bound(counts, finding.dog)
+  }
 
   is_at_risk = at_risk(counts, caps)
   are_many = is_at_risk.count(it => it) > min(max_separate_passes, counts.expected.size)
@@ -281,6 +314,7 @@ fn share_findings(counts: Tally, caps: Limits, added: [Nat]) -> (List<Finding>, 
       dog <= finding.dog < added.size
         and finding.concern is :share(_)
         and finding.verdict != :allow
+        and not finding.is_excused
         and is_verdict(finding.verdict, counts, caps, finding.dog, added[finding.dog].value())
     }
 
@@ -319,7 +353,9 @@ fn share_findings(counts: Tally, caps: Limits, added: [Nat]) -> (List<Finding>, 
 // out historic dogs.
 fn at_risk(counts: Tally, caps: Limits) -> List<Bool> {
   claim result.size == counts.credits.size
-  claim every dog in 0..result.size { result[dog] or is_safe(counts, caps, dog) }
+  claim every dog in 0..result.size {
+    if is_bound(counts, dog) { result[dog] or is_safe(counts, caps, dog) } else { not result[dog] }
+  }
 
   least_total = in_parts(counts, total_with(counts, caps, caps.expected_litter_size))
   warning_credit = caps.warning_share().of_rounded_down(least_total)
@@ -452,6 +488,39 @@ pub proof fn no_approval_crosses_the_limit(
   )
 }
 
+// So where one does, he's historic, or it's marked as an outcross and really is one.
+pub proof fn only_an_outcross_crosses_the_limit(
+  judged: Assessment,
+  counts: Tally,
+  caps: Limits,
+  sire: Size,
+  dam: Size,
+  dog: Size,
+  born: List<Size>,
+) {
+  require judged.is_of(counts, caps, sire, dam), judged.verdict != :refuse
+  require dog < judged.added.size, can_happen(counts, born)
+  require not is_over(
+    counts,
+    caps,
+    credit_in(counts, dog, born),
+    max(counts.registered_births + born.sum(), caps.min_births),
+  )
+  require is_over(
+    counts,
+    caps,
+    credit_in(counts, dog, born) + judged.added[dog].value(),
+    total_in(counts, caps, born),
+  )
+  claim counts.is_historic[dog]
+    or (judged.is_outcross() and can_excuse(counts, caps, sire, dam, dog) and dog != dam)
+
+  pedigree.ancestors_come_first(counts.tree, dog, dam)
+  if is_bound(counts, dog) and not overuses(counts, caps, dog, judged.added[dog].value()) {
+    no_approval_crosses_the_limit(counts, caps, dog, judged.added[dog].value(), born)
+  }
+}
+
 // Another harm: a breeder gets a stud approved by opening some other mating first.
 pub proof fn opening_a_mating_makes_no_room(
   before: Tally,
@@ -470,6 +539,11 @@ pub proof fn opening_a_mating_makes_no_room(
   require before.is_of(recent, all, before.expected, retired)
   require after.is_of(recent, all, after.expected, retired)
   claim if overuses(before, caps, dog, added) { overuses(after, caps, dog, added) }
+  claim every pair: (Size, Size) {
+    if can_excuse(after, caps, pair.0, pair.1, dog) {
+      can_excuse(before, caps, pair.0, pair.1, dog)
+    }
+  }
 
   prove every born: List<Size> {
     if can_happen(before, born)

@@ -6,6 +6,8 @@ import ./tally { Tally }
 
 // The dam may outcross and descends from the dog, and the sire owes him no more than the limit.
 pub spec fn can_excuse(counts: Tally, caps: Limits, sire: Size, dam: Size, dog: Int) -> Bool {
+  opaque
+
   counts.whelped_litters.get(dam) is some(litters)
     and litters < caps.outcross_litters
     and pedigree.is_ancestor(counts.tree, dog, dam)

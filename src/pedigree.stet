@@ -137,7 +137,10 @@ pub fn Pedigree.owed_by(self, male: Size) -> List<Nat> {
   claim result.size == @parents.size
   claim every dog in 0..result.size { result[dog].value() == owed(self, male, dog) }
 
-  @credits([Litter { parents: Parents { sire: male }, size: 2 }])
+  two_puppies = [Litter { parents: Parents { sire: male }, size: 2 }]
+  credits = @credits(two_puppies)
+  proof credits_are_parts(self, two_puppies, credits)
+  credits
 }
 
 // It's a parent of the dog, or of one of the dog's other ancestors.

@@ -16,6 +16,23 @@ pub proof fn credits_add_up(
   }
 }
 
+proof fn credits_are_parts(tree: Pedigree, litters: [Litter], credits: [Nat]) {
+  require are_exact(tree, litters, credits)
+  claim every dog in 0..credits.size { credits[dog].value() == credit_for(tree, litters, dog) }
+
+  zeros = credits.map(_ => Nat.zero())
+  prove every dog in 0..zeros.size { offspring_credit(tree.parents, zeros, dog, 0) == 0 } by {
+    zeros_pass_nothing_up(tree.parents, zeros, dog, 0)
+  }
+
+  credits_add_up(tree, [], litters, zeros, credits)
+}
+
+proof fn zeros_pass_nothing_up(parents: [Parents], zeros: [Nat], dog: Int, first: Int) {
+  require every credit in zeros { credit.value() == 0 }
+  claim offspring_credit(parents, zeros, dog, first) == 0
+}
+
 proof fn credit_adds_up(
   tree: Pedigree,
   first: [Litter],
@@ -71,6 +88,17 @@ proof fn offspring_come_later(tree: Pedigree, credits: [Nat], dog: Int, first: I
     == offspring_credit(tree.parents, credits, dog, first)
 
   if first > 0 { offspring_come_later(tree, credits, dog, first - 1) }
+}
+
+pub proof fn ancestors_come_first(tree: Pedigree, ancestor: Int, dog: Int) {
+  decreases tree.parents.size - ancestor
+  claim if is_ancestor(tree, ancestor, dog) { ancestor < dog }
+
+  prove every child in ancestor + 1..tree.parents.size {
+    if is_ancestor(tree, child, dog) { child < dog }
+  } by {
+    ancestors_come_first(tree, child, dog)
+  }
 }
 
 // Each dog before position `count` has the part that it inherits from the ancestor.
