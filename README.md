@@ -36,6 +36,29 @@ api POST /matings/$mating/litter '{"born":"'$(date -u +%F)'","puppies":[{"name":
 api GET /shares/$champ
 ```
 
+## Setting up a closed breed
+
+In a closed breed, every dog owes a large part to a few founders, so the default limits may refuse every mating. Many dams also descend from an overused dog, which can leave them with no eligible mate. Two settings deal with that, and both start off.
+
+```sh
+# 1. Clear can_breed on each dog that's dead or retired, or he'll never be historic.
+api PATCH /dogs/$champ '{"can_breed":false}'
+
+# 2. Set aside dogs born at least 15 years ago, and let each dam outcross for her first litter.
+api PATCH /limits '{"historic_after_days":5475,"outcross_litters":1}'
+
+# 3. See whom the share limit still binds, and choose max_share_percent for those dogs.
+api GET '/shares?historic=false'
+```
+
+In the owner's three drawn breeds, each of 42 years and about 5,000 dogs, those values gave a mate to every dam who had never bred.
+
+A dog of either sex is **historic** if he was born at least `historic_after_days` ago, unless he has `can_breed`, is a parent of a recent birth or is in an open mating. That's worked out afresh for each request. He keeps his share, but the limit doesn't bind him: he's in no reason, and his `is_over_share_limit` is false. His relatives are each judged for themselves.
+
+A dam may **outcross** while she has had fewer than `outcross_litters` litters in her life, of any kind. Her registered puppies that share a birthday are one litter. A dog whose share would refuse her mating is then **excused** if he's one of her ancestors, and the sire owes him no more than `max_share_percent`. A male owes all to himself, half to a parent and so on, over every line. An excused dog's reason becomes a warning. The dam herself is never excused, nor is a limit on litters, and any dog who isn't excused still refuses the mating.
+
+**Outcrosses can raise an overused dog's share,** or take a dog over the limit, since they count like any other mating. His daughter's puppies still owe him a quarter, and each of his daughters may outcross. So keep `outcross_litters` low, and watch his share.
+
 ## Routes
 
 | Route | Who | What |
@@ -49,16 +72,16 @@ api GET /shares/$champ
 | `PATCH /dogs/:id/litter` | registrar | Corrects `sire`, `dam` or `born` for the dog and its littermates |
 | `DELETE /dogs/:id` | registrar | Removes a dog that has no puppies or matings |
 | `GET /limits`, `PATCH /limits` | members, registrar | Shows or sets the limits below |
-| `GET /shares?limit=`, `GET /shares/:id` | members | Shows the most used dogs, or one dog's share and litters |
+| `GET /shares?limit=&historic=`, `GET /shares/:id` | members | Shows the most used dogs, or one dog's share, litters and `is_historic`. `historic=true` or `false` lists only the historic dogs, or only the others |
 | `GET /trial-mating?sire=&dam=` | members | Returns a decision, and reserves nothing |
 | `POST /matings` | dam's owner, registrar | Takes `sire` and `dam`. Returns a decision: 201 with the `mating`, or 409 `over_limit` |
-| `GET /matings`, `GET /matings/:id` | dam's owner, registrar | Shows matings, which are `open`, `reported` or `expired` |
+| `GET /matings`, `GET /matings/:id` | dam's owner, registrar | Shows matings, which are `open`, `reported` or `expired`. A mating's `outcross` is true, for good, if its approval excused any dog |
 | `POST /matings/:id/litter` | dam's owner, registrar | Takes `born` and `puppies`, each with a `name` and `sex`, and registers them. `{"puppies":[]}` closes a mating that came to nothing |
 | `GET /healthz` | anyone | Says that the service is up |
 
 A list has `items` and `next`, which is the following page's `?from=`. An error has a code in `error`, and a `message`. A decision has:
 - `verdict`: `allow`, `warn` or `refuse`. A warning still approves the mating.
-- `reasons`: each names a dog and the limit that it would be near or over, gravest first. Its `share_after` is the one that was judged, from that dog's worst outcome, where `share_now` has every open mating at its expected size. There are at most 50, and `reasons_left_out` counts the rest.
+- `reasons`: each names a dog and the limit that it would be near or over, gravest first. Its `share_after` is the one that was judged, from that dog's worst outcome, where `share_now` has every open mating at its expected size. Its `outcross` is true only for an excused dog. There are at most 50, and `reasons_left_out` counts the rest.
 - `suggestions`: up to five males that wouldn't be refused for this dam, lowest `representation` first. That's a male's own share in percent, plus half of each parent's, a quarter of each grandparent's and so on. Unless the mating is refused, only males below the requested sire are listed.
 - `suggestions_cut_short`: true if the search stopped early, because many males were blocked by different ancestors. Those listed are still the best, but others may be eligible too.
 
@@ -72,8 +95,10 @@ A list has `items` and `next`, which is the following page's `?from=`. An error 
 | `expected_litter_size` | 6 | How many births an open mating counts as |
 | `approval_days` | 120 | How long a breeder has to report the litter |
 | `min_gestation_days` | 56 | The fewest days, from 0 to 365, between the day of approval and a birth that a breeder reports. An earlier one gets 409 `too_soon`, and the registrar can report it |
+| `historic_after_days` | null (off) | The age in days, from 1 to 36,500, at which a dog who's no longer in use is historic |
+| `outcross_litters` | 0 (off) | A dam may outcross until she has had this many litters, up to 20 |
 
-Reports are otherwise trusted, and count at once. The service can't tell whether one is true, so a breeder who waits can still invent a litter, and she can hide one by reporting no puppies.
+Reports are otherwise trusted, and count at once. The service can't tell whether one is true, so a breeder who waits can still invent a litter, and she can hide one by reporting no puppies, which also leaves her dam free to outcross again.
 
 NOTES.md has the finer rules.
 
@@ -82,33 +107,36 @@ NOTES.md has the finer rules.
 The proofs take the store library's word for what it does, the sign-in's word for who is calling, and the machine's word for the time. They cover calls that finish, so it's only tested that a valid request doesn't crash. The numbers below are those of the rules in NOTES.md.
 
 **Proved of every route,** including one that's added later:
-- A mating is only saved if the data as it stands doesn't refuse that pair, and only one is saved at a time (1). It has the registrar's expected size and expiry.
-- A mating is never removed, and its pair, dates and expected size never change. It's reported at most once (3).
+- A mating is only saved if the data as it stands doesn't refuse that pair, and only one is saved at a time (1). It has the registrar's expected size and expiry, and is marked as an outcross exactly if its verdict excused a dog (10).
+- A mating is never removed, and its pair, dates, expected size and `outcross` never change (10). It's reported at most once (3).
 - No dog is its own ancestor, or has a parent that's missing, of the wrong sex or no older than it is (5). A mating's sire and dam are in the studbook, and are a male and a female until it's reported. Each change keeps these true, which says nothing of data that was saved before a rule was added.
 - Only the registrar corrects or removes a dog, changes the limits or reports an expired mating. Only the registrar or the dam's owner records a mating or its report (6).
 - The only dogs that a breeder adds are the puppies of a mating that she's reporting, and as many as she reports (6). They have its sire and dam, are born at least `min_gestation_days` after the day of its approval (8), belong to her and can't breed.
 
 **Proved of the counts and the verdict:**
 - The counts are those of the stored data at that moment. Each dog is one birth, under the parents that it has now, and each mating that's neither reported nor expired is one litter of its expected size. So they follow every correction, report and expiry (3, 4).
-- Each dog's credit is exactly half of its own recent and expected puppies, plus half of each of its offspring's credit (2). A sire's litters are counted correctly.
-- A male and a female that can breed get a verdict, unless she has an open mating. It's a refusal exactly when he has used up a limit on litters, or some outcome leaves an ancestor over the share limit and the litter itself owes him more than the limit's part of what it adds to the registered total (9). A refusal saves nothing, and any other verdict saves the pair and the size that were judged, unless a quota or the store turns the change down (1).
-- In every outcome, a dog who is within the share limit without an approved litter is within it with that litter (1). A dog can still go over by a larger litter than expected, a late report, puppies that are registered by hand, a correction, a new limit, or other births being removed or ceasing to be recent.
-- A litter that would overuse a dog still would with one more open mating in the counts (1).
-- The dogs that a refusal blames for their shares are exactly those that the litter would overuse. A dog who has no part in it never causes a refusal.
-- Each share that a verdict finds is one that the dog has in some outcome, and no outcome gives him more (9). Shares keep a mating from a plain `allow` exactly when some outcome takes one of its ancestors to the warning level.
+- Each dog's credit is exactly half of its own recent and expected puppies, plus half of each of its offspring's credit (2), whether or not any dog is historic or excused (11). A sire's litters are counted correctly, and so are a dam's.
+- A dog is historic exactly when he's old enough, can't breed, and is a parent of no recent birth and in no open mating.
+- A male and a female that can breed get a verdict, unless she has an open mating. It's a refusal exactly when he has used up a limit on litters, or the litter would overuse a dog who isn't excused. It overuses an ancestor who isn't historic if some outcome leaves him over the share limit, and the litter itself owes him more than the limit's part of what it adds to the registered total (9). A refusal saves nothing, and any other verdict saves the pair and the size that were judged, unless a quota or the store turns the change down (1).
+- A dog is excused exactly when the litter would overuse him, he's an ancestor of a dam who may outcross, and the sire owes him no more than the limit (10). He then gets a warning.
+- In every outcome, a dog who is within the share limit without an approved litter is within it with that litter, unless he's historic or excused at its approval (1). A dog can still go over by a later outcross, a larger litter than expected, a late report, puppies that are registered by hand, a correction, a new limit, or other births being removed or ceasing to be recent.
+- A litter that would overuse a dog still would with one more open mating in the counts, and that mating wouldn't get him excused (1).
+- The dogs that a refusal blames for their shares are exactly those that the litter would overuse and that aren't excused. A dog who has no part in it never causes a refusal, and a historic dog's share never causes a refusal or a warning.
+- Each share that a verdict finds is one that the dog has in some outcome, and no outcome gives him more (9). Shares keep a mating from a plain `allow` exactly when some outcome takes an ancestor who isn't historic to the warning level.
 - Asking for a male that a decision suggests instead, on the data that gave its verdict and at the same moment, gets the verdict that's shown for him, which isn't a refusal (7).
 - Looking up a mating by its id finds it exactly for the registrar and the dam's owner.
 
 **Checked on every call:** the quotas, that halving a credit leaves no remainder, and that a dog who's passed over as far from the limit isn't owed more than the whole litter.
 
 **Only tested:**
-- That a route passes on the pair, the correction or the report that it was sent, and that its reply shows the right shares and names.
+- That a route passes on the pair, the correction or the report that it was sent, and that its reply shows the right shares, names and marks.
+- Which dogs `GET /shares` lists, and that neither setting for a closed breed changes a share or a `representation` that's shown (11).
 - When a sire's litters bring a warning, which dogs a warning names, and that the best males are suggested, or any at all.
 - That a valid correction or report is accepted, including the registrar's report of an early litter, which error a bad one gets, and that a birthday can't be moved past an unreported mating.
 - That a birth which could be reported in its dam's open mating can't also be entered another way. Puppies that are entered with no dam, or again under another birthday, aren't recognized, and do count twice.
 - Which matings a member's list shows, and that one which came to nothing leaves no trace for other members. An open one isn't secret, since it's in the shares.
 - Requests that race, and crashes and disk faults during a report.
 - That a search for suggestions is quick, whichever ancestors block the males.
-- A full studbook of 100,000 dogs in 50 generations, with 100 open matings. A request takes under a second at the default limits, and 2 to 3 s at a share limit of 0.05%, while other writers wait. Under so tight a limit, the time grows with the open matings. At about 900 it passes the 25 s that a request may use, and gets an error in place of a verdict.
+- A full studbook of 100,000 dogs in 50 generations, with 100 open matings. A request takes under a second at the default limits, and 2 to 3 s at a share limit of 0.05%, while other writers wait. It takes about as long with both settings for a closed breed on. Under so tight a limit, the time grows with the open matings. At about 900 it passes the 25 s that a request may use, and gets an error in place of a verdict.
 
 Verdicts, suggestions and shares are also compared with a slow model that follows each line of descent separately and tries every outcome, through random requests, reports, expiries, changes of limits, corrections and removals.
