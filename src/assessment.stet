@@ -308,7 +308,6 @@ fn share_findings(counts: Tally, caps: Limits, added: [Nat]) -> (List<Finding>, 
   var ascent = Ascent(counts.tree, counts.expected, is_at_risk.map(it => it and are_many))
   var findings = List<Finding>(), worst = List<WorstCases?>.filled(added.size, none)
   for dog, credit in reverse added {
-    invariant every other in 0..dog { worst[other] is none }
     invariant shows_highest_shares(findings, counts, caps, added)
     invariant every finding in findings {
       dog <= finding.dog < added.size

@@ -153,15 +153,9 @@ fn find_historic(retired: [Size], litters: [Litter], dog_count: Size) -> List<Bo
   claim result.size == dog_count and are_historic(retired, litters, result)
 
   var is_historic = List.filled(dog_count, false)
-  for done, dog in retired {
-    invariant every other in 0..dog_count { is_historic[other] == retired[..done].has(other) }
+  for dog in retired { is_historic[dog] = true }
 
-    is_historic[dog] = true
-  }
-
-  for done, litter in litters {
-    invariant are_historic(retired, litters[..done], is_historic)
-
+  for litter in litters {
     if litter.parents.sire is some(sire) { is_historic[sire] = false }
     if litter.parents.dam is some(dam) { is_historic[dam] = false }
   }

@@ -88,8 +88,6 @@ proof fn is_no_worse(
   // A mating that could give more puppies weighs no more than any that has given some.
   prove every at in 0..born.size {
     if other[at] > born[at] { weight(counts, dog, rate, at) <= price }
-  } by {
-    prove has_enough(counts, caps, dog, rate, born, at)
   }
 
   gain_is_limited(counts, dog, rate, born, other, price, born.size)
@@ -128,8 +126,6 @@ proof fn gain_is_limited(
     prove open_credit(counts, dog, born, count)
       == open_credit(counts, dog, born, count - 1)
         + born[count - 1] * part_of(counts, dog, count - 1)
-    prove other[..count].sum() - born[..count].sum()
-      == other[..count - 1].sum() - born[..count - 1].sum() + more
     prove more * weight(counts, dog, rate, count - 1) <= more * price
   }
 }

@@ -21,16 +21,8 @@ proof fn credits_are_parts(tree: Pedigree, litters: [Litter], credits: [Nat]) {
   claim every dog in 0..credits.size { credits[dog].value() == credit_for(tree, litters, dog) }
 
   zeros = credits.map(_ => Nat.zero())
-  prove every dog in 0..zeros.size { offspring_credit(tree.parents, zeros, dog, 0) == 0 } by {
-    zeros_pass_nothing_up(tree.parents, zeros, dog, 0)
-  }
 
   credits_add_up(tree, [], litters, zeros, credits)
-}
-
-proof fn zeros_pass_nothing_up(parents: [Parents], zeros: [Nat], dog: Int, first: Int) {
-  require every credit in zeros { credit.value() == 0 }
-  claim offspring_credit(parents, zeros, dog, first) == 0
 }
 
 proof fn credit_adds_up(
