@@ -60,12 +60,12 @@ test "a dam's puppies that share a birthday are one litter, whoever sired them a
 
 data Kennel { registrar: TestClient, rex: Text, bea: Text, otto: Text }
 
-// Rex sired 30 recent puppies, and Bea is his daughter. A dam may outcross for one litter.
-fn overused_kennel(foundlings: Size = 70) -> Kennel {
+// Rex sired some of the recent puppies, and Bea is his daughter. A dam may outcross for one litter.
+fn overused_kennel(foundlings: Size = 70, his_puppies: Size = 30) -> Kennel {
   registrar = log_in("registrar")
   set_limits(registrar, `{"outcross_litters":1}`)
   rex = add_dog(registrar, "Rex", :male, "2010-01-01")
-  _ = add_puppies(registrar, 30, rex)
+  _ = add_puppies(registrar, his_puppies, rex)
   _ = add_puppies(registrar, foundlings)
   bea = add_dog(registrar, "Bea", :female, "2020-01-01", rex)
   Kennel { registrar, rex, bea, otto: add_dog(registrar, "Otto", :male, "2020-01-01") }
@@ -230,8 +230,8 @@ test "a mating is an outcross even if the excused dog's reason is left out" {
 
 test "when two matings race for a dog's last room, he only goes over by a marked outcross" {
   with_server(() => {
-    Kennel { registrar, rex, bea, otto } = overused_kennel(foundlings: 0)
-    set_limits(registrar, `{"max_share_percent":17}`)
+    Kennel { registrar, rex, bea, otto } = overused_kennel(foundlings: 0, his_puppies: 3)
+    set_limits(registrar, `{"max_share_percent":3}`)
     (heir, fly) = (add_heir(registrar, rex, 1), add_dog(registrar, "Fly", :female, "2020-01-01"))
     (his, hers) = simulate(only: [], () => {
       tasks.all(() => ask(registrar, heir, fly), () => ask(registrar, otto, bea))
