@@ -1,10 +1,13 @@
 # Notes
 
 ## Open questions about the spec
-None.
+The ticket on extensions reopens an expired mating without looking at what has happened since. That would break rules 1, 3 and 10, so those rules were kept, by two refusals that the ticket doesn't list.
+- Is 409 `over_limit` right where the limits no longer have room for the mating, as when its place has gone to another? It binds the registrar too, who can still report the litter.
+- Should a mating that would now pass only as an outcross be reopened, and marked as one? For now it gets `over_limit`, since a mark never changes.
+- Is 409 `litter_exists` right where the litter was registered after the mating expired? Reopening it would count that litter twice.
 
 ## What must always hold
-1. No mating is approved that takes a stud over a limit on litters, or whose litter of the expected size pushes a dog's share of recent births over the limit, unless he was historic or excused when it was approved. That holds even when breeders ask at the same moment, or other open matings later come to nothing. Opening a mating never makes room for another.
+1. No mating is approved that takes a stud over a limit on litters, or whose litter of the expected size pushes a dog's share of recent births over the limit, unless he was historic or excused when it was approved. That holds even when breeders ask at the same moment, or other open matings later come to nothing. Opening a mating never makes room for another. Reopening an expired mating counts as approving it, here and in rule 10.
 2. An ancestor is credited with exactly a half for each puppy, a quarter for each grandpuppy and so on, added up over every line. Nothing is rounded before a decision.
 3. An approved mating counts until it's reported or expires, and no litter is counted twice.
 4. Once a parent is corrected, every share follows the corrected pedigree.
@@ -15,6 +18,8 @@ None.
 9. A mating is refused for a dog's share only if some outcome of the open matings would leave him over the limit, and the share that's shown is one that he can really reach.
 10. A dog is excused only for a dam who descends from him and may outcross, and a sire who owes him no more than the share limit. Every such approval is marked as an outcross, for good.
 11. Neither `historic_after_days` nor `outcross_litters` changes any dog's credit, share or `representation`.
+12. A mating is extended at most once, by at most 60 days, and only by the registrar or its dam's owner.
+13. An extension never changes a mating's pair, `approved_at` or expected size, nor any other mating.
 
 ## Other rules
 - Every dog needs a date of birth, later than its parents' and no later than today in UTC. Where it isn't known, the registrar estimates it.
@@ -34,12 +39,14 @@ None.
 - A dam has one open mating at a time.
 - Expiry goes by the machine's clock. If that's set back, an expired mating is open again, even if another has taken its place.
 - Litters and corrections are facts, so they're recorded even if they put a dog over a limit. Neither they nor new limits withdraw an approval, or change its expiry or expected size. A dog can also go over as other births stop being recent, by a later outcross, or by ceasing to be historic, and his approvals stand then too.
-- Both dogs need `can_breed` when a mating is requested. The sire's owner isn't asked.
+- Both dogs need `can_breed` when a mating is requested or extended. The sire's owner isn't asked.
 - A report needs no confirmation. The registrar can mend the studbook after a false one, but approvals given meanwhile stand.
 - A reported puppy belongs to its dam's owner, and can't breed until the registrar says so.
 - A litter can't be born before the day of its approval, or on a day when the dam already has puppies.
-- Only the registrar can report an expired mating.
-- Gestation is counted in UTC dates, against `min_gestation_days` as it is at the time of the report. If that's more than the approval lasts, only the registrar can report puppies.
+- Only the registrar can report an expired mating, unless an extension reopens it first.
+- A mating that's still open has kept its place, so it's extended whatever the limits now say. An expired one is judged by the present data and limits, at its own expected size. A warning doesn't stop it, and isn't shown.
+- An expired mating's litter is taken to be registered if its dam has a puppy born after the day of its approval, except by another male with whom she has since had a mating approved and its puppies reported.
+- Gestation is counted in UTC dates, against `min_gestation_days` as it is at the time of the report. If that's more than the approval lasts, with any extension, only the registrar can report puppies.
 - A birthday that's too soon gets `too_soon` even if it's also after today, or a day when the dam already has puppies. One before the day of approval gets `born_too_early`.
 - While a dam has an open mating, a new litter of hers that was born on or after the day of its approval can only be entered by reporting it. That goes for corrections too.
 - A mating keeps the sire and dam that were approved, even if its puppies' parents are corrected. It belongs to whoever owns the dam now.
