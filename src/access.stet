@@ -1,4 +1,4 @@
-// Who may request, see and report a dam's matings.
+// Who may request, see, extend and report a dam's matings.
 import error
 import ./matings { Mating }
 import ./state { State, registrar_role }

@@ -1,4 +1,4 @@
-// Requesting a mating, and reporting its litter.
+// Requesting a mating, extending its approval, and reporting its litter.
 import error
 import json { Json }
 import time
@@ -8,7 +8,7 @@ import ./assessment { Assessment }
 import ./census { Census }
 import ./dogs { Dog, Name, Sex, Studbook }
 import ./limits { max_litter_size }
-import ./matings { Mating }
+import ./matings { ExtensionDays, Mating }
 import ./state { State, registrar_role }
 
 // A pair of dogs, as positions in a census, and what the limits say about mating them.
@@ -27,9 +27,7 @@ pub fn propose(state: State, sire_id: Str, dam_id: Str, now: Moment) -> Proposal
 
   check_can_breed(state, sire_id, :male)
   check_can_breed(state, dam_id, :female)
-  if matings.open_for(state.matings, dam_id, now) is not none {
-    fail error.conflict("the dam already has an open mating", code: "open_mating")
-  }
+  if matings.open_for(state.matings, dam_id, now) is not none { fail open_mating() }
 
   breed = Census(state, now)
   sire = breed.position(sire_id) else panic("a census has every dog")
@@ -102,6 +100,33 @@ pub fn request(edit state: State, id: Str, sire: Str, dam: Str, now: Moment) -> 
   proposal
 }
 
+// Moves the mating's expiry later, and returns the mating.
+pub fn extend(
+  edit state: State,
+  member: Member,
+  id: Str,
+  days: ExtensionDays,
+  now: Moment,
+) -> Mating {
+  mating = member.find_mating(state, id)
+  if mating.status(now) is :reported { fail already_reported() }
+  if mating.extended_days > 0 {
+    fail error.conflict("this mating has been extended before", code: "already_extended")
+  }
+
+  extended = mating.extended_by(days)
+  if mating.status(now) is :expired {
+    fail error.conflict("this mating has expired", code: "expired")
+  }
+
+  check_can_breed(state, mating.sire, :male)
+  check_can_breed(state, mating.dam, :female)
+  if matings.has_other_open(state.matings, mating.dam, id, now) { fail open_mating() }
+
+  state.matings.put(id, extended)
+  extended
+}
+
 pub data Puppy { name: Name, sex: Sex }
 pub type Puppies = List<Puppy> where it.size <= max_litter_size
 
@@ -129,7 +154,7 @@ pub fn report(edit state: State, edit tx: Tx, id: Str, litter: Report) -> List<T
   mating = member.find_mating(state, id)
   match mating.status(tx.now) {
     :open => {}
-    :reported => fail error.conflict("this mating has been reported", code: "already_reported")
+    :reported => fail already_reported()
     // Its place may have gone to another mating. But puppies that were born still have to count.
     :expired => if not member.is_registrar() {
       fail error.conflict("only the registrar can report an expired mating", code: "expired")
@@ -210,4 +235,12 @@ spec fn is_puppy(dog: Dog, mating: Mating, state: State, role: Int) -> Bool {
     and state.dogs.row(mating.dam) is some(dam)
     and dog.owner == dam.owner
     and not dog.can_breed
+}
+
+fn open_mating() -> error.Error {
+  error.conflict("the dam already has an open mating", code: "open_mating")
+}
+
+fn already_reported() -> error.Error {
+  error.conflict("this mating has been reported", code: "already_reported")
 }

@@ -4,7 +4,9 @@ import server/access_test { Customer }
 import server/request_search
 import server/scenarios { anonymous }
 import server/two_worlds
-import ./society { add_dog, ask, log_in, member_id, report, set_limits, sign_up, with_server }
+import ./society {
+  add_dog, ask, extend, log_in, member_id, report, set_limits, sign_up, with_server,
+}
 
 with scenarios
 
@@ -23,7 +25,9 @@ fn set_up_breeder(name: Str) -> Customer {
   _ = registrar.delete("/dogs/{typo.text_at("id")}")
 
   _ = breeder.get("/trial-mating?sire={sire}&dam={dam}")
-  _ = report(breeder, ask(breeder, sire, dam).text_at("mating.id"), "2027-03-01", 2)
+  mating = ask(breeder, sire, dam).text_at("mating.id")
+  _ = extend(breeder, mating, 30)
+  _ = report(breeder, mating, "2027-03-01", 2)
   _ = ask(breeder, sire, dam)
   Customer {
     people: [breeder],
@@ -57,7 +61,9 @@ test "other members can't tell that a dam had a mating that came to nothing" {
       report(ann, ask(ann, rex, fly).text_at("mating.id"), "2027-03-01", 0)
     })
 
-    expect ask(bo, rex, gem).status() == 201
+    approval = ask(bo, rex, gem)
+    expect approval.status() == 201
+    expect extend(bo, approval.text_at("mating.id"), 30).status() == 200
     expect ask(bo, rex, fly).status() == 403
     worlds.also_get(["/matings?limit=1", "/trial-mating?sire={rex}&dam={fly}"])
   })

@@ -9,7 +9,7 @@ import ./breeding
 import ./decision { Decision }
 import ./dogs
 import ./limits { max_litter_size }
-import ./matings { Mating, Status }
+import ./matings { ExtensionDays, Mating, Status }
 import ./paging { Page }
 import ./state { database }
 
@@ -21,6 +21,7 @@ pub fn add_routes(edit router: http.Router<Text>) {
   router.write("POST /matings", request_mating)
   router.read("GET /matings", list)
   router.read("GET /matings/:id", show)
+  router.write("POST /matings/:id/extend", extend)
   router.with(http.Options { max_body: max_report_bytes }, group => {
     group.write("POST /matings/:id/litter", report_litter)
   })
@@ -79,6 +80,16 @@ fn list(caller: SignedIn<Text>, request: Request, wanted: paging.Wanted) -> Page
 fn show(caller: SignedIn<Text>, id: Str) -> MatingReply {
   member = Member { id: caller.id, role: caller.role }
   MatingReply(id, member.find_mating(database.state(), id), Clock.now())
+}
+
+data Extension is Json { days: ExtensionDays }
+
+fn extend(caller: SignedIn<Text>, request: Request, id: Str, extension: Extension) -> Response {
+  database.write(request, caller, (state, tx) => {
+    member = Member { id: tx.user_id, role: tx.role }
+    mating = breeding.extend(edit state, member, id, extension.days, tx.now)
+    http.json_of(200, MatingReply(id, mating, tx.now))
+  })
 }
 
 data Reported is Json { puppies: List<Text> }

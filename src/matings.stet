@@ -6,6 +6,9 @@ import server/store
 import ./dogs { Dog, Studbook }
 import ./limits { LitterSize }
 
+pub const max_extension_days = 60
+pub type ExtensionDays = Int where 1 <= it <= max_extension_days
+
 pub data Mating {
   sire: Text,
   dam: Text,
@@ -14,6 +17,7 @@ pub data Mating {
   expected_puppies: LitterSize,
   reported_puppies: Size? = none,
   outcross: Bool = false,  // whether its approval excused any dog
+  extended_days: Size = 0,
 }
 
 pub Mating is Json { writes_null = true }
@@ -28,6 +32,10 @@ pub fn Mating.status(self, now: Moment) -> Status {
   } else {
     :expired
   }
+}
+
+pub fn Mating.extended_by(self, days: ExtensionDays) -> Mating {
+  Mating { ..self, expires_at: @expires_at + 24h * days, extended_days: days }
 }
 
 pub data MatingIndexes { parent: store.Index<Text>, expires_at: store.Index<Moment> }
@@ -83,6 +91,13 @@ pub fn open_for(table: Matings, dam: Str, now: Moment) -> Mating? {
 
   hers = table.all_with_key(it => it.parent, dam).values()
   hers.first_where(mating => mating.status(now) is :open)
+}
+
+pub fn has_other_open(table: Matings, dam: Str, id: Str, now: Moment) -> Bool {
+  hers = table.all_with_key(it => it.parent, dam).keys()
+  hers.any(
+    other => other != id and table.get(other) is some(mating) and mating.status(now) is :open
+  )
 }
 
 pub spec fn is_engaged(table: Matings, dog: Text, now: Moment) -> Bool {

@@ -63,6 +63,10 @@ pub fn ask(breeder: TestClient, sire: Str, dam: Str) -> Reply {
   breeder.post("/matings", json.object().put("sire", sire).put("dam", dam).finish())
 }
 
+pub fn extend(breeder: TestClient, mating: Str, days: Int) -> Reply {
+  breeder.post("/matings/{mating}/extend", json.object().put("days", days).finish())
+}
+
 pub fn trial(member: TestClient, sire: Str, dam: Str) -> Reply {
   member.get("/trial-mating?sire={sire}&dam={dam}")
 }

@@ -5,7 +5,7 @@ import server/store
 import ./breeding
 import ./dogs { Dog, Studbook }
 import ./limits { Limits }
-import ./matings { Mating, Matings }
+import ./matings { Mating, Matings, max_extension_days }
 
 // Everyone else who joins has role 0.
 pub const registrar_role = 1
@@ -59,10 +59,11 @@ pub State is saved_state.Stored {
     terms_are_fixed = approvals.all_changes(before.matings, (_, was, changed) => {
       approved = was else return true
       changed is some(mating)
-        and Mating { ..mating, reported_puppies: approved.reported_puppies } == approved
+        and (Mating { ..mating, reported_puppies: approved.reported_puppies } == approved
+          or is_extension(approved, mating, tx.now))
     })
 
-    kept_terms = tx.keeps_rule("a mating keeps the terms that were approved", terms_are_fixed)
+    kept_terms = tx.keeps_rule("a mating keeps its terms, but for one extension", terms_are_fixed)
     proved require kept_terms
 
     on_set_terms = approvals.all_changes(before.matings, (_, was, changed) => {
@@ -76,8 +77,11 @@ pub State is saved_state.Stored {
     kept_set_terms = tx.keeps_rule("a new mating is on the registrar's terms", on_set_terms)
     proved require kept_set_terms
 
-    in_time =
-      approvals.all_old_rows(before.matings, mating => is_registrar or tx.now < mating.expires_at)
+    in_time = is_registrar or approvals.all_changes(before.matings, (_, was, changed) => {
+      approved = was else return true
+      tx.now < approved.expires_at or changed?.reported_puppies is none
+    })
+
     kept_in_time = tx.keeps_rule("only the registrar reports an expired mating", in_time)
     proved require kept_in_time
 
@@ -140,6 +144,15 @@ fn has_set_terms(mating: Mating, before: State, now: Moment) -> Bool {
     and mating.expires_at == now + 24h * before.limits.approval_days
     and mating.expected_puppies == before.limits.expected_litter_size
     and mating.reported_puppies is none
+    and mating.extended_days == 0
+}
+
+// Whether this is a mating's first extension, which leaves it open and changes only its expiry.
+fn is_extension(approved: Mating, mating: Mating, now: Moment) -> Bool {
+  1 <= mating.extended_days <= max_extension_days
+    and mating.expires_at == approved.expires_at + 24h * mating.extended_days
+    and mating.status(now) is :open
+    and Mating { ..mating, expires_at: approved.expires_at, extended_days: 0 } == approved
 }
 
 // Whether this is a puppy, not yet cleared for breeding, of a mating that the change has reported,

@@ -17,6 +17,7 @@ fn is_allowed(
   at: Duration = 0s,
   more_matings: Size = 0,
   caps: Limits = Limits {},
+  open: Mating = fair_mating(),
 ) -> Bool {
   var before = State { limits: caps }
   before.dogs.insert("rex", dog(:male, 1960))
@@ -24,7 +25,7 @@ fn is_allowed(
   before.dogs.insert("retired", Dog { ..dog(:male, 1960), can_breed: false })
   before.dogs.insert("fly", Dog { ..dog(:female, 1960), owner: "ann" })
   before.dogs.insert("gem", Dog { ..dog(:female, 1960), owner: "ann", can_breed: false })
-  before.matings.insert("open", fair_mating())
+  before.matings.insert("open", open)
   before.matings.insert("reported", Mating { ..fair_mating(), reported_puppies: 0 })
   for i in 0..more_matings { add_mating(edit before, "earlier {i}") }
 
@@ -88,6 +89,7 @@ fn unfair_matings() -> List<Mating> {
     Mating { ..fair, expires_at: fair.expires_at + 1ms },
     Mating { ..fair, expires_at: fair.expires_at - 1ms },
     Mating { ..fair, expected_puppies: 1 },
+    Mating { ..fair, extended_days: 1 },
   ]
 }
 
@@ -109,6 +111,47 @@ test "a new mating is on the registrar's terms" {
   for mating in unfair_matings() + [Mating { ..fair_mating(), reported_puppies: 0 }] {
     expect not is_allowed(member, state => state.matings.insert("new", mating))
   }
+}
+
+fn extended(mating: Mating, days: Size) -> Mating {
+  Mating { ..mating, expires_at: mating.expires_at + days * 24h, extended_days: days }
+}
+
+test "only the registrar or the dam's owner extends a mating, and by at most 60 days" {
+  (member, days) = (each("registrar", "ann", "bo"), each(1, 60, 61))
+  expect is_allowed(member, state => state.matings.put("open", extended(fair_mating(), days)))
+    == (member != "bo" and days <= 60)
+}
+
+test "an extension isn't repeated, made longer or undone" {
+  (member, once) = (each("registrar", "ann"), extended(fair_mating(), 10))
+  for mating in [
+    extended(once, 10),
+    extended(fair_mating(), 20),
+    Mating { ..once, extended_days: 0 },
+    fair_mating(),
+  ] {
+    expect not is_allowed(member, state => state.matings.put("open", mating), open: once)
+  }
+}
+
+test "an extension changes none of a mating's other terms, and leaves it open" {
+  (member, fair) = (each("registrar", "ann"), extended(fair_mating(), 10))
+  for mating in [
+    Mating { ..fair, sire: "otto" },
+    Mating { ..fair, dam: "gem" },
+    Mating { ..fair, approved_at: fair.approved_at + 1ms },
+    Mating { ..fair, expires_at: fair.expires_at + 1ms },
+    Mating { ..fair, expected_puppies: 1 },
+    Mating { ..fair, outcross: true },
+    Mating { ..fair, reported_puppies: 0 },
+  ] {
+    expect not is_allowed(member, state => state.matings.put("open", mating))
+  }
+
+  expect not is_allowed(member, state => state.matings.put("reported", fair))
+  expect is_allowed(member, state => state.matings.put("open", fair), 130 * 24h - 1ms)
+  expect not is_allowed(member, state => state.matings.put("open", fair), 130 * 24h)
 }
 
 fn fair_puppy() -> Dog {

@@ -1,0 +1,182 @@
+// Extending an approval.
+import tasks
+import server/scenarios { Reply, TestClient, anonymous, day, kill, move_clock, start, wait }
+import ./society {
+  add_dog, ask, extend, field, log_in, member_id, report, set_limits, share_of, sign_up,
+  with_server,
+}
+
+with scenarios
+
+data Kennel {
+  registrar: TestClient,
+  ann: TestClient,
+  rex: Text,
+  otto: Text,
+  fly: Text,
+  mating: Text,
+  approved_at: Moment,
+}
+
+// Ann owns Fly, and has been approved to mate her to Rex. That expires on day 120.
+fn approved_kennel() -> Kennel {
+  (registrar, ann) = (log_in("registrar"), sign_up("ann"))
+  rex = add_dog(registrar, "Rex", :male, "2020-01-01")
+  otto = add_dog(registrar, "Otto", :male, "2020-01-01")
+  fly = add_dog(registrar, "Fly", :female, "2020-01-01", owner: member_id(registrar, "ann"))
+  approval = ask(ann, rex, fly)
+  approved_at = moment_at(approval, "mating.approved_at")
+  Kennel { registrar, ann, rex, otto, fly, mating: approval.text_at("mating.id"), approved_at }
+}
+
+fn moment_at(reply: Reply, path: Str) -> Moment {
+  json.try_decode<Moment>(reply.json_at(path)) else panic("that isn't a time")
+}
+
+fn Kennel.moment(self, days: Int) -> Moment { @approved_at + days * day }
+fn Kennel.date(self, days: Int) -> Text { "{time.date(@moment(days))}" }
+fn Kennel.shown(self) -> Reply { @registrar.get("/matings/{@mating}") }
+
+// A session doesn't last as long as an approval, so both members sign in again.
+fn Kennel.go_to_day(edit self, days: Int) {
+  wait(@moment(days) - Clock.now())
+  @registrar = log_in("registrar")
+  @ann = log_in("ann")
+}
+
+// Ann and the registrar both have to get this error, and the mating has to stay as it was.
+fn Kennel.expect_refusal(self, days: Int, code: Str) {
+  before = @shown().body
+  for member in [@ann, @registrar] {
+    refused = extend(member, @mating, days)
+    expect refused.status() == 409 and refused.text_at("error") == code
+    expect refused.text_at("message") != code and @shown().body == before
+  }
+}
+
+test "an extension moves only the expiry, outlasts a kill, and counts until then" {
+  with_server(() => {
+    var kennel = approved_kennel()
+    before = kennel.shown()
+    expect before.int_at("extended_days") == 0
+
+    kennel.go_to_day(100)
+    reply = extend(kennel.ann, kennel.mating, 30)
+    expect reply.status() == 200 and reply.text_at("status") == "open"
+    expect reply.body
+      == before.body
+        .replace(before.json_at("expires_at"), json.encode(kennel.moment(150)))
+        .replace(`"extended_days":0`, `"extended_days":30`)
+    expect kennel.shown().body == reply.body
+    expect kennel.ann.get("/matings").json_at("items.0") == reply.body
+
+    kill()
+    start([])
+    expect kennel.ann.get("/matings").json_at("items.0") == reply.body
+
+    kennel.go_to_day(149)
+    expect share_of(kennel.ann, kennel.rex) == "3/100"
+    kennel.go_to_day(150)
+    expect kennel.shown().text_at("status") == "expired" and share_of(kennel.ann, kennel.rex) == "0"
+  })
+}
+
+test "a breeder reports in the extra time, with gestation counted from the original approval" {
+  with_server(() => {
+    var kennel = approved_kennel()
+    kennel.go_to_day(100)
+    expect extend(kennel.ann, kennel.mating, 60).status() == 200
+
+    kennel.go_to_day(140)
+    expect report(kennel.ann, kennel.mating, kennel.date(135), 4).status() == 201
+    expect share_of(kennel.ann, kennel.rex) == "1/50"
+    kennel.expect_refusal(30, "already_reported")
+  })
+}
+
+test "a mating is extended only once, whoever asks" {
+  with_server(() => {
+    var kennel = approved_kennel()
+    kennel.go_to_day(1)
+    expect extend(kennel.registrar, kennel.mating, 1).status() == 200
+    kennel.expect_refusal(30, "already_extended")
+    expect moment_at(kennel.shown(), "expires_at") == kennel.moment(121)
+
+    kennel.go_to_day(130)
+    kennel.expect_refusal(1, "already_extended")
+  })
+}
+
+test "of two extensions that are sent at once, exactly one is made" {
+  with_server(() => {
+    kennel = approved_kennel()
+    statuses = simulate(only: [], () => {
+      tasks.map(
+        [kennel.ann, kennel.registrar],
+        member => extend(member, kennel.mating, 30).status(),
+      )
+    })
+
+    expect statuses.sorted() == [200, 409]
+    expect moment_at(kennel.shown(), "expires_at") == kennel.moment(150)
+  })
+}
+
+test "an extension is a whole number of days from 1 to 60" {
+  with_server(() => {
+    kennel = approved_kennel()
+    bodies = ["0", "61", "-1", "1.5", "null", `"30"`, "true"].map(days => `{"days":` + days + "}")
+    for body in bodies + ["\{}"] {
+      expect kennel.ann.post("/matings/{kennel.mating}/extend", body).status() == 400
+    }
+
+    expect kennel.shown().int_at("extended_days") == 0
+  })
+}
+
+test "the only breeder who extends a mating is its dam's present owner" {
+  with_server(() => {
+    Kennel { registrar, ann, fly, mating, .. } = approved_kennel()
+    bo = sign_up("bo")
+    expect extend(bo, mating, 30).status() == 404
+    expect extend(anonymous(), mating, 30).status() == 401
+    expect extend(ann, "unknown", 30).status() == 404
+
+    _ = registrar.patch("/dogs/{fly}", field("owner", member_id(registrar, "bo")))
+    expect extend(ann, mating, 30).status() == 404
+    expect extend(bo, mating, 30).status() == 200
+  })
+}
+
+test "both dogs need can_breed for an extension" {
+  is_sire = each(true, false)
+  with_server(() => {
+    kennel = approved_kennel()
+    path = "/dogs/{if is_sire { kennel.rex } else { kennel.fly }}"
+    _ = kennel.registrar.patch(path, `{"can_breed":false}`)
+    kennel.expect_refusal(30, "cannot_breed")
+
+    _ = kennel.registrar.patch(path, `{"can_breed":true}`)
+    expect extend(kennel.ann, kennel.mating, 30).status() == 200
+  })
+}
+
+test "an open mating has kept its place, so new limits don't stop its extension" {
+  with_server(() => {
+    Kennel { registrar, ann, mating, .. } = approved_kennel()
+    set_limits(registrar, `{"max_recent_litters":0,"max_share_percent":1,"expected_litter_size":9}`)
+    reply = extend(ann, mating, 30)
+    expect reply.status() == 200 and reply.int_at("expected_puppies") == 6
+  })
+}
+
+test "if a clock that's set back gives a dam two open matings, neither is extended" {
+  with_server(() => {
+    var kennel = approved_kennel()
+    kennel.go_to_day(120)
+    second = ask(kennel.ann, kennel.otto, kennel.fly).text_at("mating.id")
+    move_clock(-1h)
+    kennel.expect_refusal(30, "open_mating")
+    expect extend(kennel.ann, second, 30).text_at("error") == "open_mating"
+  })
+}
