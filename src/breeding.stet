@@ -7,12 +7,18 @@ import ./access { Member }
 import ./assessment { Assessment }
 import ./census { Census }
 import ./dogs { Dog, Name, Sex, Studbook }
-import ./limits { max_litter_size }
+import ./limits { Limits, max_litter_size }
 import ./matings { ExtensionDays, Mating }
 import ./state { State, registrar_role }
 
 // A pair of dogs, as positions in a census, and what the limits say about mating them.
 pub data Proposal { breed: Census, sire: Size, dam: Size, outcome: Assessment }
+
+fn Proposal.new(take breed: Census, caps: Limits, sire_id: Str, dam_id: Str) -> Proposal {
+  sire = breed.position(sire_id) else panic("a census has every dog")
+  dam = breed.position(dam_id) else panic("a census has every dog")
+  Proposal { outcome: assessment.assess(breed.tally, caps, sire, dam), breed, sire, dam }
+}
 
 pub fn propose(state: State, sire_id: Str, dam_id: Str, now: Moment) -> Proposal {
   claim succeeds == may_be_proposed(state, sire_id, dam_id, now)
@@ -29,10 +35,7 @@ pub fn propose(state: State, sire_id: Str, dam_id: Str, now: Moment) -> Proposal
   check_can_breed(state, dam_id, :female)
   if matings.open_for(state.matings, dam_id, now) is not none { fail open_mating() }
 
-  breed = Census(state, now)
-  sire = breed.position(sire_id) else panic("a census has every dog")
-  dam = breed.position(dam_id) else panic("a census has every dog")
-  Proposal { outcome: assessment.assess(breed.tally, breed.limits, sire, dam), breed, sire, dam }
+  Proposal(Census(state, now), state.limits, sire_id, dam_id)
 }
 
 // Any male and female that can breed get a verdict, unless she has an open mating.
@@ -115,16 +118,41 @@ pub fn extend(
   }
 
   extended = mating.extended_by(days)
-  if mating.status(now) is :expired {
-    fail error.conflict("this mating has expired", code: "expired")
+  if extended.status(now) is :expired {
+    fail error.conflict("the new expiry wouldn't be in the future", code: "expired")
   }
 
   check_can_breed(state, mating.sire, :male)
   check_can_breed(state, mating.dam, :female)
   if matings.has_other_open(state.matings, mating.dam, id, now) { fail open_mating() }
+  if mating.status(now) is :expired { check_can_reopen(state, mating, now) }
 
   state.matings.put(id, extended)
   extended
+}
+
+// An expired mating has stopped counting, so its place may have gone to another.
+fn check_can_reopen(state: State, mating: Mating, now: Moment) {
+  outcome = propose_again(state, mating, now).outcome
+  if outcome.verdict == :refuse {
+    fail error.conflict(
+      "this mating has expired, and reopening it would go over a limit",
+      code: "over_limit",
+    )
+  }
+
+  if outcome.is_outcross() and not mating.outcross {
+    fail error.conflict(
+      "this mating has expired, and would now pass only as an outcross, which needs a new request",
+      code: "over_limit",
+    )
+  }
+}
+
+// A mating keeps its expected size, so that's the size that it's judged at.
+fn propose_again(state: State, mating: Mating, now: Moment) -> Proposal {
+  caps = Limits { ..state.limits, expected_litter_size: mating.expected_puppies }
+  Proposal(Census(state, now), caps, mating.sire, mating.dam)
 }
 
 pub data Puppy { name: Name, sex: Sex }

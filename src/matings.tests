@@ -180,3 +180,92 @@ test "if a clock that's set back gives a dam two open matings, neither is extend
     expect extend(kennel.ann, second, 30).text_at("error") == "open_mating"
   })
 }
+
+test "an expired mating is open again if its new expiry is in the future" {
+  with_server(() => {
+    var kennel = approved_kennel()
+    kennel.go_to_day(130)
+    Kennel { ann, rex, mating, .. } = kennel
+    expect kennel.shown().text_at("status") == "expired" and share_of(ann, rex) == "0"
+    kennel.expect_refusal(10, "expired")
+    expect kennel.shown().int_at("extended_days") == 0
+
+    reply = extend(ann, mating, 11)
+    expect reply.status() == 200 and reply.text_at("status") == "open"
+    expect moment_at(reply, "expires_at") == kennel.moment(131) and share_of(ann, rex) == "3/100"
+    expect report(ann, mating, kennel.date(128), 2).status() == 201
+  })
+}
+
+test "a mating isn't reopened while its dam has another, and the first reason is the one given" {
+  with_server(() => {
+    var kennel = approved_kennel()
+    kennel.go_to_day(125)
+    Kennel { registrar, ann, rex, otto, fly, mating, .. } = kennel
+    expect ask(ann, otto, fly).status() == 201
+    kennel.expect_refusal(30, "open_mating")
+    expect kennel.shown().text_at("status") == "expired"
+
+    set_limits(registrar, `{"max_recent_litters":0}`)
+    kennel.expect_refusal(30, "open_mating")
+    _ = registrar.patch("/dogs/{rex}", `{"can_breed":false}`)
+    kennel.expect_refusal(30, "cannot_breed")
+    kennel.expect_refusal(5, "expired")
+    expect report(registrar, mating, kennel.date(100), 0).status() == 201
+    kennel.expect_refusal(5, "already_reported")
+  })
+}
+
+// Each of these leaves Rex room for exactly one litter of six.
+const tight_limits: List<Text> = [
+  `{"max_recent_litters":1}`,
+  `{"max_lifetime_litters":1}`,
+  `{"max_share_percent":3}`,
+]
+
+fn add_gem(registrar: TestClient) -> Text { add_dog(registrar, "Gem", :female, "2020-01-01") }
+
+test "a mating isn't reopened while another has its place" {
+  limit = each(tight_limits)
+  with_server(() => {
+    var kennel = approved_kennel()
+    set_limits(kennel.registrar, limit)
+    kennel.go_to_day(125)
+    Kennel { registrar, ann, rex, mating, .. } = kennel
+    other = ask(registrar, rex, add_gem(registrar)).text_at("mating.id")
+    kennel.expect_refusal(30, "over_limit")
+    expect share_of(ann, rex) == "3/100"
+
+    expect report(registrar, other, kennel.date(125), 0).status() == 201
+    expect extend(ann, mating, 30).status() == 200
+  })
+}
+
+test "of an extension and a request that race for a stud's last litter, exactly one gets it" {
+  with_server(() => {
+    var kennel = approved_kennel()
+    kennel.go_to_day(125)
+    Kennel { registrar, ann, rex, mating, .. } = kennel
+    set_limits(registrar, `{"max_recent_litters":1}`)
+    gem = add_gem(registrar)
+    statuses = simulate(only: [], () => {
+      tasks.all(() => extend(ann, mating, 30).status(), () => ask(registrar, rex, gem).status())
+    })
+
+    expect statuses is (200, 409) | (409, 201)
+  })
+}
+
+test "an expired mating is judged at the size that it was approved with" {
+  size = each(1, 50)
+  with_server(() => {
+    var kennel = approved_kennel()
+    kennel.go_to_day(125)
+    set_limits(kennel.registrar, json.object().put("expected_litter_size", size).finish())
+    set_limits(kennel.registrar, `{"max_share_percent":2.99}`)
+    kennel.expect_refusal(30, "over_limit")
+
+    set_limits(kennel.registrar, `{"max_share_percent":3}`)
+    expect extend(kennel.ann, kennel.mating, 30).int_at("expected_puppies") == 6
+  })
+}

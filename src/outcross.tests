@@ -1,6 +1,6 @@
 import tasks
 import time
-import server/scenarios { TestClient, kill, start }
+import server/scenarios { TestClient, day, kill, start, wait }
 import ./pedigree { Parents, Pedigree }
 import ./society {
   add_dog, add_puppies, ask, expect_refused_for, log_in, names_in, set_limits, trial, with_server,
@@ -238,5 +238,32 @@ test "when two matings race for a dog's last room, he only goes over by a marked
     })
 
     expect (his.status(), hers.json_at("mating.outcross") == "true") is (201, true) | (409, false)
+  })
+}
+
+test "an expired outcross is reopened only while its dam may outcross, and keeps its mark" {
+  patch = each(`{"outcross_litters":1}`, `{"max_share_percent":100}`)
+  with_server(() => {
+    Kennel { registrar, bea, otto, .. } = overused_kennel()
+    set_limits(registrar, `{"approval_days":1}`)
+    mating = ask(registrar, otto, bea).text_at("mating.id")
+    wait(day)
+    set_limits(registrar, `{"outcross_litters":0}`)
+    expect society.extend(registrar, mating, 30).text_at("error") == "over_limit"
+
+    set_limits(registrar, patch)
+    expect society.extend(registrar, mating, 30).json_at("outcross") == "true"
+  })
+}
+
+test "reopening a mating that isn't marked as an outcross excuses no dog" {
+  with_server(() => {
+    Kennel { registrar, bea, otto, .. } = overused_kennel()
+    set_limits(registrar, `{"approval_days":1,"max_share_percent":100}`)
+    mating = ask(registrar, otto, bea).text_at("mating.id")
+    wait(day)
+    set_limits(registrar, `{"max_share_percent":10}`)
+    expect society.extend(registrar, mating, 30).text_at("error") == "over_limit"
+    expect ask(registrar, otto, bea).json_at("mating.outcross") == "true"
   })
 }
