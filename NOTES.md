@@ -45,7 +45,7 @@ The ticket on extensions reopens an expired mating without looking at what has h
 - A litter can't be born before the day of its approval, or on a day when the dam already has puppies.
 - Only the registrar can report an expired mating, unless an extension reopens it first.
 - A mating that's still open has kept its place, so it's extended whatever the limits now say. An expired one is judged by the present data and limits, at its own expected size. A warning doesn't stop it, and isn't shown.
-- An expired mating's litter is taken to be registered if its dam has a puppy born after the day of its approval, except by another male with whom she has since had a mating approved and its puppies reported.
+- An expired mating's litter is taken to be registered if its dam has a puppy born on or after the day of its approval. That leaves out a litter that was reported in a later mating with another male, or in an earlier mating and born on that very day. Those litters are known by their sire.
 - Gestation is counted in UTC dates, against `min_gestation_days` as it is at the time of the report. If that's more than the approval lasts, with any extension, only the registrar can report puppies.
 - A birthday that's too soon gets `too_soon` even if it's also after today, or a day when the dam already has puppies. One before the day of approval gets `born_too_early`.
 - While a dam has an open mating, a new litter of hers that was born on or after the day of its approval can only be entered by reporting it. That goes for corrections too.

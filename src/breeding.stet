@@ -131,8 +131,16 @@ pub fn extend(
   extended
 }
 
-// An expired mating has stopped counting, so its place may have gone to another.
+// An expired mating has stopped counting, so its litter may have been entered another way, or its
+// place may have gone to another mating.
 fn check_can_reopen(state: State, mating: Mating, now: Moment) {
+  if mating.has_registered_litter(state.matings, state.dogs) {
+    fail error.conflict(
+      "the dam's litter is already registered, and reopening this mating would count it twice",
+      code: "litter_exists",
+    )
+  }
+
   outcome = propose_again(state, mating, now).outcome
   if outcome.verdict == :refuse {
     fail error.conflict(

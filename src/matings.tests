@@ -269,3 +269,48 @@ test "an expired mating is judged at the size that it was approved with" {
     expect extend(kennel.ann, kennel.mating, 30).int_at("expected_puppies") == 6
   })
 }
+
+test "a mating isn't reopened once its litter has been registered by hand" {
+  (born, sire) = (each(-1, 0, 123), each(0..3))
+  with_server(() => {
+    var kennel = approved_kennel()
+    kennel.go_to_day(125)
+    Kennel { registrar, ann, rex, otto, fly, mating, .. } = kennel
+    sires: List<Text?> = [rex, otto, none]
+    puppy = add_dog(registrar, "Pup", :male, kennel.date(born), sires[sire], fly)
+    if born >= 0 {
+      kennel.expect_refusal(30, "litter_exists")
+      expect registrar.delete("/dogs/{puppy}").status() == 204
+    }
+
+    expect extend(ann, mating, 30).status() == 200
+  })
+}
+
+test "a mating isn't reopened once its renewal has its litter, but another male's is no bar" {
+  is_renewal = each(true, false)
+  with_server(() => {
+    var kennel = approved_kennel()
+    kennel.go_to_day(125)
+    Kennel { registrar, ann, rex, otto, fly, mating, .. } = kennel
+    later = ask(ann, if is_renewal { rex } else { otto }, fly).text_at("mating.id")
+    expect report(registrar, later, kennel.date(125), 2).status() == 201
+    if is_renewal {
+      kennel.expect_refusal(30, "litter_exists")
+    } else {
+      expect extend(ann, mating, 30).status() == 200
+    }
+  })
+}
+
+test "a mating that was approved on the day of its dam's last litter can be reopened" {
+  with_server(() => {
+    var kennel = approved_kennel()
+    kennel.go_to_day(60)
+    expect report(kennel.ann, kennel.mating, kennel.date(60), 2).status() == 201
+    repeat = ask(kennel.ann, kennel.rex, kennel.fly).text_at("mating.id")
+
+    kennel.go_to_day(185)
+    expect extend(kennel.ann, repeat, 30).status() == 200
+  })
+}
