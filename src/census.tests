@@ -14,12 +14,16 @@ data ModelBirth { sire: Int?, dam: Int? }
 
 data ModelMating {
   id: Text,
+  number: Int,
   sire: Int,
   dam: Int,
   approved: Int,
   expires: Int,
   size: Int,
+  is_outcross: Bool,
   is_reported: Bool = false,
+  had_puppies: Bool = false,
+  is_extended: Bool = false,
 }
 
 data ModelLimits {
@@ -244,13 +248,59 @@ fn Model.request(edit self, registrar: TestClient, sire: Int, dam: Int) {
     expect reply.json_at("mating.outcross") == "{not excused.is_empty()}"
     @matings.push(ModelMating {
       id: reply.text_at("mating.id"),
+      number: @matings.size,
       sire,
       dam,
       approved: @today,
       expires: @today + @caps.approval_days,
       size: @caps.expected_litter_size,
+      is_outcross: not excused.is_empty(),
     })
   }
+}
+
+fn Model.has_litter_of(self, mating: ModelMating) -> Bool {
+  fruitful = @matings.filter(other => other.dam == mating.dam and other.had_puppies)
+  @dogs.filter(dog => dog.dam == mating.dam and dog.born >= mating.approved).any(puppy => {
+    his = fruitful.filter(other => puppy.sire == other.sire)
+    is_later = puppy.sire != mating.sire and his.any(other => other.number > mating.number)
+    is_earlier = puppy.born == mating.approved and his.any(other => other.number < mating.number)
+    not is_later and not is_earlier
+  })
+}
+
+// Returns the code that an extension is refused with, if it is.
+fn Model.bar_to_extending(self, mating: ModelMating, days: Int) -> Str? {
+  if mating.is_reported { return "already_reported" }
+  if mating.is_extended { return "already_extended" }
+  if mating.expires + days <= @today { return "expired" }
+  if not @dogs[mating.sire].can_breed or not @dogs[mating.dam].can_breed { return "cannot_breed" }
+  if @open_matings().any(other => other.id != mating.id and other.dam == mating.dam) {
+    return "open_mating"
+  }
+
+  if @today < mating.expires { return none }
+  if @has_litter_of(mating) { return "litter_exists" }
+
+  at_its_size = Model { ..self, caps: ModelLimits { ..@caps, expected_litter_size: mating.size } }
+  (refused, _, excused) = at_its_size.objections(mating.sire, mating.dam)
+  if refused.is_empty() and (mating.is_outcross or excused.is_empty()) {
+    none
+  } else {
+    "over_limit"
+  }
+}
+
+fn Model.extend(edit self, breeder: TestClient, at: Int, days: Int) {
+  reply = society.extend(breeder, @matings[at].id, days)
+  if @bar_to_extending(@matings[at], days) is some(code) {
+    expect reply.status() == 409 and reply.text_at("error") == code
+    return
+  }
+
+  expect reply.status() == 200 and reply.int_at("extended_days") == days
+  @matings[at].expires += days
+  @matings[at].is_extended = true
 }
 
 // The breeder reports the litter, and turns to the registrar if she's too late or it's too soon.
@@ -283,6 +333,7 @@ fn Model.whelp(
 
   expect reply.status() == 201
   @matings[at].is_reported = true
+  @matings[at].had_puppies = size > 0
   for i in 0..size {
     id = reply.text_at("puppies.{i}")
     @dogs.push(ModelDog { id, is_male: true, born, sire, dam, can_breed: false })
@@ -449,7 +500,7 @@ test "verdicts, suggestions and shares agree with the model" (seed: u64) with sc
       model.dogs.push(ModelDog { id, is_male, born, sire, dam, can_breed })
     }
 
-    for step in 1..=60 {
+    for step in 1..=70 {
       model.take_step(registrar, breeder, edit rng)
       if step % 10 == 0 { model.compare_shares(registrar) }
     }
@@ -457,7 +508,7 @@ test "verdicts, suggestions and shares agree with the model" (seed: u64) with sc
 }
 
 fn Model.take_step(edit self, registrar: TestClient, breeder: TestClient, edit rng: random.Rng) {
-  match rng.below(16) {
+  match rng.below(19) {
     0 | 1 => {
       wait(day + 1m)
       @today += 1
@@ -471,6 +522,9 @@ fn Model.take_step(edit self, registrar: TestClient, breeder: TestClient, edit r
     7 => @correct_dog(registrar, edit rng)
     8 => @caps = set_any_limits(registrar, edit rng)
     9 => @remove_newest(registrar)
+    10..=12 => if not @matings.is_empty() {
+      @extend(breeder, rng.below(@matings.size), 1 + rng.below(4))
+    }
     else => {
       sire = copy rng.choice(@of_sex(true, @today + 1)) else return
       dam = copy rng.choice(@of_sex(false, @today + 1)) else return

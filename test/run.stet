@@ -158,6 +158,7 @@ fn main() {
   try_closed_breed(api, oldest, youngest)
 
   mating = json.parse(call(api, "POST", "/matings", pair, 201)).at("mating").at("id").text()
+  _ = call(api, "POST", "/matings/{mating}/extend", `{"days":60}`, 200)
   puppy = json.object().put("name", "🐕".repeat(200)).put("sex", "male").finish()
   puppies = List.filled(largest_litter, puppy).join(",")
   litter = "\{\"born\":\"{time.date(Clock.now())}\",\"puppies\":[{puppies}]}"
