@@ -22,7 +22,7 @@ fn Proposal.new(take breed: Census, caps: Limits, sire_id: Str, dam_id: Str) -> 
 
 pub fn propose(state: State, sire_id: Str, dam_id: Str, now: Moment) -> Proposal {
   claim succeeds == may_be_proposed(state, sire_id, dam_id, now)
-  claim if succeeds { result.is_for(state, sire_id, dam_id, now) }
+  claim if succeeds { result.is_for(state, state.limits, sire_id, dam_id, now) }
   claim if succeeds {
     identical(result.breed, Census(state, now))
       and identical(
@@ -40,22 +40,32 @@ pub fn propose(state: State, sire_id: Str, dam_id: Str, now: Moment) -> Proposal
 
 // Any male and female that can breed get a verdict, unless she has an open mating.
 spec fn may_be_proposed(state: State, sire_id: Text, dam_id: Text, now: Moment) -> Bool {
+  can_both_breed(state, sire_id, dam_id) and not matings.is_engaged(state.matings, dam_id, now)
+}
+
+spec fn can_both_breed(state: State, sire_id: Text, dam_id: Text) -> Bool {
   state.dogs.row(sire_id) is some(sire)
     and sire.sex == :male
     and sire.can_breed
     and state.dogs.row(dam_id) is some(dam)
     and dam.sex == :female
     and dam.can_breed
-    and not matings.is_engaged(state.matings, dam_id, now)
 }
 
 // The verdict is on this pair, and on the counts of the stored data.
-spec fn Proposal.is_for(self, state: State, sire_id: Text, dam_id: Text, now: Moment) -> Bool {
+spec fn Proposal.is_for(
+  self,
+  state: State,
+  caps: Limits,
+  sire_id: Text,
+  dam_id: Text,
+  now: Moment,
+) -> Bool {
   @breed.is_of(state, now)
     and @breed.entries.get(@sire)?.id == sire_id
     and @breed.entries.get(@dam)?.id == dam_id
-    and @outcome.is_of(@breed.tally, state.limits, @sire, @dam)
-    and assessment.are_worst(@outcome.worst, @breed.tally, @breed.limits)
+    and @outcome.is_of(@breed.tally, caps, @sire, @dam)
+    and assessment.are_worst(@outcome.worst, @breed.tally, caps)
 }
 
 // This is for claims, which say by it that a mating passes the same test as a request does, and
@@ -76,7 +86,7 @@ fn check_can_breed(state: State, id: Str, sex: Sex) {
 // Saves the mating under `id`, unless it's refused.
 pub fn request(edit state: State, id: Str, sire: Str, dam: Str, now: Moment) -> Proposal {
   claim succeeds == may_be_proposed(old state, sire, dam, now)
-  claim if succeeds { result.is_for(old state, sire, dam, now) }
+  claim if succeeds { result.is_for(old state, old state.limits, sire, dam, now) }
   claim if fails or result.outcome.verdict == :refuse { identical(state, old state) }
 
   // What's saved is the pair and the size that were judged.
@@ -111,6 +121,15 @@ pub fn extend(
   days: ExtensionDays,
   now: Moment,
 ) -> Mating {
+  claim succeeds == may_be_extended(old state, member, id, days, now)
+  claim if fails { identical(state, old state) }
+  claim if succeeds {
+    (old state.matings).row(id) is some(approved)
+      and result
+        == Mating { ..approved, expires_at: approved.expires_at + 24h * days, extended_days: days }
+      and state.matings.row(id) == result
+  }
+
   mating = member.find_mating(state, id)
   if mating.status(now) is :reported { fail already_reported() }
   if mating.extended_days > 0 {
@@ -131,9 +150,30 @@ pub fn extend(
   extended
 }
 
+spec fn may_be_extended(state: State, member: Member, id: Text, days: Int, now: Moment) -> Bool {
+  state.matings.row(id) is some(mating)
+    and (member.role >= registrar_role or state.dogs.row(mating.dam)?.owner == some(member.id))
+    and mating.reported_puppies is none
+    and mating.extended_days == 0
+    and now < mating.expires_at + 24h * days
+    and can_both_breed(state, mating.sire, mating.dam)
+    and not matings.has_other_open(state.matings, mating.dam, id, now)
+    and (now < mating.expires_at or would_reopen(state, mating, now))
+}
+
+// This is for claims. An expired mating's litter isn't registered, the limits wouldn't refuse it,
+// and they'd excuse no dog unless it's marked as an outcross.
+pub fn would_reopen(state: State, mating: Mating, now: Moment) -> Bool {
+  if mating.has_registered_litter(state.matings, state.dogs) { return false }
+  outcome = propose_again(state, mating, now).outcome
+  outcome.verdict != :refuse and (mating.outcross or not outcome.is_outcross())
+}
+
 // An expired mating has stopped counting, so its litter may have been entered another way, or its
 // place may have gone to another mating.
 fn check_can_reopen(state: State, mating: Mating, now: Moment) {
+  claim succeeds == would_reopen(state, mating, now)
+
   if mating.has_registered_litter(state.matings, state.dogs) {
     fail error.conflict(
       "the dam's litter is already registered, and reopening this mating would count it twice",
@@ -159,6 +199,14 @@ fn check_can_reopen(state: State, mating: Mating, now: Moment) {
 
 // A mating keeps its expected size, so that's the size that it's judged at.
 fn propose_again(state: State, mating: Mating, now: Moment) -> Proposal {
+  claim result.is_for(
+    state,
+    Limits { ..state.limits, expected_litter_size: mating.expected_puppies },
+    mating.sire,
+    mating.dam,
+    now,
+  )
+
   caps = Limits { ..state.limits, expected_litter_size: mating.expected_puppies }
   Proposal(Census(state, now), caps, mating.sire, mating.dam)
 }

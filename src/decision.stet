@@ -43,6 +43,7 @@ pub fn Decision.new(proposal: Proposal) -> Decision {
     proposal.outcome.worst, proposal.breed.tally, proposal.breed.limits,
   )
   claim result.verdict == proposal.outcome.verdict
+  claim every other in result.suggestions { other.is_eligible(proposal.breed, proposal.dam) }
 
   Proposal { breed, sire, dam, outcome } = proposal
   to_beat = if outcome.verdict is :refuse { none } else { some(sire) }
@@ -71,6 +72,18 @@ fn OtherSire.new(breed: Census, found: Suggestion) -> OtherSire {
   }
 }
 
+spec fn OtherSire.is_eligible(self, breed: Census, dam: Size) -> Bool {
+  @verdict != :refuse and any male: Size {
+    breed.entries.get(male) is some(entry)
+      and entry.id == @id
+      and entry.dog.sex == :male
+      and entry.dog.can_breed
+      and if assessment.assess(breed.tally, breed.limits, male, dam) returns full {
+        @verdict == full.verdict
+      }
+  }
+}
+
 // A breeder who had asked for a suggested male instead would have been approved.
 pub fn suggestions_would_be_approved(
   state: State,
@@ -84,7 +97,9 @@ pub fn suggestions_would_be_approved(
   proposal = breeding.propose(state, sire, dam, now) catch _ { return true }
   decision = Decision(proposal)
   other = decision.suggestions.get(at) else return true
+  prove state.dogs.row(other.id) is some(male) and male.sex == :male and male.can_breed
   instead = breeding.propose(state, other.id, dam, now) catch _ { return false }
+  prove instead.dam == proposal.dam
   instead.outcome.verdict == other.verdict and other.verdict != :refuse
 }
 

@@ -66,6 +66,14 @@ pub spec fn counts_at(mating: Mating, now: Moment) -> Bool {
   mating.reported_puppies is none and now < mating.expires_at
 }
 
+pub spec fn one_open_per_dam(table: Matings, now: Moment) -> Bool {
+  every id: Text, other_id: Text {
+    if id != other_id and table.row(id) is some(mating) and table.row(other_id) is some(other) {
+      not (mating.dam == other.dam and counts_at(mating, now) and counts_at(other, now))
+    }
+  }
+}
+
 // `open` has each mating that counts, under its id, and no other.
 pub spec fn lists_open(open: Map<Text, Mating>, table: Matings, now: Moment) -> Bool {
   every id: Text {
@@ -94,6 +102,13 @@ pub fn open_for(table: Matings, dam: Str, now: Moment) -> Mating? {
 }
 
 pub fn has_other_open(table: Matings, dam: Str, id: Str, now: Moment) -> Bool {
+  claim result == any other: Text {
+    other != id
+      and table.row(other) is some(mating)
+      and counts_at(mating, now)
+      and (mating.dam == dam or mating.sire == dam)
+  }
+
   hers = table.all_with_key(it => it.parent, dam).keys()
   hers.any(
     other => other != id and table.get(other) is some(mating) and mating.status(now) is :open

@@ -133,6 +133,23 @@ pub State is saved_state.Stored {
             and after.limits == before.limits
         }
       }
+
+      // Nothing else changes with an extension either, and an expired mating is judged again.
+      proved require every id: Text {
+        if before.matings.row(id) is some(approved)
+            and approvals.row(id) is some(mating)
+            and mating.expires_at != approved.expires_at {
+          (tx.now < approved.expires_at or breeding.would_reopen(before, approved, tx.now))
+            and approvals.differs_only_at(before.matings, id)
+            and identical(book, before.dogs)
+            and after.limits == before.limits
+        }
+      }
+
+      // The harm: a dam is expected to have two litters at once.
+      proved require if matings.one_open_per_dam(before.matings, tx.now) {
+        matings.one_open_per_dam(approvals, tx.now)
+      }
     }
   }
 }
