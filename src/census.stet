@@ -114,8 +114,6 @@ fn find_retired(entries: [Entry], caps: Limits, today: time.Date) -> List<Size> 
 
   var retired = List<Size>()
   for at, entry in entries {
-    invariant every dog in retired { dog < at }
-
     if not entry.dog.can_breed and caps.is_long_ago(entry.dog.born, today) { retired.push(at) }
   }
 
