@@ -31,6 +31,9 @@ mating=$(api POST /matings '{"sire":"'$champ'","dam":"'$fly'"}' | pick id)
 # Refused: "Champ would have 4.5% of recent births, and the limit is 4%." Otto is suggested.
 api POST /matings '{"sire":"'$son'","dam":"'$gem'"}'
 
+# Fly comes into season late, so her approval gets 30 more days.
+api POST /matings/$mating/extend '{"days":30}'
+
 # Only one puppy is born, so Champ's share falls from 3/100 to 1/200.
 api POST /matings/$mating/litter '{"born":"'$(date -u +%F)'","puppies":[{"name":"Pip","sex":"male"}]}'
 api GET /shares/$champ
@@ -59,6 +62,22 @@ A dam may **outcross** while she has had fewer than `outcross_litters` litters i
 
 **Outcrosses can raise an overused dog's share,** or take a dog over the limit, since they count like any other mating. His daughter's puppies still owe him a quarter, and each of his daughters may outcross. So keep `outcross_litters` low, and watch his share.
 
+## Extending an approval
+
+A mating can be extended once, by 1 to 60 days from its old expiry. One that has expired is then open again. Gestation still counts from the day of the original approval. A mating that can't be extended is left as it was, and gets 409 with the first of these codes that applies:
+
+| Code | Why |
+|-|-|
+| `already_reported` | It has been reported, even with no puppies |
+| `already_extended` | It has been extended before, by anyone |
+| `expired` | Its new expiry wouldn't be in the future |
+| `cannot_breed` | Its sire or dam no longer has `can_breed` |
+| `open_mating` | Its dam has another open mating |
+| `litter_exists` | It has expired, and its litter has been registered by hand or in a renewal, so it would count twice |
+| `over_limit` | It has expired, and the limits would now refuse a litter of its expected size, or would allow it only as an outcross, which it wasn't approved as |
+
+An expired mating holds no place, so it's safest to extend one while it's open. The registrar can still report the litter of one that gets `over_limit`.
+
 ## Routes
 
 | Route | Who | What |
@@ -75,7 +94,8 @@ A dam may **outcross** while she has had fewer than `outcross_litters` litters i
 | `GET /shares?limit=&historic=`, `GET /shares/:id` | members | Shows the most used dogs, or one dog's share, litters and `is_historic`. `historic=true` or `false` lists only the historic dogs, or only the others |
 | `GET /trial-mating?sire=&dam=` | members | Returns a decision, and reserves nothing |
 | `POST /matings` | dam's owner, registrar | Takes `sire` and `dam`. Returns a decision: 201 with the `mating`, or 409 `over_limit` |
-| `GET /matings`, `GET /matings/:id` | dam's owner, registrar | Shows matings, which are `open`, `reported` or `expired`. A mating's `outcross` is true, for good, if its approval excused any dog |
+| `GET /matings`, `GET /matings/:id` | dam's owner, registrar | Shows matings, which are `open`, `reported` or `expired`. A mating's `outcross` is true, for good, if its approval excused any dog. Its `extended_days` is 0 until it's extended |
+| `POST /matings/:id/extend` | dam's owner, registrar | Takes `days`, from 1 to 60, moves `expires_at` that much later, and returns the mating |
 | `POST /matings/:id/litter` | dam's owner, registrar | Takes `born` and `puppies`, each with a `name` and `sex`, and registers them. `{"puppies":[]}` closes a mating that came to nothing |
 | `GET /healthz` | anyone | Says that the service is up |
 
@@ -108,9 +128,12 @@ The proofs take the store library's word for what it does, the sign-in's word fo
 
 **Proved of every route,** including one that's added later:
 - A mating is only saved if the data as it stands doesn't refuse that pair, and only one is saved at a time (1). It has the registrar's expected size and expiry, and is marked as an outcross exactly if its verdict excused a dog (10).
-- A mating is never removed, and its pair, dates, expected size and `outcross` never change (10). It's reported at most once (3).
+- A mating is never removed, and its pair, `approved_at`, expected size and `outcross` never change (10, 13). It's reported at most once (3).
+- Its expiry moves at most once, by the 1 to 60 days in `extended_days`, and that leaves it open (12). No other mating, dog or limit changes with it (13).
+- An expired mating is only reopened if the data as it stands doesn't refuse its pair at its expected size (1), and excuses no dog unless it's marked as an outcross (10).
+- If no dam has two open matings, no change gives one a second.
 - No dog is its own ancestor, or has a parent that's missing, of the wrong sex or no older than it is (5). A mating's sire and dam are in the studbook, and are a male and a female until it's reported. Each change keeps these true, which says nothing of data that was saved before a rule was added.
-- Only the registrar corrects or removes a dog, changes the limits or reports an expired mating. Only the registrar or the dam's owner records a mating or its report (6).
+- Only the registrar corrects or removes a dog, changes the limits or reports an expired mating. Only the registrar or the dam's owner records a mating, its extension or its report (6, 12).
 - The only dogs that a breeder adds are the puppies of a mating that she's reporting, and as many as she reports (6). They have its sire and dam, are born at least `min_gestation_days` after the day of its approval (8), belong to her and can't breed.
 
 **Proved of the counts and the verdict:**
@@ -119,24 +142,26 @@ The proofs take the store library's word for what it does, the sign-in's word fo
 - A dog is historic exactly when he's old enough, can't breed, and is a parent of no recent birth and in no open mating.
 - A male and a female that can breed get a verdict, unless she has an open mating. It's a refusal exactly when he has used up a limit on litters, or the litter would overuse a dog who isn't excused. It overuses an ancestor who isn't historic if some outcome leaves him over the share limit, and the litter itself owes him more than the limit's part of what it adds to the registered total (9). A refusal saves nothing, and any other verdict saves the pair and the size that were judged, unless a quota or the store turns the change down (1).
 - A dog is excused exactly when the litter would overuse him, he's an ancestor of a dam who may outcross, and the sire owes him no more than the limit (10). He then gets a warning.
-- In every outcome, a dog who is within the share limit without an approved litter is within it with that litter, unless he's historic or excused at its approval (1). A dog can still go over by a later outcross, a larger litter than expected, a late report, puppies that are registered by hand, a correction, a new limit, or other births being removed or ceasing to be recent.
+- In every outcome, a dog who is within the share limit without an approved litter is within it with that litter, unless he's historic or excused at its approval or reopening (1). A dog can still go over by a later outcross, a larger litter than expected, a late report, puppies that are registered by hand, a correction, a new limit, or other births being removed or ceasing to be recent.
 - A litter that would overuse a dog still would with one more open mating in the counts, and that mating wouldn't get him excused (1).
 - The dogs that a refusal blames for their shares are exactly those that the litter would overuse and that aren't excused. A dog who has no part in it never causes a refusal, and a historic dog's share never causes a refusal or a warning.
 - Each share that a verdict finds is one that the dog has in some outcome, and no outcome gives him more (9). Shares keep a mating from a plain `allow` exactly when some outcome takes an ancestor who isn't historic to the warning level.
 - Asking for a male that a decision suggests instead, on the data that gave its verdict and at the same moment, gets the verdict that's shown for him, which isn't a refusal (7).
+- An extension by the registrar or the dam's owner is refused exactly when one of the reasons above applies, and then changes nothing. Recognizing a litter that's already registered is only tested.
 - Looking up a mating by its id finds it exactly for the registrar and the dam's owner.
 
 **Checked on every call:** the quotas, that halving a credit leaves no remainder, and that a dog who's passed over as far from the limit isn't owed more than the whole litter.
 
 **Only tested:**
-- That a route passes on the pair, the correction or the report that it was sent, and that its reply shows the right shares, names and marks.
+- That a route passes on the pair, the days, the correction or the report that it was sent, and that its reply shows the right shares, names and marks.
 - Which dogs `GET /shares` lists, and that neither setting for a closed breed changes a share or a `representation` that's shown (11).
 - When a sire's litters bring a warning, which dogs a warning names, and that the best males are suggested, or any at all.
 - That a valid correction or report is accepted, including the registrar's report of an early litter, which error a bad one gets, and that a birthday can't be moved past an unreported mating.
 - That a birth which could be reported in its dam's open mating can't also be entered another way. Puppies that are entered with no dam, or again under another birthday, aren't recognized, and do count twice.
+- Which error a refused extension gets, and that a mating isn't reopened once its litter is registered (3).
 - Which matings a member's list shows, and that one which came to nothing leaves no trace for other members. An open one isn't secret, since it's in the shares.
 - Requests that race, and crashes and disk faults during a report.
 - That a search for suggestions is quick, whichever ancestors block the males.
-- A full studbook of 100,000 dogs in 50 generations, with 100 open matings. A request takes under a second at the default limits, and 2 to 7 s at a share limit of 0.05%, while other writers wait. It takes about as long with both settings for a closed breed on. Under so tight a limit, the time grows with the open matings. At about 900 it passes the 25 s that a request may use, and gets an error in place of a verdict.
+- A full studbook of 100,000 dogs in 50 generations, with 100 open matings. A request takes under a second at the default limits, and 2 to 7 s at a share limit of 0.05%, while other writers wait. It takes about as long with both settings for a closed breed on, and so does reopening an expired mating, which was timed by hand. Under so tight a limit, the time grows with the open matings. At about 900 it passes the 25 s that a request may use, and gets an error in place of a verdict.
 
-Verdicts, suggestions and shares are also compared with a slow model that follows each line of descent separately and tries every outcome, through random requests, reports, expiries, changes of limits, corrections and removals.
+Verdicts, suggestions and shares are also compared with a slow model that follows each line of descent separately and tries every outcome, through random requests, reports, expiries, extensions, changes of limits, corrections and removals.
