@@ -39,7 +39,7 @@ fn Kennel.shown(self) -> Reply { @registrar.get("/matings/{@mating}") }
 
 // A session doesn't last as long as an approval, so both members sign in again.
 fn Kennel.go_to_day(edit self, days: Int) {
-  wait(@moment(days) - Clock.now())
+  wait(@moment(days) - Clock.now(), jumps: 1)
   @registrar = log_in("registrar")
   @ann = log_in("ann")
 }
