@@ -147,7 +147,7 @@ The proofs take the store library's word for what it does, the sign-in's word fo
 - The dogs that a refusal blames for their shares are exactly those that the litter would overuse and that aren't excused. A dog who has no part in it never causes a refusal, and a historic dog's share never causes a refusal or a warning.
 - Each share that a verdict finds is one that the dog has in some outcome, and no outcome gives him more (9). Shares keep a mating from a plain `allow` exactly when some outcome takes an ancestor who isn't historic to the warning level.
 - Asking for a male that a decision suggests instead, on the data that gave its verdict and at the same moment, gets the verdict that's shown for him, which isn't a refusal (7).
-- An extension by the registrar or the dam's owner is refused exactly when one of the reasons above applies, and then changes nothing. Recognizing a litter that's already registered is only tested.
+- An extension by the registrar or the dam's owner is refused exactly when one of the seven reasons in the table applies, and then changes nothing. Otherwise it's saved, unless the store turns the change down. Recognizing a litter that's already registered is only tested.
 - Looking up a mating by its id finds it exactly for the registrar and the dam's owner.
 
 **Checked on every call:** the quotas, that halving a credit leaves no remainder, and that a dog who's passed over as far from the limit isn't owed more than the whole litter.
