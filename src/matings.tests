@@ -243,13 +243,16 @@ test "a mating isn't reopened while another has its place" {
 
 test "of an extension and a request that race for a stud's last litter, exactly one gets it" {
   with_server(() => {
-    var kennel = approved_kennel()
-    kennel.go_to_day(125)
-    Kennel { registrar, ann, rex, mating, .. } = kennel
-    set_limits(registrar, `{"max_recent_litters":1}`)
-    gem = add_gem(registrar)
+    registrar = log_in("registrar")
+    set_limits(registrar, `{"max_recent_litters":1,"approval_days":1}`)
+    (rex, gem) = (add_dog(registrar, "Rex", :male, "2020-01-01"), add_gem(registrar))
+    mating = ask(registrar, rex, add_gem(registrar)).text_at("mating.id")
+    move_clock(day)
     statuses = simulate(only: [], () => {
-      tasks.all(() => extend(ann, mating, 30).status(), () => ask(registrar, rex, gem).status())
+      tasks.all(
+        () => extend(registrar, mating, 30).status(),
+        () => ask(registrar, rex, gem).status(),
+      )
     })
 
     expect statuses is (200, 409) | (409, 201)
