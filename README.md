@@ -124,42 +124,44 @@ NOTES.md has the finer rules.
 
 ## What's proved and what's tested
 
-The proofs take the store library's word for what it does, the sign-in's word for who is calling, and the machine's word for the time. They cover calls that finish, so it's only tested that a valid request doesn't crash. The numbers below are those of the rules in NOTES.md.
+The proofs take the store library's word for what it does, the sign-in's word for who is calling, and the machine's word for the time. They cover calls that finish, so it's only tested that a valid request doesn't crash. A number below points to a rule in NOTES.md, but only the part of it that's stated here is proved.
 
 **Proved of every route,** including one that's added later:
-- A mating is only saved if the data as it stands doesn't refuse that pair, and only one is saved at a time (1). It has the registrar's expected size and expiry, and is marked as an outcross exactly if its verdict excused a dog (10).
+- A new mating is only saved if its verdict at that moment isn't a refusal, and only one is saved at a time (1). It has the registrar's expected size and expiry, and is marked as an outcross exactly if its verdict excused a dog (10).
 - A mating is never removed, and its pair, `approved_at`, expected size and `outcross` never change (10, 13). It's reported at most once (3).
 - Its expiry moves at most once, by the 1 to 60 days in `extended_days`, and that leaves it open (12). No other mating, dog or limit changes with it (13).
-- An expired mating is only reopened if the data as it stands doesn't refuse its pair at its expected size (1), and excuses no dog unless it's marked as an outcross (10).
+- An expired mating is judged again, at its own expected size, before it's reopened. That verdict can't be a refusal (1), and can only excuse a dog if the mating is already marked as an outcross (10).
 - If no dam has two open matings, no change gives one a second.
 - No dog is its own ancestor, or has a parent that's missing, of the wrong sex or no older than it is (5). A mating's sire and dam are in the studbook, and are a male and a female until it's reported. Each change keeps these true, which says nothing of data that was saved before a rule was added.
 - Only the registrar corrects or removes a dog, changes the limits or reports an expired mating. Only the registrar or the dam's owner records a mating, its extension or its report (6, 12).
 - The only dogs that a breeder adds are the puppies of a mating that she's reporting, and as many as she reports (6). They have its sire and dam, are born at least `min_gestation_days` after the day of its approval (8), belong to her and can't breed.
 
-**Proved of the counts and the verdict:**
+**Proved of the code that counts and decides,** but not of the routes that call it:
 - The counts are those of the stored data at that moment. Each dog is one birth, under the parents that it has now, and each mating that's neither reported nor expired is one litter of its expected size. So they follow every correction, report and expiry (3, 4).
 - Each dog's credit is exactly half of its own recent and expected puppies, plus half of each of its offspring's credit (2), whether or not any dog is historic or excused (11). A sire's litters are counted correctly, and so are a dam's.
 - A dog is historic exactly when he's old enough, can't breed, and is a parent of no recent birth and in no open mating.
-- A male and a female that can breed get a verdict, unless she has an open mating. It's a refusal exactly when he has used up a limit on litters, or the litter would overuse a dog who isn't excused. It overuses an ancestor who isn't historic if some outcome leaves him over the share limit, and the litter itself owes him more than the limit's part of what it adds to the registered total (9). A refusal saves nothing, and any other verdict saves the pair and the size that were judged, unless a quota or the store turns the change down (1).
+- A male and a female that can breed get a verdict, unless she has an open mating. It's a refusal exactly when he has used up a limit on litters, or the litter would overuse a dog who isn't excused.
+- A litter **overuses** an ancestor who isn't historic if some outcome leaves him over the share limit (9), and his part in the litter is itself over that limit. While the registered recent births are below `min_births`, that part is his credit for the whole litter, out of just the puppies that go beyond that number.
+- A refusal saves nothing. Any other verdict saves the pair and the size that were judged, unless a quota or the store turns the change down (1).
 - A dog is excused exactly when the litter would overuse him, he's an ancestor of a dam who may outcross, and the sire owes him no more than the limit (10). He then gets a warning.
-- In every outcome, a dog who is within the share limit without an approved litter is within it with that litter, unless he's historic or excused at its approval or reopening (1). A dog can still go over by a later outcross, a larger litter than expected, a late report, puppies that are registered by hand, a correction, a new limit, or other births being removed or ceasing to be recent.
-- A litter that would overuse a dog still would with one more open mating in the counts, and that mating wouldn't get him excused (1).
+- An approved litter of exactly the expected size takes no dog over the share limit, in any outcome, unless he's historic or excused at its approval or reopening (1). A larger litter can, and so can a smaller one while the births are below `min_births`. A dog can also go over by a later outcross, a late report, puppies that are registered by hand, a correction, a new limit, ceasing to be historic, or other births being removed or ceasing to be recent.
+- Opening another mating never stops a litter from overusing a dog, and never gets him excused (1).
 - The dogs that a refusal blames for their shares are exactly those that the litter would overuse and that aren't excused. A dog who has no part in it never causes a refusal, and a historic dog's share never causes a refusal or a warning.
-- Each share that a verdict finds is one that the dog has in some outcome, and no outcome gives him more (9). Shares keep a mating from a plain `allow` exactly when some outcome takes an ancestor who isn't historic to the warning level.
+- The share that a dog is judged by is the highest that any outcome gives him (9). Shares bring a warning or a refusal exactly when some outcome takes an ancestor who isn't historic to the warning level.
 - Asking for a male that a decision suggests instead, on the data that gave its verdict and at the same moment, gets the verdict that's shown for him, which isn't a refusal (7).
-- An extension by the registrar or the dam's owner is refused exactly when one of the seven reasons in the table applies, and then changes nothing. Otherwise it's saved, unless the store turns the change down. Recognizing a litter that's already registered is only tested.
+- An extension by the registrar or the dam's owner is refused exactly when one of the seven reasons in the table applies, and then changes nothing. Otherwise it's saved, unless the store turns the change down. Whether `litter_exists` applies is only tested.
 - Looking up a mating by its id finds it exactly for the registrar and the dam's owner.
 
 **Checked on every call:** the quotas, that halving a credit leaves no remainder, and that a dog who's passed over as far from the limit isn't owed more than the whole litter.
 
 **Only tested:**
-- That a route passes on the pair, the days, the correction or the report that it was sent, and that its reply shows the right shares, names and marks.
+- That a route passes on the pair, the days, the correction or the report that it was sent, and that its reply shows the right shares, names and marks. That includes dividing a credit by the births for `GET /shares` and `share_now`.
 - Which dogs `GET /shares` lists, and that neither setting for a closed breed changes a share or a `representation` that's shown (11).
 - When a sire's litters bring a warning, which dogs a warning names, and that the best males are suggested, or any at all.
 - That a valid correction or report is accepted, including the registrar's report of an early litter, which error a bad one gets, and that a birthday can't be moved past an unreported mating.
-- That a birth which could be reported in its dam's open mating can't also be entered another way. Puppies that are entered with no dam, or again under another birthday, aren't recognized, and do count twice.
-- Which error a refused extension gets, and that a mating isn't reopened once its litter is registered (3).
-- Which matings a member's list shows, and that one which came to nothing leaves no trace for other members. An open one isn't secret, since it's in the shares.
+- That no litter is counted twice (3): a birth that could be reported in its dam's open mating can't also be entered another way, and a mating isn't reopened once its litter is registered. A puppy doesn't record its mating, so this has gaps. A litter does count twice if it's entered with no dam, or again under another birthday, or if a second mating for it is left open. REVIEWS.md has examples.
+- Which error a refused extension gets.
+- That the routes show a breeder only her own dams' matings, and that one which came to nothing leaves no trace for other members. An open one isn't secret, since it's in the shares.
 - Requests that race, and crashes and disk faults during a report.
 - That a search for suggestions is quick, whichever ancestors block the males.
 - A full studbook of 100,000 dogs in 50 generations, with 100 open matings. A request takes under a second at the default limits, and 2 to 7 s at a share limit of 0.05%, while other writers wait. It takes about as long with both settings for a closed breed on, and so does reopening an expired mating, which was timed by hand. Under so tight a limit, the time grows with the open matings. At about 900 it passes the 25 s that a request may use, and gets an error in place of a verdict.
