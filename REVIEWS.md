@@ -31,3 +31,35 @@ Each of these was seen. They follow the rules as written, or are gaps that READM
 8. **A puppy that's entered with no dam counts beside its mating.** With Rex's puppy entered that way on day 125, the mating is reopened, and he has two litters. Giving the puppy its dam then gets 409 `open_mating`.
 9. **An extension can make a clock's slip last.** With `max_recent_litters` at 1, another mating takes Rex's place on day 120, and the clock goes back an hour. The first mating is extended without being judged, so he still has two litters once the clock is right.
 10. **A full studbook can be slow.** In test/run.stet's pedigree, with 900 open matings and a limit of 0.05%, a request took 27 s and got 422 `over_cpu`. It doesn't take a tight limit if few births are recent: with none, 100 open matings and 5%, one took 5 s. Other writers wait for a request.
+
+## 2027-01-08, a second review, at 55fb8cc
+
+One small bug was found, in correcting a litter. This review looked where the first didn't, so that one's findings stand. Everything was run on the built server, at the default limits unless a case says otherwise.
+
+### What was tried
+- 670 requests in six drawn closed breeds, of 4,900 to 72,000 dogs and up to 150 years, with up to 95 open matings and changing limits. A separate exact model agreed on every verdict and suggestion, and on which 50 reasons are shown and their order. No search was cut short, and no request took over 0.2 s.
+- Data that three earlier releases saved (e0a4695, 13f522c and e6624c8), after a clean stop and after a kill. It was all kept, with the right defaults. Going back to an earlier release is then refused, and harms nothing.
+- 800 races between different routes: two corrections that would make a cycle, a request against its sire's removal or change of sex, and a report against the dam's sale.
+- Data files that can't grow. A write gets 507, reads go on, and nothing that had been answered is lost.
+- 100,000 dogs with names of 200 characters, in 50 or 125 generations, with a limit of 1 GB. With 20 to 300 reads at once, some are held off, and the server stays up.
+- Searching in several scripts, paging through 12,000 matings, the quotas, misspelled fields, an idempotency key from another member or after logout, and README.md's examples.
+- Correcting unusual litters, and undoing a correction.
+
+### Bug: correcting a litter that has two sires leaves some of its puppies behind
+- **Input.** `outcross_litters` is 2. Champ sired 30 of the 100 recent births. Another four are the only litter of his daughter Fly, entered as Rex's and born on 2026-06-01. The registrar corrects one puppy's sire to Otto. Max, who's unrelated, gets `warn` with Fly. The registrar then sends `{"born":"2026-06-02"}` to `PATCH /dogs/:id/litter`, for one of Rex's three.
+- **Right answer.** All four get the new birthday, and Fly can still outcross. README.md says that the route corrects "the dog and its littermates", and NOTES.md that "a dam's litter that has two sires is one litter for her". A correction of `sire` could fairly leave Otto's puppy alone, but littermates share their birthday and dam.
+- **What it did.** 200, listing three puppies. Otto's keeps the old birthday, so Fly now has two litters, and Max with Fly gets 409 `over_limit`, with no suggestions. The same happens if the fourth puppy's sire is unknown. Correcting `dam` to Gem also moves only three, so Fly keeps a share of 1/200 and Gem gets 3/200, where 0 and 1/50 are right.
+
+A registrar who notices can mend it, by sending the same correction for the puppy that was left.
+
+### For the owner to decide
+Each of these was seen, and follows the rules as written. The numbers go on from the first review's.
+
+11. **A dam's own brother can be the first suggestion.** Fly is of an unused line, so her full brother was listed first and her father third, both as `allow`, ahead of Otto, who's unrelated. In the drawn breeds, 11 of 427 lists had a brother or half-brother. An overused dog's daughter was also approved with her mother's son, and that was marked as an outcross. Should close kin be left out, or pointed out?
+12. **One breeder can shut others out of a stud who isn't hers.** With no recent births, three requests took all of Rex's room. His own owner then got 409, and `GET /matings` showed her none of them. One false report of 50 puppies, with `min_gestation_days` at 0 to save the wait, took him to 25% and barred his son too. The registrar has to delete those one by one. Should a stud's owner see his matings, or agree to them?
+13. **A stud who's entered twice has his limits twice.** A second Rex, with the same name, birthday and owner, was accepted, suggested in place of the first, and approved. Once that mating is closed with no puppies, deleting the copy still gets 409 `has_matings`. Should a duplicate be pointed out, or be removable then?
+14. **Clearing a litter's only known parent can't be undone the same way.** Rex has six puppies with no known dam. `{"sire":null}` to the litter's route clears all six, but setting Rex again restores just one, so his share is 1/200 where it was 3/100.
+15. **A litter that's born across midnight counts as two,** if each puppy is entered with its true date. With `max_lifetime_litters` at 2, that one whelping got Rex's next request refused. Should a dam's puppies that are a day apart be one litter?
+16. **A request that's a day late can count a litter twice.** Fly whelped four puppies the day before her approval. Even the registrar's report gets `born_too_early`. Entering them by hand works, but leaves the mating open, so Rex has two litters and 1/20, where one and 1/50 are right.
+17. **Members' names can look the same.** Strangers joined as "registrаr", with a Cyrillic а, and as "ａｎｎ" beside "ann". `GET /members` gives the registrar only a name to know a breeder by, so a dam could be given to the wrong one.
+18. **A refusal can read "Rex would have 10% of recent births, and the limit is 10%",** though reaching a limit is allowed. One very distant descendant took him to 655361/6553600, which only `exact` shows. Should that figure be rounded up?
