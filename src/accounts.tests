@@ -37,3 +37,65 @@ test "a start under a new name replaces the registrar, and one under an account'
     }
   })
 }
+
+// Returns the name of each member who has any role.
+fn registrars(registrar: TestClient) -> List<Text> {
+  society.list_members(registrar).filter(member => member.role != 0).map(member => member.name)
+}
+
+type Person = registrar | keeper | ann | bo
+type Step = joins(Person) | starts_as(Person)
+
+test "the only registrar is the last account that a start made" (steps: [Step; 5]) {
+  with_server(() => {
+    var tokens = Map<Text, TestClient>(), newest: Text = "registrar"
+    tokens["registrar"] = society.log_in("registrar")
+    for step in steps {
+      match step {
+        :joins(person) => if not tokens.has(person.name) {
+          tokens[person.name] = sign_up(person.name)
+        }
+        :starts_as(person) if tokens.has(person.name) => {
+          restart_as(person.name.upper_ascii(), "new password")
+          expect society.log_in(person.name).get("/limits").status() == 200
+        }
+        :starts_as(person) => {
+          restart_as(person.name)
+          tokens[person.name] = society.log_in(person.name)
+          newest = person.name
+        }
+      }
+
+      expect registrars(tokens.get(newest) else panic("they logged in")) == [newest]
+      for name, member in tokens {
+        expect change_limits(member) == if name == newest { 200 } else { 403 }
+      }
+    }
+  })
+}
+
+test "whatever fails during a replacement, there's exactly one registrar" {
+  with_server(() => {
+    first = society.log_in("registrar")
+    simulate(() => restart_as("keeper"))
+    name = if change_limits(first) == 200 { "registrar" } else { "keeper" }
+    expect registrars(society.log_in(name)).join(" ") == name
+
+    restart_as("keeper")
+    expect registrars(society.log_in("keeper")) == ["keeper"] and change_limits(first) == 403
+  })
+}
+
+test "a replaced registrar can't see another's mating by repeating the request for it" {
+  with_server(() => {
+    registrar = society.log_in("registrar")
+    rex = add_dog(registrar, "Rex", :male, "2020-01-01")
+    fly = add_dog(registrar, "Fly", :female, "2020-01-01")
+    repeating = registrar.with_header("idempotency-key", "rex-with-fly")
+    expect ask(repeating, rex, fly).status() == 201
+
+    restart_as("keeper")
+    repeat = ask(repeating, rex, fly)
+    expect repeat.status() == 409 and repeat.text_at("error") == "already_done"
+  })
+}

@@ -20,9 +20,13 @@ fn enter(path: Str, name: Str) -> TestClient {
   as_user(name).with_login(anonymous().post(path, "name={name}&password={name}+password", :form))
 }
 
-pub fn member_id(registrar: TestClient, name: Str) -> Text {
-  listed = json.try_decode<List<members.Member>>(registrar.get("/members").json_at("items"))
+pub fn list_members(registrar: TestClient) -> List<members.Member> {
+  json.try_decode<List<members.Member>>(registrar.get("/members").json_at("items"))
     else panic("that isn't a list of members")
+}
+
+pub fn member_id(registrar: TestClient, name: Str) -> Text {
+  listed = list_members(registrar)
   listed.first_where(member => member.name == name)?.id else panic("they haven't joined")
 }
 
