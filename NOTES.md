@@ -20,6 +20,7 @@ The ticket on extensions reopens an expired mating without looking at what has h
 11. Neither `historic_after_days` nor `outcross_litters` changes any dog's credit, share or `representation`.
 12. A mating is extended at most once, by at most 60 days, and only by the registrar or its dam's owner.
 13. An extension never changes a mating's pair, `approved_at` or expected size, nor any other mating.
+14. A replaced registrar can do no more than any member.
 
 ## Other rules
 - Every dog needs a date of birth, later than its parents' and no later than today in UTC. Where it isn't known, the registrar estimates it.
@@ -52,4 +53,5 @@ The ticket on extensions reopens an expired mating without looking at what has h
 - A mating keeps the sire and dam that were approved, even if its puppies' parents are corrected. It belongs to whoever owns the dam now.
 - Until a mating is reported, even an expired one, its sire and dam can't be given another sex, or a birthday after the day of its approval. The registrar closes the mating first.
 - Anyone may join and read pedigrees, shares and limits. An account can't be deleted, or its password changed.
+- Saved data that has several registrars keeps them all, until a start under a new name.
 - The quotas are 100,000 dogs, 1,000 matings for one dam, 50 puppies in a report and 200 characters in a name. The registrar can request matings beyond a dam's quota, so trials and suggestions ignore it.

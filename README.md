@@ -39,6 +39,17 @@ api POST /matings/$mating/litter '{"born":"'$(date -u +%F)'","puppies":[{"name":
 api GET /shares/$champ
 ```
 
+## Replacing the registrar
+
+Starting with a `REGISTRAR_NAME` that no account has makes that new account the only registrar. Every earlier registrar becomes an ordinary member, also for tokens that were already given out. **Starting with an existing account's name changes nothing,** even with a new password, and names ignore case.
+
+So if the registrar's password leaks:
+1. Restart with a new password, and a name that isn't in `GET /members`.
+2. Log in under that name, and check in `GET /members` that only it has `role` 1. If someone has joined under the name, or the password is too short or too common, the service still starts, with the old registrar.
+3. Check the limits, pedigrees, owners and matings, since whatever was changed meanwhile stays.
+
+The leaked password still opens the old account, as a member's, so give any dams that it owns to another.
+
 ## Setting up a closed breed
 
 In a closed breed, every dog owes a large part to a few founders, so the default limits may refuse every mating. Many dams also descend from an overused dog, which can leave them with no eligible mate. Two settings deal with that, and both start off.
@@ -161,6 +172,7 @@ The proofs take the store library's word for what it does, the sign-in's word fo
 - That a valid correction or report is accepted, including the registrar's report of an early litter, which error a bad one gets, and that a birthday can't be moved past an unreported mating.
 - That no litter is counted twice (3): a birth that could be reported in its dam's open mating can't also be entered another way, and a mating isn't reopened once its litter is registered. A puppy doesn't record its mating, so this has gaps. A litter does count twice if it's entered with no dam, or again under another birthday, or if a second mating for it is left open. REVIEWS.md has examples.
 - Which error a refused extension gets.
+- That a start under a new name leaves one registrar and makes the others ordinary members (14), even through crashes and disk faults.
 - That the routes show a breeder only her own dams' matings, and that one which came to nothing leaves no trace for other members. An open one isn't secret, since it's in the shares.
 - Requests that race, and crashes and disk faults during a report.
 - That a search for suggestions is quick, whichever ancestors block the males.

@@ -3,7 +3,25 @@ import server/http { Anyone, NoLimit, Request, Response, SignedIn, Staff }
 import server/members
 import server/verbs { Verbs }
 import ./paging { Page }
-import ./state { database }
+import ./state { database, registrar_role }
+
+// If no account has the name in REGISTRAR_NAME, this adds one, as the only registrar. It's all one
+// change, so a crash can't leave two registrars, or none.
+pub fn appoint_registrar() {
+  members.add_admin_from_env_with(
+    "REGISTRAR_NAME",
+    "REGISTRAR_PASSWORD",
+    database,
+    registrar_role,
+    (draft, appointed) => {
+      for member in draft.tx.members.list().items {
+        if member.role >= registrar_role and member.id != appointed.id {
+          members.set_role(edit draft.tx, member.id, 0, members.allowed_by_app(), database)
+        }
+      }
+    },
+  )
+}
 
 pub fn add_routes(edit router: http.Router<Text>) {
   router.write("POST /logout", log_out)

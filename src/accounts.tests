@@ -96,6 +96,16 @@ test "a replaced registrar can't see another's mating by repeating the request f
 
     restart_as("keeper")
     repeat = ask(repeating, rex, fly)
-    expect repeat.status() == 409 and repeat.text_at("error") == "already_done"
+    expect repeat.status() == 409 and repeat.text_at("error") == "role_lowered"
+  })
+}
+
+test "a start whose password is too short replaces nobody, and can be tried again" {
+  with_server(() => {
+    start(["REGISTRAR_NAME=keeper", "REGISTRAR_PASSWORD=short"])
+    expect registrars(society.log_in("registrar")) == ["registrar"]
+
+    restart_as("keeper")
+    expect registrars(society.log_in("keeper")) == ["keeper"]
   })
 }

@@ -44,7 +44,7 @@ pub fn main() {
   // Check the settings first, since opening the data may upgrade it, and that can't be undone.
   http_config.validate(host)
   with saved_state.Store = database.open() {
-    members.add_admin_from_env("REGISTRAR_NAME", "REGISTRAR_PASSWORD", database, registrar_role)
+    accounts.appoint_registrar()
     cores.each(config.core_count(port), _ => {
       http.serve(
         host,
