@@ -1,7 +1,7 @@
 import tasks
 import server/scenarios { Reply }
 import ./pedigree { Parents, Pedigree }
-import ./society { add_dog, ask, log_in, set_limits, with_server }
+import ./society { add_dog, add_puppies, ask, log_in, set_limits, trial, with_server }
 import ./tally { Birth }
 
 with scenarios
@@ -52,6 +52,54 @@ test "at most five are suggested, and none if the dam's own line is overused" {
     expect names(ask(registrar, males[0], dams[1])).size == 5
     refused = ask(registrar, males[1], daughter)
     expect refused.status() == 409 and names(refused).is_empty()
+  })
+}
+
+test "a dam's close kin aren't suggested, by the present pedigree, but can still be approved" {
+  with_server(() => {
+    registrar = log_in("registrar")
+    rex = add_dog(registrar, "Rex", :male, "2010-01-01")
+    _ = add_puppies(registrar, 30, rex)
+    _ = add_puppies(registrar, 2, add_dog(registrar, "Otto", :male, "2010-01-01"))
+    grandfathers = List.filled_by(2, _ => add_dog(registrar, "Grandfather", :male, "2010-01-01"))
+    father = add_dog(registrar, "Father", :male, "2012-01-01", grandfathers[0])
+    mother = add_dog(registrar, "Mother", :female, "2012-01-01", grandfathers[1])
+    fly = add_dog(registrar, "Fly", :female, "2016-01-01", father, mother)
+    brother = add_dog(registrar, "Brother", :male, "2016-01-01", father, mother)
+    _ = add_dog(registrar, "Half-brother", :male, "2015-01-01", father)
+    _ = add_dog(registrar, "Half-brother", :male, "2015-01-01", dam: mother)
+    _ = add_dog(registrar, "Son", :male, "2018-01-01", dam: fly)
+    daughter = add_dog(registrar, "Daughter", :female, "2018-01-01", dam: fly)
+    _ = add_dog(registrar, "Grandson", :male, "2020-01-01", dam: daughter)
+
+    refused = ask(registrar, rex, fly)
+    expect refused.status() == 409 and names(refused) == ["Otto"]
+    expect names(trial(registrar, rex, fly)) == ["Otto"]
+    expect trial(registrar, brother, fly).text_at("verdict") == "allow"
+
+    expect registrar.patch("/dogs/{brother}", `{"sire":null,"dam":null}`).status() == 200
+    expect names(trial(registrar, rex, fly)) == ["Brother", "Otto"]
+    expect ask(registrar, father, fly).status() == 201
+  })
+}
+
+test "the next best males take the places of her close kin, and an unknown sire isn't shared" {
+  with_server(() => {
+    registrar = log_in("registrar")
+    rex = add_dog(registrar, "Rex", :male, "2010-01-01")
+    _ = add_puppies(registrar, 30, rex)
+    for count in 1..=5 {
+      _ = add_puppies(registrar, count, add_dog(registrar, "{count}", :male, "2010-01-01"))
+    }
+
+    mother = add_dog(registrar, "Mother", :female, "2012-01-01")
+    for _ in 0..6 {
+      _ = add_dog(registrar, "Brother", :male, "2016-01-01", dam: mother)
+    }
+
+    refused = ask(registrar, rex, add_dog(registrar, "Fly", :female, "2018-01-01", dam: mother))
+    expect refused.status() == 409 and names(refused) == ["1", "2", "3", "4", "5"]
+    expect refused.json_at("suggestions_cut_short") == "false"
   })
 }
 
