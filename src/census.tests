@@ -194,6 +194,19 @@ fn Model.representation(self, male: Int) -> Int {
     .sum(part => Int(part))
 }
 
+fn Model.parents(self, dog: Int) -> List<Int> {
+  [@dogs[dog].sire, @dogs[dog].dam].filter_map(parent => parent)
+}
+
+fn Model.is_close_kin(self, male: Int, dam: Int) -> Bool {
+  is_father = @dogs[dam].sire == male
+  is_grandfather = @parents(dam).any(parent => @dogs[parent].sire == male)
+  is_son = @dogs[male].dam == dam
+  is_grandson = @parents(male).any(parent => @dogs[parent].dam == dam)
+  is_brother = @parents(male).any(parent => @parents(dam).has(parent))
+  is_father or is_grandfather or is_son or is_grandson or is_brother
+}
+
 fn Model.of_sex(self, is_male: Bool, born_before: Int) -> List<Int> {
   List
     .filled_by(@dogs.size, at => Int(at))
@@ -231,6 +244,7 @@ fn Model.request(edit self, registrar: TestClient, sire: Int, dam: Int) {
 
   eligible = @of_sex(true, @today + 1).filter(male => {
     @dogs[male].can_breed
+      and not @is_close_kin(male, dam)
       and @objections(male, dam).0.is_empty()
       and (verdict == "refuse" or @representation(male) < @representation(sire))
   })

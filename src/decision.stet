@@ -3,6 +3,7 @@ import json { Json }
 import ./assessment { Finding, Verdict }
 import ./breeding { Proposal }
 import ./census { Census }
+import ./dogs
 import ./fraction { FourPlaces }
 import ./share_routes { Share }
 import ./state { State }
@@ -101,6 +102,13 @@ pub fn suggestions_would_be_approved(
   instead = breeding.propose(state, other.id, dam, now) catch _ { return false }
   prove instead.dam == proposal.dam
   instead.outcome.verdict == other.verdict and other.verdict != :refuse
+}
+
+// The harm: a breeder is invited to inbreed.
+pub proof fn no_close_kin_is_suggested(state: State, sire: Text, dam: Text, now: Moment) {
+  claim if breeding.propose(state, sire, dam, now) returns proposal {
+    every other in Decision(proposal).suggestions { not dogs.are_close_kin(state.dogs, other.id, dam) }
+  }
 }
 
 // Refusals come before warnings, and within each the sire's litters and then the largest shares.

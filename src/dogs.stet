@@ -61,6 +61,15 @@ spec fn is_parent(book: Studbook, parent: Text, puppy: Text) -> Bool {
   book.row(puppy) is some(dog) and (dog.sire == some(parent) or dog.dam == some(parent))
 }
 
+// One is the other's parent or grandparent, or they share a known parent.
+pub spec fn are_close_kin(book: Studbook, a: Text, b: Text) -> Bool {
+  is_parent(book, a, b) or is_parent(book, b, a) or any link: Text {
+    (is_parent(book, a, link) and is_parent(book, link, b))
+      or (is_parent(book, b, link) and is_parent(book, link, a))
+      or (is_parent(book, link, a) and is_parent(book, link, b))
+  }
+}
+
 // A line goes from a dog to one of its parents, then to one of that dog's, and so on.
 spec fn is_line(book: Studbook, line: [Text]) -> Bool {
   line.size >= 2 and every i in 1..line.size { is_parent(book, line[i], line[i - 1]) }
