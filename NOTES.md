@@ -21,6 +21,7 @@ The ticket on extensions reopens an expired mating without looking at what has h
 12. A mating is extended at most once, by at most 60 days, and only by the registrar or its dam's owner.
 13. An extension never changes a mating's pair, `approved_at` or expected size, nor any other mating.
 14. A replaced registrar can do no more than any member.
+15. No suggestion is the dam's father, grandfather, son, grandson, brother or half-brother.
 
 ## Other rules
 - Every dog needs a date of birth, later than its parents' and no later than today in UTC. Where it isn't known, the registrar estimates it.
@@ -33,7 +34,6 @@ The ticket on extensions reopens an expired mating without looking at what has h
 - Only registered puppies count against `outcross_litters`, so a mating that expires or comes to nothing uses none up. A dam's litter that has two sires is one litter for her.
 - A dog who would only bring a warning isn't excused, even if he's over the limit, so he doesn't make a mating an outcross.
 - The share limit binds females too. The limits on litters are only for sires, and count the litters that a male sired himself, not his descendants'.
-- Only the limits are checked, so a dam's father or brother may be approved, and even suggested.
 - One breeder may reserve all of a stud's room, with one mating for each of her dams, and can renew them. The registrar can close them.
 - Suggestions are alternatives to the requested sire, judged on the same data as he was. They reserve nothing, so another breeder may use one up first.
 - A search for suggestions is cut short once the blocking ancestors that it has ruled out, times the dogs in the studbook, reach 500,000. That takes 50 ancestors among 10,000 dogs, or 5 among 100,000.

@@ -116,6 +116,8 @@ A list has `items` and `next`, which is the following page's `?from=`. An error 
 - `suggestions`: up to five males that wouldn't be refused for this dam, lowest `representation` first. That's a male's own share in percent, plus half of each parent's, a quarter of each grandparent's and so on. Unless the mating is refused, only males below the requested sire are listed.
 - `suggestions_cut_short`: true if the search stopped early, because many males were blocked by different ancestors. Those listed are still the best, but others may be eligible too.
 
+The dam's **close kin** are never suggested. By the present pedigree, those are her father, grandfathers, sons and grandsons, and any male who shares a known parent with her. Other kin, such as an uncle or a cousin, may be suggested. Verdicts go only by the limits, so a mating with close kin can still be requested and approved.
+
 | Limit | Default | Meaning |
 |-|-|-|
 | `max_share_percent` | 10 | Any one dog's share of recent births, to two decimal places |
@@ -160,6 +162,7 @@ The proofs take the store library's word for what it does, the sign-in's word fo
 - The dogs that a refusal blames for their shares are exactly those that the litter would overuse and that aren't excused. A dog who has no part in it never causes a refusal, and a historic dog's share never causes a refusal or a warning.
 - The share that a dog is judged by is the highest that any outcome gives him (9). Shares bring a warning or a refusal exactly when some outcome takes an ancestor who isn't historic to the warning level.
 - Asking for a male that a decision suggests instead, on the data that gave its verdict and at the same moment, gets the verdict that's shown for him, which isn't a refusal (7).
+- No suggested male is the dam's close kin, by the stored pedigree (15).
 - An extension by the registrar or the dam's owner is refused exactly when one of the seven reasons in the table applies, and then changes nothing. Otherwise it's saved, unless the store turns the change down. Whether `litter_exists` applies is only tested.
 - Looking up a mating by its id finds it exactly for the registrar and the dam's owner.
 

@@ -75,6 +75,13 @@ pub spec fn Census.is_of(self, state: State, now: Moment) -> Bool {
     )
 }
 
+pub proof fn finds_close_kin(breed: Census, state: State, now: Moment, a: Size, b: Size) {
+  require breed.is_of(state, now), a < breed.entries.size, b < breed.entries.size
+  claim if dogs.are_close_kin(state.dogs, breed.entries[a].id, breed.entries[b].id) {
+    breed.tally.tree.are_close_kin(a, b)
+  }
+}
+
 // Each dog in the studbook has one entry, which is at its position, and there are no others.
 spec fn lists_dogs(entries: [Entry], positions: Map<Text, Size>, book: Studbook) -> Bool {
   every id: Text { positions.has(id) == (book.row(id) is not none) }

@@ -79,6 +79,7 @@ spec fn OtherSire.is_eligible(self, breed: Census, dam: Size) -> Bool {
       and entry.id == @id
       and entry.dog.sex == :male
       and entry.dog.can_breed
+      and not breed.tally.tree.are_close_kin(male, dam)
       and if assessment.assess(breed.tally, breed.limits, male, dam) returns full {
         @verdict == full.verdict
       }
@@ -104,11 +105,21 @@ pub fn suggestions_would_be_approved(
   instead.outcome.verdict == other.verdict and other.verdict != :refuse
 }
 
-// The harm: a breeder is invited to inbreed.
-pub proof fn no_close_kin_is_suggested(state: State, sire: Text, dam: Text, now: Moment) {
-  claim if breeding.propose(state, sire, dam, now) returns proposal {
-    every other in Decision(proposal).suggestions { not dogs.are_close_kin(state.dogs, other.id, dam) }
-  }
+// This is for its claim, that a breeder is never pointed to her dam's close kin.
+pub fn suggested_male(state: State, sire: Str, dam: Str, now: Moment, at: Int) -> Text? {
+  claim if result is some(male) { not dogs.are_close_kin(state.dogs, male, dam) }
+
+  proposal = breeding.propose(state, sire, dam, now) catch _ { return none }
+  decision = Decision(proposal)
+  other = try decision.suggestions.get(at)
+  proof census.finds_close_kin(
+    proposal.breed,
+    state,
+    now,
+    proposal.breed.position(other.id) else 0,
+    proposal.dam,
+  )
+  other.id
 }
 
 // Refusals come before warnings, and within each the sire's litters and then the largest shares.

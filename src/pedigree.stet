@@ -11,6 +11,12 @@ fn Parents.are_before(self, position: Int) -> Bool {
   (@sire else -1) < position and (@dam else -1) < position
 }
 
+fn Parents.has(self, dog: Size) -> Bool { @sire == dog or @dam == dog }
+
+fn Parents.any(self, matches: fn(Size) -> Bool) -> Bool {
+  (@sire is some(sire) and matches(sire)) or (@dam is some(dam) and matches(dam))
+}
+
 pub type Pedigree {
   pub readonly parents: List<Parents>,
   // A birth is split into this many parts. It's a power of two, and large enough to be halved all
@@ -171,6 +177,17 @@ pub fn Pedigree.ancestors_of(self, dog: Size) -> List<Bool> {
   }
 
   found
+}
+
+// Whether one is the other's parent or grandparent, or they share a known parent.
+pub fn Pedigree.are_close_kin(self, a: Size, b: Size) -> Bool {
+  @is_near_ancestor(a, b)
+    or @is_near_ancestor(b, a)
+    or @parents[a].any(parent => @parents[b].has(parent))
+}
+
+fn Pedigree.is_near_ancestor(self, ancestor: Size, dog: Size) -> Bool {
+  @parents[dog].any(parent => parent == ancestor or @parents[parent].has(ancestor))
 }
 
 // Returns, for each dog, its own amount plus half of each parent's, a quarter of each

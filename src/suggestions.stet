@@ -20,8 +20,8 @@ pub data Suggestion { male: Size, verdict: Verdict, representation: Fraction }
 // A search that's cut short has found the best males, but there may be more after them.
 pub data Search { found: List<Suggestion> = [], is_cut_short: Bool = false }
 
-// Finds the least represented of `males` whose mating with the dam wouldn't be refused. If
-// there's a sire `to_beat`, they're all less represented than he is.
+// Finds the least represented of `males` whose mating with the dam wouldn't be refused, leaving
+// out her close kin. If there's a sire `to_beat`, they're all less represented than he is.
 pub fn suggest(
   counts: Tally,
   caps: Limits,
@@ -33,6 +33,7 @@ pub fn suggest(
   proved require assessment.are_worst(worst, counts, caps)
   claim every found in result.found {
     males.has(found.male)
+      and not counts.tree.are_close_kin(found.male, dam)
       and found.verdict != :refuse
       and if assessment.assess(counts, caps, found.male, dam) returns full {
         found.verdict == full.verdict
@@ -45,6 +46,7 @@ pub fn suggest(
   scores = counts.tree.pass_downward(counts.credits)
   var ranked = males.filter(male => {
     not assessment.has_refusal(assessment.litter_findings(counts, caps, male))
+      and not counts.tree.are_close_kin(male, dam)
       and (if to_beat is some(sire) { scores[male].compare(scores[sire]) < 0 } else { true })
   })
 
@@ -54,7 +56,9 @@ pub fn suggest(
   all_parts = parts.mul(parts).mul(whole(max(counts.births, caps.min_births)))
   var chosen = List<Suggestion>(), wasted_visits = 0
   while chosen.size < max_suggestions {
-    invariant every candidate in ranked { males.has(candidate) }
+    invariant every candidate in ranked {
+      males.has(candidate) and not counts.tree.are_close_kin(candidate, dam)
+    }
 
     male = ranked.pop() else break
     if wasted_visits >= max_wasted_visits { return Search { found: chosen, is_cut_short: true } }
