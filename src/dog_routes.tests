@@ -1,5 +1,8 @@
-import server/scenarios { anonymous, kill, start }
-import ./society { add_dog, ask, field, log_in, member_id, report, share_of, sign_up, with_server }
+import server/scenarios { TestClient, anonymous, kill, start }
+import ./society {
+  add_dog, add_puppies, ask, field, log_in, member_id, report, set_limits, share_of, sign_up, trial,
+  with_server,
+}
 
 with scenarios
 
@@ -107,6 +110,61 @@ test "correcting a litter's sire moves the whole litter, and no other" {
 
     founder = registrar.patch("/dogs/{ace}/litter", field("born", "2017-01-01"))
     expect founder.int_at("puppies.size") == 1
+  })
+}
+
+data MixedLitter { champ: Text, fly: Text, sire: Text, otto: Text, puppies: List<Text> }
+
+// Champ's daughter Fly has three puppies by Rex, and a fourth by Otto or an unknown sire.
+fn add_mixed_litter(registrar: TestClient, is_ottos: Bool = true) -> MixedLitter {
+  champ = add_dog(registrar, "Champ", :male, "2010-01-01")
+  fly = add_dog(registrar, "Fly", :female, "2018-01-01", champ)
+  sire = add_dog(registrar, "Rex", :male, "2018-01-01")
+  otto = add_dog(registrar, "Otto", :male, "2020-01-01")
+  sires: List<Text?> = [sire, sire, sire, if is_ottos { some(otto) } else { none }]
+  puppies = sires.map(
+    father => add_dog(registrar, "Pup", :male, "2026-06-01", father, fly, can_breed: false)
+  )
+  MixedLitter { champ, fly, sire, otto, puppies }
+}
+
+// Returns one field of each of these dogs, as JSON.
+fn fields_of(member: TestClient, ids: [Text], name: Str) -> List<Text> {
+  ids.map(id => member.get("/dogs/{id}").json_at(name))
+}
+
+test "a litter's birthday and dam are corrected for every puppy, and its sire only for his own" {
+  is_ottos = each(true, false)
+  with_server(() => {
+    registrar = log_in("registrar")
+    set_limits(registrar, `{"outcross_litters":2}`)
+    MixedLitter { champ, fly, sire, otto, puppies } = add_mixed_litter(registrar, is_ottos)
+    _ = add_puppies(registrar, 30, champ)
+    _ = add_puppies(registrar, 66)
+    max = add_dog(registrar, "Max", :male, "2020-01-01")
+    gem = add_dog(registrar, "Gem", :female, "2020-01-01")
+    (path, sires) = ("/dogs/{puppies[1]}/litter", fields_of(registrar, puppies, "sire"))
+
+    expect registrar.patch(path, field("born", "2026-06-02")).json_at("puppies")
+      == json.encode(puppies)
+    expect fields_of(registrar, puppies, "born").all(born => born == `"2026-06-02"`)
+    expect fields_of(registrar, puppies, "sire") == sires
+    expect trial(registrar, max, fly).text_at("verdict") == "warn"
+
+    parents = json.object().put("dam", gem).put("sire", max).finish()
+    expect registrar.patch(path, parents).json_at("puppies") == json.encode(puppies)
+    expect [fly, gem, sire, max, otto].map(dog => share_of(registrar, dog))
+      == ["0", "1/50", "0", "3/200", if is_ottos { "1/200" } else { "0" }]
+  })
+}
+
+test "if one puppy of a litter can't be corrected, none is" {
+  with_server(() => {
+    registrar = log_in("registrar")
+    MixedLitter { puppies, .. } = add_mixed_litter(registrar)
+    refused = registrar.patch("/dogs/{puppies[0]}/litter", field("born", "2019-12-01"))
+    expect refused.status() == 409 and refused.text_at("error") == "parent_not_older"
+    expect fields_of(registrar, puppies, "born").all(born => born == `"2026-06-01"`)
   })
 }
 
