@@ -47,6 +47,7 @@ data Model {
   matings: List<ModelMating> = [],
   today: Int = 0,
   caps: ModelLimits,
+  owner: Text,  // of every dog
 }
 
 // These are small enough for a short scene to reach each of them.
@@ -422,8 +423,7 @@ fn Model.correct_dog(edit self, registrar: TestClient, edit rng: random.Rng) {
 }
 
 // Corrects the sire, the dam or the birthday of one dog, or of its whole litter.
-fn Model.correct_birth(edit self, registrar: TestClient, edit rng: random.Rng) {
-  at = @pick_dog(edit rng)
+fn Model.correct_birth(edit self, registrar: TestClient, at: Int, edit rng: random.Rng) {
   dog = copy @dogs[at]
   var born = dog.born, sire = dog.sire, dam = dog.dam
   patch = match rng.below(3) {
@@ -444,15 +444,35 @@ fn Model.correct_birth(edit self, registrar: TestClient, edit rng: random.Rng) {
   is_whole_litter = rng.below(2) == 0
   var corrected = copy self
   for position, other in @dogs {
-    is_littermate = (other.born, other.sire, other.dam) == (dog.born, dog.sire, dog.dam)
-      and (dog.sire is not none or dog.dam is not none)
+    is_littermate = (other.born, other.dam) == (dog.born, dog.dam)
+      and (dog.dam is not none or (dog.sire is not none and other.sire == dog.sire))
     if position == at or (is_whole_litter and is_littermate) {
-      corrected.dogs[position] = ModelDog { ..other, born, sire, dam }
+      corrected.dogs[position] = ModelDog { ..other, born, dam }
+      if other.sire == dog.sire { corrected.dogs[position].sire = sire }
     }
   }
 
   path = if is_whole_litter { "/dogs/{dog.id}/litter" } else { "/dogs/{dog.id}" }
   @correct(registrar, path, patch, at, corrected)
+}
+
+// Registers another puppy of some dog's dam, by any sire, on or near that dog's birthday.
+fn Model.add_sibling(edit self, registrar: TestClient, edit rng: random.Rng) {
+  ModelDog { born: birthday, dam, .. } = copy @dogs[@pick_dog(edit rng)]
+  born = if rng.below(2) == 0 { birthday } else { min(birthday - 2 + rng.below(5), @today) }
+  sire = @pick_parent(true, born, edit rng)
+  puppy = ModelDog { id: "", is_male: true, born, sire, dam, can_breed: false }
+  is_possible = Model { ..self, dogs: @dogs + [puppy] }.is_possible() and not @is_expected(puppy)
+
+  reply = society.enter_puppy(
+    registrar,
+    date_of(born),
+    sire.map(at => @dogs[at].id),
+    dam.map(at => @dogs[at].id),
+    @owner,
+  )
+  expect reply.status() == if is_possible { 201 } else { 409 }
+  if is_possible { @dogs.push(ModelDog { ..puppy, id: reply.text_at("id") }) }
 }
 
 // This is usually a possible parent, but may be an unknown one or any dog at all.
@@ -495,7 +515,7 @@ test "verdicts, suggestions and shares agree with the model" (seed: u64) with sc
     (registrar, breeder) = (log_in("registrar"), sign_up("ann"))
     owner = member_id(registrar, "ann")
     var rng = random.new(seed)
-    var model = Model { caps: set_any_limits(registrar, edit rng) }
+    var model = Model { caps: set_any_limits(registrar, edit rng), owner }
     for born in -16..0 {
       is_male = born % 2 == 0
       sire = if rng.below(3) == 0 { none } else { copy rng.choice(model.of_sex(true, born)) }
@@ -514,7 +534,7 @@ test "verdicts, suggestions and shares agree with the model" (seed: u64) with sc
       model.dogs.push(ModelDog { id, is_male, born, sire, dam, can_breed })
     }
 
-    for step in 1..=70 {
+    for step in 1..=80 {
       model.take_step(registrar, breeder, edit rng)
       if step % 10 == 0 { model.compare_shares(registrar) }
     }
@@ -522,7 +542,7 @@ test "verdicts, suggestions and shares agree with the model" (seed: u64) with sc
 }
 
 fn Model.take_step(edit self, registrar: TestClient, breeder: TestClient, edit rng: random.Rng) {
-  match rng.below(19) {
+  match rng.below(22) {
     0 | 1 => {
       wait(day + 1m)
       @today += 1
@@ -532,12 +552,16 @@ fn Model.take_step(edit self, registrar: TestClient, breeder: TestClient, edit r
       born = @today - rng.below(@today - @matings[at].approved + 1)
       @whelp(registrar, breeder, at, born, rng.below(4))
     }
-    5 | 6 => @correct_birth(registrar, edit rng)
+    5 | 6 => @correct_birth(registrar, @pick_dog(edit rng), edit rng)
     7 => @correct_dog(registrar, edit rng)
     8 => @caps = set_any_limits(registrar, edit rng)
     9 => @remove_newest(registrar)
     10..=12 => if not @matings.is_empty() {
       @extend(breeder, rng.below(@matings.size), 1 + rng.below(4))
+    }
+    13..=15 => {
+      @add_sibling(registrar, edit rng)
+      @correct_birth(registrar, @dogs.size - 1, edit rng)
     }
     else => {
       sire = copy rng.choice(@of_sex(true, @today + 1)) else return

@@ -7,7 +7,7 @@ import unicode
 import server/http { Created, Request, Response, SignedIn, Staff }
 import server/saved_state { Tx }
 import server/verbs { Verbs }
-import ./dogs { Dog }
+import ./dogs { Dog, Studbook }
 import ./matings
 import ./paging { Page, PageSize }
 import ./state { State, database }
@@ -69,10 +69,37 @@ fn correct_litter(
   database.write(request, registrar, (state, tx) => {
     dog = error.found(state.dogs.get(id))
     birth = patch.applied_to(Birth { born: dog.born, sire: dog.sire, dam: dog.dam })
-    puppies = dogs.litter_of(state.dogs, id, dog)
-    set_births(edit state, tx, puppies, birth)
-    http.json_of(200, Corrected { puppies })
+    http.json_of(200, Corrected { puppies: set_litter(edit state, tx, id, dog, birth) })
   })
+}
+
+// Corrects the birth of a dog and its littermates, and returns their ids.
+fn set_litter(edit state: State, tx: Tx, id: Str, dog: Dog, birth: Birth) -> List<Text> {
+  proved require state.dogs.row(id) == dog
+  claim if succeeds and dog.dam is not none {
+    moves_whole_litter(old state.dogs, state.dogs, dog, birth)
+  }
+
+  puppies = dogs.litter_of(state.dogs, id, dog)
+  set_births(edit state, tx, puppies, birth)
+  puppies
+}
+
+// Each puppy that shared the named dog's dam and birthday has the new ones. Only those that shared
+// its sire have the new sire, and no other dog changes.
+spec fn moves_whole_litter(before: Studbook, after: Studbook, named: Dog, birth: Birth) -> Bool {
+  every id: Text {
+    if before.row(id) is some(puppy) and puppy.dam == named.dam and puppy.born == named.born {
+      after.row(id) == Dog {
+        ..puppy,
+        born: birth.born,
+        dam: birth.dam,
+        sire: if puppy.sire == named.sire { birth.sire } else { puppy.sire },
+      }
+    } else {
+      after.row(id) == before.row(id)
+    }
+  }
 }
 
 fn set_births(edit state: State, tx: Tx, ids: [Text], birth: Birth) {

@@ -45,6 +45,18 @@ pub fn add_dog(
   registrar.post("/dogs", json.encode(dog)).text_at("id")
 }
 
+// Tries to register a dog that can't breed.
+pub fn enter_puppy(
+  registrar: TestClient,
+  born: Str,
+  sire: Text?,
+  dam: Text?,
+  owner: Text? = none,
+) -> Reply {
+  puppy = Dog { name: "Pup", sex: :male, born: date(born), sire, dam, owner }
+  registrar.post("/dogs", json.encode(puppy))
+}
+
 // Registers recent births that share a birthday and can't breed, and returns their ids.
 pub fn add_puppies(registrar: TestClient, count: Size, sire: Text? = none) -> List<Text> {
   List.filled_by(count, _ => add_dog(registrar, "Pup", :male, "2026-01-01", sire, can_breed: false))
