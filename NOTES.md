@@ -22,6 +22,7 @@ The ticket on extensions reopens an expired mating without looking at what has h
 13. An extension never changes a mating's pair, `approved_at` or expected size, nor any other mating.
 14. A replaced registrar can do no more than any member.
 15. No suggestion is the dam's father, grandfather, son, grandson, brother or half-brother.
+16. Correcting a litter's birthday or dam never splits it.
 
 ## Other rules
 - Every dog needs a date of birth, later than its parents' and no later than today in UTC. Where it isn't known, the registrar estimates it.
@@ -50,6 +51,7 @@ The ticket on extensions reopens an expired mating without looking at what has h
 - Gestation is counted in UTC dates, against `min_gestation_days` as it is at the time of the report. If that's more than the approval lasts, with any extension, only the registrar can report puppies.
 - A birthday that's too soon gets `too_soon` even if it's also after today, or a day when the dam already has puppies. One before the day of approval gets `born_too_early`.
 - While a dam has an open mating, a new litter of hers that was born on or after the day of its approval can only be entered by reporting it. That goes for corrections too.
+- Sending a litter's present birthday or dam isn't a change. Unless one of them changes, the reply lists only the puppies that had the named dog's sire.
 - A mating keeps the sire and dam that were approved, even if its puppies' parents are corrected. It belongs to whoever owns the dam now.
 - Until a mating is reported, even an expired one, its sire and dam can't be given another sex, or a birthday after the day of its approval. The registrar closes the mating first.
 - Anyone may join and read pedigrees, shares and limits. An account can't be deleted, or its password changed.

@@ -73,6 +73,10 @@ A dam may **outcross** while she has had fewer than `outcross_litters` litters i
 
 **Outcrosses can raise an overused dog's share,** or take a dog over the limit, since they count like any other mating. His daughter's puppies still owe him a quarter, and each of his daughters may outcross. So keep `outcross_litters` low, and watch his share.
 
+## Entering and correcting litters
+
+In `PATCH /dogs/:id/litter`, a change of `born` or `dam` applies to all of that dam's puppies with that birthday, whatever their sires, and the reply lists them all. A change of `sire` applies only to those that have the named dog's sire. If any puppy can't be corrected, none is. Where the dam is unknown, the litter is the sire's puppies with that birthday and no known dam, and a dog with no known parent is corrected alone.
+
 ## Extending an approval
 
 A mating can be extended once, by 1 to 60 days from its old expiry. One that has expired is then open again. Gestation still counts from the day of the original approval. A mating that can't be extended is left as it was, and gets 409 with the first of these codes that applies:
@@ -164,6 +168,7 @@ The proofs take the store library's word for what it does, the sign-in's word fo
 - Asking for a male that a decision suggests instead, on the data that gave its verdict and at the same moment, gets the verdict that's shown for him, which isn't a refusal (7).
 - No suggested male is the dam's close kin, by the stored pedigree (15).
 - An extension by the registrar or the dam's owner is refused exactly when one of the seven reasons in the table applies, and then changes nothing. Otherwise it's saved, unless the store turns the change down. Whether `litter_exists` applies is only tested.
+- Where the dam is known, correcting a litter gives the new birthday and dam to all of her puppies that had the old birthday (16). It gives the new sire to just those that had the named dog's, and changes no other dog.
 - Looking up a mating by its id finds it exactly for the registrar and the dam's owner.
 
 **Checked on every call:** the quotas, that halving a credit leaves no remainder, and that a dog who's passed over as far from the limit isn't owed more than the whole litter.

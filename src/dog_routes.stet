@@ -80,8 +80,13 @@ fn set_litter(edit state: State, tx: Tx, id: Str, dog: Dog, birth: Birth) -> Lis
     moves_whole_litter(old state.dogs, state.dogs, dog, birth)
   }
 
-  puppies = dogs.litter_of(state.dogs, id, dog)
-  set_births(edit state, tx, puppies, birth)
+  puppies = if dog.dam is some(dam) and (birth.born != dog.born or birth.dam != dog.dam) {
+    dogs.whelped_on(state.dogs, dam, dog.born)
+  } else {
+    dogs.full_littermates(state.dogs, id, dog)
+  }
+
+  set_births(edit state, tx, puppies, dog.sire, birth)
   puppies
 }
 
@@ -102,15 +107,33 @@ spec fn moves_whole_litter(before: Studbook, after: Studbook, named: Dog, birth:
   }
 }
 
-fn set_births(edit state: State, tx: Tx, ids: [Text], birth: Birth) {
+// Only the puppies of `old_sire` get the birth's sire.
+fn Birth.given_to(self, puppy: Dog, old_sire: Text?) -> Dog {
+  Dog {
+    ..puppy,
+    born: @born,
+    dam: @dam,
+    sire: if puppy.sire == old_sire { @sire } else { puppy.sire },
+  }
+}
+
+fn set_births(edit state: State, tx: Tx, ids: [Text], old_sire: Text?, birth: Birth) {
   claim if dogs.is_sound(old state.dogs) { dogs.is_sound(state.dogs) }
   claim if matings.have_parents(state.matings, old state.dogs) {
     matings.have_parents(state.matings, state.dogs)
   }
 
-  for id in ids {
+  for done, id in ids {
+    invariant every other: Text {
+      if ids[..done].has(other) and (old state.dogs).row(other) is some(was) {
+        state.dogs.row(other) == birth.given_to(was, old_sire)
+      } else {
+        state.dogs.row(other) == (old state.dogs).row(other)
+      }
+    }
+
     puppy = state.dogs.get(id) else panic("a littermate is in the studbook")
-    save(edit state, tx, id, Dog { ..puppy, born: birth.born, sire: birth.sire, dam: birth.dam })
+    save(edit state, tx, id, birth.given_to(puppy, old_sire))
   }
 }
 

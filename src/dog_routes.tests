@@ -158,6 +158,23 @@ test "a litter's birthday and dam are corrected for every puppy, and its sire on
   })
 }
 
+test "a correction that changes only a litter's sire lists only his puppies" {
+  repeats_the_rest = each(true, false)
+  with_server(() => {
+    registrar = log_in("registrar")
+    MixedLitter { champ, fly, otto, puppies, .. } = add_mixed_litter(registrar)
+    patch = if repeats_the_rest {
+      json.object().put("sire", champ).put("dam", fly).put("born", "2026-06-01").finish()
+    } else {
+      field("sire", champ)
+    }
+
+    expect registrar.patch("/dogs/{puppies[0]}/litter", patch).int_at("puppies.size") == 3
+    expect fields_of(registrar, puppies, "sire")
+      == [champ, champ, champ, otto].map(id => json.encode(id))
+  })
+}
+
 test "if one puppy of a litter can't be corrected, none is" {
   with_server(() => {
     registrar = log_in("registrar")

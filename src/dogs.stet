@@ -155,14 +155,23 @@ pub fn remove(edit book: Studbook, id: Str) {
   book.remove(id)
 }
 
-// Returns the ids of a dog and its littermates. One whose parents are both unknown is alone, since
-// unrelated founders may share an estimated birthday.
-pub fn litter_of(book: Studbook, id: Str, dog: Dog) -> List<Text> {
+// Returns the ids of a dog and its littermates by the same sire. One whose parents are both unknown
+// is alone, since unrelated founders may share an estimated birthday.
+pub fn full_littermates(book: Studbook, id: Str, dog: Dog) -> List<Text> {
   if dog.sire is none and dog.dam is none { return [id] }
 
   book.all_with_key(it => it.born, dog.born).to_list().filter_map(((other_id, other)) => {
     if other.sire == dog.sire and other.dam == dog.dam { some(copy other_id) } else { none }
   })
+}
+
+// Returns the ids of the dam's puppies that have this birthday, whoever sired them.
+pub fn whelped_on(book: Studbook, dam: Str, day: time.Date) -> List<Text> {
+  claim every id: Text {
+    result.has(id) == (book.row(id) is some(puppy) and puppy.dam == some(dam) and puppy.born == day)
+  }
+
+  book.all_with_key(it => it.dam, dam).keys().filter(id => book.get(id)?.born == day)
 }
 
 pub fn has_whelped_on(book: Studbook, dam: Str, day: time.Date) -> Bool {
