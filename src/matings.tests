@@ -317,3 +317,25 @@ test "a mating that was approved on the day of its dam's last litter can be reop
     expect extend(kennel.ann, repeat, 30).status() == 200
   })
 }
+
+test "a mating isn't reopened once its dam has whelped by another male, however that's entered" {
+  (has_puppy_by_hand, reported) = (each(true, false), each(4, 0))
+  with_server(() => {
+    var kennel = approved_kennel()
+    kennel.go_to_day(121)
+    Kennel { rex, otto, fly, mating, .. } = copy kennel
+    if has_puppy_by_hand {
+      expect society.enter_puppy(kennel.registrar, kennel.date(63), otto, fly).status() == 201
+    }
+
+    later = ask(kennel.ann, otto, fly).text_at("mating.id")
+    kennel.go_to_day(178)
+    expect report(kennel.ann, later, kennel.date(177), reported).status() == 201
+    if has_puppy_by_hand or reported > 0 {
+      kennel.expect_refusal(60, "litter_exists")
+      expect kennel.shown().text_at("status") == "expired" and share_of(kennel.ann, rex) == "0"
+    } else {
+      expect extend(kennel.ann, mating, 60).status() == 200
+    }
+  })
+}
