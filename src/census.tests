@@ -14,7 +14,6 @@ data ModelBirth { sire: Int?, dam: Int? }
 
 data ModelMating {
   id: Text,
-  number: Int,
   sire: Int,
   dam: Int,
   approved: Int,
@@ -22,7 +21,6 @@ data ModelMating {
   size: Int,
   is_outcross: Bool,
   is_reported: Bool = false,
-  had_puppies: Bool = false,
   is_extended: Bool = false,
 }
 
@@ -263,7 +261,6 @@ fn Model.request(edit self, registrar: TestClient, sire: Int, dam: Int) {
     expect reply.json_at("mating.outcross") == "{not excused.is_empty()}"
     @matings.push(ModelMating {
       id: reply.text_at("mating.id"),
-      number: @matings.size,
       sire,
       dam,
       approved: @today,
@@ -272,16 +269,6 @@ fn Model.request(edit self, registrar: TestClient, sire: Int, dam: Int) {
       is_outcross: not excused.is_empty(),
     })
   }
-}
-
-fn Model.has_litter_of(self, mating: ModelMating) -> Bool {
-  fruitful = @matings.filter(other => other.dam == mating.dam and other.had_puppies)
-  @dogs.filter(dog => dog.dam == mating.dam and dog.born >= mating.approved).any(puppy => {
-    his = fruitful.filter(other => puppy.sire == other.sire)
-    is_later = puppy.sire != mating.sire and his.any(other => other.number > mating.number)
-    is_earlier = puppy.born == mating.approved and his.any(other => other.number < mating.number)
-    not is_later and not is_earlier
-  })
 }
 
 // Returns the code that an extension is refused with, if it is.
@@ -295,7 +282,9 @@ fn Model.bar_to_extending(self, mating: ModelMating, days: Int) -> Str? {
   }
 
   if @today < mating.expires { return none }
-  if @has_litter_of(mating) { return "litter_exists" }
+  if @dogs.any(puppy => puppy.dam == mating.dam and puppy.born >= mating.approved) {
+    return "litter_exists"
+  }
 
   at_its_size = Model { ..self, caps: ModelLimits { ..@caps, expected_litter_size: mating.size } }
   (refused, _, excused) = at_its_size.objections(mating.sire, mating.dam)
@@ -348,7 +337,6 @@ fn Model.whelp(
 
   expect reply.status() == 201
   @matings[at].is_reported = true
-  @matings[at].had_puppies = size > 0
   for i in 0..size {
     id = reply.text_at("puppies.{i}")
     @dogs.push(ModelDog { id, is_male: true, born, sire, dam, can_breed: false })

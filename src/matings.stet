@@ -131,8 +131,19 @@ pub fn check_not_expected(table: Matings, book: Studbook, dam: Str, born: time.D
   }
 }
 
+// The dam has a puppy that was born on or after the day of the approval, by any sire.
+pub spec fn dam_has_whelped(mating: Mating, book: Studbook) -> Bool {
+  any id: Text {
+    book.row(id) is some(puppy)
+      and puppy.dam == some(mating.dam)
+      and puppy.born >= time.date(mating.approved_at)
+  }
+}
+
 // Whether the dam has a puppy that this unreported mating would stand for, if it were open.
 pub fn Mating.has_registered_litter(self, table: Matings, book: Studbook) -> Bool {
+  claim result == dam_has_whelped(self, book)
+
   hers = table.all_with_key(it => it.parent, @dam).values()
   book.all_with_key(it => it.dam, @dam).values().any(puppy => {
     puppy.born >= time.date(@approved_at) and not hers.any(other => @leaves_to(other, puppy))

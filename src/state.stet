@@ -146,6 +146,16 @@ pub State is saved_state.Stored {
         }
       }
 
+      // The harm: a mating starts to count again, beside a litter that its dam has had since.
+      proved require every id: Text {
+        if before.matings.row(id) is some(approved)
+            and approvals.row(id) is some(mating)
+            and not matings.counts_at(approved, tx.now)
+            and matings.counts_at(mating, tx.now) {
+          not matings.dam_has_whelped(mating, book)
+        }
+      }
+
       // The harm: a dam is expected to have two litters at once.
       proved require if matings.one_open_per_dam(before.matings, tx.now) {
         matings.one_open_per_dam(approvals, tx.now)
