@@ -1,10 +1,7 @@
 # Notes
 
 ## Open questions about the spec
-The ticket on extensions reopens an expired mating without looking at what has happened since. That would break rules 1, 3 and 10, so those rules were kept, by two refusals that the ticket doesn't list.
-- Is 409 `over_limit` right where the limits no longer have room for the mating, as when its place has gone to another? It binds the registrar too, who can still report the litter.
-- Should a mating that would now pass only as an outcross be reopened, and marked as one? For now it gets `over_limit`, since a mark never changes.
-- Is 409 `litter_exists` right where the litter was registered after the mating expired? Reopening it would count that litter twice.
+None.
 
 ## What must always hold
 1. No mating is approved that takes a stud over a limit on litters, or whose litter of the expected size pushes a dog's share of recent births over the limit, unless he was historic or excused when it was approved. That holds even when breeders ask at the same moment, or other open matings later come to nothing. Opening a mating never makes room for another. Reopening an expired mating counts as approving it, here and in rule 10.
@@ -47,7 +44,7 @@ The ticket on extensions reopens an expired mating without looking at what has h
 - A litter can't be born before the day of its approval, or on a day when the dam already has puppies.
 - Only the registrar can report an expired mating, unless an extension reopens it first.
 - A mating that's still open has kept its place, so it's extended whatever the limits now say. An expired one is judged by the present data and limits, at its own expected size. A warning doesn't stop it, and isn't shown.
-- An expired mating's litter is taken to be registered if its dam has a puppy born on or after the day of its approval. That leaves out a litter that was reported in a later mating with another male, or in an earlier mating and born on that very day. Those litters are known by their sire.
+- `over_limit` on reopening binds the registrar too.
 - Gestation is counted in UTC dates, against `min_gestation_days` as it is at the time of the report. If that's more than the approval lasts, with any extension, only the registrar can report puppies.
 - A birthday that's too soon gets `too_soon` even if it's also after today, or a day when the dam already has puppies. One before the day of approval gets `born_too_early`.
 - While a dam has an open mating, a new litter of hers that was born on or after the day of its approval can only be entered by reporting it. That goes for corrections too.

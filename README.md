@@ -88,7 +88,7 @@ A mating can be extended once, by 1 to 60 days from its old expiry. One that has
 | `expired` | Its new expiry wouldn't be in the future |
 | `cannot_breed` | Its sire or dam no longer has `can_breed` |
 | `open_mating` | Its dam has another open mating |
-| `litter_exists` | It has expired, and its litter has been registered by hand or in a renewal, so it would count twice |
+| `litter_exists` | It has expired, and its dam has a puppy born on or after the day of its approval, by any sire, however it was entered |
 | `over_limit` | It has expired, and the limits would now refuse a litter of its expected size, or would allow it only as an outcross, which it wasn't approved as |
 
 An expired mating holds no place, so it's safest to extend one while it's open. The registrar can still report the litter of one that gets `over_limit`.
@@ -148,6 +148,7 @@ The proofs take the store library's word for what it does, the sign-in's word fo
 - A mating is never removed, and its pair, `approved_at`, expected size and `outcross` never change (10, 13). It's reported at most once (3).
 - Its expiry moves at most once, by the 1 to 60 days in `extended_days`, and that leaves it open (12). No other mating, dog or limit changes with it (13).
 - An expired mating is judged again, at its own expected size, before it's reopened. That verdict can't be a refusal (1), and can only excuse a dog if the mating is already marked as an outcross (10).
+- A mating isn't reopened if its dam has a puppy born on or after the day of its approval (3).
 - If no dam has two open matings, no change gives one a second.
 - No dog is its own ancestor, or has a parent that's missing, of the wrong sex or no older than it is (5). A mating's sire and dam are in the studbook, and are a male and a female until it's reported. Each change keeps these true, which says nothing of data that was saved before a rule was added.
 - Only the registrar corrects or removes a dog, changes the limits or reports an expired mating. Only the registrar or the dam's owner records a mating, its extension or its report (6, 12).
@@ -167,7 +168,7 @@ The proofs take the store library's word for what it does, the sign-in's word fo
 - The share that a dog is judged by is the highest that any outcome gives him (9). Shares bring a warning or a refusal exactly when some outcome takes an ancestor who isn't historic to the warning level.
 - Asking for a male that a decision suggests instead, on the data that gave its verdict and at the same moment, gets the verdict that's shown for him, which isn't a refusal (7).
 - No suggested male is the dam's close kin, by the stored pedigree (15).
-- An extension by the registrar or the dam's owner is refused exactly when one of the seven reasons in the table applies, and then changes nothing. Otherwise it's saved, unless the store turns the change down. Whether `litter_exists` applies is only tested.
+- An extension by the registrar or the dam's owner is refused exactly when one of the seven reasons in the table applies, and then changes nothing. Otherwise it's saved, unless the store turns the change down.
 - Where the dam is known, correcting a litter gives the new birthday and dam to all of her puppies that had the old birthday (16). It gives the new sire to just those that had the named dog's, and changes no other dog.
 - Looking up a mating by its id finds it exactly for the registrar and the dam's owner.
 
@@ -178,7 +179,7 @@ The proofs take the store library's word for what it does, the sign-in's word fo
 - Which dogs `GET /shares` lists, and that neither setting for a closed breed changes a share or a `representation` that's shown (11).
 - When a sire's litters bring a warning, which dogs a warning names, and that the best males are suggested, or any at all.
 - That a valid correction or report is accepted, including the registrar's report of an early litter, which error a bad one gets, and that a birthday can't be moved past an unreported mating.
-- That no litter is counted twice (3): a birth that could be reported in its dam's open mating can't also be entered another way, and a mating isn't reopened once its litter is registered. A puppy doesn't record its mating, so this has gaps. A litter does count twice if it's entered with no dam, or again under another birthday, or if a second mating for it is left open. REVIEWS.md has examples.
+- That no litter is counted twice (3): a birth that could be reported in its dam's open mating can't also be entered another way. A puppy doesn't record its mating, so this has gaps. A litter does count twice if it's entered with no dam, or again under another birthday, or if a second mating for it is left open. REVIEWS.md has examples.
 - Which error a refused extension gets.
 - That a start under a new name leaves one registrar and makes the others ordinary members (14), even through crashes and disk faults.
 - That the routes show a breeder only her own dams' matings, and that one which came to nothing leaves no trace for other members. An open one isn't secret, since it's in the shares.

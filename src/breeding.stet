@@ -161,10 +161,10 @@ spec fn may_be_extended(state: State, member: Member, id: Text, days: Int, now: 
     and (now < mating.expires_at or would_reopen(state, mating, now))
 }
 
-// This is for claims. An expired mating's litter isn't registered, the limits wouldn't refuse it,
+// This is for claims. An expired mating's dam hasn't whelped, the limits wouldn't refuse it,
 // and they'd excuse no dog unless it's marked as an outcross.
 pub fn would_reopen(state: State, mating: Mating, now: Moment) -> Bool {
-  if mating.has_registered_litter(state.matings, state.dogs) { return false }
+  if mating.has_registered_litter(state.dogs) { return false }
   outcome = propose_again(state, mating, now).outcome
   outcome.verdict != :refuse and (mating.outcross or not outcome.is_outcross())
 }
@@ -174,9 +174,9 @@ pub fn would_reopen(state: State, mating: Mating, now: Moment) -> Bool {
 fn check_can_reopen(state: State, mating: Mating, now: Moment) {
   claim succeeds == would_reopen(state, mating, now)
 
-  if mating.has_registered_litter(state.matings, state.dogs) {
+  if mating.has_registered_litter(state.dogs) {
     fail error.conflict(
-      "the dam's litter is already registered, and reopening this mating would count it twice",
+      "this mating has expired, and its dam has had a litter on or after the day of its approval",
       code: "litter_exists",
     )
   }

@@ -140,25 +140,10 @@ pub spec fn dam_has_whelped(mating: Mating, book: Studbook) -> Bool {
   }
 }
 
-// Whether the dam has a puppy that this unreported mating would stand for, if it were open.
-pub fn Mating.has_registered_litter(self, table: Matings, book: Studbook) -> Bool {
+pub fn Mating.has_registered_litter(self, book: Studbook) -> Bool {
   claim result == dam_has_whelped(self, book)
 
-  hers = table.all_with_key(it => it.parent, @dam).values()
-  book.all_with_key(it => it.dam, @dam).values().any(puppy => {
-    puppy.born >= time.date(@approved_at) and not hers.any(other => @leaves_to(other, puppy))
-  })
-}
-
-// Whether the puppy is of a separate litter, that was reported in another of the dam's matings. She
-// may have whelped on the day of this approval. A later mating with the same sire renews this one.
-fn Mating.leaves_to(self, other: Mating, puppy: Dog) -> Bool {
-  if (other.reported_puppies else 0) == 0 or puppy.sire != some(other.sire) { return false }
-  if other.approved_at <= @approved_at {
-    puppy.born == time.date(@approved_at)
-  } else {
-    other.sire != @sire
-  }
+  book.all_with_key(it => it.dam, @dam).values().any(puppy => puppy.born >= time.date(@approved_at))
 }
 
 // Refuses a correction that would leave a dog unable to be the parent of a litter that may still be

@@ -290,31 +290,32 @@ test "a mating isn't reopened once its litter has been registered by hand" {
   })
 }
 
-test "a mating isn't reopened once its renewal has its litter, but another male's is no bar" {
+test "a mating isn't reopened once a later one has a litter, by the same male or another" {
   is_renewal = each(true, false)
   with_server(() => {
     var kennel = approved_kennel()
     kennel.go_to_day(125)
-    Kennel { registrar, ann, rex, otto, fly, mating, .. } = kennel
+    Kennel { registrar, ann, rex, otto, fly, .. } = kennel
     later = ask(ann, if is_renewal { rex } else { otto }, fly).text_at("mating.id")
     expect report(registrar, later, kennel.date(125), 2).status() == 201
-    if is_renewal {
-      kennel.expect_refusal(30, "litter_exists")
-    } else {
-      expect extend(ann, mating, 30).status() == 200
-    }
+    kennel.expect_refusal(30, "litter_exists")
   })
 }
 
-test "a mating that was approved on the day of its dam's last litter can be reopened" {
+test "a dam's last litter bars a reopening only if it was born on the day of the approval" {
+  born = each(59, 60)
   with_server(() => {
     var kennel = approved_kennel()
     kennel.go_to_day(60)
-    expect report(kennel.ann, kennel.mating, kennel.date(60), 2).status() == 201
-    repeat = ask(kennel.ann, kennel.rex, kennel.fly).text_at("mating.id")
+    expect report(kennel.ann, kennel.mating, kennel.date(born), 2).status() == 201
+    kennel.mating = ask(kennel.ann, kennel.rex, kennel.fly).text_at("mating.id")
 
     kennel.go_to_day(185)
-    expect extend(kennel.ann, repeat, 30).status() == 200
+    if born == 60 {
+      kennel.expect_refusal(30, "litter_exists")
+    } else {
+      expect extend(kennel.ann, kennel.mating, 30).status() == 200
+    }
   })
 }
 
