@@ -324,7 +324,8 @@ fn Model.whelp(
     reply = report(registrar, mating_id, date_of(born), size)
   }
 
-  has_whelped = @dogs.any(dog => dog.dam == dam and dog.born == born)
+  has_whelped =
+    @dogs.any(dog => dog.dam == dam and dog.born == born) or @whelped_a_day_from(dam, born)
   is_expected = @open_matings().any(other => {
     other.id != mating_id and other.dam == dam and other.approved <= born
   })
@@ -366,6 +367,10 @@ fn Model.is_expected(self, dog: ModelDog) -> Bool {
     and not @dogs.any(other => other.dam == dog.dam and other.born == dog.born)
 }
 
+fn Model.whelped_a_day_from(self, dam: Int?, born: Int) -> Bool {
+  dam is not none and @dogs.any(dog => dog.dam == dam and [born - 1, born + 1].has(dog.born))
+}
+
 fn Model.is_parent(self, parent: Int?, is_male: Bool, born_before: Int) -> Bool {
   dog = @dogs[parent else return true]
   dog.is_male == is_male and dog.born < born_before
@@ -380,7 +385,12 @@ fn Model.correct(
   at: Int,
   corrected: Model,
 ) {
-  is_possible = corrected.is_possible() and not @is_expected(corrected.dogs[at])
+  var is_possible = corrected.is_possible() and not @is_expected(corrected.dogs[at])
+  for position, dog in corrected.dogs {
+    has_moved = (dog.born, dog.dam) != (@dogs[position].born, @dogs[position].dam)
+    if has_moved and corrected.whelped_a_day_from(dog.dam, dog.born) { is_possible = false }
+  }
+
   expect registrar.patch(path, patch).status() == if is_possible { 200 } else { 409 }
   if is_possible { @dogs = corrected.dogs }
 }
@@ -450,7 +460,9 @@ fn Model.add_sibling(edit self, registrar: TestClient, edit rng: random.Rng) {
   born = if rng.below(2) == 0 { birthday } else { min(birthday - 2 + rng.below(5), @today) }
   sire = @pick_parent(true, born, edit rng)
   puppy = ModelDog { id: "", is_male: true, born, sire, dam, can_breed: false }
-  is_possible = Model { ..self, dogs: @dogs + [puppy] }.is_possible() and not @is_expected(puppy)
+  is_possible = Model { ..self, dogs: @dogs + [puppy] }.is_possible()
+    and not @is_expected(puppy)
+    and not @whelped_a_day_from(dam, born)
 
   reply = society.enter_puppy(
     registrar,

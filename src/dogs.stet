@@ -178,6 +178,23 @@ pub fn has_whelped_on(book: Studbook, dam: Str, day: time.Date) -> Bool {
   book.all_with_key(it => it.dam, dam).values().any(puppy => puppy.born == day)
 }
 
+// No puppy that's new, or has a new birthday or dam, is born a day from another of its dam's.
+pub spec fn keeps_litters_apart(before: Studbook, after: Studbook) -> Bool {
+  every id: Text {
+    if after.row(id) is some(puppy) and is_a_day_from_sibling(after, puppy) {
+      before.row(id) is some(was) and was.born == puppy.born and was.dam == puppy.dam
+    }
+  }
+}
+
+spec fn is_a_day_from_sibling(book: Studbook, puppy: Dog) -> Bool {
+  puppy.dam is not none and any id: Text {
+    book.row(id) is some(other)
+      and other.dam == puppy.dam
+      and (other.born.day_number() - puppy.born.day_number()).abs() == 1
+  }
+}
+
 pub fn unknown_parent() -> error.Error {
   error.bad_request("a parent isn't in the studbook", code: "unknown_parent")
 }

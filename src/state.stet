@@ -123,6 +123,9 @@ pub State is saved_state.Stored {
         matings.have_parents(approvals, book)
       }
 
+      // The harm: a litter that's born across midnight counts as two.
+      proved require dogs.keeps_litters_apart(before.dogs, book)
+
       // A new mating is one that's approved on the data as it was, and nothing else changes with
       // it. This is only proved, since testing it would take a second census.
       proved require every id: Text {
