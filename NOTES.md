@@ -42,6 +42,7 @@ None.
 - A report needs no confirmation. The registrar can mend the studbook after a false one, but approvals given meanwhile stand.
 - A reported puppy belongs to its dam's owner, and can't breed until the registrar says so.
 - A litter can't be born before the day of its approval, or on a day when the dam already has puppies.
+- The refusal of a birthday that's a day from another comes after every other error but a full studbook. If the dam has a litter on each side, it names the earlier.
 - Only the registrar can report an expired mating, unless an extension reopens it first.
 - A mating that's still open has kept its place, so it's extended whatever the limits now say. An expired one is judged by the present data and limits, at its own expected size. A warning doesn't stop it, and isn't shown.
 - `over_limit` on reopening binds the registrar too.

@@ -75,6 +75,10 @@ A dam may **outcross** while she has had fewer than `outcross_litters` litters i
 
 ## Entering and correcting litters
 
+**A litter has one birthday,** even if it's born across midnight. An otherwise valid entry, correction or report that would leave a puppy born exactly one day before or after another of its known dam's gets 409 `litter_exists`, with the other birthday in the message, and changes nothing. Birthdays further apart are separate litters.
+
+That only applies to a puppy that's new, or whose birthday or dam changes. So a litter that's already saved under two birthdays counts as two, until the registrar sends one of those birthdays to `PATCH /dogs/:id/litter` for a puppy that has the other.
+
 In `PATCH /dogs/:id/litter`, a change of `born` or `dam` applies to all of that dam's puppies with that birthday, whatever their sires, and the reply lists them all. A change of `sire` applies only to those that have the named dog's sire. If any puppy can't be corrected, none is. Where the dam is unknown, the litter is the sire's puppies with that birthday and no known dam, and a dog with no known parent is corrected alone.
 
 ## Extending an approval
@@ -150,6 +154,7 @@ The proofs take the store library's word for what it does, the sign-in's word fo
 - An expired mating is judged again, at its own expected size, before it's reopened. That verdict can't be a refusal (1), and can only excuse a dog if the mating is already marked as an outcross (10).
 - A mating isn't reopened if its dam has a puppy born on or after the day of its approval (3).
 - If no dam has two open matings, no change gives one a second.
+- No puppy that's new, or whose birthday or dam changes, is left born exactly a day from another of its known dam's (3).
 - No dog is its own ancestor, or has a parent that's missing, of the wrong sex or no older than it is (5). A mating's sire and dam are in the studbook, and are a male and a female until it's reported. Each change keeps these true, which says nothing of data that was saved before a rule was added.
 - Only the registrar corrects or removes a dog, changes the limits or reports an expired mating. Only the registrar or the dam's owner records a mating, its extension or its report (6, 12).
 - The only dogs that a breeder adds are the puppies of a mating that she's reporting, and as many as she reports (6). They have its sire and dam, are born at least `min_gestation_days` after the day of its approval (8), belong to her and can't breed.
@@ -179,7 +184,7 @@ The proofs take the store library's word for what it does, the sign-in's word fo
 - Which dogs `GET /shares` lists, and that neither setting for a closed breed changes a share or a `representation` that's shown (11).
 - When a sire's litters bring a warning, which dogs a warning names, and that the best males are suggested, or any at all.
 - That a valid correction or report is accepted, including the registrar's report of an early litter, which error a bad one gets, and that a birthday can't be moved past an unreported mating.
-- That no litter is counted twice (3): a birth that could be reported in its dam's open mating can't also be entered another way. A puppy doesn't record its mating, so this has gaps. A litter does count twice if it's entered with no dam, or again under another birthday, or if a second mating for it is left open. REVIEWS.md has examples.
+- That no litter is counted twice (3): a birth that could be reported in its dam's open mating can't also be entered another way. A puppy doesn't record its mating, so this has gaps. A litter does count twice if it's entered with no dam, or again under a birthday that's two or more days off, or if a second mating for it is left open. REVIEWS.md has examples.
 - Which error a refused extension gets.
 - That a start under a new name leaves one registrar and makes the others ordinary members (14), even through crashes and disk faults.
 - That the routes show a breeder only her own dams' matings, and that one which came to nothing leaves no trace for other members. An open one isn't secret, since it's in the shares.

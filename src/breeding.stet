@@ -225,6 +225,8 @@ pub fn report(edit state: State, edit tx: Tx, id: Str, litter: Report) -> List<T
     matings.have_parents(state.matings, state.dogs)
   }
 
+  claim if succeeds { dogs.keeps_litters_apart(old state.dogs, state.dogs) }
+
   // The mating is closed, and the studbook gains as many of its puppies as were reported.
   claim if succeeds {
     (old state.matings).row(id) is some(approved)
@@ -247,10 +249,15 @@ pub fn report(edit state: State, edit tx: Tx, id: Str, litter: Report) -> List<T
 
   state.matings.put(id, Mating { ..mating, reported_puppies: litter.puppies.size })
 
+  puppies = newborn(state, member, mating, litter, tx.now)
   var ids = List<Text>()
-  for done, puppy in newborn(state, member, mating, litter, tx.now) {
+  for done, puppy in puppies {
     invariant state.dogs.size() == old state.dogs.size() + done
     invariant adds_only_puppies(old state, state.dogs, mating, member.role)
+    invariant every key: Text {
+      state.dogs.row(key) == (old state.dogs).row(key)
+        or (done > 0 and state.dogs.row(key)?.born == litter.born)
+    }
 
     puppy_id = tx.new_id()
     if state.dogs.has(puppy_id) { panic("a new id isn't in use") }
@@ -258,13 +265,15 @@ pub fn report(edit state: State, edit tx: Tx, id: Str, litter: Report) -> List<T
     ids.push(puppy_id)
   }
 
+  if puppies.first() is some(puppy) { dogs.check_one_birthday(state.dogs, puppy) }
   ids
 }
 
 fn newborn(state: State, member: Member, mating: Mating, litter: Report, now: Moment) -> List<Dog> {
   claim if succeeds {
-    result.size == litter.puppies.size
-      and every puppy in result { is_puppy(puppy, mating, state, member.role) }
+    result.size == litter.puppies.size and every puppy in result {
+      is_puppy(puppy, mating, state, member.role) and litter.born == puppy.born
+    }
   }
 
   if litter.puppies.is_empty() { return [] }

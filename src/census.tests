@@ -519,7 +519,8 @@ test "verdicts, suggestions and shares agree with the model" (seed: u64) with sc
     for born in -16..0 {
       is_male = born % 2 == 0
       sire = if rng.below(3) == 0 { none } else { copy rng.choice(model.of_sex(true, born)) }
-      dam = if rng.below(3) == 0 { none } else { copy rng.choice(model.of_sex(false, born)) }
+      dams = model.of_sex(false, born).filter(female => not model.whelped_a_day_from(female, born))
+      dam = if rng.below(3) == 0 { none } else { copy rng.choice(dams) }
       can_breed = born >= -12
       id = add_dog(
         registrar,

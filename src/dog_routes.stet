@@ -29,6 +29,7 @@ fn register(registrar: Staff<Text>, request: Request, dog: Dog) -> Response {
   database.write(request, registrar, (state, tx) => {
     id = tx.new_id()
     save(edit state, tx, id, dog)
+    dogs.check_one_birthday(state.dogs, dog)
     Created(DogReply { id, dog: Flat(dog) }).respond()
   })
 }
@@ -50,9 +51,12 @@ fn show(_: SignedIn<Text>, id: Str) -> DogReply {
 
 fn correct(registrar: Staff<Text>, request: Request, id: Str, patch: http.Patch<Dog>) -> Response {
   database.write(request, registrar, (state, tx) => {
+    was = error.found(state.dogs.get(id))
+
     // allow(mass-assignment): the registrar may correct any field.
-    dog = patch.applied_to(error.found(state.dogs.get(id)))
+    dog = patch.applied_to(was)
     save(edit state, tx, id, dog)
+    dogs.check_one_birthday(state.dogs, dog, was)
     http.json_of(200, DogReply { id, dog: Flat(dog) })
   })
 }
@@ -87,6 +91,7 @@ fn set_litter(edit state: State, tx: Tx, id: Str, dog: Dog, birth: Birth) -> Lis
   }
 
   set_births(edit state, tx, puppies, dog.sire, birth)
+  dogs.check_one_birthday(state.dogs, birth.given_to(dog, dog.sire), was: dog)
   puppies
 }
 

@@ -195,6 +195,31 @@ spec fn is_a_day_from_sibling(book: Studbook, puppy: Dog) -> Bool {
   }
 }
 
+// Refuses a puppy that's born a day from another of its dam's, unless it already `was` hers with
+// that birthday. Call this once the whole change is in the book, since a litter may move by a day.
+pub fn check_one_birthday(book: Studbook, puppy: Dog, was: Dog? = none) {
+  claim fails
+    == (is_a_day_from_sibling(book, puppy) and (was?.born != puppy.born or was?.dam != puppy.dam))
+
+  dam = puppy.dam else return
+  if was is some(earlier) and earlier.born == puppy.born and earlier.dam == puppy.dam { return }
+
+  hers = book.all_with_key(it => it.dam, dam).values()
+  near = hers.filter(other => time.days_between(other.born, puppy.born).abs() == 1)
+  sibling = near.min_by(other => other.born) else return
+  fail error.conflict(
+    "the dam has a litter born on {in_digits(sibling.born)}, and a litter has only one birthday",
+    code: "litter_exists",
+  )
+}
+
+// An error's message can have numbers in it, but not a date or a padded text.
+fn in_digits(day: time.Date) -> error.Sentence {
+  "{two_digits(day.year / 100)}{two_digits(day.year % 100)}-{two_digits(day.month)}-{two_digits(day.day)}"
+}
+
+fn two_digits(number: Int) -> error.Sentence { "{number / 10}{number % 10}" }
+
 pub fn unknown_parent() -> error.Error {
   error.bad_request("a parent isn't in the studbook", code: "unknown_parent")
 }

@@ -1,6 +1,10 @@
 // A litter has one birthday.
-import server/scenarios { Reply, TestClient }
-import ./society { add_dog, ask, enter_puppy, field, log_in, report, with_server }
+import server/members
+import server/saved_state
+import server/scenarios { Reply, TestClient, run_command, start }
+import ./main as service
+import ./society { add_dog, ask, date, enter_puppy, field, log_in, report, with_server }
+import ./state { database }
 
 with scenarios
 
@@ -80,5 +84,53 @@ test "a litter isn't reported a day after the dam's last, and any other error co
     _ = enter_puppy(registrar, "2027-03-01", rex, gem)
     hers = ask(registrar, rex, gem).text_at("mating.id")
     expect report(registrar, hers, "2027-03-02", 2).text_at("error") == "born_in_future"
+  })
+}
+
+test "a message gives a birthday as the studbook does" (day: time.Date) {
+  expect "{in_digits(day)}" == "{day}"
+}
+
+// Saves what a release without this rule could: a litter whose last puppy has the next birthday.
+fn save_split_litter() {
+  with saved_state.Store = database.open() {
+    members.add_admin_from_env_with(
+      "REGISTRAR_NAME",
+      "REGISTRAR_PASSWORD",
+      database,
+      (draft, _) => {
+        draft.state.dogs.insert("rex", Dog { name: "Rex", sex: :male, born: date("2020-01-01") })
+        draft.state.dogs.insert("fly", Dog { name: "Fly", sex: :female, born: date("2020-01-01") })
+        for i, born in ["2026-06-01", "2026-06-01", "2026-06-02"] {
+          puppy = Dog { name: "Pup", sex: :male, born: date(born), sire: "rex", dam: "fly" }
+          draft.state.dogs.insert("pup{i + 1}", puppy)
+        }
+      },
+    )
+  }
+}
+
+fn either_release() -> u8 {
+  if Env.get("RELEASE") == "present" { return service.main() }
+  save_split_litter() catch _ { return 1 }
+  0
+}
+
+test "a saved litter that has two birthdays counts as two, until the registrar mends it" {
+  route = each("", "/litter")
+  settings = ["REGISTRAR_NAME=registrar", "REGISTRAR_PASSWORD=registrar password"]
+  scenarios.run(either_release, autostart: false, settings: settings, () => {
+    expect run_command("").exit_code == 0
+    start(["RELEASE=present"])
+    (registrar, path) = (log_in("registrar"), "/dogs/pup3{route}")
+    expect registrar.get("/shares/rex").int_at("lifetime_litters") == 2
+    expect registrar.patch("/dogs/pup3", field("name", "Pip")).status() == 200
+    for patch in [`{"sire":null}`, `{"sire":"rex","dam":"fly","born":"2026-06-02"}`] {
+      expect registrar.patch(path, patch).status() == 200
+    }
+
+    expect enter_puppy(registrar, "2026-06-01", "rex", "fly").text_at("error") == "litter_exists"
+    expect registrar.patch(path, field("born", "2026-06-01")).status() == 200
+    expect registrar.get("/shares/rex").int_at("lifetime_litters") == 1
   })
 }
