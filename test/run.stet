@@ -111,7 +111,9 @@ fn try_closed_breed(api: web.Client, oldest: [Text], youngest: [Text]) {
 
 fn main() {
   url = settings.url("URL") else panic("URL isn't set")
-  var api = web.Client { site: web.site(url) }, server = start()
+
+  // This is as long as the server gives a request.
+  var api = web.Client { site: web.site(url), timeout: 30s }, server = start()
   login = Login { name: "registrar", password: "a long password" }
   token = api.post_json<Joined>("/login", json.encode(login)).token
   api.auth = web.bearer_from_secret(copy token, url)
