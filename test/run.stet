@@ -22,13 +22,13 @@ const open_matings = 100
 const historic_dogs = 10_000
 
 // Starts the server, and waits until it says that it's ready.
-fn start() -> exec.Child {
+fn start(registrar: Setting) -> exec.Child {
   program = settings.program("PROGRAM") else panic("PROGRAM isn't set")
   options = exec.Start {
     output: :pipe,
     overrides: exec.any_environment(),
     settings: [
-      exec.EnvVar { name: "REGISTRAR_NAME", value: "registrar" },
+      exec.EnvVar { name: "REGISTRAR_NAME", value: registrar },
       exec.EnvVar { name: "REGISTRAR_PASSWORD", value: "a long password" },
     ],
   }
@@ -109,11 +109,22 @@ fn try_closed_breed(api: web.Client, oldest: [Text], youngest: [Text]) {
   _ = call(api, "PATCH", "/limits", `{"max_share_percent":10,"recent_days":36500}`, 200)
 }
 
+// Gives a puppy's litter two sires, and then moves it to the day before.
+fn try_corrections(api: web.Client, puppy: Str, born: Moment) {
+  day_before = json.object().put("born", "{time.date(born - 24h)}").finish()
+  _ = call(api, "PATCH", "/dogs/{puppy}", `{"sire":null}`, 200)
+  _ = call(api, "PATCH", "/dogs/{puppy}", day_before, 409)
+  moved = json.parse(call(api, "PATCH", "/dogs/{puppy}/litter", day_before, 200))
+  if moved.at("puppies").decode<List<Text>>().size != largest_litter {
+    panic("the litter was split")
+  }
+}
+
 fn main() {
   url = settings.url("URL") else panic("URL isn't set")
 
   // This is as long as the server gives a request.
-  var api = web.Client { site: web.site(url), timeout: 30s }, server = start()
+  var api = web.Client { site: web.site(url), timeout: 30s }, server = start("registrar")
   login = Login { name: "registrar", password: "a long password" }
   token = api.post_json<Joined>("/login", json.encode(login)).token
   api.auth = web.bearer_from_secret(copy token, url)
@@ -163,14 +174,17 @@ fn main() {
   _ = call(api, "POST", "/matings/{mating}/extend", `{"days":60}`, 200)
   puppy = json.object().put("name", "🐕".repeat(200)).put("sex", "male").finish()
   puppies = List.filled(largest_litter, puppy).join(",")
-  litter = "\{\"born\":\"{time.date(Clock.now())}\",\"puppies\":[{puppies}]}"
-  _ = call(api, "POST", "/matings/{mating}/litter", litter, 201)
+  born = Clock.now()
+  litter = "\{\"born\":\"{time.date(born)}\",\"puppies\":[{puppies}]}"
+  reported = json.parse(call(api, "POST", "/matings/{mating}/litter", litter, 201))
+  try_corrections(api, reported.at("puppies").item(0).text(), born)
   _ = call(api, "POST", "/dogs", `{"name":"One too many","sex":"male","born":"2020-01-01"}`, 409)
 
-  // It's all really on the disk.
+  // It's all really on the disk, and outlasts a change of registrar.
   share = call(api, "GET", "/shares/{youngest[0]}", "", 200)
   _ = exec.stop(server, :kill, 0s)
-  server = start()
+  server = start("keeper")
+  _ = call(api, "GET", "/members", "", 403)
   if call(api, "GET", "/shares/{youngest[0]}", "", 200) != share { panic("a share has changed") }
 
   // On Windows, :term is a kill.
