@@ -190,6 +190,10 @@ The proofs take the store library's word for what it does, the sign-in's word fo
 - That the routes show a breeder only her own dams' matings, and that one which came to nothing leaves no trace for other members. An open one isn't secret, since it's in the shares.
 - Requests that race, and crashes and disk faults during a report.
 - That a search for suggestions is quick, whichever ancestors block the males.
-- A full studbook of 100,000 dogs in 50 generations, with 100 open matings. A request takes under a second at the default limits, and 2 to 7 s at a share limit of 0.05%, while other writers wait. It takes about as long with both settings for a closed breed on, and so does reopening an expired mating, which was timed by hand. Under so tight a limit, the time grows with the open matings. At about 900 it passes the 25 s that a request may use, and gets an error in place of a verdict.
+- A full studbook of 100,000 dogs in 50 generations, with 100 open matings. A request takes under a second at the default limits, and 2 to 11 s at a share limit of 0.05%, while other writers wait. It takes about as long with both settings for a closed breed on, and so does reopening an expired mating, which was timed by hand. Under so tight a limit, the time grows with the open matings. At about 900 it passes the 25 s that a request may use, and gets an error in place of a verdict.
 
-Verdicts, suggestions and shares are also compared with a slow model that follows each line of descent separately and tries every outcome, through random requests, reports, expiries, extensions, changes of limits, corrections and removals.
+Verdicts, suggestions and shares are also compared with a slow model that follows each line of descent separately and tries every outcome, through random requests, reports, expiries, extensions, changes of limits, entries by hand, corrections and removals.
+
+The full studbook takes about two minutes, so `stet test --scripts` leaves it out. After `stet build`, run it by hand:
+
+    DATA=$(mktemp -d) PORT=8091 URL=http://127.0.0.1:8091 PROGRAM=$PWD/tmp/main stet run slow/full_studbook.stet

@@ -14,7 +14,7 @@ pub const registrar_role = 1
 // could use it to bar a dam for good.
 const max_matings_per_dam = 1_000
 
-// Each decision reads the whole studbook. test/run.stet tries one of this size.
+// Each decision reads the whole studbook. slow/full_studbook.stet tries one of this size.
 const max_dogs = 100_000
 
 pub type State {

@@ -1,195 +1,31 @@
-// Runs the built server on real sockets and files, with the largest studbook that it allows. Every
-// dog can breed and descends from most of the earlier ones, which makes a pass over them slow.
+// Runs the built server with a few dogs. slow/full_studbook.stet has the largest studbook.
 import exec
-import json { Json }
-import settings
-import tasks
-import time
-import unix
-import web
-
-data Login is Json { name: Text, password: Text }
-data Joined is Json { token: Text }
-data Saved is Json { id: Text }
-data Approval is Json { mating: Saved }
-data Pair is Json { sire: Text, dam: Text }
-data Dog is Json { name: Text, sex: Text, born: Text, sire: Text?, dam: Text?, can_breed: Bool }
-
-const generations = 50
-const dogs_per_generation = 2_000
-const largest_litter = 50
-const open_matings = 100
-const historic_dogs = 10_000
-
-// Starts the server, and waits until it says that it's ready.
-fn start(registrar: Setting) -> exec.Child {
-  program = settings.program("PROGRAM") else panic("PROGRAM isn't set")
-  options = exec.Start {
-    output: :pipe,
-    overrides: exec.any_environment(),
-    settings: [
-      exec.EnvVar { name: "REGISTRAR_NAME", value: registrar },
-      exec.EnvVar { name: "REGISTRAR_PASSWORD", value: "a long password" },
-    ],
-  }
-
-  :started(server) = exec.start(program, options) else panic("the server didn't start")
-  if Exec.stream(server, :output)?.next() is none { panic("the server didn't start") }
-  server
-}
-
-// Males are at the even positions.
-fn add_generation(api: web.Client, year: Int, size: Int, parents: [Text]) -> List<Text> {
-  tasks.map_index(size, max_tasks: 64, i => {
-    dog = Dog {
-      name: "Dog {i} of {year}",
-      sex: if i % 2 == 0 { "male" } else { "female" },
-      born: "{year}-01-01",
-      sire: copy parents.get(i * 37 % 997 * 2),
-      dam: copy parents.get(i * 61 % 991 * 2 + 1),
-      can_breed: true,
-    }
-
-    api.post_json<Saved>("/dogs", json.encode(dog)).id
-  })
-}
-
-// Makes a call, prints how long it took, and returns the body of its reply.
-fn call(api: web.Client, method: Str, path: Url, body: Str, status: Int) -> List<u8> {
-  started = Clock.monotonic()
-  request = web.Request {
-    method,
-    body: if body.is_empty() { :empty } else { :bytes("application/json", body.bytes) },
-  }
-
-  :response(reply) = api.send(path, request) else panic("the server didn't answer")
-  Console.print(
-    "{method} {Str(path)}: {reply.status}, {reply.body.size} bytes in {Clock.monotonic() - started}"
-  )
-  if reply.status != status { panic("that's the wrong status") }
-  reply.body
-}
-
-// Turns on both settings for a closed breed, under a limit that many of the dam's ancestors are
-// over.
-fn try_closed_breed(api: web.Client, oldest: [Text], youngest: [Text]) {
-  _ = tasks.map(oldest, max_tasks: 64, dog => {
-    api.request("/dogs/{dog}", web.Request {
-      method: "PATCH",
-      body: :bytes("application/json", `{"can_breed":false}`.bytes),
-    })
-  })
-
-  trial: Url = "/trial-mating?sire={youngest[0]}&dam={youngest[1]}"
-  _ = call(
-    api,
-    "PATCH",
-    "/limits",
-    `{"historic_after_days":5475,"outcross_litters":1,"recent_days":1825}`,
-    200,
-  )
-  _ = call(api, "GET", trial, "", 200)
-  historic = json.parse(call(api, "GET", "/shares?historic=true&limit=200", "", 200))
-  if not historic.at("dogs").item(199).at("is_historic").bool() { panic("that dog isn't historic") }
-
-  _ = call(api, "PATCH", "/limits", `{"max_share_percent":0.05}`, 200)
-  _ = call(api, "GET", trial, "", 200)
-  _ = call(api, "PATCH", "/dogs/{youngest[2]}", `{"sire":null,"dam":null}`, 200)
-  pair = json.encode(Pair { sire: youngest[2], dam: youngest[1] })
-  approval = json.parse(call(api, "POST", "/matings", pair, 201))
-  if not approval.at("mating").at("outcross").bool() { panic("that isn't marked as an outcross") }
-
-  _ = call(
-    api,
-    "POST",
-    "/matings/{approval.at("mating").at("id").text()}/litter",
-    `{"puppies":[]}`,
-    201,
-  )
-  _ = call(api, "PATCH", "/limits", `{"max_share_percent":10,"recent_days":36500}`, 200)
-}
-
-// Gives a puppy's litter two sires, and then moves it to the day before.
-fn try_corrections(api: web.Client, puppy: Str, born: Moment) {
-  day_before = json.object().put("born", "{time.date(born - 24h)}").finish()
-  _ = call(api, "PATCH", "/dogs/{puppy}", `{"sire":null}`, 200)
-  _ = call(api, "PATCH", "/dogs/{puppy}", day_before, 409)
-  moved = json.parse(call(api, "PATCH", "/dogs/{puppy}/litter", day_before, 200))
-  if moved.at("puppies").decode<List<Text>>().size != largest_litter {
-    panic("the litter was split")
-  }
-}
+import json
+import ./built { call, start }
 
 fn main() {
-  url = settings.url("URL") else panic("URL isn't set")
+  var server = start("registrar")
+  api = built.log_in("registrar")
+  parents = ["male", "female"].map(sex => {
+    dog = json.object()
+      .put("name", "Dog")
+      .put("sex", sex)
+      .put("born", "2020-01-01")
+      .put("can_breed", true)
+    json.parse(call(api, "POST", "/dogs", dog.finish(), 201)).at("id").text()
+  })
 
-  // This is as long as the server gives a request.
-  var api = web.Client { site: web.site(url), timeout: 30s }, server = start("registrar")
-  login = Login { name: "registrar", password: "a long password" }
-  token = api.post_json<Joined>("/login", json.encode(login)).token
-  api.auth = web.bearer_from_secret(copy token, url)
-
-  var youngest = List<Text>(), oldest = List<Text>()
-  this_year = time.date(Clock.now()).year
-  for age in reverse 1..=generations {
-    // This leaves room for one more litter.
-    size = dogs_per_generation - if age == 1 { largest_litter } else { 0 }
-    youngest = add_generation(api, this_year - age, size, youngest)
-    if oldest.size < historic_dogs { oldest.extend(youngest) }
-  }
-
-  for i in 0..open_matings {
-    other = Pair { sire: youngest[2 * i + 4], dam: youngest[2 * i + 5] }
-    _ = api.post_json<Approval>("/matings", json.encode(other))
-  }
-
-  pair = json.encode(Pair { sire: youngest[0], dam: youngest[1] })
-  _ = call(api, "GET", "/dogs?limit=200", "", 200)
-  _ = call(api, "GET", "/shares?limit=200", "", 200)
-  _ = call(api, "GET", "/trial-mating?sire={youngest[0]}&dam={youngest[1]}", "", 200)
-
-  // This limit is about an average dog's share, so each one's worst outcome has to be found.
-  _ = call(api, "PATCH", "/limits", `{"max_share_percent":0.05}`, 200)
-  _ = call(api, "GET", "/trial-mating?sire={youngest[0]}&dam={youngest[1]}", "", 200)
-  if json.parse(call(api, "POST", "/matings", pair, 409)).at("verdict").text() != "refuse" {
-    panic("that's the wrong verdict")
-  }
-
-  // With this limit, thousands of ancestors are overused and no male is eligible.
-  _ = call(api, "PATCH", "/limits", `{"max_share_percent":0.01,"recent_days":36500}`, 200)
-  refusal = json.parse(call(api, "POST", "/matings", pair, 409))
-  if refusal.at("reasons_left_out").int() < 1_000 { panic("too few ancestors are overused") }
-
-  // A dam who's related to no dog blocks nobody herself, so the males are ruled out a few at a
-  // time.
-  _ = call(api, "PATCH", "/dogs/{youngest[3]}", `{"sire":null,"dam":null}`, 200)
-  outcross = json.encode(Pair { sire: youngest[0], dam: youngest[3] })
-  searched = json.parse(call(api, "POST", "/matings", outcross, 409))
-  if not searched.at("suggestions_cut_short").bool() { panic("the search wasn't cut short") }
-
-  _ = call(api, "PATCH", "/limits", `{"max_share_percent":10}`, 200)
-  try_closed_breed(api, oldest, youngest)
-
+  pair = json.object().put("sire", parents[0]).put("dam", parents[1]).finish()
   mating = json.parse(call(api, "POST", "/matings", pair, 201)).at("mating").at("id").text()
-  _ = call(api, "POST", "/matings/{mating}/extend", `{"days":60}`, 200)
-  puppy = json.object().put("name", "🐕".repeat(200)).put("sex", "male").finish()
-  puppies = List.filled(largest_litter, puppy).join(",")
-  born = Clock.now()
-  litter = "\{\"born\":\"{time.date(born)}\",\"puppies\":[{puppies}]}"
-  reported = json.parse(call(api, "POST", "/matings/{mating}/litter", litter, 201))
-  try_corrections(api, reported.at("puppies").item(0).text(), born)
-  _ = call(api, "POST", "/dogs", `{"name":"One too many","sex":"male","born":"2020-01-01"}`, 409)
+  extended = call(api, "POST", "/matings/{mating}/extend", `{"days":60}`, 200)
 
   // It's all really on the disk, and outlasts a change of registrar.
-  share = call(api, "GET", "/shares/{youngest[0]}", "", 200)
   _ = exec.stop(server, :kill, 0s)
   server = start("keeper")
-  _ = call(api, "GET", "/members", "", 403)
-  if call(api, "GET", "/shares/{youngest[0]}", "", 200) != share { panic("a share has changed") }
-
-  // On Windows, :term is a kill.
-  stopped = exec.stop(server, :term, 10s)
-  if stopped is not :exited(0) and Process.system() is not :windows {
-    panic("the server didn't stop cleanly")
+  _ = call(api, "GET", "/matings/{mating}", "", 404)
+  if call(built.log_in("keeper"), "GET", "/matings/{mating}", "", 200) != extended {
+    panic("the mating has changed")
   }
+
+  built.stop(server)
 }
