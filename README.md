@@ -149,19 +149,19 @@ The proofs take the store library's word for what it does, the sign-in's word fo
 
 **Proved of every route,** including one that's added later:
 - A new mating is only saved if its verdict at that moment isn't a refusal, and only one is saved at a time (1). It has the registrar's expected size and expiry, and is marked as an outcross exactly if its verdict excused a dog (10).
-- A mating is never removed, and its pair, `approved_at`, expected size and `outcross` never change (10, 13). It's reported at most once (3).
-- Its expiry moves at most once, by the 1 to 60 days in `extended_days`, and that leaves it open (12). No other mating, dog or limit changes with it (13).
+- A mating is never removed, and its pair, `approved_at`, expected size and `outcross` never change (10, 11). It's reported at most once (3).
+- Its expiry moves at most once, by the 1 to 60 days in `extended_days`, and that leaves it open (11). No other mating, dog or limit changes with it (11).
 - An expired mating is judged again, at its own expected size, before it's reopened. That verdict can't be a refusal (1), and can only excuse a dog if the mating is already marked as an outcross (10).
 - A mating isn't reopened if its dam has a puppy born on or after the day of its approval (3).
 - If no dam has two open matings, no change gives one a second.
 - No puppy that's new, or whose birthday or dam changes, is left born exactly a day from another of its known dam's (3).
 - No dog is its own ancestor, or has a parent that's missing, of the wrong sex or no older than it is (5). A mating's sire and dam are in the studbook, and are a male and a female until it's reported. Each change keeps these true, which says nothing of data that was saved before a rule was added.
-- Only the registrar corrects or removes a dog, changes the limits or reports an expired mating. Only the registrar or the dam's owner records a mating, its extension or its report (6, 12).
+- Only the registrar corrects or removes a dog, changes the limits or reports an expired mating. Only the registrar or the dam's owner records a mating, its extension or its report (6).
 - The only dogs that a breeder adds are the puppies of a mating that she's reporting, and as many as she reports (6). They have its sire and dam, are born at least `min_gestation_days` after the day of its approval (8), belong to her and can't breed.
 
 **Proved of the code that counts and decides,** but not of the routes that call it:
 - The counts are those of the stored data at that moment. Each dog is one birth, under the parents that it has now, and each mating that's neither reported nor expired is one litter of its expected size. So they follow every correction, report and expiry (3, 4).
-- Each dog's credit is exactly half of its own recent and expected puppies, plus half of each of its offspring's credit (2), whether or not any dog is historic or excused (11). A sire's litters are counted correctly, and so are a dam's.
+- Each dog's credit is exactly half of its own recent and expected puppies, plus half of each of its offspring's credit (2), whether or not any dog is historic or excused. A sire's litters are counted correctly, and so are a dam's.
 - A dog is historic exactly when he's old enough, can't breed, and is a parent of no recent birth and in no open mating.
 - A male and a female that can breed get a verdict, unless she has an open mating. It's a refusal exactly when he has used up a limit on litters, or the litter would overuse a dog who isn't excused.
 - A litter **overuses** an ancestor who isn't historic if some outcome leaves him over the share limit (9), and his part in the litter is itself over that limit. While the registered recent births are below `min_births`, that part is his credit for the whole litter, out of just the puppies that go beyond that number.
@@ -172,21 +172,21 @@ The proofs take the store library's word for what it does, the sign-in's word fo
 - The dogs that a refusal blames for their shares are exactly those that the litter would overuse and that aren't excused. A dog who has no part in it never causes a refusal, and a historic dog's share never causes a refusal or a warning.
 - The share that a dog is judged by is the highest that any outcome gives him (9). Shares bring a warning or a refusal exactly when some outcome takes an ancestor who isn't historic to the warning level.
 - Asking for a male that a decision suggests instead, on the data that gave its verdict and at the same moment, gets the verdict that's shown for him, which isn't a refusal (7).
-- No suggested male is the dam's close kin, by the stored pedigree (15).
+- No suggested male is the dam's close kin, by the stored pedigree (7).
 - An extension by the registrar or the dam's owner is refused exactly when one of the seven reasons in the table applies, and then changes nothing. Otherwise it's saved, unless the store turns the change down.
-- Where the dam is known, correcting a litter gives the new birthday and dam to all of her puppies that had the old birthday (16). It gives the new sire to just those that had the named dog's, and changes no other dog.
+- Where the dam is known, correcting a litter gives the new birthday and dam to all of her puppies that had the old birthday (12). It gives the new sire to just those that had the named dog's, and changes no other dog.
 - Looking up a mating by its id finds it exactly for the registrar and the dam's owner.
 
 **Checked on every call:** the quotas, that halving a credit leaves no remainder, and that a dog who's passed over as far from the limit isn't owed more than the whole litter.
 
 **Only tested:**
 - That a route passes on the pair, the days, the correction or the report that it was sent, and that its reply shows the right shares, names and marks. That includes dividing a credit by the births for `GET /shares` and `share_now`.
-- Which dogs `GET /shares` lists, and that neither setting for a closed breed changes a share or a `representation` that's shown (11).
+- Which dogs `GET /shares` lists, and that neither setting for a closed breed changes a share or a `representation` that's shown (2).
 - When a sire's litters bring a warning, which dogs a warning names, and that the best males are suggested, or any at all.
 - That a valid correction or report is accepted, including the registrar's report of an early litter, which error a bad one gets, and that a birthday can't be moved past an unreported mating.
 - That no litter is counted twice (3): a birth that could be reported in its dam's open mating can't also be entered another way. A puppy doesn't record its mating, so this has gaps. A litter does count twice if it's entered with no dam, or again under a birthday that's two or more days off, or if a second mating for it is left open. REVIEWS.md has examples.
 - Which error a refused extension gets.
-- That a start under a new name leaves one registrar and makes the others ordinary members (14), even through crashes and disk faults.
+- That a start under a new name leaves one registrar and makes the others ordinary members (6), even through crashes and disk faults.
 - That the routes show a breeder only her own dams' matings, and that one which came to nothing leaves no trace for other members. An open one isn't secret, since it's in the shares.
 - Requests that race, and crashes and disk faults during a report.
 - That a search for suggestions is quick, whichever ancestors block the males.
