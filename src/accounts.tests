@@ -1,6 +1,7 @@
 // Replacing the registrar.
 import server/scenarios { TestClient, start }
-import ./society { add_dog, ask, member_id, sign_up, with_server }
+import ./kennel { add_dam, add_sire }
+import ./society { ask, list_members, sign_up, with_server }
 
 with scenarios
 
@@ -15,8 +16,8 @@ fn change_limits(member: TestClient) -> Int {
 test "a start under a new name replaces the registrar, and one under an account's name doesn't" {
   with_server(() => {
     (registrar, ann) = (society.log_in("registrar"), sign_up("ann"))
-    rex = add_dog(registrar, "Rex", :male, "2020-01-01")
-    fly = add_dog(registrar, "Fly", :female, "2020-01-01", owner: member_id(registrar, "ann"))
+    rex = add_sire(registrar, "Rex")
+    fly = add_dam(registrar, "Fly", owner: ann)
     mating = ask(ann, rex, fly).text_at("mating.id")
     (dogs, matings) = (registrar.get("/dogs").body, registrar.get("/matings").body)
 
@@ -40,7 +41,7 @@ test "a start under a new name replaces the registrar, and one under an account'
 
 // Returns the name of each member who has any role.
 fn registrars(registrar: TestClient) -> List<Text> {
-  society.list_members(registrar).filter(member => member.role != 0).map(member => member.name)
+  list_members(registrar).filter(member => member.role != 0).map(member => member.name)
 }
 
 type Person = registrar | keeper | ann | bo
@@ -89,8 +90,8 @@ test "whatever fails during a replacement, there's exactly one registrar" {
 test "a replaced registrar can't see another's mating by repeating the request for it" {
   with_server(() => {
     registrar = society.log_in("registrar")
-    rex = add_dog(registrar, "Rex", :male, "2020-01-01")
-    fly = add_dog(registrar, "Fly", :female, "2020-01-01")
+    rex = add_sire(registrar, "Rex")
+    fly = add_dam(registrar, "Fly")
     repeating = registrar.with_header("idempotency-key", "rex-with-fly")
     expect ask(repeating, rex, fly).status() == 201
 

@@ -1,25 +1,16 @@
 import tasks
 import server/scenarios { TestClient, day, wait }
-import ./society { add_dog, ask, log_in, member_id, set_limits, share_of, sign_up, with_server }
+import ./kennel { Kennel, add_dam, add_sire, approved_kennel, three_day_approval }
+import ./society {
+  add_dog, ask, date, field, log_in, member_id, set_limits, share_of, sign_up, with_server,
+}
 
 with scenarios
-
-data Kennel { registrar: TestClient, ann: TestClient, rex: Text, fly: Text, mating: Text }
-
-// Ann owns Fly, and has been approved to mate her to Rex within three days. She needn't wait to
-// report the litter.
-fn approved_kennel() -> Kennel {
-  (registrar, ann) = (log_in("registrar"), sign_up("ann"))
-  set_limits(registrar, `{"approval_days":3,"min_gestation_days":0}`)
-  rex = add_dog(registrar, "Rex", :male, "2020-01-01")
-  fly = add_dog(registrar, "Fly", :female, "2020-01-01", owner: member_id(registrar, "ann"))
-  Kennel { registrar, ann, rex, fly, mating: ask(ann, rex, fly).text_at("mating.id") }
-}
 
 test "a reported litter counts in its approval's place, whatever its size" {
   (size, share) = each((0, "0"), (2, "1/100"), (50, "1/4"))
   with_server(() => {
-    Kennel { ann, rex, mating, .. } = approved_kennel()
+    Kennel { ann, rex, mating, .. } = approved_kennel(three_day_approval)
     expect society.report(sign_up("bo"), mating, "2027-03-01", size).status() == 404
     expect society.report(ann, mating, "2027-03-01", size).int_at("puppies.size") == size
     expect society.report(ann, mating, "2027-03-01", 1).text_at("error") == "already_reported"
@@ -37,7 +28,7 @@ test "the largest report is accepted, however its names are written in JSON" {
   puppy = `{"sex": "female", "name": "` + letter.repeat(200) + `"}`
   puppies = List.filled(max_litter_size, puppy).join(",\n    ")
   with_server(() => {
-    Kennel { ann, mating, .. } = approved_kennel()
+    Kennel { ann, mating, .. } = approved_kennel(three_day_approval)
     body = `{"born": "2027-03-01", "puppies": [` + puppies + "]}"
     expect ann.post("/matings/{mating}/litter", body).status() == 201
   })
@@ -45,7 +36,7 @@ test "the largest report is accepted, however its names are written in JSON" {
 
 test "a puppy gets the mating's parents and its dam's owner, and can't breed yet" {
   with_server(() => {
-    Kennel { registrar, ann, rex, fly, mating } = approved_kennel()
+    Kennel { registrar, ann, rex, fly, mating, .. } = approved_kennel(three_day_approval)
     id = society.report(registrar, mating, "2027-03-01", 1).text_at("puppies.0")
     puppy = ann.get("/dogs/{id}")
     expect puppy.text_at("sire") == rex and puppy.text_at("dam") == fly
@@ -56,7 +47,7 @@ test "a puppy gets the mating's parents and its dam's owner, and can't breed yet
 
 test "a litter can't be hidden by an early date, or by the date of the dam's last one" {
   with_server(() => {
-    Kennel { ann, rex, fly, mating, .. } = approved_kennel()
+    Kennel { ann, rex, fly, mating, .. } = approved_kennel(three_day_approval)
     undated = `{"puppies":[{"name":"Pup","sex":"male"}]}`
     expect ann.post("/matings/{mating}/litter", undated).text_at("field") == "born"
     expect society.report(ann, mating, "2027-02-28", 1).text_at("error") == "born_too_early"
@@ -72,8 +63,8 @@ test "a breeder's litter is born at least 56 days after the day of its approval,
   hour = each(0h, 14h + 50m)
   with_server(() => {
     (registrar, ann) = (log_in("registrar"), sign_up("ann"))
-    rex = add_dog(registrar, "Rex", :male, "2020-01-01")
-    fly = add_dog(registrar, "Fly", :female, "2020-01-01", owner: member_id(registrar, "ann"))
+    rex = add_sire(registrar, "Rex")
+    fly = add_dam(registrar, "Fly", owner: ann)
     wait(hour)
     barren = ask(ann, rex, fly).text_at("mating.id")
     expect society.report(ann, barren, "2027-03-01", 0).status() == 201
@@ -89,7 +80,7 @@ test "a breeder's litter is born at least 56 days after the day of its approval,
 
 test "the gestation at the time of the report applies, even if it outlasts the approval" {
   with_server(() => {
-    Kennel { registrar, ann, mating, .. } = approved_kennel()
+    Kennel { registrar, ann, mating, .. } = approved_kennel(three_day_approval)
     set_limits(registrar, `{"min_gestation_days":4}`)
     wait(2 * day)
     expect society.report(ann, mating, "2027-03-03", 2).text_at("error") == "too_soon"
@@ -105,7 +96,7 @@ test "the gestation at the time of the report applies, even if it outlasts the a
 
 test "only the registrar reports an expired mating, and then its puppies count" {
   with_server(() => {
-    Kennel { registrar, ann, rex, mating, .. } = approved_kennel()
+    Kennel { registrar, ann, rex, mating, .. } = approved_kennel(three_day_approval)
     wait(3 * day)
     expect society.report(ann, mating, "2027-03-02", 2).text_at("error") == "expired"
     expect share_of(ann, rex) == "0"
@@ -116,16 +107,16 @@ test "only the registrar reports an expired mating, and then its puppies count" 
 
 test "an open mating's puppy can't also be registered by hand" {
   with_server(() => {
-    Kennel { registrar, fly, .. } = approved_kennel()
+    Kennel { registrar, fly, .. } = approved_kennel(three_day_approval)
     wait(day)
-    puppy = Dog { name: "Pup", sex: :male, born: society.date("2027-03-02"), dam: fly }
+    puppy = Dog { name: "Pup", sex: :male, born: date("2027-03-02"), dam: fly }
     expect registrar.post("/dogs", json.encode(puppy)).text_at("error") == "open_mating"
   })
 }
 
 test "once an expired mating is renewed, its litter is reported in the new one" {
   with_server(() => {
-    Kennel { registrar, ann, rex, fly, mating } = approved_kennel()
+    Kennel { registrar, ann, rex, fly, mating, .. } = approved_kennel(three_day_approval)
     wait(3 * day)
     renewed = ask(ann, rex, fly).text_at("mating.id")
     wait(day)
@@ -137,7 +128,7 @@ test "once an expired mating is renewed, its litter is reported in the new one" 
 
 test "a litter born on the day that its mating is renewed counts once" {
   with_server(() => {
-    Kennel { registrar, ann, rex, fly, mating } = approved_kennel()
+    Kennel { registrar, ann, rex, fly, mating, .. } = approved_kennel(three_day_approval)
     wait(3 * day)
     renewed = ask(ann, rex, fly).text_at("mating.id")
     _ = society.report(registrar, mating, "2027-03-04", 2)
@@ -153,17 +144,17 @@ type WayIn = register | correct_dam | correct_birthday | correct_litter | report
 fn Kennel.enters_birth(self, way: WayIn, born: Str) -> Bool {
   reply = match way {
     :register => {
-      puppy = Dog { name: "Pup", sex: :male, born: society.date(born), sire: @rex, dam: @fly }
+      puppy = Dog { name: "Pup", sex: :male, born: date(born), sire: @rex, dam: @fly }
       @registrar.post("/dogs", json.encode(puppy))
     }
     :correct_dam => {
       puppy = add_dog(@registrar, "Pup", :male, born, @rex)
-      @registrar.patch("/dogs/{puppy}", society.field("dam", @fly))
+      @registrar.patch("/dogs/{puppy}", field("dam", @fly))
     }
     :correct_birthday | :correct_litter => {
       puppy = add_dog(@registrar, "Pup", :male, "2026-01-01", @rex, @fly)
       path = if way is :correct_litter { "/dogs/{puppy}/litter" } else { "/dogs/{puppy}" }
-      @registrar.patch(path, society.field("born", born))
+      @registrar.patch(path, field("born", born))
     }
     :report_late => society.report(@registrar, @mating, born, 1)
   }
@@ -175,13 +166,13 @@ fn Kennel.enters_birth(self, way: WayIn, born: Str) -> Bool {
 test "a birth can be reported in the dam's open mating or entered another way, and never both" {
   (way, born) = (each(WayIn.all), each("2027-03-03", "2027-03-04", "2027-03-05"))
   with_server(() => {
-    kennel = approved_kennel()
+    kennel = approved_kennel(three_day_approval)
     Kennel { registrar, ann, rex, fly, .. } = kennel
     wait(3 * day)
     expect ask(ann, rex, fly).status() == 201
 
     // Gem's mating is like Fly's new one, so it shows what could have been reported there.
-    gem = add_dog(registrar, "Gem", :female, "2020-01-01")
+    gem = add_dam(registrar, "Gem")
     twin = ask(registrar, rex, gem).text_at("mating.id")
     wait(day)
     can_be_reported = society.report(registrar, twin, born, 1).status() == 201
@@ -191,7 +182,7 @@ test "a birth can be reported in the dam's open mating or entered another way, a
 
 test "a litter can still be corrected when its dam is mated again on its birthday" {
   with_server(() => {
-    Kennel { registrar, ann, rex, fly, mating } = approved_kennel()
+    Kennel { registrar, ann, rex, fly, mating, .. } = approved_kennel(three_day_approval)
     puppy = society.report(ann, mating, "2027-03-01", 1).text_at("puppies.0")
     expect ask(ann, rex, fly).status() == 201
     _ = add_dog(registrar, "Overlooked", :male, "2027-03-01", rex, fly)
@@ -208,7 +199,7 @@ test "no correction to a sire or a dam stops their litter from being reported" {
   )
   days = each(1, 3)  // After three, the mating has expired, but the registrar can still report it.
   with_server(() => {
-    Kennel { registrar, rex, fly, mating, .. } = approved_kennel()
+    Kennel { registrar, rex, fly, mating, .. } = approved_kennel(three_day_approval)
     wait(days * day)
     refused = registrar.patch("/dogs/{if is_sire { rex } else { fly }}", patch)
     expect refused.status() == 409 and refused.text_at("error") == "unreported_mating"
@@ -218,7 +209,7 @@ test "no correction to a sire or a dam stops their litter from being reported" {
 
 test "a sire can be made female once his mating is closed" {
   with_server(() => {
-    Kennel { registrar, rex, mating, .. } = approved_kennel()
+    Kennel { registrar, rex, mating, .. } = approved_kennel(three_day_approval)
     expect society.report(registrar, mating, "2027-03-01", 0).status() == 201
     expect registrar.patch("/dogs/{rex}", `{"sex":"female"}`).status() == 200
     expect share_of(registrar, rex) == "0"
@@ -227,9 +218,9 @@ test "a sire can be made female once his mating is closed" {
 
 test "an open mating follows other corrections, and outlasts retirement and new limits" {
   with_server(() => {
-    Kennel { registrar, ann, rex, fly, mating } = approved_kennel()
+    Kennel { registrar, ann, rex, fly, mating, .. } = approved_kennel(three_day_approval)
     champion = add_dog(registrar, "Champion", :male, "2010-01-01")
-    expect registrar.patch("/dogs/{rex}", society.field("sire", champion)).status() == 200
+    expect registrar.patch("/dogs/{rex}", field("sire", champion)).status() == 200
     expect share_of(ann, champion) == "3/200"
 
     approved = ann.get("/matings/{mating}").body
@@ -246,8 +237,8 @@ test "an open mating follows other corrections, and outlasts retirement and new 
 test "a change of sex that races with a request never leaves a mating with two females" {
   with_server(() => {
     registrar = log_in("registrar")
-    rex = add_dog(registrar, "Rex", :male, "2020-01-01")
-    fly = add_dog(registrar, "Fly", :female, "2020-01-01")
+    rex = add_sire(registrar, "Rex")
+    fly = add_dam(registrar, "Fly")
     (asked, corrected) = simulate(only: [], () => {
       tasks.all(
         () => ask(registrar, rex, fly).status(),
@@ -261,7 +252,7 @@ test "a change of sex that races with a request never leaves a mating with two f
 
 test "whatever fails while two people report a litter, it counts exactly once" {
   with_server(() => {
-    Kennel { registrar, ann, rex, mating, .. } = approved_kennel()
+    Kennel { registrar, ann, rex, mating, .. } = approved_kennel(three_day_approval)
     replies = simulate(() => {
       tasks.map([ann, registrar], member => society.report(member, mating, "2027-03-01", 2))
     })

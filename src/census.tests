@@ -3,7 +3,10 @@
 import json { Json }
 import random
 import server/scenarios { TestClient, day, wait }
-import ./society { add_dog, ask, log_in, member_id, report, set_limits, sign_up, with_server }
+import ./society {
+  add_dog, ask, date, enter_puppy, extend, field, log_in, member_id, report, set_limits, sign_up,
+  with_server,
+}
 
 // One birth. No line here is long enough to halve it to an odd number.
 const one = 1 << 30
@@ -213,7 +216,7 @@ fn Model.of_sex(self, is_male: Bool, born_before: Int) -> List<Int> {
 }
 
 fn date_of(day_number: Int) -> Text {
-  "{society.date("2027-03-01").plus_days(day_number) else panic("it's a nearby day")}"
+  "{date("2027-03-01").plus_days(day_number) else panic("it's a nearby day")}"
 }
 
 fn Model.request(edit self, registrar: TestClient, sire: Int, dam: Int) {
@@ -296,7 +299,7 @@ fn Model.bar_to_extending(self, mating: ModelMating, days: Int) -> Str? {
 }
 
 fn Model.extend(edit self, breeder: TestClient, at: Int, days: Int) {
-  reply = society.extend(breeder, @matings[at].id, days)
+  reply = extend(breeder, @matings[at].id, days)
   if @bar_to_extending(@matings[at], days) is some(code) {
     expect reply.status() == 409 and reply.text_at("error") == code
     return
@@ -435,7 +438,7 @@ fn Model.correct_birth(edit self, registrar: TestClient, at: Int, edit rng: rand
     }
     else => {
       born = if rng.below(4) == 0 { @today } else { min(born - 3 + rng.below(7), @today) }
-      society.field("born", date_of(born))
+      field("born", date_of(born))
     }
   }
 
@@ -464,7 +467,7 @@ fn Model.add_sibling(edit self, registrar: TestClient, edit rng: random.Rng) {
     and not @is_expected(puppy)
     and not @whelped_a_day_from(dam, born)
 
-  reply = society.enter_puppy(
+  reply = enter_puppy(
     registrar,
     date_of(born),
     sire.map(at => @dogs[at].id),

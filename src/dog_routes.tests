@@ -1,7 +1,7 @@
 import server/scenarios { TestClient, anonymous, kill, start }
+import ./kennel { add_dam, add_puppies, add_sire }
 import ./society {
-  add_dog, add_puppies, ask, field, log_in, member_id, report, set_limits, share_of, sign_up, trial,
-  with_server,
+  add_dog, ask, field, log_in, member_id, report, set_limits, share_of, sign_up, trial, with_server,
 }
 
 with scenarios
@@ -73,7 +73,7 @@ test "no correction makes a dog its own ancestor, or breaks a pedigree in anothe
 test "a dog's owner has to be a member" {
   with_server(() => {
     (registrar, _) = (log_in("registrar"), sign_up("ann"))
-    fly = add_dog(registrar, "Fly", :female, "2020-01-01")
+    fly = add_dam(registrar, "Fly")
     ann = member_id(registrar, "ann")
     expect registrar.patch("/dogs/{fly}", field("owner", ann)).text_at("owner") == ann
     expect registrar.patch("/dogs/{fly}", field("owner", "bo")).text_at("error") == "unknown_owner"
@@ -83,7 +83,7 @@ test "a dog's owner has to be a member" {
 test "dogs are found by the start of their names, a page at a time" {
   with_server(() => {
     registrar = log_in("registrar")
-    for name in ["Rover", "Ace", "rex"] { _ = add_dog(registrar, name, :male, "2020-01-01") }
+    for name in ["Rover", "Ace", "rex"] { _ = add_sire(registrar, name) }
 
     expect registrar.get("/dogs").int_at("items.size") == 3
     first = registrar.get("/dogs?name=R&limit=1")
@@ -120,7 +120,7 @@ fn add_mixed_litter(registrar: TestClient, is_ottos: Bool = true) -> MixedLitter
   champ = add_dog(registrar, "Champ", :male, "2010-01-01")
   fly = add_dog(registrar, "Fly", :female, "2018-01-01", champ)
   sire = add_dog(registrar, "Rex", :male, "2018-01-01")
-  otto = add_dog(registrar, "Otto", :male, "2020-01-01")
+  otto = add_sire(registrar, "Otto")
   sires: List<Text?> = [sire, sire, sire, if is_ottos { some(otto) } else { none }]
   puppies = sires.map(
     father => add_dog(registrar, "Pup", :male, "2026-06-01", father, fly, can_breed: false)
@@ -141,8 +141,8 @@ test "a litter's birthday and dam are corrected for every puppy, and its sire on
     MixedLitter { champ, fly, sire, otto, puppies } = add_mixed_litter(registrar, is_ottos)
     _ = add_puppies(registrar, 30, champ)
     _ = add_puppies(registrar, 66)
-    max = add_dog(registrar, "Max", :male, "2020-01-01")
-    gem = add_dog(registrar, "Gem", :female, "2020-01-01")
+    max = add_sire(registrar, "Max")
+    gem = add_dam(registrar, "Gem")
     (path, sires) = ("/dogs/{puppies[1]}/litter", fields_of(registrar, puppies, "sire"))
 
     expect registrar.patch(path, field("born", "2026-06-02")).json_at("puppies")

@@ -2,47 +2,50 @@
 import server/members
 import server/saved_state
 import server/scenarios { Reply, TestClient, run_command, start }
+import ./kennel { add_dam, add_sire }
 import ./main as service
-import ./society { add_dog, ask, date, enter_puppy, field, log_in, report, with_server }
+import ./society { ask, date, enter_puppy, field, log_in, report, with_server }
 import ./state { database }
 
 with scenarios
 
-data Kennel { registrar: TestClient, rex: Text, fly: Text, gem: Text, puppy: Text }
+data JuneLitter { rex: Text, fly: Text, gem: Text, puppy: Text }
 
-// Rex and Fly have two puppies, who were born on 2026-06-01.
-fn kennel_with_litter() -> Kennel {
-  registrar = log_in("registrar")
-  rex = add_dog(registrar, "Rex", :male, "2020-01-01")
-  fly = add_dog(registrar, "Fly", :female, "2020-01-01")
-  gem = add_dog(registrar, "Gem", :female, "2020-01-01")
+// Rex and Fly have two puppies, who were born on 2026-06-01. Gem has none.
+fn add_june_litter(registrar: TestClient) -> JuneLitter {
+  rex = add_sire(registrar, "Rex")
+  (fly, gem) = (add_dam(registrar, "Fly"), add_dam(registrar, "Gem"))
   puppies = List.filled_by(2, _ => enter_puppy(registrar, "2026-06-01", rex, fly).text_at("id"))
-  Kennel { registrar, rex, fly, gem, puppy: puppies[0] }
+  JuneLitter { rex, fly, gem, puppy: puppies[0] }
 }
 
-fn Kennel.shown(self) -> Text {
-  @registrar.get("/dogs").body + @registrar.get("/matings").body
+fn dogs_and_matings(registrar: TestClient) -> Text {
+  registrar.get("/dogs").body + registrar.get("/matings").body
 }
 
 // The request has to be refused for the litter that has this birthday, and change nothing.
-fn Kennel.expect_clash(self, birthday: Str, send: fn() -> Reply) {
-  before = @shown()
+fn expect_clash(registrar: TestClient, birthday: Str, send: fn() -> Reply) {
+  before = dogs_and_matings(registrar)
   refused = send()
   expect refused.status() == 409 and refused.text_at("error") == "litter_exists"
-  expect refused.text_at("message").contains(birthday) and @shown() == before
+  expect refused.text_at("message").contains(birthday) and dogs_and_matings(registrar) == before
 }
 
 test "a puppy isn't entered a day before or after another of its dam's, or moved there" {
   born = each("2026-05-31", "2026-06-02")
   with_server(() => {
-    kennel = kennel_with_litter()
-    Kennel { registrar, rex, fly, gem, puppy } = kennel
-    sires: List<Text?> = [rex, add_dog(registrar, "Otto", :male, "2020-01-01"), none]
+    registrar = log_in("registrar")
+    JuneLitter { rex, fly, gem, puppy } = add_june_litter(registrar)
+    sires: List<Text?> = [rex, add_sire(registrar, "Otto"), none]
     for sire in sires {
-      kennel.expect_clash("2026-06-01", () => enter_puppy(registrar, born, sire, fly))
+      expect_clash(registrar, "2026-06-01", () => enter_puppy(registrar, born, sire, fly))
     }
 
-    kennel.expect_clash("2026-06-01", () => registrar.patch("/dogs/{puppy}", field("born", born)))
+    expect_clash(
+      registrar,
+      "2026-06-01",
+      () => registrar.patch("/dogs/{puppy}", field("born", born)),
+    )
     expect registrar.get("/shares/{rex}").int_at("lifetime_litters") == 1
 
     for other_day in ["2026-05-30", "2026-06-01", "2026-06-03"] {
@@ -57,13 +60,13 @@ test "a puppy isn't entered a day before or after another of its dam's, or moved
 test "no new birthday or dam puts a puppy or a litter a day from another, but they may be joined" {
   route = each("", "/litter")
   with_server(() => {
-    kennel = kennel_with_litter()
-    Kennel { registrar, rex, fly, gem, .. } = kennel
+    registrar = log_in("registrar")
+    JuneLitter { rex, fly, gem, .. } = add_june_litter(registrar)
     path = "/dogs/{enter_puppy(registrar, "2026-06-02", rex, gem).text_at("id")}{route}"
-    kennel.expect_clash("2026-06-01", () => registrar.patch(path, field("dam", fly)))
+    expect_clash(registrar, "2026-06-01", () => registrar.patch(path, field("dam", fly)))
     expect registrar.patch(path, field("born", "2026-06-03")).status() == 200
     expect registrar.patch(path, field("dam", fly)).status() == 200
-    kennel.expect_clash("2026-06-01", () => registrar.patch(path, field("born", "2026-06-02")))
+    expect_clash(registrar, "2026-06-01", () => registrar.patch(path, field("born", "2026-06-02")))
     expect registrar.patch(path, field("born", "2026-06-01")).status() == 200
     expect registrar.get("/shares/{rex}").int_at("lifetime_litters") == 1
   })
@@ -71,13 +74,13 @@ test "no new birthday or dam puts a puppy or a litter a day from another, but th
 
 test "a litter isn't reported a day after the dam's last, and any other error comes first" {
   with_server(() => {
-    kennel = kennel_with_litter()
-    Kennel { registrar, rex, fly, gem, .. } = kennel
+    registrar = log_in("registrar")
+    JuneLitter { rex, fly, gem, .. } = add_june_litter(registrar)
     expect enter_puppy(registrar, "2026-06-02", gem, fly).text_at("error") == "wrong_sex"
 
     _ = enter_puppy(registrar, "2027-02-28", rex, fly)
     mating = ask(registrar, rex, fly).text_at("mating.id")
-    kennel.expect_clash("2027-02-28", () => report(registrar, mating, "2027-03-01", 2))
+    expect_clash(registrar, "2027-02-28", () => report(registrar, mating, "2027-03-01", 2))
     expect enter_puppy(registrar, "2027-03-01", rex, fly).text_at("error") == "open_mating"
     expect report(registrar, mating, "2027-03-01", 0).status() == 201
 

@@ -4,6 +4,7 @@ import server/access_test { Customer }
 import server/request_search
 import server/scenarios { anonymous }
 import server/two_worlds
+import ./kennel { add_dam, add_sire }
 import ./society {
   add_dog, ask, extend, log_in, member_id, report, set_limits, sign_up, with_server,
 }
@@ -14,7 +15,7 @@ fn set_up_breeder(name: Str) -> Customer {
   (registrar, breeder) = (log_in("registrar"), sign_up(name))
   set_limits(registrar, `{"min_gestation_days":0}`)
   owner = member_id(registrar, name)
-  sire = add_dog(registrar, "Rex", :male, "2020-01-01")
+  sire = add_sire(registrar, "Rex")
   dam = add_dog(registrar, "Fly", :female, "2020-01-01", owner: owner)
   puppy = add_dog(registrar, "Pup", :male, "2025-01-01", sire, dam)
   details = json.object().put("sire", sire).put("dam", dam).put("owner", owner).finish()
@@ -54,9 +55,9 @@ test "no sequence of requests breaks a rule" (seed: request_search.Seed) {
 test "other members can't tell that a dam had a mating that came to nothing" {
   two_worlds.run(with_server, worlds => {
     (registrar, ann, bo) = (log_in("registrar"), sign_up("ann"), sign_up("bo"))
-    rex = add_dog(registrar, "Rex", :male, "2020-01-01", owner: member_id(registrar, "bo"))
-    fly = add_dog(registrar, "Fly", :female, "2020-01-01", owner: member_id(registrar, "ann"))
-    gem = add_dog(registrar, "Gem", :female, "2020-01-01", owner: member_id(registrar, "bo"))
+    rex = add_sire(registrar, "Rex", owner: bo)
+    fly = add_dam(registrar, "Fly", owner: ann)
+    gem = add_dam(registrar, "Gem", owner: bo)
     _ = worlds.secretly(owner: ann, outsiders: [bo, anonymous()], () => {
       report(ann, ask(ann, rex, fly).text_at("mating.id"), "2027-03-01", 0)
     })

@@ -1,19 +1,18 @@
 import tasks
 import server/scenarios { Reply, TestClient, day, wait }
+import ./kennel { AbelsLine, add_abels_line, add_dam, add_heir, add_popular_rex, add_sire }
 import ./society {
-  AbelsLine, add_abels_line, add_dog, ask, expect_refused_for, field, log_in, member_id, set_limits,
-  share_of, sign_up, with_server,
+  add_dog, ask, expect_refused_for, field, log_in, member_id, report, set_limits, share_of, sign_up,
+  trial, with_server,
 }
 
 with scenarios
-
-fn add_dam(registrar: TestClient) -> Text { add_dog(registrar, "Fly", :female, "2020-01-01") }
 
 test "open matings use up a stud's litters until they expire" {
   with_server(() => {
     registrar = log_in("registrar")
     set_limits(registrar, `{"max_recent_litters":2,"approval_days":2}`)
-    rex = add_dog(registrar, "Rex", :male, "2020-01-01")
+    rex = add_sire(registrar, "Rex")
     (fly, gem, ivy) = (add_dam(registrar), add_dam(registrar), add_dam(registrar))
 
     first = ask(registrar, rex, fly)
@@ -38,33 +37,12 @@ test "open matings use up a stud's litters until they expire" {
   })
 }
 
-// Registers the recent births, and returns Rex, who sired some of them in one litter.
-fn add_rex(registrar: TestClient, his_puppies: Size, births: Size = 100) -> Text {
-  rex = add_dog(registrar, "Rex", :male, "2010-01-01")
-  for i in 0..births {
-    sire = if i < his_puppies { some(copy rex) } else { none }
-    _ = add_dog(registrar, "Pup", :female, "2026-01-01", sire)
-  }
-
-  rex
-}
-
 // Opens matings between dogs that are related to no others, and returns their ids.
 fn open_decoys(registrar: TestClient, count: Size) -> List<Text> {
   List.filled_by(count, _ => {
-    sire = add_dog(registrar, "Otto", :male, "2020-01-01")
+    sire = add_sire(registrar, "Otto")
     ask(registrar, sire, add_dam(registrar)).text_at("mating.id")
   })
-}
-
-// Opens a mating for a new male who is this many generations below Rex.
-fn open_for_descendant(registrar: TestClient, rex: Str, generations: Size) {
-  var sire: Text = rex
-  for i in 1..=generations {
-    sire = add_dog(registrar, "Heir", :male, "{2010 + i}-01-01", sire)
-  }
-
-  expect ask(registrar, sire, add_dam(registrar)).status() == 201
 }
 
 // Tries Rex with a new dam, and then requests that mating. Both have to give this verdict and
@@ -84,7 +62,7 @@ fn expect_for_rex(registrar: TestClient, rex: Str, verdict: Str, share: Str, per
 test "a stud's own open mating counts in the births, as well as in his credit" {
   with_server(() => {
     registrar = log_in("registrar")
-    rex = add_rex(registrar, 10)
+    rex = add_popular_rex(registrar, 10)
     expect ask(registrar, rex, add_dam(registrar)).status() == 201
     expect_for_rex(registrar, rex, "warn", "11/112", "9.8214")
     expect_for_rex(registrar, rex, "refuse", "7/59", "11.8644")
@@ -94,7 +72,7 @@ test "a stud's own open mating counts in the births, as well as in his credit" {
 test "a stud's share is highest if unrelated matings come to nothing" {
   with_server(() => {
     registrar = log_in("registrar")
-    rex = add_rex(registrar, 12)
+    rex = add_popular_rex(registrar, 12)
     expect ask(registrar, rex, add_dam(registrar)).status() == 201
     _ = open_decoys(registrar, 3)
     expect_for_rex(registrar, rex, "refuse", "3/28", "10.7143")
@@ -104,9 +82,9 @@ test "a stud's share is highest if unrelated matings come to nothing" {
 test "a stud's share is highest if his son's litter is born, and his great-grandson's isn't" {
   with_server(() => {
     registrar = log_in("registrar")
-    rex = add_rex(registrar, 12)
-    open_for_descendant(registrar, rex, 1)
-    open_for_descendant(registrar, rex, 3)
+    rex = add_popular_rex(registrar, 12)
+    expect ask(registrar, add_heir(registrar, rex, 1), add_dam(registrar)).status() == 201
+    expect ask(registrar, add_heir(registrar, rex, 3), add_dam(registrar)).status() == 201
     expect_for_rex(registrar, rex, "warn", "3/32", "9.375")
   })
 }
@@ -115,8 +93,8 @@ test "a litter that owes a stud less than the limit can still raise his share" {
   with_server(() => {
     registrar = log_in("registrar")
     set_limits(registrar, `{"max_share_percent":13}`)
-    rex = add_rex(registrar, 18)
-    open_for_descendant(registrar, rex, 2)
+    rex = add_popular_rex(registrar, 18)
+    expect ask(registrar, add_heir(registrar, rex, 2), add_dam(registrar)).status() == 201
     expect_for_rex(registrar, rex, "warn", "51/448", "11.3839")
   })
 }
@@ -124,7 +102,7 @@ test "a litter that owes a stud less than the limit can still raise his share" {
 test "an open mating may give as many puppies as were expected when it was approved" {
   with_server(() => {
     registrar = log_in("registrar")
-    rex = add_rex(registrar, 6)
+    rex = add_popular_rex(registrar, 6)
     set_limits(registrar, `{"expected_litter_size":10}`)
     expect ask(registrar, rex, add_dam(registrar)).status() == 201
     set_limits(registrar, `{"expected_litter_size":6}`)
@@ -135,8 +113,8 @@ test "an open mating may give as many puppies as were expected when it was appro
 test "a distant litter raises a stud's share until the births reach min_births" {
   with_server(() => {
     registrar = log_in("registrar")
-    rex = add_rex(registrar, 14, births: 90)
-    open_for_descendant(registrar, rex, 3)
+    rex = add_popular_rex(registrar, 14, births: 90)
+    expect ask(registrar, add_heir(registrar, rex, 3), add_dam(registrar)).status() == 201
     expect_for_rex(registrar, rex, "refuse", "41/400", "10.25")
   })
 }
@@ -144,7 +122,7 @@ test "a distant litter raises a stud's share until the births reach min_births" 
 test "opening unrelated matings, to close them afterward, doesn't get an overused stud approved" {
   with_server(() => {
     registrar = log_in("registrar")
-    (rex, fly) = (add_rex(registrar, 18), add_dam(registrar))
+    (rex, fly) = (add_popular_rex(registrar, 18), add_dam(registrar))
     expect ask(registrar, rex, fly).text_at("reasons.0.share_after.exact") == "6/53"
 
     decoys = open_decoys(registrar, 3)
@@ -153,7 +131,7 @@ test "opening unrelated matings, to close them afterward, doesn't get an overuse
 
     // Puppies that are really born do make room.
     for decoy in decoys {
-      expect society.report(registrar, decoy, "2027-03-01", 6).status() == 201
+      expect report(registrar, decoy, "2027-03-01", 6).status() == 201
     }
 
     expect ask(registrar, rex, fly).status() == 201 and share_of(registrar, rex) == "3/31"
@@ -164,12 +142,12 @@ test "a breeder can't make room for a stud with a litter that's born on the day 
   is_registrar = each(false, true)
   with_server(() => {
     (registrar, ann) = (log_in("registrar"), sign_up("ann"))
-    (rex, fly) = (add_rex(registrar, 18), add_dam(registrar))
-    otto = add_dog(registrar, "Otto", :male, "2020-01-01")
-    gem = add_dog(registrar, "Gem", :female, "2020-01-01", owner: member_id(registrar, "ann"))
+    (rex, fly) = (add_popular_rex(registrar, 18), add_dam(registrar))
+    otto = add_sire(registrar, "Otto")
+    gem = add_dam(registrar, "Gem", owner: ann)
     mating = ask(ann, otto, gem).text_at("mating.id")
 
-    refused = society.report(ann, mating, "2027-03-01", 14)
+    refused = report(ann, mating, "2027-03-01", 14)
     expect refused.status() == 409 and refused.text_at("error") == "too_soon"
     expect refused.text_at("message").contains("the registrar can report")
     expect ann.get("/matings/{mating}").text_at("status") == "open"
@@ -179,7 +157,7 @@ test "a breeder can't make room for a stud with a litter that's born on the day 
 
     if not is_registrar { set_limits(registrar, `{"min_gestation_days":0}`) }
     reporter = if is_registrar { registrar } else { ann }
-    expect society.report(reporter, mating, "2027-03-01", 14).status() == 201
+    expect report(reporter, mating, "2027-03-01", 14).status() == 201
   })
 }
 
@@ -188,7 +166,7 @@ test "an approved stud stays within the limit when the other matings are closed 
   with_server(() => {
     registrar = log_in("registrar")
     set_limits(registrar, `{"approval_days":2}`)
-    rex = add_rex(registrar, 9)
+    rex = add_popular_rex(registrar, 9)
     decoys = open_decoys(registrar, 3)
     wait(day + 1h)
     statuses = List.filled_by(3, _ => ask(registrar, rex, add_dam(registrar)).status())
@@ -197,7 +175,7 @@ test "an approved stud stays within the limit when the other matings are closed 
     if expires {
       wait(day - 1m)
     } else {
-      for decoy in decoys { _ = society.report(registrar, decoy, "2027-03-02", 0) }
+      for decoy in decoys { _ = report(registrar, decoy, "2027-03-02", 0) }
     }
 
     expect share_of(registrar, rex) == "3/32"
@@ -208,15 +186,15 @@ test "the share limit doesn't bind a historic dog, and still binds his son" {
   with_server(() => {
     registrar = log_in("registrar")
     AbelsLine { rex, max, fly, .. } = add_abels_line(registrar)
-    expect_refused_for(society.trial(registrar, max, fly), "Abel", "33/212")
+    expect_refused_for(trial(registrar, max, fly), "Abel", "33/212")
     set_limits(registrar, `{"historic_after_days":10001}`)
-    expect_refused_for(society.trial(registrar, max, fly), "Abel", "33/212")
-    expect society.trial(registrar, rex, fly).int_at("suggestions.size") == 0
+    expect_refused_for(trial(registrar, max, fly), "Abel", "33/212")
+    expect trial(registrar, rex, fly).int_at("suggestions.size") == 0
 
     set_limits(registrar, `{"historic_after_days":10000}`)
-    allowed = society.trial(registrar, max, fly)
+    allowed = trial(registrar, max, fly)
     expect allowed.text_at("verdict") == "allow" and allowed.int_at("reasons.size") == 0
-    refused = society.trial(registrar, rex, fly)
+    refused = trial(registrar, rex, fly)
     expect_refused_for(refused, "Rex", "33/106")
 
     // Half of Abel's share is still in Max's representation.
@@ -224,7 +202,7 @@ test "the share limit doesn't bind a historic dog, and still binds his son" {
     expect refused.json_at("suggestions.0.representation") == "7.5000"
 
     set_limits(registrar, `{"historic_after_days":null}`)
-    expect_refused_for(society.trial(registrar, max, fly), "Abel", "33/212")
+    expect_refused_for(trial(registrar, max, fly), "Abel", "33/212")
   })
 }
 
@@ -240,7 +218,7 @@ test "an old dog isn't historic if he can breed, or has a recent puppy" {
       registrar.patch("/dogs/{foundling}", field("sire", abel))
     }
 
-    expect_refused_for(society.trial(registrar, max, fly), "Abel", share)
+    expect_refused_for(trial(registrar, max, fly), "Abel", share)
   })
 }
 
@@ -254,10 +232,10 @@ test "an old dog isn't historic until his mating is closed or expires" {
     mating = ask(registrar, abel, add_dam(registrar)).text_at("mating.id")
     _ = registrar.patch("/dogs/{abel}", `{"can_breed":false}`)
     set_limits(registrar, `{"max_share_percent":10}`)
-    expect_refused_for(society.trial(registrar, max, fly), "Abel", "39/224")
+    expect_refused_for(trial(registrar, max, fly), "Abel", "39/224")
 
-    if expires { wait(day) } else { _ = society.report(registrar, mating, "2027-03-01", 0) }
-    expect society.trial(registrar, max, fly).text_at("verdict") == "allow"
+    if expires { wait(day) } else { _ = report(registrar, mating, "2027-03-01", 0) }
+    expect trial(registrar, max, fly).text_at("verdict") == "allow"
     expect ask(registrar, max, fly).status() == 201
   })
 }
@@ -292,11 +270,9 @@ test "when breeders ask at once, only as many are approved as a limit has room f
   with_server(() => {
     registrar = log_in("registrar")
     set_limits(registrar, limit)
-    rex = add_dog(registrar, "Rex", :male, "2020-01-01")
+    rex = add_sire(registrar, "Rex")
     breeders = ["ann", "bo", "cy"].map(name => sign_up(name))
-    dams = breeders.map(breeder => {
-      add_dog(registrar, "Fly", :female, "2020-01-01", owner: member_id(registrar, breeder.name))
-    })
+    dams = breeders.map(breeder => { add_dam(registrar, "Fly", owner: breeder) })
 
     statuses =
       simulate(only: [], () => tasks.map_index(3, i => ask(breeders[i], rex, dams[i]).status()))
@@ -307,8 +283,8 @@ test "when breeders ask at once, only as many are approved as a limit has room f
 test "a dam's matings belong to whoever owns her" {
   with_server(() => {
     (registrar, ann, bo) = (log_in("registrar"), sign_up("ann"), sign_up("bo"))
-    rex = add_dog(registrar, "Rex", :male, "2020-01-01", owner: member_id(registrar, "bo"))
-    fly = add_dog(registrar, "Fly", :female, "2020-01-01", owner: member_id(registrar, "ann"))
+    rex = add_sire(registrar, "Rex", owner: bo)
+    fly = add_dam(registrar, "Fly", owner: ann)
     expect ask(bo, rex, fly).status() == 403
 
     path = "/matings/{ask(ann, rex, fly).text_at("mating.id")}"
@@ -324,7 +300,7 @@ test "a dam's matings belong to whoever owns her" {
 test "a mating needs a male and a female that can breed, and a dam who is free" {
   with_server(() => {
     registrar = log_in("registrar")
-    (rex, fly) = (add_dog(registrar, "Rex", :male, "2020-01-01"), add_dam(registrar))
+    (rex, fly) = (add_sire(registrar, "Rex"), add_dam(registrar))
     expect ask(registrar, rex, rex).text_at("error") == "wrong_sex"
     expect ask(registrar, "nobody", fly).text_at("error") == "unknown_parent"
     expect ask(registrar, rex, fly).status() == 201
@@ -338,7 +314,7 @@ test "a mating needs a male and a female that can breed, and a dam who is free" 
 test "a request that's repeated under its idempotency key gets the same approval" {
   with_server(() => {
     registrar = log_in("registrar")
-    (rex, fly) = (add_dog(registrar, "Rex", :male, "2020-01-01"), add_dam(registrar))
+    (rex, fly) = (add_sire(registrar, "Rex"), add_dam(registrar))
     client = registrar.with_header("idempotency-key", "once")
     (first, second) = (ask(client, rex, fly), ask(client, rex, fly))
     expect second.status() == 201 and second.body == first.body
@@ -349,10 +325,10 @@ test "a seller who uses up a dam's quota doesn't keep her from ever breeding aga
   set_time_limit(120s)
   with_server(() => {
     (registrar, ann, bo) = (log_in("registrar"), sign_up("ann"), sign_up("bo"))
-    rex = add_dog(registrar, "Rex", :male, "2020-01-01")
-    fly = add_dog(registrar, "Fly", :female, "2020-01-01", owner: member_id(registrar, "ann"))
+    rex = add_sire(registrar, "Rex")
+    fly = add_dam(registrar, "Fly", owner: ann)
     for _ in 0..1_000 {
-      _ = society.report(ann, ask(ann, rex, fly).text_at("mating.id"), "2027-03-01", 0)
+      _ = report(ann, ask(ann, rex, fly).text_at("mating.id"), "2027-03-01", 0)
     }
 
     expect ask(ann, rex, fly).status() == 409
@@ -360,6 +336,6 @@ test "a seller who uses up a dam's quota doesn't keep her from ever breeding aga
     approval = ask(registrar, rex, fly)
     expect approval.status() == 201
     set_limits(registrar, `{"min_gestation_days":0}`)
-    expect society.report(bo, approval.text_at("mating.id"), "2027-03-01", 2).status() == 201
+    expect report(bo, approval.text_at("mating.id"), "2027-03-01", 2).status() == 201
   })
 }

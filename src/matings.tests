@@ -1,48 +1,13 @@
 // Extending an approval.
 import tasks
 import server/scenarios { Reply, TestClient, anonymous, day, kill, move_clock, start, wait }
+import ./kennel { Kennel, add_dam, add_sire, approved_kennel }
 import ./society {
-  add_dog, ask, extend, field, log_in, member_id, report, set_limits, share_of, sign_up,
-  with_server,
+  add_dog, ask, enter_puppy, extend, field, log_in, member_id, moment_at, report, set_limits,
+  share_of, sign_up, with_server,
 }
 
 with scenarios
-
-data Kennel {
-  registrar: TestClient,
-  ann: TestClient,
-  rex: Text,
-  otto: Text,
-  fly: Text,
-  mating: Text,
-  approved_at: Moment,
-}
-
-// Ann owns Fly, and has been approved to mate her to Rex. That expires on day 120.
-fn approved_kennel() -> Kennel {
-  (registrar, ann) = (log_in("registrar"), sign_up("ann"))
-  rex = add_dog(registrar, "Rex", :male, "2020-01-01")
-  otto = add_dog(registrar, "Otto", :male, "2020-01-01")
-  fly = add_dog(registrar, "Fly", :female, "2020-01-01", owner: member_id(registrar, "ann"))
-  approval = ask(ann, rex, fly)
-  approved_at = moment_at(approval, "mating.approved_at")
-  Kennel { registrar, ann, rex, otto, fly, mating: approval.text_at("mating.id"), approved_at }
-}
-
-fn moment_at(reply: Reply, path: Str) -> Moment {
-  json.try_decode<Moment>(reply.json_at(path)) else panic("that isn't a time")
-}
-
-fn Kennel.moment(self, days: Int) -> Moment { @approved_at + days * day }
-fn Kennel.date(self, days: Int) -> Text { "{time.date(@moment(days))}" }
-fn Kennel.shown(self) -> Reply { @registrar.get("/matings/{@mating}") }
-
-// A session doesn't last as long as an approval, so both members sign in again.
-fn Kennel.go_to_day(edit self, days: Int) {
-  wait(@moment(days) - Clock.now(), jumps: 1)
-  @registrar = log_in("registrar")
-  @ann = log_in("ann")
-}
 
 // Ann and the registrar both have to get this error, and the mating has to stay as it was.
 fn Kennel.expect_refusal(self, days: Int, code: Str) {
@@ -223,8 +188,6 @@ const tight_limits: List<Text> = [
   `{"max_share_percent":3}`,
 ]
 
-fn add_gem(registrar: TestClient) -> Text { add_dog(registrar, "Gem", :female, "2020-01-01") }
-
 test "a mating isn't reopened while another has its place" {
   limit = each(tight_limits)
   with_server(() => {
@@ -232,7 +195,7 @@ test "a mating isn't reopened while another has its place" {
     set_limits(kennel.registrar, limit)
     kennel.go_to_day(125)
     Kennel { registrar, ann, rex, mating, .. } = kennel
-    other = ask(registrar, rex, add_gem(registrar)).text_at("mating.id")
+    other = ask(registrar, rex, add_dam(registrar, "Gem")).text_at("mating.id")
     kennel.expect_refusal(30, "over_limit")
     expect share_of(ann, rex) == "3/100"
 
@@ -245,8 +208,8 @@ test "of an extension and a request that race for a stud's last litter, exactly 
   with_server(() => {
     registrar = log_in("registrar")
     set_limits(registrar, `{"max_recent_litters":1,"approval_days":1}`)
-    (rex, gem) = (add_dog(registrar, "Rex", :male, "2020-01-01"), add_gem(registrar))
-    mating = ask(registrar, rex, add_gem(registrar)).text_at("mating.id")
+    (rex, gem) = (add_sire(registrar, "Rex"), add_dam(registrar, "Gem"))
+    mating = ask(registrar, rex, add_dam(registrar, "Fly")).text_at("mating.id")
     move_clock(day)
     statuses = simulate(only: [], () => {
       tasks.all(
@@ -326,7 +289,7 @@ test "a mating isn't reopened once its dam has whelped by another male, however 
     kennel.go_to_day(121)
     Kennel { rex, otto, fly, mating, .. } = copy kennel
     if has_puppy_by_hand {
-      expect society.enter_puppy(kennel.registrar, kennel.date(63), otto, fly).status() == 201
+      expect enter_puppy(kennel.registrar, kennel.date(63), otto, fly).status() == 201
     }
 
     later = ask(kennel.ann, otto, fly).text_at("mating.id")

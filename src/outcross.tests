@@ -1,9 +1,11 @@
 import tasks
 import time
 import server/scenarios { TestClient, day, kill, start, wait }
+import ./kennel { add_dam, add_heir, add_popular_rex, add_puppies, add_sire }
 import ./pedigree { Parents, Pedigree }
 import ./society {
-  add_dog, add_puppies, ask, expect_refused_for, log_in, names_in, set_limits, trial, with_server,
+  add_dog, ask, expect_refused_for, extend, log_in, names_in, report, set_limits, share_of, trial,
+  with_server,
 }
 import ./tally { Birth }
 
@@ -58,33 +60,21 @@ test "a dam's puppies that share a birthday are one litter, whoever sired them a
     == (outcross_litters == 3)
 }
 
-data Kennel { registrar: TestClient, rex: Text, bea: Text, otto: Text }
+data OutcrossScene { registrar: TestClient, rex: Text, bea: Text, otto: Text }
 
 // Rex sired some of the recent puppies, and Bea is his daughter. A dam may outcross for one litter.
-fn overused_kennel(foundlings: Size = 70, his_puppies: Size = 30) -> Kennel {
+fn outcross_scene(his_puppies: Size = 30, births: Size = 100) -> OutcrossScene {
   registrar = log_in("registrar")
   set_limits(registrar, `{"outcross_litters":1}`)
-  rex = add_dog(registrar, "Rex", :male, "2010-01-01")
-  _ = add_puppies(registrar, his_puppies, rex)
-  _ = add_puppies(registrar, foundlings)
+  rex = add_popular_rex(registrar, his_puppies, births)
   bea = add_dog(registrar, "Bea", :female, "2020-01-01", rex)
-  Kennel { registrar, rex, bea, otto: add_dog(registrar, "Otto", :male, "2020-01-01") }
-}
-
-// Adds a line of males below a dog who was born in 2010, and returns the last.
-fn add_heir(registrar: TestClient, founder: Str, generations: Size) -> Text {
-  var heir: Text = founder
-  for i in 1..=generations {
-    heir = add_dog(registrar, "Heir {i}", :male, "{2010 + i}-01-01", heir)
-  }
-
-  heir
+  OutcrossScene { registrar, rex, bea, otto: add_sire(registrar, "Otto") }
 }
 
 test "an overused dog is excused for his daughter and an unrelated male, and not for other pairs" {
   with_server(() => {
-    Kennel { registrar, rex, bea, otto } = overused_kennel()
-    fly = add_dog(registrar, "Fly", :female, "2020-01-01")
+    OutcrossScene { registrar, rex, bea, otto } = outcross_scene()
+    fly = add_dam(registrar, "Fly")
     set_limits(registrar, `{"outcross_litters":0}`)
     refused = trial(registrar, otto, bea)
     expect_refused_for(refused, "Rex", "33/212")
@@ -102,13 +92,13 @@ test "an overused dog is excused for his daughter and an unrelated male, and not
     expect approval.json_at("reasons.0.outcross") == "true"
     expect approval.text_at("reasons.0.message")
       == "Rex would have 15.566% of recent births, and the limit is 10%. Rex doesn't bar an outcross."
-    expect society.share_of(registrar, rex) == "33/212"
+    expect share_of(registrar, rex) == "33/212"
   })
 }
 
 test "a dam is offered just the males who owe her overused ancestor no more than the limit" {
   with_server(() => {
-    Kennel { registrar, rex, bea, .. } = overused_kennel()
+    OutcrossScene { registrar, rex, bea, .. } = outcross_scene()
     great_grandson = add_heir(registrar, rex, 3)
     refused = trial(registrar, great_grandson, bea)
     expect_refused_for(refused, "Rex", "135/848")
@@ -126,7 +116,7 @@ test "a dam is offered just the males who owe her overused ancestor no more than
 
 test "an outcross is still offered when a less represented male is ruled out before him" {
   with_server(() => {
-    Kennel { registrar, rex, bea, .. } = overused_kennel(foundlings: 60)
+    OutcrossScene { registrar, rex, bea, .. } = outcross_scene(births: 90)
     set_limits(registrar, `{"max_share_percent":12.5}`)
     _ = add_puppies(registrar, 10, add_heir(registrar, rex, 3))
     expect names_in(trial(registrar, rex, bea), "suggestions") == ["Otto", "Heir 3"]
@@ -135,10 +125,10 @@ test "an outcross is still offered when a less represented male is ruled out bef
 
 test "a dam's outcrosses are used up by her litters, and not by a mating that came to nothing" {
   with_server(() => {
-    Kennel { registrar, bea, otto, .. } = overused_kennel()
+    OutcrossScene { registrar, bea, otto, .. } = outcross_scene()
     for size in [0, 3] {
       mating = ask(registrar, otto, bea).text_at("mating.id")
-      expect society.report(registrar, mating, "2027-03-01", size).status() == 201
+      expect report(registrar, mating, "2027-03-01", size).status() == 201
     }
 
     expect_refused_for(ask(registrar, otto, bea), "Rex", "69/436")
@@ -150,7 +140,7 @@ test "a dam's outcrosses are used up by her litters, and not by a mating that ca
 
 test "a dog who isn't excused still refuses the mating" {
   with_server(() => {
-    Kennel { registrar, bea, .. } = overused_kennel(foundlings: 40)
+    OutcrossScene { registrar, bea, .. } = outcross_scene(births: 70)
     sam = add_dog(registrar, "Sam", :male, "2010-01-01")
     _ = add_puppies(registrar, 30, sam)
 
@@ -169,7 +159,7 @@ test "a dog who isn't excused still refuses the mating" {
 test "neither the dam herself nor a limit on litters is excused" {
   (patch, name) = each((`{"max_share_percent":2}`, "Bea"), (`{"max_recent_litters":0}`, "Otto"))
   with_server(() => {
-    Kennel { registrar, bea, otto, .. } = overused_kennel()
+    OutcrossScene { registrar, bea, otto, .. } = outcross_scene()
     set_limits(registrar, patch)
     refusal = ask(registrar, otto, bea)
     expect refusal.status() == 409 and refusal.text_at("reasons.0.name") == name
@@ -180,7 +170,7 @@ test "neither the dam herself nor a limit on litters is excused" {
 
 test "an overused dog who only brings a warning isn't excused" {
   with_server(() => {
-    Kennel { registrar, rex, otto, .. } = overused_kennel()
+    OutcrossScene { registrar, rex, otto, .. } = outcross_scene()
     dam = add_dog(registrar, "Gem", :female, "2020-01-01", add_heir(registrar, rex, 2))
     approval = ask(registrar, otto, dam)
     expect approval.status() == 201 and approval.text_at("verdict") == "warn"
@@ -192,7 +182,7 @@ test "an overused dog who only brings a warning isn't excused" {
 
 test "an outcross stays marked after the setting is turned off, a restart and its report" {
   with_server(() => {
-    Kennel { registrar, bea, otto, .. } = overused_kennel()
+    OutcrossScene { registrar, bea, otto, .. } = outcross_scene()
     approval = ask(registrar, otto, bea)
     mating = approval.text_at("mating.id")
     expect approval.json_at("mating.outcross") == "true"
@@ -202,14 +192,14 @@ test "an outcross stays marked after the setting is turned off, a restart and it
     kill()
     start([])
     expect registrar.get("/matings/{mating}").json_at("outcross") == "true"
-    expect society.report(registrar, mating, "2027-03-01", 3).status() == 201
+    expect report(registrar, mating, "2027-03-01", 3).status() == 201
     expect registrar.get("/matings").json_at("items.0.outcross") == "true"
   })
 }
 
 test "a mating is an outcross even if the excused dog's reason is left out" {
   with_server(() => {
-    Kennel { registrar, bea, .. } = overused_kennel(foundlings: 0)
+    OutcrossScene { registrar, bea, .. } = outcross_scene(births: 30)
 
     // Ace owes a half to each of these brothers and sisters, so all have larger shares than Rex.
     var sire: Text? = none, dam: Text? = none
@@ -230,9 +220,9 @@ test "a mating is an outcross even if the excused dog's reason is left out" {
 
 test "when two matings race for a dog's last room, he only goes over by a marked outcross" {
   with_server(() => {
-    Kennel { registrar, rex, bea, otto } = overused_kennel(foundlings: 0, his_puppies: 3)
+    OutcrossScene { registrar, rex, bea, otto } = outcross_scene(his_puppies: 3, births: 3)
     set_limits(registrar, `{"max_share_percent":3}`)
-    (heir, fly) = (add_heir(registrar, rex, 1), add_dog(registrar, "Fly", :female, "2020-01-01"))
+    (heir, fly) = (add_heir(registrar, rex, 1), add_dam(registrar, "Fly"))
     (his, hers) = simulate(only: [], () => {
       tasks.all(() => ask(registrar, heir, fly), () => ask(registrar, otto, bea))
     })
@@ -244,26 +234,26 @@ test "when two matings race for a dog's last room, he only goes over by a marked
 test "an expired outcross is reopened only while its dam may outcross, and keeps its mark" {
   patch = each(`{"outcross_litters":1}`, `{"max_share_percent":100}`)
   with_server(() => {
-    Kennel { registrar, bea, otto, .. } = overused_kennel()
+    OutcrossScene { registrar, bea, otto, .. } = outcross_scene()
     set_limits(registrar, `{"approval_days":1}`)
     mating = ask(registrar, otto, bea).text_at("mating.id")
     wait(day)
     set_limits(registrar, `{"outcross_litters":0}`)
-    expect society.extend(registrar, mating, 30).text_at("error") == "over_limit"
+    expect extend(registrar, mating, 30).text_at("error") == "over_limit"
 
     set_limits(registrar, patch)
-    expect society.extend(registrar, mating, 30).json_at("outcross") == "true"
+    expect extend(registrar, mating, 30).json_at("outcross") == "true"
   })
 }
 
 test "reopening a mating that isn't marked as an outcross excuses no dog" {
   with_server(() => {
-    Kennel { registrar, bea, otto, .. } = overused_kennel()
+    OutcrossScene { registrar, bea, otto, .. } = outcross_scene()
     set_limits(registrar, `{"approval_days":1,"max_share_percent":100}`)
     mating = ask(registrar, otto, bea).text_at("mating.id")
     wait(day)
     set_limits(registrar, `{"max_share_percent":10}`)
-    expect society.extend(registrar, mating, 30).text_at("error") == "over_limit"
+    expect extend(registrar, mating, 30).text_at("error") == "over_limit"
     expect ask(registrar, otto, bea).json_at("mating.outcross") == "true"
   })
 }

@@ -1,4 +1,5 @@
 import server/scenarios { day, wait }
+import ./kennel { add_abels_line, add_sire }
 import ./society { add_dog, field, log_in, names_in, set_limits, share_of, with_server }
 
 with scenarios
@@ -39,7 +40,7 @@ test "a share is of at least min_births, and ends when the birth is no longer re
     registrar = log_in("registrar")
     expect registrar.get("/shares").int_at("dogs.size") == 0
     set_limits(registrar, `{"min_births":10,"recent_days":2}`)
-    rex = add_dog(registrar, "Rex", :male, "2020-01-01")
+    rex = add_sire(registrar, "Rex")
     _ = add_dog(registrar, "Pup", :male, "2027-02-28", sire: rex)
 
     expect share_of(registrar, rex) == "1/20"
@@ -51,7 +52,7 @@ test "a share is of at least min_births, and ends when the birth is no longer re
 test "a historic dog keeps his share, and isn't over the limit" {
   with_server(() => {
     registrar = log_in("registrar")
-    abel = society.add_abels_line(registrar).abel
+    abel = add_abels_line(registrar).abel
     for (days, is_historic) in [("10001", false), ("10000", true), ("null", false)] {
       set_limits(registrar, `{"historic_after_days":` + days + "}")
       shown = registrar.get("/shares/{abel}")
@@ -65,7 +66,7 @@ test "a historic dog keeps his share, and isn't over the limit" {
 test "the ranking can be of just the historic dogs, or just the others" {
   with_server(() => {
     registrar = log_in("registrar")
-    _ = society.add_abels_line(registrar)
+    _ = add_abels_line(registrar)
     set_limits(registrar, `{"historic_after_days":5475}`)
     for (query, names) in [
       ("limit=2", "Rex Abel"),

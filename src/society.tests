@@ -57,11 +57,6 @@ pub fn enter_puppy(
   registrar.post("/dogs", json.encode(puppy))
 }
 
-// Registers recent births that share a birthday and can't breed, and returns their ids.
-pub fn add_puppies(registrar: TestClient, count: Size, sire: Text? = none) -> List<Text> {
-  List.filled_by(count, _ => add_dog(registrar, "Pup", :male, "2026-01-01", sire, can_breed: false))
-}
-
 pub fn date(text: Str) -> time.Date { time.Date.read(text) else panic("that isn't a date") }
 
 // Returns a JSON object that has one member.
@@ -92,6 +87,10 @@ pub fn names_in(reply: Reply, list: Str) -> List<Text> {
   List.filled_by(reply.int_at("{list}.size"), i => reply.text_at("{list}.{i}.name"))
 }
 
+pub fn moment_at(reply: Reply, path: Str) -> Moment {
+  json.try_decode<Moment>(reply.json_at(path)) else panic("that isn't a time")
+}
+
 // The mating has to be refused for the share of this dog, and have no other reason.
 pub fn expect_refused_for(reply: Reply, name: Str, share: Str) {
   expect reply.text_at("verdict") == "refuse" and names_in(reply, "reasons").join(" ") == name
@@ -105,21 +104,4 @@ pub fn report(breeder: TestClient, mating: Str, born: Str, size: Size) -> Reply 
   }
 
   breeder.post("/matings/{mating}/litter", json.encode(litter))
-}
-
-pub data AbelsLine { abel: Text, rex: Text, max: Text, fly: Text, foundling: Text }
-
-// Rex sired 60 of the 100 recent births. He and Max are sons of Abel, who was born 10,000 days ago
-// and can't breed.
-pub fn add_abels_line(registrar: TestClient) -> AbelsLine {
-  abel = add_dog(registrar, "Abel", :male, "1999-10-14", can_breed: false)
-  rex = add_dog(registrar, "Rex", :male, "2005-01-01", abel)
-  _ = add_puppies(registrar, 60, rex)
-  AbelsLine {
-    abel,
-    rex,
-    max: add_dog(registrar, "Max", :male, "2005-01-01", abel),
-    fly: add_dog(registrar, "Fly", :female, "2020-01-01"),
-    foundling: add_puppies(registrar, 40)[0],
-  }
 }

@@ -1,7 +1,8 @@
 import tasks
 import server/scenarios { Reply }
+import ./kennel { add_dam, add_popular_rex, add_puppies, add_sire }
 import ./pedigree { Parents, Pedigree }
-import ./society { add_dog, add_puppies, ask, log_in, set_limits, trial, with_server }
+import ./society { add_dog, ask, date, log_in, set_limits, trial, with_server }
 import ./tally { Birth }
 
 with scenarios
@@ -46,7 +47,7 @@ test "at most five are suggested, and none if the dam's own line is overused" {
     set_limits(registrar, `{"max_share_percent":4}`)
     males = List.filled_by(7, i => add_dog(registrar, "Male {i}", :male, "2010-01-01"))
     daughter = add_dog(registrar, "Daughter", :female, "2020-01-01", sire: males[0])
-    dams = ["Fly", "Gem"].map(name => add_dog(registrar, name, :female, "2020-01-01"))
+    dams = ["Fly", "Gem"].map(name => add_dam(registrar, name))
 
     expect ask(registrar, males[0], dams[0]).status() == 201
     expect names(ask(registrar, males[0], dams[1])).size == 5
@@ -58,8 +59,7 @@ test "at most five are suggested, and none if the dam's own line is overused" {
 test "a dam's close kin aren't suggested, by the present pedigree, but can still be approved" {
   with_server(() => {
     registrar = log_in("registrar")
-    rex = add_dog(registrar, "Rex", :male, "2010-01-01")
-    _ = add_puppies(registrar, 30, rex)
+    rex = add_popular_rex(registrar, 30, births: 30)
     _ = add_puppies(registrar, 2, add_dog(registrar, "Otto", :male, "2010-01-01"))
     grandfathers = List.filled_by(2, _ => add_dog(registrar, "Grandfather", :male, "2010-01-01"))
     father = add_dog(registrar, "Father", :male, "2012-01-01", grandfathers[0])
@@ -86,8 +86,7 @@ test "a dam's close kin aren't suggested, by the present pedigree, but can still
 test "the next best males take the places of her close kin, and an unknown sire isn't shared" {
   with_server(() => {
     registrar = log_in("registrar")
-    rex = add_dog(registrar, "Rex", :male, "2010-01-01")
-    _ = add_puppies(registrar, 30, rex)
+    rex = add_popular_rex(registrar, 30, births: 30)
     for count in 1..=5 {
       _ = add_puppies(registrar, count, add_dog(registrar, "{count}", :male, "2010-01-01"))
     }
@@ -124,7 +123,7 @@ const otto = 1
 // limit. The male is this many generations below him. Only Otto may be mated to Ivy.
 fn blocked_families(families: Size, generations: Size, is_inbred: Bool) -> Breed {
   var parents = List.filled(2, Parents {}), births = List<Birth>(), males: List<Size> = [otto]
-  day = society.date("2027-01-01")
+  day = date("2027-01-01")
   for _ in 0..families {
     var sire = parents.size, dam: Size? = none
     parents.push(Parents {})
@@ -159,9 +158,9 @@ test "a breeder who loses the race for a stud's last litter is pointed to anothe
   with_server(() => {
     registrar = log_in("registrar")
     set_limits(registrar, `{"max_recent_litters":1}`)
-    rex = add_dog(registrar, "Rex", :male, "2020-01-01")
-    _ = add_dog(registrar, "Otto", :male, "2020-01-01")
-    dams = ["Fly", "Gem"].map(name => add_dog(registrar, name, :female, "2020-01-01"))
+    rex = add_sire(registrar, "Rex")
+    _ = add_sire(registrar, "Otto")
+    dams = ["Fly", "Gem"].map(name => add_dam(registrar, name))
 
     replies = simulate(only: [], () => tasks.map(dams, dam => ask(registrar, rex, dam)))
     expect replies.filter(reply => reply.status() == 409) is [refused]
