@@ -2,7 +2,7 @@ import tasks
 import server/scenarios { TestClient, day, wait }
 import ./kennel { Kennel, add_dam, add_sire, approved_kennel, three_day_approval }
 import ./society {
-  add_dog, ask, date, field, log_in, member_id, set_limits, share_of, sign_up, with_server,
+  add_dog, ask, enter_puppy, field, log_in, member_id, set_limits, share_of, sign_up, with_server,
 }
 
 with scenarios
@@ -109,8 +109,7 @@ test "an open mating's puppy can't also be registered by hand" {
   with_server(() => {
     Kennel { registrar, fly, .. } = approved_kennel(three_day_approval)
     wait(day)
-    puppy = Dog { name: "Pup", sex: :male, born: date("2027-03-02"), dam: fly }
-    expect registrar.post("/dogs", json.encode(puppy)).text_at("error") == "open_mating"
+    expect enter_puppy(registrar, "2027-03-02", none, fly).text_at("error") == "open_mating"
   })
 }
 
@@ -143,10 +142,7 @@ type WayIn = register | correct_dam | correct_birthday | correct_litter | report
 // Tries to give Fly a puppy with this birthday, without using her newest mating.
 fn Kennel.enters_birth(self, way: WayIn, born: Str) -> Bool {
   reply = match way {
-    :register => {
-      puppy = Dog { name: "Pup", sex: :male, born: date(born), sire: @rex, dam: @fly }
-      @registrar.post("/dogs", json.encode(puppy))
-    }
+    :register => enter_puppy(@registrar, born, @rex, @fly)
     :correct_dam => {
       puppy = add_dog(@registrar, "Pup", :male, born, @rex)
       @registrar.patch("/dogs/{puppy}", field("dam", @fly))

@@ -6,7 +6,7 @@ import server/scenarios { anonymous }
 import server/two_worlds
 import ./kennel { add_dam, add_sire }
 import ./society {
-  add_dog, ask, extend, log_in, member_id, report, set_limits, sign_up, with_server,
+  add_dog, ask, extend, log_in, member_id, report, set_limits, sign_up, trial, with_server,
 }
 
 with scenarios
@@ -16,7 +16,7 @@ fn set_up_breeder(name: Str) -> Customer {
   set_limits(registrar, `{"min_gestation_days":0}`)
   owner = member_id(registrar, name)
   sire = add_sire(registrar, "Rex")
-  dam = add_dog(registrar, "Fly", :female, "2020-01-01", owner: owner)
+  dam = add_dam(registrar, "Fly", owner: breeder)
   puppy = add_dog(registrar, "Pup", :male, "2025-01-01", sire, dam)
   details = json.object().put("sire", sire).put("dam", dam).put("owner", owner).finish()
   _ = registrar.patch("/dogs/{puppy}", details)
@@ -25,7 +25,7 @@ fn set_up_breeder(name: Str) -> Customer {
   typo = registrar.post("/dogs", `{"name":"Rx","sex":"male","born":"2020-01-01","can_breed":false}`)
   _ = registrar.delete("/dogs/{typo.text_at("id")}")
 
-  _ = breeder.get("/trial-mating?sire={sire}&dam={dam}")
+  _ = trial(breeder, sire, dam)
   mating = ask(breeder, sire, dam).text_at("mating.id")
   _ = extend(breeder, mating, 30)
   _ = report(breeder, mating, "2027-03-01", 2)

@@ -49,10 +49,10 @@ fn open_decoys(registrar: TestClient, count: Size) -> List<Text> {
 // share.
 fn expect_for_rex(registrar: TestClient, rex: Str, verdict: Str, share: Str, percent: Str) {
   dam = add_dam(registrar)
-  trial = registrar.get("/trial-mating?sire={rex}&dam={dam}")
+  tried = trial(registrar, rex, dam)
   request = ask(registrar, rex, dam)
   expect request.status() == if verdict == "refuse" { 409 } else { 201 }
-  for reply in [trial, request] {
+  for reply in [tried, request] {
     expect reply.text_at("reasons.0.share_after.exact") == share
     expect reply.text_at("reasons.0.message").starts_with("Rex would have {percent}% of")
     expect reply.text_at("verdict") == verdict
@@ -248,19 +248,19 @@ test "a trial names the overused ancestors, the worst first, and reserves nothin
     daughter = add_dog(registrar, "Daughter", :female, "2015-01-01", sire: champion)
     son = add_dog(registrar, "Son", :male, "2018-01-01", champion, daughter)
 
-    trial = sign_up("ann").get("/trial-mating?sire={son}&dam={daughter}")
-    expect trial.status() == 200 and trial.text_at("verdict") == "refuse"
+    tried = trial(sign_up("ann"), son, daughter)
+    expect tried.status() == 200 and tried.text_at("verdict") == "refuse"
 
     // Each of six puppies owes 3/4 to the daughter and 5/8 to the champion, out of 100 births.
-    expect trial.text_at("reasons.0.dog") == daughter
-    expect trial.text_at("reasons.0.share_after.exact") == "9/200"
-    expect trial.text_at("reasons.1.dog") == champion
-    expect trial.text_at("reasons.1.share_after.exact") == "3/80"
-    expect trial.text_at("reasons.1.message")
+    expect tried.text_at("reasons.0.dog") == daughter
+    expect tried.text_at("reasons.0.share_after.exact") == "9/200"
+    expect tried.text_at("reasons.1.dog") == champion
+    expect tried.text_at("reasons.1.share_after.exact") == "3/80"
+    expect tried.text_at("reasons.1.message")
       == "Champion would have 3.75% of recent births, and the limit is 3.5%."
-    expect trial.int_at("reasons.size") == 3 and trial.text_at("reasons.2.verdict") == "warn"
+    expect tried.int_at("reasons.size") == 3 and tried.text_at("reasons.2.verdict") == "warn"
 
-    outcross = registrar.get("/trial-mating?sire={son}&dam={add_dam(registrar)}")
+    outcross = trial(registrar, son, add_dam(registrar))
     expect outcross.text_at("verdict") == "warn" and share_of(registrar, son) == "0"
   })
 }
@@ -272,7 +272,7 @@ test "when breeders ask at once, only as many are approved as a limit has room f
     set_limits(registrar, limit)
     rex = add_sire(registrar, "Rex")
     breeders = ["ann", "bo", "cy"].map(name => sign_up(name))
-    dams = breeders.map(breeder => { add_dam(registrar, "Fly", owner: breeder) })
+    dams = breeders.map(breeder => add_dam(registrar, "Fly", owner: breeder))
 
     statuses =
       simulate(only: [], () => tasks.map_index(3, i => ask(breeders[i], rex, dams[i]).status()))

@@ -4,8 +4,8 @@ import server/scenarios { TestClient, day, kill, start, wait }
 import ./kennel { add_dam, add_heir, add_popular_rex, add_puppies, add_sire }
 import ./pedigree { Parents, Pedigree }
 import ./society {
-  add_dog, ask, expect_refused_for, extend, log_in, names_in, report, set_limits, share_of, trial,
-  with_server,
+  add_dog, ask, expect_refused_for, extend, log_in, names_in, report, set_limits, share_of,
+  suggested, trial, with_server,
 }
 import ./tally { Birth }
 
@@ -102,13 +102,13 @@ test "a dam is offered just the males who owe her overused ancestor no more than
     great_grandson = add_heir(registrar, rex, 3)
     refused = trial(registrar, great_grandson, bea)
     expect_refused_for(refused, "Rex", "135/848")
-    expect names_in(refused, "suggestions") == ["Otto"]
+    expect suggested(refused) == ["Otto"]
     expect refused.text_at("suggestions.0.verdict") == "warn"
 
     set_limits(registrar, `{"max_share_percent":12.49}`)
     expect_refused_for(trial(registrar, great_grandson, bea), "Rex", "135/848")
     set_limits(registrar, `{"max_share_percent":12.5}`)
-    expect names_in(trial(registrar, rex, bea), "suggestions") == ["Otto", "Heir 3"]
+    expect suggested(trial(registrar, rex, bea)) == ["Otto", "Heir 3"]
     approval = ask(registrar, great_grandson, bea)
     expect approval.status() == 201 and approval.json_at("mating.outcross") == "true"
   })
@@ -119,7 +119,7 @@ test "an outcross is still offered when a less represented male is ruled out bef
     OutcrossScene { registrar, rex, bea, .. } = outcross_scene(births: 90)
     set_limits(registrar, `{"max_share_percent":12.5}`)
     _ = add_puppies(registrar, 10, add_heir(registrar, rex, 3))
-    expect names_in(trial(registrar, rex, bea), "suggestions") == ["Otto", "Heir 3"]
+    expect suggested(trial(registrar, rex, bea)) == ["Otto", "Heir 3"]
   })
 }
 

@@ -91,6 +91,9 @@ pub fn moment_at(reply: Reply, path: Str) -> Moment {
   json.try_decode<Moment>(reply.json_at(path)) else panic("that isn't a time")
 }
 
+// Returns the names of the males that a decision suggests.
+pub fn suggested(reply: Reply) -> List<Text> { names_in(reply, "suggestions") }
+
 // The mating has to be refused for the share of this dog, and have no other reason.
 pub fn expect_refused_for(reply: Reply, name: Str, share: Str) {
   expect reply.text_at("verdict") == "refuse" and names_in(reply, "reasons").join(" ") == name

@@ -1,17 +1,13 @@
 import tasks
-import server/scenarios { Reply }
+import server/scenarios
 import ./kennel { add_dam, add_popular_rex, add_puppies, add_sire }
 import ./pedigree { Parents, Pedigree }
-import ./society { add_dog, ask, date, log_in, set_limits, trial, with_server }
+import ./society { add_dog, ask, date, log_in, set_limits, suggested, trial, with_server }
 import ./tally { Birth }
 
 with scenarios
 
 const one_second = tasks.Limits { cpu: :total(1s) }
-
-fn names(reply: Reply) -> List<Text> {
-  List.filled_by(reply.int_at("suggestions.size"), i => reply.text_at("suggestions.{i}.name"))
-}
 
 test "a refusal suggests eligible males, from the least represented line up" {
   with_server(() => {
@@ -30,14 +26,14 @@ test "a refusal suggests eligible males, from the least represented line up" {
 
     refused = ask(registrar, son, fly)
     expect refused.status() == 409 and refused.text_at("reasons.0.name") == "Champion"
-    expect names(refused) == ["Outsider", "Grandson"]
+    expect suggested(refused) == ["Outsider", "Grandson"]
     expect refused.json_at("suggestions_cut_short") == "false"
     expect refused.json_at("suggestions.1.representation") == "0.7500"
 
     // A breeder who already has an acceptable sire is only pointed to rarer lines.
-    expect names(registrar.get("/trial-mating?sire={outsider}&dam={fly}")).is_empty()
+    expect suggested(trial(registrar, outsider, fly)).is_empty()
     warned = ask(registrar, refused.text_at("suggestions.1.id"), fly)
-    expect warned.text_at("verdict") == "warn" and names(warned) == ["Outsider"]
+    expect warned.text_at("verdict") == "warn" and suggested(warned) == ["Outsider"]
   })
 }
 
@@ -50,9 +46,9 @@ test "at most five are suggested, and none if the dam's own line is overused" {
     dams = ["Fly", "Gem"].map(name => add_dam(registrar, name))
 
     expect ask(registrar, males[0], dams[0]).status() == 201
-    expect names(ask(registrar, males[0], dams[1])).size == 5
+    expect suggested(ask(registrar, males[0], dams[1])).size == 5
     refused = ask(registrar, males[1], daughter)
-    expect refused.status() == 409 and names(refused).is_empty()
+    expect refused.status() == 409 and suggested(refused).is_empty()
   })
 }
 
@@ -73,12 +69,12 @@ test "a dam's close kin aren't suggested, by the present pedigree, but can still
     _ = add_dog(registrar, "Grandson", :male, "2020-01-01", dam: daughter)
 
     refused = ask(registrar, rex, fly)
-    expect refused.status() == 409 and names(refused) == ["Otto"]
-    expect names(trial(registrar, rex, fly)) == ["Otto"]
+    expect refused.status() == 409 and suggested(refused) == ["Otto"]
+    expect suggested(trial(registrar, rex, fly)) == ["Otto"]
     expect trial(registrar, brother, fly).text_at("verdict") == "allow"
 
     expect registrar.patch("/dogs/{brother}", `{"sire":null,"dam":null}`).status() == 200
-    expect names(trial(registrar, rex, fly)) == ["Brother", "Otto"]
+    expect suggested(trial(registrar, rex, fly)) == ["Brother", "Otto"]
     expect ask(registrar, father, fly).status() == 201
   })
 }
@@ -97,7 +93,7 @@ test "the next best males take the places of her close kin, and an unknown sire 
     }
 
     refused = ask(registrar, rex, add_dog(registrar, "Fly", :female, "2018-01-01", dam: mother))
-    expect refused.status() == 409 and names(refused) == ["1", "2", "3", "4", "5"]
+    expect refused.status() == 409 and suggested(refused) == ["1", "2", "3", "4", "5"]
     expect refused.json_at("suggestions_cut_short") == "false"
   })
 }
@@ -164,6 +160,6 @@ test "a breeder who loses the race for a stud's last litter is pointed to anothe
 
     replies = simulate(only: [], () => tasks.map(dams, dam => ask(registrar, rex, dam)))
     expect replies.filter(reply => reply.status() == 409) is [refused]
-      and names(refused) == ["Otto"]
+      and suggested(refused) == ["Otto"]
   })
 }
