@@ -1,6 +1,6 @@
 import tasks
 import server/scenarios { TestClient, day, wait }
-import ./kennel { Kennel, add_dam, add_sire, approved_kennel, three_day_approval }
+import ./kennel { Kennel, add_dam, add_popular_rex, add_sire, approved_kennel, three_day_approval }
 import ./society {
   add_dog, ask, enter_puppy, field, log_in, member_id, set_limits, share_of, sign_up, with_server,
 }
@@ -259,5 +259,28 @@ test "whatever fails while two people report a litter, it counts exactly once" {
 
     _ = society.report(ann, mating, "2027-03-01", 2)
     expect ann.get("/dogs?name=pup").int_at("items.size") == 2
+  })
+}
+
+test "a breeder can't make room for a stud with a litter that's born on the day of its approval" {
+  is_registrar = each(false, true)
+  with_server(() => {
+    (registrar, ann) = (log_in("registrar"), sign_up("ann"))
+    (rex, fly) = (add_popular_rex(registrar, 18), add_dam(registrar))
+    otto = add_sire(registrar, "Otto")
+    gem = add_dam(registrar, "Gem", owner: ann)
+    mating = ask(ann, otto, gem).text_at("mating.id")
+
+    refused = society.report(ann, mating, "2027-03-01", 14)
+    expect refused.status() == 409 and refused.text_at("error") == "too_soon"
+    expect refused.text_at("message").contains("the registrar can report")
+    expect ann.get("/matings/{mating}").text_at("status") == "open"
+    expect ann.get("/dogs?name=pup&limit=200").int_at("items.size") == 100
+    again = ask(registrar, rex, fly)
+    expect again.status() == 409 and again.text_at("reasons.0.share_after.exact") == "6/53"
+
+    if not is_registrar { set_limits(registrar, `{"min_gestation_days":0}`) }
+    reporter = if is_registrar { registrar } else { ann }
+    expect society.report(reporter, mating, "2027-03-01", 14).status() == 201
   })
 }

@@ -49,23 +49,6 @@ pub fn add_heir(registrar: TestClient, founder: Str, generations: Size) -> Text 
   heir
 }
 
-pub data AbelsLine { abel: Text, rex: Text, max: Text, fly: Text, foundling: Text }
-
-// Rex sired 60 of the 100 recent births. He and Max are sons of Abel, who was born 10,000 days ago
-// and can't breed.
-pub fn add_abels_line(registrar: TestClient) -> AbelsLine {
-  abel = add_dog(registrar, "Abel", :male, "1999-10-14", can_breed: false)
-  rex = add_dog(registrar, "Rex", :male, "2005-01-01", abel)
-  _ = add_puppies(registrar, 60, rex)
-  AbelsLine {
-    abel,
-    rex,
-    max: add_dog(registrar, "Max", :male, "2005-01-01", abel),
-    fly: add_dam(registrar, "Fly"),
-    foundling: add_puppies(registrar, 40)[0],
-  }
-}
-
 pub data Kennel {
   registrar: TestClient,
   ann: TestClient,

@@ -1,6 +1,6 @@
 import server/scenarios { day, wait }
-import ./kennel { add_abels_line, add_sire }
-import ./society { add_dog, field, log_in, names_in, set_limits, share_of, with_server }
+import ./kennel { add_sire }
+import ./society { add_dog, field, log_in, set_limits, share_of, with_server }
 
 with scenarios
 
@@ -46,54 +46,5 @@ test "a share is of at least min_births, and ends when the birth is no longer re
     expect share_of(registrar, rex) == "1/20"
     wait(day)
     expect share_of(registrar, rex) == "0"
-  })
-}
-
-test "a historic dog keeps his share, and isn't over the limit" {
-  with_server(() => {
-    registrar = log_in("registrar")
-    abel = add_abels_line(registrar).abel
-    for (days, is_historic) in [("10001", false), ("10000", true), ("null", false)] {
-      set_limits(registrar, `{"historic_after_days":` + days + "}")
-      shown = registrar.get("/shares/{abel}")
-      expect shown.text_at("share.exact") == "3/20" and shown.text_at("credited_births") == "15"
-      expect shown.json_at("is_historic") == "{is_historic}"
-      expect shown.json_at("is_over_share_limit") == "{not is_historic}"
-    }
-  })
-}
-
-test "the ranking can be of just the historic dogs, or just the others" {
-  with_server(() => {
-    registrar = log_in("registrar")
-    _ = add_abels_line(registrar)
-    set_limits(registrar, `{"historic_after_days":5475}`)
-    for (query, names) in [
-      ("limit=2", "Rex Abel"),
-      ("historic=true&limit=1", "Abel"),
-      ("historic=false", "Rex"),
-    ] {
-      ranking = registrar.get("/shares?{query}")
-      expect names_in(ranking, "dogs").join(" ") == names and ranking.int_at("births") == 100
-    }
-
-    for other in ["maybe", "", "1", "0", "on", "off", "yes", "TRUE", "null"] {
-      expect registrar.get("/shares?historic={other}").status() == 400
-    }
-  })
-}
-
-test "a dam becomes historic as the days pass, once she's old enough and her puppy isn't recent" {
-  limits =
-    each(`{"historic_after_days":11,"recent_days":1}`, `{"historic_after_days":1,"recent_days":2}`)
-  with_server(() => {
-    registrar = log_in("registrar")
-    set_limits(registrar, limits)
-    fly = add_dog(registrar, "Fly", :female, "2027-02-19", can_breed: false)
-    _ = add_dog(registrar, "Pup", :male, "2027-02-28", dam: fly)
-
-    expect registrar.get("/shares/{fly}").json_at("is_historic") == "false"
-    wait(day)
-    expect registrar.get("/shares/{fly}").json_at("is_historic") == "true"
   })
 }

@@ -1,0 +1,30 @@
+import server/scenarios
+import ./kennel { add_dam }
+import ./society { add_dog, log_in, set_limits, share_of, sign_up, trial, with_server }
+
+with scenarios
+
+test "a trial names the overused ancestors, the worst first, and reserves nothing" {
+  with_server(() => {
+    registrar = log_in("registrar")
+    set_limits(registrar, `{"max_share_percent":3.5}`)
+    champion = add_dog(registrar, "Champion", :male, "2010-01-01")
+    daughter = add_dog(registrar, "Daughter", :female, "2015-01-01", sire: champion)
+    son = add_dog(registrar, "Son", :male, "2018-01-01", champion, daughter)
+
+    tried = trial(sign_up("ann"), son, daughter)
+    expect tried.status() == 200 and tried.text_at("verdict") == "refuse"
+
+    // Each of six puppies owes 3/4 to the daughter and 5/8 to the champion, out of 100 births.
+    expect tried.text_at("reasons.0.dog") == daughter
+    expect tried.text_at("reasons.0.share_after.exact") == "9/200"
+    expect tried.text_at("reasons.1.dog") == champion
+    expect tried.text_at("reasons.1.share_after.exact") == "3/80"
+    expect tried.text_at("reasons.1.message")
+      == "Champion would have 3.75% of recent births, and the limit is 3.5%."
+    expect tried.int_at("reasons.size") == 3 and tried.text_at("reasons.2.verdict") == "warn"
+
+    outcross = trial(registrar, son, add_dam(registrar))
+    expect outcross.text_at("verdict") == "warn" and share_of(registrar, son) == "0"
+  })
+}
