@@ -1,7 +1,7 @@
 // Replacing the registrar.
 import server/scenarios { TestClient, start }
 import ./kennel { add_dam, add_sire }
-import ./society { ask, list_members, sign_up, with_server }
+import ./society { ask, extend, list_members, report, sign_up, with_server }
 
 with scenarios
 
@@ -36,6 +36,25 @@ test "a start under a new name replaces the registrar, and one under an account'
         expect replaced.get("/dogs").body == dogs
       }
     }
+  })
+}
+
+test "a replaced registrar is an ordinary breeder for her own dams" {
+  with_server(() => {
+    (replaced, ann) = (society.log_in("registrar"), sign_up("ann"))
+    rex = add_sire(replaced, "Rex")
+    (fly, gem) = (add_dam(replaced, "Fly", owner: replaced), add_dam(replaced, "Gem", owner: ann))
+
+    restart_as("keeper")
+    refused = ask(replaced, rex, gem)
+    expect refused.status() == 403 and refused.text_at("error") == "not_owner"
+    approval = ask(replaced, rex, fly)
+    mating = approval.text_at("mating.id")
+    expect approval.status() == 201 and extend(replaced, mating, 30).status() == 200
+
+    early = report(replaced, mating, "2027-03-01", 1)
+    expect early.status() == 409 and early.text_at("error") == "too_soon"
+    expect report(society.log_in("keeper"), mating, "2027-03-01", 1).status() == 201
   })
 }
 

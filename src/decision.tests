@@ -1,6 +1,6 @@
 import server/scenarios
-import ./kennel { add_dam }
-import ./society { add_dog, log_in, set_limits, share_of, sign_up, trial, with_server }
+import ./kennel { add_dam, add_popular_rex }
+import ./society { add_dog, ask, log_in, set_limits, share_of, sign_up, trial, with_server }
 
 with scenarios
 
@@ -26,5 +26,27 @@ test "a trial names the overused ancestors, the worst first, and reserves nothin
 
     outcross = trial(registrar, son, add_dam(registrar))
     expect outcross.text_at("verdict") == "warn" and share_of(registrar, son) == "0"
+  })
+}
+
+test "a sire's limits on litters come before his share, each with its own message" {
+  with_server(() => {
+    registrar = log_in("registrar")
+    set_limits(registrar, `{"max_recent_litters":1,"max_lifetime_litters":1}`)
+    refused = ask(registrar, add_popular_rex(registrar, 30, births: 30), add_dam(registrar))
+    expect refused.status() == 409 and refused.int_at("reasons.size") == 3
+    for i, (limit, message) in [
+      ("recent_litters", "Rex would have 2 recent litters, and the limit is 1."),
+      ("lifetime_litters", "Rex would have 2 litters in all, and the limit is 1."),
+      ("share", "Rex would have 18% of recent births, and the limit is 10%."),
+    ] {
+      expect refused.text_at("reasons.{i}.limit") == limit
+      expect refused.text_at("reasons.{i}.message") == message
+    }
+
+    for i in 0..2 { expect refused.int_at("reasons.{i}.litters_after") == 2 }
+
+    expect refused.text_at("reasons.2.share_now.exact") == "3/20"
+    expect refused.text_at("reasons.2.share_after.exact") == "9/50"
   })
 }

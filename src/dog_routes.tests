@@ -1,18 +1,19 @@
 import server/scenarios { TestClient, anonymous, kill, start }
 import ./kennel { add_dam, add_puppies, add_sire }
 import ./society {
-  add_dog, ask, field, log_in, member_id, report, set_limits, share_of, sign_up, trial, with_server,
+  add_dog, ask, enter_puppy, field, log_in, member_id, report, set_limits, share_of, sign_up, trial,
+  with_server,
 }
 
 with scenarios
 
-const rex: Str = `{"name":"Rex","sex":"male","born":"2020-05-01"}`
+const new_dog: Str = `{"name":"Rex","sex":"male","born":"2020-05-01"}`
 
 test "the registrar registers a dog, and members can read it after a crash" {
   with_server(() => {
     (registrar, ann) = (log_in("registrar"), sign_up("ann"))
-    expect ann.post("/dogs", rex).status() == 403
-    id = registrar.post("/dogs", rex).text_at("id")
+    expect ann.post("/dogs", new_dog).status() == 403
+    id = registrar.post("/dogs", new_dog).text_at("id")
 
     kill()
     start([])
@@ -172,6 +173,25 @@ test "a correction that changes only a litter's sire lists only his puppies" {
     expect registrar.patch("/dogs/{puppies[0]}/litter", patch).int_at("puppies.size") == 3
     expect fields_of(registrar, puppies, "sire")
       == [champ, champ, champ, otto].map(id => json.encode(id))
+  })
+}
+
+test "a litter that has no known dam is just its sire's puppies that have none" {
+  with_server(() => {
+    registrar = log_in("registrar")
+    (rex, otto) = (add_sire(registrar, "Rex"), add_sire(registrar, "Otto"))
+    fly = add_dam(registrar, "Fly")
+    litter = List.filled_by(3, _ => enter_puppy(registrar, "2026-06-01", rex, none).text_at("id"))
+    _ = enter_puppy(registrar, "2026-06-01", rex, fly)
+    sires: List<Text?> = [otto, none]
+    others = sires.map(sire => enter_puppy(registrar, "2026-06-01", sire, none).text_at("id"))
+    expect registrar.get("/shares/{rex}").int_at("lifetime_litters") == 2
+
+    corrected = registrar.patch("/dogs/{litter[1]}/litter", field("dam", fly))
+    expect corrected.status() == 200 and corrected.json_at("puppies") == json.encode(litter)
+    expect registrar.get("/shares/{rex}").int_at("lifetime_litters") == 1
+    expect share_of(registrar, fly) == "1/50"
+    expect fields_of(registrar, others, "dam") == ["null", "null"]
   })
 }
 

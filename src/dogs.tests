@@ -90,6 +90,20 @@ test "a litter isn't reported a day after the dam's last, and any other error co
   })
 }
 
+test "a puppy that's born between two of its dam's litters is refused for the earlier" {
+  with_server(() => {
+    registrar = log_in("registrar")
+    (rex, fly) = (add_sire(registrar, "Rex"), add_dam(registrar, "Fly"))
+    for born in ["2026-06-03", "2026-06-01"] {
+      expect enter_puppy(registrar, born, rex, fly).status() == 201
+    }
+
+    refused = enter_puppy(registrar, "2026-06-02", rex, fly)
+    expect refused.status() == 409 and refused.text_at("error") == "litter_exists"
+    expect refused.contains("2026-06-01") and not refused.contains("2026-06-03")
+  })
+}
+
 test "a message gives a birthday as the studbook does" (day: time.Date) {
   expect "{in_digits(day)}" == "{day}"
 }

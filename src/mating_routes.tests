@@ -68,6 +68,25 @@ test "a dam's matings belong to whoever owns her" {
   })
 }
 
+fn ids_in(page: Reply) -> List<Text> {
+  List.filled_by(page.int_at("items.size"), i => page.text_at("items.{i}.id"))
+}
+
+test "matings are listed from the newest, and a breeder's pages are filled with her own" {
+  with_server(() => {
+    (registrar, ann, bo) = (log_in("registrar"), sign_up("ann"), sign_up("bo"))
+    ids = [ann, bo, ann, bo, ann].map(owner => {
+      ask(owner, add_sire(registrar, "Rex"), add_dam(registrar, "Fly", owner)).text_at("mating.id")
+    })
+
+    first = ann.get("/matings?limit=2")
+    second = ann.get("/matings?limit=2&from={first.text_at("next")}")
+    expect ids_in(first) == [ids[4], ids[2]] and ids_in(second) == [ids[0]]
+    expect second.json_at("next") == "null"
+    expect ids_in(registrar.get("/matings")) == ids.reversed()
+  })
+}
+
 test "a mating needs a male and a female that can breed, and a dam who is free" {
   with_server(() => {
     registrar = log_in("registrar")

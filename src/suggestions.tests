@@ -98,6 +98,26 @@ test "the next best males take the places of her close kin, and an unknown sire 
   })
 }
 
+test "a dam's more distant kin are suggested, and the youngest comes first among equals" {
+  with_server(() => {
+    registrar = log_in("registrar")
+    rex = add_popular_rex(registrar, 30, births: 30)
+    grandmother = add_dog(registrar, "Grandmother", :female, "2008-01-01")
+    mother = add_dog(registrar, "Mother", :female, "2011-01-01", dam: grandmother)
+    half_sister = add_dog(registrar, "Half-sister", :female, "2015-01-01", dam: mother)
+    uncle = add_dog(registrar, "Uncle", :male, "2012-01-01", dam: grandmother)
+    _ = add_dog(registrar, "Nephew", :male, "2019-01-01", dam: half_sister)
+    _ = add_dog(registrar, "Cousin", :male, "2016-01-01", uncle)
+
+    refused = ask(registrar, rex, add_dog(registrar, "Fly", :female, "2017-01-01", dam: mother))
+    expect refused.status() == 409 and suggested(refused) == ["Nephew", "Cousin", "Uncle"]
+    for i in 0..3 {
+      expect refused.text_at("suggestions.{i}.verdict") == "allow"
+      expect refused.json_at("suggestions.{i}.representation") == "0.0000"
+    }
+  })
+}
+
 fn search_for(counts: Tally, caps: Limits, males: [Size], dam: Size) -> Search {
   suggest(counts, caps, assessment.assess(counts, caps, males[0], dam).worst, males, dam, none)
 }
