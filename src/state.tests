@@ -75,6 +75,17 @@ test "however many matings a dam has, the registrar can add one, and her owner c
   expect is_allowed("ann", state => add_litter(edit state, 1, [fair_puppy()]), more_matings: count)
 }
 
+// Adds founders until the studbook has this many dogs.
+fn fill_studbook(edit state: State, size: Size) {
+  for i in state.dogs.size()..size { state.dogs.insert("founder {i}", dog(:male, 1960)) }
+}
+
+test "the studbook has room for exactly 100,000 dogs, even for the registrar" {
+  set_time_limit(120s)
+  expect is_allowed("registrar", state => fill_studbook(edit state, 100_000))
+  expect not is_allowed("registrar", state => fill_studbook(edit state, 100_001))
+}
+
 test "a mating is reported only once" {
   expect not is_allowed("registrar", state => add_mating(edit state, "reported"))
 }
