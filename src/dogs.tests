@@ -2,7 +2,7 @@
 import server/members
 import server/saved_state
 import server/scenarios { Reply, TestClient, run_command, start }
-import ./kennel { add_dam, add_sire }
+import ./kennel { Kennel, add_dam, add_sire, approved_kennel }
 import ./main as service
 import ./society { ask, date, enter_puppy, field, log_in, report, with_server }
 import ./state { database }
@@ -87,6 +87,31 @@ test "a litter isn't reported a day after the dam's last, and any other error co
     _ = enter_puppy(registrar, "2027-03-01", rex, gem)
     hers = ask(registrar, rex, gem).text_at("mating.id")
     expect report(registrar, hers, "2027-03-02", 2).text_at("error") == "born_in_future"
+  })
+}
+
+test "a dog that has several faults is refused for the first, in the order of the checks" {
+  with_server(() => {
+    Kennel { registrar, rex, otto, fly, .. } = approved_kennel()
+    gem = add_dam(registrar, "Gem")
+    _ = enter_puppy(registrar, "2027-03-01", otto, gem)
+
+    // Rex and Fly have an open mating, and this birthday is tomorrow.
+    born = "2027-03-02"
+    move_rex = json.object().put("born", born).put("dam", fly).finish()
+    for (reply, code) in [
+      (enter_puppy(registrar, born, "nobody", fly, owner: "nobody"), "unknown_owner"),
+      (enter_puppy(registrar, born, "nobody", fly), "open_mating"),
+      (enter_puppy(registrar, born, fly, rex), "open_mating"),
+      (registrar.patch("/dogs/{rex}", move_rex), "open_mating"),
+      (registrar.patch("/dogs/{rex}/litter", move_rex), "open_mating"),
+      (registrar.patch("/dogs/{rex}/litter", field("born", born)), "unreported_mating"),
+      (enter_puppy(registrar, born, "nobody", gem), "born_in_future"),
+      (enter_puppy(registrar, "2027-02-28", "nobody", gem), "unknown_parent"),
+      (enter_puppy(registrar, "2027-02-28", otto, gem), "litter_exists"),
+    ] {
+      expect reply.text_at("error") == code
+    }
   })
 }
 
