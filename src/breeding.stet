@@ -33,14 +33,15 @@ pub fn propose(state: State, sire_id: Str, dam_id: Str, now: Moment) -> Proposal
 
   check_can_breed(state, sire_id, :male)
   check_can_breed(state, dam_id, :female)
-  if matings.open_for(state.matings, dam_id, now) is not none { fail open_mating() }
+  if matings.find_open(state.matings, dam_id, now) is not none { fail open_mating() }
 
   Proposal(Census(state, now), state.limits, sire_id, dam_id)
 }
 
 // Any male and female that can breed get a verdict, unless she has an open mating.
 spec fn may_be_proposed(state: State, sire_id: Text, dam_id: Text, now: Moment) -> Bool {
-  can_both_breed(state, sire_id, dam_id) and not matings.is_engaged(state.matings, dam_id, now)
+  can_both_breed(state, sire_id, dam_id)
+    and not matings.is_engaged(state.matings, dam_id, now, none)
 }
 
 spec fn can_both_breed(state: State, sire_id: Text, dam_id: Text) -> Bool {
@@ -143,7 +144,10 @@ pub fn extend(
 
   check_can_breed(state, mating.sire, :male)
   check_can_breed(state, mating.dam, :female)
-  if matings.has_other_open(state.matings, mating.dam, id, now) { fail open_mating() }
+  if matings.find_open(state.matings, mating.dam, now, except: id) is not none {
+    fail open_mating()
+  }
+
   if mating.status(now) is :expired { check_can_reopen(state, mating, now) }
 
   state.matings.put(id, extended)
@@ -157,14 +161,14 @@ spec fn may_be_extended(state: State, member: Member, id: Text, days: Int, now: 
     and mating.extended_days == 0
     and now < mating.expires_at + 24h * days
     and can_both_breed(state, mating.sire, mating.dam)
-    and not matings.has_other_open(state.matings, mating.dam, id, now)
+    and not matings.is_engaged(state.matings, mating.dam, now, id)
     and (now < mating.expires_at or would_reopen(state, mating, now))
 }
 
 // This is for claims. An expired mating's dam hasn't whelped, the limits wouldn't refuse it,
 // and they'd excuse no dog unless it's marked as an outcross.
 pub fn would_reopen(state: State, mating: Mating, now: Moment) -> Bool {
-  if mating.has_registered_litter(state.dogs) { return false }
+  if mating.has_dam_whelped_since_approval(state.dogs) { return false }
   outcome = propose_again(state, mating, now).outcome
   outcome.verdict != :refuse and (mating.outcross or not outcome.is_outcross())
 }
@@ -174,7 +178,7 @@ pub fn would_reopen(state: State, mating: Mating, now: Moment) -> Bool {
 fn check_can_reopen(state: State, mating: Mating, now: Moment) {
   claim succeeds == would_reopen(state, mating, now)
 
-  if mating.has_registered_litter(state.dogs) {
+  if mating.has_dam_whelped_since_approval(state.dogs) {
     fail error.conflict(
       "this mating has expired, and its dam has had a litter on or after the day of its approval",
       code: "litter_exists",
@@ -293,7 +297,7 @@ fn newborn(state: State, member: Member, mating: Mating, litter: Report, now: Mo
   }
 
   matings.check_not_expected(state.matings, state.dogs, mating.dam, born, now)
-  if dogs.has_whelped_on(state.dogs, mating.dam, born) {
+  if dogs.whelping_days(state.dogs, mating.dam).has(born) {
     fail error.conflict("the dam already has a litter born on that day", code: "litter_exists")
   }
 

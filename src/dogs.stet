@@ -174,8 +174,15 @@ pub fn whelped_on(book: Studbook, dam: Str, day: time.Date) -> List<Text> {
   book.all_with_key(it => it.dam, dam).keys().filter(id => book.get(id)?.born == day)
 }
 
-pub fn has_whelped_on(book: Studbook, dam: Str, day: time.Date) -> Bool {
-  book.all_with_key(it => it.dam, dam).values().any(puppy => puppy.born == day)
+// Returns the birthday of each of the dam's puppies, so a litter's day comes once for each puppy.
+pub fn whelping_days(book: Studbook, dam: Str) -> List<time.Date> {
+  claim every day: time.Date {
+    result.has(day) == any id: Text {
+      book.row(id) is some(puppy) and puppy.dam == some(dam) and puppy.born == day
+    }
+  }
+
+  book.all_with_key(it => it.dam, dam).values().map(puppy => puppy.born)
 }
 
 // No puppy that's new, or has a new birthday or dam, is born a day from another of its dam's.
@@ -204,11 +211,10 @@ pub fn check_one_birthday(book: Studbook, puppy: Dog, was: Dog? = none) {
   dam = puppy.dam else return
   if was is some(earlier) and earlier.born == puppy.born and earlier.dam == puppy.dam { return }
 
-  hers = book.all_with_key(it => it.dam, dam).values()
-  near = hers.filter(other => time.days_between(other.born, puppy.born).abs() == 1)
-  sibling = near.min_by(other => other.born) else return
+  near = whelping_days(book, dam).filter(day => time.days_between(day, puppy.born).abs() == 1)
+  birthday = near.min() else return
   fail error.conflict(
-    "the dam has a litter born on {in_digits(sibling.born)}, and a litter has only one birthday",
+    "the dam has a litter born on {in_digits(birthday)}, and a litter has only one birthday",
     code: "litter_exists",
   )
 }

@@ -94,30 +94,24 @@ pub fn open_at(table: Matings, now: Moment) -> Map<Text, Mating> {
   open
 }
 
-pub fn open_for(table: Matings, dam: Str, now: Moment) -> Mating? {
-  claim (result is not none) == is_engaged(table, dam, now)
+// Returns an open mating that the dog is in, other than the one whose id is `except`. Callers ask
+// about a dam, but this finds a sire's too, as one index has both. That only shows if a male is
+// entered as a puppy's dam, since his mating is looked for before his sex is checked.
+pub fn find_open(table: Matings, dog: Str, now: Moment, except: Text? = none) -> Mating? {
+  claim (result is not none) == is_engaged(table, dog, now, except)
 
-  hers = table.all_with_key(it => it.parent, dam).values()
-  hers.first_where(mating => mating.status(now) is :open)
-}
-
-pub fn has_other_open(table: Matings, dam: Str, id: Str, now: Moment) -> Bool {
-  claim result == any other: Text {
-    other != id
-      and table.row(other) is some(mating)
-      and counts_at(mating, now)
-      and (mating.dam == dam or mating.sire == dam)
+  for row in table.all_with_key(it => it.parent, dog) {
+    mating = row.value()
+    if mating.status(now) is :open and except != some(row.key()) { return mating }
   }
 
-  hers = table.all_with_key(it => it.parent, dam).keys()
-  hers.any(
-    other => other != id and table.get(other) is some(mating) and mating.status(now) is :open
-  )
+  none
 }
 
-pub spec fn is_engaged(table: Matings, dog: Text, now: Moment) -> Bool {
+pub spec fn is_engaged(table: Matings, dog: Text, now: Moment, except: Text?) -> Bool {
   any id: Text {
-    table.row(id) is some(mating)
+    except != some(id)
+      and table.row(id) is some(mating)
       and counts_at(mating, now)
       and (mating.dam == dog or mating.sire == dog)
   }
@@ -125,8 +119,8 @@ pub spec fn is_engaged(table: Matings, dog: Text, now: Moment) -> Bool {
 
 // Refuses a birth that could be reported in the dam's open mating, since it would count twice.
 pub fn check_not_expected(table: Matings, book: Studbook, dam: Str, born: time.Date, now: Moment) {
-  mating = open_for(table, dam, now) else return
-  if born >= time.date(mating.approved_at) and not dogs.has_whelped_on(book, dam, born) {
+  mating = find_open(table, dam, now) else return
+  if born >= time.date(mating.approved_at) and not dogs.whelping_days(book, dam).has(born) {
     fail error.conflict("report this birth in the dam's open mating", code: "open_mating")
   }
 }
@@ -140,10 +134,10 @@ pub spec fn dam_has_whelped(mating: Mating, book: Studbook) -> Bool {
   }
 }
 
-pub fn Mating.has_registered_litter(self, book: Studbook) -> Bool {
+pub fn Mating.has_dam_whelped_since_approval(self, book: Studbook) -> Bool {
   claim result == dam_has_whelped(self, book)
 
-  book.all_with_key(it => it.dam, @dam).values().any(puppy => puppy.born >= time.date(@approved_at))
+  dogs.whelping_days(book, @dam).any(day => day >= time.date(@approved_at))
 }
 
 // Refuses a correction that would leave a dog unable to be the parent of a litter that may still be
