@@ -14,7 +14,7 @@ import ./state { State, registrar_role }
 // A pair of dogs, as positions in a census, and what the limits say about mating them.
 pub data Proposal { breed: Census, sire: Size, dam: Size, outcome: Assessment }
 
-fn Proposal.new(take breed: Census, caps: Limits, sire_id: Str, dam_id: Str) -> Proposal {
+pub fn Proposal.new(take breed: Census, caps: Limits, sire_id: Str, dam_id: Str) -> Proposal {
   sire = breed.position(sire_id) else panic("a census has every dog")
   dam = breed.position(dam_id) else panic("a census has every dog")
   Proposal { outcome: assessment.assess(breed.tally, caps, sire, dam), breed, sire, dam }
@@ -31,9 +31,7 @@ pub fn propose(state: State, sire_id: Str, dam_id: Str, now: Moment) -> Proposal
       )
   }
 
-  check_can_breed(state, sire_id, :male)
-  check_can_breed(state, dam_id, :female)
-  if matings.find_open(state.matings, dam_id, now) is not none { fail open_mating() }
+  check_can_mate(state, sire_id, dam_id, now)
 
   Proposal(Census(state, now), state.limits, sire_id, dam_id)
 }
@@ -44,7 +42,7 @@ spec fn may_be_proposed(state: State, sire_id: Text, dam_id: Text, now: Moment) 
     and not matings.is_engaged(state.matings, dam_id, now, none)
 }
 
-spec fn can_both_breed(state: State, sire_id: Text, dam_id: Text) -> Bool {
+pub spec fn can_both_breed(state: State, sire_id: Text, dam_id: Text) -> Bool {
   state.dogs.row(sire_id) is some(sire)
     and sire.sex == :male
     and sire.can_breed
@@ -54,7 +52,7 @@ spec fn can_both_breed(state: State, sire_id: Text, dam_id: Text) -> Bool {
 }
 
 // The verdict is on this pair, and on the counts of the stored data.
-spec fn Proposal.is_for(
+pub spec fn Proposal.is_for(
   self,
   state: State,
   caps: Limits,
@@ -74,6 +72,15 @@ spec fn Proposal.is_for(
 pub fn would_approve(state: State, mating: Mating, now: Moment) -> Bool {
   proposal = propose(state, mating.sire, mating.dam, now) catch _ { return false }
   proposal.outcome.verdict != :refuse and mating.outcross == proposal.outcome.is_outcross()
+}
+
+// Refuses a pair unless both can breed, and the dam has no open mating other than `except`.
+pub fn check_can_mate(state: State, sire: Str, dam: Str, now: Moment, except: Text? = none) {
+  check_can_breed(state, sire, :male)
+  check_can_breed(state, dam, :female)
+  if matings.find_open(state.matings, dam, now, except) is not none {
+    fail error.conflict("the dam already has an open mating", code: "open_mating")
+  }
 }
 
 fn check_can_breed(state: State, id: Str, sex: Sex) {
@@ -114,107 +121,6 @@ pub fn request(edit state: State, id: Str, sire: Str, dam: Str, now: Moment) -> 
   proposal
 }
 
-// Moves the mating's expiry later, and returns the mating.
-pub fn extend(
-  edit state: State,
-  member: Member,
-  id: Str,
-  days: ExtensionDays,
-  now: Moment,
-) -> Mating {
-  claim succeeds == may_be_extended(old state, member, id, days, now)
-  claim if fails { identical(state, old state) }
-  claim if succeeds {
-    (old state.matings).row(id) is some(approved)
-      and result
-        == Mating { ..approved, expires_at: approved.expires_at + 24h * days, extended_days: days }
-      and state.matings.row(id) == result
-  }
-
-  mating = member.find_mating(state, id)
-  if mating.status(now) is :reported { fail already_reported() }
-  if mating.extended_days > 0 {
-    fail error.conflict("this mating has been extended before", code: "already_extended")
-  }
-
-  extended = mating.extended_by(days)
-  if extended.status(now) is :expired {
-    fail error.conflict("the new expiry wouldn't be in the future", code: "expired")
-  }
-
-  check_can_breed(state, mating.sire, :male)
-  check_can_breed(state, mating.dam, :female)
-  if matings.find_open(state.matings, mating.dam, now, except: id) is not none {
-    fail open_mating()
-  }
-
-  if mating.status(now) is :expired { check_can_reopen(state, mating, now) }
-
-  state.matings.put(id, extended)
-  extended
-}
-
-spec fn may_be_extended(state: State, member: Member, id: Text, days: Int, now: Moment) -> Bool {
-  state.matings.row(id) is some(mating)
-    and (member.role >= registrar_role or state.dogs.row(mating.dam)?.owner == some(member.id))
-    and mating.reported_puppies is none
-    and mating.extended_days == 0
-    and now < mating.expires_at + 24h * days
-    and can_both_breed(state, mating.sire, mating.dam)
-    and not matings.is_engaged(state.matings, mating.dam, now, id)
-    and (now < mating.expires_at or would_reopen(state, mating, now))
-}
-
-// This is for claims. An expired mating's dam hasn't whelped, the limits wouldn't refuse it,
-// and they'd excuse no dog unless it's marked as an outcross.
-pub fn would_reopen(state: State, mating: Mating, now: Moment) -> Bool {
-  if mating.has_dam_whelped_since_approval(state.dogs) { return false }
-  outcome = propose_again(state, mating, now).outcome
-  outcome.verdict != :refuse and (mating.outcross or not outcome.is_outcross())
-}
-
-// An expired mating has stopped counting, so its litter may have been entered another way, or its
-// place may have gone to another mating.
-fn check_can_reopen(state: State, mating: Mating, now: Moment) {
-  claim succeeds == would_reopen(state, mating, now)
-
-  if mating.has_dam_whelped_since_approval(state.dogs) {
-    fail error.conflict(
-      "this mating has expired, and its dam has had a litter on or after the day of its approval",
-      code: "litter_exists",
-    )
-  }
-
-  outcome = propose_again(state, mating, now).outcome
-  if outcome.verdict == :refuse {
-    fail error.conflict(
-      "this mating has expired, and reopening it would go over a limit",
-      code: "over_limit",
-    )
-  }
-
-  if outcome.is_outcross() and not mating.outcross {
-    fail error.conflict(
-      "this mating has expired, and would now pass only as an outcross, which needs a new request",
-      code: "over_limit",
-    )
-  }
-}
-
-// A mating keeps its expected size, so that's the size that it's judged at.
-fn propose_again(state: State, mating: Mating, now: Moment) -> Proposal {
-  claim result.is_for(
-    state,
-    Limits { ..state.limits, expected_litter_size: mating.expected_puppies },
-    mating.sire,
-    mating.dam,
-    now,
-  )
-
-  caps = Limits { ..state.limits, expected_litter_size: mating.expected_puppies }
-  Proposal(Census(state, now), caps, mating.sire, mating.dam)
-}
-
 pub data Puppy { name: Name, sex: Sex }
 pub type Puppies = List<Puppy> where it.size <= max_litter_size
 
@@ -244,7 +150,7 @@ pub fn report(edit state: State, edit tx: Tx, id: Str, litter: Report) -> List<T
   mating = member.find_mating(state, id)
   match mating.status(tx.now) {
     :open => {}
-    :reported => fail already_reported()
+    :reported => fail matings.already_reported()
     // Its place may have gone to another mating. But puppies that were born still have to count.
     :expired => if not member.is_registrar() {
       fail error.conflict("only the registrar can report an expired mating", code: "expired")
@@ -332,12 +238,4 @@ spec fn is_puppy(dog: Dog, mating: Mating, state: State, role: Int) -> Bool {
     and state.dogs.row(mating.dam) is some(dam)
     and dog.owner == dam.owner
     and not dog.can_breed
-}
-
-fn open_mating() -> error.Error {
-  error.conflict("the dam already has an open mating", code: "open_mating")
-}
-
-fn already_reported() -> error.Error {
-  error.conflict("this mating has been reported", code: "already_reported")
 }

@@ -8,6 +8,7 @@ import ./access { Member }
 import ./breeding
 import ./decision { Decision }
 import ./dogs
+import ./extensions
 import ./limits { max_litter_size }
 import ./matings { ExtensionDays, Mating, Status }
 import ./paging { Page }
@@ -87,7 +88,7 @@ data Extension is Json { days: ExtensionDays }
 fn extend(caller: SignedIn<Text>, request: Request, id: Str, extension: Extension) -> Response {
   database.write(request, caller, (state, tx) => {
     member = Member { id: tx.user_id, role: tx.role }
-    mating = breeding.extend(edit state, member, id, extension.days, tx.now)
+    mating = extensions.extend_mating(edit state, member, id, extension.days, tx.now)
     http.json_of(200, MatingReply(id, mating, tx.now))
   })
 }

@@ -163,3 +163,7 @@ fn Mating.allows(self, id: Str, dog: Dog) -> Bool {
     and (@dam != id or dog.sex is :female)
     and dog.born <= time.date(@approved_at)
 }
+
+pub fn already_reported() -> error.Error {
+  error.conflict("this mating has been reported", code: "already_reported")
+}

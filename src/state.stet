@@ -4,6 +4,7 @@ import server/saved_state { Tx }
 import server/store
 import ./breeding
 import ./dogs { Dog, Studbook }
+import ./extensions
 import ./limits { Limits }
 import ./matings { Mating, Matings, max_extension_days }
 
@@ -142,7 +143,7 @@ pub State is saved_state.Stored {
         if before.matings.row(id) is some(approved)
             and approvals.row(id) is some(mating)
             and mating.expires_at != approved.expires_at {
-          (tx.now < approved.expires_at or breeding.would_reopen(before, approved, tx.now))
+          (tx.now < approved.expires_at or extensions.would_reopen(before, approved, tx.now))
             and approvals.differs_only_at(before.matings, id)
             and identical(book, before.dogs)
             and after.limits == before.limits

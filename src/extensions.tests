@@ -1,4 +1,4 @@
-// Extending an approval.
+import json
 import tasks
 import server/scenarios { Reply, TestClient, anonymous, day, kill, move_clock, start, wait }
 import ./kennel { Kennel, add_dam, add_sire, approved_kennel }
