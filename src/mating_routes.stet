@@ -12,6 +12,7 @@ import ./extensions
 import ./limits { max_litter_size }
 import ./matings { ExtensionDays, Mating, Status }
 import ./paging { Page }
+import ./reports
 import ./state { database }
 
 // JSON's escapes take up to 12 bytes a character. The rest is for a puppy's fields and spaces.
@@ -99,9 +100,9 @@ fn report_litter(
   caller: SignedIn<Text>,
   request: Request,
   id: Str,
-  litter: breeding.Report,
+  litter: reports.Report,
 ) -> Response {
   database.write(request, caller, (state, tx) => {
-    Created(Reported { puppies: breeding.report(edit state, edit tx, id, litter) }).respond()
+    Created(Reported { puppies: reports.record(edit state, edit tx, id, litter) }).respond()
   })
 }

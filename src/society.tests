@@ -4,9 +4,9 @@ import json
 import time
 import server/members
 import server/scenarios { Reply, TestClient, anonymous, as_user }
-import ./breeding { Puppy, Report }
 import ./dogs { Dog, Sex }
 import ./main as service
+import ./reports { Puppy, Report }
 
 pub fn with_server(scene: fn()) {
   settings = ["REGISTRAR_NAME=registrar", "REGISTRAR_PASSWORD=registrar password"]

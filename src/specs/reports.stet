@@ -1,0 +1,22 @@
+// The terms that claims about a report use.
+part of reports
+
+spec fn adds_only_puppies(before: State, after: Studbook, mating: Mating, role: Int) -> Bool {
+  every id: Text {
+    after.row(id) == before.dogs.row(id)
+      or (before.dogs.row(id) is none
+        and after.row(id) is some(dog)
+        and is_puppy(dog, mating, before, role))
+  }
+}
+
+// `role` is that of the member who reports it.
+spec fn is_puppy(dog: Dog, mating: Mating, state: State, role: Int) -> Bool {
+  least_days = if role >= registrar_role { 0 } else { state.limits.min_gestation_days }
+  dog.sire == some(mating.sire)
+    and dog.dam == some(mating.dam)
+    and dog.born.day_number() >= time.date(mating.approved_at).day_number() + least_days
+    and state.dogs.row(mating.dam) is some(dam)
+    and dog.owner == dam.owner
+    and not dog.can_breed
+}
