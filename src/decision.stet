@@ -1,10 +1,12 @@
 // What a breeder is told about a proposed mating.
+part specs/decision
+
 import json { Json }
 import ./assessment { Finding, Verdict }
-import ./breeding { Proposal }
 import ./census { Census }
 import ./dogs
 import ./fraction { FourPlaces }
+import ./requests { Proposal }
 import ./share_routes { Share }
 import ./state { State }
 import ./suggestions { Suggestion }
@@ -41,21 +43,21 @@ pub Decision is Json
 
 pub fn Decision.new(proposal: Proposal) -> Decision {
   proved require assessment.are_worst(
-    proposal.outcome.worst, proposal.breed.tally, proposal.breed.limits,
+    proposal.assessment.worst, proposal.breed.tally, proposal.breed.limits,
   )
-  claim result.verdict == proposal.outcome.verdict
+  claim result.verdict == proposal.assessment.verdict
   claim every other in result.suggestions { other.is_eligible(proposal.breed, proposal.dam) }
 
-  Proposal { breed, sire, dam, outcome } = proposal
-  to_beat = if outcome.verdict is :refuse { none } else { some(sire) }
+  Proposal { breed, sire, dam, assessment: judged } = proposal
+  to_beat = if judged.verdict is :refuse { none } else { some(sire) }
   males = breed.breeding_males()
-  search = suggestions.suggest(breed.tally, breed.limits, outcome.worst, males, dam, to_beat)
+  search = suggestions.suggest(breed.tally, breed.limits, judged.worst, males, dam, to_beat)
 
-  var findings = copy outcome.findings
+  var findings = copy judged.findings
   findings.sort_with(is_graver)
   gravest = findings.first_items(max_reasons)
   Decision {
-    verdict: outcome.verdict,
+    verdict: judged.verdict,
     reasons: gravest.map(finding => explain(breed, finding)),
     reasons_left_out: findings.size - gravest.size,
     suggestions: search.found.map(found => OtherSire(breed, found)),
@@ -71,55 +73,6 @@ fn OtherSire.new(breed: Census, found: Suggestion) -> OtherSire {
     verdict: found.verdict,
     representation: found.representation.percent(),
   }
-}
-
-spec fn OtherSire.is_eligible(self, breed: Census, dam: Size) -> Bool {
-  @verdict != :refuse and any male: Size {
-    breed.entries.get(male) is some(entry)
-      and entry.id == @id
-      and entry.dog.sex == :male
-      and entry.dog.can_breed
-      and not breed.tally.tree.are_close_kin(male, dam)
-      and if assessment.assess(breed.tally, breed.limits, male, dam) returns full {
-        @verdict == full.verdict
-      }
-  }
-}
-
-// A breeder who had asked for a suggested male instead would have been approved.
-pub fn suggestions_would_be_approved(
-  state: State,
-  sire: Str,
-  dam: Str,
-  now: Moment,
-  at: Int,
-) -> Bool fails nothing {
-  claim result
-
-  proposal = breeding.propose(state, sire, dam, now) catch _ { return true }
-  decision = Decision(proposal)
-  other = decision.suggestions.get(at) else return true
-  prove state.dogs.row(other.id) is some(male) and male.sex == :male and male.can_breed
-  instead = breeding.propose(state, other.id, dam, now) catch _ { return false }
-  prove instead.dam == proposal.dam
-  instead.outcome.verdict == other.verdict and other.verdict != :refuse
-}
-
-// This is for its claim, that a breeder is never pointed to her dam's close kin.
-pub fn suggested_male(state: State, sire: Str, dam: Str, now: Moment, at: Int) -> Text? {
-  claim if result is some(male) { not dogs.are_close_kin(state.dogs, male, dam) }
-
-  proposal = breeding.propose(state, sire, dam, now) catch _ { return none }
-  decision = Decision(proposal)
-  other = try decision.suggestions.get(at)
-  proof census.finds_close_kin(
-    proposal.breed,
-    state,
-    now,
-    proposal.breed.position(other.id) else 0,
-    proposal.dam,
-  )
-  other.id
 }
 
 // Refusals come before warnings, and within each the sire's litters and then the largest shares.

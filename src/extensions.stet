@@ -3,10 +3,10 @@ part specs/extensions
 
 import error
 import ./access { Member }
-import ./breeding { Proposal }
 import ./census { Census }
 import ./limits { Limits }
 import ./matings { ExtensionDays, Mating }
+import ./requests { Proposal }
 import ./state { State, registrar_role }
 
 // Moves the mating's expiry later, and returns the mating.
@@ -37,7 +37,7 @@ pub fn extend_mating(
     fail error.conflict("the new expiry wouldn't be in the future", code: "expired")
   }
 
-  breeding.check_can_mate(state, mating.sire, mating.dam, now, except: id)
+  requests.check_can_mate(state, mating.sire, mating.dam, now, except: id)
   if mating.status(now) is :expired { check_can_reopen(state, mating, now) }
 
   state.matings.put(id, extended)
@@ -56,15 +56,15 @@ fn check_can_reopen(state: State, mating: Mating, now: Moment) {
     )
   }
 
-  outcome = propose_again(state, mating, now).outcome
-  if outcome.verdict == :refuse {
+  judged = propose_again(state, mating, now).assessment
+  if judged.verdict == :refuse {
     fail error.conflict(
       "this mating has expired, and reopening it would go over a limit",
       code: "over_limit",
     )
   }
 
-  if outcome.is_outcross() and not mating.outcross {
+  if judged.is_outcross() and not mating.outcross {
     fail error.conflict(
       "this mating has expired, and would now pass only as an outcross, which needs a new request",
       code: "over_limit",

@@ -5,7 +5,6 @@ import json { Json }
 import server/http { Created, Request, Response, SignedIn }
 import server/verbs { Verbs }
 import ./access { Member }
-import ./breeding
 import ./decision { Decision }
 import ./dogs
 import ./extensions
@@ -13,6 +12,7 @@ import ./limits { max_litter_size }
 import ./matings { ExtensionDays, Mating, Status }
 import ./paging { Page }
 import ./reports
+import ./requests
 import ./state { database }
 
 // JSON's escapes take up to 12 bytes a character. The rest is for a puppy's fields and spaces.
@@ -39,7 +39,7 @@ fn MatingReply.new(id: Str, mating: Mating, now: Moment) -> MatingReply {
 
 fn try_out(_: SignedIn<Text>, request: Request, pair: Pair) -> Decision {
   now = Clock.now()
-  database.read(request, state => Decision(breeding.propose(state, pair.sire, pair.dam, now)))
+  database.read(request, state => Decision(requests.propose(state, pair.sire, pair.dam, now)))
 }
 
 data NewMating is Json { sire: Text, dam: Text }
@@ -61,7 +61,7 @@ fn request_mating(caller: SignedIn<Text>, request: Request, pair: NewMating) -> 
     }
 
     id = tx.new_id()
-    proposal = breeding.request(edit state, id, pair.sire, pair.dam, tx.now)
+    proposal = requests.request(edit state, id, pair.sire, pair.dam, tx.now)
     decision = Flat(Decision(proposal))
     mating = state.matings.get(id) else return http.json(409, json.encode(Refusal { decision }))
     Created(Approval { decision, mating: MatingReply(id, mating, tx.now) }).respond()

@@ -2,7 +2,8 @@ import tasks
 import server/scenarios { TestClient, day, wait }
 import ./kennel { Kennel, add_dam, add_popular_rex, add_sire, approved_kennel, three_day_approval }
 import ./society {
-  add_dog, ask, enter_puppy, field, log_in, member_id, set_limits, share_of, sign_up, with_server,
+  add_dog, ask, enter_puppy, field, log_in, member_id, report, set_limits, share_of, sign_up,
+  with_server,
 }
 
 with scenarios
@@ -11,9 +12,9 @@ test "a reported litter counts in its approval's place, whatever its size" {
   (size, share) = each((0, "0"), (2, "1/100"), (50, "1/4"))
   with_server(() => {
     Kennel { ann, rex, mating, .. } = approved_kennel(three_day_approval)
-    expect society.report(sign_up("bo"), mating, "2027-03-01", size).status() == 404
-    expect society.report(ann, mating, "2027-03-01", size).int_at("puppies.size") == size
-    expect society.report(ann, mating, "2027-03-01", 1).text_at("error") == "already_reported"
+    expect report(sign_up("bo"), mating, "2027-03-01", size).status() == 404
+    expect report(ann, mating, "2027-03-01", size).int_at("puppies.size") == size
+    expect report(ann, mating, "2027-03-01", 1).text_at("error") == "already_reported"
     expect share_of(ann, rex) == share
     expect ann.get("/shares/{rex}").int_at("lifetime_litters") == min(size, 1)
 
@@ -37,7 +38,7 @@ test "the largest report is accepted, however its names are written in JSON" {
 test "a puppy gets the mating's parents and its dam's owner, and can't breed yet" {
   with_server(() => {
     Kennel { registrar, ann, rex, fly, mating, .. } = approved_kennel(three_day_approval)
-    id = society.report(registrar, mating, "2027-03-01", 1).text_at("puppies.0")
+    id = report(registrar, mating, "2027-03-01", 1).text_at("puppies.0")
     puppy = ann.get("/dogs/{id}")
     expect puppy.text_at("sire") == rex and puppy.text_at("dam") == fly
     expect puppy.text_at("owner") == member_id(registrar, "ann")
@@ -50,12 +51,12 @@ test "a litter can't be hidden by an early date, or by the date of the dam's las
     Kennel { ann, rex, fly, mating, .. } = approved_kennel(three_day_approval)
     undated = `{"puppies":[{"name":"Pup","sex":"male"}]}`
     expect ann.post("/matings/{mating}/litter", undated).text_at("field") == "born"
-    expect society.report(ann, mating, "2027-02-28", 1).text_at("error") == "born_too_early"
-    expect society.report(ann, mating, "2027-03-02", 1).text_at("error") == "born_in_future"
-    expect society.report(ann, mating, "2027-03-01", 1).status() == 201
+    expect report(ann, mating, "2027-02-28", 1).text_at("error") == "born_too_early"
+    expect report(ann, mating, "2027-03-02", 1).text_at("error") == "born_in_future"
+    expect report(ann, mating, "2027-03-01", 1).status() == 201
 
     again = ask(ann, rex, fly).text_at("mating.id")
-    expect society.report(ann, again, "2027-03-01", 1).text_at("error") == "litter_exists"
+    expect report(ann, again, "2027-03-01", 1).text_at("error") == "litter_exists"
   })
 }
 
@@ -67,14 +68,14 @@ test "a breeder's litter is born at least 56 days after the day of its approval,
     fly = add_dam(registrar, "Fly", owner: ann)
     wait(hour)
     barren = ask(ann, rex, fly).text_at("mating.id")
-    expect society.report(ann, barren, "2027-03-01", 0).status() == 201
+    expect report(ann, barren, "2027-03-01", 0).status() == 201
     mating = ask(ann, rex, fly).text_at("mating.id")
 
     wait(61 * day)
     later = log_in("ann")
-    expect society.report(later, mating, "2027-02-28", 2).text_at("error") == "born_too_early"
-    expect society.report(later, mating, "2027-04-25", 2).text_at("error") == "too_soon"
-    expect society.report(later, mating, "2027-04-26", 2).status() == 201
+    expect report(later, mating, "2027-02-28", 2).text_at("error") == "born_too_early"
+    expect report(later, mating, "2027-04-25", 2).text_at("error") == "too_soon"
+    expect report(later, mating, "2027-04-26", 2).status() == 201
   })
 }
 
@@ -83,14 +84,14 @@ test "the gestation at the time of the report applies, even if it outlasts the a
     Kennel { registrar, ann, mating, .. } = approved_kennel(three_day_approval)
     set_limits(registrar, `{"min_gestation_days":4}`)
     wait(2 * day)
-    expect society.report(ann, mating, "2027-03-03", 2).text_at("error") == "too_soon"
-    expect society.report(ann, mating, "2027-03-04", 2).text_at("error") == "too_soon"
-    expect society.report(ann, mating, "2027-03-05", 2).text_at("error") == "born_in_future"
+    expect report(ann, mating, "2027-03-03", 2).text_at("error") == "too_soon"
+    expect report(ann, mating, "2027-03-04", 2).text_at("error") == "too_soon"
+    expect report(ann, mating, "2027-03-05", 2).text_at("error") == "born_in_future"
 
     wait(2 * day)
-    expect society.report(ann, mating, "2027-03-05", 2).text_at("error") == "expired"
-    expect society.report(registrar, mating, "2027-02-28", 2).text_at("error") == "born_too_early"
-    expect society.report(registrar, mating, "2027-03-03", 2).status() == 201
+    expect report(ann, mating, "2027-03-05", 2).text_at("error") == "expired"
+    expect report(registrar, mating, "2027-02-28", 2).text_at("error") == "born_too_early"
+    expect report(registrar, mating, "2027-03-03", 2).status() == 201
   })
 }
 
@@ -98,9 +99,9 @@ test "only the registrar reports an expired mating, and then its puppies count" 
   with_server(() => {
     Kennel { registrar, ann, rex, mating, .. } = approved_kennel(three_day_approval)
     wait(3 * day)
-    expect society.report(ann, mating, "2027-03-02", 2).text_at("error") == "expired"
+    expect report(ann, mating, "2027-03-02", 2).text_at("error") == "expired"
     expect share_of(ann, rex) == "0"
-    expect society.report(registrar, mating, "2027-03-02", 2).status() == 201
+    expect report(registrar, mating, "2027-03-02", 2).status() == 201
     expect share_of(ann, rex) == "1/100"
   })
 }
@@ -119,8 +120,8 @@ test "once an expired mating is renewed, its litter is reported in the new one" 
     wait(3 * day)
     renewed = ask(ann, rex, fly).text_at("mating.id")
     wait(day)
-    expect society.report(registrar, mating, "2027-03-05", 2).text_at("error") == "open_mating"
-    expect society.report(ann, renewed, "2027-03-05", 2).status() == 201
+    expect report(registrar, mating, "2027-03-05", 2).text_at("error") == "open_mating"
+    expect report(ann, renewed, "2027-03-05", 2).status() == 201
     expect share_of(ann, rex) == "1/100"
   })
 }
@@ -130,9 +131,9 @@ test "a litter born on the day that its mating is renewed counts once" {
     Kennel { registrar, ann, rex, fly, mating, .. } = approved_kennel(three_day_approval)
     wait(3 * day)
     renewed = ask(ann, rex, fly).text_at("mating.id")
-    _ = society.report(registrar, mating, "2027-03-04", 2)
+    _ = report(registrar, mating, "2027-03-04", 2)
     expect ann.get("/shares/{rex}").int_at("lifetime_litters") == 1
-    expect society.report(ann, renewed, "2027-03-04", 2).status() == 201
+    expect report(ann, renewed, "2027-03-04", 2).status() == 201
     expect share_of(ann, rex) == "1/100"
   })
 }
@@ -152,7 +153,7 @@ fn Kennel.enters_birth(self, way: WayIn, born: Str) -> Bool {
       path = if way is :correct_litter { "/dogs/{puppy}/litter" } else { "/dogs/{puppy}" }
       @registrar.patch(path, field("born", born))
     }
-    :report_late => society.report(@registrar, @mating, born, 1)
+    :report_late => report(@registrar, @mating, born, 1)
   }
 
   expect reply.status() < 300 or reply.text_at("error") == "open_mating"
@@ -171,7 +172,7 @@ test "a birth can be reported in the dam's open mating or entered another way, a
     gem = add_dam(registrar, "Gem")
     twin = ask(registrar, rex, gem).text_at("mating.id")
     wait(day)
-    can_be_reported = society.report(registrar, twin, born, 1).status() == 201
+    can_be_reported = report(registrar, twin, born, 1).status() == 201
     expect kennel.enters_birth(way, born) != can_be_reported
   })
 }
@@ -179,7 +180,7 @@ test "a birth can be reported in the dam's open mating or entered another way, a
 test "a litter can still be corrected when its dam is mated again on its birthday" {
   with_server(() => {
     Kennel { registrar, ann, rex, fly, mating, .. } = approved_kennel(three_day_approval)
-    puppy = society.report(ann, mating, "2027-03-01", 1).text_at("puppies.0")
+    puppy = report(ann, mating, "2027-03-01", 1).text_at("puppies.0")
     expect ask(ann, rex, fly).status() == 201
     _ = add_dog(registrar, "Overlooked", :male, "2027-03-01", rex, fly)
     expect registrar.patch("/dogs/{puppy}/litter", `{"sire":null}`).int_at("puppies.size") == 2
@@ -199,14 +200,14 @@ test "no correction to a sire or a dam stops their litter from being reported" {
     wait(days * day)
     refused = registrar.patch("/dogs/{if is_sire { rex } else { fly }}", patch)
     expect refused.status() == 409 and refused.text_at("error") == "unreported_mating"
-    expect society.report(registrar, mating, "2027-03-02", 2).status() == 201
+    expect report(registrar, mating, "2027-03-02", 2).status() == 201
   })
 }
 
 test "a sire can be made female once his mating is closed" {
   with_server(() => {
     Kennel { registrar, rex, mating, .. } = approved_kennel(three_day_approval)
-    expect society.report(registrar, mating, "2027-03-01", 0).status() == 201
+    expect report(registrar, mating, "2027-03-01", 0).status() == 201
     expect registrar.patch("/dogs/{rex}", `{"sex":"female"}`).status() == 200
     expect share_of(registrar, rex) == "0"
   })
@@ -225,7 +226,7 @@ test "an open mating follows other corrections, and outlasts retirement and new 
     set_limits(registrar, `{"max_recent_litters":0,"expected_litter_size":1,"approval_days":1}`)
     wait(2 * day)
     expect ann.get("/matings/{mating}").body == approved and share_of(ann, champion) == "3/200"
-    expect society.report(ann, mating, "2027-03-02", 2).status() == 201
+    expect report(ann, mating, "2027-03-02", 2).status() == 201
     expect share_of(ann, champion) == "1/200"
   })
 }
@@ -250,14 +251,14 @@ test "whatever fails while two people report a litter, it counts exactly once" {
   with_server(() => {
     Kennel { registrar, ann, rex, mating, .. } = approved_kennel(three_day_approval)
     replies = simulate(() => {
-      tasks.map([ann, registrar], member => society.report(member, mating, "2027-03-01", 2))
+      tasks.map([ann, registrar], member => report(member, mating, "2027-03-01", 2))
     })
 
     is_reported = ann.get("/matings/{mating}").text_at("status") == "reported"
     expect replies.count(reply => reply.end is :status(201)) <= if is_reported { 1 } else { 0 }
     expect share_of(ann, rex) == if is_reported { "1/100" } else { "3/100" }
 
-    _ = society.report(ann, mating, "2027-03-01", 2)
+    _ = report(ann, mating, "2027-03-01", 2)
     expect ann.get("/dogs?name=pup").int_at("items.size") == 2
   })
 }
@@ -271,7 +272,7 @@ test "a breeder can't make room for a stud with a litter that's born on the day 
     gem = add_dam(registrar, "Gem", owner: ann)
     mating = ask(ann, otto, gem).text_at("mating.id")
 
-    refused = society.report(ann, mating, "2027-03-01", 14)
+    refused = report(ann, mating, "2027-03-01", 14)
     expect refused.status() == 409 and refused.text_at("error") == "too_soon"
     expect refused.text_at("message").contains("the registrar can report")
     expect ann.get("/matings/{mating}").text_at("status") == "open"
@@ -281,6 +282,6 @@ test "a breeder can't make room for a stud with a litter that's born on the day 
 
     if not is_registrar { set_limits(registrar, `{"min_gestation_days":0}`) }
     reporter = if is_registrar { registrar } else { ann }
-    expect society.report(reporter, mating, "2027-03-01", 14).status() == 201
+    expect report(reporter, mating, "2027-03-01", 14).status() == 201
   })
 }

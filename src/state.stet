@@ -2,11 +2,11 @@
 import time
 import server/saved_state { Tx }
 import server/store
-import ./breeding
 import ./dogs { Dog, Studbook }
 import ./extensions
 import ./limits { Limits }
 import ./matings { Mating, Matings, max_extension_days }
+import ./requests
 
 // Everyone else who joins has role 0.
 pub const registrar_role = 1
@@ -131,7 +131,7 @@ pub State is saved_state.Stored {
       // it. This is only proved, since testing it would take a second census.
       proved require every id: Text {
         if before.matings.row(id) is none and approvals.row(id) is some(mating) {
-          breeding.would_approve(before, mating, tx.now)
+          requests.would_approve(before, mating, tx.now)
             and approvals.differs_only_at(before.matings, id)
             and identical(book, before.dogs)
             and after.limits == before.limits

@@ -7,7 +7,7 @@ spec fn may_be_extended(state: State, member: Member, id: Text, days: Int, now: 
     and mating.reported_puppies is none
     and mating.extended_days == 0
     and now < mating.expires_at + 24h * days
-    and breeding.can_both_breed(state, mating.sire, mating.dam)
+    and requests.can_both_breed(state, mating.sire, mating.dam)
     and not matings.is_engaged(state.matings, mating.dam, now, id)
     and (now < mating.expires_at or would_reopen(state, mating, now))
 }
@@ -16,6 +16,6 @@ spec fn may_be_extended(state: State, member: Member, id: Text, days: Int, now: 
 // unless it's marked as an outcross.
 pub fn would_reopen(state: State, mating: Mating, now: Moment) -> Bool {
   if mating.has_dam_whelped_since_approval(state.dogs) { return false }
-  outcome = propose_again(state, mating, now).outcome
-  outcome.verdict != :refuse and (mating.outcross or not outcome.is_outcross())
+  judged = propose_again(state, mating, now).assessment
+  judged.verdict != :refuse and (mating.outcross or not judged.is_outcross())
 }

@@ -1,20 +1,22 @@
 // Trying or requesting a mating.
+part specs/requests
+
 import error
-import ./access { Member }
+import ./access
 import ./assessment { Assessment }
 import ./census { Census }
-import ./dogs { Dog, Name, Sex, Studbook }
-import ./limits { Limits, max_litter_size }
-import ./matings { ExtensionDays, Mating }
-import ./state { State, registrar_role }
+import ./dogs { Sex }
+import ./limits { Limits }
+import ./matings { Mating }
+import ./state { State }
 
 // A pair of dogs, as positions in a census, and what the limits say about mating them.
-pub data Proposal { breed: Census, sire: Size, dam: Size, outcome: Assessment }
+pub data Proposal { breed: Census, sire: Size, dam: Size, assessment: Assessment }
 
 pub fn Proposal.new(take breed: Census, caps: Limits, sire_id: Str, dam_id: Str) -> Proposal {
   sire = breed.position(sire_id) else panic("a census has every dog")
   dam = breed.position(dam_id) else panic("a census has every dog")
-  Proposal { outcome: assessment.assess(breed.tally, caps, sire, dam), breed, sire, dam }
+  Proposal { assessment: assessment.assess(breed.tally, caps, sire, dam), breed, sire, dam }
 }
 
 pub fn propose(state: State, sire_id: Str, dam_id: Str, now: Moment) -> Proposal {
@@ -23,52 +25,13 @@ pub fn propose(state: State, sire_id: Str, dam_id: Str, now: Moment) -> Proposal
   claim if succeeds {
     identical(result.breed, Census(state, now))
       and identical(
-        result.outcome,
+        result.assessment,
         assessment.assess(result.breed.tally, result.breed.limits, result.sire, result.dam),
       )
   }
 
   check_can_mate(state, sire_id, dam_id, now)
-
   Proposal(Census(state, now), state.limits, sire_id, dam_id)
-}
-
-// Any male and female that can breed get a verdict, unless she has an open mating.
-spec fn may_be_proposed(state: State, sire_id: Text, dam_id: Text, now: Moment) -> Bool {
-  can_both_breed(state, sire_id, dam_id)
-    and not matings.is_engaged(state.matings, dam_id, now, none)
-}
-
-pub spec fn can_both_breed(state: State, sire_id: Text, dam_id: Text) -> Bool {
-  state.dogs.row(sire_id) is some(sire)
-    and sire.sex == :male
-    and sire.can_breed
-    and state.dogs.row(dam_id) is some(dam)
-    and dam.sex == :female
-    and dam.can_breed
-}
-
-// The verdict is on this pair, and on the counts of the stored data.
-pub spec fn Proposal.is_for(
-  self,
-  state: State,
-  caps: Limits,
-  sire_id: Text,
-  dam_id: Text,
-  now: Moment,
-) -> Bool {
-  @breed.is_of(state, now)
-    and @breed.entries.get(@sire)?.id == sire_id
-    and @breed.entries.get(@dam)?.id == dam_id
-    and @outcome.is_of(@breed.tally, caps, @sire, @dam)
-    and assessment.are_worst(@outcome.worst, @breed.tally, caps)
-}
-
-// This is for claims, which say by it that a mating passes the same test as a request does, and
-// is marked as an outcross just if that excuses a dog.
-pub fn would_approve(state: State, mating: Mating, now: Moment) -> Bool {
-  proposal = propose(state, mating.sire, mating.dam, now) catch _ { return false }
-  proposal.outcome.verdict != :refuse and mating.outcross == proposal.outcome.is_outcross()
 }
 
 // Refuses a pair unless both can breed, and the dam has no open mating other than `except`.
@@ -92,26 +55,26 @@ fn check_can_breed(state: State, id: Str, sex: Sex) {
 pub fn request(edit state: State, id: Str, sire: Str, dam: Str, now: Moment) -> Proposal {
   claim succeeds == may_be_proposed(old state, sire, dam, now)
   claim if succeeds { result.is_for(old state, old state.limits, sire, dam, now) }
-  claim if fails or result.outcome.verdict == :refuse { identical(state, old state) }
+  claim if fails or result.assessment.verdict == :refuse { identical(state, old state) }
 
   // What's saved is the pair and the size that were judged.
-  claim if succeeds and result.outcome.verdict != :refuse {
+  claim if succeeds and result.assessment.verdict != :refuse {
     state.matings.row(id) is some(saved)
       and saved.sire == sire
       and saved.dam == dam
       and saved.expected_puppies == old state.limits.expected_litter_size
-      and saved.outcross == result.outcome.is_outcross()
+      and saved.outcross == result.assessment.is_outcross()
   }
 
   proposal = propose(state, sire, dam, now)
-  if proposal.outcome.verdict != :refuse {
+  if proposal.assessment.verdict != :refuse {
     state.matings.insert(id, Mating {
       sire,
       dam,
       approved_at: now,
       expires_at: now + 24h * state.limits.approval_days,
       expected_puppies: state.limits.expected_litter_size,
-      outcross: proposal.outcome.is_outcross(),
+      outcross: proposal.assessment.is_outcross(),
     })
   }
 
