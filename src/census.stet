@@ -2,14 +2,12 @@
 // so nothing has to be updated when a parent is corrected, a birth stops being recent or an
 // approval expires.
 import time
-import ./dogs { Dog, Studbook }
+import ./dogs { Entry, Studbook }
 import ./limits { Limits }
 import ./matings { Mating }
 import ./pedigree { Litter, Parents, Pedigree }
 import ./state { State }
 import ./tally { Birth, Tally }
-
-pub data Entry { id: Text, dog: Dog }
 
 pub type Census {
   pub readonly entries: List<Entry>,  // oldest first, which puts parents before their puppies

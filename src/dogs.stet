@@ -25,6 +25,8 @@ pub data Dog {
 
 pub Dog is Json { writes_null = true }
 
+pub data Entry { id: Text, dog: Dog }
+
 pub data DogIndexes {
   sire: store.Index<Text>,
   dam: store.Index<Text>,
@@ -91,7 +93,8 @@ proof fn ancestors_are_older(book: Studbook, line: [Text], at: Int) {
   if at > 1 { ancestors_are_older(book, line, at - 1) }
 }
 
-// Adds a dog, or corrects the one that has this id.
+// Adds a dog, or corrects the one that has this id, if that leaves every pedigree sound. Routes go
+// through registration.stet, which has the other checks.
 pub fn enter(edit book: Studbook, id: Str, dog: Dog, today: time.Date) {
   claim if is_sound(old book) { is_sound(book) }
   claim if succeeds { book.row(id) == some(dog) }
@@ -155,25 +158,6 @@ pub fn remove(edit book: Studbook, id: Str) {
   book.remove(id)
 }
 
-// Returns the ids of a dog and its littermates by the same sire. One whose parents are both unknown
-// is alone, since unrelated founders may share an estimated birthday.
-pub fn full_littermates(book: Studbook, id: Str, dog: Dog) -> List<Text> {
-  if dog.sire is none and dog.dam is none { return [id] }
-
-  book.all_with_key(it => it.born, dog.born).to_list().filter_map(((other_id, other)) => {
-    if other.sire == dog.sire and other.dam == dog.dam { some(copy other_id) } else { none }
-  })
-}
-
-// Returns the ids of the dam's puppies that have this birthday, whoever sired them.
-pub fn whelped_on(book: Studbook, dam: Str, day: time.Date) -> List<Text> {
-  claim every id: Text {
-    result.has(id) == (book.row(id) is some(puppy) and puppy.dam == some(dam) and puppy.born == day)
-  }
-
-  book.all_with_key(it => it.dam, dam).keys().filter(id => book.get(id)?.born == day)
-}
-
 // Returns the birthday of each of the dam's puppies, so a litter's day comes once for each puppy.
 pub fn whelping_days(book: Studbook, dam: Str) -> List<time.Date> {
   claim every day: time.Date {
@@ -194,37 +178,13 @@ pub spec fn keeps_litters_apart(before: Studbook, after: Studbook) -> Bool {
   }
 }
 
-spec fn is_a_day_from_sibling(book: Studbook, puppy: Dog) -> Bool {
+pub spec fn is_a_day_from_sibling(book: Studbook, puppy: Dog) -> Bool {
   puppy.dam is not none and any id: Text {
     book.row(id) is some(other)
       and other.dam == puppy.dam
       and (other.born.day_number() - puppy.born.day_number()).abs() == 1
   }
 }
-
-// Refuses a puppy that's born a day from another of its dam's, unless it already `was` hers with
-// that birthday. Call this once the whole change is in the book, since a litter may move by a day.
-pub fn check_one_birthday(book: Studbook, puppy: Dog, was: Dog? = none) {
-  claim fails
-    == (is_a_day_from_sibling(book, puppy) and (was?.born != puppy.born or was?.dam != puppy.dam))
-
-  dam = puppy.dam else return
-  if was is some(earlier) and earlier.born == puppy.born and earlier.dam == puppy.dam { return }
-
-  near = whelping_days(book, dam).filter(day => time.days_between(day, puppy.born).abs() == 1)
-  birthday = near.min() else return
-  fail error.conflict(
-    "the dam has a litter born on {in_digits(birthday)}, and a litter has only one birthday",
-    code: "litter_exists",
-  )
-}
-
-// An error's message can have numbers in it, but not a date or a padded text.
-fn in_digits(day: time.Date) -> error.Sentence {
-  "{two_digits(day.year / 100)}{two_digits(day.year % 100)}-{two_digits(day.month)}-{two_digits(day.day)}"
-}
-
-fn two_digits(number: Int) -> error.Sentence { "{number / 10}{number % 10}" }
 
 pub fn unknown_parent() -> error.Error {
   error.bad_request("a parent isn't in the studbook", code: "unknown_parent")

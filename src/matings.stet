@@ -3,7 +3,7 @@ import error
 import json { Json }
 import time
 import server/store
-import ./dogs { Dog, Studbook }
+import ./dogs { Studbook }
 import ./limits { LitterSize }
 
 pub const max_extension_days = 60
@@ -117,14 +117,6 @@ pub spec fn is_engaged(table: Matings, dog: Text, now: Moment, except: Text?) ->
   }
 }
 
-// Refuses a birth that could be reported in the dam's open mating, since it would count twice.
-pub fn check_not_expected(table: Matings, book: Studbook, dam: Str, born: time.Date, now: Moment) {
-  mating = find_open(table, dam, now) else return
-  if born >= time.date(mating.approved_at) and not dogs.whelping_days(book, dam).has(born) {
-    fail error.conflict("report this birth in the dam's open mating", code: "open_mating")
-  }
-}
-
 // The dam has a puppy that was born on or after the day of the approval, by any sire.
 pub spec fn dam_has_whelped(mating: Mating, book: Studbook) -> Bool {
   any id: Text {
@@ -138,30 +130,6 @@ pub fn Mating.has_dam_whelped_since_approval(self, book: Studbook) -> Bool {
   claim result == dam_has_whelped(self, book)
 
   dogs.whelping_days(book, @dam).any(day => day >= time.date(@approved_at))
-}
-
-// Refuses a correction that would leave a dog unable to be the parent of a litter that may still be
-// reported. That includes an expired mating's.
-pub fn check_correction(table: Matings, id: Str, dog: Dog) {
-  claim if succeeds {
-    every key: Text {
-      if table.row(key) is some(mating) { mating.allows(id, dog) }
-    }
-  }
-
-  if table.all_with_key(it => it.parent, id).values().any(mating => not mating.allows(id, dog)) {
-    fail error.conflict(
-      "that sex or birthday doesn't fit one of this dog's matings, so report or close it first",
-      code: "unreported_mating",
-    )
-  }
-}
-
-fn Mating.allows(self, id: Str, dog: Dog) -> Bool {
-  if @reported_puppies is not none or (@sire != id and @dam != id) { return true }
-  (@sire != id or dog.sex is :male)
-    and (@dam != id or dog.sex is :female)
-    and dog.born <= time.date(@approved_at)
 }
 
 pub fn already_reported() -> error.Error {

@@ -6,10 +6,11 @@ import json { Json }
 import time
 import server/saved_state { Tx }
 import ./access { Member }
-import ./dogs { Dog, Name, Sex, Studbook }
+import ./dogs { Dog, Entry, Name, Sex, Studbook }
 import ./limits { max_litter_size }
 import ./matings { Mating }
-import ./state { State, registrar_role }
+import ./registration
+import ./state { State, is_reported_puppy, registrar_role }
 
 pub data Puppy { name: Name, sex: Sex }
 pub type Puppies = List<Puppy> where it.size <= max_litter_size
@@ -36,9 +37,32 @@ pub fn record(edit state: State, edit tx: Tx, id: Str, litter: Report) -> List<T
       and adds_only_puppies(old state, state.dogs, approved, old tx.role)
   }
 
+  // `State.rules` asks this of each dog that a breeder adds.
+  claim if succeeds and old tx.role < registrar_role {
+    every key: Text {
+      if state.dogs.row(key) is some(dog) and (old state.dogs).row(key) is none {
+        is_reported_puppy(dog, old state, state)
+      }
+    }
+  }
+
   member = Member { id: tx.user_id, role: tx.role }
   mating = member.find_mating(state, id)
-  match mating.status(tx.now) {
+  check_can_report(member, mating, tx.now)
+
+  // It's closed first, or its puppies would be refused as a birth that an open mating expects.
+  state.matings.put(id, Mating { ..mating, reported_puppies: litter.puppies.size })
+  if litter.puppies.is_empty() { return [] }
+
+  born = error.check_field("born", litter.born, "is needed if there are puppies")
+  check_birthday(state, member, mating, born)
+  entries = new_entries(state.dogs, edit tx, mating, born, litter.puppies)
+  registration.save_litter(edit state, entries, tx.now)
+  entries.map(entry => entry.id)
+}
+
+fn check_can_report(member: Member, mating: Mating, now: Moment) {
+  match mating.status(now) {
     :open => {}
     :reported => fail matings.already_reported()
     // Its place may have gone to another mating. But puppies that were born still have to count.
@@ -46,40 +70,11 @@ pub fn record(edit state: State, edit tx: Tx, id: Str, litter: Report) -> List<T
       fail error.conflict("only the registrar can report an expired mating", code: "expired")
     }
   }
-
-  state.matings.put(id, Mating { ..mating, reported_puppies: litter.puppies.size })
-
-  puppies = newborn(state, member, mating, litter, tx.now)
-  var ids = List<Text>()
-  for done, puppy in puppies {
-    invariant state.dogs.size() == old state.dogs.size() + done
-    invariant adds_only_puppies(old state, state.dogs, mating, member.role)
-    invariant every key: Text {
-      state.dogs.row(key) == (old state.dogs).row(key)
-        or (done > 0 and state.dogs.row(key)?.born == litter.born)
-    }
-
-    puppy_id = tx.new_id()
-    if state.dogs.has(puppy_id) { panic("a new id isn't in use") }
-    dogs.enter(edit state.dogs, puppy_id, puppy, time.date(tx.now))
-    ids.push(puppy_id)
-  }
-
-  if puppies.first() is some(puppy) { dogs.check_one_birthday(state.dogs, puppy) }
-  ids
 }
 
-fn newborn(state: State, member: Member, mating: Mating, litter: Report, now: Moment) -> List<Dog> {
-  claim if succeeds {
-    result.size == litter.puppies.size and every puppy in result {
-      is_puppy(puppy, mating, state, member.role) and litter.born == puppy.born
-    }
-  }
-
-  if litter.puppies.is_empty() { return [] }
-
+// What a report has to pass and an entry by hand doesn't: it's a new litter, from this mating.
+fn check_birthday(state: State, member: Member, mating: Mating, born: time.Date) {
   // An earlier date could keep the litter out of the recent births.
-  born = error.check_field("born", litter.born, "is needed if there are puppies")
   gestation = time.days_between(time.date(mating.approved_at), born)
   if gestation < 0 {
     fail error.bad_request("a litter can't be born before its approval", code: "born_too_early")
@@ -92,20 +87,32 @@ fn newborn(state: State, member: Member, mating: Mating, litter: Report, now: Mo
     )
   }
 
-  matings.check_not_expected(state.matings, state.dogs, mating.dam, born, now)
   if dogs.whelping_days(state.dogs, mating.dam).has(born) {
     fail error.conflict("the dam already has a litter born on that day", code: "litter_exists")
   }
+}
 
-  dam = state.dogs.get(mating.dam) else panic("a mated dog stays in the studbook")
-  litter.puppies.map(puppy => {
-    Dog {
-      name: puppy.name,
-      sex: puppy.sex,
-      born,
-      sire: mating.sire,
-      dam: mating.dam,
-      owner: dam.owner,
-    }
-  })
+// Gives each puppy a new id, the mating's parents and its dam's owner.
+fn new_entries(
+  book: Studbook,
+  edit tx: Tx,
+  mating: Mating,
+  born: time.Date,
+  puppies: [Puppy],
+) -> List<Entry> {
+  claim result.size == puppies.size and result.all_distinct(entry => entry.id)
+  claim every entry in result {
+    book.row(entry.id) is none and entry.dog.born == born and is_of_mating(entry.dog, mating, book)
+  }
+
+  Mating { sire, dam, .. } = mating
+  owner = (book.get(dam) else panic("a mated dog stays in the studbook")).owner
+  var entries = List<Entry>()
+  for Puppy { name, sex } in puppies {
+    id = tx.new_id()
+    if book.has(id) or entries.any(entry => entry.id == id) { panic("a new id isn't in use") }
+    entries.push(Entry { id, dog: Dog { name, sex, born, sire, dam, owner } })
+  }
+
+  entries
 }

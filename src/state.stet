@@ -188,7 +188,7 @@ fn is_extension(approved: Mating, mating: Mating, now: Moment) -> Bool {
 
 // Whether this is a puppy, not yet cleared for breeding, of a mating that the change has reported,
 // and was born long enough after its approval.
-fn is_reported_puppy(dog: Dog, before: State, after: State) -> Bool {
+pub fn is_reported_puppy(dog: Dog, before: State, after: State) -> Bool {
   dam = dog.dam else return false
   not dog.can_breed and before.matings.all_with_key(it => it.parent, dam).keys().any(id => {
     before.matings.get(id) is some(mating)

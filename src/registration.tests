@@ -1,4 +1,4 @@
-// A litter has one birthday.
+import json
 import server/members
 import server/saved_state
 import server/scenarios { Reply, TestClient, run_command, start }
