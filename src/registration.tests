@@ -1,13 +1,174 @@
 import json
+import tasks
 import server/members
 import server/saved_state
-import server/scenarios { Reply, TestClient, run_command, start }
-import ./kennel { Kennel, add_dam, add_sire, approved_kennel }
+import server/scenarios { Reply, TestClient, day, run_command, start, wait }
+import ./kennel { Kennel, add_dam, add_sire, approved_kennel, three_day_approval }
 import ./main as service
-import ./society { ask, date, enter_puppy, field, log_in, report, with_server }
+import ./society {
+  add_dog, ask, date, enter_puppy, field, log_in, member_id, report, share_of, sign_up, with_server,
+}
 import ./state { database }
 
 with scenarios
+
+test "a dog that has several faults is refused for the first, in the order of the checks" {
+  with_server(() => {
+    Kennel { registrar, rex, otto, fly, .. } = approved_kennel()
+    gem = add_dam(registrar, "Gem")
+    _ = enter_puppy(registrar, "2027-03-01", otto, gem)
+
+    // Rex and Fly have an open mating, and this birthday is tomorrow.
+    born = "2027-03-02"
+    move_rex = json.object().put("born", born).put("dam", fly).finish()
+    for (reply, code) in [
+      (enter_puppy(registrar, born, "nobody", fly, owner: "nobody"), "unknown_owner"),
+      (enter_puppy(registrar, born, "nobody", fly), "open_mating"),
+      (enter_puppy(registrar, born, fly, rex), "open_mating"),
+      (registrar.patch("/dogs/{rex}", move_rex), "open_mating"),
+      (registrar.patch("/dogs/{rex}/litter", move_rex), "open_mating"),
+      (registrar.patch("/dogs/{rex}/litter", field("born", born)), "unreported_mating"),
+      (enter_puppy(registrar, born, "nobody", gem), "born_in_future"),
+      (enter_puppy(registrar, "2027-02-28", "nobody", gem), "unknown_parent"),
+      (enter_puppy(registrar, "2027-02-28", otto, gem), "litter_exists"),
+    ] {
+      expect reply.text_at("error") == code
+    }
+  })
+}
+
+test "a dog's owner has to be a member" {
+  with_server(() => {
+    (registrar, _) = (log_in("registrar"), sign_up("ann"))
+    fly = add_dam(registrar, "Fly")
+    ann = member_id(registrar, "ann")
+    expect registrar.patch("/dogs/{fly}", field("owner", ann)).text_at("owner") == ann
+    expect registrar.patch("/dogs/{fly}", field("owner", "bo")).text_at("error") == "unknown_owner"
+  })
+}
+
+test "no correction makes a dog its own ancestor, or breaks a pedigree in another way" {
+  with_server(() => {
+    registrar = log_in("registrar")
+    ace = add_dog(registrar, "Ace", :male, "2016-01-01")
+    daughter = add_dog(registrar, "Bea", :female, "2018-01-01", sire: ace)
+    grandson = add_dog(registrar, "Cub", :male, "2020-01-01", dam: daughter)
+    mistakes: List<(Text, Text, Text)> = [
+      (ace, field("sire", ace), "parent_not_older"),
+      (ace, field("sire", grandson), "parent_not_older"),
+      (
+        ace,
+        json.object().put("sire", grandson).put("born", "2022-01-01").finish(),
+        "parent_not_older",
+      ),
+      (
+        grandson,
+        json.object().put("sire", grandson).put("born", "2022-01-01").finish(),
+        "parent_not_older",
+      ),
+      (daughter, field("born", "2020-01-01"), "parent_not_older"),
+      (daughter, field("sex", "male"), "wrong_sex"),
+      (grandson, field("sire", daughter), "wrong_sex"),
+      (grandson, field("sire", "nobody"), "unknown_parent"),
+      (grandson, field("born", "2027-03-02"), "born_in_future"),
+    ]
+
+    for (id, patch, code) in mistakes {
+      before = registrar.get("/dogs/{id}").body
+      expect registrar.patch("/dogs/{id}", patch).text_at("error") == code
+      expect registrar.get("/dogs/{id}").body == before
+    }
+  })
+}
+
+test "an open mating's puppy can't also be registered by hand" {
+  with_server(() => {
+    Kennel { registrar, fly, .. } = approved_kennel(three_day_approval)
+    wait(day)
+    expect enter_puppy(registrar, "2027-03-02", none, fly).text_at("error") == "open_mating"
+  })
+}
+
+type WayIn = register | correct_dam | correct_birthday | correct_litter | report_late
+
+// Tries to give Fly a puppy with this birthday, without using her newest mating.
+fn Kennel.enters_birth(self, way: WayIn, born: Str) -> Bool {
+  reply = match way {
+    :register => enter_puppy(@registrar, born, @rex, @fly)
+    :correct_dam => {
+      puppy = add_dog(@registrar, "Pup", :male, born, @rex)
+      @registrar.patch("/dogs/{puppy}", field("dam", @fly))
+    }
+    :correct_birthday | :correct_litter => {
+      puppy = add_dog(@registrar, "Pup", :male, "2026-01-01", @rex, @fly)
+      path = if way is :correct_litter { "/dogs/{puppy}/litter" } else { "/dogs/{puppy}" }
+      @registrar.patch(path, field("born", born))
+    }
+    :report_late => report(@registrar, @mating, born, 1)
+  }
+
+  expect reply.status() < 300 or reply.text_at("error") == "open_mating"
+  reply.status() < 300
+}
+
+test "a birth can be reported in the dam's open mating or entered another way, and never both" {
+  (way, born) = (each(WayIn.all), each("2027-03-03", "2027-03-04", "2027-03-05"))
+  with_server(() => {
+    kennel = approved_kennel(three_day_approval)
+    Kennel { registrar, ann, rex, fly, .. } = kennel
+    wait(3 * day)
+    expect ask(ann, rex, fly).status() == 201
+
+    // Gem's mating is like Fly's new one, so it shows what could have been reported there.
+    gem = add_dam(registrar, "Gem")
+    twin = ask(registrar, rex, gem).text_at("mating.id")
+    wait(day)
+    can_be_reported = report(registrar, twin, born, 1).status() == 201
+    expect kennel.enters_birth(way, born) != can_be_reported
+  })
+}
+
+test "no correction to a sire or a dam stops their litter from being reported" {
+  (is_sire, patch) = each(
+    (true, `{"sex":"female"}`),
+    (false, `{"sex":"male"}`),
+    (true, `{"born":"2027-03-02"}`),
+    (false, `{"born":"2027-03-02"}`),
+  )
+  days = each(1, 3)  // After three, the mating has expired, but the registrar can still report it.
+  with_server(() => {
+    Kennel { registrar, rex, fly, mating, .. } = approved_kennel(three_day_approval)
+    wait(days * day)
+    refused = registrar.patch("/dogs/{if is_sire { rex } else { fly }}", patch)
+    expect refused.status() == 409 and refused.text_at("error") == "unreported_mating"
+    expect report(registrar, mating, "2027-03-02", 2).status() == 201
+  })
+}
+
+test "a sire can be made female once his mating is closed" {
+  with_server(() => {
+    Kennel { registrar, rex, mating, .. } = approved_kennel(three_day_approval)
+    expect report(registrar, mating, "2027-03-01", 0).status() == 201
+    expect registrar.patch("/dogs/{rex}", `{"sex":"female"}`).status() == 200
+    expect share_of(registrar, rex) == "0"
+  })
+}
+
+test "a change of sex that races with a request never leaves a mating with two females" {
+  with_server(() => {
+    registrar = log_in("registrar")
+    rex = add_sire(registrar, "Rex")
+    fly = add_dam(registrar, "Fly")
+    (asked, corrected) = simulate(only: [], () => {
+      tasks.all(
+        () => ask(registrar, rex, fly).status(),
+        () => registrar.patch("/dogs/{rex}", `{"sex":"female"}`).status(),
+      )
+    })
+
+    expect (asked, corrected) is (201, 409) | (409, 200)
+  })
+}
 
 data JuneLitter { rex: Text, fly: Text, gem: Text, puppy: Text }
 
@@ -90,31 +251,6 @@ test "a litter isn't reported a day after the dam's last, and any other error co
   })
 }
 
-test "a dog that has several faults is refused for the first, in the order of the checks" {
-  with_server(() => {
-    Kennel { registrar, rex, otto, fly, .. } = approved_kennel()
-    gem = add_dam(registrar, "Gem")
-    _ = enter_puppy(registrar, "2027-03-01", otto, gem)
-
-    // Rex and Fly have an open mating, and this birthday is tomorrow.
-    born = "2027-03-02"
-    move_rex = json.object().put("born", born).put("dam", fly).finish()
-    for (reply, code) in [
-      (enter_puppy(registrar, born, "nobody", fly, owner: "nobody"), "unknown_owner"),
-      (enter_puppy(registrar, born, "nobody", fly), "open_mating"),
-      (enter_puppy(registrar, born, fly, rex), "open_mating"),
-      (registrar.patch("/dogs/{rex}", move_rex), "open_mating"),
-      (registrar.patch("/dogs/{rex}/litter", move_rex), "open_mating"),
-      (registrar.patch("/dogs/{rex}/litter", field("born", born)), "unreported_mating"),
-      (enter_puppy(registrar, born, "nobody", gem), "born_in_future"),
-      (enter_puppy(registrar, "2027-02-28", "nobody", gem), "unknown_parent"),
-      (enter_puppy(registrar, "2027-02-28", otto, gem), "litter_exists"),
-    ] {
-      expect reply.text_at("error") == code
-    }
-  })
-}
-
 test "a puppy that's born between two of its dam's litters is refused for the earlier" {
   with_server(() => {
     registrar = log_in("registrar")
@@ -129,8 +265,8 @@ test "a puppy that's born between two of its dam's litters is refused for the ea
   })
 }
 
-test "a message gives a birthday as the studbook does" (day: time.Date) {
-  expect "{in_digits(day)}" == "{day}"
+test "a message gives a birthday as the studbook does" (born: time.Date) {
+  expect "{in_digits(born)}" == "{born}"
 }
 
 // Saves what a release without this rule could: a litter whose last puppy has the next birthday.

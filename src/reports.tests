@@ -1,10 +1,7 @@
 import tasks
 import server/scenarios { TestClient, day, wait }
 import ./kennel { Kennel, add_dam, add_popular_rex, add_sire, approved_kennel, three_day_approval }
-import ./society {
-  add_dog, ask, enter_puppy, field, log_in, member_id, report, set_limits, share_of, sign_up,
-  with_server,
-}
+import ./society { ask, log_in, member_id, report, set_limits, share_of, sign_up, with_server }
 
 with scenarios
 
@@ -106,14 +103,6 @@ test "only the registrar reports an expired mating, and then its puppies count" 
   })
 }
 
-test "an open mating's puppy can't also be registered by hand" {
-  with_server(() => {
-    Kennel { registrar, fly, .. } = approved_kennel(three_day_approval)
-    wait(day)
-    expect enter_puppy(registrar, "2027-03-02", none, fly).text_at("error") == "open_mating"
-  })
-}
-
 test "once an expired mating is renewed, its litter is reported in the new one" {
   with_server(() => {
     Kennel { registrar, ann, rex, fly, mating, .. } = approved_kennel(three_day_approval)
@@ -135,115 +124,6 @@ test "a litter born on the day that its mating is renewed counts once" {
     expect ann.get("/shares/{rex}").int_at("lifetime_litters") == 1
     expect report(ann, renewed, "2027-03-04", 2).status() == 201
     expect share_of(ann, rex) == "1/100"
-  })
-}
-
-type WayIn = register | correct_dam | correct_birthday | correct_litter | report_late
-
-// Tries to give Fly a puppy with this birthday, without using her newest mating.
-fn Kennel.enters_birth(self, way: WayIn, born: Str) -> Bool {
-  reply = match way {
-    :register => enter_puppy(@registrar, born, @rex, @fly)
-    :correct_dam => {
-      puppy = add_dog(@registrar, "Pup", :male, born, @rex)
-      @registrar.patch("/dogs/{puppy}", field("dam", @fly))
-    }
-    :correct_birthday | :correct_litter => {
-      puppy = add_dog(@registrar, "Pup", :male, "2026-01-01", @rex, @fly)
-      path = if way is :correct_litter { "/dogs/{puppy}/litter" } else { "/dogs/{puppy}" }
-      @registrar.patch(path, field("born", born))
-    }
-    :report_late => report(@registrar, @mating, born, 1)
-  }
-
-  expect reply.status() < 300 or reply.text_at("error") == "open_mating"
-  reply.status() < 300
-}
-
-test "a birth can be reported in the dam's open mating or entered another way, and never both" {
-  (way, born) = (each(WayIn.all), each("2027-03-03", "2027-03-04", "2027-03-05"))
-  with_server(() => {
-    kennel = approved_kennel(three_day_approval)
-    Kennel { registrar, ann, rex, fly, .. } = kennel
-    wait(3 * day)
-    expect ask(ann, rex, fly).status() == 201
-
-    // Gem's mating is like Fly's new one, so it shows what could have been reported there.
-    gem = add_dam(registrar, "Gem")
-    twin = ask(registrar, rex, gem).text_at("mating.id")
-    wait(day)
-    can_be_reported = report(registrar, twin, born, 1).status() == 201
-    expect kennel.enters_birth(way, born) != can_be_reported
-  })
-}
-
-test "a litter can still be corrected when its dam is mated again on its birthday" {
-  with_server(() => {
-    Kennel { registrar, ann, rex, fly, mating, .. } = approved_kennel(three_day_approval)
-    puppy = report(ann, mating, "2027-03-01", 1).text_at("puppies.0")
-    expect ask(ann, rex, fly).status() == 201
-    _ = add_dog(registrar, "Overlooked", :male, "2027-03-01", rex, fly)
-    expect registrar.patch("/dogs/{puppy}/litter", `{"sire":null}`).int_at("puppies.size") == 2
-  })
-}
-
-test "no correction to a sire or a dam stops their litter from being reported" {
-  (is_sire, patch) = each(
-    (true, `{"sex":"female"}`),
-    (false, `{"sex":"male"}`),
-    (true, `{"born":"2027-03-02"}`),
-    (false, `{"born":"2027-03-02"}`),
-  )
-  days = each(1, 3)  // After three, the mating has expired, but the registrar can still report it.
-  with_server(() => {
-    Kennel { registrar, rex, fly, mating, .. } = approved_kennel(three_day_approval)
-    wait(days * day)
-    refused = registrar.patch("/dogs/{if is_sire { rex } else { fly }}", patch)
-    expect refused.status() == 409 and refused.text_at("error") == "unreported_mating"
-    expect report(registrar, mating, "2027-03-02", 2).status() == 201
-  })
-}
-
-test "a sire can be made female once his mating is closed" {
-  with_server(() => {
-    Kennel { registrar, rex, mating, .. } = approved_kennel(three_day_approval)
-    expect report(registrar, mating, "2027-03-01", 0).status() == 201
-    expect registrar.patch("/dogs/{rex}", `{"sex":"female"}`).status() == 200
-    expect share_of(registrar, rex) == "0"
-  })
-}
-
-test "an open mating follows other corrections, and outlasts retirement and new limits" {
-  with_server(() => {
-    Kennel { registrar, ann, rex, fly, mating, .. } = approved_kennel(three_day_approval)
-    champion = add_dog(registrar, "Champion", :male, "2010-01-01")
-    expect registrar.patch("/dogs/{rex}", field("sire", champion)).status() == 200
-    expect share_of(ann, champion) == "3/200"
-
-    approved = ann.get("/matings/{mating}").body
-    expect registrar.patch("/dogs/{rex}", `{"born":"2019-01-01","can_breed":false}`).status() == 200
-    expect registrar.patch("/dogs/{fly}", `{"can_breed":false}`).status() == 200
-    set_limits(registrar, `{"max_recent_litters":0,"expected_litter_size":1,"approval_days":1}`)
-    wait(2 * day)
-    expect ann.get("/matings/{mating}").body == approved and share_of(ann, champion) == "3/200"
-    expect report(ann, mating, "2027-03-02", 2).status() == 201
-    expect share_of(ann, champion) == "1/200"
-  })
-}
-
-test "a change of sex that races with a request never leaves a mating with two females" {
-  with_server(() => {
-    registrar = log_in("registrar")
-    rex = add_sire(registrar, "Rex")
-    fly = add_dam(registrar, "Fly")
-    (asked, corrected) = simulate(only: [], () => {
-      tasks.all(
-        () => ask(registrar, rex, fly).status(),
-        () => registrar.patch("/dogs/{rex}", `{"sex":"female"}`).status(),
-      )
-    })
-
-    expect (asked, corrected) is (201, 409) | (409, 200)
   })
 }
 

@@ -1,7 +1,7 @@
 import tasks
 import server/scenarios { day, wait }
-import ./kennel { add_dam, add_sire }
-import ./society { ask, log_in, set_limits, share_of, sign_up, with_server }
+import ./kennel { Kennel, add_dam, add_sire, approved_kennel, three_day_approval }
+import ./society { add_dog, ask, field, log_in, report, set_limits, share_of, sign_up, with_server }
 
 with scenarios
 
@@ -60,5 +60,23 @@ test "when breeders ask at once, only as many are approved as a limit has room f
     statuses =
       simulate(only: [], () => tasks.map_index(3, i => ask(breeders[i], rex, dams[i]).status()))
     expect statuses.sorted() == [201, 201, 409]
+  })
+}
+
+test "an open mating follows other corrections, and outlasts retirement and new limits" {
+  with_server(() => {
+    Kennel { registrar, ann, rex, fly, mating, .. } = approved_kennel(three_day_approval)
+    champion = add_dog(registrar, "Champion", :male, "2010-01-01")
+    expect registrar.patch("/dogs/{rex}", field("sire", champion)).status() == 200
+    expect share_of(ann, champion) == "3/200"
+
+    approved = ann.get("/matings/{mating}").body
+    expect registrar.patch("/dogs/{rex}", `{"born":"2019-01-01","can_breed":false}`).status() == 200
+    expect registrar.patch("/dogs/{fly}", `{"can_breed":false}`).status() == 200
+    set_limits(registrar, `{"max_recent_litters":0,"expected_litter_size":1,"approval_days":1}`)
+    wait(2 * day)
+    expect ann.get("/matings/{mating}").body == approved and share_of(ann, champion) == "3/200"
+    expect report(ann, mating, "2027-03-02", 2).status() == 201
+    expect share_of(ann, champion) == "1/200"
   })
 }
