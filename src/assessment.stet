@@ -10,8 +10,7 @@ import ./outcross { can_excuse }
 import ./pedigree { Ascent, Litter, Parents }
 import ./tally { Birth, Tally }
 
-// Up to this many dogs at risk get a pass over the pedigree each. Any more share one ascent, whose
-// cost grows with the open matings instead.
+// However many matings are open, no more dogs than this get a pass each. See `start_ascent`.
 const max_separate_passes = 200
 
 pub type Verdict = allow | warn | refuse
@@ -48,7 +47,7 @@ pub fn assess(counts: Tally, caps: Limits, sire: Size, dam: Size) -> Assessment 
       and every dog, credit in result.added { not nears_limit(counts, caps, dog, credit.value()) })
 
   added = litter_credits(counts, caps, Parents { sire, dam })
-  (of_shares, worst) = share_findings(counts, caps, added)
+  ShareFindings { findings: of_shares, worst } = take share_findings(counts, caps, added)
   spec unexcused = of_shares
   judged = excuse(of_shares, counts, caps, sire, dam)
   proof excusing_sorts_the_overused(unexcused, judged, counts, caps, added, sire, dam)
@@ -100,16 +99,19 @@ fn litter_verdict(litters: Size, limit: LitterLimit, caps: Limits) -> Verdict {
   if litters * 100 >= limit * caps.warn_at_percent_of_limit { :warn } else { :allow }
 }
 
-fn share_findings(counts: Tally, caps: Limits, added: [Nat]) -> (List<Finding>, List<WorstCases?>) {
+data ShareFindings { findings: List<Finding>, worst: List<WorstCases?> }
+
+// Judges every dog's share, before any is excused.
+fn share_findings(counts: Tally, caps: Limits, added: [Nat]) -> ShareFindings {
   require added.size == counts.credits.size
-  claim has_refusal(result.0)
+  claim has_refusal(result.findings)
     == any dog in 0..added.size { overuses(counts, caps, dog, added[dog].value()) }
-  claim result.0.is_empty()
+  claim result.findings.is_empty()
     == every dog, credit in added { not nears_limit(counts, caps, dog, credit.value()) }
-  claim names_the_overused(result.0, counts, caps, added)
-  claim shows_highest_shares(result.0, counts, caps, added)
-  claim are_worst(result.1, counts, caps)
-  claim every finding in result.0 {
+  claim names_the_overused(result.findings, counts, caps, added)
+  claim shows_highest_shares(result.findings, counts, caps, added)
+  claim are_worst(result.worst, counts, caps)
+  claim every finding in result.findings {
     finding.dog < added.size
       and finding.concern is :share(_)
       and not finding.is_excused
@@ -117,8 +119,7 @@ fn share_findings(counts: Tally, caps: Limits, added: [Nat]) -> (List<Finding>, 
   }
 
   is_at_risk = at_risk(counts, caps)
-  are_many = is_at_risk.count(it => it) > min(max_separate_passes, counts.expected.size)
-  var ascent = Ascent(counts.tree, counts.expected, is_at_risk.map(it => it and are_many))
+  var ascent = start_ascent(counts, is_at_risk)
   var findings = List<Finding>(), worst = List<WorstCases?>.filled(added.size, none)
   for dog, credit in reverse added {
     invariant shows_highest_shares(findings, counts, caps, added)
@@ -135,19 +136,8 @@ fn share_findings(counts: Tally, caps: Limits, added: [Nat]) -> (List<Finding>, 
         or findings.any(it => it.dog == other)
     }
 
-    var parts = ascent.visit(dog)
-    if is_at_risk[dog] and not ascent.is_traced[dog] {
-      parts = counts.tree.parts_of(counts.expected, dog)
-    }
-
-    stakes = if is_at_risk[dog] { some(Stakes(dog, parts)) } else { none }
-    if stakes is some(his) {
-      worst[dog] = WorstCases {
-        against_limit: his.worst_against(counts, caps, caps.max_share()),
-        against_warning: his.worst_against(counts, caps, caps.warning_share()),
-      }
-    }
-
+    stakes = trace_stakes(edit ascent, dog, is_at_risk[dog])
+    if stakes is some(his) { worst[dog] = WorstCases(his, counts, caps) }
     verdict = share_verdict(counts, caps, dog, worst[dog], credit)
     if verdict != :allow {
       his = stakes else panic("only a dog at risk gets a warning or a refusal")
@@ -157,7 +147,37 @@ fn share_findings(counts: Tally, caps: Limits, added: [Nat]) -> (List<Finding>, 
   }
 
   findings.reverse()
-  (findings, worst)
+  ShareFindings { findings, worst }
+}
+
+// A dog at risk is judged by his part in each open mating, and there are two ways to find those.
+// One is a pass down the pedigree for each such dog. The other is one ascent for them all, which
+// carries an amount for each open mating, and so costs up to a pass for each of those.
+//
+// So the ascent traces the dogs if they outnumber the open matings, or if their own passes would be
+// too many in any case. Otherwise it traces no dog.
+fn start_ascent(counts: Tally, is_at_risk: [Bool]) -> Ascent {
+  are_many = is_at_risk.count(it => it) > min(max_separate_passes, counts.expected.size)
+  Ascent(counts.tree, counts.expected, is_at_risk.map(it => it and are_many))
+}
+
+// Moves the ascent on to this dog, and returns his stakes if he's at risk.
+fn trace_stakes(edit ascent: Ascent, dog: Size, is_at_risk: Bool) -> Stakes? {
+  proved require ascent.has_reached(dog + 1)
+
+  var parts = ascent.visit(dog)
+  if not is_at_risk { return none }
+  if not ascent.is_traced[dog] { parts = ascent.tree.parts_of(ascent.litters, dog) }
+  Stakes(dog, parts)
+}
+
+fn WorstCases.new(stakes: Stakes, counts: Tally, caps: Limits) -> WorstCases {
+  proved require stakes.is_of(counts)
+
+  WorstCases {
+    against_limit: stakes.worst_against(counts, caps, caps.max_share()),
+    against_warning: stakes.worst_against(counts, caps, caps.warning_share()),
+  }
 }
 
 // Most dogs would be under the warning level even with all of the requested litter, and with their
@@ -243,29 +263,32 @@ fn excuse(
   })
 }
 
-// Returns the verdict that `assess` would give, without going through the open matings again. If
-// that's a refusal, it also returns a dog who's the cause.
+// A refusal's `blocker` is one dog who causes it.
+pub data QuickVerdict { verdict: Verdict, blocker: Size? = none }
+
+// Returns the verdict that `assess` would give, without going through the open matings again.
 pub fn verdict_for(
   counts: Tally,
   caps: Limits,
   worst: [WorstCases?],
   sire: Size,
   dam: Size,
-) -> (Verdict, Size?) {
+) -> QuickVerdict {
   proved require are_worst(worst, counts, caps)
-  claim if assess(counts, caps, sire, dam) returns full { result.0 == full.verdict }
-  claim (result.0 == :refuse) == (result.1 is not none)
+  claim if assess(counts, caps, sire, dam) returns full { result.verdict == full.verdict }
+  claim (result.verdict == :refuse) == (result.blocker is not none)
 
   of_litters = litter_findings(counts, caps, sire)
-  if has_refusal(of_litters) { return (:refuse, sire) }
+  if has_refusal(of_litters) { return QuickVerdict { verdict: :refuse, blocker: sire } }
 
   of_shares = share_verdicts(counts, caps, worst, Parents { sire, dam })
   if of_shares.has(:refuse) {
     blocker = find_blocker(of_shares, outcross.excusable(counts, caps, sire, dam))
-    return if blocker is none { (:warn, none) } else { (:refuse, blocker) }
+    return QuickVerdict { verdict: if blocker is none { :warn } else { :refuse }, blocker }
   }
 
-  if of_litters.is_empty() and not of_shares.has(:warn) { (:allow, none) } else { (:warn, none) }
+  has_warning = not of_litters.is_empty() or of_shares.has(:warn)
+  QuickVerdict { verdict: if has_warning { :warn } else { :allow } }
 }
 
 // Whether the dam's half of a litter is enough to overuse a dog who can't be excused, so that no

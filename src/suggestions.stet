@@ -1,6 +1,6 @@
 // Other males that a dam could go to.
 import big { Nat }
-import ./assessment { Verdict, WorstCases }
+import ./assessment { QuickVerdict, Verdict, WorstCases }
 import ./fraction { Fraction, whole }
 import ./limits { Limits }
 import ./outcross
@@ -63,7 +63,7 @@ pub fn suggest(
     male = ranked.pop() else break
     if wasted_visits >= max_wasted_visits { return Search { found: chosen, is_cut_short: true } }
 
-    (verdict, blocker) = assessment.verdict_for(counts, caps, worst, male, dam)
+    QuickVerdict { verdict, blocker } = assessment.verdict_for(counts, caps, worst, male, dam)
     if blocker is some(ancestor) {
       drop_blocked(edit ranked, counts, caps, worst, dam, ancestor)
       wasted_visits += counts.credits.size
