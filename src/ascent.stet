@@ -32,9 +32,9 @@ pub spec fn are_parts_of(parts: Parts, tree: Pedigree, litters: [Litter], dog: I
   every at, litter in litters { amount_at(parts, at) == part_in(tree, litter.parents, dog) }
 }
 
-// Returns one dog's parts, by a pass over its descendants.
-pub fn Pedigree.parts_of(self, litters: [Litter], ancestor: Size) -> Parts {
-  claim are_parts_of(result, self, litters, ancestor)
+// Returns what each dog owes this one, in parts of a birth, by a pass over its descendants.
+pub fn Pedigree.owed_to(self, ancestor: Size) -> List<Nat> {
+  claim is_inherited(self, ancestor, result, @parents.size)
 
   var inherited = List.filled(@parents.size, Nat.zero())
   inherited[ancestor] = @parts_per_birth
@@ -44,6 +44,14 @@ pub fn Pedigree.parts_of(self, litters: [Litter], ancestor: Size) -> Parts {
     inherited[dog] = from_parents(inherited, @parents[dog])
   }
 
+  inherited
+}
+
+// Returns one dog's parts, without an ascent.
+pub fn Pedigree.parts_of(self, litters: [Litter], ancestor: Size) -> Parts {
+  claim are_parts_of(result, self, litters, ancestor)
+
+  inherited = @owed_to(ancestor)
   var parts = Parts()
   for done, litter in litters {
     invariant are_parts_of(parts, self, litters[..done], ancestor)

@@ -1,5 +1,4 @@
 // Other males that a dam could go to.
-import big { Nat }
 import ./assessment { QuickVerdict, Verdict, WorstCases }
 import ./fraction { Fraction, whole }
 import ./limits { Limits }
@@ -89,16 +88,16 @@ fn drop_blocked(
   proved require assessment.are_worst(worst, counts, caps)
   claim every male in males { (old males).has(male) }
 
-  var only_ancestor = List.filled(counts.credits.size, Nat.zero())
-  only_ancestor[ancestor] = whole(caps.expected_litter_size)
-  inherited = counts.tree.pass_downward(only_ancestor)
-  is_excusable = outcross.excusable_for_dam(counts, caps, dam)[ancestor]
-  max_inherited = outcross.max_owed(counts, caps).mul(whole(caps.expected_litter_size))
+  // `outcross.excusable` is about one male and every ancestor, and takes a pass for each male. So
+  // this makes its two tests for one ancestor and every male.
+  can_dam_excuse = outcross.excusable_for_dam(counts, caps, dam)[ancestor]
+  (owed, most) = (counts.tree.owed_to(ancestor), outcross.max_owed(counts, caps))
+  puppies = whole(caps.expected_litter_size)
   var kept = List<Size>()
   for male in males {
-    added = pedigree.half(inherited[male].add(inherited[dam]))
+    added = pedigree.half(owed[male].add(owed[dam])).mul(puppies)
     verdict = assessment.share_verdict(counts, caps, ancestor, worst[ancestor], added)
-    is_excused = is_excusable and inherited[male].compare(max_inherited) <= 0
+    is_excused = can_dam_excuse and owed[male].compare(most) <= 0
     if verdict != :refuse or is_excused { kept.push(male) }
   }
 
