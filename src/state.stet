@@ -31,142 +31,192 @@ pub const database = saved_state.Database<State>.new()
 pub State is saved_state.Stored {
   keeps_members = true
 
+  // A rule that's given to `keeps_rule` is both tested on every change and proved of every route.
+  // One under `not tx.skips_proof` is only proved. The numbers in comments are those in NOTES.md.
   fn rules(before: State, after: State, edit tx: Tx) {
     // A new table won't compile until it's listed here.
-    State { dogs: book, matings: approvals, limits: _ } = after
-    is_registrar = tx.role >= registrar_role
+    State { dogs: _, matings: _, limits: _ } = after
 
-    only_registrar_corrects = book.all_old_rows(before.dogs, _ => is_registrar)
-    kept_corrections = tx.keeps_rule("only the registrar corrects a dog", only_registrar_corrects)
-    proved require kept_corrections
-    kept_limits =
-      tx.keeps_rule("only the registrar sets limits", is_registrar or after.limits == before.limits)
-    proved require kept_limits
+    dog_rules(before, after, edit tx)
+    mating_rules(before, after, edit tx)
+    report_rules(before, after, edit tx)
+    limit_rules(before, after, edit tx)
+    quota_rules(before, after, edit tx)
 
-    only_for_own_dam = approvals.all_changes(before.matings, (_, _, changed) => {
-      changed is some(mating)
-        and (is_registrar or (book.get(mating.dam) is some(dam) and dam.owner == some(tx.user_id)))
-    })
+    // This function needs a `proved require` of its own, to pass its helpers' on to the routes.
+    if not tx.skips_proof {
+      // Rule 5. Every dog and every mating keeps parents that it could really have.
+      proved require if dogs.is_sound(before.dogs) { dogs.is_sound(after.dogs) }
+      proved require if matings.have_parents(before.matings, before.dogs) {
+        matings.have_parents(after.matings, after.dogs)
+      }
+    }
+  }
+}
 
-    kept_own_dam =
-      tx.keeps_rule("only the registrar or the dam's owner records a mating", only_for_own_dam)
-    proved require kept_own_dam
+fn dog_rules(before: State, after: State, edit tx: Tx) {
+  // Rule 6.
+  only_registrar_corrects = tx.keeps_rule(
+    "only the registrar corrects a dog",
+    after.dogs.all_old_rows(before.dogs, _ => is_registrar(tx)),
+  )
+  proved require only_registrar_corrects
 
-    report_is_final =
-      approvals.all_old_rows(before.matings, mating => mating.reported_puppies is none)
-    kept_reports = tx.keeps_rule("a mating is reported only once", report_is_final)
-    proved require kept_reports
+  if not tx.skips_proof {
+    // Rule 3. The harm: a litter that's born across midnight counts as two.
+    proved require dogs.keeps_litters_apart(before.dogs, after.dogs)
+  }
+}
 
-    terms_are_fixed = approvals.all_changes(before.matings, (_, was, changed) => {
-      approved = was else return true
-      changed is some(mating)
-        and (Mating { ..mating, reported_puppies: approved.reported_puppies } == approved
-          or is_extension(approved, mating, tx.now))
-    })
+fn mating_rules(before: State, after: State, edit tx: Tx) {
+  // Rule 6.
+  only_for_own_dam = tx.keeps_rule(
+    "only the registrar or the dam's owner records a mating",
+    after.matings.all_changes(before.matings, (_, _, changed) => {
+      mating = changed else return false
+      is_registrar(tx)
+        or (after.dogs.get(mating.dam) is some(dam) and dam.owner == some(tx.user_id))
+    }),
+  )
+  proved require only_for_own_dam
 
-    kept_terms = tx.keeps_rule("a mating keeps its terms, but for one extension", terms_are_fixed)
-    proved require kept_terms
-
-    on_set_terms = approvals.all_changes(before.matings, (_, was, changed) => {
+  // Rules 1 and 3, since a mating's size and expiry say how much it counts, and for how long.
+  on_set_terms = tx.keeps_rule(
+    "a new mating is on the registrar's terms",
+    after.matings.all_changes(before.matings, (_, was, changed) => {
       if was is none and changed is some(mating) {
         has_set_terms(mating, before, tx.now)
       } else {
         true
       }
-    })
+    }),
+  )
+  proved require on_set_terms
 
-    kept_set_terms = tx.keeps_rule("a new mating is on the registrar's terms", on_set_terms)
-    proved require kept_set_terms
+  // Rules 10 and 11.
+  terms_are_fixed = tx.keeps_rule(
+    "a mating keeps its terms, but for one extension",
+    after.matings.all_changes(before.matings, (_, was, changed) => {
+      approved = was else return true
+      changed is some(mating)
+        and (Mating { ..mating, reported_puppies: approved.reported_puppies } == approved
+          or is_extension(approved, mating, tx.now))
+    }),
+  )
+  proved require terms_are_fixed
 
-    in_time = is_registrar or approvals.all_changes(before.matings, (_, was, changed) => {
+  if not tx.skips_proof {
+    // Rule 3. The harm: a mating starts to count again, beside a litter that its dam has had since.
+    proved require every id: Text {
+      if before.matings.row(id) is some(approved)
+          and after.matings.row(id) is some(mating)
+          and not matings.counts_at(approved, tx.now)
+          and matings.counts_at(mating, tx.now) {
+        not matings.dam_has_whelped(mating, after.dogs)
+      }
+    }
+
+    // The harm: a dam is expected to have two litters at once.
+    proved require if matings.one_open_per_dam(before.matings, tx.now) {
+      matings.one_open_per_dam(after.matings, tx.now)
+    }
+  }
+}
+
+fn report_rules(before: State, after: State, edit tx: Tx) {
+  // Rule 3.
+  report_is_final = tx.keeps_rule(
+    "a mating is reported only once",
+    after.matings.all_old_rows(before.matings, mating => mating.reported_puppies is none),
+  )
+  proved require report_is_final
+
+  in_time = tx.keeps_rule(
+    "only the registrar reports an expired mating",
+    is_registrar(tx) or after.matings.all_changes(before.matings, (_, was, changed) => {
       approved = was else return true
       tx.now < approved.expires_at or changed?.reported_puppies is none
-    })
+    }),
+  )
+  proved require in_time
 
-    kept_in_time = tx.keeps_rule("only the registrar reports an expired mating", in_time)
-    proved require kept_in_time
-
-    only_puppies = is_registrar or book.all_changes(before.dogs, (_, _, changed) => {
+  // Rules 6 and 8.
+  only_puppies = tx.keeps_rule(
+    "a breeder adds only the puppies that she reports",
+    is_registrar(tx) or after.dogs.all_changes(before.dogs, (_, _, changed) => {
       changed is some(dog)
         and dog.owner == some(tx.user_id)
         and is_reported_puppy(dog, before, after)
-    })
+    }),
+  )
+  proved require only_puppies
 
-    kept_puppies = tx.keeps_rule("a breeder adds only the puppies that she reports", only_puppies)
-    proved require kept_puppies
+  // Rule 6.
+  reported = after.matings.total_change(before.matings, mating => mating.reported_puppies else 0)
+  adds_up = tx.keeps_rule(
+    "a breeder adds as many dogs as she reports",
+    is_registrar(tx) or i128(after.dogs.size() - before.dogs.size()) == reported,
+  )
+  proved require adds_up
+}
 
-    reported = approvals.total_change(before.matings, mating => mating.reported_puppies else 0)
-    adds_up = is_registrar or i128(book.size() - before.dogs.size()) == reported
-    kept_litter_size = tx.keeps_rule("a breeder adds as many dogs as she reports", adds_up)
-    proved require kept_litter_size
+fn limit_rules(before: State, after: State, edit tx: Tx) {
+  // Rule 6.
+  only_registrar_sets = tx.keeps_rule(
+    "only the registrar sets limits",
+    is_registrar(tx) or after.limits == before.limits,
+  )
+  proved require only_registrar_sets
 
-    within_quota = is_registrar
-      or approvals.all_new_values(
-        before.matings,
-        mating => mating.dam,
-        dam => approvals.count_by(it => it.parent, dam) <= max_matings_per_dam,
-      )
-    tx.guard_rule(
-      "a dam's matings are within their quota",
-      within_quota,
-      message: "This dam has too many matings on record, so only the registrar can request another.",
-    )
-
-    tx.guard_rule(
-      "the studbook is within its quota",
-      book.size() <= max_dogs,
-      message: "The studbook is full.",
-    )
-
-    if not tx.skips_proof {
-      proved require if dogs.is_sound(before.dogs) { dogs.is_sound(book) }
-      proved require if matings.have_parents(before.matings, before.dogs) {
-        matings.have_parents(approvals, book)
+  if not tx.skips_proof {
+    // Rules 1 and 10. A new mating is one that's approved on the data as it was, and nothing else
+    // changes with it. This is only proved, since testing it would take a second census.
+    proved require every id: Text {
+      if before.matings.row(id) is none and after.matings.row(id) is some(mating) {
+        requests.would_approve(before, mating, tx.now)
+          and after.matings.differs_only_at(before.matings, id)
+          and identical(after.dogs, before.dogs)
+          and after.limits == before.limits
       }
+    }
 
-      // The harm: a litter that's born across midnight counts as two.
-      proved require dogs.keeps_litters_apart(before.dogs, book)
-
-      // A new mating is one that's approved on the data as it was, and nothing else changes with
-      // it. This is only proved, since testing it would take a second census.
-      proved require every id: Text {
-        if before.matings.row(id) is none and approvals.row(id) is some(mating) {
-          requests.would_approve(before, mating, tx.now)
-            and approvals.differs_only_at(before.matings, id)
-            and identical(book, before.dogs)
-            and after.limits == before.limits
-        }
-      }
-
-      // Nothing else changes with an extension either, and an expired mating is judged again.
-      proved require every id: Text {
-        if before.matings.row(id) is some(approved)
-            and approvals.row(id) is some(mating)
-            and mating.expires_at != approved.expires_at {
-          (tx.now < approved.expires_at or extensions.would_reopen(before, approved, tx.now))
-            and approvals.differs_only_at(before.matings, id)
-            and identical(book, before.dogs)
-            and after.limits == before.limits
-        }
-      }
-
-      // The harm: a mating starts to count again, beside a litter that its dam has had since.
-      proved require every id: Text {
-        if before.matings.row(id) is some(approved)
-            and approvals.row(id) is some(mating)
-            and not matings.counts_at(approved, tx.now)
-            and matings.counts_at(mating, tx.now) {
-          not matings.dam_has_whelped(mating, book)
-        }
-      }
-
-      // The harm: a dam is expected to have two litters at once.
-      proved require if matings.one_open_per_dam(before.matings, tx.now) {
-        matings.one_open_per_dam(approvals, tx.now)
+    // Rules 1, 10 and 11. An expired mating is judged again, and nothing else changes with an
+    // extension either.
+    proved require every id: Text {
+      if before.matings.row(id) is some(approved)
+          and after.matings.row(id) is some(mating)
+          and mating.expires_at != approved.expires_at {
+        (tx.now < approved.expires_at or extensions.would_reopen(before, approved, tx.now))
+          and after.matings.differs_only_at(before.matings, id)
+          and identical(after.dogs, before.dogs)
+          and after.limits == before.limits
       }
     }
   }
 }
+
+// An honest request can break these, so each has a message and neither is proved.
+fn quota_rules(before: State, after: State, edit tx: Tx) {
+  within_quota = is_registrar(tx)
+    or after.matings.all_new_values(
+      before.matings,
+      mating => mating.dam,
+      dam => after.matings.count_by(it => it.parent, dam) <= max_matings_per_dam,
+    )
+  tx.guard_rule(
+    "a dam's matings are within their quota",
+    within_quota,
+    message: "This dam has too many matings on record, so only the registrar can request another.",
+  )
+
+  tx.guard_rule(
+    "the studbook is within its quota",
+    after.dogs.size() <= max_dogs,
+    message: "The studbook is full.",
+  )
+}
+
+fn is_registrar(tx: Tx) -> Bool { tx.role >= registrar_role }
 
 fn has_set_terms(mating: Mating, before: State, now: Moment) -> Bool {
   before.dogs.get(mating.sire)?.can_breed == true
