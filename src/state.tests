@@ -1,5 +1,5 @@
-// These tests break each rule in `State.rules` on purpose. The routes never do, so nothing else
-// would notice if a rule were weakened or removed.
+// These tests break, on purpose, each rule that `State.rules` tests as the server runs. No route
+// can break any but the quotas, so nothing else would notice if one were weakened or removed.
 import time
 import ./dogs { Dog, Sex }
 import ./matings { Mating }
