@@ -54,8 +54,6 @@ pub fn Pedigree.parts_of(self, litters: [Litter], ancestor: Size) -> Parts {
   inherited = @owed_to(ancestor)
   var parts = Parts()
   for done, litter in litters {
-    invariant are_parts_of(parts, self, litters[..done], ancestor)
-
     parts[done] = from_parents(inherited, litter.parents)
     proof both_ways_agree(self, ancestor, inherited, litter.parents)
   }

@@ -1,6 +1,6 @@
 import json
 import tasks
-import server/scenarios { Reply, TestClient, anonymous, day, kill, move_clock, start, wait }
+import server/scenarios { anonymous, day, kill, move_clock, start }
 import ./kennel { Kennel, add_dam, add_sire, approved_kennel }
 import ./society {
   add_dog, ask, enter_puppy, extend, field, log_in, member_id, moment_at, report, set_limits,

@@ -1,4 +1,3 @@
-import tasks
 import server/scenarios { Reply }
 import ./kennel { add_dam, add_sire }
 import ./society { ask, field, log_in, member_id, report, set_limits, sign_up, with_server }

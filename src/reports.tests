@@ -1,5 +1,5 @@
 import tasks
-import server/scenarios { TestClient, day, wait }
+import server/scenarios { day, wait }
 import ./kennel { Kennel, add_dam, add_popular_rex, add_sire, approved_kennel, three_day_approval }
 import ./society { ask, log_in, member_id, report, set_limits, share_of, sign_up, with_server }
 
