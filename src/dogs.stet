@@ -95,9 +95,9 @@ proof fn ancestors_are_older(book: Studbook, line: [Text], at: Int) {
 
 // Adds a dog, or corrects the one that has this id, if that leaves every pedigree sound. Routes go
 // through registration.stet, which has the other checks.
-pub fn enter(edit book: Studbook, id: Str, dog: Dog, today: time.Date) {
+pub fn enter(edit book: Studbook, id: Str, take dog: Dog, today: time.Date) {
   claim if is_sound(old book) { is_sound(book) }
-  claim if succeeds { book.row(id) == some(dog) }
+  claim if succeeds { book.row(id) == some(old dog) }
   claim book.differs_only_at(old book, id)
 
   if dog.born > today {

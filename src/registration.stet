@@ -18,8 +18,8 @@ pub fn save_dog(edit state: State, tx: Tx, id: Str, dog: Dog) {
 }
 
 // Adds or corrects some littermates. The first stands for them all in a check of their dam and
-// birthday.
-pub fn save_litter(edit state: State, litter: [Entry], now: Moment) {
+// birthday. The list is used up as it's saved, so that a huge litter isn't in memory twice.
+pub fn save_litter(edit state: State, take litter: List<Entry>, now: Moment) {
   proved require litter.all_distinct(entry => entry.id) and are_littermates(litter, state.dogs)
   claim if dogs.is_sound(old state.dogs) { dogs.is_sound(state.dogs) }
   claim if matings.have_parents(state.matings, old state.dogs) {
@@ -27,9 +27,9 @@ pub fn save_litter(edit state: State, litter: [Entry], now: Moment) {
   }
 
   claim if succeeds { dogs.keeps_litters_apart(old state.dogs, state.dogs) }
-  claim if succeeds { saves_exactly(old state.dogs, state.dogs, litter) }
-  claim if succeeds and are_new(litter, old state.dogs) {
-    state.dogs.size() == old state.dogs.size() + litter.size
+  claim if succeeds { saves_exactly(old state.dogs, state.dogs, old litter) }
+  claim if succeeds and are_new(old litter, old state.dogs) {
+    state.dogs.size() == old state.dogs.size() + (old litter).size
   }
 
   first = litter.first() else return
@@ -38,9 +38,9 @@ pub fn save_litter(edit state: State, litter: [Entry], now: Moment) {
     check_not_expected(state.matings, state.dogs, dam, first.dog.born, now)
   }
 
-  for done, Entry { id, dog } in litter {
-    invariant saves_exactly(old state.dogs, state.dogs, litter[..done])
-    invariant if are_new(litter, old state.dogs) {
+  for done, Entry { id, dog } in take litter {
+    invariant saves_exactly(old state.dogs, state.dogs, (old litter)[..done])
+    invariant if are_new(old litter, old state.dogs) {
       state.dogs.size() == old state.dogs.size() + done
     }
 
